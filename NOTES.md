@@ -1,0 +1,14 @@
+# Notes
+
+## Open questions about the spec
+- **Is topsoil stripped or spread?** The spec only gives a depth for each design triangle. Here it's stripped from the existing ground and reported as its own volume, and cut and fill run from the stripped ground to the design. Nothing is allowed for spreading it again.
+- **Which lines are "boundary segments"?** Here they're the lines between cut and fill, and between either of those and ground that's already on grade. The outlines of zones and of unmeasured ground aren't included.
+- **What's a whole unit?** Here it's a cubic meter for meshes in meters, and a cubic yard for meshes in feet.
+
+## Rules that must always hold
+1. The quantities are those of the two surfaces, however they were triangulated. No ground is missed, and none is counted twice.
+2. Cut and fill never cancel each other, even inside one triangle.
+3. Ground that only one mesh covers is reported as unmeasured, and adds no cut, fill or topsoil.
+4. Every column of the zone table adds up exactly to its site total, and rounding moves no figure by a whole unit.
+5. Wherever digging turns into filling there's a boundary segment, and it says which side is which.
+6. A bad mesh is refused with the place of the fault. It never gives a quantity or crashes the estimator's program.

@@ -1,0 +1,1 @@
+// Measures cut and fill between an existing and a proposed ground surface.
