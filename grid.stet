@@ -1,0 +1,27 @@
+// Plan geometry on a grid of millionths of a unit. Points are whole numbers of steps, so the side
+// of a line that a point is on is known exactly.
+
+pub const steps_per_unit = 1_000_000
+
+pub data Point { x: Int, y: Int }
+
+// Returns twice the area of the triangle a, b, c. It's positive if c is to the left of the line
+// from a to b, and negative if it's to the right.
+pub fn turn(a: Point, b: Point, c: Point) -> i128 {
+  i128(b.x - a.x) * (c.y - a.y) - i128(b.y - a.y) * (c.x - a.x)
+}
+
+pub fn distance(a: Point, b: Point) -> F64 {
+  (dx, dy) = (F64(b.x - a.x), F64(b.y - a.y))
+  (dx * dx + dy * dy).sqrt()
+}
+
+// Returns the whole number of steps that's nearest to a length between two points of the grid.
+pub fn nearest(steps: F64) -> Int {
+  steps.round().to_int() else panic("a length on the grid fits in an Int")
+}
+
+// Returns the grid point that's nearest to `fraction` of the way from a to b.
+pub fn between(a: Point, b: Point, fraction: F64) -> Point {
+  Point { x: a.x + nearest(F64(b.x - a.x) * fraction), y: a.y + nearest(F64(b.y - a.y) * fraction) }
+}

@@ -1,0 +1,100 @@
+// Checks the caller's meshes, and puts their triangles on the grid.
+
+import ./grid { Point, nearest, steps_per_unit, turn }
+
+// The largest easting or northing, of either sign. It's beyond any map projection in meters or
+// feet, and small enough that a float still tells the grid's steps apart.
+export const max_coordinate = 100_000_000
+
+// The largest elevation, of either sign, and the largest depth of topsoil.
+export const max_elevation = 100_000
+
+// A surveyed or designed point: x is east, y is north and z is up.
+pub data Vertex { x: F64, y: F64, z: F64 }
+
+// Three positions in a list of vertices, counted from 0, in either winding.
+pub data Triangle { a: u32, b: u32, c: u32 }
+
+// A triangle of the proposed ground.
+pub data DesignTriangle {
+  a: u32,
+  b: u32,
+  c: u32,
+  // Any number that the caller uses for a work zone.
+  zone: Int,
+  // How much is stripped from the existing ground here before any cut or fill.
+  topsoil_depth: F64,
+}
+
+pub type Surface = existing | design
+
+// A position in one surface's list of vertices or of triangles.
+pub data Place { surface: Surface, index: Int }
+
+// Why the meshes were refused.
+pub type Problem =
+  // This vertex has a number that's out of range, infinite or NaN.
+  | bad_vertex(Place)
+  // This triangle names a vertex that isn't in the list.
+  | missing_vertex(Place)
+  // This triangle's topsoil depth is negative, out of range or NaN.
+  | bad_topsoil_depth(Place)
+
+// A triangle on the grid. Its corners run counterclockwise, and edge i goes from corner i to the
+// next. Heights are in grid steps too.
+pub data Facet {
+  corners: [Point; 3],
+  heights: [Int; 3],
+  // Its position in the caller's list.
+  index: Int,
+}
+
+pub fn Facet.double_area(self) -> i128 { turn(@corners[0], @corners[1], @corners[2]) }
+
+// Returns a facet for each triangle that covers any ground. One that's only a line in plan, such as
+// the face of a retaining wall, has none.
+pub fn read_facets(surface: Surface, vertices: [Vertex], triangles: [Triangle]) -> List<Facet>
+    fails Problem {
+  var facets = List<Facet>()
+  for index, triangle in triangles {
+    if max(triangle.a, max(triangle.b, triangle.c)) >= vertices.size {
+      fail :missing_vertex(Place { surface, index })
+    }
+
+    (a, a_height) = read_vertex(surface, vertices, triangle.a)
+    (b, b_height) = read_vertex(surface, vertices, triangle.b)
+    (c, c_height) = read_vertex(surface, vertices, triangle.c)
+    winding = turn(a, b, c)
+    if winding > 0 {
+      facets.push(Facet { corners: [a, b, c], heights: [a_height, b_height, c_height], index })
+    } else if winding < 0 {
+      facets.push(Facet { corners: [a, c, b], heights: [a_height, c_height, b_height], index })
+    }
+  }
+
+  facets
+}
+
+fn read_vertex(surface: Surface, vertices: [Vertex], index: Int) -> (Point, Int) fails Problem {
+  Vertex { x, y, z } = vertices[index]
+  is_in_range = x.abs() <= max_coordinate and y.abs() <= max_coordinate and z.abs() <= max_elevation
+  if not is_in_range { fail :bad_vertex(Place { surface, index }) }
+
+  (Point { x: to_steps(x), y: to_steps(y) }, to_steps(z))
+}
+
+// Returns the depth of each triangle's topsoil, in grid steps.
+pub fn read_topsoil_depths(triangles: [DesignTriangle]) -> List<Int> fails Problem {
+  var depths = List<Int>()
+  for index, triangle in triangles {
+    if not 0.0 <= triangle.topsoil_depth <= max_elevation {
+      fail :bad_topsoil_depth(Place { surface: :design, index })
+    }
+
+    depths.push(to_steps(triangle.topsoil_depth))
+  }
+
+  depths
+}
+
+fn to_steps(length: F64) -> Int { nearest(length * steps_per_unit) }

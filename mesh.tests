@@ -1,0 +1,57 @@
+const corner = [
+  Vertex { x: 0.0, y: 0.0, z: 1.0 },
+  Vertex { x: 2.0, y: 0.0, z: 2.0 },
+  Vertex { x: 0.0, y: 1.000_000_6, z: -3.0 },
+]
+
+const first = Triangle { a: 0, b: 1, c: 2 }
+
+test "a triangle is put on the grid, counterclockwise, whichever way it was wound" {
+  facet = Facet {
+    corners: [Point { x: 0, y: 0 }, Point { x: 2_000_000, y: 0 }, Point { x: 0, y: 1_000_001 }],
+    heights: [1_000_000, 2_000_000, -3_000_000],
+    index: 0,
+  }
+
+  expect read_facets(:existing, corner, [each(first, Triangle { a: 0, b: 2, c: 1 })]) == [facet]
+}
+
+test "a triangle with no area in plan is left out, and the others keep their positions" {
+  facets = read_facets(:design, corner, [Triangle { a: 0, b: 1, c: 1 }, first])
+  expect facets.map(facet => facet.index) == [1]
+}
+
+test "a triangle that names a missing vertex is refused" {
+  bad = each(Triangle { ..first, a: 3 }, Triangle { ..first, b: 3 }, Triangle { ..first, c: 3 })
+  expect read_facets(:design, corner, [first, bad]) fails :missing_vertex(Place {
+    surface: :design,
+    index: 1,
+  })
+}
+
+test "a vertex that's out of range is refused, but only if a triangle uses it" {
+  scale = each(F64.nan(), F64.infinity(), 1.000_001, -1.000_001)
+  bad = each(
+    Vertex { x: scale * max_coordinate, y: 0.0, z: 0.0 },
+    Vertex { x: 0.0, y: scale * max_coordinate, z: 0.0 },
+    Vertex { x: 0.0, y: 0.0, z: scale * max_elevation },
+  )
+
+  vertices = [corner[0], corner[1], corner[2], bad]
+  expect read_facets(:existing, vertices, [first]).size == 1
+  expect read_facets(:existing, vertices, [Triangle { ..first, b: 3 }]) fails :bad_vertex(Place {
+    surface: :existing,
+    index: 3,
+  })
+}
+
+test "a topsoil depth has to be a number from 0 up" {
+  good = DesignTriangle { a: 0, b: 1, c: 2, zone: 1, topsoil_depth: 0.15 }
+  expect read_topsoil_depths([good, DesignTriangle { ..good, topsoil_depth: 0.0 }]) == [150_000, 0]
+
+  bad = DesignTriangle { ..good, topsoil_depth: each(-0.001, 100_001.0, F64.nan()) }
+  expect read_topsoil_depths([good, bad]) fails :bad_topsoil_depth(Place {
+    surface: :design,
+    index: 1,
+  })
+}
