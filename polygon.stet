@@ -1,0 +1,41 @@
+// A small convex patch of ground, with the depth to be dug at each of its corners.
+
+import ./grid { Point, turn }
+
+// The depth is how far one surface is above another, in grid steps.
+pub data Corner { point: Point, depth: Int }
+
+// Two triangles overlap in at most six corners. A part of that keeps some of them, and gains at
+// most two for each one that it loses.
+const max_corners = 9
+
+// The corners run counterclockwise. They're stored inline, since a site has millions of polygons.
+pub type Polygon {
+  slots: [Corner; max_corners] = [Corner { point: Point { x: 0, y: 0 }, depth: 0 }; max_corners],
+  pub readonly size: Size = 0,
+} where size <= max_corners
+
+pub fn Polygon.new() -> Polygon { Polygon {} }
+
+pub fn Polygon.corners(self) -> [Corner] { @slots[..@size] }
+
+pub fn Polygon.push(edit self, corner: Corner) {
+  @slots[@size] = corner
+  @size += 1
+}
+
+// Returns the corners at the two ends of an edge.
+pub fn Polygon.edge(self, at: Int) -> (Corner, Corner) {
+  (@slots[at], @slots[if at + 1 == @size { 0 } else { at + 1 }])
+}
+
+// Rounding its corners to the grid can turn a polygon that's under a step wide inside out, and it
+// then has no area.
+pub fn Polygon.double_area(self) -> i128 {
+  var total: i128 = 0
+  for i in 2..@size {
+    total += turn(@slots[0].point, @slots[i - 1].point, @slots[i].point)
+  }
+
+  max(total, 0)
+}
