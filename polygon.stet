@@ -39,3 +39,14 @@ pub fn Polygon.double_area(self) -> i128 {
 
   max(total, 0)
 }
+
+// Returns six times the volume between the two surfaces. It's negative where the depths are.
+pub fn Polygon.sixfold_volume(self) -> i128 {
+  var total: i128 = 0
+  for i in 2..@size {
+    (a, b, c) = (@slots[0], @slots[i - 1], @slots[i])
+    total += turn(a.point, b.point, c.point) * (a.depth + b.depth + c.depth)
+  }
+
+  total
+}
