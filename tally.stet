@@ -1,0 +1,139 @@
+// Adds up a zone's ground exactly, and rounds the zones into a table.
+
+import ./grid { steps_per_unit }
+import ./parts { Part }
+import ./rounding { is_adjacent, is_nearest, round_column }
+
+// What the meshes are measured in, which decides what's reported.
+pub type Units =
+  // Volumes are in cubic meters, and areas in square meters.
+  | meters
+  // Volumes are in cubic yards, and areas in square feet.
+  | feet
+
+// One whole unit of the report, as a Tally counts it.
+pub const area_unit: i128 = 2 * steps_per_unit * steps_per_unit
+const cubed_unit: i128 = 6 * steps_per_unit * steps_per_unit * steps_per_unit
+
+pub table volume_unit(units: Units) -> i128 {
+  :meters => cubed_unit
+  :feet   => 27 * cubed_unit
+}
+
+type Amount = i128 where it >= 0
+
+// A zone's quantities in grid steps. Volumes are six times their size and areas are twice theirs,
+// which keeps them whole numbers.
+pub type Tally {
+  pub readonly zone: Int,
+  pub readonly cut: Amount = 0,
+  pub readonly fill: Amount = 0,
+  pub readonly topsoil: Amount = 0,
+  pub readonly measured_area: Amount = 0,
+  pub readonly unmeasured_area: Amount = 0,
+}
+  // Cut and fill never cancel: nothing ever takes away from either.
+  claim every method { @cut >= old @cut and @fill >= old @fill }
+  // Only ground that both meshes cover has any volume.
+  claim every method except [add_part] {
+    @cut == old @cut and @fill == old @fill and @topsoil == old @topsoil
+  }
+
+pub fn Tally.new(zone: Int) -> Tally { Tally { zone } }
+
+pub fn Tally.add_part(edit self, part: Part, topsoil_depth: Int) {
+  require topsoil_depth >= 0
+  claim @cut == old @cut + (if part.work is :cut { part.sixfold_volume() } else { 0 })
+  claim @fill == old @fill + (if part.work is :fill { part.sixfold_volume() } else { 0 })
+
+  double_area = part.shape.double_area()
+  @measured_area += double_area
+  @topsoil += 3 * double_area * topsoil_depth
+  match part.work {
+    :cut => @cut += part.sixfold_volume()
+    :fill => @fill += part.sixfold_volume()
+    :on_grade => {}
+  }
+}
+
+pub fn Tally.add_unmeasured(edit self, double_area: i128) {
+  require double_area >= 0
+
+  @unmeasured_area += double_area
+}
+
+// Volumes and plan areas, in whole units.
+pub data Quantities {
+  // What has to be dug out, below the topsoil.
+  cut: Int,
+  // What has to be brought in, from the stripped ground up.
+  fill: Int,
+  // What's stripped from the measured area.
+  topsoil: Int,
+  // The area that both meshes cover.
+  measured_area: Int,
+  // The area that the design covers and the existing mesh doesn't.
+  unmeasured_area: Int,
+}
+
+pub data ZoneRow { zone: Int, quantities: Quantities }
+
+pub spec fn adds_up(rows: [ZoneRow], total: Quantities) -> Bool {
+  rows.sum(row => row.quantities.cut) == total.cut
+    and rows.sum(row => row.quantities.fill) == total.fill
+    and rows.sum(row => row.quantities.topsoil) == total.topsoil
+    and rows.sum(row => row.quantities.measured_area) == total.measured_area
+    and rows.sum(row => row.quantities.unmeasured_area) == total.unmeasured_area
+}
+
+// Returns a row for each tally, and the site's totals.
+pub fn round_table(tallies: [Tally], units: Units) -> (List<ZoneRow>, Quantities) {
+  spec rows = result.0
+  spec total = result.1
+  claim adds_up(rows, total)
+  claim rows.size == tallies.size
+
+  // Adding up isn't bought by moving a figure: the totals are the nearest whole numbers, and no
+  // zone is off by a whole unit.
+  claim is_nearest(total.cut, tallies.sum(tally => tally.cut), volume_unit(units))
+  claim is_nearest(total.fill, tallies.sum(tally => tally.fill), volume_unit(units))
+  claim is_nearest(total.topsoil, tallies.sum(tally => tally.topsoil), volume_unit(units))
+  claim is_nearest(total.measured_area, tallies.sum(tally => tally.measured_area), area_unit)
+  claim is_nearest(total.unmeasured_area, tallies.sum(tally => tally.unmeasured_area), area_unit)
+  claim every i, tally in tallies {
+    rows[i].zone == tally.zone
+      and is_adjacent(rows[i].quantities.cut, tally.cut, volume_unit(units))
+      and is_adjacent(rows[i].quantities.fill, tally.fill, volume_unit(units))
+      and is_adjacent(rows[i].quantities.topsoil, tally.topsoil, volume_unit(units))
+      and is_adjacent(rows[i].quantities.measured_area, tally.measured_area, area_unit)
+      and is_adjacent(rows[i].quantities.unmeasured_area, tally.unmeasured_area, area_unit)
+  }
+
+  cut = round_column(tallies.map(tally => i128(tally.cut)), volume_unit(units))
+  fill = round_column(tallies.map(tally => i128(tally.fill)), volume_unit(units))
+  topsoil = round_column(tallies.map(tally => i128(tally.topsoil)), volume_unit(units))
+  measured = round_column(tallies.map(tally => i128(tally.measured_area)), area_unit)
+  unmeasured = round_column(tallies.map(tally => i128(tally.unmeasured_area)), area_unit)
+
+  zones = List.filled_by(tallies.size, i => ZoneRow {
+    zone: tallies[i].zone,
+    quantities: Quantities {
+      cut: cut.rows[i],
+      fill: fill.rows[i],
+      topsoil: topsoil.rows[i],
+      measured_area: measured.rows[i],
+      unmeasured_area: unmeasured.rows[i],
+    },
+  })
+
+  (
+    zones,
+    Quantities {
+      cut: cut.total,
+      fill: fill.total,
+      topsoil: topsoil.total,
+      measured_area: measured.total,
+      unmeasured_area: unmeasured.total,
+    },
+  )
+}
