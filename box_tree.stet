@@ -99,7 +99,7 @@ pub fn BoxTree.find(self, is_wanted: fn(Bounds) -> Bool) -> List<Int> {
 
 fn BoxTree.collect(
   self,
-  level: Int,
+  level: Size,
   group: Int,
   is_wanted: fn(Bounds) -> Bool,
   edit found: List<Int>,

@@ -1,5 +1,6 @@
 // Checks the caller's meshes, and puts their triangles on the grid.
 
+import ./box_tree { Bounds, BoxTree }
 import ./grid { Point, nearest, steps_per_unit, turn }
 
 // The largest easting or northing, of either sign. It's beyond any map projection in meters or
@@ -8,6 +9,9 @@ export const max_coordinate = 100_000_000
 
 // The largest elevation, of either sign, and the largest depth of topsoil.
 export const max_elevation = 100_000
+
+// The largest area of a design, in square units. It keeps the deepest cut's volume within 64 bits.
+export const max_design_area = 10_000_000_000_000
 
 // A surveyed or designed point: x is east, y is north and z is up.
 pub data Vertex { x: F64, y: F64, z: F64 }
@@ -39,6 +43,8 @@ pub type Problem =
   | missing_vertex(Place)
   // This triangle's topsoil depth is negative, out of range or NaN.
   | bad_topsoil_depth(Place)
+  // The design covers more than `max_design_area`.
+  | design_too_large
 
 // A triangle on the grid. Its corners run counterclockwise, and edge i goes from corner i to the
 // next. Heights are in grid steps too.
@@ -51,9 +57,19 @@ pub data Facet {
 
 pub fn Facet.double_area(self) -> i128 { turn(@corners[0], @corners[1], @corners[2]) }
 
+// The tree's items are the facets.
+pub type Mesh { pub readonly facets: List<Facet>, pub readonly tree: BoxTree }
+
+pub fn Mesh.read(surface: Surface, vertices: [Vertex], triangles: [Triangle]) -> Mesh
+    fails Problem {
+  facets = read_facets(surface, vertices, triangles)
+  tree = BoxTree(facets.map(facet => Bounds.around(facet.corners)))
+  Mesh { facets, tree }
+}
+
 // Returns a facet for each triangle that covers any ground. One that's only a line in plan, such as
 // the face of a retaining wall, has none.
-pub fn read_facets(surface: Surface, vertices: [Vertex], triangles: [Triangle]) -> List<Facet>
+fn read_facets(surface: Surface, vertices: [Vertex], triangles: [Triangle]) -> List<Facet>
     fails Problem {
   var facets = List<Facet>()
   for index, triangle in triangles {

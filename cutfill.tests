@@ -1,0 +1,87 @@
+import ./mesh { Place }
+import ./samples { Design, Ground, one_zone, square }
+
+fn report_of(ground: Ground, design: Design, units: Units = :meters) -> Report {
+  measure(ground.vertices, ground.triangles, design.vertices, design.triangles, units)
+}
+
+const nothing_measured = Quantities {
+  cut: 0,
+  fill: 0,
+  topsoil: 0,
+  measured_area: 0,
+  unmeasured_area: 0,
+}
+
+test "a level pad on a slope has equal cut and fill, however the meshes are divided or placed" {
+  (x, y) = each((0.0, 0.0), (32_612_345.678, -5_432_109.876))
+  slope = square(x, y, 100.0, each(1, 2, 7), (east, _) => 200.0 + (east - x) / 10.0)
+  pad = square(x + 20.0, y + 10.0, 60.0, each(1, 2, 5), (_, _) => 205.0)
+  report = report_of(slope, one_zone(pad))
+  expect report.total
+    == Quantities { ..nothing_measured, cut: 2700, fill: 2700, measured_area: 3600 }
+  expect report.existing_only_area == 6400
+}
+
+test "topsoil is stripped first, and feet give cubic yards" {
+  ground = square(0.0, 0.0, 90.0, 2, (_, _) => 100.0)
+  design = one_zone(square(0.0, 0.0, 90.0, 3, (_, _) => 102.0), topsoil_depth: 0.5)
+  expect report_of(ground, design, :feet).total
+    == Quantities { ..nothing_measured, fill: 750, topsoil: 150, measured_area: 8100 }
+}
+
+test "ground that only one mesh covers is unmeasured, and has no volume" {
+  ground = square(0.0, 0.0, 10.0, 3, (_, _) => 5.0)
+  report = report_of(ground, one_zone(square(6.0, 5.0, 20.0, 2, (_, _) => 1.0), topsoil_depth: 1.0))
+  expect report.total
+    == Quantities { cut: 60, fill: 0, topsoil: 20, measured_area: 20, unmeasured_area: 380 }
+  expect report.existing_only_area == 80
+}
+
+test "meshes that are apart, only touch or are empty have nothing measured" {
+  ground = square(0.0, 0.0, 10.0, 2, (_, _) => 5.0)
+  design = one_zone(square(each(10.0, 50.0), 0.0, 4.0, 1, (_, _) => 1.0), topsoil_depth: 1.0)
+  expect report_of(ground, design).total == Quantities { ..nothing_measured, unmeasured_area: 16 }
+  expect report_of(Ground {}, design).total
+    == Quantities { ..nothing_measured, unmeasured_area: 16 }
+
+  report = report_of(ground, Design {})
+  expect report.zones == []
+    and report.total == nothing_measured
+    and report.existing_only_area == 100
+}
+
+test "zones are listed in order, and add up where rounding each alone would lose a unit" {
+  var design = Design {}
+  for at, zone in [30, -2, 7] {
+    design = design.and_zone(zone, square(F64(at), 0.0, 1.0, 1, (_, _) => -1.4))
+  }
+
+  design = design.and_zone(9, square(0.0, 0.0, 0.0, 1, (_, _) => 0.0))
+  report = report_of(square(0.0, 0.0, 3.0, 1, (_, _) => 0.0), design)
+  expect report.zones.map(row => (row.zone, row.quantities.cut))
+    == [(-2, 2), (7, 1), (9, 0), (30, 1)]
+  expect report.total.cut == 4
+}
+
+test "a problem names the mesh that has it" {
+  good = square(0.0, 0.0, 1.0, 1, (_, _) => 0.0)
+  bad = square(0.0, 0.0, 1.0, 1, (x, y) => if x + y == 2.0 { F64.nan() } else { 0.0 })
+  expect report_of(bad, one_zone(good)) fails :bad_vertex(Place { surface: :existing, index: 3 })
+  expect report_of(good, one_zone(bad)) fails :bad_vertex(Place { surface: :design, index: 3 })
+}
+
+test "the largest design can be filled from the lowest ground, and a larger one is refused" {
+  ground = square(-100_000_000.0, -100_000_000.0, 200_000_000.0, 1, (_, _) => -100_000.0)
+  design = Design {}
+    .and_zone(1, square(0.0, 0.0, 3_000_000.0, 1, (_, _) => 100_000.0), 100_000.0)
+    .and_zone(1, square(-1_000_000.0, 0.0, 1_000_000.0, 1, (_, _) => 100_000.0), 100_000.0)
+
+  report = report_of(ground, design)
+  expect report.total.fill == 3_000_000_000_000_000_000
+  expect report.total.topsoil == 1_000_000_000_000_000_000
+  expect report.existing_only_area == 39_990_000_000_000_000
+
+  larger = design.and_zone(2, square(-1.0, -1.0, 1.0, 1, (_, _) => 0.0))
+  expect report_of(ground, larger) fails :design_too_large
+}
