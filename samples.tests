@@ -1,5 +1,6 @@
 // Meshes for tests.
 
+import random
 import ./mesh { DesignTriangle, Triangle, Vertex }
 
 pub data Ground { vertices: List<Vertex> = [], triangles: List<Triangle> = [] }
@@ -36,4 +37,47 @@ pub fn Design.and_zone(take self, zone: Int, patch: Ground, topsoil_depth: F64 =
 
 pub fn one_zone(patch: Ground, topsoil_depth: F64 = 0.0) -> Design {
   Design {}.and_zone(1, patch, topsoil_depth)
+}
+
+// On a lattice, two meshes share many corners, edges and heights. Scattered ones share none.
+pub type Layout = lattice | scattered
+
+// A rough square that's 12 wide, with random diagonals and windings. One in `hole_odds` of its
+// triangles is missing, or none if that's 0.
+pub fn rough_ground(edit rng: random.Rng, layout: Layout, hole_odds: Int) -> Ground {
+  cells = [1, 2, 3, 4, 6][rng.below(5)]
+  (x, y) = (F64(rng.below(3)), F64(rng.below(3)))
+  var ground = square(x, y, 12.0, cells, (_, _) => F64(rng.below(3)))
+  if layout is :scattered {
+    for edit vertex in ground.vertices {
+      vertex.x += (rng.float() - 0.5) * 0.9
+      vertex.y += (rng.float() - 0.5) * 0.9
+      vertex.z += rng.float()
+    }
+  }
+
+  for at in 0..ground.triangles.size by 2 {
+    if rng.below(2) == 0 { continue }
+    (Triangle { a, b, c }, d) = (ground.triangles[at], ground.triangles[at + 1].c)
+    ground.triangles[at] = Triangle { a: b, b: a, c: d }
+    ground.triangles[at + 1] = Triangle { a: d, b, c }
+  }
+
+  if hole_odds > 0 { ground.triangles.retain(_ => rng.below(hole_odds) > 0) }
+  rng.shuffle(edit ground.triangles)
+  ground
+}
+
+// Gives each triangle of a rough ground one of three zones, and one of three depths of topsoil.
+pub fn rough_design(edit rng: random.Rng, layout: Layout, hole_odds: Int) -> Design {
+  ground = rough_ground(edit rng, layout, hole_odds)
+  triangles = ground.triangles.map(t => DesignTriangle {
+    a: t.a,
+    b: t.b,
+    c: t.c,
+    zone: rng.below(3),
+    topsoil_depth: [0.0, 0.0, 0.5, 1.0][rng.below(4)],
+  })
+
+  Design { vertices: ground.vertices, triangles }
 }
