@@ -107,6 +107,8 @@ fn BoxTree.collect(
   boxes = @levels[level]
   for at in group * fanout..min((group + 1) * fanout, boxes.size) {
     if not is_wanted(boxes[at]) { continue }
+
+    // allow(may-not-terminate): each call goes down a level, and a billion items have ten levels.
     if level == 0 { found.push(@order[at]) } else { @collect(level - 1, at, is_wanted, edit found) }
   }
 }
