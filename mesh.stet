@@ -1,7 +1,7 @@
 // Checks the caller's meshes, and puts their triangles on the grid.
 
 import ./box_tree { Bounds, BoxTree }
-import ./grid { Point, nearest, steps_per_unit, turn }
+import ./grid { Point, distance, nearest, seam_tolerance, steps_per_unit, turn }
 
 // The largest easting or northing, of either sign. It's beyond any map projection in meters or
 // feet, and small enough that a float still tells the grid's steps apart.
@@ -35,6 +35,9 @@ pub type Surface = existing | design
 // A position in one surface's list of vertices or of triangles.
 pub data Place { surface: Surface, index: Int }
 
+// The positions of two triangles in one surface's list, with the earlier one first.
+pub data TrianglePair { surface: Surface, first: Int, second: Int }
+
 // Why the meshes were refused.
 pub type Problem =
   // This vertex has a number that's out of range, infinite or NaN.
@@ -43,6 +46,8 @@ pub type Problem =
   | missing_vertex(Place)
   // This triangle's topsoil depth is negative, out of range or NaN.
   | bad_topsoil_depth(Place)
+  // These triangles cover the same ground, which would be counted twice.
+  | overlap(TrianglePair)
   // The design covers more than `max_design_area`.
   | design_too_large
 
@@ -57,14 +62,34 @@ pub data Facet {
 
 pub fn Facet.double_area(self) -> i128 { turn(@corners[0], @corners[1], @corners[2]) }
 
-// The tree's items are the facets.
+// Facets that don't overlap, and a tree that has them as its items.
 pub type Mesh { pub readonly facets: List<Facet>, pub readonly tree: BoxTree }
 
 pub fn Mesh.read(surface: Surface, vertices: [Vertex], triangles: [Triangle]) -> Mesh
     fails Problem {
   facets = read_facets(surface, vertices, triangles)
   tree = BoxTree(facets.map(facet => Bounds.around(facet.corners)))
+  for at in tree.order {
+    facet = facets[at]
+    for near in tree.find_in_triangle(facet.corners) {
+      other = facets[near]
+      if near > at and not (facet.shuts_out(other) or other.shuts_out(facet)) {
+        fail :overlap(TrianglePair { surface, first: facet.index, second: other.index })
+      }
+    }
+  }
+
   Mesh { facets, tree }
+}
+
+// Says whether one of the facet's edges has all of `other` outside it, give or take a seam.
+fn Facet.shuts_out(self, other: Facet) -> Bool {
+  [a, b, c] = @corners
+  [p, q, r] = other.corners
+  [(a, b), (b, c), (c, a)].any(((from, to)) => {
+    intrusion = max(turn(from, to, p), max(turn(from, to, q), turn(from, to, r)))
+    intrusion <= 0 or F64(intrusion) <= seam_tolerance * distance(from, to)
+  })
 }
 
 // Returns a facet for each triangle that covers any ground. One that's only a line in plan, such as

@@ -55,3 +55,43 @@ test "a topsoil depth has to be a number from 0 up" {
     index: 1,
   })
 }
+
+fn flat_mesh(points: [(F64, F64)], triangles: [Triangle]) -> Mesh {
+  Mesh.read(:design, points.map(((x, y)) => Vertex { x, y, z: 0.0 }), triangles)
+}
+
+test "a triangle that's repeated, folded over, inside another or across it is refused" {
+  points = [
+    (0.0, 0.0),
+    (9.0, 0.0),
+    (0.0, 9.0),
+    (1.0, 1.0),
+    (2.0, 1.0),
+    (1.0, 2.0),
+    (-1.0, 4.0),
+    (9.0, 4.0),
+    (9.0, 5.0),
+  ]
+  other = each(
+    first,
+    Triangle { a: 0, b: 1, c: 3 },
+    Triangle { a: 3, b: 4, c: 5 },
+    Triangle { a: 6, b: 7, c: 8 },
+  )
+  line = Triangle { a: 0, b: 0, c: 1 }
+  expect flat_mesh(points, each([first, line, other], [other, line, first])) fails :overlap(
+    TrianglePair { surface: :design, first: 0, second: 2 }
+  )
+}
+
+test "a vertex that's rounded just over its neighbor's edge is a seam, and not an overlap" {
+  triangles = [first, Triangle { a: 0, b: 3, c: 4 }, Triangle { a: 3, b: 1, c: 4 }]
+  expect flat_mesh(
+    [(0.0, 0.0), (9.0, 0.0), (0.0, 9.0), (4.0, 0.0019), (4.0, -5.0)],
+    triangles,
+  ) succeeds
+  expect flat_mesh(
+    [(0.0, 0.0), (9.0, 0.0), (0.0, 9.0), (4.0, 0.0021), (4.0, -5.0)],
+    triangles,
+  ) fails :overlap(_)
+}
