@@ -19,6 +19,13 @@ fn Bounds.union(self, other: Bounds) -> Bounds {
   }
 }
 
+pub fn Bounds.widened(self, margin: Int) -> Bounds {
+  Bounds {
+    low: Point { x: @low.x - margin, y: @low.y - margin },
+    high: Point { x: @high.x + margin, y: @high.y + margin },
+  }
+}
+
 pub fn Bounds.meets(self, other: Bounds) -> Bool {
   (@low.x <= other.high.x)
     & (other.low.x <= @high.x)

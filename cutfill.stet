@@ -1,5 +1,6 @@
 // Measures cut and fill between an existing and a proposed ground surface.
 
+import ./boundary { Segment }
 import ./mesh { DesignTriangle, Problem, Triangle, Vertex }
 import ./rounding { round_nearest }
 import ./site { take_off }
@@ -12,6 +13,8 @@ pub data Report {
   total: Quantities,
   // The unmeasured area that the existing mesh covers and the design doesn't. It's in no zone.
   existing_only_area: Int,
+  // Where cut, fill and ground that's on grade meet each other, in no particular order.
+  boundaries: List<Segment>,
 }
 
 // Overlays the existing ground and the design, and totals the earthwork between them. The meshes
@@ -27,5 +30,10 @@ export fn measure(
 
   takeoff = take_off(existing_vertices, existing_triangles, design_vertices, design_triangles)
   (zones, total) = round_table(takeoff.tallies, units)
-  Report { zones, total, existing_only_area: round_nearest(takeoff.existing_only_area, area_unit) }
+  Report {
+    zones,
+    total,
+    existing_only_area: round_nearest(takeoff.existing_only_area, area_unit),
+    boundaries: take takeoff.boundaries,
+  }
 }

@@ -88,7 +88,7 @@ fn Facet.shuts_out(self, other: Facet) -> Bool {
   [p, q, r] = other.corners
   [(a, b), (b, c), (c, a)].any(((from, to)) => {
     intrusion = max(turn(from, to, p), max(turn(from, to, q), turn(from, to, r)))
-    intrusion <= 0 or F64(intrusion) <= seam_tolerance * distance(from, to)
+    intrusion <= 0 or F64(intrusion) <= F64(seam_tolerance) * distance(from, to)
   })
 }
 

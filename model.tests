@@ -11,7 +11,7 @@ pub data Measures {
   unmeasured_area: F64 = 0.0,
 }
 
-data Spot { x: F64, y: F64 }
+pub data Spot { x: F64, y: F64 }
 
 // Returns the measures of each zone, and the area that only the existing ground covers.
 pub fn plain_measures(ground: Ground, design: Design) -> (Map<Int, Measures>, F64) {
@@ -47,6 +47,27 @@ pub fn plain_measures(ground: Ground, design: Design) -> (Map<Int, Measures>, F6
   }
 
   (zones, existing_only)
+}
+
+// Returns how far the stripped ground is above the design, if both cover the spot.
+pub fn plain_depth(ground: Ground, design: Design, spot: Spot) -> F64? {
+  for t in design.triangles {
+    above = [design.vertices[t.a], design.vertices[t.b], design.vertices[t.c]]
+    if not covers(above, spot) { continue }
+
+    for e in ground.triangles {
+      below = [ground.vertices[e.a], ground.vertices[e.b], ground.vertices[e.c]]
+      if covers(below, spot) {
+        return height(below, spot) - t.topsoil_depth - height(above, spot)
+      }
+    }
+  }
+
+  none
+}
+
+fn covers(triangle: [Vertex; 3], spot: Spot) -> Bool {
+  [0, 1, 2].all(i => weight(triangle, i, spot) >= 0.0)
 }
 
 fn plan(triangle: [Vertex; 3]) -> List<Spot> { triangle.map(v => Spot { x: v.x, y: v.y }) }

@@ -1,5 +1,6 @@
 // Overlays the two meshes, one design facet at a time.
 
+import ./boundary { Boundaries, Segment }
 import ./grid { distance }
 import ./mesh {
   DesignTriangle, Facet, Mesh, Problem, Triangle, Vertex, max_design_area, read_topsoil_depths,
@@ -14,6 +15,7 @@ pub data Takeoff {
   tallies: List<Tally>,
   // Twice the area that only the existing mesh covers, in grid steps.
   existing_only_area: i128,
+  boundaries: List<Segment>,
 }
 
 pub fn take_off(
@@ -37,7 +39,7 @@ pub fn take_off(
   var zones = Map<Int, Tally>()
   for triangle in design_triangles { _ = zones.get_or_insert(triangle.zone, Tally(triangle.zone)) }
 
-  var existing_covered = List.filled(existing.facets.size, i128(0))
+  var existing_covered = List.filled(existing.facets.size, i128(0)), boundaries = Boundaries()
   for at in design.tree.order {
     facet = design.facets[at]
     topsoil_depth = topsoil_depths[facet.index]
@@ -51,7 +53,11 @@ pub fn take_off(
 
       (first, second) = split(piece, topsoil_depth)
       tally.add_part(first, topsoil_depth)
-      if second is some(part) { tally.add_part(part, topsoil_depth) }
+      boundaries.add(first)
+      if second is some(part) {
+        tally.add_part(part, topsoil_depth)
+        boundaries.add(part)
+      }
     }
 
     tally.add_unmeasured(uncovered(facet, covered))
@@ -59,7 +65,11 @@ pub fn take_off(
 
   var existing_only_area: i128 = 0
   for at, facet in existing.facets { existing_only_area += uncovered(facet, existing_covered[at]) }
-  Takeoff { tallies: zones.values().sorted_by(tally => tally.zone), existing_only_area }
+  Takeoff {
+    tallies: zones.values().sorted_by(tally => tally.zone),
+    existing_only_area,
+    boundaries: boundaries.finish(),
+  }
 }
 
 // Returns twice the area of a facet that its pieces leave bare. Their corners were rounded to the
