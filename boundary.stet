@@ -5,7 +5,7 @@
 // pair with different work on its two sides is a boundary.
 
 import ./box_tree { Bounds, BoxTree }
-import ./grid { Point, distance, seam_tolerance, steps_per_unit, turn }
+import ./grid { Point, distance, is_hairline, seam_tolerance, steps_per_unit, turn }
 import ./parts { Part, Work }
 
 // A point in the meshes' own coordinates.
@@ -28,6 +28,10 @@ pub type Boundaries {
 pub fn Boundaries.new() -> Boundaries { Boundaries {} }
 
 pub fn Boundaries.add(edit self, part: Part) {
+  // A hairline lies between two edges that were meant to coincide. Its neighbors meet each other
+  // across it, as they would across any seam.
+  if is_hairline(part.shape.double_area(), part.shape.perimeter()) { return }
+
   for at in 0..part.shape.size {
     (from, to) = part.shape.edge(at)
     if from.point == to.point { continue }

@@ -1,6 +1,8 @@
 import random
 import ./model { Spot, plain_depth }
-import ./samples { Design, Ground, Layout, one_zone, rough_design, rough_ground, square }
+import ./samples {
+  Design, Ground, Layout, one_zone, rotate, rotated, rough_design, rough_ground, square,
+}
 import ./site { take_off }
 
 fn boundaries_of(ground: Ground, design: Design) -> List<Segment> {
@@ -29,6 +31,22 @@ test "the line where the surfaces cross is given once, even along an edge of a m
   slope = square(0.0, 0.0, 10.0, each(1, 2, 5), (x, _) => 5.0 - x)
   pad = one_zone(square(0.0, 0.0, 10.0, each(1, 2, 4), (_, _) => 0.0))
   expect run_north(boundaries_of(slope, pad), 5.0, :cut, :fill)
+}
+
+test "a boundary along both meshes' edges is still one line after the site is turned" {
+  var slope = square(0.0, 0.0, 10.0, 2, (x, _) => 5.0 - x)
+  var pad = one_zone(square(0.0, 0.0, 10.0, 6, (_, _) => 0.0))
+  angle = F64(each(1..30)) / 5.0
+  rotate(edit slope.vertices, angle)
+  rotate(edit pad.vertices, angle)
+
+  var length = 0.0
+  for s in boundaries_of(slope, pad) {
+    expect s.left == :cut and s.right == :fill
+    length += (s.to.x - s.from.x).hypot(s.to.y - s.from.y)
+  }
+
+  expect (length - 10.0).abs() < 0.000_1
 }
 
 test "a wall or a change in topsoil is a boundary if the work changes there" {
@@ -87,13 +105,20 @@ test "someone who walks over a rough site can tell the work from the boundaries 
   seed: u32,
 ) {
   var rng = random.new(seed)
-  ground = rough_ground(edit rng, each(Layout.all), hole_odds: 0)
-  design = rough_design(edit rng, each(Layout.all), hole_odds: 0)
+  var ground = rough_ground(edit rng, each(Layout.all), hole_odds: 0)
+  var design = rough_design(edit rng, each(Layout.all), hole_odds: 0)
+  angle = each(0.0, 6.3) * rng.float()
+  rotate(edit ground.vertices, angle)
+  rotate(edit design.vertices, angle)
   segments = boundaries_of(ground, design)
   expect segments.all(s => s.from != s.to and Int(s.left) < Int(s.right))
 
   // Both meshes cover all of these spots.
-  spots = List.filled_by(20, _ => Spot { x: 2.5 + 9.0 * rng.float(), y: 2.5 + 9.0 * rng.float() })
+  spots = List.filled_by(20, _ => {
+    (x, y) = rotated(2.5 + 9.0 * rng.float(), 2.5 + 9.0 * rng.float(), angle)
+    Spot { x, y }
+  })
+
   for i in 1..spots.size {
     var work = plain_work(ground, design, spots[i - 1]) else continue
     destination = plain_work(ground, design, spots[i]) else continue

@@ -1,6 +1,6 @@
 // A small convex patch of ground, with the depth to be dug at each of its corners.
 
-import ./grid { Point, turn }
+import ./grid { Point, distance, turn }
 
 // The depth is how far one surface is above another, in grid steps.
 pub data Corner { point: Point, depth: Int }
@@ -38,6 +38,16 @@ pub fn Polygon.double_area(self) -> i128 {
   }
 
   max(total, 0)
+}
+
+pub fn Polygon.perimeter(self) -> F64 {
+  var total = 0.0
+  for at in 0..@size {
+    (from, to) = @edge(at)
+    total += distance(from.point, to.point)
+  }
+
+  total
 }
 
 // Returns six times the volume between the two surfaces. It's negative where the depths are.

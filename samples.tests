@@ -81,3 +81,13 @@ pub fn rough_design(edit rng: random.Rng, layout: Layout, hole_odds: Int) -> Des
 
   Design { vertices: ground.vertices, triangles }
 }
+
+// Turning a lattice takes it off the grid. Edges that ran along each other, or through a vertex,
+// then miss by a fraction of a step.
+pub fn rotate(edit vertices: [Vertex], angle: F64) {
+  for edit vertex in vertices { (vertex.x, vertex.y) = rotated(vertex.x, vertex.y, angle) }
+}
+
+pub fn rotated(x: F64, y: F64, angle: F64) -> (F64, F64) {
+  (x * angle.cos() - y * angle.sin(), x * angle.sin() + y * angle.cos())
+}

@@ -1,7 +1,7 @@
 // Overlays the two meshes, one design facet at a time.
 
 import ./boundary { Boundaries, Segment }
-import ./grid { distance }
+import ./grid { distance, is_hairline }
 import ./mesh {
   DesignTriangle, Facet, Mesh, Problem, Triangle, Vertex, max_design_area, read_topsoil_depths,
 }
@@ -72,14 +72,13 @@ pub fn take_off(
   }
 }
 
-// Returns twice the area of a facet that its pieces leave bare. Their corners were rounded to the
-// grid, so a strip that's a step wide around its edges doesn't count. Otherwise a million covered
-// facets would add up to some unmeasured ground.
+// Returns twice the area of a facet that its pieces leave bare. A hairline doesn't count, or a
+// million covered facets would add up to some unmeasured ground.
 fn uncovered(facet: Facet, covered: i128) -> i128 {
   claim result >= 0
 
   [a, b, c] = facet.corners
   perimeter = distance(a, b) + distance(b, c) + distance(c, a)
   bare = facet.double_area() - covered
-  if bare > 0 and F64(bare) > 2.0 * perimeter { bare } else { 0 }
+  if is_hairline(bare, perimeter) { 0 } else { bare }
 }

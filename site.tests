@@ -1,6 +1,6 @@
 import random
 import ./model { plain_measures }
-import ./samples { Design, Ground, Layout, one_zone, rough_design, rough_ground, square }
+import ./samples { Design, Ground, Layout, one_zone, rotate, rough_design, rough_ground, square }
 import ./tally { volume_unit }
 
 fn takeoff_of(ground: Ground, design: Design) -> Takeoff {
@@ -14,8 +14,11 @@ fn agrees(amount: i128, unit: i128, expected: F64) -> Bool {
 
 test "rough sites with holes have the quantities that the plain version finds" (seed: u32) {
   var rng = random.new(seed)
-  ground = rough_ground(edit rng, each(Layout.all), hole_odds: 6)
-  design = rough_design(edit rng, each(Layout.all), hole_odds: 6)
+  var ground = rough_ground(edit rng, each(Layout.all), hole_odds: 6)
+  var design = rough_design(edit rng, each(Layout.all), hole_odds: 6)
+  angle = each(0.0, 6.3) * rng.float()
+  rotate(edit ground.vertices, angle)
+  rotate(edit design.vertices, angle)
   takeoff = takeoff_of(ground, design)
   (zones, existing_only_area) = plain_measures(ground, design)
 
