@@ -1,0 +1,113 @@
+// The library's C++17 interface: vectors in, vectors out, and exceptions for what goes wrong.
+// The generated cutfill.h describes each struct's fields.
+#pragma once
+
+// Otherwise the generated structs are hidden, and GCC warns about every class that holds one.
+#ifndef STET_HIDES_NOTHING
+#define STET_HIDES_NOTHING
+#endif
+#include "cutfill.h"
+
+#include <new>
+#include <stdexcept>
+#include <string>
+#include <vector>
+
+namespace cutfill {
+
+using Vertex = cutfill_Vertex;
+using Triangle = cutfill_Triangle;
+using DesignTriangle = cutfill_DesignTriangle;
+using Quantities = cutfill_Quantities;
+using ZoneRow = cutfill_ZoneRow;
+using Segment = cutfill_Segment;
+
+// Meshes in meters give cubic and square meters. Meshes in feet give cubic yards and square feet.
+enum class Units : cutfill_Units { meters = cutfill_Units_meters, feet = cutfill_Units_feet };
+
+struct Ground {
+  std::vector<Vertex> vertices;
+  std::vector<Triangle> triangles;
+};
+
+struct Design {
+  std::vector<Vertex> vertices;
+  std::vector<DesignTriangle> triangles;
+};
+
+struct Report {
+  std::vector<ZoneRow> zones;
+  Quantities total;
+  int64_t existing_only_area;
+  std::vector<Segment> boundaries;
+};
+
+// A mesh was refused. `problem` has the positions, for a program that shows the fault on a drawing.
+class BadMesh : public std::invalid_argument {
+public:
+  explicit BadMesh(const cutfill_Problem &found)
+      : invalid_argument(describe(found)), problem(found) {}
+
+  cutfill_Problem problem;
+
+private:
+  static std::string name(cutfill_Surface surface) {
+    return surface == cutfill_Surface_existing ? "existing" : "design";
+  }
+
+  static std::string name(const char *noun, cutfill_Place place) {
+    return name(place.surface) + " " + noun + " " + std::to_string(place.index);
+  }
+
+  static std::string describe(const cutfill_Problem &found) {
+    switch (found.kind) {
+    case cutfill_Problem_bad_vertex:
+      return name("vertex", found.bad_vertex) + " is out of range or not a number";
+    case cutfill_Problem_missing_vertex:
+      return name("triangle", found.missing_vertex) + " names a vertex that doesn't exist";
+    case cutfill_Problem_bad_topsoil_depth:
+      return name("triangle", found.bad_topsoil_depth) +
+             " has a topsoil depth that's out of range or not a number";
+    case cutfill_Problem_overlap:
+      return name(found.overlap.surface) + " triangles " + std::to_string(found.overlap.first) +
+             " and " + std::to_string(found.overlap.second) + " overlap";
+    case cutfill_Problem_design_too_large:
+      return "the design covers over " + std::to_string(cutfill_max_design_area) + " square units";
+    }
+
+    throw std::logic_error("cutfill.hpp is older than the library");
+  }
+};
+
+// Measures the earthwork that turns the existing ground into the design. Any number of threads may
+// call it at once. It throws BadMesh if a mesh is refused, and std::bad_alloc if the library runs
+// out of memory or needs over `memory_limit` bytes, where 0 is no limit. If the library stops for
+// any other reason, such as a bug, it throws std::runtime_error.
+inline Report measure(const Ground &existing, const Design &design, Units units,
+                      size_t memory_limit = 0) {
+  // All that the call allocates is in this heap, so freeing it frees the result too.
+  struct Heap : cutfill_Heap {
+    ~Heap() { cutfill_free_heap(this); }
+  } heap{};
+  heap.limit = memory_limit;
+
+  cutfill_ReportOrProblem result{};
+  const cutfill_TryStatus status = cutfill_TRY(
+      &heap, result = cutfill_measure({existing.vertices.data(), existing.vertices.size()},
+                                      {existing.triangles.data(), existing.triangles.size()},
+                                      {design.vertices.data(), design.vertices.size()},
+                                      {design.triangles.data(), design.triangles.size()},
+                                      cutfill_Units(units)));
+
+  if (status == cutfill_OUT_OF_MEMORY) throw std::bad_alloc();
+  if (status != cutfill_RETURNED) throw std::runtime_error(cutfill_stopped());
+  if (result.kind == cutfill_ReportOrProblem_failed) throw BadMesh(result.failed);
+
+  const cutfill_Report &report = result.ok;
+  return {{report.zones.data, report.zones.data + report.zones.size},
+          report.total,
+          report.existing_only_area,
+          {report.boundaries.data, report.boundaries.data + report.boundaries.size}};
+}
+
+}  // namespace cutfill

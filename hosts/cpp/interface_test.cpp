@@ -1,0 +1,98 @@
+// Tests what crosses between C++ and the library.
+#include "checks.hpp"
+
+#include <cmath>
+#include <thread>
+
+using namespace cutfill;
+
+// With half a unit of topsoil off, this slope crosses the pad along x = 0.
+static const Ground slope = square(100, 7, [](double x, double) { return 50.5 + x / 10; });
+static const Design pad = as_design(square(60, 5, [](double, double) { return 50.0; }), 3, 0.5);
+
+static void a_pad_on_a_slope_is_measured() {
+  const Report report = measure(slope, pad, Units::meters);
+  CHECK(report.total.cut == 2700 && report.total.fill == 2700 && report.total.topsoil == 1800);
+  CHECK(report.total.measured_area == 3600 && report.total.unmeasured_area == 0);
+  CHECK(report.existing_only_area == 6400);
+  CHECK(report.zones.size() == 3 && report.zones[2].zone == 2 && adds_up(report));
+
+  // The cut is to the east, so it's on the left of a line that runs south.
+  double length = 0;
+  for (const Segment &segment : report.boundaries) {
+    CHECK(segment.left == cutfill_Work_cut && segment.right == cutfill_Work_fill);
+    CHECK(std::abs(segment.from.x) < 1e-4 && std::abs(segment.to.x) < 1e-4);
+    length += segment.from.y - segment.to.y;
+  }
+
+  CHECK(std::abs(length - 60) < 1e-4);
+}
+
+static void feet_give_cubic_yards() {
+  const Report report = measure(slope, pad, Units::feet);
+  CHECK(report.total.cut == 100 && report.total.topsoil == 67);
+  CHECK(report.total.measured_area == 3600);
+}
+
+static void empty_meshes_are_measured() {
+  const Report report = measure({}, {}, Units::meters);
+  CHECK(report.zones.empty() && report.boundaries.empty() && report.total.cut == 0);
+  CHECK(measure({}, pad, Units::meters).total.unmeasured_area == 3600);
+}
+
+template <class Error, class Call> static std::string thrown_by(Call call) {
+  try {
+    call();
+  } catch (const Error &error) {
+    return error.what();
+  }
+
+  return "";
+}
+
+template <class Damage> static std::string refusal(Damage damage) {
+  Ground existing = slope;
+  Design design = pad;
+  damage(existing, design);
+  return thrown_by<BadMesh>([&] { measure(existing, design, Units::meters); });
+}
+
+static void a_bad_mesh_is_refused_with_its_place() {
+  CHECK(refusal([](Ground &g, Design &) { g.vertices[5].z = NAN; }) ==
+        "existing vertex 5 is out of range or not a number");
+  CHECK(refusal([](Ground &, Design &d) { d.triangles[7].b = UINT32_MAX; }) ==
+        "design triangle 7 names a vertex that doesn't exist");
+  CHECK(refusal([](Ground &, Design &d) { d.triangles[9].topsoil_depth = -1; }) ==
+        "design triangle 9 has a topsoil depth that's out of range or not a number");
+  CHECK(refusal([](Ground &g, Design &) { g.triangles.push_back(g.triangles[3]); }) ==
+        "existing triangles 3 and 98 overlap");
+  CHECK(refusal([](Ground &, Design &d) {
+          for (Vertex &v : d.vertices) v = {v.x * 1e6, v.y * 1e6, v.z};
+        }) == "the design covers over 10000000000000 square units");
+}
+
+static void the_caller_survives_a_call_that_stops() {
+  CHECK(thrown_by<std::bad_alloc>([] { measure(slope, pad, Units::meters, 4096); }) != "");
+  CHECK(thrown_by<std::runtime_error>([] { measure(slope, pad, Units(9)); }) != "");
+  a_pad_on_a_slope_is_measured();
+}
+
+static void threads_measure_at_once() {
+  std::vector<std::thread> threads;
+  for (int i = 0; i < 4; i++) {
+    threads.emplace_back([] {
+      for (int round = 0; round < 50; round++) the_caller_survives_a_call_that_stops();
+    });
+  }
+
+  for (std::thread &thread : threads) thread.join();
+}
+
+int main() {
+  a_pad_on_a_slope_is_measured();
+  feet_give_cubic_yards();
+  empty_meshes_are_measured();
+  a_bad_mesh_is_refused_with_its_place();
+  the_caller_survives_a_call_that_stops();
+  threads_measure_at_once();
+}

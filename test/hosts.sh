@@ -1,0 +1,14 @@
+#!/bin/sh
+# Builds the library, and runs the C++ programs that call it. It runs in the package's folder.
+set -e
+
+stet build --lib c cutfill.stet -o dist
+cc -O2 -c dist/cutfill_rt.c -o dist/cutfill_rt.o
+
+run() {
+  c++ -std=c++17 -O2 -Wall -Wextra -Werror -Idist "hosts/cpp/$1.cpp" \
+    dist/cutfill_rt.o dist/libcutfill.a -pthread -o "dist/$1"
+  "dist/$1"
+}
+
+run interface_test
