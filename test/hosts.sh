@@ -12,3 +12,4 @@ run() {
 }
 
 run interface_test
+run size_test

@@ -1,0 +1,85 @@
+// Measures sites of a real size, whose quantities are known from geometry, and prints the times.
+#include "checks.hpp"
+
+#include <chrono>
+#include <cmath>
+
+using namespace cutfill;
+
+static Report timed(const char *title, const Ground &existing, const Design &design) {
+  const auto start = std::chrono::steady_clock::now();
+  const Report report = measure(existing, design, Units::meters, size_t(1) << 30);
+  const std::chrono::duration<double> took = std::chrono::steady_clock::now() - start;
+  std::printf("%s: %zu and %zu triangles in %.1f s\n", title, existing.triangles.size(),
+              design.triangles.size(), took.count());
+
+  CHECK(adds_up(report));
+  return report;
+}
+
+// Turns a site, and moves it to where a map projection would put it.
+static void place_on_map(std::vector<Vertex> &vertices) {
+  const double cosine = std::cos(0.4), sine = std::sin(0.4);
+  for (Vertex &v : vertices) {
+    v = {612345.678 + v.x * cosine - v.y * sine, 5432109.876 + v.x * sine + v.y * cosine, v.z};
+  }
+}
+
+static double level(double, double) { return 0; }
+
+// The hill is a paraboloid that stands 10 high and 400 in radius above the pad.
+static void a_round_hill_is_leveled() {
+  Ground hill = square(1000, 1000, [](double x, double y) { return 10 - (x * x + y * y) / 16000; });
+  Design pad = as_design(square(900, 499, level), 10'000, 0);
+  place_on_map(hill.vertices);
+  place_on_map(pad.vertices);
+  const Report report = timed("hill", hill, pad);
+
+  // Flat triangles lie 1/48000 below this curve on average, which is 17 over the whole pad.
+  const double circle = M_PI * 400 * 400, sag = 1.0 / 48000;
+  const double cut = circle * (5 - sag), net = 810'000 * (10 - 135'000.0 / 16000 - sag);
+  CHECK(std::abs(report.total.cut - cut) < 1 && std::abs(report.total.fill - (cut - net)) < 1);
+  CHECK(report.total.measured_area == 810'000 && report.total.unmeasured_area == 0);
+  CHECK(report.existing_only_area == 190'000);
+
+  double length = 0;
+  for (const Segment &s : report.boundaries) {
+    if (s.left == cutfill_Work_cut) length += std::hypot(s.to.x - s.from.x, s.to.y - s.from.y);
+  }
+
+  CHECK(std::abs(length - 2 * M_PI * 400) < 0.1);
+}
+
+static void one_slope_is_meshed_twice() {
+  const auto slope = [](double x, double y) { return 300 + x / 7 - y / 3; };
+  Ground ground = square(1000, 500, slope);
+  Design design = as_design(square(1000, 300, slope), 180'000, 0);
+  place_on_map(ground.vertices);
+  place_on_map(design.vertices);
+  const Report report = timed("slope", ground, design);
+  CHECK(report.total.cut == 0 && report.total.fill == 0 && report.boundaries.empty());
+  CHECK(report.total.measured_area == 1'000'000 && report.total.unmeasured_area == 0);
+  CHECK(report.existing_only_area == 0);
+}
+
+// Long thin triangles are the worst case for the search, since their boxes all overlap.
+static void a_pond_is_a_fan_of_slivers() {
+  const uint32_t sides = 5000;
+  Design pond{{{0, 0, -6}}, {}};
+  for (uint32_t i = 0; i < sides; i++) {
+    const double angle = 2 * M_PI * i / sides;
+    pond.vertices.push_back({400 * std::cos(angle), 400 * std::sin(angle), 0});
+    pond.triangles.push_back({0, i + 1, (i + 1) % sides + 1, i % 7, 0});
+  }
+
+  const Report report = timed("pond", square(1000, 300, level), pond);
+  const double area = sides * 400.0 * 400 * std::sin(2 * M_PI / sides) / 2;
+  CHECK(report.total.cut == std::llround(area * 6 / 3) && report.total.fill == 0);
+  CHECK(report.total.measured_area == std::llround(area) && report.boundaries.empty());
+}
+
+int main() {
+  a_round_hill_is_leveled();
+  one_slope_is_meshed_twice();
+  a_pond_is_a_fan_of_slivers();
+}
