@@ -1,5 +1,5 @@
 // Finds the few items that are near a triangle or an edge, among millions. The items' boxes are
-// sorted along a Z-order curve, and grouped under ever larger boxes.
+// sorted along a Hilbert curve, and grouped under ever larger boxes.
 
 import ./grid { Point, turn }
 
@@ -54,7 +54,7 @@ pub type BoxTree {
 }
 
 pub fn BoxTree.new(boxes: [Bounds]) -> BoxTree {
-  order = z_order(boxes)
+  order = hilbert_order(boxes)
   var levels: List<List<Bounds>> = [order.map(item => boxes[item])]
   while levels[levels.size - 1].size > fanout {
     levels.push(levels[levels.size - 1].chunks(fanout).map(group => cover(group)))
@@ -72,7 +72,7 @@ fn cover(boxes: [Bounds]) -> Bounds {
 // A key has this many bits of each coordinate, so that it fits in an Int.
 const key_bits = 31
 
-fn z_order(boxes: [Bounds]) -> List<Int> {
+fn hilbert_order(boxes: [Bounds]) -> List<Int> {
   if boxes.is_empty() { return [] }
 
   Bounds { low, high } = cover(boxes)
@@ -80,20 +80,28 @@ fn z_order(boxes: [Bounds]) -> List<Int> {
   var keyed = List.filled_by(boxes.size, item => {
     x = (boxes[item].low.x + boxes[item].high.x) / 2 - low.x
     y = (boxes[item].low.y + boxes[item].high.y) / 2 - low.y
-    (spread_bits(x >> shift) | (spread_bits(y >> shift) << 1), item)
+    (hilbert_key(x >> shift, y >> shift), item)
   })
 
   keyed.sort_by_int(((key, _)) => key)
   keyed.map(((_, item)) => item)
 }
 
-// Moves bit i to bit 2i.
-fn spread_bits(n: Int) -> Int {
-  var bits = (n | (n << 16)) & 0x0000_ffff_0000_ffff
-  bits = (bits | (bits << 8)) & 0x00ff_00ff_00ff_00ff
-  bits = (bits | (bits << 4)) & 0x0f0f_0f0f_0f0f_0f0f
-  bits = (bits | (bits << 2)) & 0x3333_3333_3333_3333
-  (bits | (bits << 1)) & 0x5555_5555_5555_5555
+// Returns how far along the curve a cell is. The curve never jumps, so any run of it has a small
+// box.
+fn hilbert_key(column: Int, row: Int) -> Int {
+  var x = column, y = row, key = 0
+  for bit in reverse 0..key_bits {
+    (east, north) = ((x >> bit) & 1, (y >> bit) & 1)
+    key = key * 4 + ((3 * east) ^ north)
+
+    // The curve is mirrored in the two southern quarters. Masks do that without a branch.
+    south = north - 1
+    mirror = ((x ^ y) & south) ^ (south & -east)
+    (x, y) = (x ^ mirror, y ^ mirror)
+  }
+
+  key
 }
 
 // Returns the positions of the items whose boxes pass a test. The test has to accept any box that

@@ -28,3 +28,10 @@ test "a thin triangle finds only the cells that it passes through" {
   sliver = [Point { x: 1, y: 1 }, Point { x: 39, y: 38 }, Point { x: 39, y: 39 }]
   expect BoxTree(cells).find_in_triangle(sliver).sorted() == [0, 1, 11, 12, 22, 23, 33]
 }
+
+test "the curve steps from each cell to a neighbor" {
+  path = List.filled_by(256, i => (i % 16, i / 16)).sorted_by(((x, y)) => hilbert_key(x, y))
+  for i in 1..path.size {
+    expect (path[i].0 - path[i - 1].0).abs() + (path[i].1 - path[i - 1].1).abs() == 1
+  }
+}
