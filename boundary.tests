@@ -1,4 +1,5 @@
 import random
+import ./mesh { DesignTriangle, Vertex }
 import ./model { Spot, plain_depth }
 import ./samples {
   Design, Ground, Layout, one_zone, rotate, rotated, rough_design, rough_ground, square,
@@ -66,6 +67,31 @@ test "a boundary is found across a crack of a rounding error, but not across a r
   var length = 0.0
   for s in boundaries_of(ground, design) { length += s.to.y - s.from.y }
   expect (length - if gap < 0.002 { 10.0 } else { 0.0 }).abs() < 1e-9
+}
+
+test "a sliver that rounding has folded over its neighbors doesn't hide their boundary" {
+  // The sliver is the first triangle. It lies over the cut to its west and the fill to its east.
+  points = [
+    (5.0, 0.0, 2.0),
+    (4.999, 5.0, 2.0),
+    (5.0, 10.0, 2.0),
+    (9.0, 5.0, 2.0),
+    (5.0, 0.0, 0.0),
+    (5.0, 10.0, 0.0),
+    (0.0, 5.0, 0.0),
+  ]
+  corners: [(u32, u32, u32); 4] = [(0, 1, 2), (0, 3, 1), (1, 3, 2), (4, 5, 6)]
+  design = Design {
+    vertices: points.map(((x, y, z)) => Vertex { x, y, z }),
+    triangles: corners.map(((a, b, c)) => DesignTriangle { a, b, c, zone: 1, topsoil_depth: 0.0 }),
+  }
+
+  var length = 0.0
+  for s in boundaries_of(square(-10.0, -10.0, 50.0, 1, (_, _) => 1.0), design) {
+    length += s.to.y - s.from.y
+  }
+
+  expect (length - 10.0).abs() < 0.000_1
 }
 
 test "surfaces that touch along a line without crossing have no boundary" {
