@@ -11,5 +11,7 @@ run() {
   "dist/$1"
 }
 
+run estimate > dist/estimate.txt
+grep -E '^site +645 +1403 +672 +29150 +1650 +28135$' dist/estimate.txt
 run interface_test
 run size_test
