@@ -12,3 +12,14 @@
 4. Every column of the zone table adds up exactly to its site total, and rounding moves no figure by a whole unit.
 5. Wherever digging turns into filling there's a boundary segment, and it says which side is which.
 6. A bad mesh is refused with the place of the fault. It never gives a quantity or crashes the estimator's program.
+
+## Other rules that a user would notice
+- Coordinates, depths and the points where edges cross are rounded to a millionth of a unit. So a quantity that should end in exactly a half may round either way.
+- A corner of the overlay is on grade if the stripped ground is within 0.000005 of the design there.
+- A total that ends in a half rounds up. The spare units go to the zones with the largest fractions, and on a tie to the lower zone number.
+- Two triangles of one mesh may overlap by up to 0.002, as rounded files do, and that strip is counted twice. A crack is unmeasured, but a boundary is still found across one of up to 0.002.
+- A triangle with no area in plan is ignored, but its zone still has a row. A vertex that no triangle uses isn't checked.
+- A wall, or a change in topsoil depth, is a boundary wherever the work differs on its two sides. A line where the surfaces only touch, with the same work on both sides, isn't one.
+- Boundary segments are in no order and aren't joined into lines. Cut is always on a segment's left, and fill on its right.
+- An empty mesh isn't an error. All of the other mesh is then unmeasured.
+- Only the first fault that's found is reported.
