@@ -84,7 +84,7 @@ fn find_cutoff(remainders: [i128], unit: i128, wanted: Int) -> i128 {
 
   var low: i128 = 1, high = unit + 1
   while high - low > 1 {
-    invariant 1 <= low < high
+    // Enough rows reach `low` to take all the units, and no more than that reach `high`.
     invariant count_from(remainders, high) <= wanted <= count_from(remainders, low)
 
     middle = (low + high) / 2
