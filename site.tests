@@ -43,3 +43,30 @@ test "two meshes of one slope have no cut, fill or unmeasured ground at all" (se
   tally = takeoff_of(ground, design).tallies[0]
   expect tally.cut == 0 and tally.fill == 0 and tally.unmeasured_area == 0
 }
+
+fn odd_triangle(edit rng: random.Rng, far: F64) -> Ground {
+  lengths = [0.0, 0.000_001, 0.000_003, -0.000_007, 0.001, 1.0, -2.5, far, -far]
+  heights = [0.0, 0.000_006, -0.000_006, 1.0, 100_000.0, -100_000.0]
+  vertices = List.filled_by(3, _ => Vertex {
+    x: lengths[rng.below(lengths.size)],
+    y: lengths[rng.below(lengths.size)],
+    z: heights[rng.below(heights.size)],
+  })
+
+  Ground { vertices, triangles: [Triangle { a: 0, b: 1, c: 2 }] }
+}
+
+test "specks, needles and giants lose no more ground than a hairline" (seed: u32) {
+  var rng = random.new(seed)
+  for _ in 0..50 {
+    ground = odd_triangle(edit rng, 100_000_000.0)
+    design = odd_triangle(edit rng, 1_000_000.0)
+    tally = takeoff_of(ground, one_zone(design)).tallies[0]
+
+    [a, b, c] = design.vertices else panic("it's a triangle")
+    area = ((b.x - a.x) * (c.y - a.y) - (b.y - a.y) * (c.x - a.x)).abs() / 2.0
+    sides = [(a, b), (b, c), (c, a)].map(((p, q)) => (p.x - q.x).hypot(p.y - q.y))
+    found = F64(tally.measured_area + tally.unmeasured_area) / F64(area_unit)
+    expect (found - area).abs() <= 0.000_002 * (sides[0] + sides[1] + sides[2])
+  }
+}
