@@ -91,3 +91,32 @@ pub fn rotate(edit vertices: [Vertex], angle: F64) {
 pub fn rotated(x: F64, y: F64, angle: F64) -> (F64, F64) {
   (x * angle.cos() - y * angle.sin(), x * angle.sin() + y * angle.cos())
 }
+
+// Where a drawn site lies on a map, how it's turned, and how many times larger it is there.
+pub data Placing { east: F64, north: F64, elevation: F64, angle: F64, scale: F64 }
+
+pub fn random_placing(edit rng: random.Rng) -> Placing {
+  (east, north) = [(612_345.678, 5_432_109.876), (-32_612_345.678, 99_900_000.001)][rng.below(2)]
+  Placing {
+    east,
+    north,
+    elevation: 1234.567,
+    angle: [0.0, 0.001, 6.3, 6.3][rng.below(4)] * rng.float(),
+    scale: [1.0, 7.77, 123.456_7][rng.below(3)],
+  }
+}
+
+pub fn Placing.locate(self, x: F64, y: F64) -> (F64, F64) {
+  (east, north) = rotated(x * @scale, y * @scale, @angle)
+  (@east + east, @north + north)
+}
+
+// Puts vertices on the map, with the three decimal places that a surveyor's file has.
+pub fn Placing.survey(self, edit vertices: [Vertex]) {
+  for edit vertex in vertices {
+    (x, y) = @locate(vertex.x, vertex.y)
+    vertex = Vertex { x: as_filed(x), y: as_filed(y), z: as_filed(@elevation + vertex.z) }
+  }
+}
+
+fn as_filed(length: F64) -> F64 { (length * 1000.0).round() / 1000.0 }

@@ -1,15 +1,36 @@
 import random
 import ./model { plain_measures }
-import ./samples { Design, Ground, Layout, one_zone, rotate, rough_design, rough_ground, square }
+import ./samples {
+  Design, Ground, Layout, Placing, one_zone, random_placing, rotate, rough_design, rough_ground,
+  square,
+}
 import ./tally { volume_unit }
 
 fn takeoff_of(ground: Ground, design: Design) -> Takeoff {
   take_off(ground.vertices, ground.triangles, design.vertices, design.triangles)
 }
 
-// Half a step of the grid, over these sites' 144 square units, is 0.000072.
-fn agrees(amount: i128, unit: i128, expected: F64) -> Bool {
-  (F64(amount) / F64(unit) - expected).abs() < 0.000_3
+// Half a step of the grid, over a drawn site's 144 square units, is 0.000072. On a site that's
+// `scale` times as wide, a volume's error grows with the area, and an area's with the edges.
+fn expect_plain_quantities(ground: Ground, design: Design, scale: F64) {
+  takeoff = takeoff_of(ground, design)
+  (zones, existing_only_area) = plain_measures(ground, design)
+  (area_error, volume_error) = (0.000_3 * scale, 0.000_3 * scale * scale)
+
+  expect takeoff.tallies.map(tally => tally.zone) == zones.keys().sorted()
+  expect error(takeoff.existing_only_area, area_unit, existing_only_area) < area_error
+  for tally in takeoff.tallies {
+    expected = zones.get(tally.zone) else panic("the zones are the same")
+    expect error(tally.cut, volume_unit(:meters), expected.cut) < volume_error
+    expect error(tally.fill, volume_unit(:meters), expected.fill) < volume_error
+    expect error(tally.topsoil, volume_unit(:meters), expected.topsoil) < area_error
+    expect error(tally.measured_area, area_unit, expected.measured_area) < area_error
+    expect error(tally.unmeasured_area, area_unit, expected.unmeasured_area) < area_error
+  }
+}
+
+fn error(amount: i128, unit: i128, expected: F64) -> F64 {
+  (F64(amount) / F64(unit) - expected).abs()
 }
 
 test "rough sites with holes have the quantities that the plain version finds" (seed: u32) {
@@ -19,19 +40,41 @@ test "rough sites with holes have the quantities that the plain version finds" (
   angle = each(0.0, 6.3) * rng.float()
   rotate(edit ground.vertices, angle)
   rotate(edit design.vertices, angle)
-  takeoff = takeoff_of(ground, design)
-  (zones, existing_only_area) = plain_measures(ground, design)
+  expect_plain_quantities(ground, design, 1.0)
+}
 
-  expect takeoff.tallies.map(tally => tally.zone) == zones.keys().sorted()
-  expect agrees(takeoff.existing_only_area, area_unit, existing_only_area)
-  for tally in takeoff.tallies {
-    expected = zones.get(tally.zone) else panic("the zones are the same")
-    expect agrees(tally.cut, volume_unit(:meters), expected.cut)
-    expect agrees(tally.fill, volume_unit(:meters), expected.fill)
-    expect agrees(tally.topsoil, volume_unit(:meters), expected.topsoil)
-    expect agrees(tally.measured_area, area_unit, expected.measured_area)
-    expect agrees(tally.unmeasured_area, area_unit, expected.unmeasured_area)
-  }
+test "sites on a map, with three decimal places, have the plain version's quantities" (seed: u32) {
+  var rng = random.new(seed)
+  var ground = rough_ground(edit rng, each(Layout.all), hole_odds: 6)
+  var design = rough_design(edit rng, each(Layout.all), hole_odds: 6)
+  placing = random_placing(edit rng)
+  placing.survey(edit ground.vertices)
+  placing.survey(edit design.vertices)
+  expect_plain_quantities(ground, design, placing.scale)
+}
+
+fn moved_to_origin(vertices: [Vertex], placing: Placing) -> List<Vertex> {
+  vertices.map(v => Vertex {
+    x: v.x - placing.east,
+    y: v.y - placing.north,
+    z: v.z - placing.elevation,
+  })
+}
+
+test "a site on a map measures exactly what it does at the origin" (seed: u32) {
+  var rng = random.new(seed)
+  var ground = rough_ground(edit rng, each(Layout.all), hole_odds: 6)
+  var design = rough_design(edit rng, each(Layout.all), hole_odds: 6)
+  placing = random_placing(edit rng)
+  placing.survey(edit ground.vertices)
+  placing.survey(edit design.vertices)
+  on_map = takeoff_of(ground, design)
+
+  ground.vertices = moved_to_origin(ground.vertices, placing)
+  design.vertices = moved_to_origin(design.vertices, placing)
+  at_origin = takeoff_of(ground, design)
+  expect on_map.tallies == at_origin.tallies
+  expect on_map.existing_only_area == at_origin.existing_only_area
 }
 
 test "two meshes of one slope have no cut, fill or unmeasured ground at all" (seed: u32) {
