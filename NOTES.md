@@ -18,6 +18,7 @@
 - A corner of the overlay is on grade if the stripped ground is within 0.000005 of the design there.
 - A total that ends in a half rounds up. The spare units go to the zones with the largest fractions, and on a tie to the lower zone number.
 - Two triangles of one mesh may overlap by up to 0.002, as rounded files do, and that strip is counted twice. A crack is unmeasured, but a boundary is still found across one of up to 0.002.
+- Where such a seam runs within 0.002 of an edge of the other mesh, or of the line where the surfaces cross, a boundary along it may be given more than once, and even both ways round. The segments' total length is then too long.
 - A triangle with no area in plan is ignored, but its zone still has a row. A vertex that no triangle uses isn't checked.
 - A wall, or a change in topsoil depth, is a boundary wherever the work differs on its two sides. A line where the surfaces only touch, with the same work on both sides, isn't one.
 - Boundary segments are in no order and aren't joined into lines. Cut is always on a segment's left, and fill on its right.

@@ -1,9 +1,5 @@
-import random
 import ./mesh { DesignTriangle, Vertex }
-import ./model { Spot, plain_depth }
-import ./samples {
-  Design, Ground, Layout, one_zone, rotate, rotated, rough_design, rough_ground, square,
-}
+import ./samples { Design, Ground, one_zone, rotate, square }
 import ./site { take_off }
 
 fn boundaries_of(ground: Ground, design: Design) -> List<Segment> {
@@ -99,60 +95,27 @@ test "surfaces that touch along a line without crossing have no boundary" {
   expect boundaries_of(valley, one_zone(square(0.0, 0.0, 10.0, 3, (_, _) => 0.0))) == []
 }
 
-// Returns none for a spot that's unmeasured, or too near a boundary for the grid to tell.
-fn plain_work(ground: Ground, design: Design, spot: Spot) -> Work? {
-  depth = try plain_depth(ground, design, spot)
-  if depth.abs() < 1e-12 { return :on_grade }
-  if depth.abs() < 1e-4 { none } else if depth > 0.0 { :cut } else { :fill }
-}
-
-// Returns the work before and after each segment that a straight walk crosses, in order.
-fn crossings(segments: [Segment], start: Spot, end: Spot) -> List<(Work, Work)> {
-  var met = List<(F64, Work, Work)>()
+test "the edge of a hole isn't a boundary, even with cut on one side of it and fill on the other" {
+  var slope = square(0.0, 0.0, 9.0, 3, (x, _) => 4.5 - x)
+  slope.triangles.remove_range(8, 10)
+  segments = boundaries_of(slope, one_zone(square(0.0, 0.0, 9.0, each(1, 2, 3), (_, _) => 0.0)))
+  var length = 0.0
   for s in segments {
-    (from, to) = (Spot { x: s.from.x, y: s.from.y }, Spot { x: s.to.x, y: s.to.y })
-    (before, after) = (leftness(from, to, start), leftness(from, to, end))
-    if before * after >= 0.0 or leftness(start, end, from) * leftness(start, end, to) >= 0.0 {
-      continue
-    }
-
-    along = before / (before - after)
-    met.push(if before > 0.0 { (along, s.left, s.right) } else { (along, s.right, s.left) })
+    expect s.from.x == 4.5 and s.to.x == 4.5 and (s.to.y <= 3.0 or s.from.y >= 6.0)
+    length += s.to.y - s.from.y
   }
 
-  met.sorted_by(crossing => crossing.0).map(crossing => (crossing.1, crossing.2))
+  expect (length - 6.0).abs() < 1e-9
 }
 
-fn leftness(a: Spot, b: Spot, c: Spot) -> F64 {
-  (b.x - a.x) * (c.y - a.y) - (b.y - a.y) * (c.x - a.x)
-}
-
-test "someone who walks over a rough site can tell the work from the boundaries they cross" (
-  seed: u32,
-) {
-  var rng = random.new(seed)
-  var ground = rough_ground(edit rng, each(Layout.all), hole_odds: 0)
-  var design = rough_design(edit rng, each(Layout.all), hole_odds: 0)
-  angle = each(0.0, 6.3) * rng.float()
-  rotate(edit ground.vertices, angle)
-  rotate(edit design.vertices, angle)
+test "a wall inside the overlap of two surveyed patches is found, though it's given for each" {
+  west = square(-4.999, 0.0, 10.0, 1, (_, _) => 1.0)
+  ground = west.and_patch(square(4.9995, 0.0, 10.0, 1, (_, _) => 1.0))
+  design = one_zone(square(-5.0, 0.0, 10.0, 1, (_, _) => 0.0))
+    .and_zone(2, square(5.0, 0.0, 10.0, 1, (_, _) => 2.0))
   segments = boundaries_of(ground, design)
-  expect segments.all(s => s.from != s.to and Int(s.left) < Int(s.right))
-
-  // Both meshes cover all of these spots.
-  spots = List.filled_by(20, _ => {
-    (x, y) = rotated(2.5 + 9.0 * rng.float(), 2.5 + 9.0 * rng.float(), angle)
-    Spot { x, y }
-  })
-
-  for i in 1..spots.size {
-    var work = plain_work(ground, design, spots[i - 1]) else continue
-    destination = plain_work(ground, design, spots[i]) else continue
-    for (before, after) in crossings(segments, spots[i - 1], spots[i]) {
-      expect before == work
-      work = after
-    }
-
-    expect work == destination
+  expect segments.all(s => (s.from.x - 5.0).abs() <= 0.002 and (s.to.x - 5.0).abs() <= 0.002)
+  for y in 0..10 {
+    expect segments.any(s => s.left == :cut and s.right == :fill and s.from.y <= F64(y) < s.to.y)
   }
 }

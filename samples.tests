@@ -68,9 +68,34 @@ pub fn rough_ground(edit rng: random.Rng, layout: Layout, hole_odds: Int) -> Gro
   ground
 }
 
-// Gives each triangle of a rough ground one of three zones, and one of three depths of topsoil.
+// A rough square that's 12 wide, in four patches that share no vertices. Each is divided in its own
+// way, so a vertex of one may lie on an edge of the next, and their heights needn't meet.
+pub fn patchwork(edit rng: random.Rng) -> Ground {
+  (x, y) = (F64(rng.below(3)), F64(rng.below(3)))
+  var ground = Ground {}
+  for (east, north) in [(0.0, 0.0), (6.0, 0.0), (0.0, 6.0), (6.0, 6.0)] {
+    patch = square(x + east, y + north, 6.0, 1 + rng.below(3), (_, _) => F64(rng.below(3)))
+    ground = ground.and_patch(patch)
+  }
+
+  rng.shuffle(edit ground.triangles)
+  ground
+}
+
+// Adds a patch that shares no vertices with the rest of the ground.
+pub fn Ground.and_patch(take self, patch: Ground) -> Ground {
+  first = u32(@vertices.size)
+  triangles = patch.triangles.map(t => Triangle { a: first + t.a, b: first + t.b, c: first + t.c })
+  Ground { vertices: @vertices + patch.vertices, triangles: @triangles + triangles }
+}
+
 pub fn rough_design(edit rng: random.Rng, layout: Layout, hole_odds: Int) -> Design {
   ground = rough_ground(edit rng, layout, hole_odds)
+  zoned(edit rng, ground)
+}
+
+// Gives each triangle one of three zones, and one of three depths of topsoil.
+pub fn zoned(edit rng: random.Rng, ground: Ground) -> Design {
   triangles = ground.triangles.map(t => DesignTriangle {
     a: t.a,
     b: t.b,

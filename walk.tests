@@ -1,0 +1,201 @@
+// Walks over drawn sites, and compares the boundaries that are crossed with the plain version's
+// work at each end.
+
+import random
+import ./boundary { PlanPoint, Segment }
+import ./mesh { Vertex }
+import ./model { Spot, plain_depth }
+import ./parts { Work }
+import ./samples {
+  Design, Ground, Layout, patchwork, random_placing, rotate, rotated, rough_design, rough_ground,
+  zoned,
+}
+import ./site { take_off }
+
+data Line { from: Spot, to: Spot }
+data Crossing { line: Line, spot: Spot, before: Work, after: Work }
+
+fn leftness(line: Line, spot: Spot) -> F64 {
+  Line { from, to } = line
+  (to.x - from.x) * (spot.y - from.y) - (to.y - from.y) * (spot.x - from.x)
+}
+
+fn Line.crosses(self, other: Line) -> Bool {
+  leftness(self, other.from) * leftness(self, other.to) < 0.0
+    and leftness(other, @from) * leftness(other, @to) < 0.0
+}
+
+fn Line.at(self, along: F64) -> Spot {
+  Spot { x: @from.x + along * (@to.x - @from.x), y: @from.y + along * (@to.y - @from.y) }
+}
+
+// Says whether a spot is within the width of a seam.
+fn Line.passes(self, spot: Spot) -> Bool {
+  (dx, dy) = (@to.x - @from.x, @to.y - @from.y)
+  along = ((spot.x - @from.x) * dx + (spot.y - @from.y) * dy) / (dx * dx + dy * dy)
+  nearest = @at(along.clamp(0.0, 1.0))
+  (nearest.x - spot.x).hypot(nearest.y - spot.y) <= 0.002
+}
+
+// Says whether either line passes an end of the other.
+fn Line.grazes(self, other: Line) -> Bool {
+  @passes(other.from) or @passes(other.to) or other.passes(@from) or other.passes(@to)
+}
+
+fn line_of(s: Segment) -> Line {
+  Line { from: Spot { x: s.from.x, y: s.from.y }, to: Spot { x: s.to.x, y: s.to.y } }
+}
+
+fn edges_of(vertices: [Vertex], corners: [(u32, u32, u32)]) -> List<Line> {
+  spots = vertices.map(v => Spot { x: v.x, y: v.y })
+  var edges = List<Line>()
+  for (a, b, c) in corners {
+    for (from, to) in [(a, b), (b, c), (c, a)] {
+      edges.push(Line { from: spots[from], to: spots[to] })
+    }
+  }
+
+  edges
+}
+
+fn Ground.edges(self) -> List<Line> { edges_of(@vertices, @triangles.map(t => (t.a, t.b, t.c))) }
+fn Design.edges(self) -> List<Line> { edges_of(@vertices, @triangles.map(t => (t.a, t.b, t.c))) }
+
+fn boundaries_of(ground: Ground, design: Design) -> List<Segment> {
+  segments =
+    take_off(ground.vertices, ground.triangles, design.vertices, design.triangles).boundaries
+  expect segments.all(s => s.from != s.to and Int(s.left) < Int(s.right))
+  segments
+}
+
+// Returns none for a spot that's unmeasured, or too near a boundary for the grid to tell.
+fn plain_work(ground: Ground, design: Design, spot: Spot) -> Work? {
+  depth = try plain_depth(ground, design, spot)
+  if depth.abs() < 1e-12 { return :on_grade }
+  if depth.abs() < 1e-4 { none } else if depth > 0.0 { :cut } else { :fill }
+}
+
+// Returns the segments that a straight walk crosses, in order.
+fn crossings(segments: [Segment], walk: Line) -> List<Crossing> {
+  var met = List<(F64, Crossing)>()
+  for s in segments {
+    if not line_of(s).crosses(walk) { continue }
+
+    (start, end) = (leftness(line_of(s), walk.from), leftness(line_of(s), walk.to))
+    (before, after) = if start > 0.0 { (s.left, s.right) } else { (s.right, s.left) }
+    along = start / (start - end)
+    met.push((along, Crossing { line: line_of(s), spot: walk.at(along), before, after }))
+  }
+
+  met.sorted_by(((along, _)) => along).map(((_, crossing)) => crossing)
+}
+
+test "someone who walks over a rough site can tell the work from the boundaries they cross" (
+  seed: u32,
+) {
+  var rng = random.new(seed)
+  var ground = rough_ground(edit rng, each(Layout.all), hole_odds: 0)
+  var design = rough_design(edit rng, each(Layout.all), hole_odds: 0)
+  angle = each(0.0, 6.3) * rng.float()
+  rotate(edit ground.vertices, angle)
+  rotate(edit design.vertices, angle)
+  segments = boundaries_of(ground, design)
+
+  // Both meshes cover all of these spots.
+  spots = List.filled_by(20, _ => {
+    (x, y) = rotated(2.5 + 9.0 * rng.float(), 2.5 + 9.0 * rng.float(), angle)
+    Spot { x, y }
+  })
+
+  for i in 1..spots.size {
+    var work = plain_work(ground, design, spots[i - 1]) else continue
+    destination = plain_work(ground, design, spots[i]) else continue
+    for crossing in crossings(segments, Line { from: spots[i - 1], to: spots[i] }) {
+      expect crossing.before == work
+      work = crossing.after
+    }
+
+    expect work == destination
+  }
+}
+
+type Survey = lattice | scattered | patches
+
+fn draw(edit rng: random.Rng, survey: Survey) -> Ground {
+  match survey {
+    :lattice => rough_ground(edit rng, :lattice, hole_odds: 0)
+    :scattered => rough_ground(edit rng, :scattered, hole_odds: 0)
+    :patches => patchwork(edit rng)
+  }
+}
+
+// Takes out a tenth of the triangles, which are in no order, and returns their edges.
+fn make_holes(edit ground: Ground) -> List<Line> {
+  triangles = ground.triangles.split_off(ground.triangles.size - ground.triangles.size / 10)
+  Ground { vertices: ground.vertices, triangles }.edges()
+}
+
+// Groups the crossings that are within a seam of each other, since their order means nothing.
+fn bunches(met: [Crossing]) -> List<List<Crossing>> {
+  var all = List<List<Crossing>>()
+  for i, crossing in met {
+    if i == 0 or not met[i - 1].line.passes(crossing.spot) { all.push([]) }
+    all[all.size - 1].push(crossing)
+  }
+
+  all
+}
+
+// Returns each work that one or more of a bunch's crossings can lead to.
+fn work_beyond(bunch: [Crossing], possible: [Work]) -> List<Work> {
+  var reached = List<Work>()
+  for _ in bunch {
+    for Crossing { before, after, .. } in bunch {
+      if possible.has(before) or reached.has(before) { reached.push_unique(after) }
+    }
+  }
+
+  reached
+}
+
+test "someone who walks over the seams of a surveyed site, between its holes, can tell too" (
+  seed: u32,
+) {
+  var rng = random.new(seed)
+  var ground = draw(edit rng, each(Survey.all)), proposed = draw(edit rng, each(Survey.all))
+  placing = random_placing(edit rng)
+  placing.survey(edit ground.vertices)
+  placing.survey(edit proposed.vertices)
+  rims = make_holes(edit ground) + make_holes(edit proposed)
+  design = zoned(edit rng, proposed)
+  segments = boundaries_of(ground, design)
+  meshes = [ground.edges(), design.edges()]
+
+  for _ in 0..30 {
+    (x, y) = (4.5 + 5.0 * rng.float(), 4.5 + 5.0 * rng.float())
+    from = placing.locate(x, y)
+    to = placing.locate(x + 4.0 * rng.float() - 2.0, y + 4.0 * rng.float() - 2.0)
+    walk = Line { from: Spot { x: from.0, y: from.1 }, to: Spot { x: to.0, y: to.1 } }
+    if rims.any(rim => rim.crosses(walk)) { continue }
+
+    // A line of boundaries may jump by the width of a seam, and a walk could slip through there.
+    if segments.any(s => line_of(s).grazes(walk)) { continue }
+
+    start = plain_work(ground, design, walk.from) else continue
+    destination = plain_work(ground, design, walk.to) else continue
+    var possible: List<Work> = [start]
+    for bunch in bunches(crossings(segments, walk)) {
+      possible = work_beyond(bunch, possible)
+
+      // A boundary is only repeated where two lines run together. One is an edge of a mesh, and the
+      // other is an edge of the other mesh, or the line where the surfaces cross.
+      if Set.of(bunch.map(c => (c.before, c.after))).size < bunch.size {
+        along = meshes.count(edges => edges.any(edge => bunch.any(c => edge.passes(c.spot))))
+        depths = bunch.filter_map(c => plain_depth(ground, design, c.spot))
+        expect along == 2 or (along == 1 and depths.any(depth => depth.abs() < 0.01))
+      }
+    }
+
+    expect possible.has(destination)
+  }
+}
