@@ -22,7 +22,8 @@ pub type Boundaries {
   // The edges whose other side hasn't been seen yet. Parts are added near their neighbors, so this
   // stays small.
   unpaired: Map<Edge, Work> = Map(),
-  // Unpaired edges whose place was taken by a sliver that overlaps their part, or the reverse.
+  // Unpaired edges whose place was taken by a sliver that overlaps their part, or the reverse. One
+  // is kept even if both have the same work, since a neighbor may yet pair with the other.
   displaced: List<(Edge, Work)> = [],
   segments: List<Segment> = [],
 }
@@ -41,7 +42,7 @@ pub fn Boundaries.add(edit self, part: Part) {
     edge = Edge { from: from.point, to: to.point }
     if @unpaired.swap_remove(edge.reversed()) is some(beyond) {
       if beyond != part.work { @segments.push(segment(edge, part.work, beyond)) }
-    } else if @unpaired.put(edge, part.work) is some(earlier) and earlier != part.work {
+    } else if @unpaired.put(edge, part.work) is some(earlier) {
       @displaced.push((edge, earlier))
     }
   }
@@ -50,7 +51,8 @@ pub fn Boundaries.add(edit self, part: Part) {
 // The edges that are left are on the outline of the measured ground, or on a seam whose two sides
 // are divided at different points. This pairs the latter, a stretch at a time.
 pub fn Boundaries.finish(take self) -> List<Segment> {
-  loose = @unpaired.map((edge, work) => (edge, work)) + @displaced
+  // Two that are alike would give the same boundary twice.
+  loose = Set.of(@unpaired.map((edge, work) => (edge, work)) + @displaced).keys()
   tree = BoxTree(loose.map(((edge, _)) => Bounds.around([edge.from, edge.to])))
   var segments = take @segments
   for at, (edge, work) in loose {

@@ -1,4 +1,6 @@
 import ./mesh { DesignTriangle, Vertex }
+import ./parts { split }
+import ./polygon { Corner, Polygon }
 import ./samples { Design, Ground, one_zone, rotate, square }
 import ./site { take_off }
 
@@ -118,4 +120,31 @@ test "a wall inside the overlap of two surveyed patches is found, though it's gi
   for y in 0..10 {
     expect segments.any(s => s.left == :cut and s.right == :fill and s.from.y <= F64(y) < s.to.y)
   }
+}
+
+// A level part that runs from y = 0 to y = 10, between two eastings that are in grid steps.
+fn strip(west: Int, east: Int, depth: Int) -> Part {
+  var piece = Polygon()
+  for (x, y) in [(west, 0), (east, 0), (east, 10), (west, 10)] {
+    piece.push(Corner { point: Point { x, y: y * steps_per_unit }, depth })
+  }
+
+  split(piece, 0).0
+}
+
+test "a sliver of fill in an overlap has a boundary on both sides, in whatever order parts come" {
+  // The last part is from another patch, and has the same western edge as the second.
+  var parts: List<Part> = [
+    strip(-5_000_000, 0, 100),
+    strip(0, 500, 100),
+    strip(500, 1000, -100),
+    strip(0, 5_000_000, 100),
+  ]
+
+  var boundaries = Boundaries()
+  while not parts.is_empty() { boundaries.add(parts.remove(each(0..parts.size))) }
+
+  segments = boundaries.finish()
+  expect segments.all(s => s.left == :cut and s.right == :fill)
+  expect segments.map(s => s.to.y - s.from.y).sorted_by(north => north) == [-10.0, 10.0]
 }
