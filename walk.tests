@@ -29,6 +29,8 @@ fn Line.at(self, along: F64) -> Spot {
   Spot { x: @from.x + along * (@to.x - @from.x), y: @from.y + along * (@to.y - @from.y) }
 }
 
+fn Line.bearing(self) -> F64 { (@to.y - @from.y).atan2(@to.x - @from.x) }
+
 // Says whether a spot is within the width of a seam.
 fn Line.passes(self, spot: Spot) -> Bool {
   (dx, dy) = (@to.x - @from.x, @to.y - @from.y)
@@ -135,6 +137,13 @@ fn make_holes(edit ground: Ground) -> List<Line> {
   Ground { vertices: ground.vertices, triangles }.edges()
 }
 
+// Says whether both give the same change of work, along lines that are all but parallel.
+fn Crossing.is_like(self, other: Crossing) -> Bool {
+  @before == other.before
+    and @after == other.after
+    and (@line.bearing() - other.line.bearing()).cos() > 0.999_9
+}
+
 // Groups the crossings that are within a seam of each other, since their order means nothing.
 fn bunches(met: [Crossing]) -> List<List<Crossing>> {
   var all = List<List<Crossing>>()
@@ -189,7 +198,7 @@ test "someone who walks over the seams of a surveyed site, between its holes, ca
 
       // A boundary is only repeated where two lines run together. One is an edge of a mesh, and the
       // other is an edge of the other mesh, or the line where the surfaces cross.
-      if Set.of(bunch.map(c => (c.before, c.after))).size < bunch.size {
+      if bunch.any(crossing => bunch.count(other => other.is_like(crossing)) > 1) {
         along = meshes.count(edges => edges.any(edge => bunch.any(c => edge.passes(c.spot))))
         depths = bunch.filter_map(c => plain_depth(ground, design, c.spot))
         expect along == 2 or (along == 1 and depths.any(depth => depth.abs() < 0.01))
