@@ -34,18 +34,27 @@ pub fn split(piece: Polygon, topsoil_depth: Int) -> (Part, Part?) {
 
   if not has_fill { return (Part { work: :cut, shape }, none) }
 
-  var cut = Polygon(), fill = Polygon()
-  for at in 0..shape.size {
-    (from, to) = shape.edge(at)
-    if from.depth > 0 { cut.push(from) } else { fill.push(from) }
-    if (from.depth > 0) != (to.depth > 0) {
-      crossing = if from.depth > 0 { grade_point(from, to) } else { grade_point(to, from) }
-      cut.push(crossing)
-      if from.depth != 0 and to.depth != 0 { fill.push(crossing) }
-    }
-  }
-
+  (cut, fill) = divide(shape)
   (Part { work: :cut, shape: cut }, Part { work: :fill, shape: fill })
+}
+
+// Returns the cut side and the fill side of a shape that has both. The cut is one run of its
+// corners, even if rounding has put some of those on grade, or the two sides would overlap.
+fn divide(shape: Polygon) -> (Polygon, Polygon) {
+  start = shape.corners().find_where(corner => corner.depth < 0) else panic("it has fill")
+  corners = shape.corners()[start..] + shape.corners()[..start]
+  first = corners.find_where(corner => corner.depth > 0) else panic("it has cut")
+  last = corners.find_last_where(corner => corner.depth > 0) else panic("it has cut")
+
+  // Rounding moves a depth by a step at most, which is less than the tolerance.
+  if corners[first..last].any(corner => corner.depth < 0) { panic("the depths lie on a plane") }
+
+  entry = grade_point(corners[first], corners[first - 1])
+  exit = grade_point(corners[last], corners[(last + 1) % corners.size])
+  (
+    Polygon.of([entry] + corners[first..last + 1] + [exit]),
+    Polygon.of(corners[..first] + [entry, exit] + corners[last + 1..]),
+  )
 }
 
 fn stripped(piece: Polygon, topsoil_depth: Int) -> Polygon {

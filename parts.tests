@@ -48,3 +48,21 @@ test "a depth of five steps is on grade, and one of six isn't" {
 test "the parts cover the piece once, even if the tolerance has put a whole edge on grade" {
   expect measures([-3, 3, 9, -9]).sum(((_, area, _)) => area) == 14_400
 }
+
+test "a corner that's on grade between two in cut is only in the cut, wherever the piece starts" {
+  parts = measures(each([6, 5, 6, -6], [5, 6, -6, 6], [6, -6, 6, 5], [-6, 6, 5, 6]))
+  expect parts.map(((work, area, _)) => (work, area)) == [(:cut, 12_600), (:fill, 1800)]
+}
+
+test "the pieces on both sides of an edge split it at one point, though that's between two steps" {
+  in_cut = Corner { point: Point { x: 0, y: 0 }, depth: 10 }
+  in_fill = Corner { point: Point { x: 121, y: 0 }, depth: -10 }
+  north = Corner { point: Point { x: 0, y: 100 }, depth: each(10, -10) }
+  south = Corner { point: Point { x: 0, y: -100 }, depth: each(10, -10) }
+  for corners in [[in_cut, in_fill, north], [in_fill, in_cut, south]] {
+    (cut, fill) = split(Polygon.of(corners), 0)
+    for part in [cut, fill else panic("it has both")] {
+      expect part.shape.corners().has(Corner { point: Point { x: 61, y: 0 }, depth: 0 })
+    }
+  }
+}

@@ -5,9 +5,8 @@ import ./grid { Point, distance, turn }
 // The depth is how far one surface is above another, in grid steps.
 pub data Corner { point: Point, depth: Int }
 
-// Two triangles overlap in at most six corners. A part of that keeps some of them, and gains at
-// most two for each one that it loses.
-const max_corners = 9
+// Two triangles overlap in at most six corners. A part of that loses one or more, and gains two.
+const max_corners = 7
 
 // The corners run counterclockwise. They're stored inline, since a site has millions of polygons.
 pub type Polygon {
@@ -16,6 +15,12 @@ pub type Polygon {
 } where size <= max_corners
 
 pub fn Polygon.new() -> Polygon { Polygon {} }
+
+pub fn Polygon.of(corners: [Corner]) -> Polygon {
+  var polygon = Polygon()
+  for corner in corners { polygon.push(corner) }
+  polygon
+}
 
 pub fn Polygon.corners(self) -> [Corner] { @slots[..@size] }
 

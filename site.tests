@@ -87,6 +87,31 @@ test "two meshes of one slope have no cut, fill or unmeasured ground at all" (se
   expect tally.cut == 0 and tally.fill == 0 and tally.unmeasured_area == 0
 }
 
+fn lone_triangle(points: [(F64, F64, F64)]) -> Ground {
+  vertices = points.map(((x, y, z)) => Vertex { x, y, z })
+  Ground { vertices, triangles: [Triangle { a: 0, b: 1, c: 2 }] }
+}
+
+// The overlap has a corner that's on grade between two that are barely in cut.
+test "a piece that's barely off grade is counted once" {
+  ground = lone_triangle([(529.0, 123.0, 35e-6), (473.0, 489.0, 5e-6), (237.0, 383.0, 38e-6)])
+  design = lone_triangle([(561.0, 124.0, 29e-6), (531.0, 551.0, 22e-6), (217.0, 173.0, 34e-6)])
+  tally = takeoff_of(ground, one_zone(design)).tallies[0]
+  expect error(tally.measured_area, area_unit, 31_524.917) < 0.001
+}
+
+// Topsoil is added up from the parts, so it shows any ground that they miss or count twice.
+test "the parts of ground that's all barely off grade cover it once" (seed: u32) {
+  var rng = random.new(seed)
+  var ground = rough_ground(edit rng, :scattered, hole_odds: 0)
+  var design = rough_ground(edit rng, :scattered, hole_odds: 0)
+  for edit vertex in ground.vertices { vertex.z = 1.0 + 20e-6 * rng.float() }
+  for edit vertex in design.vertices { vertex.z = 20e-6 * rng.float() }
+  tally = takeoff_of(ground, one_zone(design, topsoil_depth: 1.0)).tallies[0]
+  expected = plain_measures(ground, one_zone(design)).0.values()[0].measured_area
+  expect error(tally.topsoil, volume_unit(:meters), expected) < 0.000_3
+}
+
 fn odd_triangle(edit rng: random.Rng, far: F64) -> Ground {
   lengths = [0.0, 0.000_001, 0.000_003, -0.000_007, 0.001, 1.0, -2.5, far, -far]
   heights = [0.0, 0.000_006, -0.000_006, 1.0, 100_000.0, -100_000.0]
