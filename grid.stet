@@ -9,9 +9,22 @@ pub const seam_tolerance = 2000
 
 pub data Point { x: Int, y: Int }
 
+// Twice the area that a line from the origin sweeps counterclockwise, as its end goes from a to b.
+pub spec fn sweep(a: Point, b: Point) -> Int { a.x * b.y - a.y * b.x }
+
+// Twice a triangle's area by the shoelace formula, which is negative if it runs clockwise.
+pub spec fn triangle_area(a: Point, b: Point, c: Point) -> Int {
+  sweep(a, b) + sweep(b, c) + sweep(c, a)
+}
+
+// The distance between two points along the grid's lines.
+pub spec fn steps_between(a: Point, b: Point) -> Int { (b.x - a.x).abs() + (b.y - a.y).abs() }
+
 // Returns twice the area of the triangle a, b, c. It's positive if c is to the left of the line
 // from a to b, and negative if it's to the right.
 pub fn turn(a: Point, b: Point, c: Point) -> i128 {
+  claim result == triangle_area(a, b, c)
+
   i128(b.x - a.x) * (c.y - a.y) - i128(b.y - a.y) * (c.x - a.x)
 }
 

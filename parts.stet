@@ -1,7 +1,10 @@
 // Splits a piece of the overlay along the line where digging turns into filling.
 
-import ./grid { between }
-import ./polygon { Corner, Polygon }
+part proofs/parts
+
+import ./grid { Point, steps_between, triangle_area }
+import ./polygon { Corner, Polygon, enclosed, paths_join }
+import ./rounding { is_nearest }
 
 // What has to be done to a patch of ground, once its topsoil is off.
 pub type Work = cut | on_grade | fill
@@ -25,6 +28,18 @@ spec fn suits(work: Work, depth: Int) -> Bool {
 
 // Strips the topsoil from a piece, and returns it as one part, or as a cut part and a fill part.
 pub fn split(piece: Polygon, topsoil_depth: Int) -> (Part, Part?) {
+  spec corners = stripped(piece, topsoil_depth).corners()
+  spec is_dug = corners.any(corner => corner.depth > 0)
+  spec is_filled = corners.any(corner => corner.depth < 0)
+  claim (result.0.work is :cut) == is_dug
+  claim (result.0.work is :on_grade) == (not is_dug and not is_filled)
+  claim (result.1 is not none) == (is_dug and is_filled)
+  claim if result.1 is some(second) {
+    second.work is :fill and is_division(result.0.shape.corners(), second.shape.corners(), corners)
+  } else {
+    result.0.shape.corners() == corners
+  }
+
   shape = stripped(piece, topsoil_depth)
   has_cut = shape.corners().any(corner => corner.depth > 0)
   has_fill = shape.corners().any(corner => corner.depth < 0)
@@ -38,28 +53,100 @@ pub fn split(piece: Polygon, topsoil_depth: Int) -> (Part, Part?) {
   (Part { work: :cut, shape: cut }, Part { work: :fill, shape: fill })
 }
 
+// Says that `cut` and `fill` are what's left of `whole` after it's divided where the depth is 0.
+pub spec fn is_division(cut: [Corner], fill: [Corner], whole: [Corner]) -> Bool {
+  // No corner is lost, and none is made up.
+  (every corner in whole { cut.has(corner) or fill.has(corner) })
+    and (every corner in cut + fill { whole.has(corner) or is_on_grade_line(corner, whole) })
+    // Their areas add up to the whole, apart from two slivers that are under a step wide.
+    and every width: Int {
+      if spans(width, whole) {
+        (enclosed(cut) + enclosed(fill) - enclosed(whole)).abs() <= width
+      }
+    }
+}
+
+// Says that a corner is the grade point of one of the edges.
+spec fn is_on_grade_line(corner: Corner, whole: [Corner]) -> Bool {
+  any i in 0..whole.size {
+    is_on_edge(corner, whole[i], whole[if i + 1 == whole.size { 0 } else { i + 1 }])
+  }
+}
+
+spec fn is_on_edge(corner: Corner, a: Corner, b: Corner) -> Bool {
+  is_grade_point(corner, a, b) or is_grade_point(corner, b, a)
+}
+
+// Says that no two corners are more than `width` apart.
+spec fn spans(width: Int, corners: [Corner]) -> Bool {
+  every a in corners {
+    every b in corners { steps_between(a.point, b.point) <= width }
+  }
+}
+
 // Returns the cut side and the fill side of a shape that has both. The cut is one run of its
 // corners, even if rounding has put some of those on grade, or the two sides would overlap.
 fn divide(shape: Polygon) -> (Polygon, Polygon) {
-  start = shape.corners().find_where(corner => corner.depth < 0) else panic("it has fill")
-  corners = shape.corners()[start..] + shape.corners()[..start]
+  claim every corner in result.0.corners() { corner.depth >= 0 }
+  claim every corner in result.1.corners() { corner.depth <= 0 }
+  claim is_division(result.0.corners(), result.1.corners(), shape.corners())
+
+  whole = shape.corners()
+  start = whole.find_where(corner => corner.depth < 0) else panic("it has fill")
+  corners = whole[start..] + whole[..start]
   first = corners.find_where(corner => corner.depth > 0) else panic("it has cut")
   last = corners.find_last_where(corner => corner.depth > 0) else panic("it has cut")
 
   // Rounding moves a depth by a step at most, which is less than the tolerance.
   if corners[first..last].any(corner => corner.depth < 0) { panic("the depths lie on a plane") }
 
+  beyond = if last + 1 == corners.size { 0 } else { last + 1 }
   entry = grade_point(corners[first], corners[first - 1])
-  exit = grade_point(corners[last], corners[(last + 1) % corners.size])
-  (
-    Polygon.of([entry] + corners[first..last + 1] + [exit]),
-    Polygon.of(corners[..first] + [entry, exit] + corners[last + 1..]),
-  )
+  exit = grade_point(corners[last], corners[beyond])
+  cut = [entry] + corners[first..last + 1] + [exit]
+  fill = corners[..first] + [entry, exit] + corners[last + 1..]
+
+  proof starts_anywhere(whole, start)
+  proof areas_add_up(corners, first, last, entry, exit)
+  proof is_near_edge(entry, corners[first], corners[first - 1])
+  proof is_near_edge(exit, corners[last], corners[beyond])
+  proof same_edges(whole, start, first - 1, entry)
+  proof same_edges(whole, start, last, exit)
+  prove every i, corner in corners {
+    if i < first {
+      fill[i] == corner
+    } else if i <= last {
+      cut[i - first + 1] == corner
+    } else {
+      fill[i - last + first + 1] == corner
+    }
+  }
+
+  prove every corner in corners { cut.has(corner) or fill.has(corner) }
+  prove every corner in whole { corners.has(corner) }
+  prove every corner in cut + fill { whole.has(corner) or is_on_grade_line(corner, whole) }
+  prove every width: Int {
+    if spans(width, whole) {
+      (enclosed(cut) + enclosed(fill) - enclosed(whole)).abs() <= width
+    }
+  }
+
+  (Polygon.of(cut), Polygon.of(fill))
 }
 
 fn stripped(piece: Polygon, topsoil_depth: Int) -> Polygon {
+  claim result.size == piece.size
+  claim every i, corner in piece.corners() {
+    is_stripped(result.corners()[i], corner, topsoil_depth)
+  }
+
   var shape = Polygon()
-  for corner in piece.corners() {
+  for at, corner in piece.corners() {
+    invariant shape.size == at
+    invariant every i in 0..at {
+      is_stripped(shape.corners()[i], piece.corners()[i], topsoil_depth)
+    }
+
     depth = corner.depth - topsoil_depth
     shape.push(Corner { ..corner, depth: if depth.abs() <= grade_tolerance { 0 } else { depth } })
   }
@@ -67,11 +154,43 @@ fn stripped(piece: Polygon, topsoil_depth: Int) -> Polygon {
   shape
 }
 
+// Says that a corner hasn't moved, and has lost the topsoil from its depth or is within five
+// millionths of grade.
+spec fn is_stripped(after: Corner, before: Corner, topsoil_depth: Int) -> Bool {
+  left = before.depth - topsoil_depth
+  after.point == before.point and after.depth == if -5 <= left <= 5 { 0 } else { left }
+}
+
+// Says that a corner is the grid point that's nearest to where the depth passes through 0, on the
+// edge from `in_cut` to `other`. Only one is, so the pieces on both sides of an edge agree on it.
+pub spec fn is_grade_point(corner: Corner, in_cut: Corner, other: Corner) -> Bool {
+  (from, to, drop) = (in_cut.point, other.point, in_cut.depth - other.depth)
+  in_cut.depth > 0
+    and other.depth <= 0
+    and corner.depth == 0
+    and is_share(corner.point.x - from.x, to.x - from.x, in_cut.depth, drop)
+    and is_share(corner.point.y - from.y, to.y - from.y, in_cut.depth, drop)
+}
+
+// Says that `share` is `length * part / whole` to the nearest step, with a half going away from 0.
+spec fn is_share(share: Int, length: Int, part: Int, whole: Int) -> Bool {
+  if length >= 0 {
+    is_nearest(share, length * part, whole)
+  } else {
+    is_nearest(-share, -length * part, whole)
+  }
+}
+
 // Returns where the surfaces meet on an edge. It always measures from the end that's in cut, so
 // that the pieces on both sides of the edge find the same point.
 fn grade_point(in_cut: Corner, other: Corner) -> Corner {
-  fraction = F64(in_cut.depth) / F64(in_cut.depth - other.depth)
-  Corner { point: between(in_cut.point, other.point, fraction), depth: 0 }
+  proved require in_cut.depth > 0 and other.depth <= 0
+  claim is_grade_point(result, in_cut, other)
+
+  (from, to, drop) = (in_cut.point, other.point, in_cut.depth - other.depth)
+  east = (to.x - from.x).mul_div(in_cut.depth, drop, :half_up) else panic("it's on the edge")
+  north = (to.y - from.y).mul_div(in_cut.depth, drop, :half_up) else panic("it's on the edge")
+  Corner { point: Point { x: from.x + east, y: from.y + north }, depth: 0 }
 }
 
 // Returns six times the volume that's dug out or brought in. Like its area, that's none if rounding

@@ -1,6 +1,6 @@
 // A small convex patch of ground, with the depth to be dug at each of its corners.
 
-import ./grid { Point, distance, turn }
+import ./grid { Point, distance, sweep, turn }
 
 // The depth is how far one surface is above another, in grid steps.
 pub data Corner { point: Point, depth: Int }
@@ -17,14 +17,23 @@ pub type Polygon {
 pub fn Polygon.new() -> Polygon { Polygon {} }
 
 pub fn Polygon.of(corners: [Corner]) -> Polygon {
+  claim result.corners() == corners
+
   var polygon = Polygon()
-  for corner in corners { polygon.push(corner) }
+  for at, corner in corners {
+    invariant polygon.corners() == corners[..at]
+
+    polygon.push(corner)
+  }
+
   polygon
 }
 
 pub fn Polygon.corners(self) -> [Corner] { @slots[..@size] }
 
 pub fn Polygon.push(edit self, corner: Corner) {
+  claim @corners() == (old self).corners() + [corner]
+
   @slots[@size] = corner
   @size += 1
 }
@@ -34,11 +43,40 @@ pub fn Polygon.edge(self, at: Int) -> (Corner, Corner) {
   (@slots[at], @slots[if at + 1 == @size { 0 } else { at + 1 }])
 }
 
+// The sweep along a path through these corners.
+pub spec fn path_sweep(corners: [Corner]) -> Int {
+  if corners.size < 2 { return 0 }
+  last = corners.size - 1
+  path_sweep(corners[..last]) + sweep(corners[last - 1].point, corners[last].point)
+}
+
+// Twice the area inside these corners by the shoelace formula, which is negative if they run
+// clockwise.
+pub spec fn enclosed(corners: [Corner]) -> Int {
+  if corners.size == 0 { return 0 }
+  path_sweep(corners) + sweep(corners[corners.size - 1].point, corners[0].point)
+}
+
+pub proof fn paths_join(a: [Corner], b: [Corner]) {
+  require a.size > 0, b.size > 0
+  claim path_sweep(a + b) == path_sweep(a) + sweep(a[a.size - 1].point, b[0].point) + path_sweep(b)
+  decreases b.size
+
+  if b.size > 1 {
+    paths_join(a, b[..b.size - 1])
+    prove (a + b)[..a.size + b.size - 1] == a + b[..b.size - 1]
+  }
+}
+
 // Rounding its corners to the grid can turn a polygon that's under a step wide inside out, and it
 // then has no area.
 pub fn Polygon.double_area(self) -> i128 {
+  claim result == max(enclosed(@corners()), 0)
+
   var total: i128 = 0
   for i in 2..@size {
+    invariant total == enclosed(@corners()[..min(i, @size)])
+
     total += turn(@slots[0].point, @slots[i - 1].point, @slots[i].point)
   }
 
