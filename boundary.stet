@@ -4,7 +4,7 @@
 // or where the topsoil's depth changes. So each part's edges are paired with its neighbors', and a
 // pair with different work on its two sides is a boundary.
 
-import ./box_tree { Bounds, BoxTree }
+import ./box_tree { Bounds, BoxTree, Region }
 import ./grid { Point, distance, is_hairline, seam_tolerance, steps_per_unit, turn }
 import ./parts { Part, Work }
 
@@ -57,7 +57,7 @@ pub fn Boundaries.finish(take self) -> List<Segment> {
   var segments = take @segments
   for at, (edge, work) in loose {
     reach = Bounds.around([edge.from, edge.to]).widened(seam_tolerance)
-    for near in tree.find(box => box.meets(reach)) {
+    for near in tree.find(Region { bounds: reach }) {
       (other, beyond) = loose[near]
       if near > at and beyond != work and edge.stretch_facing(other) is some(stretch) {
         segments.push(segment(stretch, work, beyond))

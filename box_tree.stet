@@ -1,12 +1,27 @@
 // Finds the few items that are near a triangle or an edge, among millions. The items' boxes are
 // sorted along a Hilbert curve, and grouped under ever larger boxes.
 
-import ./grid { Point, turn }
+part proofs/box_tree
+
+import ./grid { Point, triangle_area, turn }
 
 // A box in plan, which includes its edges.
 pub data Bounds { low: Point, high: Point }
 
+pub spec fn Bounds.holds(self, point: Point) -> Bool {
+  @low.x <= point.x <= @high.x and @low.y <= point.y <= @high.y
+}
+
+spec fn Bounds.contains(self, other: Bounds) -> Bool {
+  @low.x <= other.low.x
+    and @low.y <= other.low.y
+    and other.high.x <= @high.x
+    and other.high.y <= @high.y
+}
+
 pub fn Bounds.around(points: [Point]) -> Bounds {
+  claim every point in points { result.holds(point) }
+
   var bounds = Bounds { low: points[0], high: points[0] }
   for point in points[1..] { bounds = bounds.union(Bounds { low: point, high: point }) }
   bounds
@@ -33,14 +48,34 @@ pub fn Bounds.meets(self, other: Bounds) -> Bool {
     & (other.low.y <= @high.y)
 }
 
-// Says whether any of the box is strictly to the left of the line from a to b.
-fn Bounds.reaches_left_of(self, a: Point, b: Point) -> Bool {
-  leftmost = Point {
-    x: if b.y < a.y { @high.x } else { @low.x },
-    y: if b.x > a.x { @high.y } else { @low.y },
-  }
+// Returns the corner that's farthest to the left of the line from a to b.
+fn Bounds.leftmost(self, a: Point, b: Point) -> Point {
+  Point { x: if b.y < a.y { @high.x } else { @low.x }, y: if b.x > a.x { @high.y } else { @low.y } }
+}
 
-  turn(a, b, leftmost) > 0
+// What a search looks for, which is a box, or a counterclockwise triangle in its box. A triangle's
+// edges are tested too, since a design's triangles are often long and thin.
+pub data Region { bounds: Bounds, triangle: [Point; 3]? = none }
+
+pub spec fn Region.reaches(self, box: Bounds) -> Bool {
+  box.meets(@bounds)
+    and if @triangle is some([a, b, c]) {
+      is_partly_left(box, a, b) and is_partly_left(box, b, c) and is_partly_left(box, c, a)
+    }
+}
+
+spec fn is_partly_left(box: Bounds, a: Point, b: Point) -> Bool {
+  triangle_area(a, b, box.leftmost(a, b)) > 0
+}
+
+fn Region.wants(self, box: Bounds) -> Bool {
+  claim result == @reaches(box)
+
+  if not box.meets(@bounds) { return false }
+  [a, b, c] = @triangle else return true
+  turn(a, b, box.leftmost(a, b)) > 0
+    and turn(b, c, box.leftmost(b, c)) > 0
+    and turn(c, a, box.leftmost(c, a)) > 0
 }
 
 const fanout = 8
@@ -51,19 +86,42 @@ pub type BoxTree {
   // The first level has the items' boxes in that order. A box in any other covers `fanout` boxes of
   // the level before, and the last level has no more than that.
   levels: List<List<Bounds>>,
+  // The items' boxes as they were given.
+  pub readonly boxes: ProofOnly<List<Bounds>>,
 }
+  // The order has every item once.
+  claim is_permutation(@order, range_list(0, @boxes.size))
+  claim @order.size == @boxes.size and every item in @order { 0 <= item < @boxes.size }
+  claim is_stacked(@levels) and @levels[@levels.size - 1].size <= fanout
+  claim @levels[0].size == @order.size
+    and every at, item in @order { @levels[0][at] == @boxes[item] }
 
 pub fn BoxTree.new(boxes: [Bounds]) -> BoxTree {
+  claim result.boxes == boxes
+
   order = hilbert_order(boxes)
   var levels: List<List<Bounds>> = [order.map(item => boxes[item])]
+  spec leaves = levels[0]
   while levels[levels.size - 1].size > fanout {
-    levels.push(levels[levels.size - 1].chunks(fanout).map(group => cover(group)))
+    invariant is_stacked(levels) and levels[0] == leaves
+
+    levels.push(group_covers(levels[levels.size - 1]))
   }
 
-  BoxTree { order, levels }
+  BoxTree { order, levels, boxes: proof_only(boxes) }
+}
+
+fn group_covers(boxes: [Bounds]) -> List<Bounds> {
+  claim is_above(result, boxes)
+
+  List.filled_by(boxes.size.ceil_div(fanout), group => {
+    cover(boxes[group * fanout..min((group + 1) * fanout, boxes.size)])
+  })
 }
 
 fn cover(boxes: [Bounds]) -> Bounds {
+  claim every box in boxes { result.contains(box) }
+
   var bounds = boxes[0]
   for box in boxes[1..] { bounds = bounds.union(box) }
   bounds
@@ -73,6 +131,8 @@ fn cover(boxes: [Bounds]) -> Bounds {
 const key_bits = 31
 
 fn hilbert_order(boxes: [Bounds]) -> List<Int> {
+  claim is_permutation(result, range_list(0, boxes.size))
+
   if boxes.is_empty() { return [] }
 
   Bounds { low, high } = cover(boxes)
@@ -83,7 +143,10 @@ fn hilbert_order(boxes: [Bounds]) -> List<Int> {
     (hilbert_key(x >> shift, y >> shift), item)
   })
 
+  spec unsorted = keyed
+  prove unsorted.map(((_, item)) => item) == range_list(0, boxes.size)
   keyed.sort_by_int(((key, _)) => key)
+  proof permutation_map(keyed, unsorted, ((_, item)) => item)
   keyed.map(((_, item)) => item)
 }
 
@@ -104,39 +167,51 @@ fn hilbert_key(column: Int, row: Int) -> Int {
   key
 }
 
-// Returns the positions of the items whose boxes pass a test. The test has to accept any box that
-// contains one that it accepts.
-pub fn BoxTree.find(self, is_wanted: fn(Bounds) -> Bool) -> List<Int> {
+// Returns the positions of the items whose boxes the region reaches.
+pub fn BoxTree.find(self, region: Region) -> List<Int> {
+  // It misses none of them, and gives none twice.
+  claim result == @wanted(region, 0, @order.size)
+
   var found = List<Int>()
-  @collect(@levels.size - 1, 0, is_wanted, edit found)
+  @collect(@levels.size - 1, 0, region, edit found)
+  proof top_covers_all(self)
   found
 }
 
-fn BoxTree.collect(
-  self,
-  level: Size,
-  group: Int,
-  is_wanted: fn(Bounds) -> Bool,
-  edit found: List<Int>,
-) {
-  boxes = @levels[level]
-  for at in group * fanout..min((group + 1) * fanout, boxes.size) {
-    if not is_wanted(boxes[at]) { continue }
+// The items that the region reaches, in a stretch of the order.
+pub spec fn BoxTree.wanted(self, region: Region, from: Int, to: Int) -> [Int] {
+  require 0 <= from <= to
 
-    // allow(may-not-terminate): each call goes down a level, and a billion items have ten levels.
-    if level == 0 { found.push(@order[at]) } else { @collect(level - 1, at, is_wanted, edit found) }
-  }
+  @order[min(from, @order.size)..min(to, @order.size)].filter(item => @is_reached(region, item))
 }
 
-// Returns the items whose boxes reach into a counterclockwise triangle. Its edges are tested as
-// well as its box, since a design's triangles are often long and thin.
-pub fn BoxTree.find_in_triangle(self, corners: [Point; 3]) -> List<Int> {
-  [a, b, c] = corners
-  bounds = Bounds.around(corners)
-  @find(
-    box => box.meets(bounds)
-      and box.reaches_left_of(a, b)
-      and box.reaches_left_of(b, c)
-      and box.reaches_left_of(c, a)
-  )
+pub spec fn BoxTree.is_reached(self, region: Region, item: Int) -> Bool {
+  @boxes.get(item) is some(box) and region.reaches(box)
+}
+
+fn BoxTree.collect(self, level: Size, group: Int, region: Region, edit found: List<Int>) {
+  proved require level < @levels.size and 0 <= group * fanout <= @levels[level].size
+  spec start = first_leaf(level, group * fanout)
+  claim found == old found + @wanted(region, start, first_leaf(level, (group + 1) * fanout))
+
+  boxes = @levels[level]
+  end = min((group + 1) * fanout, boxes.size)
+  for at in group * fanout..end {
+    invariant found == old found + @wanted(region, start, first_leaf(level, at))
+
+    proof stretches_join(self, region, start, first_leaf(level, at), first_leaf(level, at + 1))
+    if not region.wants(boxes[at]) {
+      proof nothing_under(self, region, level, at)
+      continue
+    }
+
+    // allow(may-not-terminate): each call goes down a level, and a billion items have ten levels.
+    if level == 0 { found.push(@order[at]) } else { @collect(level - 1, at, region, edit found) }
+  }
+
+  proof level_covers_all(@levels, level)
+}
+
+pub fn Region.of_triangle(corners: [Point; 3]) -> Region {
+  Region { bounds: Bounds.around(corners), triangle: corners }
 }

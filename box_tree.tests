@@ -16,7 +16,7 @@ test "a tree of any size finds the boxes that a plain search does" (seed: u32) {
     boxes[i].low.x <= point.x <= boxes[i].high.x and boxes[i].low.y <= point.y <= boxes[i].high.y
   })
 
-  expect BoxTree(boxes).find(box => box.meets(Bounds.around([point]))).sorted() == expected
+  expect BoxTree(boxes).find(Region { bounds: Bounds.around([point]) }).sorted() == expected
 }
 
 test "a thin triangle finds only the cells that it passes through" {
@@ -26,7 +26,7 @@ test "a thin triangle finds only the cells that it passes through" {
   })
 
   sliver = [Point { x: 1, y: 1 }, Point { x: 39, y: 38 }, Point { x: 39, y: 39 }]
-  expect BoxTree(cells).find_in_triangle(sliver).sorted() == [0, 1, 11, 12, 22, 23, 33]
+  expect BoxTree(cells).find(Region.of_triangle(sliver)).sorted() == [0, 1, 11, 12, 22, 23, 33]
 }
 
 test "the curve steps from each cell to a neighbor" {

@@ -1,6 +1,6 @@
 // Checks the caller's meshes, and puts their triangles on the grid.
 
-import ./box_tree { Bounds, BoxTree }
+import ./box_tree { Bounds, BoxTree, Region }
 import ./grid { Point, distance, nearest, seam_tolerance, steps_per_unit, turn }
 
 // The largest easting or northing, of either sign. It's beyond any map projection in meters or
@@ -71,7 +71,7 @@ pub fn Mesh.read(surface: Surface, vertices: [Vertex], triangles: [Triangle]) ->
   tree = BoxTree(facets.map(facet => Bounds.around(facet.corners)))
   for at in tree.order {
     facet = facets[at]
-    for near in tree.find_in_triangle(facet.corners) {
+    for near in tree.find(Region.of_triangle(facet.corners)) {
       other = facets[near]
       if near > at and not (facet.shuts_out(other) or other.shuts_out(facet)) {
         fail :overlap(TrianglePair { surface, first: facet.index, second: other.index })
