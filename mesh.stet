@@ -1,7 +1,9 @@
 // Checks the caller's meshes, and puts their triangles on the grid.
 
+part mesh_rules
+
 import ./box_tree { Bounds, BoxTree, Region }
-import ./grid { Point, distance, nearest, seam_tolerance, steps_per_unit, turn }
+import ./grid { Point, distance, nearest, seam_tolerance, steps_per_unit, triangle_area, turn }
 
 // The largest easting or northing, of either sign. It's beyond any map projection in meters or
 // feet, and small enough that a float still tells the grid's steps apart.
@@ -29,6 +31,8 @@ pub data DesignTriangle {
   // How much is stripped from the existing ground here before any cut or fill.
   topsoil_depth: F64,
 }
+
+pub fn DesignTriangle.corners(self) -> Triangle { Triangle { a: @a, b: @b, c: @c } }
 
 pub type Surface = existing | design
 
@@ -67,6 +71,12 @@ pub type Mesh { pub readonly facets: List<Facet>, pub readonly tree: BoxTree }
 
 pub fn Mesh.read(surface: Surface, vertices: [Vertex], triangles: [Triangle]) -> Mesh
     fails Problem {
+  claim if succeeds {
+    is_sound(vertices, triangles) and result.facets == facets_of(vertices, triangles)
+  }
+
+  claim if fails problem { is_fault_of(problem, surface, vertices, triangles) }
+
   facets = read_facets(surface, vertices, triangles)
   tree = BoxTree(facets.map(facet => Bounds.around(facet.corners)))
   for at in tree.order {
@@ -96,8 +106,15 @@ fn Facet.shuts_out(self, other: Facet) -> Bool {
 // the face of a retaining wall, has none.
 fn read_facets(surface: Surface, vertices: [Vertex], triangles: [Triangle]) -> List<Facet>
     fails Problem {
+  claim succeeds == is_sound(vertices, triangles)
+  claim if succeeds { result == facets_of(vertices, triangles) }
+  claim if fails problem { is_fault_of(problem, surface, vertices, triangles) }
+
   var facets = List<Facet>()
   for index, triangle in triangles {
+    invariant facets == facets_of(vertices, triangles[..index])
+    invariant is_sound(vertices, triangles[..index])
+
     if max(triangle.a, max(triangle.b, triangle.c)) >= vertices.size {
       fail :missing_vertex(Place { surface, index })
     }
@@ -117,6 +134,11 @@ fn read_facets(surface: Surface, vertices: [Vertex], triangles: [Triangle]) -> L
 }
 
 fn read_vertex(surface: Surface, vertices: [Vertex], index: Int) -> (Point, Int) fails Problem {
+  proved require 0 <= index < vertices.size
+  claim succeeds == is_within_limits(vertices[index])
+  claim if succeeds { result == on_grid(vertices, index) }
+  claim if fails problem { problem == :bad_vertex(Place { surface, index }) }
+
   Vertex { x, y, z } = vertices[index]
   is_in_range = x.abs() <= max_coordinate and y.abs() <= max_coordinate and z.abs() <= max_elevation
   if not is_in_range { fail :bad_vertex(Place { surface, index }) }
@@ -126,6 +148,13 @@ fn read_vertex(surface: Surface, vertices: [Vertex], index: Int) -> (Point, Int)
 
 // Returns the depth of each triangle's topsoil, in grid steps.
 pub fn read_topsoil_depths(triangles: [DesignTriangle]) -> List<Int> fails Problem {
+  claim succeeds == every triangle in triangles { has_fair_topsoil(triangle) }
+  claim if succeeds {
+    result == triangles.map(triangle => in_steps(triangle.topsoil_depth))
+  }
+
+  claim if fails problem { is_topsoil_fault(problem, triangles) }
+
   var depths = List<Int>()
   for index, triangle in triangles {
     if not 0.0 <= triangle.topsoil_depth <= max_elevation {

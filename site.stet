@@ -26,12 +26,7 @@ pub fn take_off(
   design_triangles: [DesignTriangle],
 ) -> Takeoff fails Problem {
   existing = Mesh.read(:existing, existing_vertices, existing_triangles)
-  design = Mesh.read(:design, design_vertices, design_triangles.map(t => Triangle {
-    a: t.a,
-    b: t.b,
-    c: t.c,
-  }))
-
+  design = Mesh.read(:design, design_vertices, design_triangles.map(t => t.corners()))
   topsoil_depths = read_topsoil_depths(design_triangles)
   if design.facets.sum(facet => facet.double_area()) > max_design_area * area_unit {
     fail :design_too_large

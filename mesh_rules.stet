@@ -1,0 +1,114 @@
+// What the claims mean by a sound mesh, and by its facets. None of this is built.
+
+part of mesh
+
+pub spec fn is_within_limits(vertex: Vertex) -> Bool {
+  vertex.x.abs() <= 1e8 and vertex.y.abs() <= 1e8 and vertex.z.abs() <= 1e5
+}
+
+pub spec fn has_fair_topsoil(triangle: DesignTriangle) -> Bool {
+  0.0 <= triangle.topsoil_depth <= 1e5
+}
+
+// Says that every vertex that a triangle names is in the list, and is within the limits.
+pub spec fn is_sound(vertices: [Vertex], triangles: [Triangle]) -> Bool {
+  every triangle in triangles {
+    is_usable(vertices, triangle.a)
+      and is_usable(vertices, triangle.b)
+      and is_usable(vertices, triangle.c)
+  }
+}
+
+spec fn is_usable(vertices: [Vertex], index: Int) -> Bool {
+  vertices.get(index) is some(vertex) and is_within_limits(vertex)
+}
+
+// Says that a problem names this mesh, and a place in it that has that fault.
+pub spec fn is_fault_of(
+  problem: Problem,
+  surface: Surface,
+  vertices: [Vertex],
+  triangles: [Triangle],
+) -> Bool {
+  match problem {
+    :bad_vertex(place) => place.surface == surface
+      and vertices.get(place.index) is some(vertex)
+      and not is_within_limits(vertex)
+      and triangles.any(t => t.a == place.index or t.b == place.index or t.c == place.index)
+    :missing_vertex(place) => place.surface == surface
+      and triangles.get(place.index) is some(t)
+      and (t.a >= vertices.size or t.b >= vertices.size or t.c >= vertices.size)
+    :overlap(pair) => pair.surface == surface
+      and 0 <= pair.first < pair.second < triangles.size
+      and not are_apart(
+        facet_of(vertices, triangles[pair.first], pair.first),
+        facet_of(vertices, triangles[pair.second], pair.second),
+      )
+    :bad_topsoil_depth(_) | :design_too_large => false
+  }
+}
+
+pub spec fn is_topsoil_fault(problem: Problem, triangles: [DesignTriangle]) -> Bool {
+  problem is :bad_topsoil_depth(place)
+    and place.surface is :design
+    and triangles.get(place.index) is some(triangle)
+    and not has_fair_topsoil(triangle)
+}
+
+// A length to the nearest millionth.
+pub spec fn in_steps(length: F64) -> Int { (length * 1e6).round().to_int() else 0 }
+
+spec fn on_grid(vertices: [Vertex], index: Int) -> (Point, Int) {
+  vertex = vertices.get(index) else Vertex { x: 0.0, y: 0.0, z: 0.0 }
+  (Point { x: in_steps(vertex.x), y: in_steps(vertex.y) }, in_steps(vertex.z))
+}
+
+// A triangle on the grid, turned over if it was wound clockwise.
+pub spec fn facet_of(vertices: [Vertex], triangle: Triangle, index: Int) -> Facet {
+  require 0 <= index <= 1 << 56
+
+  (a, b, c) =
+    (on_grid(vertices, triangle.a), on_grid(vertices, triangle.b), on_grid(vertices, triangle.c))
+  if triangle_area(a.0, b.0, c.0) >= 0 {
+    Facet { corners: [a.0, b.0, c.0], heights: [a.1, b.1, c.1], index }
+  } else {
+    Facet { corners: [a.0, c.0, b.0], heights: [a.1, c.1, b.1], index }
+  }
+}
+
+// Twice a facet's area in plan.
+pub spec fn Facet.area(self) -> Int { triangle_area(@corners[0], @corners[1], @corners[2]) }
+
+// The facets of all the triangles that have any area, in order.
+pub spec fn facets_of(vertices: [Vertex], triangles: [Triangle]) -> [Facet] {
+  require triangles.size <= 1 << 56
+  claim every facet in result {
+    0 <= facet.index < triangles.size
+      and facet.area() > 0
+      and facet == facet_of(vertices, triangles[facet.index], facet.index)
+  }
+
+  claim every i in 0..result.size {
+    every j in 0..i { result[j].index < result[i].index }
+  }
+
+  triangle = triangles.last() else return []
+  facet = facet_of(vertices, triangle, triangles.size - 1)
+  facets_of(vertices, triangles[..triangles.size - 1]) + if facet.area() > 0 { [facet] } else { [] }
+}
+
+// Says that two facets share no ground, though they may touch. That's so just when an edge of one
+// has all of the other on it or outside it.
+pub spec fn are_apart(a: Facet, b: Facet) -> Bool { a.excludes(b) or b.excludes(a) }
+
+spec fn Facet.excludes(self, other: Facet) -> Bool {
+  [a, b, c] = @corners
+  other.is_right_of(a, b) or other.is_right_of(b, c) or other.is_right_of(c, a)
+}
+
+spec fn Facet.is_right_of(self, from: Point, to: Point) -> Bool {
+  [a, b, c] = @corners
+  triangle_area(from, to, a) <= 0
+    and triangle_area(from, to, b) <= 0
+    and triangle_area(from, to, c) <= 0
+}
