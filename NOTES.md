@@ -15,9 +15,10 @@
 
 ## Other rules that a user would notice
 - Coordinates, depths and the points where edges cross are rounded to a millionth of a unit. So a quantity that should end in exactly a half may round either way.
+- A zone's measured and unmeasured areas make up its whole area before they're rounded. Each is rounded in its own column, so the two figures may add up to a unit or so more or less.
 - A corner of the overlay is on grade if the stripped ground is within 0.000005 of the design there.
 - A total that ends in a half rounds up. The spare units go to the zones with the largest fractions, and on a tie to the lower zone number.
-- Two triangles of one mesh may overlap by up to 0.002, as rounded files do, and that strip is counted twice. A crack is unmeasured, but a boundary is still found across one of up to 0.002.
+- Two triangles of one mesh may overlap by up to 0.002, as rounded files do, and that strip's volume is counted twice. So is its area if it's in the design, but a design triangle's measured area is never more than its own. A crack is unmeasured, less any overlap in the same triangle, but a boundary is still found across one of up to 0.002.
 - Where such a seam runs within 0.002 of an edge of the other mesh, or of the line where the surfaces cross, a boundary along it may be given more than once, and even both ways round. The segments' total length is then too long.
 - A triangle with no area in plan is ignored, but its zone still has a row. A vertex that no triangle uses isn't checked.
 - A wall, or a change in topsoil depth, is a boundary wherever the work differs on its two sides. A line where the surfaces only touch, with the same work on both sides, isn't one.

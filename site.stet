@@ -56,7 +56,7 @@ pub fn take_off(
       }
     }
 
-    tally.add_unmeasured(uncovered(facet, covered))
+    tally.add_area(facet.double_area(), uncovered(facet, covered))
   }
 
   var existing_only_area: i128 = 0
@@ -68,13 +68,13 @@ pub fn take_off(
   }
 }
 
-// Returns twice the area of a facet that its pieces leave bare. A hairline doesn't count, or a
-// million covered facets would add up to some unmeasured ground.
+// Returns twice the area of a facet that its pieces leave bare. A hairline beside them doesn't
+// count, or a million covered facets would add up to some unmeasured ground.
 fn uncovered(facet: Facet, covered: i128) -> i128 {
   claim result >= 0
 
   [a, b, c] = facet.corners
   perimeter = distance(a, b) + distance(b, c) + distance(c, a)
   bare = facet.double_area() - covered
-  if is_hairline(bare, perimeter) { 0 } else { bare }
+  if covered > 0 and is_hairline(bare, perimeter) { 0 } else { max(bare, 0) }
 }

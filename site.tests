@@ -94,10 +94,12 @@ fn lone_triangle(points: [(F64, F64, F64)]) -> Ground {
 
 // The overlap has a corner that's on grade between two that are barely in cut.
 test "a piece that's barely off grade is counted once" {
-  ground = lone_triangle([(529.0, 123.0, 35e-6), (473.0, 489.0, 5e-6), (237.0, 383.0, 38e-6)])
+  var ground = lone_triangle([(529.0, 123.0, 35e-6), (473.0, 489.0, 5e-6), (237.0, 383.0, 38e-6)])
   design = lone_triangle([(561.0, 124.0, 29e-6), (531.0, 551.0, 22e-6), (217.0, 173.0, 34e-6)])
-  tally = takeoff_of(ground, one_zone(design)).tallies[0]
+  for edit vertex in ground.vertices { vertex.z += 1.0 }
+  tally = takeoff_of(ground, one_zone(design, topsoil_depth: 1.0)).tallies[0]
   expect error(tally.measured_area, area_unit, 31_524.917) < 0.001
+  expect error(tally.topsoil, volume_unit(:meters), 31_524.917) < 0.001
 }
 
 // Topsoil is added up from the parts, so it shows any ground that they miss or count twice.
@@ -110,6 +112,21 @@ test "the parts of ground that's all barely off grade cover it once" (seed: u32)
   tally = takeoff_of(ground, one_zone(design, topsoil_depth: 1.0)).tallies[0]
   expected = plain_measures(ground, one_zone(design)).0.values()[0].measured_area
   expect error(tally.topsoil, volume_unit(:meters), expected) < 0.000_3
+}
+
+test "a seam leaves a crack unmeasured, and an overlap doesn't make the zone larger" {
+  (gap, unmeasured) = each((0.001, 1), (0.0, 0), (-0.001, 0))
+  ground = square(-500.0, 0.0, 1000.0, 1, (_, _) => 1.0)
+    .and_patch(square(500.0 + gap, 0.0, 1000.0, 1, (_, _) => 1.0))
+  tally = takeoff_of(ground, one_zone(square(0.0, 0.0, 1000.0, 1, (_, _) => 0.0))).tallies[0]
+  expect tally.unmeasured_area == unmeasured * area_unit
+  expect tally.measured_area == (1_000_000 - unmeasured) * area_unit
+}
+
+test "a hairline that only one mesh covers is unmeasured" {
+  needle = lone_triangle([(0.0, 0.0, 0.0), (1_000_000.0, 0.0, 0.0), (0.0, 0.000_002, 0.0)])
+  expect takeoff_of(Ground {}, one_zone(needle)).tallies[0].unmeasured_area == area_unit
+  expect takeoff_of(needle, Design {}).existing_only_area == area_unit
 }
 
 fn odd_triangle(edit rng: random.Rng, far: F64) -> Ground {
@@ -134,7 +151,11 @@ test "specks, needles and giants lose no more ground than a hairline" (seed: u32
     [a, b, c] = design.vertices else panic("it's a triangle")
     area = ((b.x - a.x) * (c.y - a.y) - (b.y - a.y) * (c.x - a.x)).abs() / 2.0
     sides = [(a, b), (b, c), (c, a)].map(((p, q)) => (p.x - q.x).hypot(p.y - q.y))
-    found = F64(tally.measured_area + tally.unmeasured_area) / F64(area_unit)
-    expect (found - area).abs() <= 0.000_002 * (sides[0] + sides[1] + sides[2])
+    hairline = 0.000_002 * (sides[0] + sides[1] + sides[2])
+    expect error(tally.measured_area + tally.unmeasured_area, area_unit, area) <= hairline
+
+    // With one step of topsoil, that column counts the parts' areas three times.
+    stripped = takeoff_of(ground, one_zone(design, topsoil_depth: 0.000_001)).tallies[0]
+    expect error(stripped.topsoil / 3 + stripped.unmeasured_area, area_unit, area) <= hairline
   }
 }

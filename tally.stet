@@ -46,9 +46,7 @@ pub fn Tally.add_part(edit self, part: Part, topsoil_depth: Int) {
   claim @cut == old @cut + (if part.work is :cut { part.sixfold_volume() } else { 0 })
   claim @fill == old @fill + (if part.work is :fill { part.sixfold_volume() } else { 0 })
 
-  double_area = part.shape.double_area()
-  @measured_area += double_area
-  @topsoil += 3 * double_area * topsoil_depth
+  @topsoil += 3 * part.shape.double_area() * topsoil_depth
   match part.work {
     :cut => @cut += part.sixfold_volume()
     :fill => @fill += part.sixfold_volume()
@@ -56,10 +54,12 @@ pub fn Tally.add_part(edit self, part: Part, topsoil_depth: Int) {
   }
 }
 
-pub fn Tally.add_unmeasured(edit self, double_area: i128) {
-  require double_area >= 0
+// Adds some of the zone's ground, of which all but `unmeasured` is measured.
+pub fn Tally.add_area(edit self, double_area: i128, unmeasured: i128) {
+  require 0 <= unmeasured <= double_area
 
-  @unmeasured_area += double_area
+  @measured_area += double_area - unmeasured
+  @unmeasured_area += unmeasured
 }
 
 // Volumes and plan areas, in whole units.

@@ -16,7 +16,7 @@ fn level_part(depth: Int) -> Part {
 fn worked_zone(zone: Int) -> Tally {
   var tally = Tally(zone)
   for depth in [9, 0, -3] { tally.add_part(level_part(depth), steps_per_unit) }
-  tally.add_unmeasured(7 * area_unit)
+  tally.add_area(41 * area_unit / 2, unmeasured: 7 * area_unit)
   tally
 }
 
