@@ -60,12 +60,12 @@ pub data Region { bounds: Bounds, triangle: [Point; 3]? = none }
 pub spec fn Region.reaches(self, box: Bounds) -> Bool {
   box.meets(@bounds)
     and if @triangle is some([a, b, c]) {
-      is_partly_left(box, a, b) and is_partly_left(box, b, c) and is_partly_left(box, c, a)
+      box.is_partly_left(a, b) and box.is_partly_left(b, c) and box.is_partly_left(c, a)
     }
 }
 
-spec fn is_partly_left(box: Bounds, a: Point, b: Point) -> Bool {
-  triangle_area(a, b, box.leftmost(a, b)) > 0
+pub spec fn Bounds.is_partly_left(self, a: Point, b: Point) -> Bool {
+  triangle_area(a, b, @leftmost(a, b)) > 0
 }
 
 fn Region.wants(self, box: Bounds) -> Bool {
@@ -210,8 +210,4 @@ fn BoxTree.collect(self, level: Size, group: Int, region: Region, edit found: Li
   }
 
   proof level_covers_all(@levels, level)
-}
-
-pub fn Region.of_triangle(corners: [Point; 3]) -> Region {
-  Region { bounds: Bounds.around(corners), triangle: corners }
 }

@@ -26,7 +26,8 @@ test "a thin triangle finds only the cells that it passes through" {
   })
 
   sliver = [Point { x: 1, y: 1 }, Point { x: 39, y: 38 }, Point { x: 39, y: 39 }]
-  expect BoxTree(cells).find(Region.of_triangle(sliver)).sorted() == [0, 1, 11, 12, 22, 23, 33]
+  region = Region { bounds: Bounds.around(sliver), triangle: sliver }
+  expect BoxTree(cells).find(region).sorted() == [0, 1, 11, 12, 22, 23, 33]
 }
 
 test "the curve steps from each cell to a neighbor" {

@@ -1,8 +1,8 @@
 // Checks the caller's meshes, and puts their triangles on the grid.
 
-part mesh_rules
+part mesh_rules, proofs/mesh
 
-import ./box_tree { Bounds, BoxTree, Region }
+import ./box_tree { Bounds, BoxTree, Region, is_left_with }
 import ./grid { Point, distance, nearest, seam_tolerance, steps_per_unit, triangle_area, turn }
 
 // The largest easting or northing, of either sign. It's beyond any map projection in meters or
@@ -66,8 +66,12 @@ pub data Facet {
 
 pub fn Facet.double_area(self) -> i128 { turn(@corners[0], @corners[1], @corners[2]) }
 
+pub fn Facet.bounds(self) -> Bounds { Bounds.around(@corners) }
+
 // Facets that don't overlap, and a tree that has them as its items.
 pub type Mesh { pub readonly facets: List<Facet>, pub readonly tree: BoxTree }
+  claim @tree.boxes.size == @facets.size
+  claim every at, facet in @facets { @tree.boxes[at] == facet.bounds() }
 
 pub fn Mesh.read(surface: Surface, vertices: [Vertex], triangles: [Triangle]) -> Mesh
     fails Problem {
@@ -75,22 +79,58 @@ pub fn Mesh.read(surface: Surface, vertices: [Vertex], triangles: [Triangle]) ->
     is_sound(vertices, triangles) and result.facets == facets_of(vertices, triangles)
   }
 
+  // No two facets overlap by more than a seam.
+  claim if succeeds {
+    every at, facet in result.facets {
+      every other in result.facets[at + 1..] { are_apart(facet, other) or is_seam(facet, other) }
+    }
+  }
+
   claim if fails problem { is_fault_of(problem, surface, vertices, triangles) }
 
   facets = read_facets(surface, vertices, triangles)
-  tree = BoxTree(facets.map(facet => Bounds.around(facet.corners)))
-  for at in tree.order {
-    facet = facets[at]
-    for near in tree.find(Region.of_triangle(facet.corners)) {
-      other = facets[near]
-      if near > at and not (facet.shuts_out(other) or other.shuts_out(facet)) {
+  tree = BoxTree(facets.map(facet => facet.bounds()))
+  mesh = Mesh { facets, tree }
+  for done, at in mesh.tree.order {
+    invariant every i in mesh.tree.order[..done] {
+      every j in i + 1..mesh.facets.size {
+        are_apart(mesh.facets[i], mesh.facets[j]) or is_seam(mesh.facets[i], mesh.facets[j])
+      }
+    }
+
+    facet = mesh.facets[at]
+    for near in mesh.near(facet) {
+      other = mesh.facets[near]
+      if near > at and not is_seam(facet, other) {
         fail :overlap(TrianglePair { surface, first: facet.index, second: other.index })
       }
     }
   }
 
-  Mesh { facets, tree }
+  mesh
 }
+
+// Returns the positions of the facets that may share ground with this one.
+pub fn Mesh.near(self, facet: Facet) -> List<Int> {
+  claim every at in result {
+    0 <= at < @facets.size and facet.bounds().meets(@facets[at].bounds())
+  }
+
+  // Each one that does is there once.
+  claim every at, other in @facets {
+    result.count_of(at) == 1 or (result.count_of(at) == 0 and are_apart(facet, other))
+  }
+
+  region = Region { bounds: facet.bounds(), triangle: facet.corners }
+  prove every other in @facets { region.reaches(other.bounds()) or are_apart(facet, other) } by {
+    is_apart_unless_reached(facet, other)
+  }
+
+  @tree.find(region)
+}
+
+// Says whether two facets overlap by no more than a seam, if they do at all.
+fn is_seam(a: Facet, b: Facet) -> Bool { a.shuts_out(b) or b.shuts_out(a) }
 
 // Says whether one of the facet's edges has all of `other` outside it, give or take a seam.
 fn Facet.shuts_out(self, other: Facet) -> Bool {

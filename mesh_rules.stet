@@ -97,11 +97,13 @@ pub spec fn facets_of(vertices: [Vertex], triangles: [Triangle]) -> [Facet] {
   facets_of(vertices, triangles[..triangles.size - 1]) + if facet.area() > 0 { [facet] } else { [] }
 }
 
-// Says that two facets share no ground, though they may touch. That's so just when an edge of one
-// has all of the other on it or outside it.
-pub spec fn are_apart(a: Facet, b: Facet) -> Bool { a.excludes(b) or b.excludes(a) }
+// Says that two facets share no ground, though they may touch.
+pub spec fn are_apart(a: Facet, b: Facet) -> Bool {
+  not a.bounds().meets(b.bounds()) or a.excludes(b) or b.excludes(a)
+}
 
-spec fn Facet.excludes(self, other: Facet) -> Bool {
+// Says that one of the facet's edges has all of `other` on it or outside it.
+pub spec fn Facet.excludes(self, other: Facet) -> Bool {
   [a, b, c] = @corners
   other.is_right_of(a, b) or other.is_right_of(b, c) or other.is_right_of(c, a)
 }

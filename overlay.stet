@@ -45,6 +45,8 @@ type Pair { design: read Facet, existing: read Facet, design_turns: Turns, exist
 // Returns the overlap of two facets, with the height of the existing one above the design at each
 // corner. Returns none if they're apart or only touch.
 pub fn overlap(design: Facet, existing: Facet) -> Polygon? {
+  claim (result is none) == (design.excludes(existing) or existing.excludes(design))
+
   design_turns = try turns_unless_apart(design, existing)
   existing_turns = try turns_unless_apart(existing, design)
   pair = Pair { design, existing, design_turns, existing_turns }
@@ -60,6 +62,8 @@ pub fn overlap(design: Facet, existing: Facet) -> Polygon? {
 
 // Returns none if one of `facet`'s edges has all of `other` outside it.
 fn turns_unless_apart(facet: Facet, other: Facet) -> Turns? {
+  claim (result is none) == facet.excludes(other)
+
   var turns: Turns = [[0; 3]; 3]
   for i in 0..3 {
     (from, to) = (facet.corners[i], facet.corners[next(Third(i))])

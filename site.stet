@@ -1,7 +1,6 @@
 // Overlays the two meshes, one design facet at a time.
 
 import ./boundary { Boundaries, Segment }
-import ./box_tree { Region }
 import ./grid { distance, is_hairline }
 import ./mesh {
   DesignTriangle, Facet, Mesh, Problem, Triangle, Vertex, max_design_area, read_topsoil_depths,
@@ -41,7 +40,7 @@ pub fn take_off(
     topsoil_depth = topsoil_depths[facet.index]
     edit tally = zones.get(design_triangles[facet.index].zone) else panic("every zone has a tally")
     var covered: i128 = 0
-    for below in existing.tree.find(Region.of_triangle(facet.corners)) {
+    for below in existing.near(facet) {
       piece = overlap(facet, existing.facets[below]) else continue
       double_area = piece.double_area()
       covered += double_area

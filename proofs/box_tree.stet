@@ -67,6 +67,13 @@ proof fn reaches_farther(outer: Bounds, inner: Bounds, a: Point, b: Point) {
   prove (b.y - a.y) * (far.x - near.x) <= 0
 }
 
+pub proof fn is_left_with(box: Bounds, point: Point, a: Point, b: Point) {
+  require box.holds(point)
+  claim if triangle_area(a, b, point) > 0 { box.is_partly_left(a, b) }
+
+  reaches_farther(box, Bounds { low: point, high: point }, a, b)
+}
+
 proof fn reaches_container(region: Region, outer: Bounds, inner: Bounds) {
   require outer.contains(inner), region.reaches(inner)
   claim region.reaches(outer)

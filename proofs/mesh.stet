@@ -1,0 +1,21 @@
+// Why a facet whose box the search passes over shares no ground with the one that it's for.
+
+part of mesh
+
+proof fn is_apart_unless_reached(facet: Facet, other: Facet) {
+  claim Region { bounds: facet.bounds(), triangle: facet.corners }.reaches(other.bounds())
+    or are_apart(facet, other)
+
+  [a, b, c] = facet.corners
+  is_right_unless_reached(other, a, b)
+  is_right_unless_reached(other, b, c)
+  is_right_unless_reached(other, c, a)
+}
+
+proof fn is_right_unless_reached(facet: Facet, from: Point, to: Point) {
+  claim facet.bounds().is_partly_left(from, to) or facet.is_right_of(from, to)
+
+  is_left_with(facet.bounds(), facet.corners[0], from, to)
+  is_left_with(facet.bounds(), facet.corners[1], from, to)
+  is_left_with(facet.bounds(), facet.corners[2], from, to)
+}
