@@ -3,7 +3,7 @@
 part proofs/parts
 
 import ./grid { Point, steps_between, triangle_area }
-import ./polygon { Corner, Polygon, enclosed, paths_join }
+import ./polygon { Corner, Polygon, enclosed, paths_join, prisms }
 import ./rounding { is_nearest }
 
 // What has to be done to a patch of ground, once its topsoil is off.
@@ -193,10 +193,17 @@ fn grade_point(in_cut: Corner, other: Corner) -> Corner {
   Corner { point: Point { x: from.x + east, y: from.y + north }, depth: 0 }
 }
 
+// Six times the volume of one kind of work that a part needs.
+pub spec fn Part.needs(self, work: Work) -> Int {
+  if work != @work { return 0 }
+  max(if work is :fill { -prisms(@shape.corners()) } else { prisms(@shape.corners()) }, 0)
+}
+
 // Returns six times the volume that's dug out or brought in. Like its area, that's none if rounding
 // has turned the part inside out.
 pub fn Part.sixfold_volume(self) -> i128 {
   claim result >= 0
+  claim result == @needs(@work)
 
   signed = @shape.sixfold_volume()
   max(if @work is :fill { -signed } else { signed }, 0)

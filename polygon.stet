@@ -1,6 +1,6 @@
 // A small convex patch of ground, with the depth to be dug at each of its corners.
 
-import ./grid { Point, distance, sweep, turn }
+import ./grid { Point, distance, sweep, triangle_area, turn }
 
 // The depth is how far one surface is above another, in grid steps.
 pub data Corner { point: Point, depth: Int }
@@ -93,10 +93,23 @@ pub fn Polygon.perimeter(self) -> F64 {
   total
 }
 
+// Six times the volume of a fan of prisms from the first corner. Each is its area times its mean
+// depth.
+pub spec fn prisms(corners: [Corner]) -> Int {
+  if corners.size < 3 { return 0 }
+  (a, b, c) = (corners[0], corners[corners.size - 2], corners[corners.size - 1])
+  prisms(corners[..corners.size - 1])
+    + triangle_area(a.point, b.point, c.point) * (a.depth + b.depth + c.depth)
+}
+
 // Returns six times the volume between the two surfaces. It's negative where the depths are.
 pub fn Polygon.sixfold_volume(self) -> i128 {
+  claim result == prisms(@corners())
+
   var total: i128 = 0
   for i in 2..@size {
+    invariant total == prisms(@corners()[..min(i, @size)])
+
     (a, b, c) = (@slots[0], @slots[i - 1], @slots[i])
     total += turn(a.point, b.point, c.point) * (a.depth + b.depth + c.depth)
   }

@@ -1,13 +1,17 @@
 // Overlays the two meshes, one design facet at a time.
 
+part site_rules, proofs/site
+
 import ./boundary { Boundaries, Segment }
-import ./grid { distance, is_hairline }
+import ./grid { steps_between }
 import ./mesh {
   DesignTriangle, Facet, Mesh, Problem, Triangle, Vertex, max_design_area, read_topsoil_depths,
+  are_apart, facets_of, in_steps,
 }
 import ./overlay { overlap }
-import ./parts { split }
-import ./tally { Tally, area_unit }
+import ./parts { Part, split }
+import ./polygon { Polygon, enclosed }
+import ./tally { Column, Tally, area_unit, share_of }
 
 // What the overlay finds, before any rounding.
 pub data Takeoff {
@@ -24,6 +28,19 @@ pub fn take_off(
   design_vertices: [Vertex],
   design_triangles: [DesignTriangle],
 ) -> Takeoff fails Problem {
+  spec site = site_of(existing_vertices, existing_triangles, design_vertices, design_triangles)
+  claim if succeeds {
+    lists_zones(result.tallies.map(tally => tally.zone), design_triangles)
+  }
+
+  claim if succeeds {
+    every tally in result.tallies {
+      every column: Column { tally.amount(column) == site.amount(tally.zone, column) }
+    }
+  }
+
+  claim if succeeds { result.existing_only_area == site.existing_only_area() }
+
   existing = Mesh.read(:existing, existing_vertices, existing_triangles)
   design = Mesh.read(:design, design_vertices, design_triangles.map(t => t.corners()))
   topsoil_depths = read_topsoil_depths(design_triangles)
@@ -31,49 +48,152 @@ pub fn take_off(
     fail :design_too_large
   }
 
-  var zones = Map<Int, Tally>()
-  for triangle in design_triangles { _ = zones.get_or_insert(triangle.zone, Tally(triangle.zone)) }
-
+  var zones = empty_tallies(design_triangles)
   var existing_covered = List.filled(existing.facets.size, i128(0)), boundaries = Boundaries()
-  for at in design.tree.order {
-    facet = design.facets[at]
-    topsoil_depth = topsoil_depths[facet.index]
-    edit tally = zones.get(design_triangles[facet.index].zone) else panic("every zone has a tally")
-    var covered: i128 = 0
-    for below in existing.near(facet) {
-      piece = overlap(facet, existing.facets[below]) else continue
-      double_area = piece.double_area()
-      covered += double_area
-      existing_covered[below] += double_area
-
-      (first, second) = split(piece, topsoil_depth)
-      tally.add_part(first, topsoil_depth)
-      boundaries.add(first)
-      if second is some(part) {
-        tally.add_part(part, topsoil_depth)
-        boundaries.add(part)
+  spec order = design.tree.order
+  spec facets = order.map(at => design.facets[at])
+  for done, at in design.tree.order {
+    invariant has_zones(zones, design_triangles)
+    invariant every zone, tally in zones {
+      every column: Column {
+        tally.amount(column) == facets[..done].sum(facet => site.in_zone(facet, zone, column))
       }
     }
 
-    tally.add_area(facet.double_area(), uncovered(facet, covered))
+    invariant existing_covered.size == existing.facets.size
+    invariant every below, other in existing.facets {
+      existing_covered[below] == facets[..done].sum(facet => shared_area(facet, other))
+    }
+
+    facet = design.facets[at]
+    edit tally = zones.get(design_triangles[facet.index].zone) else panic("every zone has a tally")
+    lay_over(
+      facet,
+      topsoil_depths[facet.index],
+      existing,
+      edit tally,
+      edit existing_covered,
+      edit boundaries,
+    )
+  }
+
+  proof is_every_facet(design)
+  prove every zone, tally in zones {
+    every column: Column { tally.amount(column) == site.amount(zone, column) }
+  }
+
+  prove every below, other in existing.facets {
+    existing_covered[below] == design.facets.sum(facet => shared_area(facet, other))
   }
 
   var existing_only_area: i128 = 0
-  for at, facet in existing.facets { existing_only_area += uncovered(facet, existing_covered[at]) }
+  for at, facet in existing.facets {
+    invariant existing_only_area == existing.facets[..at].sum(other => site.left_bare(other))
+
+    existing_only_area += uncovered(facet, existing_covered[at])
+  }
+
   Takeoff {
-    tallies: zones.values().sorted_by(tally => tally.zone),
+    tallies: in_order(zones, design_triangles),
     existing_only_area,
     boundaries: boundaries.finish(),
   }
 }
 
+fn empty_tallies(triangles: [DesignTriangle]) -> Map<Int, Tally> {
+  claim has_zones(result, triangles)
+  claim every _, tally in result {
+    every column: Column { tally.amount(column) == 0 }
+  }
+
+  var zones = Map<Int, Tally>()
+  for triangle in triangles { _ = zones.get_or_insert(triangle.zone, Tally(triangle.zone)) }
+  zones
+}
+
+fn in_order(zones: Map<Int, Tally>, triangles: [DesignTriangle]) -> List<Tally> {
+  proved require has_zones(zones, triangles)
+  claim lists_zones(result.map(tally => tally.zone), triangles)
+  claim every tally in result { zones.get(tally.zone) == tally }
+
+  zones.values().sorted_by(tally => tally.zone)
+}
+
+// Lays one design facet over the existing ground, and adds what it finds to its zone's tally.
+fn lay_over(
+  facet: Facet,
+  topsoil_depth: Int,
+  existing: Mesh,
+  edit tally: Tally,
+  edit existing_covered: [i128],
+  edit boundaries: Boundaries,
+) {
+  proved require existing_covered.size == existing.facets.size
+  claim tally.zone == old tally.zone
+  claim every column: Column {
+    tally.amount(column)
+      == (old tally).amount(column) + facet_amount(facet, topsoil_depth, existing.facets, column)
+  }
+
+  claim every below, other in existing.facets {
+    existing_covered[below] == (old existing_covered)[below] + shared_area(facet, other)
+  }
+
+  var covered: i128 = 0
+  near = existing.near(facet)
+  spec others = near.map(below => existing.facets[below])
+  for done, below in near {
+    invariant tally.zone == old tally.zone
+    invariant covered == others[..done].sum(other => shared_area(facet, other))
+    invariant every column: Column {
+      tally.amount(column)
+        == (old tally).amount(column)
+          + others[..done].sum(other => shared_amount(facet, topsoil_depth, other, column))
+    }
+
+    invariant every at, other in existing.facets {
+      existing_covered[at]
+        == (old existing_covered)[at]
+          + if near[..done].has(at) { shared_area(facet, other) } else { 0 }
+    }
+
+    piece = overlap(facet, existing.facets[below]) else continue
+    double_area = piece.double_area()
+    covered += double_area
+    existing_covered[below] += double_area
+
+    (first, second) = split(piece, topsoil_depth)
+    tally.add_part(first, topsoil_depth)
+    boundaries.add(first)
+    if second is some(part) {
+      tally.add_part(part, topsoil_depth)
+      boundaries.add(part)
+    }
+  }
+
+  proof only_near_count(near, existing.facets, other => shared_area(facet, other))
+  prove every column: Column {
+    others.sum(other => shared_amount(facet, topsoil_depth, other, column))
+      == existing.facets.sum(other => shared_amount(facet, topsoil_depth, other, column))
+  } by {
+    only_near_count(
+      near,
+      existing.facets,
+      other => shared_amount(facet, topsoil_depth, other, column),
+    )
+  }
+
+  tally.add_area(facet.double_area(), uncovered(facet, covered))
+}
+
 // Returns twice the area of a facet that its pieces leave bare. A hairline beside them doesn't
 // count, or a million covered facets would add up to some unmeasured ground.
 fn uncovered(facet: Facet, covered: i128) -> i128 {
-  claim result >= 0
+  claim result == bare_area(facet, covered)
 
+  // Rounding moves the pieces' corners by up to half a step east and half a step north.
   [a, b, c] = facet.corners
-  perimeter = distance(a, b) + distance(b, c) + distance(c, a)
+  hairline = [(a, b), (b, c), (c, a)].sum(((p, q)) => (q.x - p.x).abs() + (q.y - p.y).abs())
   bare = facet.double_area() - covered
-  if covered > 0 and is_hairline(bare, perimeter) { 0 } else { max(bare, 0) }
+  if covered > 0 and bare <= hairline { 0 } else { bare }
 }

@@ -2,6 +2,7 @@
 
 import ./grid { steps_per_unit }
 import ./parts { Part }
+import ./polygon { enclosed }
 import ./rounding { is_adjacent, is_nearest, round_column }
 
 // What the meshes are measured in, which decides what's reported.
@@ -39,12 +40,35 @@ pub type Tally {
     @cut == old @cut and @fill == old @fill and @topsoil == old @topsoil
   }
 
+pub type Column = cut | fill | topsoil | measured_area | unmeasured_area
+
+pub spec fn Tally.amount(self, column: Column) -> Int {
+  match column {
+    :cut => @cut
+    :fill => @fill
+    :topsoil => @topsoil
+    :measured_area => @measured_area
+    :unmeasured_area => @unmeasured_area
+  }
+}
+
+// What a part adds to a column. It's in only one of cut and fill, and areas come from whole facets.
+pub spec fn share_of(part: Part, topsoil_depth: Int, column: Column) -> Int {
+  match column {
+    :cut => part.needs(:cut)
+    :fill => part.needs(:fill)
+    :topsoil => 3 * max(enclosed(part.shape.corners()), 0) * topsoil_depth
+    :measured_area | :unmeasured_area => 0
+  }
+}
+
 pub fn Tally.new(zone: Int) -> Tally { Tally { zone } }
 
 pub fn Tally.add_part(edit self, part: Part, topsoil_depth: Int) {
   require topsoil_depth >= 0
-  claim @cut == old @cut + (if part.work is :cut { part.sixfold_volume() } else { 0 })
-  claim @fill == old @fill + (if part.work is :fill { part.sixfold_volume() } else { 0 })
+  claim every column: Column {
+    @amount(column) == (old self).amount(column) + share_of(part, topsoil_depth, column)
+  }
 
   @topsoil += 3 * part.shape.double_area() * topsoil_depth
   match part.work {

@@ -1,0 +1,54 @@
+// Why the overlay's running totals come to the sums in site_rules.stet.
+
+part of site
+
+spec fn has_zones(zones: Map<Int, Tally>, triangles: [DesignTriangle]) -> Bool {
+  (every triangle in triangles { zones.has(triangle.zone) })
+    and every zone, tally in zones { tally.zone == zone and triangles.any(t => t.zone == zone) }
+}
+
+proof fn is_every_facet(mesh: Mesh) {
+  claim is_permutation(mesh.tree.order.map(at => mesh.facets[at]), mesh.facets)
+
+  permutation_map(mesh.tree.order, range_list(0, mesh.facets.size), at => mesh.facets[at])
+  prove range_list(0, mesh.facets.size).map(at => mesh.facets[at]) == mesh.facets
+}
+
+// A sum over the facets that were found is the sum over them all, if the rest add nothing.
+proof fn only_near_count(near: [Int], facets: [Facet], amount: fn(Facet) -> Int) {
+  require every at in near { 0 <= at < facets.size }
+  require every at, facet in facets {
+    near.count_of(at) == 1 or (near.count_of(at) == 0 and amount(facet) == 0)
+  }
+
+  claim near.map(at => facets[at]).sum(amount) == facets.sum(amount)
+
+  all = range_list(0, facets.size)
+  prove every x in near + all {
+    all.filter(at => near.has(at)).count_of(x) == near.count_of(x)
+  } by {
+    filter_keeps(all, near, x)
+    counts_once(facets.size, x)
+  }
+
+  prove is_permutation(near, all.filter(at => near.has(at)))
+  permutation_sum(near, all.filter(at => near.has(at)), at => amount(facets[at]))
+  filter_sum(all, at => near.has(at), at => amount(facets[at]))
+  sum_same(all, at => if near.has(at) { amount(facets[at]) } else { 0 }, at => amount(facets[at]))
+  prove all.map(at => facets[at]) == facets
+  sum_of_map(all, facets, amount)
+  sum_of_map(near, facets, amount)
+}
+
+proof fn counts_once(size: Int, x: Int) {
+  claim range_list(0, size).count_of(x) == Int(0 <= x < size)
+}
+
+proof fn filter_keeps(all: [Int], near: [Int], x: Int) {
+  claim all.filter(at => near.has(at)).count_of(x) == if near.has(x) { all.count_of(x) } else { 0 }
+}
+
+proof fn sum_of_map(positions: [Int], facets: [Facet], amount: fn(Facet) -> Int) {
+  require every at in positions { 0 <= at < facets.size }
+  claim positions.map(at => facets[at]).sum(amount) == positions.sum(at => amount(facets[at]))
+}

@@ -1,0 +1,81 @@
+// What the claims mean by a site's quantities. They're sums over every pair of a design facet and
+// an existing facet, with no search and no running totals. None of this is built.
+
+part of site
+
+pub spec data Site { existing: [Facet], design: [Facet], triangles: [DesignTriangle] }
+
+pub spec fn site_of(
+  existing_vertices: [Vertex],
+  existing_triangles: [Triangle],
+  design_vertices: [Vertex],
+  design_triangles: [DesignTriangle],
+) -> Site {
+  require existing_triangles.size <= 1 << 56, design_triangles.size <= 1 << 56
+
+  Site {
+    existing: facets_of(existing_vertices, existing_triangles),
+    design: facets_of(design_vertices, design_triangles.map(t => t.corners())),
+    triangles: design_triangles,
+  }
+}
+
+// Says that these are the zones that the triangles name, once each and in order.
+pub spec fn lists_zones(zones: [Int], triangles: [DesignTriangle]) -> Bool {
+  (every triangle in triangles { zones.has(triangle.zone) })
+    and (every zone in zones { triangles.any(triangle => triangle.zone == zone) })
+    and every i in 1..zones.size { zones[i - 1] < zones[i] }
+}
+
+// A zone's exact amount in a column, as a Tally counts it.
+pub spec fn Site.amount(self, zone: Int, column: Column) -> Int {
+  @design.sum(facet => @in_zone(facet, zone, column))
+}
+
+spec fn Site.in_zone(self, facet: Facet, zone: Int, column: Column) -> Int {
+  triangle = @triangles.get(facet.index) else return 0
+  if triangle.zone != zone { return 0 }
+  facet_amount(facet, in_steps(triangle.topsoil_depth), @existing, column)
+}
+
+spec fn facet_amount(facet: Facet, topsoil_depth: Int, existing: [Facet], column: Column) -> Int {
+  bare = bare_area(facet, existing.sum(other => shared_area(facet, other)))
+  match column {
+    :cut | :fill | :topsoil =>
+      existing.sum(other => shared_amount(facet, topsoil_depth, other, column))
+    :measured_area => facet.area() - bare
+    :unmeasured_area => bare
+  }
+}
+
+pub spec fn Site.existing_only_area(self) -> Int { @existing.sum(facet => @left_bare(facet)) }
+
+spec fn Site.left_bare(self, existing: Facet) -> Int {
+  bare_area(existing, @design.sum(facet => shared_area(facet, existing)))
+}
+
+// What's left of a facet when its pieces are taken away, unless that's only a hairline beside them,
+// which is a strip under a step wide around its edges.
+spec fn bare_area(facet: Facet, covered: Int) -> Int {
+  [a, b, c] = facet.corners
+  bare = facet.area() - covered
+  hairline = steps_between(a, b) + steps_between(b, c) + steps_between(c, a)
+  if covered > 0 and bare <= hairline { 0 } else { bare }
+}
+
+spec fn shared_area(design: Facet, existing: Facet) -> Int {
+  if are_apart(design, existing) { return 0 }
+  piece = overlap(design, existing) else return 0
+  max(enclosed(piece.corners()), 0)
+}
+
+spec fn shared_amount(design: Facet, topsoil_depth: Int, existing: Facet, column: Column) -> Int {
+  if are_apart(design, existing) { return 0 }
+  piece = overlap(design, existing) else return 0
+  (first, second) = parts_of(piece, topsoil_depth) else return 0
+  share_of(first, topsoil_depth, column)
+    + if second is some(part) { share_of(part, topsoil_depth, column) } else { 0 }
+}
+
+// A proof takes this to be none for a call that panics, and so it can go in a sum.
+fn parts_of(piece: Polygon, topsoil_depth: Int) -> (Part, Part?)? { split(piece, topsoil_depth) }
