@@ -2,9 +2,9 @@
 
 import ./boundary { Segment }
 import ./mesh { DesignTriangle, Problem, Triangle, Vertex }
-import ./rounding { round_nearest }
-import ./site { take_off }
-import ./tally { Quantities, Units, ZoneRow, adds_up, area_unit, round_table }
+import ./rounding { is_adjacent, is_nearest, round_nearest }
+import ./site { lists_zones, site_of, take_off }
+import ./tally { Column, Quantities, Units, ZoneRow, adds_up, area_unit, round_table }
 
 pub data Report {
   // A row for each zone that a design triangle names, in order of their numbers.
@@ -26,10 +26,67 @@ export fn measure(
   design_triangles: [DesignTriangle],
   units: Units,
 ) -> Report fails Problem {
+  spec site = site_of(existing_vertices, existing_triangles, design_vertices, design_triangles)
+  claim if succeeds {
+    lists_zones(result.zones.map(row => row.zone), design_triangles)
+  }
+
   claim if succeeds { adds_up(result.zones, result.total) }
+
+  // Each total is the nearest whole number to its exact amount, and each zone's figure is its own
+  // rounded up or down.
+  claim if succeeds {
+    every column: Column {
+      is_nearest(
+        result.total.figure(column),
+        result.zones.sum(row => site.amount(row.zone, column)),
+        column.unit(units),
+      )
+        and every row in result.zones {
+          is_adjacent(
+            row.quantities.figure(column),
+            site.amount(row.zone, column),
+            column.unit(units),
+          )
+        }
+    }
+  }
+
+  claim if succeeds {
+    is_nearest(result.existing_only_area, site.existing_only_area(), area_unit)
+  }
+
+  // Nobody bids on earth in a zone that wasn't surveyed, and all of that zone shows as unmeasured.
+  claim if succeeds {
+    every row in result.zones {
+      if site.is_unsurveyed(row.zone) {
+        row.quantities.cut == 0
+          and row.quantities.fill == 0
+          and row.quantities.topsoil == 0
+          and row.quantities.measured_area == 0
+          and is_adjacent(row.quantities.unmeasured_area, site.zone_area(row.zone), area_unit)
+      }
+    }
+  }
+
+  // A zone's two areas make up its whole area, apart from the rounding of each.
+  claim if succeeds {
+    every row in result.zones {
+      (
+        (row.quantities.measured_area + row.quantities.unmeasured_area) * area_unit
+          - site.zone_area(row.zone)
+      ).abs() < 2 * area_unit
+    }
+  }
 
   takeoff = take_off(existing_vertices, existing_triangles, design_vertices, design_triangles)
   (zones, total) = round_table(takeoff.tallies, units)
+  prove every column: Column {
+    zones.sum(row => site.amount(row.zone, column))
+      == takeoff.tallies.sum(tally => tally.amount(column))
+  }
+
+  prove zones.map(row => row.zone) == takeoff.tallies.map(tally => tally.zone)
   Report {
     zones,
     total,

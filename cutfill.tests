@@ -51,6 +51,14 @@ test "meshes that are apart, only touch or are empty have nothing measured" {
     and report.existing_only_area == 100
 }
 
+test "the area that only the existing mesh covers is rounded to the nearest, with a half going up" {
+  // The ground is half of a square.
+  (width, area) = each((2.9, 4), (3.0, 5), (3.1, 5))
+  var ground = square(0.0, 0.0, width, 1, (_, _) => 0.0)
+  ground.triangles.truncate(1)
+  expect report_of(ground, Design {}).existing_only_area == area
+}
+
 test "zones are listed in order, and add up where rounding each alone would lose a unit" {
   var design = Design {}
   for at, zone in [30, -2, 7] {

@@ -48,6 +48,46 @@ spec fn facet_amount(facet: Facet, topsoil_depth: Int, existing: [Facet], column
   }
 }
 
+// Twice the area of a zone's design triangles.
+pub spec fn Site.zone_area(self, zone: Int) -> Int {
+  @design.sum(facet => if @is_in(facet, zone) { facet.area() } else { 0 })
+}
+
+// Says that the existing mesh covers none of a zone.
+pub spec fn Site.is_unsurveyed(self, zone: Int) -> Bool {
+  every facet in @design {
+    if @is_in(facet, zone) {
+      every other in @existing { are_apart(facet, other) }
+    }
+  }
+}
+
+spec fn Site.is_in(self, facet: Facet, zone: Int) -> Bool {
+  @triangles.get(facet.index) is some(triangle) and triangle.zone == zone
+}
+
+// A zone's measured and unmeasured areas make up its whole area.
+pub proof fn areas_make_zone(site: Site, zone: Int) {
+  about site.zone_area(zone)
+  claim site.amount(zone, :measured_area) + site.amount(zone, :unmeasured_area)
+    == site.zone_area(zone)
+}
+
+// A zone that the existing mesh doesn't cover is all unmeasured, and has no volume.
+pub proof fn unsurveyed_has_nothing(site: Site, zone: Int, column: Column) {
+  about site.is_unsurveyed(zone), site.amount(zone, column)
+
+  require site.is_unsurveyed(zone)
+
+  claim site.amount(zone, column)
+    == if column is :unmeasured_area { site.zone_area(zone) } else { 0 }
+
+  prove every facet in site.design {
+    site.in_zone(facet, zone, column)
+      == if column is :unmeasured_area and site.is_in(facet, zone) { facet.area() } else { 0 }
+  }
+}
+
 pub spec fn Site.existing_only_area(self) -> Int { @existing.sum(facet => @left_bare(facet)) }
 
 spec fn Site.left_bare(self, existing: Facet) -> Int {

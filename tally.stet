@@ -100,6 +100,25 @@ pub data Quantities {
   unmeasured_area: Int,
 }
 
+pub spec fn Quantities.figure(self, column: Column) -> Int {
+  match column {
+    :cut => @cut
+    :fill => @fill
+    :topsoil => @topsoil
+    :measured_area => @measured_area
+    :unmeasured_area => @unmeasured_area
+  }
+}
+
+// One whole unit of a column. It doesn't use the constants above, so that it checks them.
+pub spec fn Column.unit(self, units: Units) -> Int {
+  (square, cube) = (1_000_000 * 1_000_000, 1_000_000 * 1_000_000 * 1_000_000)
+  match self {
+    :cut | :fill | :topsoil => 6 * cube * if units is :feet { 3 * 3 * 3 } else { 1 }
+    :measured_area | :unmeasured_area => 2 * square
+  }
+}
+
 pub data ZoneRow { zone: Int, quantities: Quantities }
 
 pub spec fn adds_up(rows: [ZoneRow], total: Quantities) -> Bool {
