@@ -3,7 +3,7 @@
 import ./boundary { Segment }
 import ./mesh { DesignTriangle, Problem, Triangle, Vertex }
 import ./rounding { is_adjacent, is_nearest, round_nearest }
-import ./site { lists_zones, site_of, take_off }
+import ./site { Site, lists_zones, take_off }
 import ./tally { Column, Quantities, Units, ZoneRow, adds_up, area_unit, round_table }
 
 pub data Report {
@@ -26,7 +26,12 @@ export fn measure(
   design_triangles: [DesignTriangle],
   units: Units,
 ) -> Report fails Problem {
-  spec site = site_of(existing_vertices, existing_triangles, design_vertices, design_triangles)
+  spec site = Site { existing_vertices, existing_triangles, design_vertices, design_triangles }
+
+  // A bad mesh never gives a quantity, and a refusal is never mistaken.
+  claim if succeeds { site.is_good() }
+  claim if fails problem { site.has_fault(problem) }
+
   claim if succeeds {
     lists_zones(result.zones.map(row => row.zone), design_triangles)
   }

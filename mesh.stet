@@ -79,13 +79,7 @@ pub fn Mesh.read(surface: Surface, vertices: [Vertex], triangles: [Triangle]) ->
     is_sound(vertices, triangles) and result.facets == facets_of(vertices, triangles)
   }
 
-  // No two facets overlap by more than a seam.
-  claim if succeeds {
-    every at, facet in result.facets {
-      every other in result.facets[at + 1..] { are_apart(facet, other) or is_seam(facet, other) }
-    }
-  }
-
+  claim if succeeds { is_one_layer(result.facets) }
   claim if fails problem { is_fault_of(problem, surface, vertices, triangles) }
 
   facets = read_facets(surface, vertices, triangles)
@@ -93,9 +87,7 @@ pub fn Mesh.read(surface: Surface, vertices: [Vertex], triangles: [Triangle]) ->
   mesh = Mesh { facets, tree }
   for done, at in mesh.tree.order {
     invariant every i in mesh.tree.order[..done] {
-      every j in i + 1..mesh.facets.size {
-        are_apart(mesh.facets[i], mesh.facets[j]) or is_seam(mesh.facets[i], mesh.facets[j])
-      }
+      every j in i + 1..mesh.facets.size { lie_side_by_side(mesh.facets[i], mesh.facets[j]) }
     }
 
     facet = mesh.facets[at]
@@ -108,6 +100,14 @@ pub fn Mesh.read(surface: Surface, vertices: [Vertex], triangles: [Triangle]) ->
   }
 
   mesh
+}
+
+pub fn Mesh.double_area(self) -> i128 {
+  claim result == @facets.sum(facet => facet.area())
+
+  var total: i128 = 0
+  for facet in @facets { total += facet.double_area() }
+  total
 }
 
 // Returns the positions of the facets that may share ground with this one.

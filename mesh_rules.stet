@@ -97,6 +97,20 @@ pub spec fn facets_of(vertices: [Vertex], triangles: [Triangle]) -> [Facet] {
   facets_of(vertices, triangles[..triangles.size - 1]) + if facet.area() > 0 { [facet] } else { [] }
 }
 
+// Says that no two facets overlap by more than a seam.
+pub spec fn is_one_layer(facets: [Facet]) -> Bool {
+  every i in 0..facets.size {
+    every j in i + 1..facets.size { lie_side_by_side(facets[i], facets[j]) }
+  }
+}
+
+spec fn lie_side_by_side(a: Facet, b: Facet) -> Bool {
+  are_apart(a, b) or checked_seam(a, b) == true
+}
+
+// A proof takes this to be none for a call that panics, and so a spec function can call it.
+fn checked_seam(a: Facet, b: Facet) -> Bool? { is_seam(a, b) }
+
 // Says that two facets share no ground, though they may touch.
 pub spec fn are_apart(a: Facet, b: Facet) -> Bool {
   not a.bounds().meets(b.bounds()) or a.excludes(b) or b.excludes(a)

@@ -6,7 +6,8 @@ import ./boundary { Boundaries, Segment }
 import ./grid { steps_between }
 import ./mesh {
   DesignTriangle, Facet, Mesh, Problem, Triangle, Vertex, max_design_area, read_topsoil_depths,
-  are_apart, facets_of, in_steps,
+  are_apart, facets_of, has_fair_topsoil, in_steps, is_fault_of, is_one_layer, is_sound,
+  is_topsoil_fault,
 }
 import ./overlay { overlap }
 import ./parts { Part, split }
@@ -28,7 +29,10 @@ pub fn take_off(
   design_vertices: [Vertex],
   design_triangles: [DesignTriangle],
 ) -> Takeoff fails Problem {
-  spec site = site_of(existing_vertices, existing_triangles, design_vertices, design_triangles)
+  spec site = Site { existing_vertices, existing_triangles, design_vertices, design_triangles }
+  claim if succeeds { site.is_good() }
+  claim if fails problem { site.has_fault(problem) }
+
   claim if succeeds {
     lists_zones(result.tallies.map(tally => tally.zone), design_triangles)
   }
@@ -44,9 +48,8 @@ pub fn take_off(
   existing = Mesh.read(:existing, existing_vertices, existing_triangles)
   design = Mesh.read(:design, design_vertices, design_triangles.map(t => t.corners()))
   topsoil_depths = read_topsoil_depths(design_triangles)
-  if design.facets.sum(facet => facet.double_area()) > max_design_area * area_unit {
-    fail :design_too_large
-  }
+  prove existing.facets == site.existing() and design.facets == site.design()
+  if design.double_area() > max_design_area * area_unit { fail :design_too_large }
 
   var zones = empty_tallies(design_triangles)
   var existing_covered = List.filled(existing.facets.size, i128(0)), boundaries = Boundaries()
@@ -66,6 +69,20 @@ pub fn take_off(
     }
 
     facet = design.facets[at]
+
+    // The facet counts in its own zone, with its own topsoil, and in no other.
+    prove facets[done] == facet
+    prove every zone: Int {
+      every column: Column {
+        site.in_zone(facet, zone, column)
+          == if zone == design_triangles[facet.index].zone {
+            facet_amount(facet, topsoil_depths[facet.index], existing.facets, column)
+          } else {
+            0
+          }
+      }
+    }
+
     edit tally = zones.get(design_triangles[facet.index].zone) else panic("every zone has a tally")
     lay_over(
       facet,

@@ -3,21 +3,38 @@
 
 part of site
 
-pub spec data Site { existing: [Facet], design: [Facet], triangles: [DesignTriangle] }
-
-pub spec fn site_of(
+// The caller's two meshes.
+pub spec data Site {
   existing_vertices: [Vertex],
   existing_triangles: [Triangle],
   design_vertices: [Vertex],
   design_triangles: [DesignTriangle],
-) -> Site {
-  require existing_triangles.size <= 1 << 56, design_triangles.size <= 1 << 56
+} where existing_triangles.size <= 1 << 56 and design_triangles.size <= 1 << 56
 
-  Site {
-    existing: facets_of(existing_vertices, existing_triangles),
-    design: facets_of(design_vertices, design_triangles.map(t => t.corners())),
-    triangles: design_triangles,
-  }
+spec fn Site.design_corners(self) -> [Triangle] { @design_triangles.map(t => t.corners()) }
+spec fn Site.existing(self) -> [Facet] { facets_of(@existing_vertices, @existing_triangles) }
+spec fn Site.design(self) -> [Facet] { facets_of(@design_vertices, @design_corners()) }
+
+spec fn Site.is_too_large(self) -> Bool {
+  @design().sum(facet => facet.area()) > 10_000_000_000_000 * Column.measured_area.unit(:meters)
+}
+
+// Says that there's nothing to refuse.
+pub spec fn Site.is_good(self) -> Bool {
+  is_sound(@existing_vertices, @existing_triangles)
+    and is_sound(@design_vertices, @design_corners())
+    and is_one_layer(@existing())
+    and is_one_layer(@design())
+    and @design_triangles.all(triangle => has_fair_topsoil(triangle))
+    and not @is_too_large()
+}
+
+// Says that the fault is really there, at the place that the problem names.
+pub spec fn Site.has_fault(self, problem: Problem) -> Bool {
+  is_fault_of(problem, :existing, @existing_vertices, @existing_triangles)
+    or is_fault_of(problem, :design, @design_vertices, @design_corners())
+    or is_topsoil_fault(problem, @design_triangles)
+    or (problem is :design_too_large and @is_too_large())
 }
 
 // Says that these are the zones that the triangles name, once each and in order.
@@ -29,13 +46,13 @@ pub spec fn lists_zones(zones: [Int], triangles: [DesignTriangle]) -> Bool {
 
 // A zone's exact amount in a column, as a Tally counts it.
 pub spec fn Site.amount(self, zone: Int, column: Column) -> Int {
-  @design.sum(facet => @in_zone(facet, zone, column))
+  @design().sum(facet => @in_zone(facet, zone, column))
 }
 
 spec fn Site.in_zone(self, facet: Facet, zone: Int, column: Column) -> Int {
-  triangle = @triangles.get(facet.index) else return 0
+  triangle = @design_triangles.get(facet.index) else return 0
   if triangle.zone != zone { return 0 }
-  facet_amount(facet, in_steps(triangle.topsoil_depth), @existing, column)
+  facet_amount(facet, in_steps(triangle.topsoil_depth), @existing(), column)
 }
 
 spec fn facet_amount(facet: Facet, topsoil_depth: Int, existing: [Facet], column: Column) -> Int {
@@ -50,20 +67,20 @@ spec fn facet_amount(facet: Facet, topsoil_depth: Int, existing: [Facet], column
 
 // Twice the area of a zone's design triangles.
 pub spec fn Site.zone_area(self, zone: Int) -> Int {
-  @design.sum(facet => if @is_in(facet, zone) { facet.area() } else { 0 })
+  @design().sum(facet => if @is_in(facet, zone) { facet.area() } else { 0 })
 }
 
 // Says that the existing mesh covers none of a zone.
 pub spec fn Site.is_unsurveyed(self, zone: Int) -> Bool {
-  every facet in @design {
+  every facet in @design() {
     if @is_in(facet, zone) {
-      every other in @existing { are_apart(facet, other) }
+      every other in @existing() { are_apart(facet, other) }
     }
   }
 }
 
 spec fn Site.is_in(self, facet: Facet, zone: Int) -> Bool {
-  @triangles.get(facet.index) is some(triangle) and triangle.zone == zone
+  @design_triangles.get(facet.index) is some(triangle) and triangle.zone == zone
 }
 
 // A zone's measured and unmeasured areas make up its whole area.
@@ -82,16 +99,16 @@ pub proof fn unsurveyed_has_nothing(site: Site, zone: Int, column: Column) {
   claim site.amount(zone, column)
     == if column is :unmeasured_area { site.zone_area(zone) } else { 0 }
 
-  prove every facet in site.design {
+  prove every facet in site.design() {
     site.in_zone(facet, zone, column)
       == if column is :unmeasured_area and site.is_in(facet, zone) { facet.area() } else { 0 }
   }
 }
 
-pub spec fn Site.existing_only_area(self) -> Int { @existing.sum(facet => @left_bare(facet)) }
+pub spec fn Site.existing_only_area(self) -> Int { @existing().sum(facet => @left_bare(facet)) }
 
 spec fn Site.left_bare(self, existing: Facet) -> Int {
-  bare_area(existing, @design.sum(facet => shared_area(facet, existing)))
+  bare_area(existing, @design().sum(facet => shared_area(facet, existing)))
 }
 
 // What's left of a facet when its pieces are taken away, unless that's only a hairline beside them,
