@@ -17,23 +17,22 @@ pub data Spot { x: F64, y: F64 }
 pub fn plain_measures(ground: Ground, design: Design) -> (Map<Int, Measures>, F64) {
   existing =
     ground.triangles.map(t => [ground.vertices[t.a], ground.vertices[t.b], ground.vertices[t.c]])
-  var zones = Map<Int, Measures>(), existing_only = 0.0
-  for below in existing { existing_only += integral(plan(below), _ => 1.0) }
-
+  var zones = Map<Int, Measures>()
+  var existing_bare = existing.map(below => integral(plan(below), _ => 1.0))
   for t in design.triangles {
     above = [design.vertices[t.a], design.vertices[t.b], design.vertices[t.c]]
     edit zone = zones.get_or_insert(t.zone, Measures {})
-    zone.unmeasured_area += integral(plan(above), _ => 1.0)
-    for below in existing {
+    whole = integral(plan(above), _ => 1.0)
+    var covered = 0.0
+    for at, below in existing {
       var common = plan(above)
       for i in 0..3 {
         common = where_positive(common, spot => weight(below, i, spot))
       }
 
       area = integral(common, _ => 1.0)
-      zone.measured_area += area
-      zone.unmeasured_area -= area
-      existing_only -= area
+      covered += area
+      existing_bare[at] -= area
       zone.topsoil += area * t.topsoil_depth
       zone.cut += positive_integral(
         common,
@@ -44,8 +43,14 @@ pub fn plain_measures(ground: Ground, design: Design) -> (Map<Int, Measures>, F6
         s => height(above, s) + t.topsoil_depth - height(below, s),
       )
     }
+
+    // Patches that overlap along a seam can cover more than the whole triangle.
+    zone.measured_area += min(covered, whole)
+    zone.unmeasured_area += max(whole - covered, 0.0)
   }
 
+  var existing_only = 0.0
+  for bare in existing_bare { existing_only += max(bare, 0.0) }
   (zones, existing_only)
 }
 

@@ -1,8 +1,8 @@
 import random
 import ./model { plain_measures }
 import ./samples {
-  Design, Ground, Layout, Placing, one_zone, random_placing, rotate, rough_design, rough_ground,
-  square,
+  Design, Ground, Layout, Placing, one_zone, patchwork, random_placing, rotate, rough_design,
+  rough_ground, square, zoned,
 }
 import ./tally { volume_unit }
 
@@ -51,6 +51,17 @@ test "sites on a map, with three decimal places, have the plain version's quanti
   placing.survey(edit ground.vertices)
   placing.survey(edit design.vertices)
   expect_plain_quantities(ground, design, placing.scale)
+}
+
+test "patches that rounding has cracked and overlapped have the plain version's quantities" (
+  seed: u32,
+) {
+  var rng = random.new(seed)
+  var ground = patchwork(edit rng), proposed = patchwork(edit rng)
+  placing = random_placing(edit rng)
+  placing.survey(edit ground.vertices)
+  placing.survey(edit proposed.vertices)
+  expect_plain_quantities(ground, zoned(edit rng, proposed), placing.scale)
 }
 
 fn moved_to_origin(vertices: [Vertex], placing: Placing) -> List<Vertex> {
