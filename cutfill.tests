@@ -1,3 +1,4 @@
+import random
 import ./mesh { Place }
 import ./samples { Design, Ground, one_zone, square }
 
@@ -92,4 +93,41 @@ test "the largest design can be filled from the lowest ground, and a larger one 
 
   larger = design.and_zone(2, square(-1.0, -1.0, 1.0, 1, (_, _) => 0.0))
   expect report_of(ground, larger) fails :design_too_large
+}
+
+// A few triangles among a few vertices, which are often in line, a step apart or at the limits.
+fn scribble(edit rng: random.Rng, far: F64) -> Ground {
+  lengths = [0.0, 0.000_001, -0.000_003, 0.001, 0.002, 1.0, 1.000_001, -2.5, far, -far]
+  heights = [0.0, 0.000_005, 0.000_006, -0.000_006, 0.001, 1.0, 100_000.0, -100_000.0]
+  vertices = List.filled_by(6, _ => Vertex {
+    x: lengths[rng.below(lengths.size)],
+    y: lengths[rng.below(lengths.size)],
+    z: heights[rng.below(heights.size)],
+  })
+
+  triangles = List.filled_by(1 + rng.below(3), _ => {
+    Triangle { a: u32(rng.below(6)), b: u32(rng.below(6)), c: u32(rng.below(6)) }
+  })
+
+  Ground { vertices, triangles }
+}
+
+test "a scribbled site is measured or refused, and never stops the call" (seed: u32) {
+  var rng = random.new(seed), measured = 0
+  for _ in 0..100 {
+    ground = scribble(edit rng, [1000.0, 100_000_000.0][rng.below(2)])
+    design = one_zone(
+      scribble(edit rng, [1000.0, 1_500_000.0][rng.below(2)]),
+      [0.0, 100_000.0][rng.below(2)],
+    )
+    report = report_of(ground, design) catch problem {
+      expect problem is :overlap(_)
+      continue
+    }
+
+    expect report.boundaries.all(s => s.from != s.to and Int(s.left) < Int(s.right))
+    measured += 1
+  }
+
+  expect measured > 30
 }
