@@ -60,11 +60,11 @@ test "a wall or a change in topsoil is a boundary if the work changes there" {
 test "a boundary is found across a crack of a rounding error, but not across a real gap" {
   ground = square(-10.0, 0.0, 30.0, 1, (_, _) => 1.0)
   west = one_zone(square(-5.0, 0.0, 10.0, 1, (_, _) => 0.0))
-  gap = each(-0.0019, 0.0019, 0.0021)
+  gap = each(-0.002, -0.0019, 0.0019, 0.002, 0.002_001, 0.0021)
   design = west.and_zone(2, square(5.0 + gap, 0.0, 10.0, 3, (_, _) => 2.0))
   var length = 0.0
   for s in boundaries_of(ground, design) { length += s.to.y - s.from.y }
-  expect (length - if gap < 0.002 { 10.0 } else { 0.0 }).abs() < 1e-9
+  expect (length - if gap <= 0.002 { 10.0 } else { 0.0 }).abs() < 1e-9
 }
 
 test "a sliver that rounding has folded over its neighbors doesn't hide their boundary" {

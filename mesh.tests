@@ -87,11 +87,11 @@ test "a triangle that's repeated, folded over, inside another or across it is re
 test "a vertex that's rounded just over its neighbor's edge is a seam, and not an overlap" {
   triangles = [first, Triangle { a: 0, b: 3, c: 4 }, Triangle { a: 3, b: 1, c: 4 }]
   expect flat_mesh(
-    [(0.0, 0.0), (9.0, 0.0), (0.0, 9.0), (4.0, 0.0019), (4.0, -5.0)],
+    [(0.0, 0.0), (9.0, 0.0), (0.0, 9.0), (4.0, each(0.0019, 0.002)), (4.0, -5.0)],
     triangles,
   ) succeeds
   expect flat_mesh(
-    [(0.0, 0.0), (9.0, 0.0), (0.0, 9.0), (4.0, 0.0021), (4.0, -5.0)],
+    [(0.0, 0.0), (9.0, 0.0), (0.0, 9.0), (4.0, each(0.0021, 0.002_001)), (4.0, -5.0)],
     triangles,
   ) fails :overlap(_)
 }

@@ -1,3 +1,5 @@
+import arrays
+
 // Every crossing of two lines through a 4 by 4 lattice with this spacing is on the grid.
 const spacing = 12_252_240
 
@@ -75,4 +77,22 @@ test "two triangles that make a star share a hexagon" {
   down = facet_on([Point { x: 0, y: 4 }, Point { x: 3, y: -2 }, Point { x: 6, y: 4 }], _ => 0)
   piece = overlap(up, down) else panic("they overlap")
   expect piece.size == 6 and piece.double_area() == 24
+}
+
+test "facets that share an edge agree on where it's crossed, though that's between two steps" {
+  // The long edge crosses the shared one half way, at 60.5 steps east and 0.5 steps up.
+  [west, east, north, south] =
+    arrays.map([(0, 0), (121, 0), (0, 50), (0, -50)], ((x, y)) => Point { x, y })
+  across =
+    facet_on([Point { x: 60, y: -100 }, Point { x: 900, y: 0 }, Point { x: 61, y: 100 }], _ => 0)
+  is_design = each(true, false)
+  var found = Set<Corner>()
+  for corners in [[west, east, north], [east, west, south]] {
+    half = facet_on(corners, p => p.x / 121)
+    piece = (if is_design { overlap(half, across) } else { overlap(across, half) })
+      else panic("they overlap")
+    found.extend(piece.corners().filter(corner => corner.point.y == 0 and corner.point.x < 121))
+  }
+
+  expect found.size == 1
 }
