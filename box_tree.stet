@@ -143,10 +143,8 @@ fn hilbert_order(boxes: [Bounds]) -> List<Int> {
     (hilbert_key(x >> shift, y >> shift), item)
   })
 
-  spec unsorted = keyed
-  prove unsorted.map(((_, item)) => item) == range_list(0, boxes.size)
+  prove keyed.map(((_, item)) => item) == range_list(0, boxes.size)
   keyed.sort_by_int(((key, _)) => key)
-  proof permutation_map(keyed, unsorted, ((_, item)) => item)
   keyed.map(((_, item)) => item)
 }
 

@@ -153,7 +153,6 @@ fn read_facets(surface: Surface, vertices: [Vertex], triangles: [Triangle]) -> L
   var facets = List<Facet>()
   for index, triangle in triangles {
     invariant facets == facets_of(vertices, triangles[..index])
-    invariant is_sound(vertices, triangles[..index])
 
     if max(triangle.a, max(triangle.b, triangle.c)) >= vertices.size {
       fail :missing_vertex(Place { surface, index })

@@ -123,7 +123,6 @@ fn divide(shape: Polygon) -> (Polygon, Polygon) {
   }
 
   prove every corner in corners { cut.has(corner) or fill.has(corner) }
-  prove every corner in whole { corners.has(corner) }
   prove every corner in cut + fill { whole.has(corner) or is_on_grade_line(corner, whole) }
   prove every width: Int {
     if spans(width, whole) {
@@ -141,12 +140,7 @@ fn stripped(piece: Polygon, topsoil_depth: Int) -> Polygon {
   }
 
   var shape = Polygon()
-  for at, corner in piece.corners() {
-    invariant shape.size == at
-    invariant every i in 0..at {
-      is_stripped(shape.corners()[i], piece.corners()[i], topsoil_depth)
-    }
-
+  for corner in piece.corners() {
     depth = corner.depth - topsoil_depth
     shape.push(Corner { ..corner, depth: if depth.abs() <= grade_tolerance { 0 } else { depth } })
   }

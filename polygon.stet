@@ -20,12 +20,7 @@ pub fn Polygon.of(corners: [Corner]) -> Polygon {
   claim result.corners() == corners
 
   var polygon = Polygon()
-  for at, corner in corners {
-    invariant polygon.corners() == corners[..at]
-
-    polygon.push(corner)
-  }
-
+  for corner in corners { polygon.push(corner) }
   polygon
 }
 
@@ -62,10 +57,7 @@ pub proof fn paths_join(a: [Corner], b: [Corner]) {
   claim path_sweep(a + b) == path_sweep(a) + sweep(a[a.size - 1].point, b[0].point) + path_sweep(b)
   decreases b.size
 
-  if b.size > 1 {
-    paths_join(a, b[..b.size - 1])
-    prove (a + b)[..a.size + b.size - 1] == a + b[..b.size - 1]
-  }
+  if b.size > 1 { paths_join(a, b[..b.size - 1]) }
 }
 
 // Rounding its corners to the grid can turn a polygon that's under a step wide inside out, and it
@@ -108,8 +100,6 @@ pub fn Polygon.sixfold_volume(self) -> i128 {
 
   var total: i128 = 0
   for i in 2..@size {
-    invariant total == prisms(@corners()[..min(i, @size)])
-
     (a, b, c) = (@slots[0], @slots[i - 1], @slots[i])
     total += turn(a.point, b.point, c.point) * (a.depth + b.depth + c.depth)
   }

@@ -38,10 +38,7 @@ proof fn level_covers_all(levels: [List<Bounds>], level: Int) {
   claim first_leaf(level, levels[level].size) >= levels[0].size
   decreases level
 
-  if level > 0 {
-    level_covers_all(levels, level - 1)
-    leaves_rise(level - 1, levels[level - 1].size, levels[level].size * fanout)
-  }
+  if level > 0 { level_covers_all(levels, level - 1) }
 }
 
 proof fn top_covers_all(tree: BoxTree) {
@@ -62,16 +59,11 @@ proof fn reaches_farther(outer: Bounds, inner: Bounds, a: Point, b: Point) {
   spec near = inner.leftmost(a, b)
   spec far = outer.leftmost(a, b)
   claim triangle_area(a, b, near) <= triangle_area(a, b, far)
-
-  prove (b.x - a.x) * (far.y - near.y) >= 0
-  prove (b.y - a.y) * (far.x - near.x) <= 0
 }
 
 pub proof fn is_left_with(box: Bounds, point: Point, a: Point, b: Point) {
   require box.holds(point)
   claim if triangle_area(a, b, point) > 0 { box.is_partly_left(a, b) }
-
-  reaches_farther(box, Bounds { low: point, high: point }, a, b)
 }
 
 proof fn reaches_container(region: Region, outer: Bounds, inner: Bounds) {
@@ -117,11 +109,7 @@ proof fn is_under_ancestor(levels: [List<Bounds>], level: Int, leaf: Int) {
 
   decreases level
 
-  if level > 0 {
-    is_under_ancestor(levels, level - 1, leaf)
-    leaves_rise(level - 1, at * fanout, ancestor(level - 1, leaf))
-    leaves_rise(level - 1, ancestor(level - 1, leaf) + 1, (at + 1) * fanout)
-  }
+  if level > 0 { is_under_ancestor(levels, level - 1, leaf) }
 }
 
 proof fn is_over_leaf(levels: [List<Bounds>], level: Int, at: Int, leaf: Int) {
@@ -130,6 +118,4 @@ proof fn is_over_leaf(levels: [List<Bounds>], level: Int, at: Int, leaf: Int) {
   claim levels[level][at].contains(levels[0][leaf])
 
   is_under_ancestor(levels, level, leaf)
-  if at < ancestor(level, leaf) { leaves_rise(level, at + 1, ancestor(level, leaf)) }
-  if at > ancestor(level, leaf) { leaves_rise(level, ancestor(level, leaf) + 1, at) }
 }

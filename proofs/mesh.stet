@@ -6,6 +6,7 @@ proof fn is_apart_unless_reached(facet: Facet, other: Facet) {
   claim Region { bounds: facet.bounds(), triangle: facet.corners }.reaches(other.bounds())
     or are_apart(facet, other)
 
+  // An edge that has all of the box on its right has the facet there too.
   [a, b, c] = facet.corners
   is_right_unless_reached(other, a, b)
   is_right_unless_reached(other, b, c)
@@ -15,6 +16,7 @@ proof fn is_apart_unless_reached(facet: Facet, other: Facet) {
 proof fn is_right_unless_reached(facet: Facet, from: Point, to: Point) {
   claim facet.bounds().is_partly_left(from, to) or facet.is_right_of(from, to)
 
+  // The box holds each corner, so it reaches as far to the left as any of them.
   is_left_with(facet.bounds(), facet.corners[0], from, to)
   is_left_with(facet.bounds(), facet.corners[1], from, to)
   is_left_with(facet.bounds(), facet.corners[2], from, to)

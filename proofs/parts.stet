@@ -7,11 +7,7 @@ proof fn starts_anywhere(corners: [Corner], start: Int) {
   require 0 <= start < corners.size
   claim enclosed(corners[start..] + corners[..start]) == enclosed(corners)
 
-  if start > 0 {
-    paths_join(corners[start..], corners[..start])
-    paths_join(corners[..start], corners[start..])
-    prove corners[..start] + corners[start..] == corners
-  }
+  if start > 0 { paths_join(corners[start..], corners[..start]) }
 }
 
 // Starting from another corner leaves the same edges.
@@ -22,11 +18,6 @@ proof fn same_edges(whole: [Corner], start: Int, i: Int, corner: Corner) {
   claim if is_on_edge(corner, corners[i], corners[if i + 1 == whole.size { 0 } else { i + 1 }]) {
     is_on_grade_line(corner, whole)
   }
-
-  j = if start + i < whole.size { start + i } else { start + i - whole.size }
-  prove corners[i] == whole[j]
-  prove corners[if i + 1 == whole.size { 0 } else { i + 1 }]
-    == whole[if j + 1 == whole.size { 0 } else { j + 1 }]
 }
 
 // Dividing a shape changes its area only by the slivers between the new corners and their edges.
@@ -43,14 +34,9 @@ proof fn areas_add_up(corners: [Corner], first: Int, last: Int, entry: Corner, e
       + triangle_area(corners[last].point, exit.point, beyond.point)
 
   paths_join([entry], run)
-  paths_join([entry] + run, [exit])
   paths_join(before, [entry, exit])
   paths_join(before, run)
-  prove before + run + after == corners
-  if after.size > 0 {
-    paths_join(before + [entry, exit], after)
-    paths_join(before + run, after)
-  }
+  if after.size > 0 { paths_join(before + run, after) }
 }
 
 // A grade point is so near its edge that the sliver between them is under a step wide.

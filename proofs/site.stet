@@ -10,7 +10,6 @@ spec fn has_zones(zones: Map<Int, Tally>, triangles: [DesignTriangle]) -> Bool {
 proof fn is_every_facet(mesh: Mesh) {
   claim is_permutation(mesh.tree.order.map(at => mesh.facets[at]), mesh.facets)
 
-  permutation_map(mesh.tree.order, range_list(0, mesh.facets.size), at => mesh.facets[at])
   prove range_list(0, mesh.facets.size).map(at => mesh.facets[at]) == mesh.facets
 }
 
@@ -37,7 +36,6 @@ proof fn only_near_count(near: [Int], facets: [Facet], amount: fn(Facet) -> Int)
   sum_same(all, at => if near.has(at) { amount(facets[at]) } else { 0 }, at => amount(facets[at]))
   prove all.map(at => facets[at]) == facets
   sum_of_map(all, facets, amount)
-  sum_of_map(near, facets, amount)
 }
 
 proof fn counts_once(size: Int, x: Int) {
