@@ -42,6 +42,9 @@ pub fn Bounds.widened(self, margin: Int) -> Bounds {
 }
 
 pub fn Bounds.meets(self, other: Bounds) -> Bool {
+  // Other claims take facets to be apart if their boxes don't meet, which needs this.
+  claim result or every point: Point { not (@holds(point) and other.holds(point)) }
+
   (@low.x <= other.high.x)
     & (other.low.x <= @high.x)
     & (@low.y <= other.high.y)
