@@ -51,15 +51,29 @@ The meshes may have holes, walls, separate patches and either winding. `measure`
 Two million existing triangles under half a million design triangles take about 7 seconds and 430 MB, on one core. Time grows with the square of the number of slivers that fan out from one point, and 5,000 of them take about a second.
 
 ## What's proved
-These hold for every call that returns a report.
-- Each column of the zone table adds up exactly to the site's total.
-- Each of those totals is the nearest whole number to what was measured, and each zone's figure is its own measurement rounded up or down. So a zone with no cut is never given any.
-- Once the overlay is split, no part holds both cut and fill. A part adds only to its own column of the two, and nothing takes away from either.
-- Recording unmeasured ground changes no volume.
+These are claims on `measure`, about the meshes that it's given. They hold for every call that returns a report, with lengths taken to the nearest millionth.
+- There's one row for each zone that the design names, in order, and each column adds up exactly to the site's total.
+- A zone's cut, fill and topsoil are sums over every pair of one of its triangles and an existing triangle. The search misses no pair that shares ground, and counts none twice. Each pair adds its cut parts to cut and its fill parts to fill, and takes nothing from either.
+- Each total, and `existing_only_area`, is the nearest whole unit to its exact amount. Each zone's figure is its own amount rounded up or down, so a zone with no cut is never given any.
+- A zone that the existing mesh doesn't cover has no cut, fill, topsoil or measured area, and all of it is unmeasured.
+- A zone's measured and unmeasured areas make up its whole area, apart from the rounding of each. The unmeasured area is what its triangles' overlaps leave bare, unless that's under a millionth wide.
+- No report is given for a missing vertex, a number that's out of range, too large a design, or two triangles of one mesh that overlap and fail the test for a seam.
+
+A refusal is proved to name a fault that's really there. For an overlap, that only means that the two triangles share some ground.
+
+Those sums use the code's own overlap of two triangles, and its split into parts. This much is proved of them:
+- Two triangles have an overlap just when no edge of either separates them.
+- The topsoil is taken off every corner of an overlap, which is split just when it then has both cut and fill. No part holds both.
+- The parts keep the overlap's corners, and gain only the points on its edges that are nearest to grade. Their areas add up to its area, give or take slivers under a millionth wide.
 
 ## What's only tested
-- Finding the overlaps and the unmeasured ground, working out each part's volume, and converting units. They're compared with a plain version on generated sites, and with known volumes on large ones.
-- The boundary segments, the refusal of bad meshes, and which zones get the spare units in rounding.
+- Where an overlap's corners are and how deep, and so that the quantities are those of the two surfaces. They're compared with a plain version on generated sites, which have holes, seams, map coordinates and three decimal places, and with known volumes on large ones.
+- The boundary segments. Walks over generated sites check them against the plain version, between holes and across seams.
+- That a seam is up to 0.002 wide, and which zones get the spare units in rounding.
+- That a call returns at all, which is tried on meshes of specks, needles and giants.
 - The C++ interface, including calls from several threads and running out of memory.
 
-Indexes and overflow are checked at run time, and a failed check reaches C++ as an exception. [NOTES.md](NOTES.md) has the open questions and the tolerances.
+## What's checked at run time
+Indexes and overflow are checked on every call, and so is that an overlap's corners in cut have no fill between them. A failed check reaches C++ as an exception.
+
+[NOTES.md](NOTES.md) has the open questions and the tolerances.

@@ -28,7 +28,7 @@ export fn measure(
 ) -> Report fails Problem {
   spec site = Site { existing_vertices, existing_triangles, design_vertices, design_triangles }
 
-  // A bad mesh never gives a quantity, and a refusal is never mistaken.
+  // A bad mesh never gives a quantity, and a refusal names a fault that's there.
   claim if succeeds { site.is_good() }
   claim if fails problem { site.has_fault(problem) }
 
