@@ -1,5 +1,3 @@
-import arrays
-
 // Every crossing of two lines through a 4 by 4 lattice with this spacing is on the grid.
 const spacing = 12_252_240
 
@@ -81,8 +79,8 @@ test "two triangles that make a star share a hexagon" {
 
 test "facets that share an edge agree on where it's crossed, though that's between two steps" {
   // The long edge crosses the shared one half way, at 60.5 steps east and 0.5 steps up.
-  [west, east, north, south] =
-    arrays.map([(0, 0), (121, 0), (0, 50), (0, -50)], ((x, y)) => Point { x, y })
+  (west, east) = (Point { x: 0, y: 0 }, Point { x: 121, y: 0 })
+  (north, south) = (Point { x: 0, y: 50 }, Point { x: 0, y: -50 })
   across =
     facet_on([Point { x: 60, y: -100 }, Point { x: 900, y: 0 }, Point { x: 61, y: 100 }], _ => 0)
   is_design = each(true, false)
