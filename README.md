@@ -56,7 +56,7 @@ These are claims on `measure`, about the meshes that it's given. They hold for e
 - A zone's cut, fill and topsoil are sums over every pair of one of its triangles and an existing triangle. The search misses no pair that shares ground, and counts none twice. Each pair adds its cut parts to cut and its fill parts to fill, and takes nothing from either.
 - Each total, and `existing_only_area`, is the nearest whole unit to its exact amount. Each zone's figure is its own amount rounded up or down, so a zone with no cut is never given any.
 - A zone that the existing mesh doesn't cover has no cut, fill, topsoil or measured area, and all of it is unmeasured.
-- A zone's measured and unmeasured areas make up its whole area, apart from the rounding of each. The unmeasured area is what its triangles' overlaps leave bare, unless that's under a millionth wide.
+- A zone's measured and unmeasured areas make up its whole area, apart from the rounding of each. The unmeasured area is what its triangles' overlaps leave bare, unless that's less than a strip a millionth wide around a partly covered triangle.
 - No report is given for a missing vertex, a number that's out of range, too large a design, or two triangles of one mesh that overlap and fail the test for a seam.
 
 A refusal is proved to name a fault that's really there. For an overlap, that only means that the two triangles share some ground.
