@@ -110,15 +110,20 @@ test "the edge of a hole isn't a boundary, even with cut on one side of it and f
   expect (length - 6.0).abs() < 1e-9
 }
 
-test "a wall inside the overlap of two surveyed patches is found, though it's given for each" {
-  west = square(-4.999, 0.0, 10.0, 1, (_, _) => 1.0)
-  ground = west.and_patch(square(4.9995, 0.0, 10.0, 1, (_, _) => 1.0))
-  design = one_zone(square(-5.0, 0.0, 10.0, 1, (_, _) => 0.0))
-    .and_zone(2, square(5.0, 0.0, 10.0, 1, (_, _) => 2.0))
+test "a wall along a seam of the survey is given once" {
+  // These are where the western patch of a mesh ends, and where the eastern one starts.
+  (survey_end, survey_start, pad_end, pad_start) =
+    each((5.001, 4.9995, 5.0, 5.0), (4.999, 4.9995, 5.0, 5.0005), (5.001, 4.9995, 5.0005, 5.0))
+
+  ground = square(survey_end - 10.0, 0.0, 10.0, 1, (_, _) => 1.0)
+    .and_patch(square(survey_start, 0.0, 10.0, 1, (_, _) => 1.0))
+  design = one_zone(square(pad_end - 10.0, 0.0, 10.0, 1, (_, _) => 0.0))
+    .and_zone(2, square(pad_start, 0.0, 10.0, 1, (_, _) => 2.0))
   segments = boundaries_of(ground, design)
   expect segments.all(s => (s.from.x - 5.0).abs() <= 0.002 and (s.to.x - 5.0).abs() <= 0.002)
   for y in 0..10 {
-    expect segments.any(s => s.left == :cut and s.right == :fill and s.from.y <= F64(y) < s.to.y)
+    met = segments.filter(s => (s.from.y <= F64(y)) != (s.to.y <= F64(y)))
+    expect met.map(s => (s.left, s.right, s.from.y < s.to.y)) == [(:cut, :fill, true)]
   }
 }
 
