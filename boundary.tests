@@ -1,7 +1,8 @@
-import ./mesh { DesignTriangle, Vertex }
+import random
+import ./mesh { DesignTriangle, Triangle, Vertex }
 import ./parts { split }
 import ./polygon { Corner, Polygon }
-import ./samples { Design, Ground, one_zone, rotate, square }
+import ./samples { Design, Ground, one_zone, random_placing, rotate, rotated, square }
 import ./site { take_off }
 
 fn boundaries_of(ground: Ground, design: Design) -> List<Segment> {
@@ -152,4 +153,63 @@ test "a sliver of fill in an overlap has a boundary on both sides, in whatever o
   segments = boundaries.finish()
   expect segments.all(s => s.left == :cut and s.right == :fill)
   expect segments.map(s => s.to.y - s.from.y).sorted_by(north => north) == [-10.0, 10.0]
+}
+
+// How the two halves of a mesh meet. They may have a strip of upright triangles between them, as
+// the face of a wall is often drawn.
+type Joint = seam | face
+
+// Two square patches that meet along x = 0, each divided in its own way. Each has its own heights.
+fn halves(edit rng: random.Rng, joint: Joint, width: F64, height: fn(F64, Bool) -> F64) -> Ground {
+  (west, east) = (1 + rng.below(6), 1 + rng.below(6))
+  var ground = square(-width, -width / 2.0, width, west, (x, _) => height(x, false))
+    .and_patch(square(0.0, -width / 2.0, width, east, (x, _) => height(x, true)))
+  if joint is :seam { return ground }
+
+  var i = 0, j = 0
+  while i < west or j < east {
+    (a, b) = (i * (west + 1) + west, (west + 1) * (west + 1) + j * (east + 1))
+    is_west_next = (i + 1) * east <= (j + 1) * west
+    c = if is_west_next { a + west + 1 } else { b + east + 1 }
+    ground.triangles.push(Triangle { a: u32(a), b: u32(b), c: u32(c) })
+    if is_west_next { i += 1 } else { j += 1 }
+  }
+
+  ground
+}
+
+// Why there's cut to the west of x = 0, and fill to its east.
+type Cause = design_wall | existing_wall | slope
+
+test "a straight boundary has its true length, however the meshes are joined along it" (seed: u32) {
+  var rng = random.new(seed)
+  cause = each(Cause.all)
+  var ground = halves(edit rng, each(Joint.all), 12.0, (x, is_east) => match cause {
+    :design_wall => 0.0
+    :existing_wall => if is_east { -1.0 } else { 1.0 }
+    :slope => -x
+  })
+
+  var pad = halves(edit rng, each(Joint.all), 10.0, (_, is_east) => {
+    if cause is not :design_wall { 0.0 } else if is_east { 1.0 } else { -1.0 }
+  })
+
+  placing = random_placing(edit rng)
+  placing.survey(edit ground.vertices)
+  placing.survey(edit pad.vertices)
+  rng.shuffle(edit ground.triangles)
+
+  // A gentle slope may have slivers that are on grade, and their two sides cancel.
+  var beside_cut = 0.0, beside_fill = 0.0, between_them = 0.0
+  for s in boundaries_of(ground, one_zone(pad)) {
+    (_, northward) = rotated(s.to.x - s.from.x, s.to.y - s.from.y, -placing.angle)
+    if s.left is :cut { beside_cut += northward }
+    if s.right is :fill { beside_fill += northward }
+    if s.left is :cut and s.right is :fill { between_them += northward.abs() }
+    expect cause is :slope or (s.left is :cut and s.right is :fill) or northward.abs() < 0.002
+  }
+
+  length = 10.0 * placing.scale
+  expect (beside_cut - length).abs() < 0.01 and (beside_fill - length).abs() < 0.01
+  expect between_them < length + 0.01
 }

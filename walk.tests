@@ -192,8 +192,17 @@ test "someone who walks over the seams of a surveyed site, between its holes, ca
 
     start = plain_work(ground, design, walk.from) else continue
     destination = plain_work(ground, design, walk.to) else continue
+    met = crossings(segments, walk)
+
+    // The walk leaves each kind of work as often as it enters it, apart from where it starts and
+    // ends.
+    for work in Work.all {
+      expect met.count(c => c.after == work) + Int(start == work)
+        == met.count(c => c.before == work) + Int(destination == work)
+    }
+
     var possible: List<Work> = [start]
-    for bunch in bunches(crossings(segments, walk)) {
+    for bunch in bunches(met) {
       possible = work_beyond(bunch, possible)
 
       // A boundary is only repeated where two lines run together. One is an edge of a mesh, and the
