@@ -10,7 +10,7 @@
 2. Cut and fill never cancel each other, even inside one triangle.
 3. Ground that only one mesh covers is reported as unmeasured, and adds no cut, fill or topsoil.
 4. Every column of the zone table adds up exactly to its site total, and rounding moves no figure by a whole unit.
-5. Wherever digging turns into filling there's a boundary segment, and it says which side is which.
+5. Wherever digging turns into filling there's one boundary segment, and it says which side is which.
 6. A bad mesh is refused with the place of the fault. It never gives a quantity or crashes the estimator's program.
 
 ## Other rules that a user would notice
@@ -19,7 +19,7 @@
 - A corner of the overlay is on grade if the stripped ground is within 0.000005 of the design there.
 - A total that ends in a half rounds up. The spare units go to the zones with the largest fractions, and on a tie to the lower zone number.
 - Two triangles of one mesh may overlap by up to 0.002, as rounded files do, and that strip's volume is counted twice. So is its area if it's in the design, but a design triangle's measured area is never more than its own. A crack is unmeasured, less any overlap in the same triangle, but a boundary is still found across one of up to 0.002.
-- Where such a seam runs within 0.002 of an edge of the other mesh, or of the line where the surfaces cross, a boundary along it may be given more than once, and even both ways round. The segments' total length is then too long.
+- Along such a seam, a boundary is given once, for the work on the seam's two sides. A sliver within 0.002 of its edge has no boundary of its own, and a line of segments may jump by that much there.
 - A triangle with no area in plan is ignored, but its zone still has a row. A vertex that no triangle uses isn't checked.
 - A wall, or a change in topsoil depth, is a boundary wherever the work differs on its two sides. A line where the surfaces only touch, with the same work on both sides, isn't one.
 - Boundary segments are in no order and aren't joined into lines. Cut is always on a segment's left, and fill on its right.

@@ -68,7 +68,7 @@ Those sums use the code's own overlap of two triangles, and its split into parts
 
 ## What's only tested
 - Where an overlap's corners are and how deep, and so that the quantities are those of the two surfaces. They're compared with a plain version on generated sites, which have holes, seams, map coordinates and three decimal places, and with known volumes on large ones.
-- The boundary segments. Walks over generated sites check them against the plain version, between holes and across seams.
+- The boundary segments. Walks over generated sites check them against the plain version, between holes and across seams, and a straight one has to have its true length however the meshes are joined along it.
 - That a seam is up to 0.002 wide, and which zones get the spare units in rounding.
 - That a call returns at all, which is tried on meshes of specks, needles and giants.
 - The C++ interface, including calls from several threads and running out of memory.

@@ -4,9 +4,9 @@
 // or where the topsoil's depth changes. So each part's edges are paired with its neighbors', and a
 // pair with different work on its two sides is a boundary.
 
-import ./box_tree { Bounds, BoxTree, Region }
-import ./grid { Point, distance, is_hairline, seam_tolerance, steps_per_unit, turn }
+import ./grid { Point, is_hairline, steps_per_unit }
 import ./parts { Part, Work }
+import ./seams { Edge, Line, close_seams }
 
 // A point in the meshes' own coordinates.
 pub data PlanPoint { x: F64, y: F64 }
@@ -15,17 +15,14 @@ pub data PlanPoint { x: F64, y: F64 }
 // to `to` with x east and y north. Cut is always on the left, and fill on the right.
 pub data Segment { from: PlanPoint, to: PlanPoint, left: Work, right: Work }
 
-// An edge of a part, which has the part on its left.
-data Edge { from: Point, to: Point }
-
 pub type Boundaries {
-  // The edges whose other side hasn't been seen yet. Parts are added near their neighbors, so this
-  // stays small.
+  // The edges whose other side hasn't been seen yet, with the work on their left. Parts are added
+  // near their neighbors, so this stays small.
   unpaired: Map<Edge, Work> = Map(),
-  // Unpaired edges whose place was taken by a sliver that overlaps their part, or the reverse. One
-  // is kept even if both have the same work, since a neighbor may yet pair with the other.
-  displaced: List<(Edge, Work)> = [],
-  segments: List<Segment> = [],
+  // The boundaries that have been found, and the unpaired edges whose place was taken by a part
+  // that overlaps theirs. A seam's sides only cancel if all of those are kept, even two that are
+  // alike.
+  lines: List<Line> = [],
 }
 
 pub fn Boundaries.new() -> Boundaries { Boundaries {} }
@@ -41,53 +38,19 @@ pub fn Boundaries.add(edit self, part: Part) {
 
     edge = Edge { from: from.point, to: to.point }
     if @unpaired.swap_remove(edge.reversed()) is some(beyond) {
-      if beyond != part.work { @segments.push(segment(edge, part.work, beyond)) }
+      if beyond != part.work { @lines.push(Line { edge, left: part.work, right: beyond }) }
     } else if @unpaired.put(edge, part.work) is some(earlier) {
-      @displaced.push((edge, earlier))
+      @lines.push(Line { edge, left: earlier, right: none })
     }
   }
 }
 
-// The edges that are left are on the outline of the measured ground, or on a seam whose two sides
-// are divided at different points. This pairs the latter, a stretch at a time.
+// The edges that are left are on the outline of the measured ground, or on a seam.
 pub fn Boundaries.finish(take self) -> List<Segment> {
-  // Two that are alike would give the same boundary twice.
-  loose = Set.of(@unpaired.map((edge, work) => (edge, work)) + @displaced).keys()
-  tree = BoxTree(loose.map(((edge, _)) => Bounds.around([edge.from, edge.to])))
-  var segments = take @segments
-  for at, (edge, work) in loose {
-    reach = Bounds.around([edge.from, edge.to]).widened(seam_tolerance)
-    for near in tree.find(Region { bounds: reach }) {
-      (other, beyond) = loose[near]
-      if near > at and beyond != work and edge.stretch_facing(other) is some(stretch) {
-        segments.push(segment(stretch, work, beyond))
-      }
-    }
-  }
-
-  segments
+  var lines = take @lines
+  for edge, work in @unpaired { lines.push(Line { edge, left: work, right: none }) }
+  close_seams(lines).filter_map(line => segment(line.edge, try line.left, try line.right))
 }
-
-// Returns the stretch along which `other` runs back the opposite way, within a seam of this edge.
-fn Edge.stretch_facing(self, other: Edge) -> Edge? {
-  from = if @progress(other.to) > 0 { other.to } else { @from }
-  to = if @progress(other.from) < @progress(@to) { other.from } else { @to }
-  if @progress(from) >= @progress(to) { return none }
-  if not [from, to].all(end => @is_in_line(end) and other.is_in_line(end)) { return none }
-
-  Edge { from, to }
-}
-
-// Returns a number that grows with a point's distance along the edge, from 0 at its start.
-fn Edge.progress(self, point: Point) -> i128 {
-  i128(@to.x - @from.x) * (point.x - @from.x) + i128(@to.y - @from.y) * (point.y - @from.y)
-}
-
-fn Edge.is_in_line(self, point: Point) -> Bool {
-  F64(turn(@from, @to, point).abs()) <= F64(seam_tolerance) * distance(@from, @to)
-}
-
-fn Edge.reversed(self) -> Edge { Edge { from: @to, to: @from } }
 
 fn segment(edge: Edge, left: Work, right: Work) -> Segment {
   if left is :fill or right is :cut {

@@ -128,6 +128,26 @@ test "a wall along a seam of the survey is given once" {
   }
 }
 
+test "a wall is given once, however near a seam of the survey it runs" {
+  // These are where the patches end and start, in thousandths east of x = 5.
+  (survey_end, pad_start) = (each(-5..=5), each(-2..=2))
+  survey_start = survey_end + each(-2..=2)
+  ground = square(F64(survey_end) / 1000.0 - 5.0, 0.0, 10.0, 1, (_, _) => 1.0)
+    .and_patch(square(F64(survey_start) / 1000.0 + 5.0, 0.0, 10.0, 3, (_, _) => 1.0))
+  design = one_zone(square(-5.0, 0.0, 10.0, 2, (_, _) => 0.0))
+    .and_zone(2, square(F64(pad_start) / 1000.0 + 5.0, 0.0, 10.0, 1, (_, _) => 2.0))
+
+  // Two cracks that meet may make a real gap.
+  do_cracks_meet = max(survey_end, 0) <= min(survey_start, pad_start)
+    and survey_end < survey_start
+    and pad_start > 0
+  is_gap = do_cracks_meet and max(survey_start, pad_start) - min(survey_end, 0) > 2
+
+  var length = 0.0
+  for s in boundaries_of(ground, design) { length += (s.to.y - s.from.y).abs() }
+  expect (length - if is_gap { 0.0 } else { 10.0 }).abs() < 0.01
+}
+
 // A level part that runs from y = 0 to y = 10, between two eastings that are in grid steps.
 fn strip(west: Int, east: Int, depth: Int) -> Part {
   var piece = Polygon()
@@ -138,21 +158,39 @@ fn strip(west: Int, east: Int, depth: Int) -> Part {
   split(piece, 0).0
 }
 
-test "a sliver of fill in an overlap has a boundary on both sides, in whatever order parts come" {
-  // The last part is from another patch, and has the same western edge as the second.
-  var parts: List<Part> = [
-    strip(-5_000_000, 0, 100),
-    strip(0, 500, 100),
-    strip(500, 1000, -100),
-    strip(0, 5_000_000, 100),
-  ]
-
+// Returns how far north each boundary between cut and fill runs, with the parts added in every
+// order.
+fn northings(take parts: List<Part>) -> List<F64> {
   var boundaries = Boundaries()
   while not parts.is_empty() { boundaries.add(parts.remove(each(0..parts.size))) }
 
   segments = boundaries.finish()
   expect segments.all(s => s.left == :cut and s.right == :fill)
-  expect segments.map(s => s.to.y - s.from.y).sorted_by(north => north) == [-10.0, 10.0]
+  segments.map(s => s.to.y - s.from.y).sorted_by(north => north)
+}
+
+test "only the work on the two sides of an overlap counts, in whatever order parts come" {
+  // The last part is from another patch, and has the same western edge as the second.
+  beyond = each(100, -100)
+  found = northings([
+    strip(-5_000_000, 0, 100),
+    strip(0, 500, 100),
+    strip(500, 1000, -100),
+    strip(0, 5_000_000, beyond),
+  ])
+
+  expect found == if beyond > 0 { [] } else { [10.0] }
+}
+
+test "a sliver of fill has a boundary on both sides, if it's wider than a seam or isn't beside one" {
+  (width, crack) = each((500, 0), (2001, 1000))
+  found = northings([
+    strip(-5_000_000, 0, 100),
+    strip(0, width, -100),
+    strip(width + crack, 5_000_000, 100),
+  ])
+
+  expect found == [-10.0, 10.0]
 }
 
 // How the two halves of a mesh meet. They may have a strip of upright triangles between them, as
