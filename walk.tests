@@ -3,7 +3,7 @@
 
 import random
 import ./boundary { PlanPoint, Segment }
-import ./mesh { Vertex }
+import ./mesh { Triangle }
 import ./model { Spot, plain_depth }
 import ./parts { Work }
 import ./samples {
@@ -48,10 +48,10 @@ fn line_of(s: Segment) -> Line {
   Line { from: Spot { x: s.from.x, y: s.from.y }, to: Spot { x: s.to.x, y: s.to.y } }
 }
 
-fn edges_of(vertices: [Vertex], corners: [(u32, u32, u32)]) -> List<Line> {
-  spots = vertices.map(v => Spot { x: v.x, y: v.y })
+fn Ground.edges(self) -> List<Line> {
+  spots = @vertices.map(v => Spot { x: v.x, y: v.y })
   var edges = List<Line>()
-  for (a, b, c) in corners {
+  for Triangle { a, b, c } in @triangles {
     for (from, to) in [(a, b), (b, c), (c, a)] {
       edges.push(Line { from: spots[from], to: spots[to] })
     }
@@ -59,9 +59,6 @@ fn edges_of(vertices: [Vertex], corners: [(u32, u32, u32)]) -> List<Line> {
 
   edges
 }
-
-fn Ground.edges(self) -> List<Line> { edges_of(@vertices, @triangles.map(t => (t.a, t.b, t.c))) }
-fn Design.edges(self) -> List<Line> { edges_of(@vertices, @triangles.map(t => (t.a, t.b, t.c))) }
 
 fn boundaries_of(ground: Ground, design: Design) -> List<Segment> {
   segments =
@@ -167,6 +164,23 @@ fn work_beyond(bunch: [Crossing], possible: [Work]) -> List<Work> {
   reached
 }
 
+// Says whether the plain version agrees with the work between each crossing and the next.
+fn are_slivers_real(ground: Ground, design: Design, bunch: [Crossing]) -> Bool {
+  for i in 1..bunch.size {
+    middle = Line { from: bunch[i - 1].spot, to: bunch[i].spot }.at(0.5)
+    depth = plain_depth(ground, design, middle) else return false
+    agrees = match bunch[i].before {
+      :cut => depth > 0.0
+      :on_grade => depth.abs() < 0.000_01
+      :fill => depth < 0.0
+    }
+
+    if not agrees { return false }
+  }
+
+  true
+}
+
 test "someone who walks over the seams of a surveyed site, between its holes, can tell too" (
   seed: u32,
 ) {
@@ -178,7 +192,6 @@ test "someone who walks over the seams of a surveyed site, between its holes, ca
   rims = make_holes(edit ground) + make_holes(edit proposed)
   design = zoned(edit rng, proposed)
   segments = boundaries_of(ground, design)
-  meshes = [ground.edges(), design.edges()]
 
   for _ in 0..30 {
     (x, y) = (4.5 + 5.0 * rng.float(), 4.5 + 5.0 * rng.float())
@@ -205,13 +218,9 @@ test "someone who walks over the seams of a surveyed site, between its holes, ca
     for bunch in bunches(met) {
       possible = work_beyond(bunch, possible)
 
-      // A boundary is only repeated where two lines run together. One is an edge of a mesh, and the
-      // other is an edge of the other mesh, or the line where the surfaces cross.
-      if bunch.any(crossing => bunch.count(other => other.is_like(crossing)) > 1) {
-        along = meshes.count(edges => edges.any(edge => bunch.any(c => edge.passes(c.spot))))
-        depths = bunch.filter_map(c => plain_depth(ground, design, c.spot))
-        expect along == 2 or (along == 1 and depths.any(depth => depth.abs() < 0.01))
-      }
+      // Two boundaries may only be alike if there really are slivers of other work between them.
+      has_twins = bunch.any(crossing => bunch.count(other => other.is_like(crossing)) > 1)
+      expect not has_twins or are_slivers_real(ground, design, bunch)
     }
 
     expect possible.has(destination)
