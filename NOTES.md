@@ -19,7 +19,7 @@
 - A corner of the overlay is on grade if the stripped ground is within 0.000005 of the design there.
 - A total that ends in a half rounds up. The spare units go to the zones with the largest fractions, and on a tie to the lower zone number.
 - Two triangles of one mesh may overlap by up to 0.002, as rounded files do, and that strip's volume is counted twice. So is its area if it's in the design, but a design triangle's measured area is never more than its own. A crack is unmeasured, less any overlap in the same triangle, but a boundary is still found across one of up to 0.002.
-- Along such a seam, a boundary is given once, for the work on the seam's two sides. A sliver within 0.002 of its edge has no boundary of its own, and a line of segments may jump by that much there.
+- Along such a seam, a boundary is given once, for the work on the seam's two sides. A sliver within 0.002 of a seam or of the measured ground's outline may have no boundary of its own, and a line of segments may jump by that much there.
 - A triangle with no area in plan is ignored, but its zone still has a row. A vertex that no triangle uses isn't checked.
 - A wall, or a change in topsoil depth, is a boundary wherever the work differs on its two sides. A line where the surfaces only touch, with the same work on both sides, isn't one.
 - Boundary segments are in no order and aren't joined into lines. Cut is always on a segment's left, and fill on its right.

@@ -16,11 +16,18 @@ fn Edge.length(self) -> F64 { distance(@from, @to) }
 
 fn Edge.bounds(self) -> Bounds { Bounds.around([@from, @to]) }
 
-// Returns how many steps along the edge a point is, from 0 at its start.
-fn Edge.mark(self, point: Point) -> Int {
-  progress =
-    i128(@to.x - @from.x) * (point.x - @from.x) + i128(@to.y - @from.y) * (point.y - @from.y)
-  nearest(F64(progress) / @length())
+// Returns a number that grows with a point's distance along the edge, from 0 at its start.
+fn Edge.progress(self, point: Point) -> i128 {
+  i128(@to.x - @from.x) * (point.x - @from.x) + i128(@to.y - @from.y) * (point.y - @from.y)
+}
+
+// Returns how many steps along the edge a point is.
+fn Edge.mark(self, point: Point) -> Int { nearest(F64(@progress(point)) / @length()) }
+
+// Says whether any of `other` is between the edge's two ends. It's far cheaper than finding marks.
+fn Edge.is_beside(self, other: Edge) -> Bool {
+  (a, b) = (@progress(other.from), @progress(other.to))
+  max(a, b) > 0 and min(a, b) < @progress(@to)
 }
 
 fn Edge.is_in_line(self, point: Point) -> Bool {
@@ -39,6 +46,8 @@ data Strand { line: Line, start: Int, end: Int } where start < end
 
 // Returns the line as a strand, if it's within a seam of the guide wherever they're side by side.
 fn Line.along(self, guide: Edge) -> Strand? {
+  if not guide.is_beside(@edge) { return none }
+
   (a, b) = (guide.mark(@edge.from), guide.mark(@edge.to))
   (first, last) = (max(min(a, b), 0), min(max(a, b), guide.mark(guide.to)))
   if first >= last { return none }
@@ -60,6 +69,14 @@ fn Strand.stretch(self, start: Int, end: Int) -> Line? {
   if edge.from == edge.to { none } else { Line { ..@line, edge } }
 }
 
+// Loose strands come first, starting with those that are farthest toward their open side. That's
+// where the ground ends, and where another seam may begin.
+fn Strand.rank(self, guide: Edge) -> (Bool, i128) {
+  middle = @point_at((max(@start, 0) + min(@end, guide.mark(guide.to))) / 2)
+  leftness = turn(guide.from, guide.to, middle)
+  (not @line.is_loose(), if @line.left is none { -leftness } else { leftness })
+}
+
 // For each work, how many more of the lines across a seam have it on their left than on their
 // right.
 type Balance { surplus: [Int; 3] = [0; 3] }
@@ -69,9 +86,6 @@ fn Balance.add(edit self, line: Line) {
   if line.right is some(work) { @surplus[Int(work)] -= 1 }
 }
 
-// Says whether there's ground on both sides, which isn't so at an outline or beside a real gap.
-fn Balance.is_closed(self) -> Bool { @surplus.sum() == 0 }
-
 // Returns the work on the left and on the right of a boundary that has yet to be given.
 fn Balance.owed(self) -> (Work, Work)? {
   left = try Work.all.first_where(work => @surplus[Int(work)] > 0)
@@ -79,45 +93,55 @@ fn Balance.owed(self) -> (Work, Work)? {
   (left, right)
 }
 
-// Takes a line off the balance if it's such a boundary, and says whether it was.
+// Takes a line off the balance if it's needed, and says whether it was. A loose line is needed
+// where one side has no ground, as at an outline or beside a real gap.
 fn Balance.settle(edit self, line: Line) -> Bool {
-  (some(left), some(right)) = (line.left, line.right) else return false
-  if @surplus[Int(left)] <= 0 or @surplus[Int(right)] >= 0 { return false }
-  @add(line.reversed())
-  true
-}
-
-// The same strands run from each of a guide's marks to the next, and that stretch has a balance.
-type Seam { guide: Edge, marks: List<Int>, balances: List<Balance> }
-
-fn Seam.new(guide: Edge, strands: [Strand]) -> Seam {
-  end = guide.mark(guide.to)
-  var marks = strands.flat_map(strand => [max(strand.start, 0), min(strand.end, end)]).sorted()
-  marks.dedup()
-
-  var seam = Seam { guide, marks, balances: List.filled(marks.size - 1, Balance {}) }
-  for strand in strands {
-    (first, last) = seam.reach(strand)
-    for edit balance in seam.balances[first..last] { balance.add(strand.line) }
+  is_needed = match (line.left, line.right) {
+    (some(left), some(right)) => @surplus[Int(left)] > 0 and @surplus[Int(right)] < 0
+    (some(_), none) => @surplus.sum() > 0
+    (none, _) => @surplus.sum() < 0
   }
 
-  seam
+  if is_needed { @add(line.reversed()) }
+  is_needed
 }
 
-// Returns the positions of the first and last marks that a strand reaches.
-fn Seam.reach(self, strand: Strand) -> (Int, Int) {
-  first = @marks.partition_point(mark => mark < strand.start)
-  (first, @marks.partition_point(mark => mark <= strand.end) - 1)
+// A stretch between two of a guide's marks, which the same strands run all the way along.
+data Span { start: Int, end: Int, balance: Balance }
+
+// The spans along a guide, in order.
+type Seam { guide: Edge, spans: List<Span> }
+
+// Thousands of strands may meet at the tip of a fan, so this keeps a running balance.
+fn Seam.new(guide: Edge, strands: [Strand]) -> Seam {
+  end = guide.mark(guide.to)
+  var changes = List<(Int, Line)>()
+  for strand in strands {
+    changes.push((max(strand.start, 0), strand.line))
+    changes.push((min(strand.end, end), strand.line.reversed()))
+  }
+
+  changes.sort_by_int(((mark, _)) => mark)
+  var spans = List<Span>(), balance = Balance {}, start = 0
+  for (mark, line) in changes {
+    if mark > start { spans.push(Span { start, end: mark, balance }) }
+    balance.add(line)
+    start = mark
+  }
+
+  Seam { guide, spans }
 }
 
-// Returns what's left of a strand, which is where the seam is open, or the strand is its boundary.
+// Returns the stretches of a strand that are needed. Strands have to come in order of their rank,
+// since a span's boundary is only known once its loose lines are settled.
 fn Seam.trim(edit self, strand: Strand) -> List<Line> {
-  (first, last) = @reach(strand)
+  first = @spans.partition_point(span => span.start < strand.start)
   var kept = List<Line>(), kept_from = strand.start
-  for at in first..last {
-    if not @balances[at].is_closed() or @balances[at].settle(strand.line) { continue }
-    if strand.stretch(kept_from, @marks[at]) is some(line) { kept.push(line) }
-    kept_from = @marks[at + 1]
+  for edit span in @spans[first..] {
+    if span.end > strand.end { break }
+    if span.balance.settle(strand.line) { continue }
+    if strand.stretch(kept_from, span.start) is some(line) { kept.push(line) }
+    kept_from = span.end
   }
 
   if strand.stretch(kept_from, strand.end) is some(line) { kept.push(line) }
@@ -128,11 +152,11 @@ fn Seam.trim(edit self, strand: Strand) -> List<Line> {
 fn Seam.missing_boundaries(take self) -> List<Line> {
   end = @guide.mark(@guide.to)
   var found = List<Line>()
-  for at, edit balance in @balances {
-    while balance.is_closed() and balance.owed() is some((left, right)) {
+  for edit span in @spans {
+    while span.balance.owed() is some((left, right)) {
       whole = Strand { line: Line { edge: @guide, left, right }, start: 0, end }
-      balance.add(whole.line.reversed())
-      if whole.stretch(@marks[at], @marks[at + 1]) is some(line) { found.push(line) }
+      span.balance.add(whole.line.reversed())
+      if whole.stretch(span.start, span.end) is some(line) { found.push(line) }
     }
   }
 
@@ -157,7 +181,7 @@ pub fn close_seams(lines: [Line]) -> List<Line> {
       owners.retain(owner => pieces[owner].any(piece => piece.along(guide) is not none))
       if owners.size < 2 { continue }
 
-      strands = take_strands(edit pieces, owners, guide)
+      strands = take_strands(edit pieces, owners, guide).sorted_by(((_, s)) => s.rank(guide))
       var seam = Seam(guide, strands.map(((_, strand)) => strand))
       for (owner, strand) in strands { pieces[owner].append(seam.trim(strand)) }
       found.append(seam.missing_boundaries())

@@ -78,8 +78,31 @@ static void a_pond_is_a_fan_of_slivers() {
   CHECK(report.total.measured_area == std::llround(area) && report.boundaries.empty());
 }
 
+// The fan's tip is barely in cut, and a vertex of the ground is just beside it. That leaves thousands
+// of hairlines within one seam, beside the outline.
+static void the_tip_of_a_fan_is_all_seams() {
+  const uint32_t sides = 2500;
+  const double spread = M_PI / 2;
+  Design fan{{{0, 0, -0.004}}, {}};
+  for (uint32_t i = 0; i <= sides; i++) {
+    fan.vertices.push_back({-std::cos(spread * i / sides), std::sin(spread * i / sides), 1});
+    if (i < sides) fan.triangles.push_back({0, i + 1, i + 2, 1, 0});
+  }
+
+  Ground ground = square(1000, 10, level);
+  for (Vertex &v : ground.vertices) v = {v.x + 0.0005, v.y + 0.0005, v.z};
+  double length = 0;
+  for (const Segment &s : timed("tip", ground, fan).boundaries) {
+    length += std::hypot(s.to.x - s.from.x, s.to.y - s.from.y);
+  }
+
+  // The surfaces cross along an arc, some of which is lost among the hairlines.
+  CHECK(length > 0 && length < spread * 0.004 + 0.002);
+}
+
 int main() {
   a_round_hill_is_leveled();
   one_slope_is_meshed_twice();
   a_pond_is_a_fan_of_slivers();
+  the_tip_of_a_fan_is_all_seams();
 }
