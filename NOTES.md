@@ -4,6 +4,10 @@
 - **Is topsoil stripped or spread?** The spec only gives a depth for each design triangle. Here it's stripped from the existing ground and reported as its own volume, and cut and fill run from the stripped ground to the design. Nothing is allowed for spreading it again.
 - **Which lines are "boundary segments"?** Here they're the lines between cut and fill, and between either of those and ground that's already on grade. The outlines of zones and of unmeasured ground aren't included.
 - **What's a whole unit?** Here it's a cubic meter for meshes in meters, and a cubic yard for meshes in feet.
+- **Should a sliver have boundaries?** Away from seams it does, however thin it is. In files with three decimal places, a design wall on top of an existing one can get two lines under 0.002 apart, with the same work on both sides. Merging all lines that close would remove them, but would also leave small gaps in ordinary boundaries.
+- **How near is "on grade"?** Here it's 0.000005, which is finer than a survey. So a design that follows the existing slope, in a file with three decimal places, is covered in boundaries between specks of cut and fill. Unrounded slopes of 5 to 1 and steeper get some too. A tolerance of 0.001 would hide most of them, but could drop up to 10 cubic meters a hectare.
+- **Should a seam's volume be corrected?** Here an overlap is counted twice, which falls short of rule 1. One that's 0.002 wide and 1,000 long, in a cut 10 deep, adds 20. A triangle under 0.002 wide can even be repeated, and counts each time. The alternatives are to refuse every overlap, or to stitch the patches together first.
+- **Do files have fewer than three decimal places?** With two, patches that share no vertices often overlap by more than 0.002, and are refused. The caller could be allowed to set that width.
 
 ## Rules that must always hold
 1. The quantities are those of the two surfaces, however they were triangulated. No ground is missed, and none is counted twice.

@@ -46,15 +46,15 @@ Meshes in `Units::meters` give cubic and square meters, and meshes in `Units::fe
 | `existing_only_area` | The unmeasured area that only the existing mesh covers, which is in no zone |
 | `boundaries` | Segments where cut, fill and ground that's on grade meet each other, with the work on each side |
 
-The meshes may have holes, walls, separate patches and either winding. `measure` throws `BadMesh`, naming the vertex or triangles at fault, for a missing vertex, a number that's out of range, a negative topsoil depth, or two triangles of one mesh that overlap. Eastings and northings may reach ±100,000,000, elevations ±100,000, topsoil 100,000 and the design's area 10¹³.
+The meshes may have holes, walls, separate patches and either winding. `measure` throws `BadMesh`, naming the vertex or triangles at fault, for a missing vertex, a number that's out of range, a negative topsoil depth, or two triangles of one mesh that overlap by more than a seam, which is 0.002. Eastings and northings may reach ±100,000,000, elevations ±100,000, topsoil 100,000 and the design's area 10¹³.
 
-Two million existing triangles under half a million design triangles take about 7 seconds and 430 MB, on one core. Time grows with the square of the number of slivers that fan out from one point, and 5,000 of them take about a second.
+Two million existing triangles under half a million design triangles take about 7 seconds and 430 MB, on one core. Long thin triangles are slower if they lie on a diagonal or fan out from one point, and time can grow with the square of their number. A fan of 5,000 usually takes a few seconds at most, and 200,000 diagonal ones that are 1,000 times as long as they're wide take about 17.
 
 ## What's proved
 These are claims on `measure`, about the meshes that it's given. They hold for every call that returns a report, with lengths taken to the nearest millionth.
 - There's one row for each zone that the design names, in order, and each column adds up exactly to the site's total.
 - A zone's cut, fill and topsoil are sums over every pair of one of its triangles and an existing triangle. The search misses no pair that shares ground, and counts none twice. Each pair adds its cut parts to cut and its fill parts to fill, and takes nothing from either.
-- Each total, and `existing_only_area`, is the nearest whole unit to its exact amount. Each zone's figure is its own amount rounded up or down, so a zone with no cut is never given any.
+- Each total, and `existing_only_area`, is the nearest whole unit to the amount that was added up. Each zone's figure is its own amount rounded up or down, so a zone with no cut is never given any.
 - A zone that the existing mesh doesn't cover has no cut, fill, topsoil or measured area, and all of it is unmeasured.
 - A zone's measured and unmeasured areas make up its whole area, apart from the rounding of each. The unmeasured area is what its triangles' overlaps leave bare, unless that's less than a strip a millionth wide around a partly covered triangle.
 - No report is given for a missing vertex, a number that's out of range, too large a design, or two triangles of one mesh that overlap and fail the test for a seam.
@@ -62,8 +62,8 @@ These are claims on `measure`, about the meshes that it's given. They hold for e
 A refusal is proved to name a fault that's really there. For an overlap, that only means that the two triangles share some ground.
 
 Those sums use the code's own overlap of two triangles, and its split into parts. This much is proved of them:
-- Two triangles have an overlap just when no edge of either separates them.
-- The topsoil is taken off every corner of an overlap, which is split just when it then has both cut and fill. No part holds both.
+- Two triangles have an overlap just when no edge of either separates them. Its size isn't proved.
+- The topsoil is taken off every corner of an overlap, which is split just when it then has both cut and fill of more than 0.000005. No part holds both.
 - The parts keep the overlap's corners, and gain only the points on its edges that are nearest to grade. Their areas add up to its area, give or take slivers under a millionth wide.
 
 ## What's only tested
