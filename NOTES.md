@@ -1,31 +1,34 @@
 # Notes
 
 ## Open questions about the spec
-- **Is topsoil stripped or spread?** The spec only gives a depth for each design triangle. Here it's stripped from the existing ground and reported as its own volume, and cut and fill run from the stripped ground to the design. Nothing is allowed for spreading it again.
-- **Which lines are "boundary segments"?** Here they're the lines between cut and fill, and between either of those and ground that's already on grade. The outlines of zones and of unmeasured ground aren't included.
-- **What's a whole unit?** Here it's a cubic meter for meshes in meters, and a cubic yard for meshes in feet.
-- **Should a sliver have boundaries?** Away from seams it does, however thin it is. In files with three decimal places, a design wall on top of an existing one can get two lines under 0.002 apart, with the same work on both sides. Merging all lines that close would remove them, but would also leave small gaps in ordinary boundaries.
-- **How near is "on grade"?** Here it's 0.000005, which is finer than a survey. So a design that follows the existing slope, in a file with three decimal places, is covered in boundaries between specks of cut and fill. Unrounded slopes of 5 to 1 and steeper get some too. A tolerance of 0.001 would hide most of them, but could drop up to 10 cubic meters a hectare.
-- **Should a seam's volume be corrected?** Here an overlap is counted twice, which falls short of rule 1. One that's 0.002 wide and 1,000 long, in a cut 10 deep, adds 20. A triangle under 0.002 wide can even be repeated, and counts each time. The alternatives are to refuse every overlap, or to stitch the patches together first.
-- **Do files have fewer than three decimal places?** With two, patches that share no vertices often overlap by more than 0.002, and are refused. The caller could be allowed to set that width.
+- **What if rounding makes two slivers the same?** At a seam width of 0.02 no mesh should be refused just for being rounded to two places, but a repeated triangle is refused however thin it is. Two slivers that were under 0.015 wide can round to the same three corners, and nothing in the file tells that from a repeat. Here they're refused.
 
 ## Rules that must always hold
-1. The quantities are those of the two surfaces, however they were triangulated. No ground is missed, and none is counted twice.
+1. The quantities are those of the two surfaces, however they were triangulated. No ground is missed, and none is counted twice, with one exception: a seam's overlap counts twice.
 2. Cut and fill never cancel each other, even inside one triangle.
 3. Ground that only one mesh covers is reported as unmeasured, and adds no cut, fill or topsoil.
 4. Every column of the zone table adds up exactly to its site total, and rounding moves no figure by a whole unit.
-5. Wherever digging turns into filling there's one boundary segment, and it says which side is which.
-6. A bad mesh is refused with the place of the fault. It never gives a quantity or crashes the estimator's program.
+5. At any settings, someone who walks over measured ground crosses one boundary each time the work changes, and it says which side is which.
+6. A bad mesh is refused with the place of the fault, and a bad setting with its name. Neither gives a quantity or crashes the estimator's program.
+7. Neither setting changes any figure in the table of a site that's accepted.
+8. At any settings, the boundaries are those of the two surfaces, however they were triangulated, give or take a seam.
 
 ## Other rules that a user would notice
-- Coordinates, depths and the points where edges cross are rounded to a millionth of a unit. So a quantity that should end in exactly a half may round either way.
+- Topsoil is stripped from the existing ground and reported apart. Cut and fill run from the stripped ground to the design, and nothing is allowed for spreading it again.
+- Boundaries are the lines between cut, fill and ground on grade. The outlines of zones and of unmeasured ground aren't included.
+- A whole unit is a cubic meter for meshes in meters, and a cubic yard for meshes in feet.
+- Coordinates, depths, settings and the points where edges cross are rounded to a millionth of a unit. So a quantity that should end in exactly a half may round either way.
 - A zone's measured and unmeasured areas make up its whole area before they're rounded. Each is rounded in its own column, so the two figures may add up to a unit or so more or less.
-- A corner of the overlay is on grade if the stripped ground is within 0.000005 of the design there.
+- For the table, a corner of the overlay is on grade if the stripped ground is within 0.000005 of the design there. All other earth counts, however shallow.
+- For boundaries, ground is on grade wherever the stripped ground is within the grade tolerance of the design, give or take 0.000005. Exactly that much is on grade. Cut and fill begin where the depth passes the tolerance, inside a triangle too, so a slope that crosses the design gives two lines, and a wall from cut to fill gives one.
 - A total that ends in a half rounds up. The spare units go to the zones with the largest fractions, and on a tie to the lower zone number.
-- Two triangles of one mesh may overlap by up to 0.002, as rounded files do, and that strip's volume is counted twice. So is its area if it's in the design, but a design triangle's measured area is never more than its own. A crack is unmeasured, less any overlap in the same triangle, but a boundary is still found across one of up to 0.002.
-- Along such a seam, a boundary is given once, for the work on the seam's two sides. A sliver within 0.002 of a seam or of the measured ground's outline may have no boundary of its own, and a line of segments may jump by that much there.
-- A triangle with no area in plan is ignored, but its zone still has a row. A vertex that no triangle uses isn't checked.
+- Two triangles of one mesh may overlap by up to the seam width, in any direction, and that strip's volume is counted twice. So is its area if it's in the design, but a design triangle's measured area is never more than its own.
+- Two triangles of one mesh with the same three corners, elevations included, are refused as an overlap however thin they are. Their winding, vertex numbers, zones and topsoil make no difference. Slivers that differ by a millionth or more fall under the rule for seams.
+- A crack is unmeasured, less any overlap in the same triangle. A boundary is still found across one of up to the seam width, and a wider one has none across it.
+- Along a seam, a boundary is given once, for the work on the seam's two sides. A sliver within the seam width of a seam or of the measured ground's outline may have no boundary of its own, and a line of segments may jump by that much there.
+- A real sliver away from seams keeps its boundaries, however thin it is.
+- A triangle with no area in plan is ignored, even if it's repeated, but its zone still has a row. A vertex that no triangle uses isn't checked.
 - A wall, or a change in topsoil depth, is a boundary wherever the work differs on its two sides. A line where the surfaces only touch, with the same work on both sides, isn't one.
 - Boundary segments are in no order and aren't joined into lines. Cut is always on a segment's left, and fill on its right.
 - An empty mesh isn't an error. All of the other mesh is then unmeasured.
-- Only the first fault that's found is reported.
+- Only the first fault that's found is reported. The settings are checked before the meshes.
