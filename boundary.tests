@@ -9,6 +9,12 @@ fn boundaries_of(ground: Ground, design: Design) -> List<Segment> {
   take_off(ground.vertices, ground.triangles, design.vertices, design.triangles).boundaries
 }
 
+fn length_of(segments: [Segment]) -> F64 {
+  var length = 0.0
+  for s in segments { length += (s.to.x - s.from.x).hypot(s.to.y - s.from.y) }
+  length
+}
+
 // Says whether the segments run once up the line at this x, from y = 0 to y = 10.
 fn run_north(segments: [Segment], x: F64, left: Work, right: Work) -> Bool {
   var y = 0.0
@@ -66,6 +72,17 @@ test "a boundary is found across a crack of a rounding error, but not across a r
   var length = 0.0
   for s in boundaries_of(ground, design) { length += s.to.y - s.from.y }
   expect (length - if gap <= 0.002 { 10.0 } else { 0.0 }).abs() < 1e-9
+}
+
+test "a crack in either mesh is a seam up to the same width, whichever way it runs" (seed: u32) {
+  var rng = random.new(seed)
+  (gap, length) = each((0.001_99, 10.0), (0.002_01, 0.0))
+  var cracked = square(-10.0, 0.0, 10.0, 1 + rng.below(3), (_, _) => 1.0)
+    .and_patch(square(gap, 0.0, 10.0, 1 + rng.below(3), (_, _) => -1.0))
+  rotate(edit cracked.vertices, 6.3 * rng.float())
+  level = square(-20.0, -20.0, 40.0, 1 + rng.below(3), (_, _) => 0.0)
+  (ground, proposed) = each((cracked, level), (level, cracked))
+  expect (length_of(boundaries_of(ground, one_zone(proposed))) - length).abs() < 0.01
 }
 
 test "a sliver that rounding has folded over its neighbors doesn't hide their boundary" {

@@ -1,6 +1,6 @@
 import random
 import ./mesh { Place }
-import ./samples { Design, Ground, one_zone, square }
+import ./samples { Design, Ground, lone_triangle, one_zone, square }
 
 fn report_of(ground: Ground, design: Design, units: Units = :meters) -> Report {
   measure(ground.vertices, ground.triangles, design.vertices, design.triangles, units)
@@ -71,6 +71,15 @@ test "zones are listed in order, and add up where rounding each alone would lose
   expect report.zones.map(row => (row.zone, row.quantities.cut))
     == [(-2, 2), (7, 1), (9, 0), (30, 1)]
   expect report.total.cut == 4
+}
+
+test "a diagonal crack that's wider than a seam has no boundary across it" {
+  ground = square(-10.0, -10.0, 120.0, 1, (_, _) => 1.0)
+  north = lone_triangle([(0.0, 0.0, 0.0), (80.0, 60.0, 0.0), (0.0, 60.0, 0.0)])
+  south = lone_triangle([(0.005, 0.0, 2.0), (80.005, 0.0, 2.0), (80.005, 60.0, 2.0)])
+  report = report_of(ground, one_zone(north.and_patch(south)))
+  expect report.total.cut == 2400 and report.total.fill == 2400
+  expect report.boundaries == []
 }
 
 test "a problem names the mesh that has it" {

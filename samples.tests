@@ -25,6 +25,11 @@ pub fn square(x: F64, y: F64, width: F64, cells: Int, height: fn(F64, F64) -> F6
   ground
 }
 
+pub fn lone_triangle(points: [(F64, F64, F64)]) -> Ground {
+  vertices = points.map(((x, y, z)) => Vertex { x, y, z })
+  Ground { vertices, triangles: [Triangle { a: 0, b: 1, c: 2 }] }
+}
+
 // Adds a patch that shares no vertices with the rest of the design.
 pub fn Design.and_zone(take self, zone: Int, patch: Ground, topsoil_depth: F64 = 0.0) -> Design {
   first = u32(@vertices.size)

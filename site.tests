@@ -1,8 +1,8 @@
 import random
 import ./model { plain_measures }
 import ./samples {
-  Design, Ground, Layout, Placing, one_zone, patchwork, random_placing, rotate, rough_design,
-  rough_ground, square, zoned,
+  Design, Ground, Layout, Placing, lone_triangle, one_zone, patchwork, random_placing, rotate,
+  rough_design, rough_ground, square, zoned,
 }
 import ./tally { volume_unit }
 
@@ -96,11 +96,6 @@ test "two meshes of one slope have no cut, fill or unmeasured ground at all" (se
 
   tally = takeoff_of(ground, design).tallies[0]
   expect tally.cut == 0 and tally.fill == 0 and tally.unmeasured_area == 0
-}
-
-fn lone_triangle(points: [(F64, F64, F64)]) -> Ground {
-  vertices = points.map(((x, y, z)) => Vertex { x, y, z })
-  Ground { vertices, triangles: [Triangle { a: 0, b: 1, c: 2 }] }
 }
 
 // The overlap has a corner that's on grade between two that are barely in cut.
