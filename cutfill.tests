@@ -1,6 +1,6 @@
 import random
-import ./mesh { Place }
-import ./samples { Design, Ground, lone_triangle, one_zone, square }
+import ./mesh { Place, TrianglePair }
+import ./samples { Design, Ground, lone_triangle, one_zone, rectangle, square }
 
 fn report_of(ground: Ground, design: Design, units: Units = :meters) -> Report {
   measure(ground.vertices, ground.triangles, design.vertices, design.triangles, units)
@@ -80,6 +80,22 @@ test "a diagonal crack that's wider than a seam has no boundary across it" {
   report = report_of(ground, one_zone(north.and_patch(south)))
   expect report.total.cut == 2400 and report.total.fill == 2400
   expect report.boundaries == []
+}
+
+test "a sliver is measured once, and refused if it's listed twice" {
+  ground = rectangle((0.0, 1000.0), (0.0, 10.0), 1, _ => 1.0)
+  sliver = lone_triangle([(0.0, 5.0, 0.0), (1000.0, 5.0, 0.0), (1000.0, 5.0019, 0.0)])
+  expect report_of(ground, one_zone(sliver)).total
+    == Quantities { ..nothing_measured, cut: 1, measured_area: 1 }
+
+  // The second is the same, runs the other way round, or names its own copies of the vertices.
+  var twice = sliver.and_patch(sliver)
+  twice.triangles[1] = each(sliver.triangles[0], Triangle { a: 2, b: 1, c: 0 }, twice.triangles[1])
+  expect report_of(ground, one_zone(twice)) fails :overlap(TrianglePair {
+    surface: :design,
+    first: 0,
+    second: 1,
+  })
 }
 
 test "a problem names the mesh that has it" {

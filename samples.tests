@@ -25,6 +25,17 @@ pub fn square(x: F64, y: F64, width: F64, cells: Int, height: fn(F64, F64) -> F6
   ground
 }
 
+// A rectangle between two eastings and two northings, divided as a square is.
+pub fn rectangle(x: (F64, F64), y: (F64, F64), cells: Int, height: fn(F64) -> F64) -> Ground {
+  var ground = square(0.0, 0.0, 1.0, cells, (_, _) => 0.0)
+  for edit vertex in ground.vertices {
+    east = x.0 + (x.1 - x.0) * vertex.x
+    vertex = Vertex { x: east, y: y.0 + (y.1 - y.0) * vertex.y, z: height(east) }
+  }
+
+  ground
+}
+
 pub fn lone_triangle(points: [(F64, F64, F64)]) -> Ground {
   vertices = points.map(((x, y, z)) => Vertex { x, y, z })
   Ground { vertices, triangles: [Triangle { a: 0, b: 1, c: 2 }] }
