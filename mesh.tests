@@ -1,3 +1,5 @@
+import random
+
 const corner = [
   Vertex { x: 0.0, y: 0.0, z: 1.0 },
   Vertex { x: 2.0, y: 0.0, z: 2.0 },
@@ -94,4 +96,36 @@ test "a vertex that's rounded just over its neighbor's edge is a seam, and not a
     [(0.0, 0.0), (9.0, 0.0), (0.0, 9.0), (4.0, each(0.0021, 0.002_001)), (4.0, -5.0)],
     triangles,
   ) fails :overlap(_)
+}
+
+test "a triangle of any width is refused if it's repeated, and a sliver that differs isn't" (
+  seed: u32,
+) {
+  var rng = random.new(seed)
+  width = each(0.0, 0.000_002, 0.0019, 5.0)
+  (east, north) = (F64(rng.below(3) - 1), [-1.0, 1.0][rng.below(2)])
+  original = [(0.0, 0.0), (east, north), (east + width, north)].map(((x, y)) => Vertex {
+    x,
+    y,
+    z: F64(rng.below(3)),
+  })
+
+  var repeat = copy original
+  rng.shuffle(edit repeat)
+  (dx, dz) = each((0.0, 0.0), (0.000_001, 0.0), (0.0, 0.000_001))
+  repeat[0].x += dx
+  repeat[0].z += dz
+
+  (vertices, triangles) = (original + repeat, [first, Triangle { a: 3, b: 4, c: 5 }])
+  surface = each(Surface.all)
+  is_same = dx == 0.0 and dz == 0.0
+  if width > 0.002 or (width > 0.0 and is_same) {
+    expect Mesh.read(surface, vertices, triangles) fails :overlap(TrianglePair {
+      surface,
+      first: 0,
+      second: 1,
+    })
+  } else {
+    expect Mesh.read(surface, vertices, triangles) succeeds
+  }
 }

@@ -97,7 +97,7 @@ pub spec fn facets_of(vertices: [Vertex], triangles: [Triangle]) -> [Facet] {
   facets_of(vertices, triangles[..triangles.size - 1]) + if facet.area() > 0 { [facet] } else { [] }
 }
 
-// Says that no two facets overlap by more than a seam.
+// Says that no two facets overlap by more than a seam, and that none is listed twice.
 pub spec fn is_one_layer(facets: [Facet]) -> Bool {
   every i in 0..facets.size {
     every j in i + 1..facets.size { lie_side_by_side(facets[i], facets[j]) }
@@ -105,7 +105,16 @@ pub spec fn is_one_layer(facets: [Facet]) -> Bool {
 }
 
 spec fn lie_side_by_side(a: Facet, b: Facet) -> Bool {
-  are_apart(a, b) or checked_seam(a, b) == true
+  (are_apart(a, b) or checked_seam(a, b) == true) and not have_same_corners(a, b)
+}
+
+// Says that each corner of one facet is a corner of the other, at the same height.
+spec fn have_same_corners(a: Facet, b: Facet) -> Bool {
+  every i in 0..3 {
+    any j in 0..3 {
+      a.corners[i] == b.corners[j] and a.heights[i] == b.heights[j]
+    }
+  }
 }
 
 // A proof takes this to be none for a call that panics, and so a spec function can call it.
