@@ -93,7 +93,7 @@ pub fn Mesh.read(surface: Surface, vertices: [Vertex], triangles: [Triangle]) ->
     facet = mesh.facets[at]
     for near in mesh.near(facet) {
       other = mesh.facets[near]
-      if near > at and not is_seam(facet, other) {
+      if near > at and (is_repeat(facet, other) or not is_seam(facet, other)) {
         fail :overlap(TrianglePair { surface, first: facet.index, second: other.index })
       }
     }
@@ -127,6 +127,17 @@ pub fn Mesh.near(self, facet: Facet) -> List<Int> {
   }
 
   @tree.find(region)
+}
+
+// Says whether two facets have the same corners and heights. Both run counterclockwise, so they
+// can only differ in where they start.
+fn is_repeat(a: Facet, b: Facet) -> Bool {
+  claim if a.area() > 0 and b.area() > 0 { result == have_same_corners(a, b) }
+
+  start = b.corners.find(a.corners[0]) else return false
+  [0, 1, 2].all(i => {
+    a.corners[i] == b.corners[(start + i) % 3] and a.heights[i] == b.heights[(start + i) % 3]
+  })
 }
 
 // Says whether two facets overlap by no more than a seam, if they do at all.

@@ -21,3 +21,12 @@ proof fn is_right_unless_reached(facet: Facet, from: Point, to: Point) {
   is_left_with(facet.bounds(), facet.corners[1], from, to)
   is_left_with(facet.bounds(), facet.corners[2], from, to)
 }
+
+// A facet shares ground with its repeat, so the search finds that.
+proof fn repeat_is_not_apart(a: Facet, b: Facet) {
+  about have_same_corners(a, b)
+
+  require a.area() > 0, b.area() > 0, have_same_corners(a, b)
+
+  claim not are_apart(a, b)
+}
