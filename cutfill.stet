@@ -3,6 +3,7 @@
 import ./boundary { Segment }
 import ./mesh { DesignTriangle, Problem, Triangle, Vertex }
 import ./rounding { is_adjacent, is_nearest, round_nearest }
+import ./settings { Settings }
 import ./site { Site, lists_zones, take_off }
 import ./tally { Column, Quantities, Units, ZoneRow, adds_up, area_unit, round_table }
 
@@ -17,8 +18,7 @@ pub data Report {
   boundaries: List<Segment>,
 }
 
-// Overlays the existing ground and the design, and totals the earthwork between them. The meshes
-// needn't share any vertices or have the same outline, and either may have holes.
+// Calls `measure_with`, with the default settings.
 export fn measure(
   existing_vertices: [Vertex],
   existing_triangles: [Triangle],
@@ -26,11 +26,31 @@ export fn measure(
   design_triangles: [DesignTriangle],
   units: Units,
 ) -> Report fails Problem {
+  measure_with(
+    existing_vertices,
+    existing_triangles,
+    design_vertices,
+    design_triangles,
+    units,
+    Settings {},
+  )
+}
+
+// Overlays the existing ground and the design, and totals the earthwork between them. The meshes
+// needn't share any vertices or have the same outline, and either may have holes.
+export fn measure_with(
+  existing_vertices: [Vertex],
+  existing_triangles: [Triangle],
+  design_vertices: [Vertex],
+  design_triangles: [DesignTriangle],
+  units: Units,
+  settings: Settings,
+) -> Report fails Problem {
   spec site = Site { existing_vertices, existing_triangles, design_vertices, design_triangles }
 
-  // A bad mesh never gives a quantity, and a refusal names a fault that's there.
-  claim if succeeds { site.is_good() }
-  claim if fails problem { site.has_fault(problem) }
+  // A bad mesh or setting never gives a quantity, and a refusal names a fault that's there.
+  claim if succeeds { settings.are_fair() and site.is_good() }
+  claim if fails problem { settings.has_fault(problem) or site.has_fault(problem) }
 
   claim if succeeds {
     lists_zones(result.zones.map(row => row.zone), design_triangles)
@@ -84,7 +104,8 @@ export fn measure(
     }
   }
 
-  takeoff = take_off(existing_vertices, existing_triangles, design_vertices, design_triangles)
+  takeoff =
+    take_off(existing_vertices, existing_triangles, design_vertices, design_triangles, settings)
   (zones, total) = round_table(takeoff.tallies, units)
   prove every column: Column {
     zones.sum(row => site.amount(row.zone, column))

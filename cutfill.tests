@@ -6,6 +6,17 @@ fn report_of(ground: Ground, design: Design, units: Units = :meters) -> Report {
   measure(ground.vertices, ground.triangles, design.vertices, design.triangles, units)
 }
 
+fn report_with(
+  ground: Ground,
+  design: Design,
+  settings: Settings,
+  units: Units = :meters,
+) -> Report {
+  measure_with(
+    ground.vertices, ground.triangles, design.vertices, design.triangles, units, settings,
+  )
+}
+
 const nothing_measured = Quantities {
   cut: 0,
   fill: 0,
@@ -96,6 +107,21 @@ test "a sliver is measured once, and refused if it's listed twice" {
     first: 0,
     second: 1,
   })
+}
+
+// The design rises from 0.01 below the ground in the west to 0.01 above it in the east.
+fn barely_tilted_report(settings: Settings) -> Report {
+  ground = square(0.0, 0.0, 100.0, 1, (_, _) => 100.0)
+  report_with(ground, one_zone(square(0.0, 0.0, 100.0, 1, (x, _) => 99.99 + x / 5000.0)), settings)
+}
+
+test "a setting that's out of range or not a number is refused by name" {
+  expect barely_tilted_report(Settings { seam_width: each(0.002, 0.1) }) succeeds
+  expect barely_tilted_report(Settings { grade_tolerance: each(0.0, 1.0) }) succeeds
+
+  (seam_width, grade_tolerance) = each((0.0019, -0.01), (0.11, 1.01), (F64.nan(), F64.nan()))
+  expect barely_tilted_report(Settings { seam_width }) fails :bad_seam_width
+  expect barely_tilted_report(Settings { grade_tolerance }) fails :bad_grade_tolerance
 }
 
 test "a problem names the mesh that has it" {

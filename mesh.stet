@@ -42,7 +42,7 @@ pub data Place { surface: Surface, index: Int }
 // The positions of two triangles in one surface's list, with the earlier one first.
 pub data TrianglePair { surface: Surface, first: Int, second: Int }
 
-// Why the meshes were refused.
+// Why the meshes or the settings were refused.
 pub type Problem =
   // This vertex has a number that's out of range, infinite or NaN.
   | bad_vertex(Place)
@@ -54,6 +54,10 @@ pub type Problem =
   | overlap(TrianglePair)
   // The design covers more than `max_design_area`.
   | design_too_large
+  // The seam width is out of range or NaN.
+  | bad_seam_width
+  // The grade tolerance is out of range or NaN.
+  | bad_grade_tolerance
 
 // A triangle on the grid. Its corners run counterclockwise, and edge i goes from corner i to the
 // next. Heights are in grid steps too.
@@ -217,4 +221,4 @@ pub fn read_topsoil_depths(triangles: [DesignTriangle]) -> List<Int> fails Probl
   depths
 }
 
-fn to_steps(length: F64) -> Int { nearest(length * steps_per_unit) }
+pub fn to_steps(length: F64) -> Int { nearest(length * steps_per_unit) }

@@ -44,7 +44,7 @@ pub spec fn is_fault_of(
         facet_of(vertices, triangles[pair.first], pair.first),
         facet_of(vertices, triangles[pair.second], pair.second),
       )
-    :bad_topsoil_depth(_) | :design_too_large => false
+    :bad_topsoil_depth(_) | :design_too_large | :bad_seam_width | :bad_grade_tolerance => false
   }
 }
 

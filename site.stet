@@ -12,6 +12,7 @@ import ./mesh {
 import ./overlay { overlap }
 import ./parts { Part, split }
 import ./polygon { Polygon, enclosed }
+import ./settings { Settings }
 import ./tally { Column, Tally, area_unit, share_of }
 
 // What the overlay finds, before any rounding.
@@ -28,10 +29,11 @@ pub fn take_off(
   existing_triangles: [Triangle],
   design_vertices: [Vertex],
   design_triangles: [DesignTriangle],
+  settings: Settings = Settings {},
 ) -> Takeoff fails Problem {
   spec site = Site { existing_vertices, existing_triangles, design_vertices, design_triangles }
-  claim if succeeds { site.is_good() }
-  claim if fails problem { site.has_fault(problem) }
+  claim if succeeds { settings.are_fair() and site.is_good() }
+  claim if fails problem { settings.has_fault(problem) or site.has_fault(problem) }
 
   claim if succeeds {
     lists_zones(result.tallies.map(tally => tally.zone), design_triangles)
@@ -45,6 +47,7 @@ pub fn take_off(
 
   claim if succeeds { result.existing_only_area == site.existing_only_area() }
 
+  _ = settings.read()
   existing = Mesh.read(:existing, existing_vertices, existing_triangles)
   design = Mesh.read(:design, design_vertices, design_triangles.map(t => t.corners()))
   topsoil_depths = read_topsoil_depths(design_triangles)

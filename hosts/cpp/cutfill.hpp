@@ -35,6 +35,12 @@ struct Design {
   std::vector<DesignTriangle> triangles;
 };
 
+// Both are in the meshes' unit. README.md says which values suit which files.
+struct Settings {
+  double seam_width = cutfill_default_seam_width;
+  double grade_tolerance = 0;
+};
+
 struct Report {
   std::vector<ZoneRow> zones;
   Quantities total;
@@ -42,10 +48,10 @@ struct Report {
   std::vector<Segment> boundaries;
 };
 
-// A mesh was refused. `problem` has the positions, for a program that shows the fault on a drawing.
-class BadMesh : public std::invalid_argument {
+// A call was refused. `problem` has the positions, for a program that shows the fault on a drawing.
+class Refusal : public std::invalid_argument {
 public:
-  explicit BadMesh(const cutfill_Problem &found)
+  explicit Refusal(const cutfill_Problem &found)
       : invalid_argument(describe(found)), problem(found) {}
 
   cutfill_Problem problem;
@@ -73,41 +79,67 @@ private:
              " and " + std::to_string(found.overlap.second) + " overlap";
     case cutfill_Problem_design_too_large:
       return "the design covers over " + std::to_string(cutfill_max_design_area) + " square units";
+    case cutfill_Problem_bad_seam_width:
+      return "the seam width is out of range or not a number";
+    case cutfill_Problem_bad_grade_tolerance:
+      return "the grade tolerance is out of range or not a number";
     }
 
     throw std::logic_error("cutfill.hpp is older than the library");
   }
 };
 
+struct BadMesh : Refusal {
+  using Refusal::Refusal;
+};
+
+struct BadSetting : Refusal {
+  using Refusal::Refusal;
+};
+
 // Measures the earthwork that turns the existing ground into the design. Any number of threads may
-// call it at once. It throws BadMesh if a mesh is refused, and std::bad_alloc if the library runs
-// out of memory or needs over `memory_limit` bytes, where 0 is no limit. If the library stops for
-// any other reason, such as a bug, it throws std::runtime_error.
-inline Report measure(const Ground &existing, const Design &design, Units units,
-                      size_t memory_limit = 0) {
+// call it at once. It throws BadMesh or BadSetting if one is refused, and std::bad_alloc if the
+// library runs out of memory or needs over `memory_limit` bytes, where 0 is no limit. If the
+// library stops for any other reason, such as a bug, it throws std::runtime_error.
+inline Report measure_with(const Ground &existing, const Design &design, Units units,
+                           Settings settings, size_t memory_limit = 0) {
   // All that the call allocates is in this heap, so freeing it frees the result too.
   struct Heap : cutfill_Heap {
     ~Heap() { cutfill_free_heap(this); }
   } heap{};
   heap.limit = memory_limit;
 
+  const cutfill_Settings chosen{settings.seam_width, settings.grade_tolerance};
   cutfill_ReportOrProblem result{};
   const cutfill_TryStatus status = cutfill_TRY(
-      &heap, result = cutfill_measure({existing.vertices.data(), existing.vertices.size()},
-                                      {existing.triangles.data(), existing.triangles.size()},
-                                      {design.vertices.data(), design.vertices.size()},
-                                      {design.triangles.data(), design.triangles.size()},
-                                      cutfill_Units(units)));
+      &heap, result = cutfill_measure_with({existing.vertices.data(), existing.vertices.size()},
+                                           {existing.triangles.data(), existing.triangles.size()},
+                                           {design.vertices.data(), design.vertices.size()},
+                                           {design.triangles.data(), design.triangles.size()},
+                                           cutfill_Units(units), &chosen));
 
   if (status == cutfill_OUT_OF_MEMORY) throw std::bad_alloc();
   if (status != cutfill_RETURNED) throw std::runtime_error(cutfill_stopped());
-  if (result.kind == cutfill_ReportOrProblem_failed) throw BadMesh(result.failed);
+  if (result.kind == cutfill_ReportOrProblem_failed) {
+    const auto kind = result.failed.kind;
+    if (kind == cutfill_Problem_bad_seam_width || kind == cutfill_Problem_bad_grade_tolerance) {
+      throw BadSetting(result.failed);
+    }
+
+    throw BadMesh(result.failed);
+  }
 
   const cutfill_Report &report = result.ok;
   return {{report.zones.data, report.zones.data + report.zones.size},
           report.total,
           report.existing_only_area,
           {report.boundaries.data, report.boundaries.data + report.boundaries.size}};
+}
+
+// Measures with the default settings.
+inline Report measure(const Ground &existing, const Design &design, Units units,
+                      size_t memory_limit = 0) {
+  return measure_with(existing, design, units, Settings{}, memory_limit);
 }
 
 }  // namespace cutfill

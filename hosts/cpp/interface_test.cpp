@@ -71,6 +71,22 @@ static void a_bad_mesh_is_refused_with_its_place() {
         }) == "the design covers over 10000000000000 square units");
 }
 
+static std::string refusal_of(Settings settings) {
+  return thrown_by<BadSetting>([&] { measure_with(slope, pad, Units::meters, settings); });
+}
+
+static void a_bad_setting_is_refused_by_name() {
+  CHECK(Settings{}.seam_width == 0.002 && Settings{}.grade_tolerance == 0);
+  CHECK(refusal_of({0.002, 1}) == "" && refusal_of({0.1, 0}) == "");
+  for (double width : {0.0019, 0.11, double(NAN)}) {
+    CHECK(refusal_of({width, 0}) == "the seam width is out of range or not a number");
+  }
+
+  for (double tolerance : {-0.01, 1.01, double(NAN)}) {
+    CHECK(refusal_of({0.002, tolerance}) == "the grade tolerance is out of range or not a number");
+  }
+}
+
 static void the_caller_survives_a_call_that_stops() {
   CHECK(thrown_by<std::bad_alloc>([] { measure(slope, pad, Units::meters, 4096); }) != "");
   CHECK(thrown_by<std::runtime_error>([] { measure(slope, pad, Units(9)); }) != "");
@@ -93,6 +109,7 @@ int main() {
   feet_give_cubic_yards();
   empty_meshes_are_measured();
   a_bad_mesh_is_refused_with_its_place();
+  a_bad_setting_is_refused_by_name();
   the_caller_survives_a_call_that_stops();
   threads_measure_at_once();
 }
