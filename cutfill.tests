@@ -1,5 +1,6 @@
 import random
 import ./mesh { Place, TrianglePair }
+import ./parts { Work }
 import ./samples { Design, Ground, lone_triangle, one_zone, rectangle, square }
 
 fn report_of(ground: Ground, design: Design, units: Units = :meters) -> Report {
@@ -107,6 +108,51 @@ test "a sliver is measured once, and refused if it's listed twice" {
     first: 0,
     second: 1,
   })
+}
+
+// Returns how far the boundaries between two kinds of work run to the north, to a thousandth.
+fn Report.northing(self, west: Work, east: Work) -> F64 {
+  var total = 0.0
+  for s in @boundaries {
+    if s.left == west and s.right == east { total += s.to.y - s.from.y }
+  }
+
+  (total * 1000.0).round() / 1000.0
+}
+
+// Says whether the boundaries are one line that runs north, with this work on each side.
+fn Report.has_one_line(self, length: F64, west: Work, east: Work) -> Bool {
+  @northing(west, east) == length
+    and @boundaries.all(s => s.left == west and s.right == east and s.from.y < s.to.y)
+}
+
+// Two level pads in feet. The western one ends at x = 100, and the eastern one is in fill.
+fn pads_report(east_start: F64, settings: Settings, west_height: F64 = 97.3) -> Report {
+  ground = rectangle((-10.0, 210.0), (-10.0, 110.0), 1, _ => 100.0)
+  design = one_zone(rectangle((0.0, 100.0), (0.0, 100.0), 1, _ => west_height))
+    .and_zone(2, rectangle((east_start, 200.0), (0.0, 100.0), 1, _ => 102.7))
+  report_with(ground, design, settings, :feet)
+}
+
+test "pads may overlap by the seam width that's given, and no more" {
+  expect pads_report(99.99, Settings {}) fails :overlap(_)
+  expect pads_report(99.97, Settings { seam_width: 0.02 }) fails :overlap(_)
+
+  report = pads_report(99.99, Settings { seam_width: 0.02 })
+  expect report.zones.map(row => row.quantities) == [
+    Quantities { ..nothing_measured, cut: 1000, measured_area: 10_000 },
+    Quantities { ..nothing_measured, fill: 1000, measured_area: 10_001 },
+  ]
+  expect report.has_one_line(100.0, :cut, :fill)
+}
+
+test "a wall is found across a crack of the seam width that's given, and no more" {
+  (narrow, wide) = (Settings {}, Settings { seam_width: 0.02 })
+  expect pads_report(100.01, narrow).boundaries == []
+  expect pads_report(100.01, wide).has_one_line(100.0, :cut, :fill)
+  expect pads_report(100.03, wide).boundaries == []
+  expect pads_report(100.01, each(narrow, wide)).total
+    == Quantities { ..nothing_measured, cut: 1000, fill: 1000, measured_area: 19_999 }
 }
 
 // The design rises from 0.01 below the ground in the west to 0.01 above it in the east.
