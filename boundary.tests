@@ -2,11 +2,18 @@ import random
 import ./mesh { DesignTriangle, Triangle, Vertex }
 import ./parts { split }
 import ./polygon { Corner, Polygon }
-import ./samples { Design, Ground, one_zone, random_placing, rotate, rotated, square }
+import ./samples { Design, Filing, Ground, one_zone, random_placing, rotate, rotated, square }
+import ./settings { Settings }
 import ./site { take_off }
 
-fn boundaries_of(ground: Ground, design: Design) -> List<Segment> {
-  take_off(ground.vertices, ground.triangles, design.vertices, design.triangles).boundaries
+fn boundaries_of(
+  ground: Ground,
+  design: Design,
+  settings: Settings = Settings {},
+) -> List<Segment> {
+  take_off(
+    ground.vertices, ground.triangles, design.vertices, design.triangles, settings,
+  ).boundaries
 }
 
 fn length_of(segments: [Segment]) -> F64 {
@@ -74,15 +81,24 @@ test "a boundary is found across a crack of a rounding error, but not across a r
   expect (length - if gap <= 0.002 { 10.0 } else { 0.0 }).abs() < 1e-9
 }
 
-test "a crack in either mesh is a seam up to the same width, whichever way it runs" (seed: u32) {
+test "a crack or an overlap in either mesh is a seam up to its width, whichever way it runs" (
+  seed: u32,
+) {
   var rng = random.new(seed)
-  (gap, length) = each((0.001_99, 10.0), (0.002_01, 0.0))
+  settings = Settings { seam_width: each(0.002, 0.02, 0.1) }
+  is_seam = each(true, false)
+  gap = each(1.0, -1.0) * (settings.seam_width + if is_seam { -0.000_01 } else { 0.000_01 })
   var cracked = square(-10.0, 0.0, 10.0, 1 + rng.below(3), (_, _) => 1.0)
     .and_patch(square(gap, 0.0, 10.0, 1 + rng.below(3), (_, _) => -1.0))
   rotate(edit cracked.vertices, 6.3 * rng.float())
   level = square(-20.0, -20.0, 40.0, 1 + rng.below(3), (_, _) => 0.0)
   (ground, proposed) = each((cracked, level), (level, cracked))
-  expect (length_of(boundaries_of(ground, one_zone(proposed))) - length).abs() < 0.01
+  if gap < 0.0 and not is_seam {
+    expect boundaries_of(ground, one_zone(proposed), settings) fails :overlap(_)
+  } else {
+    length = length_of(boundaries_of(ground, one_zone(proposed), settings))
+    expect (length - if is_seam { 10.0 } else { 0.0 }).abs() < 0.01
+  }
 }
 
 test "a sliver that rounding has folded over its neighbors doesn't hide their boundary" {
@@ -249,22 +265,24 @@ test "a straight boundary has its true length, however the meshes are joined alo
     if cause is not :design_wall { 0.0 } else if is_east { 1.0 } else { -1.0 }
   })
 
-  placing = random_placing(edit rng)
-  placing.survey(edit ground.vertices)
-  placing.survey(edit pad.vertices)
+  (placing, filing) = (random_placing(edit rng), each(Filing.all))
+  placing.survey(edit ground.vertices, filing)
+  placing.survey(edit pad.vertices, filing)
   rng.shuffle(edit ground.triangles)
 
   // A gentle slope may have slivers that are on grade, and their two sides cancel.
   var beside_cut = 0.0, beside_fill = 0.0, between_them = 0.0
-  for s in boundaries_of(ground, one_zone(pad)) {
+  for s in boundaries_of(ground, one_zone(pad), Settings { seam_width: filing.seam_width }) {
     (_, northward) = rotated(s.to.x - s.from.x, s.to.y - s.from.y, -placing.angle)
     if s.left is :cut { beside_cut += northward }
     if s.right is :fill { beside_fill += northward }
     if s.left is :cut and s.right is :fill { between_them += northward.abs() }
-    expect cause is :slope or (s.left is :cut and s.right is :fill) or northward.abs() < 0.002
+    expect cause is :slope
+      or (s.left is :cut and s.right is :fill)
+      or northward.abs() < 2.0 / filing.per_unit
   }
 
-  length = 10.0 * placing.scale
-  expect (beside_cut - length).abs() < 0.01 and (beside_fill - length).abs() < 0.01
-  expect between_them < length + 0.01
+  (length, error) = (10.0 * placing.scale, 10.0 / filing.per_unit)
+  expect (beside_cut - length).abs() < error and (beside_fill - length).abs() < error
+  expect between_them < length + error
 }

@@ -152,12 +152,23 @@ pub fn Placing.locate(self, x: F64, y: F64) -> (F64, F64) {
   (@east + east, @north + north)
 }
 
-// Puts vertices on the map, with the three decimal places that a surveyor's file has.
-pub fn Placing.survey(self, edit vertices: [Vertex]) {
-  for edit vertex in vertices {
-    (x, y) = @locate(vertex.x, vertex.y)
-    vertex = Vertex { x: as_filed(x), y: as_filed(y), z: as_filed(@elevation + vertex.z) }
-  }
+// How finely a surveyor's file is rounded, and a seam width that's enough for it.
+pub table Filing              | per_unit: F64 | seam_width: F64 {
+  thousandths                 | 1000.0        | 0.002
+  hundredths                  | 100.0         | 0.02
+  hundredths_with_widest_seam | 100.0         | 0.1
 }
 
-fn as_filed(length: F64) -> F64 { (length * 1000.0).round() / 1000.0 }
+fn Filing.round(self, length: F64) -> F64 { (length * @per_unit).round() / @per_unit }
+
+// Puts vertices on the map, and rounds them as a file would.
+pub fn Placing.survey(self, edit vertices: [Vertex], filing: Filing = :thousandths) {
+  for edit vertex in vertices {
+    (x, y) = @locate(vertex.x, vertex.y)
+    vertex = Vertex {
+      x: filing.round(x),
+      y: filing.round(y),
+      z: filing.round(@elevation + vertex.z),
+    }
+  }
+}

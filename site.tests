@@ -1,19 +1,24 @@
 import random
 import ./model { plain_measures }
 import ./samples {
-  Design, Ground, Layout, Placing, lone_triangle, one_zone, patchwork, random_placing, rotate,
-  rough_design, rough_ground, square, zoned,
+  Design, Filing, Ground, Layout, Placing, lone_triangle, one_zone, patchwork, random_placing,
+  rotate, rough_design, rough_ground, square, zoned,
 }
 import ./tally { volume_unit }
 
-fn takeoff_of(ground: Ground, design: Design) -> Takeoff {
-  take_off(ground.vertices, ground.triangles, design.vertices, design.triangles)
+fn takeoff_of(ground: Ground, design: Design, settings: Settings = Settings {}) -> Takeoff {
+  take_off(ground.vertices, ground.triangles, design.vertices, design.triangles, settings)
 }
 
 // Half a step of the grid, over a drawn site's 144 square units, is 0.000072. On a site that's
 // `scale` times as wide, a volume's error grows with the area, and an area's with the edges.
-fn expect_plain_quantities(ground: Ground, design: Design, scale: F64) {
-  takeoff = takeoff_of(ground, design)
+fn expect_plain_quantities(
+  ground: Ground,
+  design: Design,
+  scale: F64,
+  settings: Settings = Settings {},
+) {
+  takeoff = takeoff_of(ground, design, settings)
   (zones, existing_only_area) = plain_measures(ground, design)
   (area_error, volume_error) = (0.000_3 * scale, 0.000_3 * scale * scale)
 
@@ -58,10 +63,11 @@ test "patches that rounding has cracked and overlapped have the plain version's 
 ) {
   var rng = random.new(seed)
   var ground = patchwork(edit rng), proposed = patchwork(edit rng)
-  placing = random_placing(edit rng)
-  placing.survey(edit ground.vertices)
-  placing.survey(edit proposed.vertices)
-  expect_plain_quantities(ground, zoned(edit rng, proposed), placing.scale)
+  (placing, filing) = (random_placing(edit rng), each(Filing.all))
+  placing.survey(edit ground.vertices, filing)
+  placing.survey(edit proposed.vertices, filing)
+  settings = Settings { seam_width: filing.seam_width }
+  expect_plain_quantities(ground, zoned(edit rng, proposed), placing.scale, settings)
 }
 
 fn moved_to_origin(vertices: [Vertex], placing: Placing) -> List<Vertex> {

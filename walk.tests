@@ -7,9 +7,10 @@ import ./mesh { Triangle }
 import ./model { Spot, plain_depth }
 import ./parts { Work }
 import ./samples {
-  Design, Ground, Layout, patchwork, random_placing, rotate, rotated, rough_design, rough_ground,
-  zoned,
+  Design, Filing, Ground, Layout, patchwork, random_placing, rotate, rotated, rough_design,
+  rough_ground, zoned,
 }
+import ./settings { Settings }
 import ./site { take_off }
 
 data Line { from: Spot, to: Spot }
@@ -32,16 +33,17 @@ fn Line.at(self, along: F64) -> Spot {
 fn Line.bearing(self) -> F64 { (@to.y - @from.y).atan2(@to.x - @from.x) }
 
 // Says whether a spot is within the width of a seam.
-fn Line.passes(self, spot: Spot) -> Bool {
+fn Line.passes(self, spot: Spot, seam_width: F64) -> Bool {
   (dx, dy) = (@to.x - @from.x, @to.y - @from.y)
   along = ((spot.x - @from.x) * dx + (spot.y - @from.y) * dy) / (dx * dx + dy * dy)
   nearest = @at(along.clamp(0.0, 1.0))
-  (nearest.x - spot.x).hypot(nearest.y - spot.y) <= 0.002
+  (nearest.x - spot.x).hypot(nearest.y - spot.y) <= seam_width
 }
 
 // Says whether either line passes an end of the other.
-fn Line.grazes(self, other: Line) -> Bool {
-  @passes(other.from) or @passes(other.to) or other.passes(@from) or other.passes(@to)
+fn Line.grazes(self, other: Line, seam_width: F64) -> Bool {
+  [other.from, other.to].any(end => @passes(end, seam_width))
+    or [@from, @to].any(end => other.passes(end, seam_width))
 }
 
 fn line_of(s: Segment) -> Line {
@@ -60,9 +62,10 @@ fn Ground.edges(self) -> List<Line> {
   edges
 }
 
-fn boundaries_of(ground: Ground, design: Design) -> List<Segment> {
-  segments =
-    take_off(ground.vertices, ground.triangles, design.vertices, design.triangles).boundaries
+fn boundaries_of(ground: Ground, design: Design, settings: Settings) -> List<Segment> {
+  segments = take_off(
+    ground.vertices, ground.triangles, design.vertices, design.triangles, settings,
+  ).boundaries
   expect segments.all(s => s.from != s.to and Int(s.left) < Int(s.right))
   segments
 }
@@ -98,7 +101,7 @@ test "someone who walks over a rough site can tell the work from the boundaries 
   angle = each(0.0, 6.3) * rng.float()
   rotate(edit ground.vertices, angle)
   rotate(edit design.vertices, angle)
-  segments = boundaries_of(ground, design)
+  segments = boundaries_of(ground, design, Settings {})
 
   // Both meshes cover all of these spots.
   spots = List.filled_by(20, _ => {
@@ -142,10 +145,10 @@ fn Crossing.is_like(self, other: Crossing) -> Bool {
 }
 
 // Groups the crossings that are within a seam of each other, since their order means nothing.
-fn bunches(met: [Crossing]) -> List<List<Crossing>> {
+fn bunches(met: [Crossing], seam_width: F64) -> List<List<Crossing>> {
   var all = List<List<Crossing>>()
   for i, crossing in met {
-    if i == 0 or not met[i - 1].line.passes(crossing.spot) { all.push([]) }
+    if i == 0 or not met[i - 1].line.passes(crossing.spot, seam_width) { all.push([]) }
     all[all.size - 1].push(crossing)
   }
 
@@ -186,12 +189,13 @@ test "someone who walks over the seams of a surveyed site, between its holes, ca
 ) {
   var rng = random.new(seed)
   var ground = draw(edit rng, each(Survey.all)), proposed = draw(edit rng, each(Survey.all))
-  placing = random_placing(edit rng)
-  placing.survey(edit ground.vertices)
-  placing.survey(edit proposed.vertices)
+  (placing, filing) = (random_placing(edit rng), each(Filing.all))
+  placing.survey(edit ground.vertices, filing)
+  placing.survey(edit proposed.vertices, filing)
   rims = make_holes(edit ground) + make_holes(edit proposed)
   design = zoned(edit rng, proposed)
-  segments = boundaries_of(ground, design)
+  settings = Settings { seam_width: filing.seam_width }
+  segments = boundaries_of(ground, design, settings)
 
   for _ in 0..30 {
     (x, y) = (4.5 + 5.0 * rng.float(), 4.5 + 5.0 * rng.float())
@@ -201,7 +205,7 @@ test "someone who walks over the seams of a surveyed site, between its holes, ca
     if rims.any(rim => rim.crosses(walk)) { continue }
 
     // A line of boundaries may jump by the width of a seam, and a walk could slip through there.
-    if segments.any(s => line_of(s).grazes(walk)) { continue }
+    if segments.any(s => line_of(s).grazes(walk, settings.seam_width)) { continue }
 
     start = plain_work(ground, design, walk.from) else continue
     destination = plain_work(ground, design, walk.to) else continue
@@ -215,7 +219,7 @@ test "someone who walks over the seams of a surveyed site, between its holes, ca
     }
 
     var possible: List<Work> = [start]
-    for bunch in bunches(met) {
+    for bunch in bunches(met, settings.seam_width) {
       possible = work_beyond(bunch, possible)
 
       // Two boundaries may only be alike if there really are slivers of other work between them.
