@@ -46,10 +46,11 @@ pub fn Boundaries.add(edit self, part: Part) {
 }
 
 // The edges that are left are on the outline of the measured ground, or on a seam.
-pub fn Boundaries.finish(take self) -> List<Segment> {
+pub fn Boundaries.finish(take self, seam_width: Int) -> List<Segment> {
   var lines = take @lines
   for edge, work in @unpaired { lines.push(Line { edge, left: work, right: none }) }
-  close_seams(lines).filter_map(line => segment(line.edge, try line.left, try line.right))
+  close_seams(lines, seam_width)
+    .filter_map(line => segment(line.edge, try line.left, try line.right))
 }
 
 fn segment(edge: Edge, left: Work, right: Work) -> Segment {

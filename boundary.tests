@@ -96,8 +96,9 @@ test "a crack or an overlap in either mesh is a seam up to its width, whichever 
   if gap < 0.0 and not is_seam {
     expect boundaries_of(ground, one_zone(proposed), settings) fails :overlap(_)
   } else {
+    // Each end of the wall is on the outline, and so may be short by a seam.
     length = length_of(boundaries_of(ground, one_zone(proposed), settings))
-    expect (length - if is_seam { 10.0 } else { 0.0 }).abs() < 0.01
+    expect if is_seam { 10.0 - 2.0 * settings.seam_width < length < 10.001 } else { length == 0.0 }
   }
 }
 
@@ -197,7 +198,7 @@ fn northings(take parts: List<Part>) -> List<F64> {
   var boundaries = Boundaries()
   while not parts.is_empty() { boundaries.add(parts.remove(each(0..parts.size))) }
 
-  segments = boundaries.finish()
+  segments = boundaries.finish(seam_width: 2000)
   expect segments.all(s => s.left == :cut and s.right == :fill)
   segments.map(s => s.to.y - s.from.y).sorted_by(north => north)
 }

@@ -49,7 +49,7 @@ export fn measure_with(
   spec site = Site { existing_vertices, existing_triangles, design_vertices, design_triangles }
 
   // A bad mesh or setting never gives a quantity, and a refusal names a fault that's there.
-  claim if succeeds { settings.are_fair() and site.is_good() }
+  claim if succeeds { site.is_good(settings) }
   claim if fails problem { settings.has_fault(problem) or site.has_fault(problem) }
 
   claim if succeeds {

@@ -3,10 +3,6 @@
 
 pub const steps_per_unit = 1_000_000
 
-// Where two patches of one mesh are joined without sharing their vertices, a file with three
-// decimal places leaves a crack or an overlap. One of up to this many steps counts as a join.
-pub const seam_tolerance = 2000
-
 pub data Point { x: Int, y: Int }
 
 // Twice the area that a line from the origin sweeps counterclockwise, as its end goes from a to b.

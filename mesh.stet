@@ -3,7 +3,7 @@
 part mesh_rules, proofs/mesh
 
 import ./box_tree { Bounds, BoxTree, Region, is_left_with }
-import ./grid { Point, distance, nearest, seam_tolerance, steps_per_unit, triangle_area, turn }
+import ./grid { Point, distance, nearest, steps_per_unit, triangle_area, turn }
 
 // The largest easting or northing, of either sign. It's beyond any map projection in meters or
 // feet, and small enough that a float still tells the grid's steps apart.
@@ -77,13 +77,18 @@ pub type Mesh { pub readonly facets: List<Facet>, pub readonly tree: BoxTree }
   claim @tree.boxes.size == @facets.size
   claim every at, facet in @facets { @tree.boxes[at] == facet.bounds() }
 
-pub fn Mesh.read(surface: Surface, vertices: [Vertex], triangles: [Triangle]) -> Mesh
-    fails Problem {
+// The seam width is in grid steps.
+pub fn Mesh.read(
+  surface: Surface,
+  vertices: [Vertex],
+  triangles: [Triangle],
+  seam_width: Int,
+) -> Mesh fails Problem {
   claim if succeeds {
     is_sound(vertices, triangles) and result.facets == facets_of(vertices, triangles)
   }
 
-  claim if succeeds { is_one_layer(result.facets) }
+  claim if succeeds { is_one_layer(result.facets, seam_width) }
   claim if fails problem { is_fault_of(problem, surface, vertices, triangles) }
 
   facets = read_facets(surface, vertices, triangles)
@@ -91,13 +96,15 @@ pub fn Mesh.read(surface: Surface, vertices: [Vertex], triangles: [Triangle]) ->
   mesh = Mesh { facets, tree }
   for done, at in mesh.tree.order {
     invariant every i in mesh.tree.order[..done] {
-      every j in i + 1..mesh.facets.size { lie_side_by_side(mesh.facets[i], mesh.facets[j]) }
+      every j in i + 1..mesh.facets.size {
+        lie_side_by_side(mesh.facets[i], mesh.facets[j], seam_width)
+      }
     }
 
     facet = mesh.facets[at]
     for near in mesh.near(facet) {
       other = mesh.facets[near]
-      if near > at and (is_repeat(facet, other) or not is_seam(facet, other)) {
+      if near > at and (is_repeat(facet, other) or not is_seam(facet, other, seam_width)) {
         fail :overlap(TrianglePair { surface, first: facet.index, second: other.index })
       }
     }
@@ -145,15 +152,17 @@ fn is_repeat(a: Facet, b: Facet) -> Bool {
 }
 
 // Says whether two facets overlap by no more than a seam, if they do at all.
-fn is_seam(a: Facet, b: Facet) -> Bool { a.shuts_out(b) or b.shuts_out(a) }
+fn is_seam(a: Facet, b: Facet, seam_width: Int) -> Bool {
+  a.shuts_out(b, seam_width) or b.shuts_out(a, seam_width)
+}
 
 // Says whether one of the facet's edges has all of `other` outside it, give or take a seam.
-fn Facet.shuts_out(self, other: Facet) -> Bool {
+fn Facet.shuts_out(self, other: Facet, seam_width: Int) -> Bool {
   [a, b, c] = @corners
   [p, q, r] = other.corners
   [(a, b), (b, c), (c, a)].any(((from, to)) => {
     intrusion = max(turn(from, to, p), max(turn(from, to, q), turn(from, to, r)))
-    intrusion <= 0 or F64(intrusion) <= F64(seam_tolerance) * distance(from, to)
+    intrusion <= 0 or F64(intrusion) <= F64(seam_width) * distance(from, to)
   })
 }
 

@@ -58,8 +58,10 @@ test "a topsoil depth has to be a number from 0 up" {
   })
 }
 
+const seam_width = 2000
+
 fn flat_mesh(points: [(F64, F64)], triangles: [Triangle]) -> Mesh {
-  Mesh.read(:design, points.map(((x, y)) => Vertex { x, y, z: 0.0 }), triangles)
+  Mesh.read(:design, points.map(((x, y)) => Vertex { x, y, z: 0.0 }), triangles, seam_width)
 }
 
 test "a triangle that's repeated, folded over, inside another or across it is refused" {
@@ -120,12 +122,12 @@ test "a triangle of any width is refused if it's repeated, and a sliver that dif
   surface = each(Surface.all)
   is_same = dx == 0.0 and dz == 0.0
   if width > 0.002 or (width > 0.0 and is_same) {
-    expect Mesh.read(surface, vertices, triangles) fails :overlap(TrianglePair {
+    expect Mesh.read(surface, vertices, triangles, seam_width) fails :overlap(TrianglePair {
       surface,
       first: 0,
       second: 1,
     })
   } else {
-    expect Mesh.read(surface, vertices, triangles) succeeds
+    expect Mesh.read(surface, vertices, triangles, seam_width) succeeds
   }
 }

@@ -98,14 +98,14 @@ pub spec fn facets_of(vertices: [Vertex], triangles: [Triangle]) -> [Facet] {
 }
 
 // Says that no two facets overlap by more than a seam, and that none is listed twice.
-pub spec fn is_one_layer(facets: [Facet]) -> Bool {
+pub spec fn is_one_layer(facets: [Facet], seam_width: Int) -> Bool {
   every i in 0..facets.size {
-    every j in i + 1..facets.size { lie_side_by_side(facets[i], facets[j]) }
+    every j in i + 1..facets.size { lie_side_by_side(facets[i], facets[j], seam_width) }
   }
 }
 
-spec fn lie_side_by_side(a: Facet, b: Facet) -> Bool {
-  (are_apart(a, b) or checked_seam(a, b) == true) and not have_same_corners(a, b)
+spec fn lie_side_by_side(a: Facet, b: Facet, seam_width: Int) -> Bool {
+  (are_apart(a, b) or checked_seam(a, b, seam_width) == true) and not have_same_corners(a, b)
 }
 
 // Says that each corner of one facet is a corner of the other, at the same height.
@@ -118,7 +118,7 @@ spec fn have_same_corners(a: Facet, b: Facet) -> Bool {
 }
 
 // A proof takes this to be none for a call that panics, and so a spec function can call it.
-fn checked_seam(a: Facet, b: Facet) -> Bool? { is_seam(a, b) }
+fn checked_seam(a: Facet, b: Facet, seam_width: Int) -> Bool? { is_seam(a, b, seam_width) }
 
 // Says that two facets share no ground, though they may touch.
 pub spec fn are_apart(a: Facet, b: Facet) -> Bool {

@@ -5,7 +5,7 @@
 // seam.
 
 import ./box_tree { Bounds, BoxTree, Region }
-import ./grid { Point, between, distance, nearest, seam_tolerance, turn }
+import ./grid { Point, between, distance, nearest, turn }
 import ./parts { Work }
 
 pub data Edge { from: Point, to: Point }
@@ -30,8 +30,8 @@ fn Edge.is_beside(self, other: Edge) -> Bool {
   max(a, b) > 0 and min(a, b) < @progress(@to)
 }
 
-fn Edge.is_in_line(self, point: Point) -> Bool {
-  F64(turn(@from, @to, point).abs()) <= F64(seam_tolerance) * @length()
+fn Edge.is_in_line(self, point: Point, seam_width: Int) -> Bool {
+  F64(turn(@from, @to, point).abs()) <= F64(seam_width) * @length()
 }
 
 // An edge with the work on each side of it, or none on a side that has no part.
@@ -45,7 +45,7 @@ fn Line.is_loose(self) -> Bool { @left is none or @right is none }
 data Strand { line: Line, start: Int, end: Int } where start < end
 
 // Returns the line as a strand, if it's within a seam of the guide wherever they're side by side.
-fn Line.along(self, guide: Edge) -> Strand? {
+fn Line.along(self, guide: Edge, seam_width: Int) -> Strand? {
   if not guide.is_beside(@edge) { return none }
 
   (a, b) = (guide.mark(@edge.from), guide.mark(@edge.to))
@@ -56,7 +56,11 @@ fn Line.along(self, guide: Edge) -> Strand? {
   if not @is_loose() and F64(2 * (a - b).abs()) < @edge.length() { return none }
 
   strand = Strand { line: if a < b { self } else { @reversed() }, start: min(a, b), end: max(a, b) }
-  if [first, last].all(mark => guide.is_in_line(strand.point_at(mark))) { strand } else { none }
+  if [first, last].all(mark => guide.is_in_line(strand.point_at(mark), seam_width)) {
+    strand
+  } else {
+    none
+  }
 }
 
 fn Strand.point_at(self, mark: Int) -> Point {
@@ -165,7 +169,7 @@ fn Seam.missing_boundaries(take self) -> List<Line> {
 
 // Returns the lines, with each stretch of seam reduced to the boundary between its two sides, if it
 // has one. The loose lines that are left are on the outline of the measured ground.
-pub fn close_seams(lines: [Line]) -> List<Line> {
+pub fn close_seams(lines: [Line], seam_width: Int) -> List<Line> {
   tree = BoxTree(lines.map(line => line.edge.bounds()))
 
   // What's left of each line, and the boundaries that have taken the place of the rest.
@@ -177,11 +181,12 @@ pub fn close_seams(lines: [Line]) -> List<Line> {
   loose.sort_by_int(at => -nearest(lines[at].edge.length()).bit_width())
   for at in loose {
     for Line { edge: guide, .. } in pieces[at].filter(piece => piece.is_loose()) {
-      var owners = tree.find(Region { bounds: guide.bounds().widened(seam_tolerance) })
-      owners.retain(owner => pieces[owner].any(piece => piece.along(guide) is not none))
+      var owners = tree.find(Region { bounds: guide.bounds().widened(seam_width) })
+      owners.retain(owner => pieces[owner].any(piece => piece.along(guide, seam_width) is not none))
       if owners.size < 2 { continue }
 
-      strands = take_strands(edit pieces, owners, guide).sorted_by(((_, s)) => s.rank(guide))
+      strands =
+        take_strands(edit pieces, owners, guide, seam_width).sorted_by(((_, s)) => s.rank(guide))
       var seam = Seam(guide, strands.map(((_, strand)) => strand))
       for (owner, strand) in strands { pieces[owner].append(seam.trim(strand)) }
       found.append(seam.missing_boundaries())
@@ -193,11 +198,16 @@ pub fn close_seams(lines: [Line]) -> List<Line> {
 }
 
 // Takes out the owners' pieces that run along a guide, and returns each with its owner.
-fn take_strands(edit pieces: [List<Line>], owners: [Int], guide: Edge) -> List<(Int, Strand)> {
+fn take_strands(
+  edit pieces: [List<Line>],
+  owners: [Int],
+  guide: Edge,
+  seam_width: Int,
+) -> List<(Int, Strand)> {
   var strands = List<(Int, Strand)>()
   for owner in owners {
     for piece in replace(edit pieces[owner], []) {
-      if piece.along(guide) is some(strand) {
+      if piece.along(guide, seam_width) is some(strand) {
         strands.push((owner, strand))
       } else {
         pieces[owner].push(piece)

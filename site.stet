@@ -32,7 +32,7 @@ pub fn take_off(
   settings: Settings = Settings {},
 ) -> Takeoff fails Problem {
   spec site = Site { existing_vertices, existing_triangles, design_vertices, design_triangles }
-  claim if succeeds { settings.are_fair() and site.is_good() }
+  claim if succeeds { site.is_good(settings) }
   claim if fails problem { settings.has_fault(problem) or site.has_fault(problem) }
 
   claim if succeeds {
@@ -47,9 +47,9 @@ pub fn take_off(
 
   claim if succeeds { result.existing_only_area == site.existing_only_area() }
 
-  _ = settings.read()
-  existing = Mesh.read(:existing, existing_vertices, existing_triangles)
-  design = Mesh.read(:design, design_vertices, design_triangles.map(t => t.corners()))
+  (seam_width, _) = settings.read()
+  existing = Mesh.read(:existing, existing_vertices, existing_triangles, seam_width)
+  design = Mesh.read(:design, design_vertices, design_triangles.map(t => t.corners()), seam_width)
   topsoil_depths = read_topsoil_depths(design_triangles)
   prove existing.facets == site.existing() and design.facets == site.design()
   if design.double_area() > max_design_area * area_unit { fail :design_too_large }
@@ -116,7 +116,7 @@ pub fn take_off(
   Takeoff {
     tallies: in_order(zones, design_triangles),
     existing_only_area,
-    boundaries: boundaries.finish(),
+    boundaries: boundaries.finish(seam_width),
   }
 }
 

@@ -20,11 +20,12 @@ spec fn Site.is_too_large(self) -> Bool {
 }
 
 // Says that there's nothing to refuse.
-pub spec fn Site.is_good(self) -> Bool {
-  is_sound(@existing_vertices, @existing_triangles)
+pub spec fn Site.is_good(self, settings: Settings) -> Bool {
+  settings.are_fair()
+    and is_sound(@existing_vertices, @existing_triangles)
     and is_sound(@design_vertices, @design_corners())
-    and is_one_layer(@existing())
-    and is_one_layer(@design())
+    and is_one_layer(@existing(), in_steps(settings.seam_width))
+    and is_one_layer(@design(), in_steps(settings.seam_width))
     and @design_triangles.all(triangle => has_fair_topsoil(triangle))
     and not @is_too_large()
 }
