@@ -155,10 +155,45 @@ test "a wall is found across a crack of the seam width that's given, and no more
     == Quantities { ..nothing_measured, cut: 1000, fill: 1000, measured_area: 19_999 }
 }
 
+test "a wall is one line at a grade tolerance, and ground that's within that is still dug" {
+  settings = Settings { seam_width: 0.02, grade_tolerance: 0.1 }
+  expect pads_report(100.01, settings).has_one_line(100.0, :cut, :fill)
+
+  raised = pads_report(100.01, settings, west_height: 99.9)
+  expect raised.has_one_line(100.0, :on_grade, :fill)
+  expect raised.zones[0].quantities.cut == 37
+}
+
+test "a slope that crosses the design has a line where it passes the tolerance on each side" {
+  ground = rectangle((0.0, 40.0), (0.0, 30.0), each(1, 10), x => 12.0 - x / 10.0)
+  design = one_zone(rectangle((0.0, 40.0), (0.0, 30.0), each(1, 10), _ => 9.5), topsoil_depth: 0.5)
+  report = report_with(ground, design, Settings { grade_tolerance: 0.1 })
+  expect report.total.cut == 600 and report.total.fill == 600 and report.total.topsoil == 600
+  expect report.northing(:cut, :on_grade) == 30.0 and report.northing(:on_grade, :fill) == 30.0
+  for s in report.boundaries {
+    expect s.from.y < s.to.y
+    expect (s.from.x, s.to.x, s.left, s.right)
+      == if s.left is :cut {
+        (19.0, 19.0, Work.cut, Work.on_grade)
+      } else {
+        (21.0, 21.0, Work.on_grade, Work.fill)
+      }
+  }
+}
+
 // The design rises from 0.01 below the ground in the west to 0.01 above it in the east.
 fn barely_tilted_report(settings: Settings) -> Report {
   ground = square(0.0, 0.0, 100.0, 1, (_, _) => 100.0)
   report_with(ground, one_zone(square(0.0, 0.0, 100.0, 1, (x, _) => 99.99 + x / 5000.0)), settings)
+}
+
+test "ground that's exactly at the tolerance is on grade, and all of its earth still counts" {
+  exact = barely_tilted_report(Settings {})
+  expect exact.has_one_line(100.0, :cut, :fill)
+  expect exact.boundaries.all(s => s.from.x == 50.0 and s.to.x == 50.0)
+  expect exact.total.cut == 25 and exact.total.fill == 25
+  expect barely_tilted_report(Settings { grade_tolerance: 0.01 })
+    == Report { ..exact, boundaries: [] }
 }
 
 test "a setting that's out of range or not a number is refused by name" {
