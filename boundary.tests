@@ -2,7 +2,10 @@ import random
 import ./mesh { DesignTriangle, Triangle, Vertex }
 import ./parts { split }
 import ./polygon { Corner, Polygon }
-import ./samples { Design, Filing, Ground, one_zone, random_placing, rotate, rotated, square }
+import ./samples {
+  Design, Filing, Ground, Layout, one_zone, random_placing, rotate, rotated, rough_design,
+  rough_ground, square,
+}
 import ./settings { Settings }
 import ./site { take_off }
 
@@ -255,14 +258,14 @@ type Cause = design_wall | existing_wall | slope
 
 test "a straight boundary has its true length, however the meshes are joined along it" (seed: u32) {
   var rng = random.new(seed)
-  cause = each(Cause.all)
-  var ground = halves(edit rng, each(Joint.all), 12.0, (x, is_east) => match cause {
+  (cause, ground_joint, pad_joint) = (each(Cause.all), each(Joint.all), each(Joint.all))
+  var ground = halves(edit rng, ground_joint, 12.0, (x, is_east) => match cause {
     :design_wall => 0.0
     :existing_wall => if is_east { -1.0 } else { 1.0 }
     :slope => -x
   })
 
-  var pad = halves(edit rng, each(Joint.all), 10.0, (_, is_east) => {
+  var pad = halves(edit rng, pad_joint, 10.0, (_, is_east) => {
     if cause is not :design_wall { 0.0 } else if is_east { 1.0 } else { -1.0 }
   })
 
@@ -271,14 +274,18 @@ test "a straight boundary has its true length, however the meshes are joined alo
   placing.survey(edit pad.vertices, filing)
   rng.shuffle(edit ground.triangles)
 
-  // A gentle slope may have slivers that are on grade, and their two sides cancel.
+  // A gentle slope may have slivers that are on grade, and their two sides cancel. So may a wall's
+  // face that rounding has tilted, if there's a tolerance.
+  settings = Settings { seam_width: filing.seam_width, grade_tolerance: each(0.0, 0.1) }
+  is_face = (if cause is :design_wall { pad_joint } else { ground_joint }) is :face
+  may_be_on_grade = cause is :slope or (is_face and settings.grade_tolerance > 0.0)
   var beside_cut = 0.0, beside_fill = 0.0, between_them = 0.0
-  for s in boundaries_of(ground, one_zone(pad), Settings { seam_width: filing.seam_width }) {
+  for s in boundaries_of(ground, one_zone(pad), settings) {
     (_, northward) = rotated(s.to.x - s.from.x, s.to.y - s.from.y, -placing.angle)
     if s.left is :cut { beside_cut += northward }
     if s.right is :fill { beside_fill += northward }
     if s.left is :cut and s.right is :fill { between_them += northward.abs() }
-    expect cause is :slope
+    expect may_be_on_grade
       or (s.left is :cut and s.right is :fill)
       or northward.abs() < 2.0 / filing.per_unit
   }
@@ -286,4 +293,59 @@ test "a straight boundary has its true length, however the meshes are joined alo
   (length, error) = (10.0 * placing.scale, 10.0 / filing.per_unit)
   expect (beside_cut - length).abs() < error and (beside_fill - length).abs() < error
   expect between_them < length + error
+}
+
+test "a design that follows a slope has no boundary at the tolerance that suits its file" (
+  seed: u32,
+) {
+  var rng = random.new(seed)
+  (placing, filing) = (random_placing(edit rng), each(Filing.all))
+
+  // It's 7 in 10 at the steepest.
+  (rise, angle) = (0.7 * rng.float() * placing.scale, 6.3 * rng.float())
+  slope = List.filled_by(2, _ => {
+    var ground = rough_ground(edit rng, :scattered, hole_odds: 6)
+    for edit vertex in ground.vertices { vertex.z = rise * rotated(vertex.x, vertex.y, angle).0 }
+    placing.survey(edit ground.vertices, filing)
+    ground
+  })
+
+  settings = Settings { seam_width: filing.seam_width, grade_tolerance: 2.0 / filing.per_unit }
+  expect boundaries_of(slope[0], one_zone(slope[1]), settings) == []
+}
+
+// Divides each triangle into three at a point inside it, which leaves the surface as it was.
+fn subdivided(edit rng: random.Rng, ground: Ground) -> Ground {
+  var finer = Ground { vertices: ground.vertices }
+  for Triangle { a, b, c } in ground.triangles {
+    [p, q, r] = [ground.vertices[a], ground.vertices[b], ground.vertices[c]]
+    (u, v) = (0.1 + 0.3 * rng.float(), 0.1 + 0.3 * rng.float())
+    middle = u32(finer.vertices.size)
+    finer.vertices.push(Vertex {
+      x: p.x + u * (q.x - p.x) + v * (r.x - p.x),
+      y: p.y + u * (q.y - p.y) + v * (r.y - p.y),
+      z: p.z + u * (q.z - p.z) + v * (r.z - p.z),
+    })
+
+    for (from, to) in [(a, b), (b, c), (c, a)] {
+      finer.triangles.push(Triangle { a: from, b: to, c: middle })
+    }
+  }
+
+  finer
+}
+
+test "dividing the triangles changes the length of no kind of boundary" (seed: u32) {
+  var rng = random.new(seed)
+  ground = rough_ground(edit rng, each(Layout.all), hole_odds: 0)
+  proposed = rough_ground(edit rng, each(Layout.all), hole_odds: 0)
+  settings = Settings { grade_tolerance: each(0.0, 0.1, 1.0) }
+  coarse = boundaries_of(ground, one_zone(proposed), settings)
+  fine =
+    boundaries_of(subdivided(edit rng, ground), one_zone(subdivided(edit rng, proposed)), settings)
+  for sides in [(Work.cut, Work.on_grade), (:cut, :fill), (:on_grade, :fill)] {
+    before = length_of(coarse.filter(s => (s.left, s.right) == sides))
+    after = length_of(fine.filter(s => (s.left, s.right) == sides))
+    expect (before - after).abs() < 0.02
+  }
 }

@@ -71,10 +71,12 @@ fn boundaries_of(ground: Ground, design: Design, settings: Settings) -> List<Seg
 }
 
 // Returns none for a spot that's unmeasured, or too near a boundary for the grid to tell.
-fn plain_work(ground: Ground, design: Design, spot: Spot) -> Work? {
+fn plain_work(ground: Ground, design: Design, settings: Settings, spot: Spot) -> Work? {
   depth = try plain_depth(ground, design, spot)
-  if depth.abs() < 1e-12 { return :on_grade }
-  if depth.abs() < 1e-4 { none } else if depth > 0.0 { :cut } else { :fill }
+  excess = depth.abs() - settings.grade_tolerance
+  if excess.abs() < 1e-12 { return :on_grade }
+  if excess.abs() < 1e-4 { return none }
+  if excess < 0.0 { :on_grade } else if depth > 0.0 { :cut } else { :fill }
 }
 
 // Returns the segments that a straight walk crosses, in order.
@@ -101,7 +103,12 @@ test "someone who walks over a rough site can tell the work from the boundaries 
   angle = each(0.0, 6.3) * rng.float()
   rotate(edit ground.vertices, angle)
   rotate(edit design.vertices, angle)
-  segments = boundaries_of(ground, design, Settings {})
+
+  // A lattice has level ground at depths of exactly 0.5 and 1.
+  grade_tolerance = [0.000_002, 0.01, 0.5, 1.0][rng.below(4)]
+  seam_width = [0.002, 0.1][rng.below(2)]
+  settings = each(Settings {}, Settings { seam_width, grade_tolerance })
+  segments = boundaries_of(ground, design, settings)
 
   // Both meshes cover all of these spots.
   spots = List.filled_by(20, _ => {
@@ -110,8 +117,8 @@ test "someone who walks over a rough site can tell the work from the boundaries 
   })
 
   for i in 1..spots.size {
-    var work = plain_work(ground, design, spots[i - 1]) else continue
-    destination = plain_work(ground, design, spots[i]) else continue
+    var work = plain_work(ground, design, settings, spots[i - 1]) else continue
+    destination = plain_work(ground, design, settings, spots[i]) else continue
     for crossing in crossings(segments, Line { from: spots[i - 1], to: spots[i] }) {
       expect crossing.before == work
       work = crossing.after
@@ -168,14 +175,14 @@ fn work_beyond(bunch: [Crossing], possible: [Work]) -> List<Work> {
 }
 
 // Says whether the plain version agrees with the work between each crossing and the next.
-fn are_slivers_real(ground: Ground, design: Design, bunch: [Crossing]) -> Bool {
+fn are_slivers_real(ground: Ground, design: Design, tolerance: F64, bunch: [Crossing]) -> Bool {
   for i in 1..bunch.size {
     middle = Line { from: bunch[i - 1].spot, to: bunch[i].spot }.at(0.5)
     depth = plain_depth(ground, design, middle) else return false
     agrees = match bunch[i].before {
-      :cut => depth > 0.0
-      :on_grade => depth.abs() < 0.000_01
-      :fill => depth < 0.0
+      :cut => depth > tolerance
+      :on_grade => depth.abs() < tolerance + 0.000_01
+      :fill => depth < -tolerance
     }
 
     if not agrees { return false }
@@ -194,7 +201,8 @@ test "someone who walks over the seams of a surveyed site, between its holes, ca
   placing.survey(edit proposed.vertices, filing)
   rims = make_holes(edit ground) + make_holes(edit proposed)
   design = zoned(edit rng, proposed)
-  settings = Settings { seam_width: filing.seam_width }
+  grade_tolerance = each(0.0, [0.01, 0.1, 0.5, 1.0][rng.below(4)])
+  settings = Settings { seam_width: filing.seam_width, grade_tolerance }
   segments = boundaries_of(ground, design, settings)
 
   for _ in 0..30 {
@@ -207,8 +215,8 @@ test "someone who walks over the seams of a surveyed site, between its holes, ca
     // A line of boundaries may jump by the width of a seam, and a walk could slip through there.
     if segments.any(s => line_of(s).grazes(walk, settings.seam_width)) { continue }
 
-    start = plain_work(ground, design, walk.from) else continue
-    destination = plain_work(ground, design, walk.to) else continue
+    start = plain_work(ground, design, settings, walk.from) else continue
+    destination = plain_work(ground, design, settings, walk.to) else continue
     met = crossings(segments, walk)
 
     // The walk leaves each kind of work as often as it enters it, apart from where it starts and
@@ -224,7 +232,7 @@ test "someone who walks over the seams of a surveyed site, between its holes, ca
 
       // Two boundaries may only be alike if there really are slivers of other work between them.
       has_twins = bunch.any(crossing => bunch.count(other => other.is_like(crossing)) > 1)
-      expect not has_twins or are_slivers_real(ground, design, bunch)
+      expect not has_twins or are_slivers_real(ground, design, settings.grade_tolerance, bunch)
     }
 
     expect possible.has(destination)
