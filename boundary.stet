@@ -5,7 +5,8 @@
 // pair with different work on its two sides is a boundary.
 
 import ./grid { Point, is_hairline, steps_per_unit }
-import ./parts { Part, Work }
+import ./parts { Work }
+import ./polygon { Polygon }
 import ./seams { Edge, Line, close_seams }
 
 // A point in the meshes' own coordinates.
@@ -27,19 +28,20 @@ pub type Boundaries {
 
 pub fn Boundaries.new() -> Boundaries { Boundaries {} }
 
-pub fn Boundaries.add(edit self, part: Part) {
+// Adds the shape of a part, or of a band, which is treated as one.
+pub fn Boundaries.add(edit self, work: Work, shape: Polygon) {
   // A hairline lies between two edges that were meant to coincide. Its neighbors meet each other
   // across it, as they would across any seam.
-  if is_hairline(part.shape.double_area(), part.shape.perimeter()) { return }
+  if is_hairline(shape.double_area(), shape.perimeter()) { return }
 
-  for at in 0..part.shape.size {
-    (from, to) = part.shape.edge(at)
+  for at in 0..shape.size {
+    (from, to) = shape.edge(at)
     if from.point == to.point { continue }
 
     edge = Edge { from: from.point, to: to.point }
     if @unpaired.swap_remove(edge.reversed()) is some(beyond) {
-      if beyond != part.work { @lines.push(Line { edge, left: part.work, right: beyond }) }
-    } else if @unpaired.put(edge, part.work) is some(earlier) {
+      if beyond != work { @lines.push(Line { edge, left: work, right: beyond }) }
+    } else if @unpaired.put(edge, work) is some(earlier) {
       @lines.push(Line { edge, left: earlier, right: none })
     }
   }

@@ -1,7 +1,7 @@
 import random
 import ./mesh { DesignTriangle, Triangle, Vertex }
-import ./parts { split }
-import ./polygon { Corner, Polygon }
+import ./parts { Part, split }
+import ./polygon { Corner }
 import ./samples {
   Design, Filing, Ground, Layout, one_zone, random_placing, rotate, rotated, rough_design,
   rough_ground, square,
@@ -199,7 +199,10 @@ fn strip(west: Int, east: Int, depth: Int) -> Part {
 // order.
 fn northings(take parts: List<Part>) -> List<F64> {
   var boundaries = Boundaries()
-  while not parts.is_empty() { boundaries.add(parts.remove(each(0..parts.size))) }
+  while not parts.is_empty() {
+    part = parts.remove(each(0..parts.size))
+    boundaries.add(part.work, part.shape)
+  }
 
   segments = boundaries.finish(seam_width: 2000)
   expect segments.all(s => s.left == :cut and s.right == :fill)

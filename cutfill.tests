@@ -246,13 +246,23 @@ fn scribble(edit rng: random.Rng, far: F64) -> Ground {
 
 test "a scribbled site is measured or refused, and never stops the call" (seed: u32) {
   var rng = random.new(seed), measured = 0
+  is_default = each(true, false)
   for _ in 0..100 {
     ground = scribble(edit rng, [1000.0, 100_000_000.0][rng.below(2)])
     design = one_zone(
       scribble(edit rng, [1000.0, 1_500_000.0][rng.below(2)]),
       [0.0, 100_000.0][rng.below(2)],
     )
-    report = report_of(ground, design) catch problem {
+    settings = Settings {
+      seam_width: [0.002, 0.1][rng.below(2)],
+      grade_tolerance: [0.0, 0.000_001, 0.000_003, 0.001, 1.0][rng.below(5)],
+    }
+
+    report = report_with(
+      ground,
+      design,
+      if is_default { Settings {} } else { settings },
+    ) catch problem {
       expect problem is :overlap(_)
       continue
     }

@@ -11,7 +11,7 @@ pub type Work = cut | on_grade | fill
 
 // Putting two meshes of the same slope on the grid leaves them a few steps apart. That mustn't show
 // as cut and fill, so a depth of up to this many steps counts as none.
-const grade_tolerance = 5
+const grid_tolerance = 5
 
 // Ground that needs one kind of work. A depth is positive for cut, and negative for fill.
 pub type Part { pub readonly work: Work, pub readonly shape: Polygon }
@@ -142,7 +142,7 @@ fn stripped(piece: Polygon, topsoil_depth: Int) -> Polygon {
   var shape = Polygon()
   for corner in piece.corners() {
     depth = corner.depth - topsoil_depth
-    shape.push(Corner { ..corner, depth: if depth.abs() <= grade_tolerance { 0 } else { depth } })
+    shape.push(Corner { ..corner, depth: if depth.abs() <= grid_tolerance { 0 } else { depth } })
   }
 
   shape

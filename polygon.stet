@@ -5,8 +5,9 @@ import ./grid { Point, distance, sweep, triangle_area, turn }
 // The depth is how far one surface is above another, in grid steps.
 pub data Corner { point: Point, depth: Int }
 
-// Two triangles overlap in at most six corners. A part of that loses one or more, and gains two.
-const max_corners = 7
+// Two triangles overlap in at most six corners. That's split twice at most, and each time a side
+// loses one or more and gains two.
+const max_corners = 8
 
 // The corners run counterclockwise. They're stored inline, since a site has millions of polygons.
 pub type Polygon {

@@ -2,6 +2,7 @@
 
 part site_rules, proofs/site
 
+import ./bands { bands }
 import ./boundary { Boundaries, Segment }
 import ./grid { steps_between }
 import ./mesh {
@@ -47,7 +48,7 @@ pub fn take_off(
 
   claim if succeeds { result.existing_only_area == site.existing_only_area() }
 
-  (seam_width, _) = settings.read()
+  (seam_width, grade_tolerance) = settings.read()
   existing = Mesh.read(:existing, existing_vertices, existing_triangles, seam_width)
   design = Mesh.read(:design, design_vertices, design_triangles.map(t => t.corners()), seam_width)
   topsoil_depths = read_topsoil_depths(design_triangles)
@@ -91,6 +92,7 @@ pub fn take_off(
       facet,
       topsoil_depths[facet.index],
       existing,
+      grade_tolerance,
       edit tally,
       edit existing_covered,
       edit boundaries,
@@ -144,6 +146,7 @@ fn lay_over(
   facet: Facet,
   topsoil_depth: Int,
   existing: Mesh,
+  grade_tolerance: Int,
   edit tally: Tally,
   edit existing_covered: [i128],
   edit boundaries: Boundaries,
@@ -184,10 +187,16 @@ fn lay_over(
 
     (first, second) = split(piece, topsoil_depth)
     tally.add_part(first, topsoil_depth)
-    boundaries.add(first)
-    if second is some(part) {
-      tally.add_part(part, topsoil_depth)
-      boundaries.add(part)
+    if second is some(part) { tally.add_part(part, topsoil_depth) }
+
+    // With no tolerance, the bands would only be those parts again.
+    if grade_tolerance == 0 {
+      boundaries.add(first.work, first.shape)
+      if second is some(part) { boundaries.add(part.work, part.shape) }
+    } else {
+      for band in bands(piece, topsoil_depth, grade_tolerance) {
+        boundaries.add(band.work, band.shape)
+      }
     }
   }
 
