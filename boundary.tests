@@ -233,6 +233,16 @@ test "a sliver of fill has a boundary on both sides, if it's wider than a seam o
   expect found == [-10.0, 10.0]
 }
 
+test "a wide seam setting takes no boundary from a sliver beside a join that has no gap" {
+  // The ground crosses the pads at x = 5, where they join, and the two lines are 0.1 apart.
+  ground = square(-10.0, -10.0, 30.0, 1, (x, _) => 5.0 - x)
+  design = one_zone(square(-5.0, 0.0, 10.0, 2, (_, _) => 0.0))
+    .and_zone(2, square(5.0, 0.0, 10.0, 3, (_, _) => 0.0))
+  segments = boundaries_of(ground, design, Settings { seam_width: 0.1, grade_tolerance: 0.05 })
+  expect run_north(segments.filter(s => s.left is :cut), 4.95, :cut, :on_grade)
+  expect run_north(segments.filter(s => s.left is not :cut), 5.05, :on_grade, :fill)
+}
+
 // How the two halves of a mesh meet. They may have a strip of upright triangles between them, as
 // the face of a wall is often drawn.
 type Joint = seam | face
