@@ -8,6 +8,12 @@ import ./box_tree { Bounds, BoxTree, Region }
 import ./grid { Point, between, distance, nearest, turn }
 import ./parts { Work }
 
+// The default, in grid steps.
+const least_seam_width = 2000
+
+// Edges that were meant to coincide are within this many steps, even with a hairline between them.
+const hairline_width = 10
+
 pub data Edge { from: Point, to: Point }
 
 pub fn Edge.reversed(self) -> Edge { Edge { from: @to, to: @from } }
@@ -170,6 +176,15 @@ fn Seam.missing_boundaries(take self) -> List<Line> {
 // Returns the lines, with each stretch of seam reduced to the boundary between its two sides, if it
 // has one. The loose lines that are left are on the outline of the measured ground.
 pub fn close_seams(lines: [Line], seam_width: Int) -> List<Line> {
+  // A caller that gives no width is promised the answer of this one step.
+  if seam_width == least_seam_width { return close_within(lines, seam_width) }
+
+  // Closing a seam may lose the slivers that are within its width, and many loose lines have no gap
+  // between them at all, as at a change in topsoil. So those are joined first.
+  close_within(close_within(lines, hairline_width), seam_width)
+}
+
+fn close_within(lines: [Line], seam_width: Int) -> List<Line> {
   tree = BoxTree(lines.map(line => line.edge.bounds()))
 
   // What's left of each line, and the boundaries that have taken the place of the rest.
