@@ -243,6 +243,16 @@ test "a wide seam setting takes no boundary from a sliver beside a join that has
   expect run_north(segments.filter(s => s.left is not :cut), 5.05, :on_grade, :fill)
 }
 
+test "a crack that widens has a boundary as far as it's a seam, however its sides are divided" {
+  // It's 0.01 wide at y = 0, and 0.03 at y = 10.
+  west = square(-10.0, 0.0, 10.0, each(1, 2, 7), (_, _) => 0.0)
+  var east = square(0.01, 0.0, 10.0, each(1, 3, 10), (_, _) => 2.0)
+  for edit vertex in east.vertices { vertex.x += 0.002 * vertex.y }
+  ground = square(-20.0, -100.0, 200.0, 1, (_, _) => 1.0)
+  segments = boundaries_of(ground, one_zone(west.and_patch(east)), Settings { seam_width: 0.02 })
+  expect (length_of(segments) - 5.0).abs() < 0.02
+}
+
 // How the two halves of a mesh meet. They may have a strip of upright triangles between them, as
 // the face of a wall is often drawn.
 type Joint = seam | face
