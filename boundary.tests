@@ -253,6 +253,39 @@ test "a crack that widens has a boundary as far as it's a seam, however its side
   expect (length_of(segments) - 5.0).abs() < 0.02
 }
 
+test "a crack whose width wanders has a boundary just where it's a seam, in either mesh" (
+  seed: u32,
+) {
+  var rng = random.new(seed)
+  (seam_width, cells) = (each(0.003, 0.02, 0.1), 1 + rng.below(5))
+
+  // These are the crack's widths at its bends, in seams. It may overlap, and is never near 1.
+  widths = List.filled_by(cells + 1, _ => [-0.5, 0.0, 0.5, 1.5, 3.0][rng.below(5)])
+  var east = square(0.0, 0.0, 10.0, cells, (_, _) => -1.0), expected = 0.0
+  for i, width in widths { east.vertices[i * (cells + 1)].x = width * seam_width }
+  for i in 0..cells {
+    (least, most) = (min(widths[i], widths[i + 1]), max(widths[i], widths[i + 1]))
+    share = if most < 1.0 {
+      1.0
+    } else if least > 1.0 {
+      0.0
+    } else {
+      (1.0 - least) / (most - least)
+    }
+
+    expected += share * 10.0 / F64(cells)
+  }
+
+  var cracked = square(-10.0, 0.0, 10.0, 1 + rng.below(7), (_, _) => 1.0).and_patch(east)
+  rotate(edit cracked.vertices, 6.3 * rng.float())
+  level = square(-20.0, -20.0, 40.0, 1 + rng.below(3), (_, _) => 0.0)
+  (ground, proposed) = each((cracked, level), (level, cracked))
+  length = length_of(boundaries_of(ground, one_zone(proposed), Settings { seam_width }))
+
+  // It may be out by a seam at each end. So narrow a wedge also turns a few steps into 0.02.
+  expect (length - expected).abs() < 2.0 * seam_width + 0.02
+}
+
 // How the two halves of a mesh meet. They may have a strip of upright triangles between them, as
 // the face of a wall is often drawn.
 type Joint = seam | face
