@@ -47,6 +47,32 @@ fn Line.reversed(self) -> Line { Line { edge: @edge.reversed(), left: @right, ri
 
 fn Line.is_loose(self) -> Bool { @left is none or @right is none }
 
+// Returns a loose line's edge with the ground on its left, and the work there.
+fn Line.rim(self) -> (Edge, Work)? {
+  match (@left, @right) {
+    (some(work), none) => (@edge, work)
+    (none, some(work)) => (@edge.reversed(), work)
+    else => none
+  }
+}
+
+// Returns the point on this line where the crack between it and a line of other work passes the
+// seam width.
+fn Line.parting(self, other: Line, seam_width: Int) -> Point? {
+  (edge, work) = try @rim()
+  (facing, other_work) = try other.rim()
+  if work == other_work or facing.progress(edge.from) <= facing.progress(edge.to) { return none }
+
+  // It's three steps short, since the points that are later compared are rounded to the grid.
+  limit = F64(seam_width - 3) * facing.length()
+  start = F64(turn(facing.to, facing.from, edge.from)) - limit
+  end = F64(turn(facing.to, facing.from, edge.to)) - limit
+  if start * end >= 0.0 { return none }
+
+  point = between(edge.from, edge.to, start / (start - end))
+  if 0 <= facing.progress(point) <= facing.progress(facing.to) { point } else { none }
+}
+
 // A line that runs the same way as a guide, and the guide's marks at its two ends.
 data Strand { line: Line, start: Int, end: Int } where start < end
 
@@ -181,7 +207,30 @@ pub fn close_seams(lines: [Line], seam_width: Int) -> List<Line> {
 
   // Closing a seam may lose the slivers that are within its width, and many loose lines have no gap
   // between them at all, as at a change in topsoil. So those are joined first.
-  close_within(close_within(lines, hairline_width), seam_width)
+  joined = close_within(lines, hairline_width)
+  close_within(divided_at_partings(joined, seam_width), seam_width)
+}
+
+// A line is only a strand if all of it that's beside the guide is near enough. So this divides the
+// sides of a crack where it stops being a seam, as a finer mesh would have.
+fn divided_at_partings(lines: [Line], seam_width: Int) -> List<Line> {
+  tree = BoxTree(lines.map(line => line.edge.bounds()))
+  var divided = List<Line>()
+  for line in tree.order.map(at => lines[at]) {
+    near = tree.find(Region { bounds: line.edge.bounds().widened(seam_width) })
+    var partings = near.filter_map(at => line.parting(lines[at], seam_width))
+    partings.sort_by(point => line.edge.progress(point))
+
+    // A fan has thousands. Those between the first and the last divide the shorter line anyway.
+    if partings.size > 2 { partings.remove_range(1, partings.size - 1) }
+    var from = line.edge.from
+    for to in partings + [line.edge.to] {
+      if from != to { divided.push(Line { ..line, edge: Edge { from, to } }) }
+      from = to
+    }
+  }
+
+  divided
 }
 
 fn close_within(lines: [Line], seam_width: Int) -> List<Line> {
