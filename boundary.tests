@@ -312,7 +312,7 @@ fn halves(edit rng: random.Rng, joint: Joint, width: F64, height: fn(F64, Bool) 
 // Why there's cut to the west of x = 0, and fill to its east.
 type Cause = design_wall | existing_wall | slope
 
-test "a straight boundary has its true length, however the meshes are joined along it" (seed: u32) {
+fn expect_true_length(seed: u32) {
   var rng = random.new(seed)
   (cause, ground_joint, pad_joint) = (each(Cause.all), each(Joint.all), each(Joint.all))
   var ground = halves(edit rng, ground_joint, 12.0, (x, is_east) => match cause {
@@ -349,6 +349,14 @@ test "a straight boundary has its true length, however the meshes are joined alo
   (length, error) = (10.0 * placing.scale, 10.0 / filing.per_unit)
   expect (beside_cut - length).abs() < error and (beside_fill - length).abs() < error
   expect between_them < length + error
+}
+
+test "a straight boundary has its true length, however the meshes are joined along it" (seed: u32) {
+  expect_true_length(seed)
+}
+
+test "a wall is given once where the folds of two faces close to a hairline" {
+  expect_true_length(1_256_303_516)
 }
 
 test "a design that follows a slope has no boundary at the tolerance that suits its file" (
