@@ -202,7 +202,7 @@ fn Seam.missing_boundaries(take self) -> List<Line> {
 // Returns the lines, with each stretch of seam reduced to the boundary between its two sides, if it
 // has one. The loose lines that are left are on the outline of the measured ground.
 pub fn close_seams(lines: [Line], seam_width: Int) -> List<Line> {
-  // A caller that gives no width is promised the answer of this one step.
+  // The steps below would change the default's answer, which callers rely on. See NOTES.md.
   if seam_width == least_seam_width { return close_within(lines, seam_width) }
 
   // Closing a seam may lose the slivers that are within its width, and many loose lines have no gap
@@ -253,7 +253,15 @@ fn close_within(lines: [Line], seam_width: Int) -> List<Line> {
         take_strands(edit pieces, owners, guide, seam_width).sorted_by(((_, s)) => s.rank(guide))
       var seam = Seam(guide, strands.map(((_, strand)) => strand))
       for (owner, strand) in strands { pieces[owner].append(seam.trim(strand)) }
-      found.append(seam.missing_boundaries())
+
+      // A later guide, with other strands, may have to cancel one of these. That would change the
+      // default's answer, so there they're set aside.
+      missing = seam.missing_boundaries()
+      if seam_width == least_seam_width {
+        found.append(missing)
+      } else {
+        pieces[at].append(missing)
+      }
     }
   }
 
