@@ -6,9 +6,10 @@
 
 using namespace cutfill;
 
-static Report timed(const char *title, const Ground &existing, const Design &design) {
+static Report timed(const char *title, const Ground &existing, const Design &design,
+                    Settings settings = {}) {
   const auto start = std::chrono::steady_clock::now();
-  const Report report = measure(existing, design, Units::meters, size_t(1) << 30);
+  const Report report = measure_with(existing, design, Units::meters, settings, size_t(1) << 30);
   const std::chrono::duration<double> took = std::chrono::steady_clock::now() - start;
   std::printf("%s: %zu and %zu triangles in %.1f s\n", title, existing.triangles.size(),
               design.triangles.size(), took.count());
@@ -100,9 +101,33 @@ static void the_tip_of_a_fan_is_all_seams() {
   CHECK(length > 0 && length < spread * 0.004 + 0.002);
 }
 
+// Every other sliver is missing, and the rest are in cut and fill by turns. Toward the tip, dozens
+// of cracks lie within one wide seam.
+static void a_fan_is_full_of_cracks() {
+  const uint32_t slivers = 125;
+  Design fan;
+  for (uint32_t i = 0; i < slivers; i++) {
+    const double from = M_PI / 2 * i / slivers, to = from + M_PI / 4 / slivers, z = i % 2 ? 1 : -1;
+    fan.vertices.push_back({0, 0, z});
+    fan.vertices.push_back({400 * std::cos(from), 400 * std::sin(from), z});
+    fan.vertices.push_back({400 * std::cos(to), 400 * std::sin(to), z});
+    fan.triangles.push_back({3 * i, 3 * i + 1, 3 * i + 2, 1, 0});
+  }
+
+  for (double width : {0.02, 0.1}) {
+    const Report report = timed("cracks", square(1000, 1, level), fan, {width, 0});
+    CHECK(!report.boundaries.empty() && report.boundaries.size() < 10'000);
+
+    // Farther out than this, no crack is a seam.
+    const double reach = width / std::sin(M_PI / 4 / slivers);
+    for (const Segment &s : report.boundaries) CHECK(std::hypot(s.to.x, s.to.y) < reach + width);
+  }
+}
+
 int main() {
   a_round_hill_is_leveled();
   one_slope_is_meshed_twice();
   a_pond_is_a_fan_of_slivers();
   the_tip_of_a_fan_is_all_seams();
+  a_fan_is_full_of_cracks();
 }
