@@ -236,6 +236,9 @@ fn divided_at_partings(lines: [Line], seam_width: Int) -> List<Line> {
 fn close_within(lines: [Line], seam_width: Int) -> List<Line> {
   tree = BoxTree(lines.map(line => line.edge.bounds()))
 
+  // The default's answer is kept as it is, in two ways below. See NOTES.md.
+  is_default = seam_width == least_seam_width
+
   // What's left of each line, and the boundaries that have taken the place of the rest.
   var pieces: List<List<Line>> = lines.map(line => [line]), found = List<Line>()
 
@@ -245,6 +248,11 @@ fn close_within(lines: [Line], seam_width: Int) -> List<Line> {
   loose.sort_by_int(at => -nearest(lines[at].edge.length()).bit_width())
   for at in loose {
     for Line { edge: guide, .. } in pieces[at].filter(piece => piece.is_loose()) {
+      // Among many seams, each guide leaves crumbs of other lines, which as guides would leave
+      // more.
+      is_crumb = guide != lines[at].edge and guide.length() < F64(seam_width / 10)
+      if is_crumb and not is_default { continue }
+
       var owners = tree.find(Region { bounds: guide.bounds().widened(seam_width) })
       owners.retain(owner => pieces[owner].any(piece => piece.along(guide, seam_width) is not none))
       if owners.size < 2 { continue }
@@ -254,14 +262,9 @@ fn close_within(lines: [Line], seam_width: Int) -> List<Line> {
       var seam = Seam(guide, strands.map(((_, strand)) => strand))
       for (owner, strand) in strands { pieces[owner].append(seam.trim(strand)) }
 
-      // A later guide, with other strands, may have to cancel one of these. That would change the
-      // default's answer, so there they're set aside.
+      // A later guide, with other strands, may have to cancel one of these.
       missing = seam.missing_boundaries()
-      if seam_width == least_seam_width {
-        found.append(missing)
-      } else {
-        pieces[at].append(missing)
-      }
+      if is_default { found.append(missing) } else { pieces[at].append(missing) }
     }
   }
 
