@@ -104,7 +104,7 @@ pub fn Mesh.read(
     facet = mesh.facets[at]
     for near in mesh.near(facet) {
       other = mesh.facets[near]
-      if near > at and (is_repeat(facet, other) or not is_seam(facet, other, seam_width)) {
+      if near > at and do_clash(facet, other, seam_width) {
         fail :overlap(TrianglePair { surface, first: facet.index, second: other.index })
       }
     }
@@ -138,6 +138,24 @@ pub fn Mesh.near(self, facet: Facet) -> List<Int> {
   }
 
   @tree.find(region)
+}
+
+// Says whether two facets can't both be in one mesh.
+fn do_clash(a: Facet, b: Facet, seam_width: Int) -> Bool {
+  claim if a.area() > 0 and b.area() > 0 and a.bounds().meets(b.bounds()) {
+    result == not lie_side_by_side(a, b, seam_width)
+  }
+
+  // Most neighbors only touch, which is the cheapest thing to see.
+  if a.is_clear_of(b) or b.is_clear_of(a) { return false }
+  is_repeat(a, b) or not is_seam(a, b, seam_width)
+}
+
+fn Facet.is_clear_of(self, other: Facet) -> Bool {
+  claim result == @excludes(other)
+
+  [a, b, c] = @corners
+  [(a, b), (b, c), (c, a)].any(((from, to)) => other.corners.all(p => turn(from, to, p) <= 0))
 }
 
 // Says whether two facets have the same corners and heights. Both run counterclockwise, so they
