@@ -51,6 +51,7 @@ export fn measure_with(
   // A bad mesh or setting never gives a quantity, and a refusal names a fault that's there.
   claim if succeeds { site.is_good(settings) }
   claim if fails problem { settings.has_fault(problem) or site.has_fault(problem) }
+  claim if fails problem { site.heeds_seams(problem, settings) }
 
   claim if succeeds {
     lists_zones(result.zones.map(row => row.zone), design_triangles)

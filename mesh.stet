@@ -90,6 +90,9 @@ pub fn Mesh.read(
 
   claim if succeeds { is_one_layer(result.facets, seam_width) }
   claim if fails problem { is_fault_of(problem, surface, vertices, triangles) }
+  claim if fails problem {
+    heeds_seams(problem, surface, vertices, triangles, seam_width)
+  }
 
   facets = read_facets(surface, vertices, triangles)
   tree = BoxTree(facets.map(facet => facet.bounds()))
@@ -191,6 +194,7 @@ fn read_facets(surface: Surface, vertices: [Vertex], triangles: [Triangle]) -> L
   claim succeeds == is_sound(vertices, triangles)
   claim if succeeds { result == facets_of(vertices, triangles) }
   claim if fails problem { is_fault_of(problem, surface, vertices, triangles) }
+  claim if fails problem { problem is not :overlap(_) }
 
   var facets = List<Facet>()
   for index, triangle in triangles {

@@ -48,6 +48,24 @@ pub spec fn is_fault_of(
   }
 }
 
+// Says that if a problem is an overlap in this mesh, it's more than a seam or it's a repeat.
+pub spec fn heeds_seams(
+  problem: Problem,
+  surface: Surface,
+  vertices: [Vertex],
+  triangles: [Triangle],
+  seam_width: Int,
+) -> Bool {
+  if problem is :overlap(pair) and pair.surface == surface {
+    0 <= pair.first < pair.second < triangles.size
+      and not lie_side_by_side(
+        facet_of(vertices, triangles[pair.first], pair.first),
+        facet_of(vertices, triangles[pair.second], pair.second),
+        seam_width,
+      )
+  }
+}
+
 pub spec fn is_topsoil_fault(problem: Problem, triangles: [DesignTriangle]) -> Bool {
   problem is :bad_topsoil_depth(place)
     and place.surface is :design

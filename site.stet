@@ -7,8 +7,8 @@ import ./boundary { Boundaries, Segment }
 import ./grid { steps_between }
 import ./mesh {
   DesignTriangle, Facet, Mesh, Problem, Triangle, Vertex, max_design_area, read_topsoil_depths,
-  are_apart, facets_of, has_fair_topsoil, in_steps, is_fault_of, is_one_layer, is_sound,
-  is_topsoil_fault,
+  are_apart, facets_of, has_fair_topsoil, heeds_seams, in_steps, is_fault_of, is_one_layer,
+  is_sound, is_topsoil_fault,
 }
 import ./overlay { overlap }
 import ./parts { Part, split }
@@ -35,6 +35,7 @@ pub fn take_off(
   spec site = Site { existing_vertices, existing_triangles, design_vertices, design_triangles }
   claim if succeeds { site.is_good(settings) }
   claim if fails problem { settings.has_fault(problem) or site.has_fault(problem) }
+  claim if fails problem { site.heeds_seams(problem, settings) }
 
   claim if succeeds {
     lists_zones(result.tallies.map(tally => tally.zone), design_triangles)

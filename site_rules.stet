@@ -38,6 +38,13 @@ pub spec fn Site.has_fault(self, problem: Problem) -> Bool {
     or (problem is :design_too_large and @is_too_large())
 }
 
+// Says that neither mesh is refused for an overlap that the caller counts as a seam.
+pub spec fn Site.heeds_seams(self, problem: Problem, settings: Settings) -> Bool {
+  width = in_steps(settings.seam_width)
+  heeds_seams(problem, :existing, @existing_vertices, @existing_triangles, width)
+    and heeds_seams(problem, :design, @design_vertices, @design_corners(), width)
+}
+
 // Says that these are the zones that the triangles name, once each and in order.
 pub spec fn lists_zones(zones: [Int], triangles: [DesignTriangle]) -> Bool {
   (every triangle in triangles { zones.has(triangle.zone) })
