@@ -9,6 +9,14 @@ pub data Band { work: Work, shape: Polygon }
 
 // Strips the topsoil from a piece, and divides it where the depth passes the tolerance either way.
 pub fn bands(piece: Polygon, topsoil_depth: Int, tolerance: Int) -> List<Band> {
+  require tolerance >= 0
+
+  // There's cut or fill just where some depth passes the tolerance by more than five millionths.
+  claim result.any(band => band.work is :cut)
+    == piece.corners().any(corner => corner.depth - topsoil_depth > tolerance + 5)
+  claim result.any(band => band.work is :fill)
+    == piece.corners().any(corner => corner.depth - topsoil_depth < -tolerance - 5)
+
   // Cut is what's still cut with the ground lowered by the tolerance.
   var found = List<Band>()
   (high, beyond) = split(piece, topsoil_depth + tolerance)
