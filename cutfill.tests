@@ -1,7 +1,9 @@
 import random
 import ./mesh { Place, TrianglePair }
 import ./parts { Work }
-import ./samples { Design, Ground, lone_triangle, one_zone, rectangle, square }
+import ./samples {
+  Design, Ground, lone_triangle, one_zone, patchwork, random_placing, rectangle, square, zoned,
+}
 
 fn report_of(ground: Ground, design: Design, units: Units = :meters) -> Report {
   measure(ground.vertices, ground.triangles, design.vertices, design.triangles, units)
@@ -194,6 +196,19 @@ test "ground that's exactly at the tolerance is on grade, and all of its earth s
   expect exact.total.cut == 25 and exact.total.fill == 25
   expect barely_tilted_report(Settings { grade_tolerance: 0.01 })
     == Report { ..exact, boundaries: [] }
+}
+
+test "neither setting changes any figure in the table" (seed: u32) {
+  var rng = random.new(seed)
+  var ground = patchwork(edit rng), proposed = patchwork(edit rng)
+  placing = random_placing(edit rng)
+  placing.survey(edit ground.vertices)
+  placing.survey(edit proposed.vertices)
+  design = zoned(edit rng, proposed)
+
+  settings = Settings { seam_width: 0.1 - 0.09 * rng.float(), grade_tolerance: rng.float() }
+  expect Report { ..report_with(ground, design, settings), boundaries: [] }
+    == Report { ..report_of(ground, design), boundaries: [] }
 }
 
 test "a setting that's out of range or not a number is refused by name" {

@@ -28,6 +28,14 @@ static void a_pad_on_a_slope_is_measured() {
   CHECK(std::abs(length - 60) < 1e-4);
 }
 
+static void the_settings_reach_the_library() {
+  const Report report = measure_with(slope, pad, Units::meters, {0.02, 0.1});
+  CHECK(report.total.cut == 2700 && report.total.fill == 2700 && !report.boundaries.empty());
+  for (const Segment &segment : report.boundaries) {
+    CHECK(std::abs(segment.from.x - (segment.left == cutfill_Work_cut ? 1 : -1)) < 1e-4);
+  }
+}
+
 static void feet_give_cubic_yards() {
   const Report report = measure(slope, pad, Units::feet);
   CHECK(report.total.cut == 100 && report.total.topsoil == 67);
@@ -106,6 +114,7 @@ static void threads_measure_at_once() {
 
 int main() {
   a_pad_on_a_slope_is_measured();
+  the_settings_reach_the_library();
   feet_give_cubic_yards();
   empty_meshes_are_measured();
   a_bad_mesh_is_refused_with_its_place();

@@ -63,6 +63,22 @@ static void one_slope_is_meshed_twice() {
   CHECK(report.existing_only_area == 0);
 }
 
+static void one_slope_is_rounded_to_hundredths() {
+  const auto slope = [](double x, double y) { return 300 + x / 7 - y / 3; };
+  Ground ground = square(1000, 500, slope);
+  Design design = as_design(square(900, 300, slope), 10, 0);
+  for (std::vector<Vertex> *vertices : {&ground.vertices, &design.vertices}) {
+    place_on_map(*vertices);
+    for (Vertex &v : *vertices) {
+      for (double *length : {&v.x, &v.y, &v.z}) *length = std::round(*length * 100) / 100;
+    }
+  }
+
+  // The specks of cut and fill still count.
+  const Report report = timed("rounded", ground, design, {0.02, 0.02});
+  CHECK(report.boundaries.empty() && report.total.cut > 0 && report.total.fill > 0);
+}
+
 // Long thin triangles are the worst case for the search, since their boxes all overlap.
 static void a_pond_is_a_fan_of_slivers() {
   const uint32_t sides = 5000;
@@ -127,6 +143,7 @@ static void a_fan_is_full_of_cracks() {
 int main() {
   a_round_hill_is_leveled();
   one_slope_is_meshed_twice();
+  one_slope_is_rounded_to_hundredths();
   a_pond_is_a_fan_of_slivers();
   the_tip_of_a_fan_is_all_seams();
   a_fan_is_full_of_cracks();
