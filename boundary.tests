@@ -243,6 +243,15 @@ test "a wide seam setting takes no boundary from a sliver beside a join that has
   expect run_north(segments.filter(s => s.left is not :cut), 5.05, :on_grade, :fill)
 }
 
+test "a wide seam setting takes no boundary from a sliver beside the outline" {
+  // The pad ends at x = 5.05.
+  ground = square(-10.0, -10.0, 30.0, 1, (x, _) => 5.0 - x)
+  design = one_zone(square(-4.95, 0.0, 10.0, 1, (_, _) => 0.0))
+  segments = boundaries_of(ground, design, Settings { seam_width: 0.1, grade_tolerance: 0.02 })
+  expect run_north(segments.filter(s => s.left is :cut), 4.98, :cut, :on_grade)
+  expect run_north(segments.filter(s => s.left is not :cut), 5.02, :on_grade, :fill)
+}
+
 test "a crack that widens has a boundary as far as it's a seam, however its sides are divided" {
   // It's 0.01 wide at y = 0, and 0.03 at y = 10.
   west = square(-10.0, 0.0, 10.0, each(1, 2, 7), (_, _) => 0.0)
