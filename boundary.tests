@@ -422,3 +422,26 @@ test "dividing the triangles changes the length of no kind of boundary" (seed: u
     expect (before - after).abs() < 0.02
   }
 }
+
+test "a site with no seam loses no boundary to a wide seam setting" (seed: u32) {
+  var rng = random.new(seed)
+  ground = rough_ground(edit rng, :scattered, hole_odds: 0)
+  design = rough_design(edit rng, each(Layout.all), hole_odds: 0)
+  grade_tolerance = each(0.0, 0.01)
+  narrow = boundaries_of(ground, design, Settings { grade_tolerance })
+  wide = boundaries_of(ground, design, Settings { seam_width: 0.1, grade_tolerance })
+
+  // The lists may differ, since the narrow one merges the slivers that are within its own width.
+  for s in narrow {
+    middle = PlanPoint { x: (s.from.x + s.to.x) / 2.0, y: (s.from.y + s.to.y) / 2.0 }
+    expect wide.any(other => other.passes(middle))
+  }
+}
+
+// Says whether a point is within the least seam width of the segment.
+fn Segment.passes(self, point: PlanPoint) -> Bool {
+  (dx, dy) = (@to.x - @from.x, @to.y - @from.y)
+  (east, north) = (point.x - @from.x, point.y - @from.y)
+  along = ((east * dx + north * dy) / (dx * dx + dy * dy)).clamp(0.0, 1.0)
+  (east - along * dx).hypot(north - along * dy) <= 0.002
+}
