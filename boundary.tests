@@ -423,7 +423,7 @@ test "dividing the triangles changes the length of no kind of boundary" (seed: u
   }
 }
 
-test "a site with no seam loses no boundary to a wide seam setting" (seed: u32) {
+fn expect_no_loss_to_wide_seam(seed: u32) {
   var rng = random.new(seed)
   ground = rough_ground(edit rng, :scattered, hole_odds: 0)
   design = rough_design(edit rng, each(Layout.all), hole_odds: 0)
@@ -436,6 +436,14 @@ test "a site with no seam loses no boundary to a wide seam setting" (seed: u32) 
     middle = PlanPoint { x: (s.from.x + s.to.x) / 2.0, y: (s.from.y + s.to.y) / 2.0 }
     expect wide.any(other => other.passes(middle))
   }
+}
+
+test "a site with no seam loses no boundary to a wide seam setting" (seed: u32) {
+  expect_no_loss_to_wide_seam(seed)
+}
+
+test "neither a hairline nor a sharp corner of the outline is taken for a wide seam" {
+  expect_no_loss_to_wide_seam(each(18, 2_992_745_414))
 }
 
 // Says whether a point is within the least seam width of the segment.

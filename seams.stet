@@ -56,12 +56,21 @@ fn Line.rim(self) -> (Edge, Work)? {
   }
 }
 
+// Says whether two loose lines could be the sides of one seam. They have their ground on opposite
+// sides, and are within 25 degrees of parallel. What's left of a hairline may point anywhere.
+fn Line.faces(self, other: Line) -> Bool {
+  (a, _) = @rim() else return false
+  (b, _) = other.rim() else return false
+  min(a.length(), b.length()) > F64(hairline_width)
+    and F64(a.progress(b.from) - a.progress(b.to)) > 0.9 * a.length() * b.length()
+}
+
 // Returns the point on this line where the crack between it and a line of other work passes the
 // seam width.
 fn Line.parting(self, other: Line, seam_width: Int) -> Point? {
   (edge, work) = try @rim()
   (facing, other_work) = try other.rim()
-  if work == other_work or facing.progress(edge.from) <= facing.progress(edge.to) { return none }
+  if work == other_work or not @faces(other) { return none }
 
   // It's three steps short, since the points that are later compared are rounded to the grid.
   limit = F64(seam_width - 3) * facing.length()
@@ -247,7 +256,9 @@ fn close_within(lines: [Line], seam_width: Int) -> List<Line> {
   var loose = tree.order.filter(at => lines[at].is_loose())
   loose.sort_by_int(at => -nearest(lines[at].edge.length()).bit_width())
   for at in loose {
-    for Line { edge: guide, .. } in pieces[at].filter(piece => piece.is_loose()) {
+    for line in pieces[at].filter(piece => piece.is_loose()) {
+      guide = line.edge
+
       // Among many seams, each guide leaves crumbs of other lines, which as guides would leave
       // more.
       is_crumb = guide != lines[at].edge and guide.length() < F64(seam_width / 10)
@@ -256,6 +267,13 @@ fn close_within(lines: [Line], seam_width: Int) -> List<Line> {
       var owners = tree.find(Region { bounds: guide.bounds().widened(seam_width) })
       owners.retain(owner => pieces[owner].any(piece => piece.along(guide, seam_width) is not none))
       if owners.size < 2 { continue }
+
+      // A guide that nothing faces is on the outline, where a wide seam would only lose slivers.
+      is_needed = seam_width <= least_seam_width or owners.any(owner => {
+        pieces[owner].any(piece => piece.faces(line) and piece.along(guide, seam_width) is not none)
+      })
+
+      if not is_needed { continue }
 
       strands =
         take_strands(edit pieces, owners, guide, seam_width).sorted_by(((_, s)) => s.rank(guide))
