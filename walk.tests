@@ -62,6 +62,21 @@ fn Ground.edges(self) -> List<Line> {
   edges
 }
 
+// Returns the edges that no two triangles share, which are on a seam or on the outline.
+fn Ground.unshared_edges(self) -> List<Line> {
+  var counts = Map<(u32, u32), Int>()
+  for Triangle { a, b, c } in @triangles {
+    for (from, to) in [(a, b), (b, c), (c, a)] { counts.increment((min(from, to), max(from, to))) }
+  }
+
+  spots = @vertices.map(v => Spot { x: v.x, y: v.y })
+  counts.filter_map(((from, to), count) => if count == 1 {
+    Line { from: spots[from], to: spots[to] }
+  } else {
+    none
+  })
+}
+
 fn boundaries_of(ground: Ground, design: Design, settings: Settings) -> List<Segment> {
   segments = take_off(
     ground.vertices, ground.triangles, design.vertices, design.triangles, settings,
@@ -199,6 +214,7 @@ test "someone who walks over the seams of a surveyed site, between its holes, ca
   (placing, filing) = (random_placing(edit rng), each(Filing.all))
   placing.survey(edit ground.vertices, filing)
   placing.survey(edit proposed.vertices, filing)
+  seams = ground.unshared_edges() + proposed.unshared_edges()
   rims = make_holes(edit ground) + make_holes(edit proposed)
   design = zoned(edit rng, proposed)
   grade_tolerance = each(0.0, [0.01, 0.1, 0.5, 1.0][rng.below(4)])
@@ -214,6 +230,10 @@ test "someone who walks over the seams of a surveyed site, between its holes, ca
 
     // A line of boundaries may jump by the width of a seam, and a walk could slip through there.
     if segments.any(s => line_of(s).grazes(walk, settings.seam_width)) { continue }
+
+    // A sliver beside a seam may have no boundary, so a walk mustn't start or end in one.
+    width = settings.seam_width
+    if seams.any(seam => seam.passes(walk.from, width) or seam.passes(walk.to, width)) { continue }
 
     start = plain_work(ground, design, settings, walk.from) else continue
     destination = plain_work(ground, design, settings, walk.to) else continue
