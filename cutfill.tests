@@ -157,6 +157,14 @@ test "a wall is found across a crack of the seam width that's given, and no more
     == Quantities { ..nothing_measured, cut: 1000, fill: 1000, measured_area: 19_999 }
 }
 
+test "a crack or an overlap of exactly the seam width is a seam" {
+  width = each(0.02, 0.1)
+  settings = Settings { seam_width: width }
+  expect pads_report(100.0 + each(width, -width), settings).has_one_line(100.0, :cut, :fill)
+  expect pads_report(100.000_001 + width, settings).boundaries == []
+  expect pads_report(99.999_999 - width, settings) fails :overlap(_)
+}
+
 test "a wall is one line at a grade tolerance, and ground that's within that is still dug" {
   settings = Settings { seam_width: 0.02, grade_tolerance: 0.1 }
   expect pads_report(100.01, settings).has_one_line(100.0, :cut, :fill)

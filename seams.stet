@@ -211,14 +211,20 @@ fn Seam.missing_boundaries(take self) -> List<Line> {
 // Returns the lines, with each stretch of seam reduced to the boundary between its two sides, if it
 // has one. The loose lines that are left are on the outline of the measured ground.
 pub fn close_seams(lines: [Line], seam_width: Int) -> List<Line> {
-  // The steps below would change the default's answer, which callers rely on. See NOTES.md.
-  if seam_width == least_seam_width { return close_within(lines, seam_width) }
+  if seam_width == least_seam_width { return close_within(lines, seam_width, :single) }
 
-  // Closing a seam may lose the slivers that are within its width, and many loose lines have no gap
-  // between them at all, as at a change in topsoil. So those are joined first.
-  joined = close_within(lines, hairline_width)
-  close_within(divided_at_partings(joined, seam_width), seam_width)
+  joined = close_within(lines, hairline_width, :hairlines)
+  close_within(divided_at_partings(joined, seam_width), seam_width, :wide)
 }
+
+// Closing a seam may lose the slivers that are within its width, so a wide one takes more care.
+type Pass =
+  // All that's done at the default width, whose answer mustn't change. See NOTES.md.
+  | single
+  // Joins the many loose lines that have no gap between them, as at a change in topsoil.
+  | hairlines
+  // Closes the real cracks and overlaps that are left.
+  | wide
 
 // A line is only a strand if all of it that's beside the guide is near enough. So this divides the
 // sides of a crack where it stops being a seam, as a finer mesh would have.
@@ -242,11 +248,8 @@ fn divided_at_partings(lines: [Line], seam_width: Int) -> List<Line> {
   divided
 }
 
-fn close_within(lines: [Line], seam_width: Int) -> List<Line> {
+fn close_within(lines: [Line], seam_width: Int, pass: Pass) -> List<Line> {
   tree = BoxTree(lines.map(line => line.edge.bounds()))
-
-  // The default's answer is kept as it is, in two ways below. See NOTES.md.
-  is_default = seam_width == least_seam_width
 
   // What's left of each line, and the boundaries that have taken the place of the rest.
   var pieces: List<List<Line>> = lines.map(line => [line]), found = List<Line>()
@@ -259,17 +262,16 @@ fn close_within(lines: [Line], seam_width: Int) -> List<Line> {
     for line in pieces[at].filter(piece => piece.is_loose()) {
       guide = line.edge
 
-      // Among many seams, each guide leaves crumbs of other lines, which as guides would leave
-      // more.
+      // Among many seams, each guide leaves crumbs of other lines, and those would leave more.
       is_crumb = guide != lines[at].edge and guide.length() < F64(seam_width / 10)
-      if is_crumb and not is_default { continue }
+      if pass is :wide and is_crumb { continue }
 
       var owners = tree.find(Region { bounds: guide.bounds().widened(seam_width) })
       owners.retain(owner => pieces[owner].any(piece => piece.along(guide, seam_width) is not none))
       if owners.size < 2 { continue }
 
       // A guide that nothing faces is on the outline, where a wide seam would only lose slivers.
-      is_needed = seam_width <= least_seam_width or owners.any(owner => {
+      is_needed = pass is not :wide or owners.any(owner => {
         pieces[owner].any(piece => piece.faces(line) and piece.along(guide, seam_width) is not none)
       })
 
@@ -282,7 +284,7 @@ fn close_within(lines: [Line], seam_width: Int) -> List<Line> {
 
       // A later guide, with other strands, may have to cancel one of these.
       missing = seam.missing_boundaries()
-      if is_default { found.append(missing) } else { pieces[at].append(missing) }
+      if pass is :single { found.append(missing) } else { pieces[at].append(missing) }
     }
   }
 
