@@ -2,6 +2,8 @@
 
 ## Open questions about the spec
 - **What if rounding makes two slivers the same?** At a seam width of 0.02 no mesh should be refused just for being rounded to two places, but a repeated triangle is refused however thin it is. Two slivers that were under 0.015 wide can round to the same three corners, and nothing in the file tells that from a repeat. Here they're refused.
+- **May the default's boundaries change?** A call with no settings has to get the answer that it always did, but that falls short of rules 5 and 8. At a seam width of 0.002, a crack that widens past that gets a boundary along its narrow end only if its sides are finely divided there, which can be the difference between half a wall and none. A sliver within 0.002 of the outline, or of a change in topsoil, can also be lost. Both are mended at any wider width, and left as they were at 0.002. Mending them there means removing the `single` pass in seams.stet.
+- **Is a wall's tilted face a wall or a slope?** If a face is meshed, rounding can give it a width of up to 0.014. Here that's a real sliver, so with a grade tolerance it has two lines unless it's beside a seam.
 
 ## Rules that must always hold
 1. The quantities are those of the two surfaces, however they were triangulated. No ground is missed, and none is counted twice, with one exception: a seam's overlap counts twice.
@@ -25,7 +27,8 @@
 - Two triangles of one mesh may overlap by up to the seam width, in any direction, and that strip's volume is counted twice. So is its area if it's in the design, but a design triangle's measured area is never more than its own.
 - Two triangles of one mesh with the same three corners, elevations included, are refused as an overlap however thin they are. Their winding, vertex numbers, zones and topsoil make no difference. Slivers that differ by a millionth or more fall under the rule for seams.
 - A crack is unmeasured, less any overlap in the same triangle. A boundary is still found across one of up to the seam width, and a wider one has none across it.
-- Along a seam, a boundary is given once, for the work on the seam's two sides. A sliver within the seam width of a seam or of the measured ground's outline may have no boundary of its own, and a line of segments may jump by that much there.
+- Along a seam, a boundary is given once, for the work on the seam's two sides. A sliver within the seam width of a seam may have no boundary of its own, and a line of segments may jump by that much there. Measured ground that's narrower than the seam width, such as the tip of a very sharp corner, counts as a seam too.
+- At a width over 0.002, a stretch of a meshed wall face can very rarely be given three times, twice forward and once back, within 0.00002. That happened in about one in a million drawn walls, and falls short of rule 5.
 - A real sliver away from seams keeps its boundaries, however thin it is.
 - A triangle with no area in plan is ignored, even if it's repeated, but its zone still has a row. A vertex that no triangle uses isn't checked.
 - A wall, or a change in topsoil depth, is a boundary wherever the work differs on its two sides. A line where the surfaces only touch, with the same work on both sides, isn't one.

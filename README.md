@@ -46,30 +46,56 @@ Meshes in `Units::meters` give cubic and square meters, and meshes in `Units::fe
 | `existing_only_area` | The unmeasured area that only the existing mesh covers, which is in no zone |
 | `boundaries` | Segments where cut, fill and ground that's on grade meet each other, with the work on each side |
 
-The meshes may have holes, walls, separate patches and either winding. `measure` throws `BadMesh`, naming the vertex or triangles at fault, for a missing vertex, a number that's out of range, a negative topsoil depth, or two triangles of one mesh that overlap by more than a seam, which is 0.002. Eastings and northings may reach ±100,000,000, elevations ±100,000, topsoil 100,000 and the design's area 10¹³.
+The meshes may have holes, walls, separate patches and either winding. `measure` throws `BadMesh`, naming the vertex or triangles at fault, for a missing vertex, a number that's out of range, a negative topsoil depth, or two triangles of one mesh that overlap by more than a seam or have the same three corners. Eastings and northings may reach ±100,000,000, elevations ±100,000, topsoil 100,000 and the design's area 10¹³.
 
-Two million existing triangles under half a million design triangles take about 7 seconds and 430 MB, on one core. Long thin triangles are slower if they lie on a diagonal or fan out from one point, and time can grow with the square of their number. A fan of 5,000 usually takes a few seconds at most, and 200,000 diagonal ones that are 1,000 times as long as they're wide take about 17.
+## Rounded files
+`measure_with` takes two settings, both in the meshes' unit. Neither changes any figure in the table. One that's out of range or not a number throws `BadSetting`, which names it.
+```cpp
+cutfill::Settings settings;
+settings.seam_width = 0.02;
+settings.grade_tolerance = 0.02;
+cutfill::Report report = cutfill::measure_with(existing, design, cutfill::Units::feet, settings);
+```
+- **The seam width** is from 0.002 to 0.1, and is 0.002 unless given. Where patches meet without sharing their vertices, rounding leaves cracks and overlaps, and those of up to this width count as joins. A wider overlap is refused, and a wider crack has no boundary across it, with no warning.
+- **The grade tolerance** is from 0 to 1, and is 0 unless given. For boundaries, ground that's within this much of the design is on grade. So a slope that crosses the design gives two lines, and a wall from cut to fill gives one.
+
+| The coarser file is rounded to | Seam width | Grade tolerance that hides rounding, on slopes of up to 70% |
+|-|-|-|
+| Three places or more | 0.002 | 0.002 |
+| Two places | 0.02 | 0.02 |
+| The nearest 0.05 | 0.1 | 0.1 |
+
+One decimal place can leave seams of 0.14, which no width covers. Don't give a wider seam than the files need, since it has two limits:
+- A seam's overlap counts twice. Only an exact repeat of a triangle, elevations included, is refused however thin it is. Slivers that are narrower than the seam width and differ at all, even by a millionth, can lie on top of each other, and each one counts.
+- A strip of other work that's within that width of a seam may have no boundary of its own.
+
+## Speed
+Two million existing triangles under half a million design triangles take about 7 seconds and 430 MB, on one core. Long thin triangles are slower if they lie on a diagonal or fan out from one point, and time can grow with the square of their number. A fan of 5,000 usually takes a few seconds at most, and 200,000 diagonal ones that are 1,000 times as long as they're wide take about 17. The settings add little to that, but a site that's full of holes can take over twice as long at a wider seam, and a fan of 2,500 slivers with cracks between them takes about 10 seconds.
 
 ## What's proved
-These are claims on `measure`, about the meshes that it's given. They hold for every call that returns a report, with lengths taken to the nearest millionth.
+These are claims on `measure_with`, about the meshes and settings that it's given, and `measure` only calls it with the defaults. They hold for every call that returns a report, with lengths taken to the nearest millionth.
 - There's one row for each zone that the design names, in order, and each column adds up exactly to the site's total.
 - A zone's cut, fill and topsoil are sums over every pair of one of its triangles and an existing triangle. The search misses no pair that shares ground, and counts none twice. Each pair adds its cut parts to cut and its fill parts to fill, and takes nothing from either.
 - Each total, and `existing_only_area`, is the nearest whole unit to the amount that was added up. Each zone's figure is its own amount rounded up or down, so a zone with no cut is never given any.
+- Neither setting changes those amounts or the totals.
 - A zone that the existing mesh doesn't cover has no cut, fill, topsoil or measured area, and all of it is unmeasured.
 - A zone's measured and unmeasured areas make up its whole area, apart from the rounding of each. The unmeasured area is what its triangles' overlaps leave bare, unless that's less than a strip a millionth wide around a partly covered triangle.
-- No report is given for a missing vertex, a number that's out of range, too large a design, or two triangles of one mesh that overlap and fail the test for a seam.
+- No report is given for a missing vertex, a number or a setting that's out of range, too large a design, a triangle with any area that's listed twice, or two triangles of one mesh that overlap and fail the test for a seam at the caller's width.
 
-A refusal is proved to name a fault that's really there. For an overlap, that only means that the two triangles share some ground.
+A refusal is proved to name a fault that's really there. For an overlap, that means that the two triangles share some ground, and either have the same corners or fail that test.
 
 Those sums use the code's own overlap of two triangles, and its split into parts. This much is proved of them:
 - Two triangles have an overlap just when no edge of either separates them. Its size isn't proved.
 - The topsoil is taken off every corner of an overlap, which is split just when it then has both cut and fill of more than 0.000005. No part holds both.
 - The parts keep the overlap's corners, and gain only the points on its edges that are nearest to grade. Their areas add up to its area, give or take slivers under a millionth wide.
 
+For boundaries, an overlap is proved to have some cut just when a corner's cut passes the grade tolerance by more than 0.000005, and the same for fill. Where that begins is only tested.
+
 ## What's only tested
-- Where an overlap's corners are and how deep, and so that the quantities are those of the two surfaces. They're compared with a plain version on generated sites, which have holes, seams, map coordinates and three decimal places, and with known volumes on large ones.
-- The boundary segments. Walks over generated sites check them against the plain version, between holes and across seams, and a straight one has to have its true length however the meshes are joined along it.
-- That a seam is up to 0.002 wide, and which zones get the spare units in rounding.
+- Where an overlap's corners are and how deep, and so that the quantities are those of the two surfaces. They're compared with a plain version on generated sites, which have holes, seams, map coordinates and two or three decimal places, and with known volumes on large ones.
+- The boundary segments. Walks over generated sites check them against the plain version, between holes and across seams, at several settings. A straight one has to have its true length however the meshes are joined along it, and dividing the triangles may change no length.
+- That the test for a seam allows just the caller's width, in every direction, and so that 0.02 suits two decimal places.
+- Which zones get the spare units in rounding, and that the settings don't change that.
 - That a call returns at all, which is tried on meshes of specks, needles and giants.
 - The C++ interface, including calls from several threads and running out of memory.
 
