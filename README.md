@@ -89,7 +89,7 @@ Those sums use the code's own overlap of two triangles, and its split into parts
 - The topsoil is taken off every corner of an overlap, which is split just when it then has both cut and fill of more than 0.000005. No part holds both.
 - The parts keep the overlap's corners, and gain only the points on its edges that are nearest to grade. Their areas add up to its area, give or take slivers under a millionth wide.
 
-For boundaries, an overlap is proved to have some cut just when a corner's cut passes the grade tolerance by more than 0.000005, and the same for fill. Where that begins is only tested.
+When an overlap is divided for its boundaries, it's proved to have some cut just when a corner's cut passes the tolerance by more than 0.000005, and the same for fill. Where that begins, and that the tolerance is the caller's, are only tested.
 
 ## What's only tested
 - Where an overlap's corners are and how deep, and so that the quantities are those of the two surfaces. They're compared with a plain version on generated sites, which have holes, seams, map coordinates and two or three decimal places, and with known volumes on large ones.
