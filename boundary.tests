@@ -252,13 +252,33 @@ test "a wide seam setting takes no boundary from a sliver beside the outline" {
   expect run_north(segments.filter(s => s.left is not :cut), 5.02, :on_grade, :fill)
 }
 
+test "the default seam width takes no boundary from a sliver beside the outline" {
+  // The pad ends at x = 5.001.
+  ground = square(-10.0, -10.0, 30.0, 1, (x, _) => 5.0 - x)
+  design = one_zone(square(-4.999, 0.0, 10.0, 1, (_, _) => 0.0))
+  segments = boundaries_of(ground, design, Settings { grade_tolerance: 0.000_4 })
+  expect run_north(segments.filter(s => s.left is :cut), 4.999_6, :cut, :on_grade)
+  expect run_north(segments.filter(s => s.left is not :cut), 5.000_4, :on_grade, :fill)
+}
+
+test "the default seam width takes no boundary from a sliver beside a change in topsoil" {
+  // There's fill from x = 4.999 to x = 5, where the topsoil ends.
+  ground = square(-10.0, -10.0, 30.0, 1, (x, _) => 15.0 - x)
+  design = one_zone(square(-5.0, 0.0, 10.0, 2, (_, _) => 0.0), topsoil_depth: 10.001)
+    .and_zone(2, square(5.0, 0.0, 10.0, 3, (_, _) => 0.0))
+  segments = boundaries_of(ground, design)
+  expect run_north(segments.filter(s => s.from.x < 5.0), 4.999, :cut, :fill)
+  expect (length_of(segments.filter(s => s.from.x == 5.0)) - 10.0).abs() < 1e-9
+}
+
 test "a crack that widens has a boundary as far as it's a seam, however its sides are divided" {
-  // It's 0.01 wide at y = 0, and 0.03 at y = 10.
+  // It's half a seam wide at y = 0, and one and a half at y = 10.
+  seam_width = each(0.002, 0.02)
   west = square(-10.0, 0.0, 10.0, each(1, 2, 7), (_, _) => 0.0)
-  var east = square(0.01, 0.0, 10.0, each(1, 3, 10), (_, _) => 2.0)
-  for edit vertex in east.vertices { vertex.x += 0.002 * vertex.y }
+  var east = square(seam_width / 2.0, 0.0, 10.0, each(1, 3, 10), (_, _) => 2.0)
+  for edit vertex in east.vertices { vertex.x += seam_width / 10.0 * vertex.y }
   ground = square(-20.0, -100.0, 200.0, 1, (_, _) => 1.0)
-  segments = boundaries_of(ground, one_zone(west.and_patch(east)), Settings { seam_width: 0.02 })
+  segments = boundaries_of(ground, one_zone(west.and_patch(east)), Settings { seam_width })
   expect (length_of(segments) - 5.0).abs() < 0.02
 }
 
@@ -266,7 +286,7 @@ test "a crack whose width wanders has a boundary just where it's a seam, in eith
   seed: u32,
 ) {
   var rng = random.new(seed)
-  (seam_width, cells) = (each(0.003, 0.02, 0.1), 1 + rng.below(5))
+  (seam_width, cells) = (each(0.002, 0.003, 0.02, 0.1), 1 + rng.below(5))
 
   // These are the crack's widths at its bends, in seams. It may overlap, and is never near 1.
   widths = List.filled_by(cells + 1, _ => [-0.5, 0.0, 0.5, 1.5, 3.0][rng.below(5)])
@@ -431,7 +451,6 @@ fn expect_no_loss_to_wide_seam(seed: u32) {
   narrow = boundaries_of(ground, design, Settings { grade_tolerance })
   wide = boundaries_of(ground, design, Settings { seam_width: 0.1, grade_tolerance })
 
-  // The lists may differ, since the narrow one merges the slivers that are within its own width.
   for s in narrow {
     middle = PlanPoint { x: (s.from.x + s.to.x) / 2.0, y: (s.from.y + s.to.y) / 2.0 }
     expect wide.any(other => other.passes(middle))

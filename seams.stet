@@ -8,9 +8,6 @@ import ./box_tree { Bounds, BoxTree, Region }
 import ./grid { Point, between, distance, nearest, turn }
 import ./parts { Work }
 
-// The default, in grid steps.
-const least_seam_width = 2000
-
 // Edges that were meant to coincide are within this many steps, even with a hairline between them.
 const hairline_width = 10
 
@@ -211,16 +208,12 @@ fn Seam.missing_boundaries(take self) -> List<Line> {
 // Returns the lines, with each stretch of seam reduced to the boundary between its two sides, if it
 // has one. The loose lines that are left are on the outline of the measured ground.
 pub fn close_seams(lines: [Line], seam_width: Int) -> List<Line> {
-  if seam_width == least_seam_width { return close_within(lines, seam_width, :single) }
-
   joined = close_within(lines, hairline_width, :hairlines)
   close_within(divided_at_partings(joined, seam_width), seam_width, :wide)
 }
 
-// Closing a seam may lose the slivers that are within its width, so a wide one takes more care.
+// Closing a seam may lose the slivers that are within its width, so it's done in two passes.
 type Pass =
-  // All that's done at the default width, whose answer mustn't change. See NOTES.md.
-  | single
   // Joins the many loose lines that have no gap between them, as at a change in topsoil.
   | hairlines
   // Closes the real cracks and overlaps that are left.
@@ -252,7 +245,7 @@ fn close_within(lines: [Line], seam_width: Int, pass: Pass) -> List<Line> {
   tree = BoxTree(lines.map(line => line.edge.bounds()))
 
   // What's left of each line, and the boundaries that have taken the place of the rest.
-  var pieces: List<List<Line>> = lines.map(line => [line]), found = List<Line>()
+  var pieces: List<List<Line>> = lines.map(line => [line])
 
   // Each loose line is a guide in turn. Long ones go first, since a short one may point anywhere.
   // Those of much the same length stay in the tree's order, which is faster.
@@ -283,11 +276,11 @@ fn close_within(lines: [Line], seam_width: Int, pass: Pass) -> List<Line> {
       for (owner, strand) in strands { pieces[owner].append(seam.trim(strand)) }
 
       // A later guide, with other strands, may have to cancel one of these.
-      missing = seam.missing_boundaries()
-      if pass is :single { found.append(missing) } else { pieces[at].append(missing) }
+      pieces[at].append(seam.missing_boundaries())
     }
   }
 
+  var found = List<Line>()
   for rest in pieces { found.extend(rest) }
   found
 }
