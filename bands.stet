@@ -7,19 +7,19 @@ import ./polygon { Polygon }
 // so unlike a Part, a band can't be tallied.
 pub data Band { work: Work, shape: Polygon }
 
-// Strips the topsoil from a piece, and divides it where the depth passes the tolerance either way.
-pub fn bands(piece: Polygon, topsoil_depth: Int, tolerance: Int) -> List<Band> {
+// Takes an offset off a piece's depths, and divides it where they pass the tolerance either way.
+pub fn bands(piece: Polygon, offset: Int, tolerance: Int) -> List<Band> {
   require tolerance >= 0
 
   // There's cut or fill just where some depth passes the tolerance by more than five millionths.
   claim result.any(band => band.work is :cut)
-    == piece.corners().any(corner => corner.depth - topsoil_depth > tolerance + 5)
+    == piece.corners().any(corner => corner.depth - offset > tolerance + 5)
   claim result.any(band => band.work is :fill)
-    == piece.corners().any(corner => corner.depth - topsoil_depth < -tolerance - 5)
+    == piece.corners().any(corner => corner.depth - offset < -tolerance - 5)
 
   // Cut is what's still cut with the ground lowered by the tolerance.
   var found = List<Band>()
-  (high, beyond) = split(piece, topsoil_depth + tolerance)
+  (high, beyond) = split(piece, offset + tolerance)
   if high.work is :cut { found.push(Band { work: :cut, shape: high.shape }) }
   rest = if high.work is :cut { beyond else return found } else { high }
 

@@ -1,7 +1,7 @@
 // Finds the lines where one kind of work meets another.
 //
 // Such a line may run through a piece, but also along an edge of either mesh, as it does at a wall
-// or where the topsoil's depth changes. So each part's edges are paired with its neighbors', and a
+// or where a layer's depth changes. So each part's edges are paired with its neighbors', and a
 // pair with different work on its two sides is a boundary.
 
 import ./grid { Point, is_hairline, steps_per_unit }

@@ -89,6 +89,8 @@ export fn measure_with(
         row.quantities.cut == 0
           and row.quantities.fill == 0
           and row.quantities.topsoil == 0
+          and row.quantities.paving == 0
+          and row.quantities.respread == 0
           and row.quantities.measured_area == 0
           and is_adjacent(row.quantities.unmeasured_area, site.zone_area(row.zone), area_unit)
       }

@@ -2,7 +2,8 @@ import random
 import ./mesh { Place, TrianglePair }
 import ./parts { Work }
 import ./samples {
-  Design, Ground, lone_triangle, one_zone, patchwork, random_placing, rectangle, square, zoned,
+  Design, Ground, lone_triangle, lot_and_lawn, one_zone, patchwork, random_placing, rectangle,
+  square, the_slope, zoned,
 }
 
 fn report_of(ground: Ground, design: Design, units: Units = :meters) -> Report {
@@ -26,6 +27,8 @@ const nothing_measured = Quantities {
   topsoil: 0,
   measured_area: 0,
   unmeasured_area: 0,
+  paving: 0,
+  respread: 0,
 }
 
 test "a level pad on a slope has equal cut and fill, however the meshes are divided or placed" {
@@ -48,8 +51,14 @@ test "topsoil is stripped first, and feet give cubic yards" {
 test "ground that only one mesh covers is unmeasured, and has no volume" {
   ground = square(0.0, 0.0, 10.0, 3, (_, _) => 5.0)
   report = report_of(ground, one_zone(square(6.0, 5.0, 20.0, 2, (_, _) => 1.0), topsoil_depth: 1.0))
-  expect report.total
-    == Quantities { cut: 60, fill: 0, topsoil: 20, measured_area: 20, unmeasured_area: 380 }
+  expect report.total == Quantities {
+    ..nothing_measured,
+    cut: 60,
+    topsoil: 20,
+    measured_area: 20,
+    unmeasured_area: 380,
+  }
+
   expect report.existing_only_area == 80
 }
 
@@ -219,6 +228,54 @@ test "neither setting changes any figure in the table" (seed: u32) {
     == Report { ..report_of(ground, design), boundaries: [] }
 }
 
+// Returns the boundaries that are on the line at this x.
+fn Report.along(self, x: F64) -> Report {
+  Report { ..self, boundaries: @boundaries.filter(s => s.from.x == x and s.to.x == x) }
+}
+
+test "cut and fill run to the subgrade, under the paving and the respread" {
+  report = report_of(the_slope(each(1, 5)), lot_and_lawn())
+  zone = Quantities { ..nothing_measured, topsoil: 300, measured_area: 600 }
+  expect report.zones.map(row => row.quantities) == [
+    Quantities { ..zone, cut: 900, paving: 300 },
+    Quantities { ..zone, cut: 6, fill: 486, respread: 120 },
+  ]
+  expect report.has_one_line(30.0, :cut, :fill) and report.along(22.0) == report
+}
+
+test "a change in paving or respread is a boundary, and neither counts on unmeasured ground" {
+  // The ground covers all of the design, or half.
+  (north, halves) = each((90.0, 2), (45.0, 1))
+  ground = rectangle((0.0, 180.0), (0.0, north), 1, _ => 100.0)
+  design = one_zone(rectangle((0.0, 90.0), (0.0, 90.0), 1, _ => 100.5))
+    .and_zone(2, rectangle((90.0, 180.0), (0.0, 90.0), 1, _ => 100.5))
+    .layered(1, paving: 1.4)
+    .layered(2, respread: 0.3)
+
+  (grade_tolerance, east) = each((0.0, Work.fill), (0.2, Work.on_grade))
+  report = report_with(ground, design, Settings { grade_tolerance }, :feet)
+  zone = Quantities {
+    ..nothing_measured,
+    measured_area: 4050 * halves,
+    unmeasured_area: 8100 - 4050 * halves,
+  }
+
+  expect report.zones.map(row => row.quantities) == [
+    Quantities { ..zone, cut: 135 * halves, paving: 210 * halves },
+    Quantities { ..zone, fill: 30 * halves, respread: 45 * halves },
+  ]
+  expect report.has_one_line(north, :cut, east) and report.along(90.0) == report
+}
+
+test "topsoil that's put back as it was leaves no earthwork, and more of it has to be dug for" {
+  (respread, cut, put_back) = each((0.15, 0, 180), (0.2, 60, 240))
+  design = one_zone(the_slope(each(1, 7)), topsoil_depth: 0.15).layered(1, respread: respread)
+  report = report_of(the_slope(), design)
+  expect report.total
+    == Quantities { ..nothing_measured, cut, topsoil: 180, respread: put_back, measured_area: 1200 }
+  expect report.boundaries == []
+}
+
 test "a setting that's out of range or not a number is refused by name" {
   expect barely_tilted_report(Settings { seam_width: each(0.002, 0.1) }) succeeds
   expect barely_tilted_report(Settings { grade_tolerance: each(0.0, 1.0) }) succeeds
@@ -248,6 +305,14 @@ test "the largest design can be filled from the lowest ground, and a larger one 
 
   larger = design.and_zone(2, square(-1.0, -1.0, 1.0, 1, (_, _) => 0.0))
   expect report_of(ground, larger) fails :design_too_large
+}
+
+test "the largest design can be dug from the highest ground, under the deepest layers" {
+  ground = square(-100_000_000.0, -100_000_000.0, 200_000_000.0, 1, (_, _) => 100_000.0)
+  design = one_zone(rectangle((0.0, 10_000_000.0), (0.0, 1_000_000.0), 1, _ => -100_000.0))
+  total = report_of(ground, design.layered(1, paving: 100_000.0, respread: 100_000.0)).total
+  expect total.cut == 4_000_000_000_000_000_000
+  expect total.paving == 1_000_000_000_000_000_000 and total.respread == total.paving
 }
 
 // A few triangles among a few vertices, which are often in line, a step apart or at the limits.

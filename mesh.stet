@@ -9,7 +9,7 @@ import ./grid { Point, distance, nearest, steps_per_unit, triangle_area, turn }
 // feet, and small enough that a float still tells the grid's steps apart.
 export const max_coordinate = 100_000_000
 
-// The largest elevation, of either sign, and the largest depth of topsoil.
+// The largest elevation, of either sign, and the largest depth of topsoil, paving or respread.
 export const max_elevation = 100_000
 
 // The largest area of a design, in square units. It keeps the deepest cut's volume within 64 bits.
@@ -30,7 +30,18 @@ pub data DesignTriangle {
   zone: Int,
   // How much is stripped from the existing ground here before any cut or fill.
   topsoil_depth: F64,
+  // How much pavement, slab and base lies between the subgrade and the design.
+  paving_depth: F64 = 0.0,
+  // How much topsoil is put back between the subgrade and the design.
+  respread_depth: F64 = 0.0,
 }
+
+// A design triangle's depths, in grid steps.
+pub data Layers { topsoil: Int = 0, paving: Int = 0, respread: Int = 0 }
+
+// Returns how far the existing ground is above the design where the stripped ground meets the
+// subgrade.
+pub fn Layers.offset(self) -> Int { @topsoil - @paving - @respread }
 
 pub fn DesignTriangle.corners(self) -> Triangle { Triangle { a: @a, b: @b, c: @c } }
 
@@ -58,6 +69,10 @@ pub type Problem =
   | bad_seam_width
   // The grade tolerance is out of range or NaN.
   | bad_grade_tolerance
+  // This triangle's paving depth is negative, out of range or NaN.
+  | bad_paving_depth(Place)
+  // This triangle's respread depth is negative, out of range or NaN.
+  | bad_respread_depth(Place)
 
 // A triangle on the grid. Its corners run counterclockwise, and edge i goes from corner i to the
 // next. Heights are in grid steps too.
@@ -231,25 +246,25 @@ fn read_vertex(surface: Surface, vertices: [Vertex], index: Int) -> (Point, Int)
   (Point { x: to_steps(x), y: to_steps(y) }, to_steps(z))
 }
 
-// Returns the depth of each triangle's topsoil, in grid steps.
-pub fn read_topsoil_depths(triangles: [DesignTriangle]) -> List<Int> fails Problem {
-  claim succeeds == every triangle in triangles { has_fair_topsoil(triangle) }
-  claim if succeeds {
-    result == triangles.map(triangle => in_steps(triangle.topsoil_depth))
-  }
+pub fn read_layers(triangles: [DesignTriangle]) -> List<Layers> fails Problem {
+  claim succeeds == every triangle in triangles { has_fair_depths(triangle) }
+  claim if succeeds { result == triangles.map(triangle => layers_of(triangle)) }
+  claim if fails problem { is_depth_fault(problem, triangles) }
 
-  claim if fails problem { is_topsoil_fault(problem, triangles) }
-
-  var depths = List<Int>()
+  var layers = List<Layers>()
   for index, triangle in triangles {
-    if not 0.0 <= triangle.topsoil_depth <= max_elevation {
-      fail :bad_topsoil_depth(Place { surface: :design, index })
-    }
-
-    depths.push(to_steps(triangle.topsoil_depth))
+    place = Place { surface: :design, index }
+    topsoil = read_depth(triangle.topsoil_depth) else fail :bad_topsoil_depth(place)
+    paving = read_depth(triangle.paving_depth) else fail :bad_paving_depth(place)
+    respread = read_depth(triangle.respread_depth) else fail :bad_respread_depth(place)
+    layers.push(Layers { topsoil, paving, respread })
   }
 
-  depths
+  layers
+}
+
+fn read_depth(depth: F64) -> Int? {
+  if 0.0 <= depth <= max_elevation { to_steps(depth) } else { none }
 }
 
 pub fn to_steps(length: F64) -> Int { nearest(length * steps_per_unit) }

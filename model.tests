@@ -1,12 +1,14 @@
 // A slow, plain version of the measurement, in floats, which calls none of the library's code.
 
-import ./mesh { Vertex }
+import ./mesh { DesignTriangle, Vertex }
 import ./samples { Design, Ground }
 
 pub data Measures {
   cut: F64 = 0.0,
   fill: F64 = 0.0,
   topsoil: F64 = 0.0,
+  paving: F64 = 0.0,
+  respread: F64 = 0.0,
   measured_area: F64 = 0.0,
   unmeasured_area: F64 = 0.0,
 }
@@ -34,14 +36,10 @@ pub fn plain_measures(ground: Ground, design: Design) -> (Map<Int, Measures>, F6
       covered += area
       existing_bare[at] -= area
       zone.topsoil += area * t.topsoil_depth
-      zone.cut += positive_integral(
-        common,
-        s => height(below, s) - t.topsoil_depth - height(above, s),
-      )
-      zone.fill += positive_integral(
-        common,
-        s => height(above, s) + t.topsoil_depth - height(below, s),
-      )
+      zone.paving += area * t.paving_depth
+      zone.respread += area * t.respread_depth
+      zone.cut += positive_integral(common, s => to_dig(below, above, t, s))
+      zone.fill += positive_integral(common, s => -to_dig(below, above, t, s))
     }
 
     // Patches that overlap along a seam can cover more than the whole triangle.
@@ -54,7 +52,7 @@ pub fn plain_measures(ground: Ground, design: Design) -> (Map<Int, Measures>, F6
   (zones, existing_only)
 }
 
-// Returns how far the stripped ground is above the design, if both cover the spot.
+// Returns how far the stripped ground is above the subgrade, if both meshes cover the spot.
 pub fn plain_depth(ground: Ground, design: Design, spot: Spot) -> F64? {
   for t in design.triangles {
     above = [design.vertices[t.a], design.vertices[t.b], design.vertices[t.c]]
@@ -62,13 +60,17 @@ pub fn plain_depth(ground: Ground, design: Design, spot: Spot) -> F64? {
 
     for e in ground.triangles {
       below = [ground.vertices[e.a], ground.vertices[e.b], ground.vertices[e.c]]
-      if covers(below, spot) {
-        return height(below, spot) - t.topsoil_depth - height(above, spot)
-      }
+      if covers(below, spot) { return to_dig(below, above, t, spot) }
     }
   }
 
   none
+}
+
+fn to_dig(below: [Vertex; 3], above: [Vertex; 3], t: DesignTriangle, spot: Spot) -> F64 {
+  stripped = height(below, spot) - t.topsoil_depth
+  subgrade = height(above, spot) - t.paving_depth - t.respread_depth
+  stripped - subgrade
 }
 
 fn covers(triangle: [Vertex; 3], spot: Spot) -> Bool {

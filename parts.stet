@@ -6,7 +6,7 @@ import ./grid { Point, steps_between, triangle_area }
 import ./polygon { Corner, Polygon, enclosed, paths_join, prisms }
 import ./rounding { is_nearest }
 
-// What has to be done to a patch of ground, once its topsoil is off.
+// What has to be done to a patch of ground, once its topsoil is off, to bring it to the subgrade.
 pub type Work = cut | on_grade | fill
 
 // Putting two meshes of the same slope on the grid leaves them a few steps apart. That mustn't show
@@ -26,9 +26,10 @@ spec fn suits(work: Work, depth: Int) -> Bool {
   }
 }
 
-// Strips the topsoil from a piece, and returns it as one part, or as a cut part and a fill part.
-pub fn split(piece: Polygon, topsoil_depth: Int) -> (Part, Part?) {
-  spec corners = stripped(piece, topsoil_depth).corners()
+// Takes an offset off a piece's depths, and returns it as one part, or as a cut part and a fill
+// part.
+pub fn split(piece: Polygon, offset: Int) -> (Part, Part?) {
+  spec corners = lowered(piece, offset).corners()
   spec is_dug = corners.any(corner => corner.depth > 0)
   spec is_filled = corners.any(corner => corner.depth < 0)
   claim (result.0.work is :cut) == is_dug
@@ -40,7 +41,7 @@ pub fn split(piece: Polygon, topsoil_depth: Int) -> (Part, Part?) {
     result.0.shape.corners() == corners
   }
 
-  shape = stripped(piece, topsoil_depth)
+  shape = lowered(piece, offset)
   has_cut = shape.corners().any(corner => corner.depth > 0)
   has_fill = shape.corners().any(corner => corner.depth < 0)
   if not has_cut {
@@ -133,25 +134,23 @@ fn divide(shape: Polygon) -> (Polygon, Polygon) {
   (Polygon.of(cut), Polygon.of(fill))
 }
 
-fn stripped(piece: Polygon, topsoil_depth: Int) -> Polygon {
+fn lowered(piece: Polygon, offset: Int) -> Polygon {
   claim result.size == piece.size
-  claim every i, corner in piece.corners() {
-    is_stripped(result.corners()[i], corner, topsoil_depth)
-  }
+  claim every i, corner in piece.corners() { is_lowered(result.corners()[i], corner, offset) }
 
   var shape = Polygon()
   for corner in piece.corners() {
-    depth = corner.depth - topsoil_depth
+    depth = corner.depth - offset
     shape.push(Corner { ..corner, depth: if depth.abs() <= grid_tolerance { 0 } else { depth } })
   }
 
   shape
 }
 
-// Says that a corner hasn't moved, and has lost the topsoil from its depth or is within five
+// Says that a corner hasn't moved, and has lost the offset from its depth or is within five
 // millionths of grade.
-spec fn is_stripped(after: Corner, before: Corner, topsoil_depth: Int) -> Bool {
-  left = before.depth - topsoil_depth
+spec fn is_lowered(after: Corner, before: Corner, offset: Int) -> Bool {
+  left = before.depth - offset
   after.point == before.point and after.depth == if -5 <= left <= 5 { 0 } else { left }
 }
 

@@ -123,6 +123,42 @@ pub fn zoned(edit rng: random.Rng, ground: Ground) -> Design {
   Design { vertices: ground.vertices, triangles }
 }
 
+// Paves some of the triangles, and puts topsoil back on some.
+pub fn Design.add_layers(edit self, edit rng: random.Rng) {
+  for edit triangle in @triangles {
+    triangle.paving_depth = [0.0, 0.0, 0.5, 1.0][rng.below(4)]
+    triangle.respread_depth = [0.0, 0.0, 0.25, 0.5][rng.below(4)]
+  }
+}
+
+pub fn Design.layered(take self, zone: Int, paving: F64 = 0.0, respread: F64 = 0.0) -> Design {
+  triangles = @triangles.map(t => {
+    if t.zone == zone {
+      DesignTriangle { ..t, paving_depth: paving, respread_depth: respread }
+    } else {
+      t
+    }
+  })
+
+  Design { vertices: @vertices, triangles }
+}
+
+// Ground that falls from 12 at x = 0 to 8 at x = 40, and runs from y = 0 to 30.
+pub fn the_slope(cells: Int = 1) -> Ground {
+  rectangle((0.0, 40.0), (0.0, 30.0), cells, x => 12.0 - x / 10.0)
+}
+
+// A level design over the slope. Zone 1 is paved, and shares its vertices at x = 20 with zone 2.
+pub fn lot_and_lawn() -> Design {
+  pad = rectangle((0.0, 40.0), (0.0, 30.0), 2, _ => 9.5)
+  var design = one_zone(pad, topsoil_depth: 0.5)
+  for edit triangle in design.triangles {
+    if pad.vertices[triangle.a].x == 20.0 { triangle.zone = 2 }
+  }
+
+  design.layered(1, paving: 0.5).layered(2, respread: 0.2)
+}
+
 // Turning a lattice takes it off the grid. Edges that ran along each other, or through a vertex,
 // then miss by a fraction of a step.
 pub fn rotate(edit vertices: [Vertex], angle: F64) {

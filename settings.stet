@@ -11,7 +11,7 @@ pub data Settings {
   // crack or an overlap. One of up to this width counts as a join. It's from 0.002 to 0.1.
   seam_width: F64 = default_seam_width,
   // For boundaries, ground is on grade wherever the stripped ground is within this much of the
-  // design. It's from 0 to 1.
+  // subgrade. It's from 0 to 1.
   grade_tolerance: F64 = 0.0,
 }
 

@@ -6,9 +6,9 @@ import ./bands { bands }
 import ./boundary { Boundaries, Segment }
 import ./grid { steps_between }
 import ./mesh {
-  DesignTriangle, Facet, Mesh, Problem, Triangle, Vertex, max_design_area, read_topsoil_depths,
-  are_apart, facets_of, has_fair_topsoil, heeds_seams, in_steps, is_fault_of, is_one_layer,
-  is_sound, is_topsoil_fault,
+  DesignTriangle, Facet, Layers, Mesh, Problem, Triangle, Vertex, max_design_area, read_layers,
+  are_apart, facets_of, has_fair_depths, heeds_seams, in_steps, is_fault_of, is_one_layer, is_sound,
+  is_depth_fault, layers_of,
 }
 import ./overlay { overlap }
 import ./parts { Part, split }
@@ -52,7 +52,7 @@ pub fn take_off(
   (seam_width, grade_tolerance) = settings.read()
   existing = Mesh.read(:existing, existing_vertices, existing_triangles, seam_width)
   design = Mesh.read(:design, design_vertices, design_triangles.map(t => t.corners()), seam_width)
-  topsoil_depths = read_topsoil_depths(design_triangles)
+  layers = read_layers(design_triangles)
   prove existing.facets == site.existing() and design.facets == site.design()
   if design.double_area() > max_design_area * area_unit { fail :design_too_large }
 
@@ -75,13 +75,13 @@ pub fn take_off(
 
     facet = design.facets[at]
 
-    // The facet counts in its own zone, with its own topsoil, and in no other.
+    // The facet counts in its own zone, with its own layers, and in no other.
     prove facets[done] == facet
     prove every zone: Int {
       every column: Column {
         site.in_zone(facet, zone, column)
           == if zone == design_triangles[facet.index].zone {
-            facet_amount(facet, topsoil_depths[facet.index], existing.facets, column)
+            facet_amount(facet, layers[facet.index], existing.facets, column)
           } else {
             0
           }
@@ -91,7 +91,7 @@ pub fn take_off(
     edit tally = zones.get(design_triangles[facet.index].zone) else panic("every zone has a tally")
     lay_over(
       facet,
-      topsoil_depths[facet.index],
+      layers[facet.index],
       existing,
       grade_tolerance,
       edit tally,
@@ -145,7 +145,7 @@ fn in_order(zones: Map<Int, Tally>, triangles: [DesignTriangle]) -> List<Tally> 
 // Lays one design facet over the existing ground, and adds what it finds to its zone's tally.
 fn lay_over(
   facet: Facet,
-  topsoil_depth: Int,
+  layers: Layers,
   existing: Mesh,
   grade_tolerance: Int,
   edit tally: Tally,
@@ -156,7 +156,7 @@ fn lay_over(
   claim tally.zone == old tally.zone
   claim every column: Column {
     tally.amount(column)
-      == (old tally).amount(column) + facet_amount(facet, topsoil_depth, existing.facets, column)
+      == (old tally).amount(column) + facet_amount(facet, layers, existing.facets, column)
   }
 
   claim every below, other in existing.facets {
@@ -172,7 +172,7 @@ fn lay_over(
     invariant every column: Column {
       tally.amount(column)
         == (old tally).amount(column)
-          + others[..done].sum(other => shared_amount(facet, topsoil_depth, other, column))
+          + others[..done].sum(other => shared_amount(facet, layers, other, column))
     }
 
     invariant every at, other in existing.facets {
@@ -186,16 +186,16 @@ fn lay_over(
     covered += double_area
     existing_covered[below] += double_area
 
-    (first, second) = split(piece, topsoil_depth)
-    tally.add_part(first, topsoil_depth)
-    if second is some(part) { tally.add_part(part, topsoil_depth) }
+    (first, second) = split(piece, layers.offset())
+    tally.add_part(first, layers)
+    if second is some(part) { tally.add_part(part, layers) }
 
     // With no tolerance, the bands would only be those parts again.
     if grade_tolerance == 0 {
       boundaries.add(first.work, first.shape)
       if second is some(part) { boundaries.add(part.work, part.shape) }
     } else {
-      for band in bands(piece, topsoil_depth, grade_tolerance) {
+      for band in bands(piece, layers.offset(), grade_tolerance) {
         boundaries.add(band.work, band.shape)
       }
     }
@@ -203,14 +203,10 @@ fn lay_over(
 
   proof only_near_count(near, existing.facets, other => shared_area(facet, other))
   prove every column: Column {
-    others.sum(other => shared_amount(facet, topsoil_depth, other, column))
-      == existing.facets.sum(other => shared_amount(facet, topsoil_depth, other, column))
+    others.sum(other => shared_amount(facet, layers, other, column))
+      == existing.facets.sum(other => shared_amount(facet, layers, other, column))
   } by {
-    only_near_count(
-      near,
-      existing.facets,
-      other => shared_amount(facet, topsoil_depth, other, column),
-    )
+    only_near_count(near, existing.facets, other => shared_amount(facet, layers, other, column))
   }
 
   tally.add_area(facet.double_area(), uncovered(facet, covered))

@@ -29,6 +29,8 @@ fn expect_plain_quantities(
     expect error(tally.cut, volume_unit(:meters), expected.cut) < volume_error
     expect error(tally.fill, volume_unit(:meters), expected.fill) < volume_error
     expect error(tally.topsoil, volume_unit(:meters), expected.topsoil) < area_error
+    expect error(tally.paving, volume_unit(:meters), expected.paving) < area_error
+    expect error(tally.respread, volume_unit(:meters), expected.respread) < area_error
     expect error(tally.measured_area, area_unit, expected.measured_area) < area_error
     expect error(tally.unmeasured_area, area_unit, expected.unmeasured_area) < area_error
   }
@@ -45,6 +47,7 @@ test "rough sites with holes have the quantities that the plain version finds" (
   angle = each(0.0, 6.3) * rng.float()
   rotate(edit ground.vertices, angle)
   rotate(edit design.vertices, angle)
+  if each(false, true) { design.add_layers(edit rng) }
   expect_plain_quantities(ground, design, 1.0)
 }
 

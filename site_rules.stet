@@ -26,7 +26,7 @@ pub spec fn Site.is_good(self, settings: Settings) -> Bool {
     and is_sound(@design_vertices, @design_corners())
     and is_one_layer(@existing(), in_steps(settings.seam_width))
     and is_one_layer(@design(), in_steps(settings.seam_width))
-    and @design_triangles.all(triangle => has_fair_topsoil(triangle))
+    and @design_triangles.all(triangle => has_fair_depths(triangle))
     and not @is_too_large()
 }
 
@@ -34,7 +34,7 @@ pub spec fn Site.is_good(self, settings: Settings) -> Bool {
 pub spec fn Site.has_fault(self, problem: Problem) -> Bool {
   is_fault_of(problem, :existing, @existing_vertices, @existing_triangles)
     or is_fault_of(problem, :design, @design_vertices, @design_corners())
-    or is_topsoil_fault(problem, @design_triangles)
+    or is_depth_fault(problem, @design_triangles)
     or (problem is :design_too_large and @is_too_large())
 }
 
@@ -60,14 +60,14 @@ pub spec fn Site.amount(self, zone: Int, column: Column) -> Int {
 spec fn Site.in_zone(self, facet: Facet, zone: Int, column: Column) -> Int {
   triangle = @design_triangles.get(facet.index) else return 0
   if triangle.zone != zone { return 0 }
-  facet_amount(facet, in_steps(triangle.topsoil_depth), @existing(), column)
+  facet_amount(facet, layers_of(triangle), @existing(), column)
 }
 
-spec fn facet_amount(facet: Facet, topsoil_depth: Int, existing: [Facet], column: Column) -> Int {
+spec fn facet_amount(facet: Facet, layers: Layers, existing: [Facet], column: Column) -> Int {
   bare = bare_area(facet, existing.sum(other => shared_area(facet, other)))
   match column {
-    :cut | :fill | :topsoil =>
-      existing.sum(other => shared_amount(facet, topsoil_depth, other, column))
+    :cut | :fill | :topsoil | :paving | :respread =>
+      existing.sum(other => shared_amount(facet, layers, other, column))
     :measured_area => facet.area() - bare
     :unmeasured_area => bare
   }
@@ -134,13 +134,15 @@ spec fn shared_area(design: Facet, existing: Facet) -> Int {
   max(enclosed(piece.corners()), 0)
 }
 
-spec fn shared_amount(design: Facet, topsoil_depth: Int, existing: Facet, column: Column) -> Int {
+spec fn shared_amount(design: Facet, layers: Layers, existing: Facet, column: Column) -> Int {
   if are_apart(design, existing) { return 0 }
   piece = overlap(design, existing) else return 0
-  (first, second) = parts_of(piece, topsoil_depth) else return 0
-  share_of(first, topsoil_depth, column)
-    + if second is some(part) { share_of(part, topsoil_depth, column) } else { 0 }
+  (first, second) = parts_of(piece, layers) else return 0
+  share_of(first, layers, column)
+    + if second is some(part) { share_of(part, layers, column) } else { 0 }
 }
 
 // A proof takes this to be none for a call that panics, and so it can go in a sum.
-fn parts_of(piece: Polygon, topsoil_depth: Int) -> (Part, Part?)? { split(piece, topsoil_depth) }
+fn parts_of(piece: Polygon, layers: Layers) -> (Part, Part?)? {
+  split(piece, layers.topsoil - layers.paving - layers.respread)
+}

@@ -1,6 +1,7 @@
 // Adds up a zone's ground exactly, and rounds the zones into a table.
 
 import ./grid { steps_per_unit }
+import ./mesh { Layers }
 import ./parts { Part }
 import ./polygon { enclosed }
 import ./rounding { is_adjacent, is_nearest, round_column }
@@ -30,6 +31,8 @@ pub type Tally {
   pub readonly cut: Amount = 0,
   pub readonly fill: Amount = 0,
   pub readonly topsoil: Amount = 0,
+  pub readonly paving: Amount = 0,
+  pub readonly respread: Amount = 0,
   pub readonly measured_area: Amount = 0,
   pub readonly unmeasured_area: Amount = 0,
 }
@@ -37,40 +40,52 @@ pub type Tally {
   claim every method { @cut >= old @cut and @fill >= old @fill }
   // Only ground that both meshes cover has any volume.
   claim every method except [add_part] {
-    @cut == old @cut and @fill == old @fill and @topsoil == old @topsoil
+    @cut == old @cut
+      and @fill == old @fill
+      and @topsoil == old @topsoil
+      and @paving == old @paving
+      and @respread == old @respread
   }
 
-pub type Column = cut | fill | topsoil | measured_area | unmeasured_area
+pub type Column = cut | fill | topsoil | paving | respread | measured_area | unmeasured_area
 
 pub spec fn Tally.amount(self, column: Column) -> Int {
   match column {
     :cut => @cut
     :fill => @fill
     :topsoil => @topsoil
+    :paving => @paving
+    :respread => @respread
     :measured_area => @measured_area
     :unmeasured_area => @unmeasured_area
   }
 }
 
 // What a part adds to a column. It's in only one of cut and fill, and areas come from whole facets.
-pub spec fn share_of(part: Part, topsoil_depth: Int, column: Column) -> Int {
+pub spec fn share_of(part: Part, layers: Layers, column: Column) -> Int {
+  double_area = max(enclosed(part.shape.corners()), 0)
   match column {
     :cut => part.needs(:cut)
     :fill => part.needs(:fill)
-    :topsoil => 3 * max(enclosed(part.shape.corners()), 0) * topsoil_depth
+    :topsoil => 3 * double_area * layers.topsoil
+    :paving => 3 * double_area * layers.paving
+    :respread => 3 * double_area * layers.respread
     :measured_area | :unmeasured_area => 0
   }
 }
 
 pub fn Tally.new(zone: Int) -> Tally { Tally { zone } }
 
-pub fn Tally.add_part(edit self, part: Part, topsoil_depth: Int) {
-  require topsoil_depth >= 0
+pub fn Tally.add_part(edit self, part: Part, layers: Layers) {
+  require layers.topsoil >= 0, layers.paving >= 0, layers.respread >= 0
   claim every column: Column {
-    @amount(column) == (old self).amount(column) + share_of(part, topsoil_depth, column)
+    @amount(column) == (old self).amount(column) + share_of(part, layers, column)
   }
 
-  @topsoil += 3 * part.shape.double_area() * topsoil_depth
+  sixfold_area = 3 * part.shape.double_area()
+  @topsoil += sixfold_area * layers.topsoil
+  @paving += sixfold_area * layers.paving
+  @respread += sixfold_area * layers.respread
   match part.work {
     :cut => @cut += part.sixfold_volume()
     :fill => @fill += part.sixfold_volume()
@@ -88,9 +103,9 @@ pub fn Tally.add_area(edit self, double_area: i128, unmeasured: i128) {
 
 // Volumes and plan areas, in whole units.
 pub data Quantities {
-  // What has to be dug out, below the topsoil.
+  // What has to be dug out, from the stripped ground down to the subgrade.
   cut: Int,
-  // What has to be brought in, from the stripped ground up.
+  // What has to be brought in, from the stripped ground up to the subgrade.
   fill: Int,
   // What's stripped from the measured area.
   topsoil: Int,
@@ -98,6 +113,10 @@ pub data Quantities {
   measured_area: Int,
   // The area that the design covers and the existing mesh doesn't.
   unmeasured_area: Int,
+  // The pavement, slab and base on the measured area.
+  paving: Int,
+  // The topsoil that's put back on the measured area.
+  respread: Int,
 }
 
 pub spec fn Quantities.figure(self, column: Column) -> Int {
@@ -105,6 +124,8 @@ pub spec fn Quantities.figure(self, column: Column) -> Int {
     :cut => @cut
     :fill => @fill
     :topsoil => @topsoil
+    :paving => @paving
+    :respread => @respread
     :measured_area => @measured_area
     :unmeasured_area => @unmeasured_area
   }
@@ -114,7 +135,8 @@ pub spec fn Quantities.figure(self, column: Column) -> Int {
 pub spec fn Column.unit(self, units: Units) -> Int {
   (square, cube) = (1_000_000 * 1_000_000, 1_000_000 * 1_000_000 * 1_000_000)
   match self {
-    :cut | :fill | :topsoil => 6 * cube * if units is :feet { 3 * 3 * 3 } else { 1 }
+    :cut | :fill | :topsoil | :paving | :respread => 6 * cube
+      * if units is :feet { 3 * 3 * 3 } else { 1 }
     :measured_area | :unmeasured_area => 2 * square
   }
 }
@@ -125,6 +147,8 @@ pub spec fn adds_up(rows: [ZoneRow], total: Quantities) -> Bool {
   rows.sum(row => row.quantities.cut) == total.cut
     and rows.sum(row => row.quantities.fill) == total.fill
     and rows.sum(row => row.quantities.topsoil) == total.topsoil
+    and rows.sum(row => row.quantities.paving) == total.paving
+    and rows.sum(row => row.quantities.respread) == total.respread
     and rows.sum(row => row.quantities.measured_area) == total.measured_area
     and rows.sum(row => row.quantities.unmeasured_area) == total.unmeasured_area
 }
@@ -141,6 +165,8 @@ pub fn round_table(tallies: [Tally], units: Units) -> (List<ZoneRow>, Quantities
   claim is_nearest(total.cut, tallies.sum(tally => tally.cut), volume_unit(units))
   claim is_nearest(total.fill, tallies.sum(tally => tally.fill), volume_unit(units))
   claim is_nearest(total.topsoil, tallies.sum(tally => tally.topsoil), volume_unit(units))
+  claim is_nearest(total.paving, tallies.sum(tally => tally.paving), volume_unit(units))
+  claim is_nearest(total.respread, tallies.sum(tally => tally.respread), volume_unit(units))
   claim is_nearest(total.measured_area, tallies.sum(tally => tally.measured_area), area_unit)
   claim is_nearest(total.unmeasured_area, tallies.sum(tally => tally.unmeasured_area), area_unit)
   claim every i, tally in tallies {
@@ -148,6 +174,8 @@ pub fn round_table(tallies: [Tally], units: Units) -> (List<ZoneRow>, Quantities
       and is_adjacent(rows[i].quantities.cut, tally.cut, volume_unit(units))
       and is_adjacent(rows[i].quantities.fill, tally.fill, volume_unit(units))
       and is_adjacent(rows[i].quantities.topsoil, tally.topsoil, volume_unit(units))
+      and is_adjacent(rows[i].quantities.paving, tally.paving, volume_unit(units))
+      and is_adjacent(rows[i].quantities.respread, tally.respread, volume_unit(units))
       and is_adjacent(rows[i].quantities.measured_area, tally.measured_area, area_unit)
       and is_adjacent(rows[i].quantities.unmeasured_area, tally.unmeasured_area, area_unit)
   }
@@ -155,6 +183,8 @@ pub fn round_table(tallies: [Tally], units: Units) -> (List<ZoneRow>, Quantities
   cut = round_column(tallies.map(tally => i128(tally.cut)), volume_unit(units))
   fill = round_column(tallies.map(tally => i128(tally.fill)), volume_unit(units))
   topsoil = round_column(tallies.map(tally => i128(tally.topsoil)), volume_unit(units))
+  paving = round_column(tallies.map(tally => i128(tally.paving)), volume_unit(units))
+  respread = round_column(tallies.map(tally => i128(tally.respread)), volume_unit(units))
   measured = round_column(tallies.map(tally => i128(tally.measured_area)), area_unit)
   unmeasured = round_column(tallies.map(tally => i128(tally.unmeasured_area)), area_unit)
 
@@ -164,6 +194,8 @@ pub fn round_table(tallies: [Tally], units: Units) -> (List<ZoneRow>, Quantities
       cut: cut.rows[i],
       fill: fill.rows[i],
       topsoil: topsoil.rows[i],
+      paving: paving.rows[i],
+      respread: respread.rows[i],
       measured_area: measured.rows[i],
       unmeasured_area: unmeasured.rows[i],
     },
@@ -175,6 +207,8 @@ pub fn round_table(tallies: [Tally], units: Units) -> (List<ZoneRow>, Quantities
       cut: cut.total,
       fill: fill.total,
       topsoil: topsoil.total,
+      paving: paving.total,
+      respread: respread.total,
       measured_area: measured.total,
       unmeasured_area: unmeasured.total,
     },

@@ -15,21 +15,44 @@ fn level_part(depth: Int) -> Part {
 
 fn worked_zone(zone: Int) -> Tally {
   var tally = Tally(zone)
-  for depth in [9, 0, -3] { tally.add_part(level_part(depth), steps_per_unit) }
+  layers = Layers {
+    topsoil: steps_per_unit,
+    paving: 3 * steps_per_unit,
+    respread: 5 * steps_per_unit,
+  }
+
+  for depth in [9, 0, -3] { tally.add_part(level_part(depth), layers) }
   tally.add_area(41 * area_unit / 2, unmeasured: 7 * area_unit)
   tally
 }
 
 test "zones that each end in a half share out their total" {
   (rows, total) = round_table([worked_zone(4), Tally(5), worked_zone(6)], :meters)
-  expect total
-    == Quantities { cut: 81, fill: 27, topsoil: 27, measured_area: 27, unmeasured_area: 14 }
+  expect total == Quantities {
+    cut: 81,
+    fill: 27,
+    topsoil: 27,
+    paving: 81,
+    respread: 135,
+    measured_area: 27,
+    unmeasured_area: 14,
+  }
+
   expect rows.map(row => (row.zone, row.quantities.cut, row.quantities.fill))
     == [(4, 41, 14), (5, 0, 0), (6, 40, 13)]
 }
 
 test "cubic feet become cubic yards before they're rounded" {
   (rows, total) = round_table([worked_zone(1), worked_zone(2)], :feet)
-  expect total == Quantities { cut: 3, fill: 1, topsoil: 1, measured_area: 27, unmeasured_area: 14 }
+  expect total == Quantities {
+    cut: 3,
+    fill: 1,
+    topsoil: 1,
+    paving: 3,
+    respread: 5,
+    measured_area: 27,
+    unmeasured_area: 14,
+  }
+
   expect rows.map(row => row.quantities.cut) == [2, 1]
 }

@@ -118,6 +118,7 @@ test "someone who walks over a rough site can tell the work from the boundaries 
   angle = each(0.0, 6.3) * rng.float()
   rotate(edit ground.vertices, angle)
   rotate(edit design.vertices, angle)
+  if each(false, true) { design.add_layers(edit rng) }
 
   // A lattice has level ground at depths of exactly 0.5 and 1.
   grade_tolerance = [0.000_002, 0.01, 0.5, 1.0][rng.below(4)]

@@ -45,7 +45,8 @@ inline cutfill::Design as_design(const cutfill::Ground &ground, size_t zones, do
 inline bool adds_up(const cutfill::Report &report) {
   using cutfill::Quantities;
   for (auto column : {&Quantities::cut, &Quantities::fill, &Quantities::topsoil,
-                      &Quantities::measured_area, &Quantities::unmeasured_area}) {
+                      &Quantities::measured_area, &Quantities::unmeasured_area,
+                      &Quantities::paving, &Quantities::respread}) {
     int64_t sum = 0;
     for (const cutfill::ZoneRow &row : report.zones) sum += row.quantities.*column;
     if (sum != report.total.*column) return false;

@@ -17,7 +17,6 @@ namespace cutfill {
 
 using Vertex = cutfill_Vertex;
 using Triangle = cutfill_Triangle;
-using DesignTriangle = cutfill_DesignTriangle;
 using Quantities = cutfill_Quantities;
 using ZoneRow = cutfill_ZoneRow;
 using Segment = cutfill_Segment;
@@ -28,6 +27,19 @@ enum class Units : cutfill_Units { meters = cutfill_Units_meters, feet = cutfill
 struct Ground {
   std::vector<Vertex> vertices;
   std::vector<Triangle> triangles;
+};
+
+// It isn't the generated struct, since that has no defaults and a caller may leave out two depths.
+struct DesignTriangle {
+  uint32_t a, b, c;
+  int64_t zone;
+  double topsoil_depth;
+  double paving_depth = 0;
+  double respread_depth = 0;
+
+  operator cutfill_DesignTriangle() const {
+    return {a, b, c, zone, topsoil_depth, paving_depth, respread_depth};
+  }
 };
 
 struct Design {
@@ -74,6 +86,12 @@ private:
     case cutfill_Problem_bad_topsoil_depth:
       return name("triangle", found.bad_topsoil_depth) +
              " has a topsoil depth that's out of range or not a number";
+    case cutfill_Problem_bad_paving_depth:
+      return name("triangle", found.bad_paving_depth) +
+             " has a paving depth that's out of range or not a number";
+    case cutfill_Problem_bad_respread_depth:
+      return name("triangle", found.bad_respread_depth) +
+             " has a respread depth that's out of range or not a number";
     case cutfill_Problem_overlap:
       return name(found.overlap.surface) + " triangles " + std::to_string(found.overlap.first) +
              " and " + std::to_string(found.overlap.second) + " overlap";
@@ -109,13 +127,15 @@ inline Report measure_with(const Ground &existing, const Design &design, Units u
   } heap{};
   heap.limit = memory_limit;
 
+  const std::vector<cutfill_DesignTriangle> triangles(design.triangles.begin(),
+                                                      design.triangles.end());
   const cutfill_Settings chosen{settings.seam_width, settings.grade_tolerance};
   cutfill_ReportOrProblem result{};
   const cutfill_TryStatus status = cutfill_TRY(
       &heap, result = cutfill_measure_with({existing.vertices.data(), existing.vertices.size()},
                                            {existing.triangles.data(), existing.triangles.size()},
                                            {design.vertices.data(), design.vertices.size()},
-                                           {design.triangles.data(), design.triangles.size()},
+                                           {triangles.data(), triangles.size()},
                                            cutfill_Units(units), &chosen));
 
   if (status == cutfill_OUT_OF_MEMORY) throw std::bad_alloc();

@@ -36,6 +36,14 @@ static void the_settings_reach_the_library() {
   }
 }
 
+static void the_depths_reach_the_library() {
+  Design paved = pad;
+  for (DesignTriangle &t : paved.triangles) t = {t.a, t.b, t.c, t.zone, 0.5, 0.75, 0.25};
+  const Report report = measure(slope, paved, Units::meters);
+  CHECK(report.total.cut == 4800 && report.total.fill == 1200 && adds_up(report));
+  CHECK(report.total.paving == 2700 && report.total.respread == 900);
+}
+
 static void feet_give_cubic_yards() {
   const Report report = measure(slope, pad, Units::feet);
   CHECK(report.total.cut == 100 && report.total.topsoil == 67);
@@ -72,6 +80,10 @@ static void a_bad_mesh_is_refused_with_its_place() {
         "design triangle 7 names a vertex that doesn't exist");
   CHECK(refusal([](Ground &, Design &d) { d.triangles[9].topsoil_depth = -1; }) ==
         "design triangle 9 has a topsoil depth that's out of range or not a number");
+  CHECK(refusal([](Ground &, Design &d) { d.triangles[9].paving_depth = 100'001; }) ==
+        "design triangle 9 has a paving depth that's out of range or not a number");
+  CHECK(refusal([](Ground &, Design &d) { d.triangles[9].respread_depth = NAN; }) ==
+        "design triangle 9 has a respread depth that's out of range or not a number");
   CHECK(refusal([](Ground &g, Design &) { g.triangles.push_back(g.triangles[3]); }) ==
         "existing triangles 3 and 98 overlap");
   CHECK(refusal([](Ground &, Design &d) {
@@ -115,6 +127,7 @@ static void threads_measure_at_once() {
 int main() {
   a_pad_on_a_slope_is_measured();
   the_settings_reach_the_library();
+  the_depths_reach_the_library();
   feet_give_cubic_yards();
   empty_meshes_are_measured();
   a_bad_mesh_is_refused_with_its_place();
