@@ -79,6 +79,21 @@ export fn measure_with(
   }
 
   claim if succeeds {
+    is_nearest(
+      result.total.fill_needed,
+      result.zones.sum(row => site.fill_needed(row.zone, settings)),
+      Column.fill.unit(units),
+    )
+      and every row in result.zones {
+        is_adjacent(
+          row.quantities.fill_needed,
+          site.fill_needed(row.zone, settings),
+          Column.fill.unit(units),
+        )
+      }
+  }
+
+  claim if succeeds {
     is_nearest(result.existing_only_area, site.existing_only_area(), area_unit)
   }
 
@@ -91,6 +106,7 @@ export fn measure_with(
           and row.quantities.topsoil == 0
           and row.quantities.paving == 0
           and row.quantities.respread == 0
+          and row.quantities.fill_needed == 0
           and row.quantities.measured_area == 0
           and is_adjacent(row.quantities.unmeasured_area, site.zone_area(row.zone), area_unit)
       }
@@ -109,7 +125,7 @@ export fn measure_with(
 
   takeoff =
     take_off(existing_vertices, existing_triangles, design_vertices, design_triangles, settings)
-  (zones, total) = round_table(takeoff.tallies, units)
+  (zones, total) = round_table(takeoff.tallies, units, takeoff.fill_factor)
   prove every column: Column {
     zones.sum(row => site.amount(row.zone, column))
       == takeoff.tallies.sum(tally => tally.amount(column))

@@ -3,7 +3,7 @@ import ./mesh { Place, TrianglePair }
 import ./parts { Work }
 import ./samples {
   Design, Ground, lone_triangle, lot_and_lawn, one_zone, patchwork, random_placing, rectangle,
-  square, the_slope, zoned,
+  rough_design, square, the_slope, zoned,
 }
 
 fn report_of(ground: Ground, design: Design, units: Units = :meters) -> Report {
@@ -29,6 +29,7 @@ const nothing_measured = Quantities {
   unmeasured_area: 0,
   paving: 0,
   respread: 0,
+  fill_needed: 0,
 }
 
 test "a level pad on a slope has equal cut and fill, however the meshes are divided or placed" {
@@ -36,16 +37,27 @@ test "a level pad on a slope has equal cut and fill, however the meshes are divi
   slope = square(x, y, 100.0, each(1, 2, 7), (east, _) => 200.0 + (east - x) / 10.0)
   pad = square(x + 20.0, y + 10.0, 60.0, each(1, 2, 5), (_, _) => 205.0)
   report = report_of(slope, one_zone(pad))
-  expect report.total
-    == Quantities { ..nothing_measured, cut: 2700, fill: 2700, measured_area: 3600 }
+  expect report.total == Quantities {
+    ..nothing_measured,
+    cut: 2700,
+    fill: 2700,
+    fill_needed: 2700,
+    measured_area: 3600,
+  }
+
   expect report.existing_only_area == 6400
 }
 
 test "topsoil is stripped first, and feet give cubic yards" {
   ground = square(0.0, 0.0, 90.0, 2, (_, _) => 100.0)
   design = one_zone(square(0.0, 0.0, 90.0, 3, (_, _) => 102.0), topsoil_depth: 0.5)
-  expect report_of(ground, design, :feet).total
-    == Quantities { ..nothing_measured, fill: 750, topsoil: 150, measured_area: 8100 }
+  expect report_of(ground, design, :feet).total == Quantities {
+    ..nothing_measured,
+    fill: 750,
+    fill_needed: 750,
+    topsoil: 150,
+    measured_area: 8100,
+  }
 }
 
 test "ground that only one mesh covers is unmeasured, and has no volume" {
@@ -152,7 +164,7 @@ test "pads may overlap by the seam width that's given, and no more" {
   report = pads_report(99.99, Settings { seam_width: 0.02 })
   expect report.zones.map(row => row.quantities) == [
     Quantities { ..nothing_measured, cut: 1000, measured_area: 10_000 },
-    Quantities { ..nothing_measured, fill: 1000, measured_area: 10_001 },
+    Quantities { ..nothing_measured, fill: 1000, fill_needed: 1000, measured_area: 10_001 },
   ]
   expect report.has_one_line(100.0, :cut, :fill)
 }
@@ -162,8 +174,13 @@ test "a wall is found across a crack of the seam width that's given, and no more
   expect pads_report(100.01, narrow).boundaries == []
   expect pads_report(100.01, wide).has_one_line(100.0, :cut, :fill)
   expect pads_report(100.03, wide).boundaries == []
-  expect pads_report(100.01, each(narrow, wide)).total
-    == Quantities { ..nothing_measured, cut: 1000, fill: 1000, measured_area: 19_999 }
+  expect pads_report(100.01, each(narrow, wide)).total == Quantities {
+    ..nothing_measured,
+    cut: 1000,
+    fill: 1000,
+    fill_needed: 1000,
+    measured_area: 19_999,
+  }
 }
 
 test "a crack or an overlap of exactly the seam width is a seam" {
@@ -215,7 +232,7 @@ test "ground that's exactly at the tolerance is on grade, and all of its earth s
     == Report { ..exact, boundaries: [] }
 }
 
-test "neither setting changes any figure in the table" (seed: u32) {
+test "neither the seam width nor the tolerance changes any figure in the table" (seed: u32) {
   var rng = random.new(seed)
   var ground = patchwork(edit rng), proposed = patchwork(edit rng)
   placing = random_placing(edit rng)
@@ -234,11 +251,11 @@ fn Report.along(self, x: F64) -> Report {
 }
 
 test "cut and fill run to the subgrade, under the paving and the respread" {
-  report = report_of(the_slope(each(1, 5)), lot_and_lawn())
+  report = report_with(the_slope(each(1, 5)), lot_and_lawn(), Settings { fill_factor: 1.2 })
   zone = Quantities { ..nothing_measured, topsoil: 300, measured_area: 600 }
   expect report.zones.map(row => row.quantities) == [
     Quantities { ..zone, cut: 900, paving: 300 },
-    Quantities { ..zone, cut: 6, fill: 486, respread: 120 },
+    Quantities { ..zone, cut: 6, fill: 486, fill_needed: 583, respread: 120 },
   ]
   expect report.has_one_line(30.0, :cut, :fill) and report.along(22.0) == report
 }
@@ -262,7 +279,7 @@ test "a change in paving or respread is a boundary, and neither counts on unmeas
 
   expect report.zones.map(row => row.quantities) == [
     Quantities { ..zone, cut: 135 * halves, paving: 210 * halves },
-    Quantities { ..zone, fill: 30 * halves, respread: 45 * halves },
+    Quantities { ..zone, fill: 30 * halves, fill_needed: 30 * halves, respread: 45 * halves },
   ]
   expect report.has_one_line(north, :cut, east) and report.along(90.0) == report
 }
@@ -276,13 +293,59 @@ test "topsoil that's put back as it was leaves no earthwork, and more of it has 
   expect report.boundaries == []
 }
 
+test "fill needed is rounded as a column, from the unrounded fill" {
+  var design = Design {}
+  for zone in 1..=3 {
+    west = 10.0 * F64(zone - 1)
+    design = design.and_zone(zone, rectangle((west, west + 10.0), (0.0, 1.0), 1, _ => 1.0))
+  }
+
+  ground = rectangle((0.0, 30.0), (0.0, 1.0), 1, _ => 0.0)
+  report = report_with(ground, design, Settings { fill_factor: 1.04 })
+  expect report.zones.map(row => (row.quantities.fill, row.quantities.fill_needed))
+    == [(10, 11), (10, 10), (10, 10)]
+  expect report.total.fill_needed == 31
+
+  // This fill is 0.3, which rounds to none.
+  shallow = one_zone(rectangle((0.0, 30.0), (0.0, 1.0), 1, _ => 0.01))
+  total = report_with(ground, shallow, Settings { fill_factor: 2.0 }).total
+  expect total.fill == 0 and total.fill_needed == 1
+}
+
+test "a factor with endless decimals is right to the unit on a large fill" {
+  ground = square(0.0, 0.0, 10_000.0, 1, (_, _) => 0.0)
+  design = one_zone(square(0.0, 0.0, 10_000.0, 1, (_, _) => 8.5))
+  expect report_with(ground, design, Settings { fill_factor: 1.0 / 0.85 }).total.fill_needed
+    == 1_000_000_000
+}
+
+fn Report.columns_but_fill_needed(self) -> List<Quantities> {
+  (@zones.map(row => row.quantities) + [@total]).map(q => Quantities { ..q, fill_needed: 0 })
+}
+
+test "the fill factor changes no other column, and no boundary" (seed: u32) {
+  var rng = random.new(seed)
+  ground = patchwork(edit rng)
+  var design = rough_design(edit rng, :scattered, hole_odds: 6)
+  design.add_layers(edit rng)
+
+  plain = report_of(ground, design)
+  shrunk = report_with(ground, design, Settings { fill_factor: 0.5 + 1.5 * rng.float() })
+  expect shrunk.columns_but_fill_needed() == plain.columns_but_fill_needed()
+  expect shrunk.boundaries == plain.boundaries
+  expect plain.zones.all(row => row.quantities.fill_needed == row.quantities.fill)
+}
+
 test "a setting that's out of range or not a number is refused by name" {
   expect barely_tilted_report(Settings { seam_width: each(0.002, 0.1) }) succeeds
   expect barely_tilted_report(Settings { grade_tolerance: each(0.0, 1.0) }) succeeds
+  expect barely_tilted_report(Settings { fill_factor: each(0.5, 2.0) }) succeeds
 
-  (seam_width, grade_tolerance) = each((0.0019, -0.01), (0.11, 1.01), (F64.nan(), F64.nan()))
+  (seam_width, grade_tolerance, fill_factor) =
+    each((0.0019, -0.01, 0.49), (0.11, 1.01, 2.01), (F64.nan(), F64.nan(), F64.nan()))
   expect barely_tilted_report(Settings { seam_width }) fails :bad_seam_width
   expect barely_tilted_report(Settings { grade_tolerance }) fails :bad_grade_tolerance
+  expect barely_tilted_report(Settings { fill_factor }) fails :bad_fill_factor
 }
 
 test "a problem names the mesh that has it" {
@@ -298,8 +361,9 @@ test "the largest design can be filled from the lowest ground, and a larger one 
     .and_zone(1, square(0.0, 0.0, 3_000_000.0, 1, (_, _) => 100_000.0), 100_000.0)
     .and_zone(1, square(-1_000_000.0, 0.0, 1_000_000.0, 1, (_, _) => 100_000.0), 100_000.0)
 
-  report = report_of(ground, design)
+  report = report_with(ground, design, Settings { fill_factor: 2.0 })
   expect report.total.fill == 3_000_000_000_000_000_000
+  expect report.total.fill_needed == 6_000_000_000_000_000_000
   expect report.total.topsoil == 1_000_000_000_000_000_000
   expect report.existing_only_area == 39_990_000_000_000_000
 

@@ -73,6 +73,8 @@ pub type Problem =
   | bad_paving_depth(Place)
   // This triangle's respread depth is negative, out of range or NaN.
   | bad_respread_depth(Place)
+  // The fill factor is out of range or NaN.
+  | bad_fill_factor
 
 // A triangle on the grid. Its corners run counterclockwise, and edge i goes from corner i to the
 // next. Heights are in grid steps too.

@@ -1,11 +1,12 @@
-// What the caller can choose, to suit how its files were rounded.
+// What the caller can choose, to suit its soil and how its files were rounded.
 
 import ./mesh { Problem, in_steps, to_steps }
+import ./shrinkage { FillFactor, in_trillionths }
 
 // This suits files with three decimal places.
 export const default_seam_width = 0.002
 
-// Both are in the meshes' unit, and neither changes a quantity.
+// The first two are in the meshes' unit, and change no quantity.
 pub data Settings {
   // Where two patches of one mesh are joined without sharing their vertices, rounding leaves a
   // crack or an overlap. One of up to this width counts as a join. It's from 0.002 to 0.1.
@@ -13,31 +14,38 @@ pub data Settings {
   // For boundaries, ground is on grade wherever the stripped ground is within this much of the
   // subgrade. It's from 0 to 1.
   grade_tolerance: F64 = 0.0,
+  // How much cut makes one unit of fill. It's from 0.5 to 2, and changes no column but fill needed.
+  fill_factor: F64 = 1.0,
 }
 
 spec fn Settings.has_fair_seam_width(self) -> Bool { 0.002 <= @seam_width <= 0.1 }
 spec fn Settings.has_fair_grade_tolerance(self) -> Bool { 0.0 <= @grade_tolerance <= 1.0 }
+spec fn Settings.has_fair_fill_factor(self) -> Bool { 0.5 <= @fill_factor <= 2.0 }
 
 pub spec fn Settings.are_fair(self) -> Bool {
-  @has_fair_seam_width() and @has_fair_grade_tolerance()
+  @has_fair_seam_width() and @has_fair_grade_tolerance() and @has_fair_fill_factor()
 }
 
 // Says that a problem names a setting that's out of range or not a number.
 pub spec fn Settings.has_fault(self, problem: Problem) -> Bool {
   (problem is :bad_seam_width and not @has_fair_seam_width())
     or (problem is :bad_grade_tolerance and not @has_fair_grade_tolerance())
+    or (problem is :bad_fill_factor and not @has_fair_fill_factor())
 }
 
-// Returns the seam width and the grade tolerance, in grid steps.
-pub fn Settings.read(self) -> (Int, Int) fails Problem {
+// Returns the seam width and the grade tolerance in grid steps, and the fill factor.
+pub fn Settings.read(self) -> (Int, Int, FillFactor) fails Problem {
   claim succeeds == @are_fair()
   claim if succeeds {
-    result == (in_steps(@seam_width), in_steps(@grade_tolerance))
+    result.0 == in_steps(@seam_width)
+      and result.1 == in_steps(@grade_tolerance)
+      and result.2.trillionths == in_trillionths(@fill_factor)
   }
 
   claim if fails problem { @has_fault(problem) }
 
   if not 0.002 <= @seam_width <= 0.1 { fail :bad_seam_width }
   if not 0.0 <= @grade_tolerance <= 1.0 { fail :bad_grade_tolerance }
-  (to_steps(@seam_width), to_steps(@grade_tolerance))
+  if not 0.5 <= @fill_factor <= 2.0 { fail :bad_fill_factor }
+  (to_steps(@seam_width), to_steps(@grade_tolerance), FillFactor(@fill_factor))
 }

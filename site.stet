@@ -14,6 +14,7 @@ import ./overlay { overlap }
 import ./parts { Part, split }
 import ./polygon { Polygon, enclosed }
 import ./settings { Settings }
+import ./shrinkage { FillFactor, in_trillionths, needed }
 import ./tally { Column, Tally, area_unit, share_of }
 
 // What the overlay finds, before any rounding.
@@ -23,6 +24,7 @@ pub data Takeoff {
   // Twice the area that only the existing mesh covers, in grid steps.
   existing_only_area: i128,
   boundaries: List<Segment>,
+  fill_factor: FillFactor,
 }
 
 pub fn take_off(
@@ -48,8 +50,11 @@ pub fn take_off(
   }
 
   claim if succeeds { result.existing_only_area == site.existing_only_area() }
+  claim if succeeds {
+    result.fill_factor.trillionths == in_trillionths(settings.fill_factor)
+  }
 
-  (seam_width, grade_tolerance) = settings.read()
+  (seam_width, grade_tolerance, fill_factor) = settings.read()
   existing = Mesh.read(:existing, existing_vertices, existing_triangles, seam_width)
   design = Mesh.read(:design, design_vertices, design_triangles.map(t => t.corners()), seam_width)
   layers = read_layers(design_triangles)
@@ -120,6 +125,7 @@ pub fn take_off(
     tallies: in_order(zones, design_triangles),
     existing_only_area,
     boundaries: boundaries.finish(seam_width),
+    fill_factor,
   }
 }
 

@@ -57,6 +57,11 @@ pub spec fn Site.amount(self, zone: Int, column: Column) -> Int {
   @design().sum(facet => @in_zone(facet, zone, column))
 }
 
+// A zone's exact fill, times the fill factor.
+pub spec fn Site.fill_needed(self, zone: Int, settings: Settings) -> Int {
+  needed(@amount(zone, :fill), in_trillionths(settings.fill_factor))
+}
+
 spec fn Site.in_zone(self, facet: Facet, zone: Int, column: Column) -> Int {
   triangle = @design_triangles.get(facet.index) else return 0
   if triangle.zone != zone { return 0 }

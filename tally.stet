@@ -5,6 +5,7 @@ import ./mesh { Layers }
 import ./parts { Part }
 import ./polygon { enclosed }
 import ./rounding { is_adjacent, is_nearest, round_column }
+import ./shrinkage { FillFactor, needed }
 
 // What the meshes are measured in, which decides what's reported.
 pub type Units =
@@ -47,6 +48,7 @@ pub type Tally {
       and @respread == old @respread
   }
 
+// The columns that are measured. Fill needed is worked out from fill.
 pub type Column = cut | fill | topsoil | paving | respread | measured_area | unmeasured_area
 
 pub spec fn Tally.amount(self, column: Column) -> Int {
@@ -117,6 +119,8 @@ pub data Quantities {
   paving: Int,
   // The topsoil that's put back on the measured area.
   respread: Int,
+  // The cut that it takes to make the fill, which is the unrounded fill times the fill factor.
+  fill_needed: Int,
 }
 
 pub spec fn Quantities.figure(self, column: Column) -> Int {
@@ -149,12 +153,17 @@ pub spec fn adds_up(rows: [ZoneRow], total: Quantities) -> Bool {
     and rows.sum(row => row.quantities.topsoil) == total.topsoil
     and rows.sum(row => row.quantities.paving) == total.paving
     and rows.sum(row => row.quantities.respread) == total.respread
+    and rows.sum(row => row.quantities.fill_needed) == total.fill_needed
     and rows.sum(row => row.quantities.measured_area) == total.measured_area
     and rows.sum(row => row.quantities.unmeasured_area) == total.unmeasured_area
 }
 
 // Returns a row for each tally, and the site's totals.
-pub fn round_table(tallies: [Tally], units: Units) -> (List<ZoneRow>, Quantities) {
+pub fn round_table(
+  tallies: [Tally],
+  units: Units,
+  factor: FillFactor,
+) -> (List<ZoneRow>, Quantities) {
   spec rows = result.0
   spec total = result.1
   claim adds_up(rows, total)
@@ -167,6 +176,11 @@ pub fn round_table(tallies: [Tally], units: Units) -> (List<ZoneRow>, Quantities
   claim is_nearest(total.topsoil, tallies.sum(tally => tally.topsoil), volume_unit(units))
   claim is_nearest(total.paving, tallies.sum(tally => tally.paving), volume_unit(units))
   claim is_nearest(total.respread, tallies.sum(tally => tally.respread), volume_unit(units))
+  claim is_nearest(
+    total.fill_needed,
+    tallies.sum(tally => needed(tally.fill, factor.trillionths)),
+    volume_unit(units),
+  )
   claim is_nearest(total.measured_area, tallies.sum(tally => tally.measured_area), area_unit)
   claim is_nearest(total.unmeasured_area, tallies.sum(tally => tally.unmeasured_area), area_unit)
   claim every i, tally in tallies {
@@ -176,6 +190,11 @@ pub fn round_table(tallies: [Tally], units: Units) -> (List<ZoneRow>, Quantities
       and is_adjacent(rows[i].quantities.topsoil, tally.topsoil, volume_unit(units))
       and is_adjacent(rows[i].quantities.paving, tally.paving, volume_unit(units))
       and is_adjacent(rows[i].quantities.respread, tally.respread, volume_unit(units))
+      and is_adjacent(
+        rows[i].quantities.fill_needed,
+        needed(tally.fill, factor.trillionths),
+        volume_unit(units),
+      )
       and is_adjacent(rows[i].quantities.measured_area, tally.measured_area, area_unit)
       and is_adjacent(rows[i].quantities.unmeasured_area, tally.unmeasured_area, area_unit)
   }
@@ -185,6 +204,8 @@ pub fn round_table(tallies: [Tally], units: Units) -> (List<ZoneRow>, Quantities
   topsoil = round_column(tallies.map(tally => i128(tally.topsoil)), volume_unit(units))
   paving = round_column(tallies.map(tally => i128(tally.paving)), volume_unit(units))
   respread = round_column(tallies.map(tally => i128(tally.respread)), volume_unit(units))
+  fill_needed =
+    round_column(tallies.map(tally => factor.needed_for(tally.fill)), volume_unit(units))
   measured = round_column(tallies.map(tally => i128(tally.measured_area)), area_unit)
   unmeasured = round_column(tallies.map(tally => i128(tally.unmeasured_area)), area_unit)
 
@@ -196,6 +217,7 @@ pub fn round_table(tallies: [Tally], units: Units) -> (List<ZoneRow>, Quantities
       topsoil: topsoil.rows[i],
       paving: paving.rows[i],
       respread: respread.rows[i],
+      fill_needed: fill_needed.rows[i],
       measured_area: measured.rows[i],
       unmeasured_area: unmeasured.rows[i],
     },
@@ -209,6 +231,7 @@ pub fn round_table(tallies: [Tally], units: Units) -> (List<ZoneRow>, Quantities
       topsoil: topsoil.total,
       paving: paving.total,
       respread: respread.total,
+      fill_needed: fill_needed.total,
       measured_area: measured.total,
       unmeasured_area: unmeasured.total,
     },

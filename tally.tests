@@ -27,13 +27,14 @@ fn worked_zone(zone: Int) -> Tally {
 }
 
 test "zones that each end in a half share out their total" {
-  (rows, total) = round_table([worked_zone(4), Tally(5), worked_zone(6)], :meters)
+  (rows, total) = round_table([worked_zone(4), Tally(5), worked_zone(6)], :meters, FillFactor(1.5))
   expect total == Quantities {
     cut: 81,
     fill: 27,
     topsoil: 27,
     paving: 81,
     respread: 135,
+    fill_needed: 41,
     measured_area: 27,
     unmeasured_area: 14,
   }
@@ -43,13 +44,14 @@ test "zones that each end in a half share out their total" {
 }
 
 test "cubic feet become cubic yards before they're rounded" {
-  (rows, total) = round_table([worked_zone(1), worked_zone(2)], :feet)
+  (rows, total) = round_table([worked_zone(1), worked_zone(2)], :feet, FillFactor(2.0))
   expect total == Quantities {
     cut: 3,
     fill: 1,
     topsoil: 1,
     paving: 3,
     respread: 5,
+    fill_needed: 2,
     measured_area: 27,
     unmeasured_area: 14,
   }

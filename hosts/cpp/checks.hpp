@@ -46,7 +46,7 @@ inline bool adds_up(const cutfill::Report &report) {
   using cutfill::Quantities;
   for (auto column : {&Quantities::cut, &Quantities::fill, &Quantities::topsoil,
                       &Quantities::measured_area, &Quantities::unmeasured_area,
-                      &Quantities::paving, &Quantities::respread}) {
+                      &Quantities::paving, &Quantities::respread, &Quantities::fill_needed}) {
     int64_t sum = 0;
     for (const cutfill::ZoneRow &row : report.zones) sum += row.quantities.*column;
     if (sum != report.total.*column) return false;

@@ -47,10 +47,12 @@ struct Design {
   std::vector<DesignTriangle> triangles;
 };
 
-// Both are in the meshes' unit. README.md says which values suit which files.
+// The first two are in the meshes' unit. README.md says which values suit which files.
 struct Settings {
   double seam_width = cutfill_default_seam_width;
   double grade_tolerance = 0;
+  // How much cut makes one unit of fill.
+  double fill_factor = 1;
 };
 
 struct Report {
@@ -101,6 +103,8 @@ private:
       return "the seam width is out of range or not a number";
     case cutfill_Problem_bad_grade_tolerance:
       return "the grade tolerance is out of range or not a number";
+    case cutfill_Problem_bad_fill_factor:
+      return "the fill factor is out of range or not a number";
     }
 
     throw std::logic_error("cutfill.hpp is older than the library");
@@ -129,7 +133,8 @@ inline Report measure_with(const Ground &existing, const Design &design, Units u
 
   const std::vector<cutfill_DesignTriangle> triangles(design.triangles.begin(),
                                                       design.triangles.end());
-  const cutfill_Settings chosen{settings.seam_width, settings.grade_tolerance};
+  const cutfill_Settings chosen{settings.seam_width, settings.grade_tolerance,
+                                settings.fill_factor};
   cutfill_ReportOrProblem result{};
   const cutfill_TryStatus status = cutfill_TRY(
       &heap, result = cutfill_measure_with({existing.vertices.data(), existing.vertices.size()},
@@ -142,7 +147,8 @@ inline Report measure_with(const Ground &existing, const Design &design, Units u
   if (status != cutfill_RETURNED) throw std::runtime_error(cutfill_stopped());
   if (result.kind == cutfill_ReportOrProblem_failed) {
     const auto kind = result.failed.kind;
-    if (kind == cutfill_Problem_bad_seam_width || kind == cutfill_Problem_bad_grade_tolerance) {
+    if (kind == cutfill_Problem_bad_seam_width || kind == cutfill_Problem_bad_grade_tolerance ||
+        kind == cutfill_Problem_bad_fill_factor) {
       throw BadSetting(result.failed);
     }
 

@@ -31,6 +31,8 @@ static void a_pad_on_a_slope_is_measured() {
 static void the_settings_reach_the_library() {
   const Report report = measure_with(slope, pad, Units::meters, {0.02, 0.1});
   CHECK(report.total.cut == 2700 && report.total.fill == 2700 && !report.boundaries.empty());
+  CHECK(report.total.fill_needed == 2700);
+  CHECK(measure_with(slope, pad, Units::meters, {0.02, 0.1, 1.2}).total.fill_needed == 3240);
   for (const Segment &segment : report.boundaries) {
     CHECK(std::abs(segment.from.x - (segment.left == cutfill_Work_cut ? 1 : -1)) < 1e-4);
   }
@@ -104,6 +106,11 @@ static void a_bad_setting_is_refused_by_name() {
 
   for (double tolerance : {-0.01, 1.01, double(NAN)}) {
     CHECK(refusal_of({0.002, tolerance}) == "the grade tolerance is out of range or not a number");
+  }
+
+  CHECK(refusal_of({0.002, 0, 0.5}) == "" && refusal_of({0.002, 0, 2}) == "");
+  for (double factor : {0.49, 2.01, double(NAN)}) {
+    CHECK(refusal_of({0.002, 0, factor}) == "the fill factor is out of range or not a number");
   }
 }
 
