@@ -1,6 +1,7 @@
 // Measures cut and fill between an existing and a proposed ground surface.
 
 import ./boundary { Segment }
+import ./haul { Haul }
 import ./mesh { DesignTriangle, Problem, Triangle, Vertex }
 import ./rounding { is_adjacent, is_nearest, round_nearest }
 import ./settings { Settings }
@@ -16,6 +17,10 @@ pub data Report {
   existing_only_area: Int,
   // Where cut, fill and ground that's on grade meet each other, in no particular order.
   boundaries: List<Segment>,
+  // What's left between the totals of cut and fill needed.
+  earth_haul: Haul,
+  // What's left between the totals of topsoil and respread. It's never traded for earth.
+  topsoil_haul: Haul,
 }
 
 // Calls `measure_with`, with the default settings.
@@ -58,6 +63,10 @@ export fn measure_with(
   }
 
   claim if succeeds { adds_up(result.zones, result.total) }
+  claim if succeeds {
+    result.earth_haul.settles(result.total.cut, result.total.fill_needed)
+      and result.topsoil_haul.settles(result.total.topsoil, result.total.respread)
+  }
 
   // Each total is the nearest whole number to its exact amount, and each zone's figure is its own
   // rounded up or down.
@@ -137,5 +146,7 @@ export fn measure_with(
     total,
     existing_only_area: round_nearest(takeoff.existing_only_area, area_unit),
     boundaries: take takeoff.boundaries,
+    earth_haul: Haul(total.cut, total.fill_needed),
+    topsoil_haul: Haul(total.topsoil, total.respread),
   }
 }

@@ -32,6 +32,9 @@ const nothing_measured = Quantities {
   fill_needed: 0,
 }
 
+fn importing(imported: Int) -> Haul { Haul { imported, exported: 0 } }
+fn exporting(exported: Int) -> Haul { Haul { imported: 0, exported } }
+
 test "a level pad on a slope has equal cut and fill, however the meshes are divided or placed" {
   (x, y) = each((0.0, 0.0), (32_612_345.678, -5_432_109.876))
   slope = square(x, y, 100.0, each(1, 2, 7), (east, _) => 200.0 + (east - x) / 10.0)
@@ -258,6 +261,7 @@ test "cut and fill run to the subgrade, under the paving and the respread" {
     Quantities { ..zone, cut: 6, fill: 486, fill_needed: 583, respread: 120 },
   ]
   expect report.has_one_line(30.0, :cut, :fill) and report.along(22.0) == report
+  expect report.earth_haul == exporting(323) and report.topsoil_haul == exporting(480)
 }
 
 test "a change in paving or respread is a boundary, and neither counts on unmeasured ground" {
@@ -282,6 +286,8 @@ test "a change in paving or respread is a boundary, and neither counts on unmeas
     Quantities { ..zone, fill: 30 * halves, fill_needed: 30 * halves, respread: 45 * halves },
   ]
   expect report.has_one_line(north, :cut, east) and report.along(90.0) == report
+  expect report.earth_haul == exporting(105 * halves)
+  expect report.topsoil_haul == importing(45 * halves)
 }
 
 test "topsoil that's put back as it was leaves no earthwork, and more of it has to be dug for" {
@@ -290,6 +296,7 @@ test "topsoil that's put back as it was leaves no earthwork, and more of it has 
   report = report_of(the_slope(), design)
   expect report.total
     == Quantities { ..nothing_measured, cut, topsoil: 180, respread: put_back, measured_area: 1200 }
+  expect report.earth_haul == exporting(cut) and report.topsoil_haul == importing(put_back - 180)
   expect report.boundaries == []
 }
 
@@ -304,12 +311,19 @@ test "fill needed is rounded as a column, from the unrounded fill" {
   report = report_with(ground, design, Settings { fill_factor: 1.04 })
   expect report.zones.map(row => (row.quantities.fill, row.quantities.fill_needed))
     == [(10, 11), (10, 10), (10, 10)]
-  expect report.total.fill_needed == 31
+  expect report.total.fill_needed == 31 and report.earth_haul == importing(31)
 
   // This fill is 0.3, which rounds to none.
   shallow = one_zone(rectangle((0.0, 30.0), (0.0, 1.0), 1, _ => 0.01))
   total = report_with(ground, shallow, Settings { fill_factor: 2.0 }).total
   expect total.fill == 0 and total.fill_needed == 1
+}
+
+test "the haul comes from the whole-unit totals" {
+  // The cut is 1.4 and the fill is 1.6.
+  design = one_zone(square(0.0, 0.0, 1.0, 1, (_, _) => -1.4))
+    .and_zone(2, square(1.0, 0.0, 1.0, 1, (_, _) => 1.6))
+  expect report_of(square(0.0, 0.0, 2.0, 1, (_, _) => 0.0), design).earth_haul == importing(1)
 }
 
 test "a factor with endless decimals is right to the unit on a large fill" {

@@ -20,6 +20,7 @@ using Triangle = cutfill_Triangle;
 using Quantities = cutfill_Quantities;
 using ZoneRow = cutfill_ZoneRow;
 using Segment = cutfill_Segment;
+using Haul = cutfill_Haul;
 
 // Meshes in meters give cubic and square meters. Meshes in feet give cubic yards and square feet.
 enum class Units : cutfill_Units { meters = cutfill_Units_meters, feet = cutfill_Units_feet };
@@ -60,6 +61,8 @@ struct Report {
   Quantities total;
   int64_t existing_only_area;
   std::vector<Segment> boundaries;
+  Haul earth_haul{};
+  Haul topsoil_haul{};
 };
 
 // A call was refused. `problem` has the positions, for a program that shows the fault on a drawing.
@@ -159,7 +162,9 @@ inline Report measure_with(const Ground &existing, const Design &design, Units u
   return {{report.zones.data, report.zones.data + report.zones.size},
           report.total,
           report.existing_only_area,
-          {report.boundaries.data, report.boundaries.data + report.boundaries.size}};
+          {report.boundaries.data, report.boundaries.data + report.boundaries.size},
+          report.earth_haul,
+          report.topsoil_haul};
 }
 
 // Measures with the default settings.

@@ -44,6 +44,8 @@ static void the_depths_reach_the_library() {
   const Report report = measure(slope, paved, Units::meters);
   CHECK(report.total.cut == 4800 && report.total.fill == 1200 && adds_up(report));
   CHECK(report.total.paving == 2700 && report.total.respread == 900);
+  CHECK(report.earth_haul.exported == 3600 && report.earth_haul.imported == 0);
+  CHECK(report.topsoil_haul.exported == 900 && report.topsoil_haul.imported == 0);
 }
 
 static void feet_give_cubic_yards() {
