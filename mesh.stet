@@ -75,6 +75,10 @@ pub type Problem =
   | bad_respread_depth(Place)
   // The fill factor is out of range or NaN.
   | bad_fill_factor
+  // The limit on a raise is out of range or NaN.
+  | bad_limit
+  // No design triangle has this zone, which was named to move.
+  | unknown_zone(Int)
 
 // A triangle on the grid. Its corners run counterclockwise, and edge i goes from corner i to the
 // next. Heights are in grid steps too.

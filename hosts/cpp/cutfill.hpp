@@ -108,6 +108,10 @@ private:
       return "the grade tolerance is out of range or not a number";
     case cutfill_Problem_bad_fill_factor:
       return "the fill factor is out of range or not a number";
+    case cutfill_Problem_bad_limit:
+      return "the limit is out of range or not a number";
+    case cutfill_Problem_unknown_zone:
+      return "no design triangle has zone " + std::to_string(found.unknown_zone);
     }
 
     throw std::logic_error("cutfill.hpp is older than the library");

@@ -1,0 +1,44 @@
+// Which zones a caller lets move, and how far.
+
+import ./mesh { DesignTriangle, Problem, to_steps }
+
+pub const steps_per_hundredth = 10_000
+
+// The limit is in the meshes' unit. By default nothing moves.
+pub data Leeway { zones: [Int] = [], limit: F64 = 0.0 }
+
+spec fn Leeway.has_fair_limit(self) -> Bool { 0.0 <= @limit <= 100.0 }
+
+spec fn is_named(zone: Int, triangles: [DesignTriangle]) -> Bool {
+  triangles.any(triangle => triangle.zone == zone)
+}
+
+pub spec fn Leeway.is_fair(self, triangles: [DesignTriangle]) -> Bool {
+  @has_fair_limit() and every zone in @zones { is_named(zone, triangles) }
+}
+
+// Says that a problem names a limit that's out of range, or a zone to move that isn't there.
+pub spec fn Leeway.has_fault(self, problem: Problem, triangles: [DesignTriangle]) -> Bool {
+  (problem is :bad_limit and not @has_fair_limit())
+    or (problem is :unknown_zone(zone) and @zones.has(zone) and not is_named(zone, triangles))
+}
+
+// Returns the most hundredths that the zones may move, either way.
+pub fn Leeway.read(self, triangles: [DesignTriangle]) -> Int fails Problem {
+  claim succeeds == @is_fair(triangles)
+  claim if fails problem { @has_fault(problem, triangles) }
+  claim if succeeds { 0 <= result <= 10_000 }
+  claim if succeeds { as_length(result) <= @limit < as_length(result + 1) }
+
+  if not 0.0 <= @limit <= 100.0 { fail :bad_limit }
+  if not @zones.is_empty() {
+    known = Set.of(triangles.map(triangle => triangle.zone))
+    if @zones.first_where(zone => not known.has(zone)) is some(zone) { fail :unknown_zone(zone) }
+  }
+
+  // Multiplying by 100 and rounding down would take a limit of 0.29 for 0.28.
+  reach = to_steps(@limit) / steps_per_hundredth
+  if as_length(reach) <= @limit { reach } else { reach - 1 }
+}
+
+pub fn as_length(hundredths: Int) -> F64 { F64(hundredths) / 100.0 }
