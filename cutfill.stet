@@ -2,10 +2,11 @@
 
 import ./boundary { Segment }
 import ./haul { Haul }
+import ./leeway { Leeway, as_length }
 import ./mesh { DesignTriangle, Problem, Triangle, Vertex }
 import ./rounding { is_adjacent, is_nearest, round_nearest }
 import ./settings { Settings }
-import ./site { Site, lists_zones, take_off }
+import ./site { Site, Takeoff, lists_zones, take_off }
 import ./tally { Column, Quantities, Units, ZoneRow, adds_up, area_unit, round_table }
 
 pub data Report {
@@ -21,6 +22,13 @@ pub data Report {
   earth_haul: Haul,
   // What's left between the totals of topsoil and respread. It's never traded for earth.
   topsoil_haul: Haul,
+}
+
+pub data Balanced {
+  // How far the named zones were moved up, in the meshes' unit. It's a whole number of hundredths.
+  raise: F64,
+  // What measuring the design gives once they have been.
+  report: Report,
 }
 
 // Calls `measure_with`, with the default settings.
@@ -134,13 +142,30 @@ export fn measure_with(
 
   takeoff =
     take_off(existing_vertices, existing_triangles, design_vertices, design_triangles, settings)
-  (zones, total) = round_table(takeoff.tallies, units, takeoff.fill_factor)
-  prove every column: Column {
-    zones.sum(row => site.amount(row.zone, column))
-      == takeoff.tallies.sum(tally => tally.amount(column))
-  }
+  write_up(takeoff, units)
+}
 
-  prove zones.map(row => row.zone) == takeoff.tallies.map(tally => tally.zone)
+// Moves some zones straight up or down, by no more than `limit`, to bring the site's cut and fill
+// needed as close as they can be. The limit is from 0 to 100, in the meshes' unit.
+export fn balance(
+  existing_vertices: [Vertex],
+  existing_triangles: [Triangle],
+  design_vertices: [Vertex],
+  design_triangles: [DesignTriangle],
+  units: Units,
+  settings: Settings,
+  moving_zones: [Int],
+  limit: F64,
+) -> Balanced fails Problem {
+  leeway = Leeway { zones: moving_zones, limit }
+  takeoff = take_off(
+    existing_vertices, existing_triangles, design_vertices, design_triangles, settings, leeway,
+  )
+  Balanced { raise: as_length(takeoff.raise), report: write_up(takeoff, units) }
+}
+
+fn write_up(take takeoff: Takeoff, units: Units) -> Report {
+  (zones, total) = round_table(takeoff.tallies, units, takeoff.fill_factor)
   Report {
     zones,
     total,

@@ -3,7 +3,7 @@ import ./mesh { Place, TrianglePair }
 import ./parts { Work }
 import ./samples {
   Design, Ground, lone_triangle, lot_and_lawn, one_zone, patchwork, random_placing, rectangle,
-  rough_design, square, the_slope, zoned,
+  rotate, rough_design, square, the_slope, zoned,
 }
 
 fn report_of(ground: Ground, design: Design, units: Units = :meters) -> Report {
@@ -438,4 +438,124 @@ test "a scribbled site is measured or refused, and never stops the call" (seed: 
   }
 
   expect measured > 30
+}
+
+fn balanced(
+  ground: Ground,
+  design: Design,
+  zones: [Int],
+  limit: F64 = 2.0,
+  fill_factor: F64 = 1.0,
+) -> Balanced {
+  settings = Settings { fill_factor }
+  balance(
+    ground.vertices, ground.triangles, design.vertices, design.triangles, :meters, settings, zones,
+    limit,
+  )
+}
+
+fn level_over_slope(height: F64, cells: Int = 1) -> Design {
+  one_zone(rectangle((0.0, 40.0), (0.0, 30.0), cells, _ => height), topsoil_depth: 0.5)
+}
+
+test "a pad is lowered to make up for fill that shrinks, as far as the limit allows" {
+  (ground, design) = (the_slope(each(1, 4)), level_over_slope(9.5, each(1, 5)))
+  even = balanced(ground, design, [1])
+  expect even.raise == 0.0 and even.report.total.cut == 600 and even.report.total.fill == 600
+
+  Balanced { raise, report } = balanced(ground, design, [1], fill_factor: 1.44)
+  expect raise == -0.18 and report.earth_haul == importing(2)
+  expect (report.total.cut, report.total.fill, report.total.fill_needed) == (713, 497, 715)
+  expect report.has_one_line(30.0, :cut, :fill) and report.along(21.8) == report
+
+  held = balanced(ground, design, [1], limit: 0.125, fill_factor: 1.44)
+  total = held.report.total
+  expect held.raise == -0.12 and held.report.earth_haul == importing(89)
+  expect (total.cut, total.fill, total.fill_needed) == (674, 530, 763)
+}
+
+test "a zone moves away from one that shares its vertices, and only once if it's named twice" {
+  zones: List<Int> = if each(true, false) { [1] } else { [1, 1] }
+  Balanced { raise, report } = balanced(the_slope(), lot_and_lawn(), zones, fill_factor: 1.2)
+  expect raise == 0.54 and report.earth_haul == importing(1)
+
+  before = report_with(the_slope(), lot_and_lawn(), Settings { fill_factor: 1.2 })
+  expect report.zones[1] == before.zones[1] and report.topsoil_haul == before.topsoil_haul
+  expect report.zones[0].quantities == Quantities { ..before.zones[0].quantities, cut: 576 }
+
+  (west, wall, east) = (report.along(19.6), report.along(20.0), report.along(22.0))
+  expect west.has_one_line(30.0, :cut, :fill) and east.has_one_line(30.0, :cut, :fill)
+  expect wall.northing(:cut, :fill) == -30.0
+  expect west.boundaries.size + wall.boundaries.size + east.boundaries.size
+    == report.boundaries.size
+}
+
+// Zone 1 covers the ground, and zone 2 is beside it.
+fn on_and_off(height: F64) -> (Ground, Design) {
+  design = one_zone(square(0.0, 0.0, 100.0, 1, (_, _) => height))
+    .and_zone(2, square(100.0, 0.0, 100.0, 3, (_, _) => height))
+  (square(0.0, 0.0, 100.0, 1, (_, _) => 100.0), design)
+}
+
+test "a tie goes to the raise that's nearest 0, and a millionth breaks it" {
+  (height, raise, haul) = each(
+    (100.015, -0.01, importing(50)),
+    (99.985, 0.01, exporting(50)),
+    (100.005, 0.0, importing(50)),
+    (99.995, 0.0, exporting(50)),
+    (100.015_001, -0.02, exporting(50)),
+    (99.984_999, 0.02, importing(50)),
+  )
+  (ground, design) = on_and_off(height)
+  found = balanced(ground, design, [1])
+  expect found.raise == raise and found.report.earth_haul == haul
+}
+
+test "a tie on a slope goes the same way however the meshes are divided" {
+  (height, raise) = each((9.505, 0.0), (9.495, 0.0), (9.625, -0.12), (9.125, 0.37))
+  design = level_over_slope(height, each(1, 3, 7, 11))
+  expect balanced(the_slope(each(1, 2, 6, 9)), design, [1]).raise == raise
+}
+
+test "nothing moves if no zone is named, or none with measured ground, or the limit is 0" {
+  (ground, design) = on_and_off(100.015)
+  unmoved = Balanced { raise: 0.0, report: report_of(ground, design) }
+  expect unmoved.report.earth_haul == importing(150)
+  expect balanced(ground, design, [2]) == unmoved and balanced(ground, design, []) == unmoved
+  expect balanced(ground, design, [1], limit: 0.0) == unmoved
+}
+
+test "a zone that only touches the ground stays put after the site is turned" {
+  var (ground, design) = on_and_off(100.015)
+  angle = F64(each(1..30)) / 5.0
+  rotate(edit ground.vertices, angle)
+  rotate(edit design.vertices, angle)
+  expect balanced(ground, design, [2]).raise == 0.0
+}
+
+test "balancing refuses a bad limit, factor, zone or depth, and names it" {
+  (ground, design) = (the_slope(), lot_and_lawn())
+  expect balanced(
+    ground,
+    design,
+    [1],
+    limit: each(0.0, 100.0),
+    fill_factor: each(0.5, 2.0),
+  ) succeeds
+  expect balanced(ground, design, [1, 9]) fails :unknown_zone(9)
+
+  (limit, fill_factor, depth) =
+    each((-0.01, 0.49, -0.01), (100.01, 2.01, 100_001.0), (F64.nan(), F64.nan(), F64.nan()))
+  expect balanced(ground, design, [1], limit: limit) fails :bad_limit
+  expect balanced(ground, design, [1], fill_factor: fill_factor) fails :bad_fill_factor
+
+  place = Place { surface: :design, index: 2 }
+  expect balanced(ground, design.layered(2, paving: depth), [1]) fails :bad_paving_depth(place)
+  expect balanced(ground, design.layered(2, respread: depth), [1]) fails :bad_respread_depth(place)
+}
+
+test "a design is checked as it's given, and may be raised past the largest elevation" {
+  ground = square(0.0, 0.0, 10.0, 1, (_, _) => 100_000.0)
+  found = balanced(ground, one_zone(ground).layered(1, paving: 150.0), [1], limit: 100.0)
+  expect found.raise == 100.0 and found.report.earth_haul == exporting(5000)
 }

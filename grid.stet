@@ -2,6 +2,7 @@
 // of a line that a point is on is known exactly.
 
 pub const steps_per_unit = 1_000_000
+pub const steps_per_hundredth = steps_per_unit / 100
 
 pub data Point { x: Int, y: Int }
 

@@ -1,8 +1,7 @@
 // Which zones a caller lets move, and how far.
 
+import ./grid { steps_per_hundredth }
 import ./mesh { DesignTriangle, Problem, to_steps }
-
-pub const steps_per_hundredth = 10_000
 
 // The limit is in the meshes' unit. By default nothing moves.
 pub data Leeway { zones: [Int] = [], limit: F64 = 0.0 }

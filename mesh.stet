@@ -3,7 +3,7 @@
 part mesh_rules, proofs/mesh
 
 import ./box_tree { Bounds, BoxTree, Region, is_left_with }
-import ./grid { Point, distance, nearest, steps_per_unit, triangle_area, turn }
+import ./grid { Point, distance, nearest, steps_per_hundredth, steps_per_unit, triangle_area, turn }
 
 // The largest easting or northing, of either sign. It's beyond any map projection in meters or
 // feet, and small enough that a float still tells the grid's steps apart.
@@ -36,12 +36,16 @@ pub data DesignTriangle {
   respread_depth: F64 = 0.0,
 }
 
-// A design triangle's depths, in grid steps.
-pub data Layers { topsoil: Int = 0, paving: Int = 0, respread: Int = 0 }
+// A design triangle's depths, and how far it has been raised, in grid steps.
+pub data Layers { topsoil: Int = 0, paving: Int = 0, respread: Int = 0, raise: Int = 0 }
 
-// Returns how far the existing ground is above the design where the stripped ground meets the
-// subgrade.
-pub fn Layers.offset(self) -> Int { @topsoil - @paving - @respread }
+pub fn Layers.raised(self, hundredths: Int) -> Layers {
+  Layers { ..self, raise: hundredths * steps_per_hundredth }
+}
+
+// Returns how far the existing ground is above the design as it was given, where the stripped
+// ground meets the subgrade.
+pub fn Layers.offset(self) -> Int { @topsoil - @paving - @respread + @raise }
 
 pub fn DesignTriangle.corners(self) -> Triangle { Triangle { a: @a, b: @b, c: @c } }
 

@@ -1,10 +1,11 @@
 // Overlays the two meshes, one design facet at a time.
 
-part site_rules, proofs/site
+part balancing, site_rules, proofs/site
 
 import ./bands { bands }
 import ./boundary { Boundaries, Segment }
-import ./grid { steps_between }
+import ./grid { is_hairline, steps_between, steps_per_hundredth }
+import ./leeway { Leeway }
 import ./mesh {
   DesignTriangle, Facet, Layers, Mesh, Problem, Triangle, Vertex, max_design_area, read_layers,
   are_apart, facets_of, has_fair_depths, heeds_seams, in_steps, is_fault_of, is_one_layer, is_sound,
@@ -25,14 +26,18 @@ pub data Takeoff {
   existing_only_area: i128,
   boundaries: List<Segment>,
   fill_factor: FillFactor,
+  // How many hundredths the moving zones were raised by.
+  raise: Int,
 }
 
+// Raises the zones that may move so as to balance the site, and measures it there.
 pub fn take_off(
   existing_vertices: [Vertex],
   existing_triangles: [Triangle],
   design_vertices: [Vertex],
   design_triangles: [DesignTriangle],
   settings: Settings = Settings {},
+  leeway: Leeway = Leeway {},
 ) -> Takeoff fails Problem {
   spec site = Site { existing_vertices, existing_triangles, design_vertices, design_triangles }
   claim if succeeds { site.is_good(settings) }
@@ -55,11 +60,16 @@ pub fn take_off(
   }
 
   (seam_width, grade_tolerance, fill_factor) = settings.read()
+  reach = leeway.read(design_triangles)
   existing = Mesh.read(:existing, existing_vertices, existing_triangles, seam_width)
   design = Mesh.read(:design, design_vertices, design_triangles.map(t => t.corners()), seam_width)
   layers = read_layers(design_triangles)
   prove existing.facets == site.existing() and design.facets == site.design()
   if design.double_area() > max_design_area * area_unit { fail :design_too_large }
+
+  moving = Set.of(leeway.zones)
+  moves = design_triangles.map(triangle => moving.has(triangle.zone))
+  raise = Balancer { existing, design, layers, moves, fill_factor }.best_raise(reach)
 
   var zones = empty_tallies(design_triangles)
   var existing_covered = List.filled(existing.facets.size, i128(0)), boundaries = Boundaries()
@@ -79,6 +89,7 @@ pub fn take_off(
     }
 
     facet = design.facets[at]
+    own_layers = layers[facet.index].raised(if moves[facet.index] { raise } else { 0 })
 
     // The facet counts in its own zone, with its own layers, and in no other.
     prove facets[done] == facet
@@ -86,7 +97,7 @@ pub fn take_off(
       every column: Column {
         site.in_zone(facet, zone, column)
           == if zone == design_triangles[facet.index].zone {
-            facet_amount(facet, layers[facet.index], existing.facets, column)
+            facet_amount(facet, own_layers, existing.facets, column)
           } else {
             0
           }
@@ -96,7 +107,7 @@ pub fn take_off(
     edit tally = zones.get(design_triangles[facet.index].zone) else panic("every zone has a tally")
     lay_over(
       facet,
-      layers[facet.index],
+      own_layers,
       existing,
       grade_tolerance,
       edit tally,
@@ -126,6 +137,7 @@ pub fn take_off(
     existing_only_area,
     boundaries: boundaries.finish(seam_width),
     fill_factor,
+    raise,
   }
 }
 

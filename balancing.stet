@@ -1,0 +1,115 @@
+// Finds the raise that balances a site. Raises are in hundredths here.
+//
+// A site's surplus is its cut less its fill needed, which falls as the raise grows. Each trial lays
+// the moving zones over the ground again, since keeping their pieces could take gigabytes. So the
+// search has to get there in a few.
+
+part of site
+
+// Six times the volumes, in grid steps.
+data Earth { cut: i128 = 0, fill: i128 = 0 }
+
+fn Earth.plus(self, other: Earth) -> Earth {
+  Earth { cut: @cut + other.cut, fill: @fill + other.fill }
+}
+
+fn Earth.surplus(self, factor: FillFactor) -> i128 { @cut - factor.needed_for(@fill) }
+
+fn earth_in(piece: Polygon, layers: Layers) -> Earth {
+  (first, second) = split(piece, layers.offset())
+  if first.work is :fill { return Earth { fill: first.sixfold_volume() } }
+  Earth {
+    cut: first.sixfold_volume(),
+    fill: if second is some(part) { part.sixfold_volume() } else { 0 },
+  }
+}
+
+// A site that has been read. The two lists have an item for each design triangle.
+data Balancer {
+  existing: read Mesh,
+  design: read Mesh,
+  layers: [Layers],
+  moves: [Bool],
+  fill_factor: FillFactor,
+}
+
+// Returns the best raise of up to `reach` either way.
+fn Balancer.best_raise(self, reach: Int) -> Int {
+  if reach == 0 or not @moves_measured_ground() { return 0 }
+
+  (fixed, _) = @earth(false, 0)
+
+  // A trial is of one raise and the next, and looks for the two that the balance lies between.
+  var low = -reach, high = reach - 1, raise = 0, trials = 0
+  loop {
+    (lower, upper) = @earth(true, raise)
+    (here, above) =
+      (fixed.plus(lower).surplus(@fill_factor), fixed.plus(upper).surplus(@fill_factor))
+    if here < 0 {
+      if raise == low { return raise }
+      high = raise - 1
+    } else if above > 0 {
+      if raise == high { return raise + 1 }
+      low = raise + 1
+    } else {
+      return closer(raise, here, above)
+    }
+
+    trials += 1
+    raise = if trials < max_aimed_trials and here > above {
+      aim(raise, here, above).to_int_clamped(low, high)
+    } else {
+      low + (high - low) / 2
+    }
+  }
+}
+
+// Aiming takes fewer trials than this, unless the zones are such slivers that rounding misleads it.
+// Halving the range takes over then.
+const max_aimed_trials = 8
+
+// Returns the raise that's just below the balance, if the surplus goes on falling as it does here.
+// That's Newton's method, and a fill factor can only make the rate twice or half what it was.
+fn aim(raise: Int, here: i128, above: i128) -> F64 {
+  (F64(raise) + F64(here) / F64(here - above)).floor()
+}
+
+// Chooses between a raise with a surplus and the next, with a shortage. Rounding depths to the grid
+// mustn't break a tie, so they tie if the balance is within half a step of midway between them.
+fn closer(raise: Int, here: i128, above: i128) -> Int {
+  if (here + above).abs() <= (here - above) / steps_per_hundredth {
+    if raise < 0 { raise + 1 } else { raise }
+  } else if here < -above {
+    raise
+  } else {
+    raise + 1
+  }
+}
+
+// A zone that only touches the ground may share a hairline with it, which is no reason to move.
+fn Balancer.moves_measured_ground(self) -> Bool {
+  @design.facets.any(facet => {
+    @moves[facet.index] and @existing.near(facet).any(below => {
+      overlap(facet, @existing.facets[below]) is some(piece)
+        and not is_hairline(piece.double_area(), piece.perimeter())
+    })
+  })
+}
+
+// Returns the earth in the zones that move, or in those that don't, at one raise and at the next.
+fn Balancer.earth(self, is_moving: Bool, raise: Int) -> (Earth, Earth) {
+  var lower = Earth {}, upper = Earth {}
+  for at in @design.tree.order {
+    facet = @design.facets[at]
+    if @moves[facet.index] != is_moving { continue }
+
+    layers = @layers[facet.index]
+    for below in @existing.near(facet) {
+      piece = overlap(facet, @existing.facets[below]) else continue
+      lower = lower.plus(earth_in(piece, layers.raised(raise)))
+      upper = upper.plus(earth_in(piece, layers.raised(raise + 1)))
+    }
+  }
+
+  (lower, upper)
+}
