@@ -559,3 +559,24 @@ test "a design is checked as it's given, and may be raised past the largest elev
   found = balanced(ground, one_zone(ground).layered(1, paving: 150.0), [1], limit: 100.0)
   expect found.raise == 100.0 and found.report.earth_haul == exporting(5000)
 }
+
+test "a scribbled site is balanced or refused, and never stops the call" (seed: u32) {
+  var rng = random.new(seed), moved = 0
+  for _ in 0..100 {
+    ground = scribble(edit rng, [1000.0, 100_000_000.0][rng.below(2)])
+    design = one_zone(
+      scribble(edit rng, [1000.0, 1_500_000.0][rng.below(2)]),
+      [0.0, 100_000.0][rng.below(2)],
+    ).layered(1, paving: [0.0, 100_000.0][rng.below(2)])
+    (limit, factor) = ([0.01, 100.0][rng.below(2)], [0.5, 2.0][rng.below(2)])
+    raise = balanced(ground, design, [1], limit, factor).raise catch problem {
+      expect problem is :overlap(_)
+      continue
+    }
+
+    expect raise.abs() <= limit
+    if raise != 0.0 { moved += 1 }
+  }
+
+  expect moved > 0
+}
