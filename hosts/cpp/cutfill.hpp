@@ -54,6 +54,8 @@ struct Settings {
   double grade_tolerance = 0;
   // How much cut makes one unit of fill.
   double fill_factor = 1;
+
+  operator cutfill_Settings() const { return {seam_width, grade_tolerance, fill_factor}; }
 };
 
 struct Report {
@@ -63,6 +65,13 @@ struct Report {
   std::vector<Segment> boundaries;
   Haul earth_haul{};
   Haul topsoil_haul{};
+};
+
+struct Balanced {
+  // How far the named zones were moved up, in the meshes' unit. It's a whole number of hundredths.
+  double raise;
+  // What measuring the design gives once they have been.
+  Report report;
 };
 
 // A call was refused. `problem` has the positions, for a program that shows the fault on a drawing.
@@ -126,43 +135,34 @@ struct BadSetting : Refusal {
   using Refusal::Refusal;
 };
 
-// Measures the earthwork that turns the existing ground into the design. Any number of threads may
-// call it at once. It throws BadMesh or BadSetting if one is refused, and std::bad_alloc if the
-// library runs out of memory or needs over `memory_limit` bytes, where 0 is no limit. If the
-// library stops for any other reason, such as a bug, it throws std::runtime_error.
-inline Report measure_with(const Ground &existing, const Design &design, Units units,
-                           Settings settings, size_t memory_limit = 0) {
-  // All that the call allocates is in this heap, so freeing it frees the result too.
-  struct Heap : cutfill_Heap {
-    ~Heap() { cutfill_free_heap(this); }
-  } heap{};
-  heap.limit = memory_limit;
+namespace detail {
 
-  const std::vector<cutfill_DesignTriangle> triangles(design.triangles.begin(),
-                                                      design.triangles.end());
-  const cutfill_Settings chosen{settings.seam_width, settings.grade_tolerance,
-                                settings.fill_factor};
-  cutfill_ReportOrProblem result{};
-  const cutfill_TryStatus status = cutfill_TRY(
-      &heap, result = cutfill_measure_with({existing.vertices.data(), existing.vertices.size()},
-                                           {existing.triangles.data(), existing.triangles.size()},
-                                           {design.vertices.data(), design.vertices.size()},
-                                           {triangles.data(), triangles.size()},
-                                           cutfill_Units(units), &chosen));
+// All that a call allocates is in its heap, so freeing that frees the result too.
+struct Heap : cutfill_Heap {
+  explicit Heap(size_t memory_limit) : cutfill_Heap{} { limit = memory_limit; }
+  Heap(const Heap &) = delete;
+  ~Heap() { cutfill_free_heap(this); }
+};
 
+inline void expect_returned(cutfill_TryStatus status) {
   if (status == cutfill_OUT_OF_MEMORY) throw std::bad_alloc();
   if (status != cutfill_RETURNED) throw std::runtime_error(cutfill_stopped());
-  if (result.kind == cutfill_ReportOrProblem_failed) {
-    const auto kind = result.failed.kind;
-    if (kind == cutfill_Problem_bad_seam_width || kind == cutfill_Problem_bad_grade_tolerance ||
-        kind == cutfill_Problem_bad_fill_factor) {
-      throw BadSetting(result.failed);
-    }
+}
 
-    throw BadMesh(result.failed);
+[[noreturn]] inline void refuse(const cutfill_Problem &problem) {
+  switch (problem.kind) {
+  case cutfill_Problem_bad_seam_width:
+  case cutfill_Problem_bad_grade_tolerance:
+  case cutfill_Problem_bad_fill_factor:
+  case cutfill_Problem_bad_limit:
+  case cutfill_Problem_unknown_zone:
+    throw BadSetting(problem);
+  default:
+    throw BadMesh(problem);
   }
+}
 
-  const cutfill_Report &report = result.ok;
+inline Report copy_of(const cutfill_Report &report) {
   return {{report.zones.data, report.zones.data + report.zones.size},
           report.total,
           report.existing_only_area,
@@ -171,10 +171,58 @@ inline Report measure_with(const Ground &existing, const Design &design, Units u
           report.topsoil_haul};
 }
 
+}  // namespace detail
+
+// Measures the earthwork that turns the existing ground into the design. Any number of threads may
+// call it at once. It throws BadMesh or BadSetting if one is refused, and std::bad_alloc if the
+// library runs out of memory or needs over `memory_limit` bytes, where 0 is no limit. If the
+// library stops for any other reason, such as a bug, it throws std::runtime_error.
+inline Report measure_with(const Ground &existing, const Design &design, Units units,
+                           Settings settings, size_t memory_limit = 0) {
+  detail::Heap heap(memory_limit);
+  const std::vector<cutfill_DesignTriangle> triangles(design.triangles.begin(),
+                                                      design.triangles.end());
+  const cutfill_Settings chosen = settings;
+  cutfill_ReportOrProblem result{};
+  const cutfill_TryStatus status = cutfill_TRY(
+      &heap, result = cutfill_measure_with({existing.vertices.data(), existing.vertices.size()},
+                                           {existing.triangles.data(), existing.triangles.size()},
+                                           {design.vertices.data(), design.vertices.size()},
+                                           {triangles.data(), triangles.size()},
+                                           cutfill_Units(units), &chosen));
+
+  detail::expect_returned(status);
+  if (result.kind == cutfill_ReportOrProblem_failed) detail::refuse(result.failed);
+  return detail::copy_of(result.ok);
+}
+
 // Measures with the default settings.
 inline Report measure(const Ground &existing, const Design &design, Units units,
                       size_t memory_limit = 0) {
   return measure_with(existing, design, units, Settings{}, memory_limit);
+}
+
+// Moves some zones straight up or down, by no more than `limit`, to bring the site's cut and fill
+// needed as close as they can be. It throws as `measure_with` does, and throws BadSetting for a
+// limit that isn't from 0 to 100, or a zone that no design triangle has.
+inline Balanced balance(const Ground &existing, const Design &design, Units units,
+                        Settings settings, const std::vector<int64_t> &moving_zones, double limit,
+                        size_t memory_limit = 0) {
+  detail::Heap heap(memory_limit);
+  const std::vector<cutfill_DesignTriangle> triangles(design.triangles.begin(),
+                                                      design.triangles.end());
+  const cutfill_Settings chosen = settings;
+  cutfill_BalancedOrProblem result{};
+  const cutfill_TryStatus status = cutfill_TRY(
+      &heap, result = cutfill_balance({existing.vertices.data(), existing.vertices.size()},
+                                      {existing.triangles.data(), existing.triangles.size()},
+                                      {design.vertices.data(), design.vertices.size()},
+                                      {triangles.data(), triangles.size()}, cutfill_Units(units),
+                                      &chosen, {moving_zones.data(), moving_zones.size()}, limit));
+
+  detail::expect_returned(status);
+  if (result.kind == cutfill_BalancedOrProblem_failed) detail::refuse(result.failed);
+  return {result.ok.raise, detail::copy_of(result.ok.report)};
 }
 
 }  // namespace cutfill

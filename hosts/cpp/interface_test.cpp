@@ -48,6 +48,15 @@ static void the_depths_reach_the_library() {
   CHECK(report.topsoil_haul.exported == 900 && report.topsoil_haul.imported == 0);
 }
 
+// Lowering the pad by d leaves 300 * (3 + d)^2 of cut and 300 * (3 - d)^2 of fill.
+static void a_pad_is_balanced() {
+  const Balanced found = balance(slope, pad, Units::meters, {0.002, 0, 1.44}, {0, 1, 2}, 2);
+  CHECK(found.raise == -0.27 && adds_up(found.report) && !found.report.boundaries.empty());
+  CHECK(found.report.total.cut == 3208 && found.report.total.fill_needed == 3220);
+  CHECK(found.report.earth_haul.imported == 12 && found.report.topsoil_haul.exported == 1800);
+  CHECK(balance(slope, pad, Units::meters, {0.002, 0, 1.44}, {}, 2).raise == 0);
+}
+
 static void feet_give_cubic_yards() {
   const Report report = measure(slope, pad, Units::feet);
   CHECK(report.total.cut == 100 && report.total.topsoil == 67);
@@ -116,10 +125,27 @@ static void a_bad_setting_is_refused_by_name() {
   }
 }
 
+static std::string refusal_to_move(std::vector<int64_t> zones, double limit) {
+  return thrown_by<BadSetting>([&] { balance(slope, pad, Units::meters, {}, zones, limit); });
+}
+
+static void a_bad_limit_or_zone_is_refused_by_name() {
+  CHECK(refusal_to_move({1}, 0) == "" && refusal_to_move({1, 1}, 100) == "");
+  CHECK(refusal_to_move({1, 9}, 2) == "no design triangle has zone 9");
+  for (double limit : {-0.01, 100.01, double(NAN)}) {
+    CHECK(refusal_to_move({1}, limit) == "the limit is out of range or not a number");
+  }
+
+  CHECK(thrown_by<BadMesh>([] { balance({{}, {{0, 1, 2}}}, pad, Units::meters, {}, {1}, 2); }) ==
+        "existing triangle 0 names a vertex that doesn't exist");
+}
+
 static void the_caller_survives_a_call_that_stops() {
   CHECK(thrown_by<std::bad_alloc>([] { measure(slope, pad, Units::meters, 4096); }) != "");
   CHECK(thrown_by<std::runtime_error>([] { measure(slope, pad, Units(9)); }) != "");
+  CHECK(thrown_by<std::bad_alloc>([] { balance(slope, pad, Units::feet, {}, {1}, 2, 4096); }) != "");
   a_pad_on_a_slope_is_measured();
+  a_pad_is_balanced();
 }
 
 static void threads_measure_at_once() {
@@ -137,10 +163,12 @@ int main() {
   a_pad_on_a_slope_is_measured();
   the_settings_reach_the_library();
   the_depths_reach_the_library();
+  a_pad_is_balanced();
   feet_give_cubic_yards();
   empty_meshes_are_measured();
   a_bad_mesh_is_refused_with_its_place();
   a_bad_setting_is_refused_by_name();
+  a_bad_limit_or_zone_is_refused_by_name();
   the_caller_survives_a_call_that_stops();
   threads_measure_at_once();
 }
