@@ -2,7 +2,7 @@
 //
 // A site's surplus is its cut less its fill needed, which falls as the raise grows. Each trial lays
 // the moving zones over the ground again, since keeping their pieces could take gigabytes. So the
-// search has to get there in a few.
+// search starts from a guess, and usually needs only one.
 
 part of site
 
@@ -40,7 +40,8 @@ fn Balancer.best_raise(self, reach: Int) -> Int {
   (fixed, _) = @earth(false, 0)
 
   // A trial is of one raise and the next, and looks for the two that the balance lies between.
-  var low = -reach, high = reach - 1, raise = 0, trials = 0
+  var low = -reach, high = reach - 1, trials = 0
+  var raise = @depth_profile(reach).guess(F64(fixed.surplus(@fill_factor)), @fill_factor.to_float())
   loop {
     (lower, upper) = @earth(true, raise)
     (here, above) =
@@ -94,6 +95,21 @@ fn Balancer.moves_measured_ground(self) -> Bool {
         and not is_hairline(piece.double_area(), piece.perimeter())
     })
   })
+}
+
+fn Balancer.depth_profile(self, reach: Int) -> DepthProfile {
+  var profile = DepthProfile(reach)
+  for at in @design.tree.order {
+    facet = @design.facets[at]
+    if not @moves[facet.index] { continue }
+
+    for below in @existing.near(facet) {
+      piece = overlap(facet, @existing.facets[below]) else continue
+      profile.add(piece, @layers[facet.index].offset())
+    }
+  }
+
+  profile
 }
 
 // Returns the earth in the zones that move, or in those that don't, at one raise and at the next.

@@ -12,6 +12,8 @@ pub fn FillFactor.new(factor: F64) -> FillFactor {
   FillFactor { trillionths: (factor * scale).round().to_int() else panic("a factor is 2 at most") }
 }
 
+pub fn FillFactor.to_float(self) -> F64 { F64(@trillionths) / scale }
+
 pub spec fn in_trillionths(factor: F64) -> Int { (factor * 1e12).round().to_int() else 0 }
 
 // The cut that's needed for an amount of fill. Amounts are so fine that dropping a fraction of one

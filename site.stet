@@ -4,6 +4,7 @@ part balancing, site_rules, proofs/site
 
 import ./bands { bands }
 import ./boundary { Boundaries, Segment }
+import ./depth_profile { DepthProfile }
 import ./grid { is_hairline, steps_between, steps_per_hundredth }
 import ./leeway { Leeway }
 import ./mesh {

@@ -143,7 +143,8 @@ static void a_bad_limit_or_zone_is_refused_by_name() {
 static void the_caller_survives_a_call_that_stops() {
   CHECK(thrown_by<std::bad_alloc>([] { measure(slope, pad, Units::meters, 4096); }) != "");
   CHECK(thrown_by<std::runtime_error>([] { measure(slope, pad, Units(9)); }) != "");
-  CHECK(thrown_by<std::bad_alloc>([] { balance(slope, pad, Units::feet, {}, {1}, 2, 4096); }) != "");
+  CHECK(thrown_by<std::bad_alloc>([] { balance(slope, pad, Units::feet, {}, {1}, 2, 4096); }) !=
+        "");
   a_pad_on_a_slope_is_measured();
   a_pad_is_balanced();
 }

@@ -1,8 +1,11 @@
 // Measures sites of a real size, whose quantities are known from geometry, and prints the times.
 #include "checks.hpp"
 
+#include <algorithm>
 #include <chrono>
 #include <cmath>
+#include <ctime>
+#include <random>
 
 using namespace cutfill;
 
@@ -140,6 +143,56 @@ static void a_fan_is_full_of_cracks() {
   }
 }
 
+// Balances with every zone free to move as far as it may. The times are the processor's, since other
+// tests run beside this one.
+static Balanced timed_balance(const char *title, const Ground &existing, const Design &design,
+                              double fill_factor) {
+  const Settings settings{0.002, 0, fill_factor};
+  const std::clock_t start = std::clock();
+  const Report report = measure_with(existing, design, Units::meters, settings);
+  const std::clock_t measured = std::clock();
+
+  std::vector<int64_t> zones;
+  for (const ZoneRow &row : report.zones) zones.push_back(row.zone);
+  const Balanced found = balance(existing, design, Units::meters, settings, zones, 100, 1 << 30);
+  const double ratio = double(std::clock() - measured) / double(measured - start);
+  std::printf("%s: %zu and %zu triangles balanced in %.1f times as long as measuring\n", title,
+              existing.triangles.size(), design.triangles.size(), ratio);
+
+  CHECK(ratio <= 5 && adds_up(found.report));
+  return found;
+}
+
+static void a_pad_on_a_round_hill_is_balanced() {
+  Ground hill = square(1000, 600, [](double x, double y) { return 10 - (x * x + y * y) / 16000; });
+  Design pad = as_design(square(900, 375, [](double, double) { return -60.0; }), 10'000, 0);
+  place_on_map(hill.vertices);
+  place_on_map(pad.vertices);
+
+  // This holds while the hill's foot is within the pad.
+  const auto surplus = [](double raise) {
+    const double sag = (1000.0 / 600) * (1000.0 / 600) / 48000, height = 70 - raise - sag;
+    const double cut = M_PI * 8000 * height * height, net = 810'000 * (height - 135'000.0 / 16000);
+    return cut - 1.5 * (cut - net);
+  };
+
+  const Balanced found = timed_balance("hill", hill, pad, 1.5);
+  const double left = surplus(found.raise);
+  CHECK(std::abs(left) < std::min(surplus(found.raise - 0.01), -surplus(found.raise + 0.01)));
+  CHECK(std::abs(found.report.earth_haul.exported - found.report.earth_haul.imported - left) < 2);
+}
+
+// This is the slow kind of site. No piece is split as it's given, and most are once it's raised.
+static void a_pad_under_rough_ground_is_balanced() {
+  std::mt19937 random(1);
+  const auto rough = [&](double, double) { return 50 + random() % 4000 / 100.0; };
+  const Design pad = as_design(square(999, 500, level), 3, 0);
+  const Balanced found = timed_balance("rough", square(1000, 500, rough), pad, 2);
+
+  // Each hundredth is worth 10,000 to 20,000.
+  CHECK(found.report.earth_haul.exported + found.report.earth_haul.imported <= 10'000);
+}
+
 int main() {
   a_round_hill_is_leveled();
   one_slope_is_meshed_twice();
@@ -147,4 +200,6 @@ int main() {
   a_pond_is_a_fan_of_slivers();
   the_tip_of_a_fan_is_all_seams();
   a_fan_is_full_of_cracks();
+  a_pad_on_a_round_hill_is_balanced();
+  a_pad_under_rough_ground_is_balanced();
 }
