@@ -1,5 +1,5 @@
 # cutfill
-Measures the earth that has to be dug out and brought in to turn one triangle mesh, the existing ground, into another, the design. It's a library for an estimator's C++ program, written in Stet. One call returns a table of whole-unit quantities for each work zone, the site's totals, and the lines where digging turns into filling.
+Measures the earth that has to be dug out and brought in to turn one triangle mesh, the existing ground, into another, the design. It's a library for an estimator's C++ program, written in Stet. One call returns a table of whole-unit quantities for each work zone, the site's totals, and what's hauled in or out, and the lines where digging turns into filling. Another finds how far to raise or lower the design so that the site balances.
 
 ## Build it and run the demo
 ```sh
@@ -15,6 +15,12 @@ zone           cut        fill     topsoil    measured  unmeasured       price
 site           645        1403         672       29150        1650       28135
 Surveyed outside the design: 30850 square feet
 Boundary: 288 feet, in 35 segments
+
+                         cut        fill fill needed      import      export
+as drawn                 645        1403        1403         758           0
+at subgrade             1176         854         982           0         194
+balanced                1075         937        1077           2           0
+Raise both zones by 0.17 feet
 ```
 
 ## Call it
@@ -38,18 +44,38 @@ Meshes in `Units::meters` give cubic and square meters, and meshes in `Units::fe
 
 | In the report | What it is |
 |-|-|
-| `zones`, `total` | A row for each zone, in order of their numbers, and the site's totals. Each has the next five figures |
+| `zones`, `total` | A row for each zone, in order of their numbers, and the site's totals. Each has the next eight figures |
 | `topsoil` | What's stripped from the existing ground first |
-| `cut`, `fill` | What lies above and below the design after that |
+| `cut`, `fill` | What lies above and below the subgrade after that |
+| `fill_needed` | The cut that it takes to make that fill |
+| `paving`, `respread` | What goes between the subgrade and the design |
 | `measured_area` | The plan area that both meshes cover. Only this has any volume |
 | `unmeasured_area` | The plan area that only the design covers |
 | `existing_only_area` | The unmeasured area that only the existing mesh covers, which is in no zone |
+| `earth_haul` | What's `imported` or `exported` to make up the difference between the totals of cut and fill needed |
+| `topsoil_haul` | The same for topsoil and respread. Topsoil never serves as fill, nor cut as topsoil |
 | `boundaries` | Segments where cut, fill and ground that's on grade meet each other, with the work on each side |
 
-The meshes may have holes, walls, separate patches and either winding. `measure` throws `BadMesh`, naming the vertex or triangles at fault, for a missing vertex, a number that's out of range, a negative topsoil depth, or two triangles of one mesh that overlap by more than a seam or have the same three corners. Eastings and northings may reach ±100,000,000, elevations ±100,000, topsoil 100,000 and the design's area 10¹³.
+The meshes may have holes, walls, separate patches and either winding. `measure` throws `BadMesh`, naming the vertex or triangles at fault, for a missing vertex, a number that's out of range, a negative depth, or two triangles of one mesh that overlap by more than a seam or have the same three corners. Eastings and northings may reach ±100,000,000, elevations ±100,000, each depth 100,000 and the design's area 10¹³.
+
+## Balance a site
+After its topsoil depth, a design triangle may give a `paving_depth`, for pavement, slab and base, and a `respread_depth`, for topsoil that's put back. Both are 0 unless given, and the subgrade is the design less both. The setting `fill_factor` is how much cut makes one unit of fill. It's from 0.5 to 2, and 1 unless given.
+
+`balance` takes the zones that may move, and a limit from 0 to 100 in the meshes' unit. This goes on from the example above.
+```cpp
+for (cutfill::DesignTriangle &triangle : design.triangles) triangle.paving_depth = 0.5;
+cutfill::Settings settings;
+settings.fill_factor = 1.44;
+
+// Zone 1 may go up or down by 2.
+cutfill::Balanced found = cutfill::balance(existing, design, cutfill::Units::meters, settings, {1}, 2);
+std::cout << "raise by " << found.raise << ", import " << found.report.earth_haul.imported << "\n";
+// raise by 0.32, import 2
+```
+The raise is the whole number of hundredths that brings cut and fill needed closest, or on a tie the one nearest 0. A negative one lowers. The named zones move straight up with their depths, and the step to any other zone is a wall. The report is what measuring the design would give once they had moved. A bad limit or factor, or a zone that no design triangle has, throws `BadSetting`.
 
 ## Rounded files
-`measure_with` takes two settings, both in the meshes' unit. Neither changes any figure in the table. One that's out of range or not a number throws `BadSetting`, which names it.
+`measure_with` and `balance` take two settings for these, both in the meshes' unit. Neither changes any figure in the table. One that's out of range or not a number throws `BadSetting`, which names it.
 ```cpp
 cutfill::Settings settings;
 settings.seam_width = 0.02;
@@ -57,7 +83,7 @@ settings.grade_tolerance = 0.02;
 cutfill::Report report = cutfill::measure_with(existing, design, cutfill::Units::feet, settings);
 ```
 - **The seam width** is from 0.002 to 0.1, and is 0.002 unless given. Where patches meet without sharing their vertices, rounding leaves cracks and overlaps, and those of up to this width count as joins. A wider overlap is refused, and a wider crack has no boundary across it, with no warning.
-- **The grade tolerance** is from 0 to 1, and is 0 unless given. For boundaries, ground that's within this much of the design is on grade. So a slope that crosses the design gives two lines, and a wall from cut to fill gives one.
+- **The grade tolerance** is from 0 to 1, and is 0 unless given. For boundaries, ground that's within this much of the subgrade is on grade. So a slope that crosses the subgrade gives two lines, and a wall from cut to fill gives one.
 
 | The coarser file is rounded to | Seam width | Grade tolerance that hides rounding, on slopes of up to 70% |
 |-|-|-|

@@ -13,5 +13,8 @@ run() {
 
 run estimate > dist/estimate.txt
 grep -E '^site +645 +1403 +672 +29150 +1650 +28135$' dist/estimate.txt
+grep -E '^as drawn +645 +1403 +1403 +758 +0$' dist/estimate.txt
+grep -E '^at subgrade .* 0 +194$' dist/estimate.txt
+grep -Fx 'Raise both zones by 0.17 feet' dist/estimate.txt
 run interface_test
 run size_test

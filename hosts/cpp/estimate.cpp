@@ -1,4 +1,5 @@
-// A small estimator. It prices a level building pad and a sloping parking lot on a hillside.
+// A small estimator. It prices a level building pad and a sloping parking lot on a hillside,
+// and then balances them at subgrade.
 #include "cutfill.hpp"
 
 #include <cinttypes>
@@ -47,6 +48,34 @@ static void print_row(const std::string &title, const cutfill::Quantities &q) {
   std::printf("\n");
 }
 
+static void print_earthwork(const char *title, const cutfill::Report &report) {
+  const cutfill::Haul &haul = report.earth_haul;
+  std::printf("%-16s", title);
+  for (int64_t figure : {report.total.cut, report.total.fill, report.total.fill_needed,
+                         haul.imported, haul.exported}) {
+    std::printf("%12" PRId64, figure);
+  }
+
+  std::printf("\n");
+}
+
+// Allows for a foot of paving and for fill that shrinks, and lets both zones move up to 2 feet.
+static void print_balancing(const cutfill::Report &as_drawn) {
+  cutfill::Design paved = design();
+  for (cutfill::DesignTriangle &triangle : paved.triangles) triangle.paving_depth = 1;
+  cutfill::Settings settings;
+  settings.fill_factor = 1.15;
+
+  const auto feet = cutfill::Units::feet;
+  const cutfill::Balanced balanced = cutfill::balance(survey(), paved, feet, settings, {1, 2}, 2);
+
+  std::printf("\n                         cut        fill fill needed      import      export\n");
+  print_earthwork("as drawn", as_drawn);
+  print_earthwork("at subgrade", cutfill::measure_with(survey(), paved, feet, settings));
+  print_earthwork("balanced", balanced.report);
+  std::printf("Raise both zones by %.2f feet\n", balanced.raise);
+}
+
 int main() try {
   const cutfill::Report report = cutfill::measure(survey(), design(), cutfill::Units::feet);
 
@@ -64,7 +93,8 @@ int main() try {
 
   std::printf("Surveyed outside the design: %" PRId64 " square feet\n", report.existing_only_area);
   std::printf("Boundary: %.0f feet, in %zu segments\n", length, report.boundaries.size());
-} catch (const cutfill::BadMesh &error) {
+  print_balancing(report);
+} catch (const cutfill::Refusal &error) {
   std::fprintf(stderr, "can't measure the site: %s\n", error.what());
   return 1;
 }
