@@ -35,6 +35,10 @@ data Balancer {
 
 // Returns the best raise of up to `reach` either way.
 fn Balancer.best_raise(self, reach: Int) -> Int {
+  proved require reach >= 0
+  claim result.abs() <= reach
+  claim if not @moves.has(true) { result == 0 }
+
   if reach == 0 or not @moves_measured_ground() { return 0 }
 
   (fixed, _) = @earth(false, 0)
@@ -43,6 +47,8 @@ fn Balancer.best_raise(self, reach: Int) -> Int {
   var low = -reach, high = reach - 1, trials = 0
   var raise = @depth_profile(reach).guess(F64(fixed.surplus(@fill_factor)), @fill_factor.to_float())
   loop {
+    invariant -reach <= low <= raise <= high < reach
+
     (lower, upper) = @earth(true, raise)
     (here, above) =
       (fixed.plus(lower).surplus(@fill_factor), fixed.plus(upper).surplus(@fill_factor))

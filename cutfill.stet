@@ -1,12 +1,15 @@
 // Measures cut and fill between an existing and a proposed ground surface.
 
+part report_rules, proofs/cutfill
+
 import ./boundary { Segment }
 import ./haul { Haul }
-import ./leeway { Leeway, as_length }
+import ./leeway { Leeway, as_length, in_hundredths }
 import ./mesh { DesignTriangle, Problem, Triangle, Vertex }
 import ./rounding { is_adjacent, is_nearest, round_nearest }
 import ./settings { Settings }
-import ./site { Site, Takeoff, lists_zones, take_off }
+import ./shrinkage { needed }
+import ./site { Site, lists_zones, take_off }
 import ./tally { Column, Quantities, Units, ZoneRow, adds_up, area_unit, round_table }
 
 pub data Report {
@@ -65,84 +68,18 @@ export fn measure_with(
   claim if succeeds { site.is_good(settings) }
   claim if fails problem { settings.has_fault(problem) or site.has_fault(problem) }
   claim if fails problem { site.heeds_seams(problem, settings) }
+  claim if succeeds { result.is_true_of(site, units, settings) }
 
-  claim if succeeds {
-    lists_zones(result.zones.map(row => row.zone), design_triangles)
-  }
-
-  claim if succeeds { adds_up(result.zones, result.total) }
-  claim if succeeds {
-    result.earth_haul.settles(result.total.cut, result.total.fill_needed)
-      and result.topsoil_haul.settles(result.total.topsoil, result.total.respread)
-  }
-
-  // Each total is the nearest whole number to its exact amount, and each zone's figure is its own
-  // rounded up or down.
-  claim if succeeds {
-    every column: Column {
-      is_nearest(
-        result.total.figure(column),
-        result.zones.sum(row => site.amount(row.zone, column)),
-        column.unit(units),
-      )
-        and every row in result.zones {
-          is_adjacent(
-            row.quantities.figure(column),
-            site.amount(row.zone, column),
-            column.unit(units),
-          )
-        }
-    }
-  }
-
-  claim if succeeds {
-    is_nearest(
-      result.total.fill_needed,
-      result.zones.sum(row => site.fill_needed(row.zone, settings)),
-      Column.fill.unit(units),
-    )
-      and every row in result.zones {
-        is_adjacent(
-          row.quantities.fill_needed,
-          site.fill_needed(row.zone, settings),
-          Column.fill.unit(units),
-        )
-      }
-  }
-
-  claim if succeeds {
-    is_nearest(result.existing_only_area, site.existing_only_area(), area_unit)
-  }
-
-  // Nobody bids on earth in a zone that wasn't surveyed, and all of that zone shows as unmeasured.
-  claim if succeeds {
-    every row in result.zones {
-      if site.is_unsurveyed(row.zone) {
-        row.quantities.cut == 0
-          and row.quantities.fill == 0
-          and row.quantities.topsoil == 0
-          and row.quantities.paving == 0
-          and row.quantities.respread == 0
-          and row.quantities.fill_needed == 0
-          and row.quantities.measured_area == 0
-          and is_adjacent(row.quantities.unmeasured_area, site.zone_area(row.zone), area_unit)
-      }
-    }
-  }
-
-  // A zone's two areas make up its whole area, apart from the rounding of each.
-  claim if succeeds {
-    every row in result.zones {
-      (
-        (row.quantities.measured_area + row.quantities.unmeasured_area) * area_unit
-          - site.zone_area(row.zone)
-      ).abs() < 2 * area_unit
-    }
-  }
-
-  takeoff =
-    take_off(existing_vertices, existing_triangles, design_vertices, design_triangles, settings)
-  write_up(takeoff, units)
+  balance(
+    existing_vertices,
+    existing_triangles,
+    design_vertices,
+    design_triangles,
+    units,
+    settings,
+    [],
+    0.0,
+  ).report
 }
 
 // Moves some zones straight up or down, by no more than `limit`, to bring the site's cut and fill
@@ -157,16 +94,50 @@ export fn balance(
   moving_zones: [Int],
   limit: F64,
 ) -> Balanced fails Problem {
-  leeway = Leeway { zones: moving_zones, limit }
-  takeoff = take_off(
-    existing_vertices, existing_triangles, design_vertices, design_triangles, settings, leeway,
-  )
-  Balanced { raise: as_length(takeoff.raise), report: write_up(takeoff, units) }
-}
+  spec site = Site { existing_vertices, existing_triangles, design_vertices, design_triangles }
+  spec leeway = Leeway { zones: moving_zones, limit }
+  claim if succeeds { site.is_good(settings) and leeway.is_fair(design_triangles) }
+  claim if fails problem {
+    settings.has_fault(problem)
+      or leeway.has_fault(problem, design_triangles)
+      or site.has_fault(problem)
+  }
 
-fn write_up(take takeoff: Takeoff, units: Units) -> Report {
+  claim if fails problem { site.heeds_seams(problem, settings) }
+
+  // The raise is a whole number of hundredths within the limit, and the report is of the site
+  // there.
+  spec raise = in_hundredths(result.raise)
+  claim if succeeds {
+    result.raise == as_length(raise) and as_length(raise.abs()) <= limit
+  }
+
+  claim if succeeds and moving_zones.is_empty() { raise == 0 }
+  claim if succeeds {
+    result.report.is_true_of(site.raised(moving_zones, raise), units, settings)
+  }
+
+  takeoff = take_off(
+    existing_vertices,
+    existing_triangles,
+    design_vertices,
+    design_triangles,
+    settings,
+    Leeway { zones: moving_zones, limit },
+  )
+
   (zones, total) = round_table(takeoff.tallies, units, takeoff.fill_factor)
-  Report {
+  spec raised = site.raised(moving_zones, takeoff.raise)
+  prove every column: Column {
+    zones.sum(row => raised.amount(row.zone, column))
+      == takeoff.tallies.sum(tally => tally.amount(column))
+  }
+
+  prove zones.sum(row => raised.fill_needed(row.zone, settings))
+    == takeoff.tallies.sum(tally => needed(tally.fill, takeoff.fill_factor.trillionths))
+  prove zones.map(row => row.zone) == takeoff.tallies.map(tally => tally.zone)
+  prove in_hundredths(as_length(takeoff.raise)) == takeoff.raise
+  report = Report {
     zones,
     total,
     existing_only_area: round_nearest(takeoff.existing_only_area, area_unit),
@@ -174,4 +145,11 @@ fn write_up(take takeoff: Takeoff, units: Units) -> Report {
     earth_haul: Haul(total.cut, total.fill_needed),
     topsoil_haul: Haul(total.topsoil, total.respread),
   }
+
+  prove report.rounds_amounts(raised, units)
+  prove report.rounds_fill_needed(raised, units, settings)
+  proof unsurveyed_is_left_out(report, raised, units, settings)
+  proof areas_are_accounted_for(report, raised, units)
+  prove report.is_true_of(raised, units, settings)
+  Balanced { raise: as_length(takeoff.raise), report }
 }

@@ -36,16 +36,16 @@ pub data DesignTriangle {
   respread_depth: F64 = 0.0,
 }
 
-// A design triangle's depths, and how far it has been raised, in grid steps.
+// A design triangle's depths in grid steps, and how many hundredths it has been raised by.
 pub data Layers { topsoil: Int = 0, paving: Int = 0, respread: Int = 0, raise: Int = 0 }
 
-pub fn Layers.raised(self, hundredths: Int) -> Layers {
-  Layers { ..self, raise: hundredths * steps_per_hundredth }
-}
+pub fn Layers.raised(self, raise: Int) -> Layers { Layers { ..self, raise } }
 
 // Returns how far the existing ground is above the design as it was given, where the stripped
 // ground meets the subgrade.
-pub fn Layers.offset(self) -> Int { @topsoil - @paving - @respread + @raise }
+pub fn Layers.offset(self) -> Int {
+  @topsoil - @paving - @respread + @raise * steps_per_hundredth
+}
 
 pub fn DesignTriangle.corners(self) -> Triangle { Triangle { a: @a, b: @b, c: @c } }
 

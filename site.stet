@@ -6,7 +6,7 @@ import ./bands { bands }
 import ./boundary { Boundaries, Segment }
 import ./depth_profile { DepthProfile }
 import ./grid { is_hairline, steps_between, steps_per_hundredth }
-import ./leeway { Leeway }
+import ./leeway { Leeway, as_length, shorter_is_within }
 import ./mesh {
   DesignTriangle, Facet, Layers, Mesh, Problem, Triangle, Vertex, max_design_area, read_layers,
   are_apart, facets_of, has_fair_depths, heeds_seams, in_steps, is_fault_of, is_one_layer, is_sound,
@@ -41,9 +41,19 @@ pub fn take_off(
   leeway: Leeway = Leeway {},
 ) -> Takeoff fails Problem {
   spec site = Site { existing_vertices, existing_triangles, design_vertices, design_triangles }
-  claim if succeeds { site.is_good(settings) }
-  claim if fails problem { settings.has_fault(problem) or site.has_fault(problem) }
+  claim if succeeds { site.is_good(settings) and leeway.is_fair(design_triangles) }
+  claim if fails problem {
+    settings.has_fault(problem)
+      or leeway.has_fault(problem, design_triangles)
+      or site.has_fault(problem)
+  }
+
   claim if fails problem { site.heeds_seams(problem, settings) }
+  claim if succeeds {
+    result.raise.abs() <= 10_000 and as_length(result.raise.abs()) <= leeway.limit
+  }
+
+  claim if succeeds and leeway.zones.is_empty() { result.raise == 0 }
 
   claim if succeeds {
     lists_zones(result.tallies.map(tally => tally.zone), design_triangles)
@@ -51,7 +61,9 @@ pub fn take_off(
 
   claim if succeeds {
     every tally in result.tallies {
-      every column: Column { tally.amount(column) == site.amount(tally.zone, column) }
+      every column: Column {
+        tally.amount(column) == site.raised(leeway.zones, result.raise).amount(tally.zone, column)
+      }
     }
   }
 
@@ -71,6 +83,9 @@ pub fn take_off(
   moving = Set.of(leeway.zones)
   moves = design_triangles.map(triangle => moving.has(triangle.zone))
   raise = Balancer { existing, design, layers, moves, fill_factor }.best_raise(reach)
+  spec raised = site.raised(leeway.zones, raise)
+  prove existing.facets == raised.existing() and design.facets == raised.design()
+  proof shorter_is_within(raise.abs(), reach)
 
   var zones = empty_tallies(design_triangles)
   var existing_covered = List.filled(existing.facets.size, i128(0)), boundaries = Boundaries()
@@ -80,7 +95,7 @@ pub fn take_off(
     invariant has_zones(zones, design_triangles)
     invariant every zone, tally in zones {
       every column: Column {
-        tally.amount(column) == facets[..done].sum(facet => site.in_zone(facet, zone, column))
+        tally.amount(column) == facets[..done].sum(facet => raised.in_zone(facet, zone, column))
       }
     }
 
@@ -94,9 +109,10 @@ pub fn take_off(
 
     // The facet counts in its own zone, with its own layers, and in no other.
     prove facets[done] == facet
+    prove own_layers == raised.layers(design_triangles[facet.index])
     prove every zone: Int {
       every column: Column {
-        site.in_zone(facet, zone, column)
+        raised.in_zone(facet, zone, column)
           == if zone == design_triangles[facet.index].zone {
             facet_amount(facet, own_layers, existing.facets, column)
           } else {
@@ -119,7 +135,7 @@ pub fn take_off(
 
   proof is_every_facet(design)
   prove every zone, tally in zones {
-    every column: Column { tally.amount(column) == site.amount(zone, column) }
+    every column: Column { tally.amount(column) == raised.amount(zone, column) }
   }
 
   prove every below, other in existing.facets {

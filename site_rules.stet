@@ -3,13 +3,28 @@
 
 part of site
 
-// The caller's two meshes.
+// The caller's two meshes, with some of the design's zones raised by a number of hundredths.
 pub spec data Site {
   existing_vertices: [Vertex],
   existing_triangles: [Triangle],
   design_vertices: [Vertex],
   design_triangles: [DesignTriangle],
-} where existing_triangles.size <= 1 << 56 and design_triangles.size <= 1 << 56
+  moving_zones: [Int] = [],
+  raise: Int = 0,
+}
+  where existing_triangles.size <= 1 << 56
+    and design_triangles.size <= 1 << 56
+    and raise.abs() <= 10_000
+
+pub spec fn Site.raised(self, moving_zones: [Int], raise: Int) -> Site {
+  require raise.abs() <= 10_000
+
+  Site { ..self, moving_zones, raise }
+}
+
+spec fn Site.layers(self, triangle: DesignTriangle) -> Layers {
+  Layers { ..layers_of(triangle), raise: if @moving_zones.has(triangle.zone) { @raise } else { 0 } }
+}
 
 spec fn Site.design_corners(self) -> [Triangle] { @design_triangles.map(t => t.corners()) }
 spec fn Site.existing(self) -> [Facet] { facets_of(@existing_vertices, @existing_triangles) }
@@ -65,7 +80,7 @@ pub spec fn Site.fill_needed(self, zone: Int, settings: Settings) -> Int {
 spec fn Site.in_zone(self, facet: Facet, zone: Int, column: Column) -> Int {
   triangle = @design_triangles.get(facet.index) else return 0
   if triangle.zone != zone { return 0 }
-  facet_amount(facet, layers_of(triangle), @existing(), column)
+  facet_amount(facet, @layers(triangle), @existing(), column)
 }
 
 spec fn facet_amount(facet: Facet, layers: Layers, existing: [Facet], column: Column) -> Int {
@@ -149,5 +164,5 @@ spec fn shared_amount(design: Facet, layers: Layers, existing: Facet, column: Co
 
 // A proof takes this to be none for a call that panics, and so it can go in a sum.
 fn parts_of(piece: Polygon, layers: Layers) -> (Part, Part?)? {
-  split(piece, layers.topsoil - layers.paving - layers.respread)
+  split(piece, layers.topsoil - layers.paving - layers.respread + layers.raise * 10_000)
 }

@@ -4,7 +4,7 @@ import ./grid { steps_per_unit }
 import ./mesh { Layers }
 import ./parts { Part }
 import ./polygon { enclosed }
-import ./rounding { is_adjacent, is_nearest, round_column }
+import ./rounding { Rounded, is_adjacent, is_nearest, round_column }
 import ./shrinkage { FillFactor, needed }
 
 // What the meshes are measured in, which decides what's reported.
@@ -171,43 +171,36 @@ pub fn round_table(
 
   // Adding up isn't bought by moving a figure: the totals are the nearest whole numbers, and no
   // zone is off by a whole unit.
-  claim is_nearest(total.cut, tallies.sum(tally => tally.cut), volume_unit(units))
-  claim is_nearest(total.fill, tallies.sum(tally => tally.fill), volume_unit(units))
-  claim is_nearest(total.topsoil, tallies.sum(tally => tally.topsoil), volume_unit(units))
-  claim is_nearest(total.paving, tallies.sum(tally => tally.paving), volume_unit(units))
-  claim is_nearest(total.respread, tallies.sum(tally => tally.respread), volume_unit(units))
+  claim every column: Column {
+    is_nearest(total.figure(column), tallies.sum(tally => tally.amount(column)), column.unit(units))
+  }
+
   claim is_nearest(
     total.fill_needed,
     tallies.sum(tally => needed(tally.fill, factor.trillionths)),
     volume_unit(units),
   )
-  claim is_nearest(total.measured_area, tallies.sum(tally => tally.measured_area), area_unit)
-  claim is_nearest(total.unmeasured_area, tallies.sum(tally => tally.unmeasured_area), area_unit)
+
   claim every i, tally in tallies {
     rows[i].zone == tally.zone
-      and is_adjacent(rows[i].quantities.cut, tally.cut, volume_unit(units))
-      and is_adjacent(rows[i].quantities.fill, tally.fill, volume_unit(units))
-      and is_adjacent(rows[i].quantities.topsoil, tally.topsoil, volume_unit(units))
-      and is_adjacent(rows[i].quantities.paving, tally.paving, volume_unit(units))
-      and is_adjacent(rows[i].quantities.respread, tally.respread, volume_unit(units))
       and is_adjacent(
         rows[i].quantities.fill_needed,
         needed(tally.fill, factor.trillionths),
         volume_unit(units),
       )
-      and is_adjacent(rows[i].quantities.measured_area, tally.measured_area, area_unit)
-      and is_adjacent(rows[i].quantities.unmeasured_area, tally.unmeasured_area, area_unit)
+      and every column: Column {
+        is_adjacent(rows[i].quantities.figure(column), tally.amount(column), column.unit(units))
+      }
   }
 
-  cut = round_column(tallies.map(tally => i128(tally.cut)), volume_unit(units))
-  fill = round_column(tallies.map(tally => i128(tally.fill)), volume_unit(units))
-  topsoil = round_column(tallies.map(tally => i128(tally.topsoil)), volume_unit(units))
-  paving = round_column(tallies.map(tally => i128(tally.paving)), volume_unit(units))
-  respread = round_column(tallies.map(tally => i128(tally.respread)), volume_unit(units))
-  fill_needed =
-    round_column(tallies.map(tally => factor.needed_for(tally.fill)), volume_unit(units))
-  measured = round_column(tallies.map(tally => i128(tally.measured_area)), area_unit)
-  unmeasured = round_column(tallies.map(tally => i128(tally.unmeasured_area)), area_unit)
+  cut = round_measured(tallies, :cut, units)
+  fill = round_measured(tallies, :fill, units)
+  topsoil = round_measured(tallies, :topsoil, units)
+  paving = round_measured(tallies, :paving, units)
+  respread = round_measured(tallies, :respread, units)
+  measured = round_measured(tallies, :measured_area, units)
+  unmeasured = round_measured(tallies, :unmeasured_area, units)
+  fill_needed = round_fill_needed(tallies, units, factor)
 
   zones = List.filled_by(tallies.size, i => ZoneRow {
     zone: tallies[i].zone,
@@ -236,4 +229,39 @@ pub fn round_table(
       unmeasured_area: unmeasured.total,
     },
   )
+}
+
+fn round_measured(tallies: [Tally], column: Column, units: Units) -> Rounded {
+  claim result.rows.size == tallies.size and result.rows.sum() == result.total
+  claim is_nearest(result.total, tallies.sum(tally => tally.amount(column)), column.unit(units))
+  claim every i, tally in tallies {
+    is_adjacent(result.rows[i], tally.amount(column), column.unit(units))
+  }
+
+  amounts: List<i128> = tallies.map(tally => match column {
+    :cut => tally.cut
+    :fill => tally.fill
+    :topsoil => tally.topsoil
+    :paving => tally.paving
+    :respread => tally.respread
+    :measured_area => tally.measured_area
+    :unmeasured_area => tally.unmeasured_area
+  })
+
+  prove amounts == tallies.map(tally => tally.amount(column))
+  round_column(
+    amounts,
+    if column is :measured_area | :unmeasured_area { area_unit } else { volume_unit(units) },
+  )
+}
+
+fn round_fill_needed(tallies: [Tally], units: Units, factor: FillFactor) -> Rounded {
+  spec needs = tallies.map(tally => needed(tally.fill, factor.trillionths))
+  claim result.rows.size == tallies.size and result.rows.sum() == result.total
+  claim is_nearest(result.total, needs.sum(), volume_unit(units))
+  claim every i, need in needs { is_adjacent(result.rows[i], need, volume_unit(units)) }
+
+  amounts = tallies.map(tally => factor.needed_for(tally.fill))
+  prove amounts == tallies.map(tally => needed(tally.fill, factor.trillionths))
+  round_column(amounts, volume_unit(units))
 }
