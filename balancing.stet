@@ -16,6 +16,9 @@ fn Earth.plus(self, other: Earth) -> Earth {
 fn Earth.surplus(self, factor: FillFactor) -> i128 { @cut - factor.needed_for(@fill) }
 
 fn earth_in(piece: Polygon, layers: Layers) -> Earth {
+  claim result.cut == piece_amount(piece, layers, :cut)
+  claim result.fill == piece_amount(piece, layers, :fill)
+
   (first, second) = split(piece, layers.offset())
   if first.work is :fill { return Earth { fill: first.sixfold_volume() } }
   Earth {
@@ -35,9 +38,10 @@ data Balancer {
 
 // Returns the best raise of up to `reach` either way.
 fn Balancer.best_raise(self, reach: Int) -> Int {
-  proved require reach >= 0
+  proved require 0 <= reach <= 10_000 and @is_whole()
   claim result.abs() <= reach
   claim if not @moves.has(true) { result == 0 }
+  claim if @moves_ground() { is_best(result, reach, raise => @surplus(raise)) } else { result == 0 }
 
   if reach == 0 or not @moves_measured_ground() { return 0 }
 
@@ -48,10 +52,13 @@ fn Balancer.best_raise(self, reach: Int) -> Int {
   var raise = @depth_profile(reach).guess(F64(fixed.surplus(@fill_factor)), @fill_factor.to_float())
   loop {
     invariant -reach <= low <= raise <= high < reach
+    invariant low == -reach or @surplus(low) > 0
+    invariant high == reach - 1 or @surplus(high + 1) < 0
 
     (lower, upper) = @earth(true, raise)
     (here, above) =
       (fixed.plus(lower).surplus(@fill_factor), fixed.plus(upper).surplus(@fill_factor))
+    prove here == @surplus(raise) and above == @surplus(raise + 1)
     if here < 0 {
       if raise == low { return raise }
       high = raise - 1
@@ -93,14 +100,37 @@ fn closer(raise: Int, here: i128, above: i128) -> Int {
   }
 }
 
-// A zone that only touches the ground may share a hairline with it, which is no reason to move.
 fn Balancer.moves_measured_ground(self) -> Bool {
-  @design.facets.any(facet => {
-    @moves[facet.index] and @existing.near(facet).any(below => {
-      overlap(facet, @existing.facets[below]) is some(piece)
-        and not is_hairline(piece.double_area(), piece.perimeter())
-    })
-  })
+  proved require @is_whole()
+  claim result == @moves_ground()
+
+  for done, facet in @design.facets {
+    invariant every earlier in @design.facets[..done] { not @moves_ground_of(earlier) }
+
+    if @moves[facet.index] and is_on_ground(facet, @existing) { return true }
+  }
+
+  false
+}
+
+fn is_on_ground(facet: Facet, existing: Mesh) -> Bool {
+  claim result == any other in existing.facets { shares_ground(facet, other) }
+
+  for below in existing.near(facet) {
+    if really_overlap(facet, existing.facets[below]) { return true }
+  }
+
+  false
+}
+
+// A zone that only touches the ground may share a hairline with it, which is no reason to move.
+fn really_overlap(design: Facet, existing: Facet) -> Bool {
+  claim if result {
+    not design.excludes(existing) and not existing.excludes(design)
+  }
+
+  piece = overlap(design, existing) else return false
+  not is_hairline(piece.double_area(), piece.perimeter())
 }
 
 fn Balancer.depth_profile(self, reach: Int) -> DepthProfile {
@@ -120,18 +150,59 @@ fn Balancer.depth_profile(self, reach: Int) -> DepthProfile {
 
 // Returns the earth in the zones that move, or in those that don't, at one raise and at the next.
 fn Balancer.earth(self, is_moving: Bool, raise: Int) -> (Earth, Earth) {
+  proved require @is_whole() and -10_000 <= raise < 10_000
+  claim result.0.cut == @amount(is_moving, raise, :cut)
+  claim result.0.fill == @amount(is_moving, raise, :fill)
+  claim result.1.cut == @amount(is_moving, raise + 1, :cut)
+  claim result.1.fill == @amount(is_moving, raise + 1, :fill)
+
   var lower = Earth {}, upper = Earth {}
-  for at in @design.tree.order {
+  spec facets = @design.tree.order.map(at => @design.facets[at])
+  for done, at in @design.tree.order {
+    invariant lower.cut == facets[..done].sum(facet => @share(facet, is_moving, raise, :cut))
+    invariant lower.fill == facets[..done].sum(facet => @share(facet, is_moving, raise, :fill))
+    invariant upper.cut == facets[..done].sum(facet => @share(facet, is_moving, raise + 1, :cut))
+    invariant upper.fill == facets[..done].sum(facet => @share(facet, is_moving, raise + 1, :fill))
+
     facet = @design.facets[at]
+    prove facets[done] == facet
     if @moves[facet.index] != is_moving { continue }
 
     layers = @layers[facet.index]
-    for below in @existing.near(facet) {
-      piece = overlap(facet, @existing.facets[below]) else continue
-      lower = lower.plus(earth_in(piece, layers.raised(raise)))
-      upper = upper.plus(earth_in(piece, layers.raised(raise + 1)))
-    }
+    (first, second) = earth_under(facet, layers.raised(raise), layers.raised(raise + 1), @existing)
+    lower = lower.plus(first)
+    upper = upper.plus(second)
   }
 
+  proof is_every_facet(@design)
+  (lower, upper)
+}
+
+// Returns a facet's earth at two raises. Finding its pieces is most of the work, so they share
+// that.
+fn earth_under(facet: Facet, low: Layers, high: Layers, existing: Mesh) -> (Earth, Earth) {
+  claim result.0.cut == existing.facets.sum(other => shared_amount(facet, low, other, :cut))
+  claim result.0.fill == existing.facets.sum(other => shared_amount(facet, low, other, :fill))
+  claim result.1.cut == existing.facets.sum(other => shared_amount(facet, high, other, :cut))
+  claim result.1.fill == existing.facets.sum(other => shared_amount(facet, high, other, :fill))
+
+  var lower = Earth {}, upper = Earth {}
+  near = existing.near(facet)
+  spec others = near.map(below => existing.facets[below])
+  for done, below in near {
+    invariant lower.cut == others[..done].sum(other => shared_amount(facet, low, other, :cut))
+    invariant lower.fill == others[..done].sum(other => shared_amount(facet, low, other, :fill))
+    invariant upper.cut == others[..done].sum(other => shared_amount(facet, high, other, :cut))
+    invariant upper.fill == others[..done].sum(other => shared_amount(facet, high, other, :fill))
+
+    piece = overlap(facet, existing.facets[below]) else continue
+    lower = lower.plus(earth_in(piece, low))
+    upper = upper.plus(earth_in(piece, high))
+  }
+
+  proof only_near_count(near, existing.facets, other => shared_amount(facet, low, other, :cut))
+  proof only_near_count(near, existing.facets, other => shared_amount(facet, low, other, :fill))
+  proof only_near_count(near, existing.facets, other => shared_amount(facet, high, other, :cut))
+  proof only_near_count(near, existing.facets, other => shared_amount(facet, high, other, :fill))
   (lower, upper)
 }

@@ -117,6 +117,13 @@ export fn balance(
     result.report.is_true_of(site.raised(moving_zones, raise), units, settings)
   }
 
+  // No other raise within the limit is better.
+  claim if succeeds {
+    any reach in 0..=10_000 {
+      leeway.reaches(reach) and site.raised(moving_zones, raise).is_balanced(settings, reach)
+    }
+  }
+
   takeoff = take_off(
     existing_vertices,
     existing_triangles,

@@ -22,12 +22,16 @@ pub spec fn Leeway.has_fault(self, problem: Problem, triangles: [DesignTriangle]
     or (problem is :unknown_zone(zone) and @zones.has(zone) and not is_named(zone, triangles))
 }
 
+// Says that this is the most hundredths that are within the limit.
+pub spec fn Leeway.reaches(self, reach: Int) -> Bool {
+  0 <= reach <= 10_000 and F64(reach) / 100.0 <= @limit < F64(reach + 1) / 100.0
+}
+
 // Returns the most hundredths that the zones may move, either way.
 pub fn Leeway.read(self, triangles: [DesignTriangle]) -> Int fails Problem {
   claim succeeds == @is_fair(triangles)
   claim if fails problem { @has_fault(problem, triangles) }
-  claim if succeeds { 0 <= result <= 10_000 }
-  claim if succeeds { as_length(result) <= @limit < as_length(result + 1) }
+  claim if succeeds { @reaches(result) }
 
   if not 0.0 <= @limit <= 100.0 { fail :bad_limit }
   if not @zones.is_empty() {

@@ -1,6 +1,6 @@
 // Overlays the two meshes, one design facet at a time.
 
-part balancing, site_rules, proofs/site
+part balancing, site_rules, proofs/balancing, proofs/site
 
 import ./bands { bands }
 import ./boundary { Boundaries, Segment }
@@ -54,6 +54,11 @@ pub fn take_off(
   }
 
   claim if succeeds and leeway.zones.is_empty() { result.raise == 0 }
+  claim if succeeds {
+    any reach in 0..=10_000 {
+      leeway.reaches(reach) and site.raised(leeway.zones, result.raise).is_balanced(settings, reach)
+    }
+  }
 
   claim if succeeds {
     lists_zones(result.tallies.map(tally => tally.zone), design_triangles)
@@ -82,9 +87,11 @@ pub fn take_off(
 
   moving = Set.of(leeway.zones)
   moves = design_triangles.map(triangle => moving.has(triangle.zone))
-  raise = Balancer { existing, design, layers, moves, fill_factor }.best_raise(reach)
+  balancer = Balancer { existing, design, layers, moves, fill_factor }
+  raise = balancer.best_raise(reach)
   spec raised = site.raised(leeway.zones, raise)
   prove existing.facets == raised.existing() and design.facets == raised.design()
+  proof best_is_balanced(balancer, raised, settings, reach)
   proof shorter_is_within(raise.abs(), reach)
 
   var zones = empty_tallies(design_triangles)

@@ -77,6 +77,63 @@ pub spec fn Site.fill_needed(self, zone: Int, settings: Settings) -> Int {
   needed(@amount(zone, :fill), in_trillionths(settings.fill_factor))
 }
 
+// The whole site's exact amount in a column.
+spec fn Site.total(self, column: Column) -> Int { @design().sum(facet => @in_site(facet, column)) }
+
+// The site's cut less its fill needed, with its moving zones at this raise.
+spec fn Site.surplus(self, settings: Settings, raise: Int) -> Int {
+  if raise.abs() > 10_000 { return 0 }
+  site = @raised(@moving_zones, raise)
+  site.total(:cut) - needed(site.total(:fill), in_trillionths(settings.fill_factor))
+}
+
+// Says that the site's raise is the best of up to `reach` either way, or is 0 if its moving zones
+// have no measured ground.
+pub spec fn Site.is_balanced(self, settings: Settings, reach: Int) -> Bool {
+  if @moves_measured_ground() {
+    is_best(@raise, reach, raise => @surplus(settings, raise))
+  } else {
+    @raise == 0
+  }
+}
+
+// Says that if the surplus falls as the raise grows, no other raise leaves less of a surplus or a
+// shortage, give or take a tie of 0.02%. One that's nearer 0 leaves more.
+spec fn is_best(raise: Int, reach: Int, surplus: fn(Int) -> Int) -> Bool {
+  if falls(reach, surplus) {
+    every other in -reach..=reach {
+      9_999 * surplus(raise).abs() <= 10_001 * surplus(other).abs()
+        and if other.abs() < raise.abs() { surplus(raise).abs() < surplus(other).abs() }
+    }
+  }
+}
+
+spec fn falls(reach: Int, surplus: fn(Int) -> Int) -> Bool {
+  every lower in -reach..=reach {
+    every higher in lower + 1..=reach { surplus(lower) > surplus(higher) }
+  }
+}
+
+spec fn Site.moves_measured_ground(self) -> Bool {
+  any facet in @design() {
+    @design_triangles.get(facet.index) is some(triangle)
+      and @moving_zones.has(triangle.zone)
+      and any other in @existing() { shares_ground(facet, other) }
+  }
+}
+
+spec fn shares_ground(design: Facet, existing: Facet) -> Bool {
+  not are_apart(design, existing) and checked_overlap(design, existing) == true
+}
+
+// A proof takes this to be none for a call that panics.
+fn checked_overlap(design: Facet, existing: Facet) -> Bool? { really_overlap(design, existing) }
+
+spec fn Site.in_site(self, facet: Facet, column: Column) -> Int {
+  triangle = @design_triangles.get(facet.index) else return 0
+  facet_amount(facet, @layers(triangle), @existing(), column)
+}
+
 spec fn Site.in_zone(self, facet: Facet, zone: Int, column: Column) -> Int {
   triangle = @design_triangles.get(facet.index) else return 0
   if triangle.zone != zone { return 0 }
@@ -157,6 +214,10 @@ spec fn shared_area(design: Facet, existing: Facet) -> Int {
 spec fn shared_amount(design: Facet, layers: Layers, existing: Facet, column: Column) -> Int {
   if are_apart(design, existing) { return 0 }
   piece = overlap(design, existing) else return 0
+  piece_amount(piece, layers, column)
+}
+
+spec fn piece_amount(piece: Polygon, layers: Layers, column: Column) -> Int {
   (first, second) = parts_of(piece, layers) else return 0
   share_of(first, layers, column)
     + if second is some(part) { share_of(part, layers, column) } else { 0 }
