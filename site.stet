@@ -128,6 +128,14 @@ pub fn take_off(
       }
     }
 
+    prove every zone: Int {
+      every column: Column {
+        facets[..done + 1].sum(other => raised.in_zone(other, zone, column))
+          == facets[..done].sum(other => raised.in_zone(other, zone, column))
+            + raised.in_zone(facet, zone, column)
+      }
+    }
+
     edit tally = zones.get(design_triangles[facet.index].zone) else panic("every zone has a tally")
     lay_over(
       facet,

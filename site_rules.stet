@@ -90,6 +90,8 @@ spec fn Site.surplus(self, settings: Settings, raise: Int) -> Int {
 // Says that the site's raise is the best of up to `reach` either way, or is 0 if its moving zones
 // have no measured ground.
 pub spec fn Site.is_balanced(self, settings: Settings, reach: Int) -> Bool {
+  opaque
+
   if @moves_measured_ground() {
     is_best(@raise, reach, raise => @surplus(settings, raise))
   } else {
