@@ -225,6 +225,11 @@ fn divided_at_partings(lines: [Line], seam_width: Int) -> List<Line> {
   tree = BoxTree(lines.map(line => line.edge.bounds()))
   var divided = List<Line>()
   for line in tree.order.map(at => lines[at]) {
+    if not line.is_loose() {
+      divided.push(line)
+      continue
+    }
+
     near = tree.find(Region { bounds: line.edge.bounds().widened(seam_width) })
     var partings = near.filter_map(at => line.parting(lines[at], seam_width))
     partings.sort_by(point => line.edge.progress(point))
