@@ -2,7 +2,7 @@
 
 ## Open questions about the spec
 - **How exact is a tie between two raises?** Depths are rounded to a millionth, so a true tie could fall either way with the triangles. Here two raises tie if the site would balance within half a millionth of midway between them. The one that's returned can then leave up to 0.02% more to haul than the other.
-- **May a sliver of measured ground decide a raise?** A moving zone that only grazes the survey, as rounded files often do, helps a little at every hundredth, so it goes all the way to the limit. That's what the rule says, and it's kept, unless all of that ground is a hairline a millionth or two wide.
+- **May a sliver of measured ground decide a raise?** A moving zone that only grazes the survey, as rounded files often do, helps a little at every hundredth, so it goes all the way to the limit. That's what the rule says, and it's kept, unless all of that ground is a hairline a millionth or two wide, which counts as none.
 
 ## Rules that must always hold
 1. The quantities are those of the two surfaces, however they were triangulated. No ground is missed, and none is counted twice, with one exception: a seam's overlap counts twice.

@@ -96,30 +96,36 @@ One decimal place can leave seams of 0.14, which no width covers. Don't give a w
 - A strip of other work that's within that width of a seam may have no boundary of its own.
 
 ## Speed
-Two million existing triangles under half a million design triangles take about 7 seconds and 430 MB, on one core. Long thin triangles are slower if they lie on a diagonal or fan out from one point, and time can grow with the square of their number. A fan of 5,000 usually takes a few seconds at most, and 200,000 diagonal ones that are 1,000 times as long as they're wide take about 17. The settings add little to that, but a site that's full of holes can take over twice as long at a wider seam, and a fan of 2,500 slivers with cracks between them takes about 10 seconds.
+Two million existing triangles under half a million design triangles take about 7 seconds and 430 MB, on one core. Long thin triangles are slower if they lie on a diagonal or fan out from one point, and time can grow with the square of their number. A fan of 5,000 usually takes a few seconds at most, and 200,000 diagonal ones that are 1,000 times as long as they're wide take about 17. The settings add little to that. A site that's full of holes can take over twice as long, and a fan of 2,500 slivers with cracks between them takes about 12 seconds, at any seam width.
+
+Balancing a million triangles takes about twice as long as measuring them, and needs no more memory than measuring the raised design. The roughest ground that was tried took under four times as long.
 
 ## What's proved
-These are claims on `measure_with`, about the meshes and settings that it's given, and `measure` only calls it with the defaults. They hold for every call that returns a report, with lengths taken to the nearest millionth.
+These are claims on `measure_with` and `balance`, about the meshes and settings that they're given, and `measure` only calls the first with the defaults. They hold for every call that returns a report, with lengths taken to the nearest millionth. For `balance`, they're about the design with the named zones at the raise that it returns.
 - There's one row for each zone that the design names, in order, and each column adds up exactly to the site's total.
-- A zone's cut, fill and topsoil are sums over every pair of one of its triangles and an existing triangle. The search misses no pair that shares ground, and counts none twice. Each pair adds its cut parts to cut and its fill parts to fill, and takes nothing from either.
+- Cut plus import equals fill needed plus export, and topsoil plus its import equals respread plus its export. Neither is both imported and exported.
+- A zone's cut, fill, topsoil, paving and respread are sums over every pair of one of its triangles and an existing triangle. The search misses no pair that shares ground, and counts none twice. Each pair adds its cut parts to cut and its fill parts to fill, and takes nothing from either. Its fill needed is that fill times the factor.
 - Each total, and `existing_only_area`, is the nearest whole unit to the amount that was added up. Each zone's figure is its own amount rounded up or down, so a zone with no cut is never given any.
-- Neither setting changes those amounts or the totals.
-- A zone that the existing mesh doesn't cover has no cut, fill, topsoil or measured area, and all of it is unmeasured.
+- At any one raise, no setting changes those amounts or the totals, except that the fill factor changes fill needed.
+- A zone that the existing mesh doesn't cover has no volume in any column and no measured area, and all of it is unmeasured.
 - A zone's measured and unmeasured areas make up its whole area, apart from the rounding of each. The unmeasured area is what its triangles' overlaps leave bare, unless that's less than a strip a millionth wide around a partly covered triangle.
-- No report is given for a missing vertex, a number or a setting that's out of range, too large a design, a triangle with any area that's listed twice, or two triangles of one mesh that overlap and fail the test for a seam at the caller's width.
+- No report is given for a missing vertex, a number, a setting or a limit that's out of range, a zone to move that isn't there, too large a design, a triangle with any area that's listed twice, or two triangles of one mesh that overlap and fail the test for a seam at the caller's width.
+- The raise is a whole number of hundredths within the limit. It's 0 if no zone is named, or if none of their overlaps with the ground passes the test for being more than a hairline.
+- Otherwise no raise within the limit leaves cut and fill needed closer, give or take a tie of 0.02%, and any that's nearer 0 leaves them farther apart. That supposes that each hundredth up leaves less cut to spare, which is only tested.
 
 A refusal is proved to name a fault that's really there. For an overlap, that means that the two triangles share some ground, and either have the same corners or fail that test.
 
 Those sums use the code's own overlap of two triangles, and its split into parts. This much is proved of them:
 - Two triangles have an overlap just when no edge of either separates them. Its size isn't proved.
-- The topsoil is taken off every corner of an overlap, which is split just when it then has both cut and fill of more than 0.000005. No part holds both.
+- Every corner of an overlap is measured from the stripped ground to the raised subgrade, and the overlap is split just when it then has both cut and fill of more than 0.000005. No part holds both.
 - The parts keep the overlap's corners, and gain only the points on its edges that are nearest to grade. Their areas add up to its area, give or take slivers under a millionth wide.
 
-When an overlap is divided for its boundaries, it's proved to have some cut just when a corner's cut passes the tolerance by more than 0.000005, and the same for fill. Where that begins, and that the tolerance is the caller's, are only tested.
+When an overlap is divided for its boundaries, it's proved to have some cut just when a corner's cut passes the tolerance by more than 0.000005, and the same for fill. Where that begins, and that the tolerance and the subgrade are the caller's, are only tested.
 
 ## What's only tested
 - Where an overlap's corners are and how deep, and so that the quantities are those of the two surfaces. They're compared with a plain version on generated sites, which have holes, seams, map coordinates and two or three decimal places, and with known volumes on large ones.
 - The boundary segments. Walks over generated sites check them against the plain version, between holes and across seams, at several settings. A straight one has to have its true length however the meshes are joined along it, and dividing the triangles may change no length.
+- That no other raise is better by the plain version, and that a balanced report is the same, to the last segment, as that of a design that was raised by hand. Balancing's speed is timed on two sites of a million triangles.
 - That the test for a seam allows just the caller's width, in every direction, and so that 0.02 suits two decimal places.
 - Which zones get the spare units in rounding, and that the settings don't change that.
 - That a call returns at all, which is tried on meshes of specks, needles and giants.
