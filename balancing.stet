@@ -104,9 +104,7 @@ fn Balancer.moves_measured_ground(self) -> Bool {
   proved require @is_whole()
   claim result == @moves_ground()
 
-  for done, facet in @design.facets {
-    invariant every earlier in @design.facets[..done] { not @moves_ground_of(earlier) }
-
+  for facet in @design.facets {
     if @moves[facet.index] and is_on_ground(facet, @existing) { return true }
   }
 

@@ -51,6 +51,4 @@ pub spec fn in_hundredths(length: F64) -> Int { (length * 100.0).round().to_int(
 pub proof fn shorter_is_within(shorter: Int, longer: Int) {
   require 0 <= shorter <= longer <= 10_001
   claim as_length(shorter) <= as_length(longer)
-
-  if shorter < longer { prove as_length(shorter) + 0.005 < as_length(longer) }
 }

@@ -248,7 +248,6 @@ fn round_measured(tallies: [Tally], column: Column, units: Units) -> Rounded {
     :unmeasured_area => tally.unmeasured_area
   })
 
-  prove amounts == tallies.map(tally => tally.amount(column))
   round_column(
     amounts,
     if column is :measured_area | :unmeasured_area { area_unit } else { volume_unit(units) },

@@ -54,6 +54,7 @@ proof fn same_surplus(balancer: Balancer, site: Site, settings: Settings, raise:
   require balancer.is_for(site, settings), raise.abs() <= 10_000
   claim balancer.surplus(raise) == site.surplus(settings, raise)
 
+  // The two have the same cut and the same fill.
   trials_make_total(balancer, site.raised(site.moving_zones, raise), settings, :cut)
   trials_make_total(balancer, site.raised(site.moving_zones, raise), settings, :fill)
 }
