@@ -6,6 +6,7 @@ import ./mesh { DesignTriangle, Vertex }
 import ./model { plain_measures }
 import ./samples { Design, Ground, Layout, random_placing, rough_design, rough_ground }
 import ./settings { Settings }
+import ./site { Takeoff, take_off }
 
 data Job { ground: Ground, design: Design, settings: Settings, zones: List<Int>, reach: Int }
 
@@ -103,4 +104,24 @@ test "the report is what measuring the raised design gives, to the last segment"
   expect report == measure_with(
     ground.vertices, ground.triangles, design.vertices, design.triangles, :meters, job.settings,
   )
+}
+
+// The proof that a raise is the best supposes this.
+test "each hundredth up leaves less cut to spare, if any measured ground moves" (seed: u32) {
+  var rng = random.new(seed)
+  job = draw_job(edit rng, reach: 300)
+  start = rng.below(600) - 300
+  [lower, higher] = [start, start + 1].map(raise => {
+    design = job.raised_design(raise)
+    take_off(
+      job.ground.vertices, job.ground.triangles, design.vertices, design.triangles, job.settings,
+    )
+  }) else panic("there are two")
+
+  is_moving = lower.tallies.any(tally => job.zones.has(tally.zone) and tally.measured_area > 0)
+  expect if is_moving { spare(lower) > spare(higher) } else { spare(lower) == spare(higher) }
+}
+
+fn spare(takeoff: Takeoff) -> i128 {
+  takeoff.tallies.sum(tally => tally.cut - takeoff.fill_factor.needed_for(tally.fill))
 }
