@@ -96,7 +96,7 @@ One decimal place can leave seams of 0.14, which no width covers. Don't give a w
 - A strip of other work that's within that width of a seam may have no boundary of its own.
 
 ## Speed
-Two million existing triangles under half a million design triangles take about 7 seconds and 430 MB, on one core. Long thin triangles are slower if they lie on a diagonal or fan out from one point, and time can grow with the square of their number. A fan of 5,000 usually takes a few seconds at most, and 200,000 diagonal ones that are 1,000 times as long as they're wide take about 17. The settings add little to that. A site that's full of holes can take over twice as long, and a fan of 2,500 slivers with cracks between them takes about 12 seconds, at any seam width.
+Two million existing triangles under half a million design triangles take about 7 seconds and 460 MB, on one core. Long thin triangles are slower if they lie on a diagonal or fan out from one point, and time can grow with the square of their number. A fan of 5,000 usually takes a few seconds at most, and 200,000 diagonal ones that are 1,000 times as long as they're wide take about 17. The settings add little to that. A site that's full of holes can take over twice as long, and a fan of 2,500 slivers with cracks between them takes about 12 seconds, at any seam width.
 
 Balancing a million triangles takes about twice as long as measuring them, and needs no more memory than measuring the raised design. The roughest ground that was tried took under four times as long.
 

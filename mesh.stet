@@ -57,7 +57,7 @@ pub data Place { surface: Surface, index: Int }
 // The positions of two triangles in one surface's list, with the earlier one first.
 pub data TrianglePair { surface: Surface, first: Int, second: Int }
 
-// Why the meshes or the settings were refused.
+// Why the meshes, the settings or the zones to move were refused.
 pub type Problem =
   // This vertex has a number that's out of range, infinite or NaN.
   | bad_vertex(Place)
