@@ -1,5 +1,7 @@
 // Rounds a column of the zone table to whole units, so that it adds up to its rounded total.
 
+part proofs/rounding
+
 // A column in whole units.
 pub data Rounded { rows: List<Int>, total: Int }
 
@@ -20,76 +22,119 @@ pub fn round_nearest(amount: i128, unit: i128) -> Int {
   Int((2 * amount + unit) / (2 * unit))
 }
 
+// The sum of the figures that are in one phase. The two lists have an item for each row.
+pub spec fn subtotal(figures: [Int], phases: [Int], phase: Int) -> Int {
+  range_list(0, figures.size).sum(i => if phases.get(i) == phase { figures[i] } else { 0 })
+}
+
 // Rounds by the largest remainder method. Each amount is rounded down, and the units that the total
 // still lacks go to those that lost the most, or to the earlier of two that lost the same.
-pub fn round_column(amounts: [i128], unit: i128) -> Rounded {
-  require unit > 0, every amount in amounts { amount >= 0 }
+//
+// That alone could give one phase's rows all of those units. So each phase is first given the whole
+// units that its own rows lost, and after that at most one more. It changes no row unless some
+// phase would have been off by a whole unit.
+pub fn round_column(amounts: [i128], phases: [Int], unit: i128) -> Rounded {
+  require unit > 0, phases.size == amounts.size, every amount in amounts { amount >= 0 }
   claim result.rows.size == amounts.size
   claim result.rows.sum() == result.total
   claim is_nearest(result.total, amounts.sum(), unit)
   claim every i, amount in amounts { is_adjacent(result.rows[i], amount, unit) }
+  claim every phase: Int {
+    is_adjacent(subtotal(result.rows, phases, phase), subtotal(amounts, phases, phase), unit)
+  }
 
   total = round_nearest(amounts.sum(), unit)
-  var rows = List<Int>(), remainders = List<i128>()
+  var draft = Draft(amounts, phases, unit)
+  by_loss = largest_first(draft.losses)
+  proof losses_add_up(draft)
+  draft.raise(by_loss, least_loss: unit, total: total)
+  proof phases_are_made_up(draft, total)
+  draft.raise(by_loss, least_loss: 1, total: total)
+  proof is_finished(draft, total)
+  Rounded { rows: take draft.rows, total }
+}
+
+// A column that's on its way to its total. A loss is what rounding has taken from an amount, and is
+// negative once that has been rounded up.
+data Draft {
+  amounts: [i128],
+  phases: [Int],
+  unit: i128,
+  rows: List<Int>,
+  losses: List<i128>,
+  phase_losses: Map<Int, i128>,
+}
+
+// Rounds every amount down.
+fn Draft.new(amounts: [i128], phases: [Int], unit: i128) -> Draft {
+  proved require unit > 0 and phases.size == amounts.size
+  proved require every amount in amounts { amount >= 0 }
+  claim result.amounts == amounts and result.phases == phases and result.unit == unit
+  claim result.is_sound() and every lost in result.losses { lost >= 0 }
+  claim result.has_no_phase_below(0)
+
+  var rows = List<Int>(), losses = List<i128>(), phase_losses = Map<Int, i128>()
   for at, amount in amounts {
-    invariant rows.size == at and remainders.size == at
-    invariant rows.sum() * unit + remainders.sum() == amounts[..at].sum()
-    invariant remainders.sum() <= unit * count_from(remainders, 1)
+    invariant rows.size == at and losses.size == at
     invariant every i in 0..at {
-      0 <= remainders[i] < unit and rows[i] * unit + remainders[i] == amounts[i]
+      0 <= losses[i] < unit and rows[i] * unit + losses[i] == amounts[i]
     }
 
+    invariant phase_losses.values().sum() == losses.sum()
+    invariant every phase: Int {
+      (phase_losses.get(phase) else 0) == subtotal(losses, phases, phase)
+    }
+
+    lost = amount % unit
     rows.push(Int(amount / unit))
-    remainders.push(amount % unit)
+    losses.push(lost)
+    phase_losses.get_or_insert(phases[at], 0) += lost
   }
 
-  raise_largest(edit rows, remainders, unit, total - rows.sum())
-  Rounded { rows, total }
+  Draft { amounts, phases, unit, rows, losses, phase_losses }
 }
 
-spec fn count_from(remainders: [Int], least: Int) -> Int { remainders.count(lost => lost >= least) }
+// Returns the positions of the rows that lost anything. Two that lost the same stay in order.
+fn largest_first(losses: [i128]) -> List<Int> {
+  claim every at in result { 0 <= at < losses.size }
+  claim every at, lost in losses { lost <= 0 or result.has(at) }
 
-// Adds 1 to the `wanted` rows that have the largest remainders.
-fn raise_largest(edit rows: [Int], remainders: [i128], unit: i128, wanted: Int) {
-  proved require rows.size == remainders.size and unit > 0
-  proved require every lost in remainders { lost < unit }
-  proved require 0 <= wanted <= count_from(remainders, 1)
-  claim rows.sum() == (old rows).sum() + wanted
-  claim every i, lost in remainders {
-    rows[i] == (old rows)[i] or (lost > 0 and rows[i] == (old rows)[i] + 1)
-  }
+  List.filled_by(losses.size, at => at).filter(at => losses[at] > 0).sorted_by(at => -losses[at])
+}
 
-  cutoff = find_cutoff(remainders, unit, wanted)
-  var ties_left = wanted - remainders.count(lost => lost > cutoff)
-  for at, lost in remainders {
-    invariant 0 <= ties_left <= remainders[at..].count(each => each == cutoff)
-    invariant rows.sum() + ties_left + remainders[at..].count(each => each > cutoff)
-      == (old rows).sum() + wanted
+// Rounds rows up in this order, until they reach the total. It passes over those whose phase has
+// less than `least_loss` left to make up.
+fn Draft.raise(edit self, order: [Int], least_loss: i128, total: Int) {
+  proved require @is_sound() and @rows.sum() <= total and least_loss > 0
+  proved require @has_no_phase_below(least_loss - @unit)
+  proved require every at in order { 0 <= at < @losses.size }
+  proved require every at, lost in @losses { lost <= 0 or order.has(at) }
+  claim @amounts == old @amounts and @phases == old @phases and @unit == old @unit
+  claim @is_sound() and @rows.sum() <= total
+  claim every at, lost in @losses { lost <= (old @losses)[at] }
+  claim @has_no_phase_below(least_loss - @unit)
+  claim if (old self).has_less_than(@unit) { @has_less_than(@unit) }
+  claim @rows.sum() == total or @has_less_than(least_loss)
 
-    if lost > cutoff {
-      rows[at] += 1
-    } else if lost == cutoff and ties_left > 0 {
-      rows[at] += 1
-      ties_left -= 1
+  var spare = total - @rows.sum()
+  for done, at in order {
+    invariant @amounts == old @amounts and @phases == old @phases and @unit == old @unit
+    invariant @is_sound() and spare == total - @rows.sum() and spare >= 0
+    invariant every i, lost in @losses { lost <= (old @losses)[i] }
+    invariant @has_no_phase_below(least_loss - @unit)
+    invariant every phase: Int { @loss(phase) <= (old self).loss(phase) }
+    invariant spare == 0
+      or every i in order[..done] { @losses[i] <= 0 or @loss(@phases[i]) < least_loss }
+
+    edit phase_loss = @phase_losses.get(@phases[at]) else panic("every phase has a loss")
+    if spare > 0 and @losses[at] > 0 and phase_loss >= least_loss {
+      proof changing_one(@losses, @phases, at, @losses[at] - @unit)
+      @rows[at] += 1
+      @losses[at] -= @unit
+      phase_loss -= @unit
+      spare -= 1
     }
   }
-}
 
-// Returns the least remainder that still earns a unit, by bisection.
-fn find_cutoff(remainders: [i128], unit: i128, wanted: Int) -> i128 {
-  proved require unit > 0 and every lost in remainders { lost < unit }
-  proved require 0 <= wanted <= count_from(remainders, 1)
-  claim result >= 1
-  claim count_from(remainders, result + 1) <= wanted <= count_from(remainders, result)
-
-  var low: i128 = 1, high = unit + 1
-  while high - low > 1 {
-    // Enough rows reach `low` to take all the units, and no more than that reach `high`.
-    invariant count_from(remainders, high) <= wanted <= count_from(remainders, low)
-
-    middle = (low + high) / 2
-    if remainders.count(lost => lost >= middle) >= wanted { low = middle } else { high = middle }
-  }
-
-  low
+  prove if spare > 0 { @has_less_than(least_loss) } by { none_is_passed_over(self, least_loss) }
 }

@@ -250,6 +250,7 @@ fn round_measured(tallies: [Tally], column: Column, units: Units) -> Rounded {
 
   round_column(
     amounts,
+    tallies.map(_ => 0),
     if column is :measured_area | :unmeasured_area { area_unit } else { volume_unit(units) },
   )
 }
@@ -262,5 +263,5 @@ fn round_fill_needed(tallies: [Tally], units: Units, factor: FillFactor) -> Roun
 
   amounts = tallies.map(tally => factor.needed_for(tally.fill))
   prove amounts == tallies.map(tally => needed(tally.fill, factor.trillionths))
-  round_column(amounts, volume_unit(units))
+  round_column(amounts, tallies.map(_ => 0), volume_unit(units))
 }
