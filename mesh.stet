@@ -81,8 +81,10 @@ pub type Problem =
   | bad_fill_factor
   // The limit on a raise is out of range or NaN.
   | bad_limit
-  // No design triangle has this zone, which was named to move.
+  // No design triangle has this zone, which was named to move or listed in a phase.
   | unknown_zone(Int)
+  // This zone is listed in more than one phase.
+  | zone_in_two_phases(Int)
 
 // A triangle on the grid. Its corners run counterclockwise, and edge i goes from corner i to the
 // next. Heights are in grid steps too.

@@ -2,6 +2,7 @@
 
 import random
 import ./mesh { DesignTriangle, Triangle, Vertex }
+import ./phases { ZonePhase }
 
 pub data Ground { vertices: List<Vertex> = [], triangles: List<Triangle> = [] }
 pub data Design { vertices: List<Vertex> = [], triangles: List<DesignTriangle> = [] }
@@ -157,6 +158,11 @@ pub fn lot_and_lawn() -> Design {
   }
 
   design.layered(1, paving: 0.5).layered(2, respread: 0.2)
+}
+
+// Each pair is a zone and its phase.
+pub fn phased(pairs: [(Int, Int)]) -> List<ZonePhase> {
+  pairs.map(((zone, phase)) => ZonePhase { zone, phase })
 }
 
 // Turning a lattice takes it off the grid. Edges that ran along each other, or through a vertex,

@@ -121,6 +121,8 @@ private:
       return "the limit is out of range or not a number";
     case cutfill_Problem_unknown_zone:
       return "no design triangle has zone " + std::to_string(found.unknown_zone);
+    case cutfill_Problem_zone_in_two_phases:
+      return "zone " + std::to_string(found.zone_in_two_phases) + " is listed in two phases";
     }
 
     throw std::logic_error("cutfill.hpp is older than the library");
@@ -156,6 +158,7 @@ inline void expect_returned(cutfill_TryStatus status) {
   case cutfill_Problem_bad_fill_factor:
   case cutfill_Problem_bad_limit:
   case cutfill_Problem_unknown_zone:
+  case cutfill_Problem_zone_in_two_phases:
     throw BadSetting(problem);
   default:
     throw BadMesh(problem);
