@@ -6,6 +6,7 @@ import ./boundary { Segment }
 import ./haul { Haul }
 import ./leeway { Leeway, as_length, in_hundredths }
 import ./mesh { DesignTriangle, Problem, Triangle, Vertex }
+import ./phases { PhaseRow, add_by_phase, read_phases }
 import ./rounding { is_adjacent, is_nearest, round_nearest }
 import ./settings { Settings }
 import ./shrinkage { needed }
@@ -25,6 +26,9 @@ pub data Report {
   earth_haul: Haul,
   // What's left between the totals of topsoil and respread. It's never traded for earth.
   topsoil_haul: Haul,
+  // A row for each phase that has a zone, in order of their numbers, or none if the settings list
+  // no zone. They too add up exactly to `total`.
+  phases: List<PhaseRow>,
 }
 
 pub data Balanced {
@@ -124,6 +128,7 @@ export fn balance(
     }
   }
 
+  listed = read_phases(settings.phases, design_triangles)
   takeoff = take_off(
     existing_vertices,
     existing_triangles,
@@ -133,7 +138,8 @@ export fn balance(
     Leeway { zones: moving_zones, limit },
   )
 
-  (zones, total) = round_table(takeoff.tallies, units, takeoff.fill_factor)
+  phases = takeoff.tallies.map(tally => listed.get(tally.zone) else 0)
+  (zones, total) = round_table(takeoff.tallies, phases, units, takeoff.fill_factor)
   spec raised = site.raised(moving_zones, takeoff.raise)
   prove every column: Column {
     zones.sum(row => raised.amount(row.zone, column))
@@ -151,6 +157,7 @@ export fn balance(
     boundaries: take takeoff.boundaries,
     earth_haul: Haul(total.cut, total.fill_needed),
     topsoil_haul: Haul(total.topsoil, total.respread),
+    phases: if settings.phases.is_empty() { [] } else { add_by_phase(zones, phases) },
   }
 
   prove report.rounds_amounts(raised, units)

@@ -2,8 +2,8 @@ import random
 import ./mesh { Place, TrianglePair }
 import ./parts { Work }
 import ./samples {
-  Design, Ground, lone_triangle, lot_and_lawn, one_zone, patchwork, random_placing, rectangle,
-  rotate, rough_design, square, the_slope, zoned,
+  Design, Ground, lone_triangle, lot_and_lawn, one_zone, patchwork, phased, random_placing,
+  rectangle, rotate, rough_design, square, the_slope, zoned,
 }
 
 fn report_of(ground: Ground, design: Design, units: Units = :meters) -> Report {
@@ -446,8 +446,9 @@ fn balanced(
   zones: [Int],
   limit: F64 = 2.0,
   fill_factor: F64 = 1.0,
+  phases: [(Int, Int)] = [],
 ) -> Balanced {
-  settings = Settings { fill_factor }
+  settings = Settings { fill_factor, phases: phased(phases) }
   balance(
     ground.vertices, ground.triangles, design.vertices, design.triangles, :meters, settings, zones,
     limit,
@@ -579,4 +580,103 @@ test "a scribbled site is balanced or refused, and never stops the call" (seed: 
   }
 
   expect moved > 0
+}
+
+// Level ground at 10, which runs from x = 0 to `east` and is 10 wide.
+fn level_ground(east: F64 = 40.0) -> Ground { rectangle((0.0, east), (0.0, 10.0), 1, _ => 10.0) }
+
+// Zones 1, 2, 3 and so on, which are each 10 by 10 and run from west to east.
+fn pads_at(heights: [F64], topsoil_depth: F64 = 0.0) -> Design {
+  var design = Design {}
+  for at, height in heights {
+    pad = square(10.0 * F64(at), 0.0, 10.0, 1, (_, _) => height)
+    design = design.and_zone(at + 1, pad, topsoil_depth)
+  }
+
+  design
+}
+
+fn four_pads(topsoil_depth: F64 = 0.0) -> Design { pads_at([9.0, 12.0, 7.0, 10.5], topsoil_depth) }
+
+fn four_pads_in(phases: [(Int, Int)], units: Units = :meters) -> Report {
+  report_with(level_ground(), four_pads(), Settings { phases: phased(phases) }, units)
+}
+
+const west_and_east = [(1, 1), (2, 1), (3, 2), (4, 2)]
+
+fn earthwork(cut: Int, fill: Int, measured_area: Int) -> Quantities {
+  Quantities { ..nothing_measured, cut, fill, fill_needed: fill, measured_area }
+}
+
+fn Report.phase_lines(self) -> List<(Int, Quantities)> {
+  @phases.map(row => (row.phase, row.quantities))
+}
+
+test "each phase has a row, whatever the list's order, and a zone that's listed twice counts once" {
+  report = four_pads_in(west_and_east)
+  expect report.phase_lines() == [(1, earthwork(100, 200, 200)), (2, earthwork(300, 50, 200))]
+  expect report.earth_haul == exporting(150)
+  expect four_pads_in(west_and_east.reversed()) == report
+  expect four_pads_in([(1, 1), (3, 2), (2, 1), (3, 2), (4, 2)]) == report
+}
+
+test "phases have every column and are in order, with a zone that isn't listed in phase 0" {
+  design = four_pads(topsoil_depth: 0.2).layered(1, paving: 0.5).layered(4, respread: 0.1)
+  settings = Settings { fill_factor: 1.2, phases: phased([(1, 7), (4, 7), (3, -2)]) }
+  report = report_with(level_ground(), design, settings)
+  both = Quantities { ..earthwork(130, 60, 200), fill_needed: 72, topsoil: 40 }
+  expect report.phase_lines() == [
+    (-2, Quantities { ..earthwork(280, 0, 100), topsoil: 20 }),
+    (0, Quantities { ..earthwork(0, 220, 100), fill_needed: 264, topsoil: 20 }),
+    (7, Quantities { ..both, paving: 50, respread: 10 }),
+  ]
+  expect report.earth_haul == exporting(74) and report.topsoil_haul == exporting(70)
+}
+
+test "a phase's ground may be unmeasured, in part or in whole" {
+  settings = Settings { phases: phased([(1, 1), (2, 1), (3, 1), (4, 2)]) }
+  expect report_with(level_ground(east: 25.0), four_pads(), settings).phase_lines() == [
+    (1, Quantities { ..earthwork(250, 200, 250), unmeasured_area: 50 }),
+    (2, Quantities { ..nothing_measured, unmeasured_area: 100 }),
+  ]
+}
+
+test "phases in feet are in cubic yards" {
+  report = four_pads_in(west_and_east, :feet)
+  expect report.phase_lines() == [(1, earthwork(4, 7, 200)), (2, earthwork(11, 2, 200))]
+  expect report.earth_haul == exporting(6)
+}
+
+test "a balanced site's phases are those of the raised design" {
+  Balanced { raise, report } = balanced(level_ground(), four_pads(), [3, 4], phases: west_and_east)
+  expect raise == 0.75 and balanced(level_ground(), four_pads(), [3, 4]).raise == 0.75
+  expect report.phase_lines() == [(1, earthwork(100, 200, 200)), (2, earthwork(225, 125, 200))]
+  expect report.earth_haul == exporting(0) and report.topsoil_haul == exporting(0)
+}
+
+test "an empty list gives no phases, and one phase is the whole site" {
+  expect four_pads_in([]).phases == []
+  site = earthwork(400, 250, 400)
+  expect four_pads_in([(1, 5), (2, 5), (3, 5), (4, 5)]).phase_lines() == [(5, site)]
+  expect four_pads_in([(1, 0)]).phase_lines() == [(0, site)]
+}
+
+test "measuring and balancing refuse a zone that's in two phases, or that isn't there" {
+  (twice, unknown) = ([(2, 1), (2, 2)], [(9, 1)])
+  expect four_pads_in(twice) fails :zone_in_two_phases(2)
+  expect four_pads_in(unknown) fails :unknown_zone(9)
+  expect balanced(level_ground(), four_pads(), [3, 4], phases: twice) fails :zone_in_two_phases(2)
+  expect balanced(level_ground(), four_pads(), [3, 4], phases: unknown) fails :unknown_zone(9)
+}
+
+test "two phases with the same earth have the same row, where their zones alone would round apart" {
+  // Each of the 24 zones has half a unit of cut.
+  (ground, design) = (level_ground(east: 240.0), pads_at(List.filled(24, 9.995)))
+  expect report_of(ground, design).zones[..12].all(row => row.quantities.cut == 1)
+
+  settings = Settings { phases: phased(List.filled_by(12, at => (at + 1, 1))) }
+  report = report_with(ground, design, settings)
+  expect report.phase_lines() == [(0, earthwork(6, 0, 1200)), (1, earthwork(6, 0, 1200))]
+  expect report.zones.filter(row => row.quantities.cut == 1).map(row => row.zone)
+    == [1, 2, 3, 4, 5, 6, 13, 14, 15, 16, 17, 18]
 }

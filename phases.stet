@@ -1,6 +1,7 @@
 // Which phase each zone is bid and built in, and each phase's line of the table.
 
 import ./mesh { DesignTriangle, Problem }
+import ./tally { Quantities, ZoneRow }
 
 // Puts a zone in a phase. A phase's number may be any that a zone's may be.
 pub data ZonePhase { zone: Int, phase: Int }
@@ -65,4 +66,20 @@ pub fn read_phases(listed: [ZonePhase], triangles: [DesignTriangle]) -> Map<Int,
   }
 
   phases
+}
+
+// Each figure is exactly the sum of that column over the phase's zones.
+pub data PhaseRow { phase: Int, quantities: Quantities }
+
+// Returns a row for each phase, in order of their numbers. `phases` has each zone's phase.
+pub fn add_by_phase(zones: [ZoneRow], phases: [Int]) -> List<PhaseRow> {
+  var rows = Map<Int, PhaseRow>()
+  for at, zone in zones {
+    phase = phases[at]
+    quantities =
+      rows.get(phase).map(row => row.quantities.plus(zone.quantities)) else zone.quantities
+    rows[phase] = PhaseRow { phase, quantities }
+  }
+
+  rows.values().sorted_by(row => row.phase)
 }

@@ -1,6 +1,7 @@
-// What the caller can choose, to suit its soil and how its files were rounded.
+// What the caller can choose, to suit its soil, its bid and how its files were rounded.
 
 import ./mesh { Problem, in_steps, to_steps }
+import ./phases { ZonePhase }
 import ./shrinkage { FillFactor, in_trillionths }
 
 // This suits files with three decimal places.
@@ -16,6 +17,9 @@ pub data Settings {
   grade_tolerance: F64 = 0.0,
   // How much cut makes one unit of fill. It's from 0.5 to 2, and changes no column but fill needed.
   fill_factor: F64 = 1.0,
+  // If this lists any zone, the report has a row for each phase. The zones that it leaves out are
+  // in phase 0, and its order makes no difference.
+  phases: List<ZonePhase> = [],
 }
 
 spec fn Settings.has_fair_seam_width(self) -> Bool { 0.002 <= @seam_width <= 0.1 }

@@ -4,7 +4,7 @@ import ./grid { steps_per_unit }
 import ./mesh { Layers }
 import ./parts { Part }
 import ./polygon { enclosed }
-import ./rounding { Rounded, is_adjacent, is_nearest, round_column }
+import ./rounding { Rounded, is_adjacent, is_nearest, round_column, subtotal }
 import ./shrinkage { FillFactor, needed }
 
 // What the meshes are measured in, which decides what's reported.
@@ -123,6 +123,19 @@ pub data Quantities {
   fill_needed: Int,
 }
 
+pub fn Quantities.plus(self, other: Quantities) -> Quantities {
+  Quantities {
+    cut: @cut + other.cut,
+    fill: @fill + other.fill,
+    topsoil: @topsoil + other.topsoil,
+    measured_area: @measured_area + other.measured_area,
+    unmeasured_area: @unmeasured_area + other.unmeasured_area,
+    paving: @paving + other.paving,
+    respread: @respread + other.respread,
+    fill_needed: @fill_needed + other.fill_needed,
+  }
+}
+
 pub spec fn Quantities.figure(self, column: Column) -> Int {
   match column {
     :cut => @cut
@@ -158,9 +171,10 @@ pub spec fn adds_up(rows: [ZoneRow], total: Quantities) -> Bool {
     and rows.sum(row => row.quantities.unmeasured_area) == total.unmeasured_area
 }
 
-// Returns a row for each tally, and the site's totals.
+// Returns a row for each tally, and the site's totals. `phases` has each tally's phase.
 pub fn round_table(
   tallies: [Tally],
+  phases: [Int],
   units: Units,
   factor: FillFactor,
 ) -> (List<ZoneRow>, Quantities) {
@@ -193,14 +207,14 @@ pub fn round_table(
       }
   }
 
-  cut = round_measured(tallies, :cut, units)
-  fill = round_measured(tallies, :fill, units)
-  topsoil = round_measured(tallies, :topsoil, units)
-  paving = round_measured(tallies, :paving, units)
-  respread = round_measured(tallies, :respread, units)
-  measured = round_measured(tallies, :measured_area, units)
-  unmeasured = round_measured(tallies, :unmeasured_area, units)
-  fill_needed = round_fill_needed(tallies, units, factor)
+  cut = round_measured(tallies, phases, :cut, units)
+  fill = round_measured(tallies, phases, :fill, units)
+  topsoil = round_measured(tallies, phases, :topsoil, units)
+  paving = round_measured(tallies, phases, :paving, units)
+  respread = round_measured(tallies, phases, :respread, units)
+  measured = round_measured(tallies, phases, :measured_area, units)
+  unmeasured = round_measured(tallies, phases, :unmeasured_area, units)
+  fill_needed = round_fill_needed(tallies, phases, units, factor)
 
   zones = List.filled_by(tallies.size, i => ZoneRow {
     zone: tallies[i].zone,
@@ -231,7 +245,7 @@ pub fn round_table(
   )
 }
 
-fn round_measured(tallies: [Tally], column: Column, units: Units) -> Rounded {
+fn round_measured(tallies: [Tally], phases: [Int], column: Column, units: Units) -> Rounded {
   claim result.rows.size == tallies.size and result.rows.sum() == result.total
   claim is_nearest(result.total, tallies.sum(tally => tally.amount(column)), column.unit(units))
   claim every i, tally in tallies {
@@ -250,12 +264,12 @@ fn round_measured(tallies: [Tally], column: Column, units: Units) -> Rounded {
 
   round_column(
     amounts,
-    tallies.map(_ => 0),
+    phases,
     if column is :measured_area | :unmeasured_area { area_unit } else { volume_unit(units) },
   )
 }
 
-fn round_fill_needed(tallies: [Tally], units: Units, factor: FillFactor) -> Rounded {
+fn round_fill_needed(tallies: [Tally], phases: [Int], units: Units, factor: FillFactor) -> Rounded {
   spec needs = tallies.map(tally => needed(tally.fill, factor.trillionths))
   claim result.rows.size == tallies.size and result.rows.sum() == result.total
   claim is_nearest(result.total, needs.sum(), volume_unit(units))
@@ -263,5 +277,5 @@ fn round_fill_needed(tallies: [Tally], units: Units, factor: FillFactor) -> Roun
 
   amounts = tallies.map(tally => factor.needed_for(tally.fill))
   prove amounts == tallies.map(tally => needed(tally.fill, factor.trillionths))
-  round_column(amounts, tallies.map(_ => 0), volume_unit(units))
+  round_column(amounts, phases, volume_unit(units))
 }

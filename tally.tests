@@ -27,7 +27,8 @@ fn worked_zone(zone: Int) -> Tally {
 }
 
 test "zones that each end in a half share out their total" {
-  (rows, total) = round_table([worked_zone(4), Tally(5), worked_zone(6)], :meters, FillFactor(1.5))
+  (rows, total) =
+    round_table([worked_zone(4), Tally(5), worked_zone(6)], [0, 0, 0], :meters, FillFactor(1.5))
   expect total == Quantities {
     cut: 81,
     fill: 27,
@@ -44,7 +45,7 @@ test "zones that each end in a half share out their total" {
 }
 
 test "cubic feet become cubic yards before they're rounded" {
-  (rows, total) = round_table([worked_zone(1), worked_zone(2)], :feet, FillFactor(2.0))
+  (rows, total) = round_table([worked_zone(1), worked_zone(2)], [0, 0], :feet, FillFactor(2.0))
   expect total == Quantities {
     cut: 3,
     fill: 1,

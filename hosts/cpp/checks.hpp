@@ -50,6 +50,10 @@ inline bool adds_up(const cutfill::Report &report) {
     int64_t sum = 0;
     for (const cutfill::ZoneRow &row : report.zones) sum += row.quantities.*column;
     if (sum != report.total.*column) return false;
+
+    int64_t by_phase = 0;
+    for (const cutfill::PhaseRow &row : report.phases) by_phase += row.quantities.*column;
+    if (!report.phases.empty() && by_phase != sum) return false;
   }
 
   return true;

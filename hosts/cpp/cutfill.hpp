@@ -19,6 +19,8 @@ using Vertex = cutfill_Vertex;
 using Triangle = cutfill_Triangle;
 using Quantities = cutfill_Quantities;
 using ZoneRow = cutfill_ZoneRow;
+using ZonePhase = cutfill_ZonePhase;
+using PhaseRow = cutfill_PhaseRow;
 using Segment = cutfill_Segment;
 using Haul = cutfill_Haul;
 
@@ -54,8 +56,14 @@ struct Settings {
   double grade_tolerance = 0;
   // How much cut makes one unit of fill.
   double fill_factor = 1;
+  // Zones, each with its phase. If there are any, those that are left out are in phase 0.
+  std::vector<ZonePhase> phases{};
 
-  operator cutfill_Settings() const { return {seam_width, grade_tolerance, fill_factor}; }
+  // The result borrows `phases`. The library only reads a list whose capacity is 0.
+  operator cutfill_Settings() const {
+    const cutfill_ZonePhaseList listed{const_cast<ZonePhase *>(phases.data()), phases.size(), 0};
+    return {seam_width, grade_tolerance, fill_factor, listed};
+  }
 };
 
 struct Report {
@@ -65,6 +73,7 @@ struct Report {
   std::vector<Segment> boundaries;
   Haul earth_haul{};
   Haul topsoil_haul{};
+  std::vector<PhaseRow> phases{};
 };
 
 struct Balanced {
@@ -171,7 +180,8 @@ inline Report copy_of(const cutfill_Report &report) {
           report.existing_only_area,
           {report.boundaries.data, report.boundaries.data + report.boundaries.size},
           report.earth_haul,
-          report.topsoil_haul};
+          report.topsoil_haul,
+          {report.phases.data, report.phases.data + report.phases.size}};
 }
 
 }  // namespace detail

@@ -57,6 +57,22 @@ static void a_pad_is_balanced() {
   CHECK(balance(slope, pad, Units::meters, {0.002, 0, 1.44}, {}, 2).raise == 0);
 }
 
+static Settings in_phases(std::vector<ZonePhase> phases) { return {0.002, 0, 1.44, phases}; }
+
+static void phases_reach_the_library_and_come_back() {
+  CHECK(measure(slope, pad, Units::meters).phases.empty());
+
+  const Settings settings = in_phases({{2, INT64_MIN}, {0, INT64_MIN}});
+  const Balanced found = balance(slope, pad, Units::meters, settings, {0, 1, 2}, 2);
+  CHECK(found.raise == -0.27);
+  for (const Report &report : {measure_with(slope, pad, Units::meters, settings), found.report}) {
+    CHECK(report.phases.size() == 2 && adds_up(report));
+    CHECK(report.phases[0].phase == INT64_MIN && report.phases[1].phase == 0);
+    CHECK(report.phases[0].quantities.measured_area == 33 * 72);
+    CHECK(report.phases[1].quantities.cut == report.zones[1].quantities.cut);
+  }
+}
+
 static void feet_give_cubic_yards() {
   const Report report = measure(slope, pad, Units::feet);
   CHECK(report.total.cut == 100 && report.total.topsoil == 67);
@@ -140,6 +156,16 @@ static void a_bad_limit_or_zone_is_refused_by_name() {
         "existing triangle 0 names a vertex that doesn't exist");
 }
 
+static void a_bad_phase_is_refused_by_its_zone() {
+  const auto refuses = [](Settings settings, const char *message) {
+    const auto balancing = [&] { balance(slope, pad, Units::meters, settings, {1}, 2); };
+    return refusal_of(settings) == message && thrown_by<BadSetting>(balancing) == message;
+  };
+
+  CHECK(refuses(in_phases({{2, 1}, {2, 3}}), "zone 2 is listed in two phases"));
+  CHECK(refuses(in_phases({{9, 1}}), "no design triangle has zone 9"));
+}
+
 static void the_caller_survives_a_call_that_stops() {
   CHECK(thrown_by<std::bad_alloc>([] { measure(slope, pad, Units::meters, 4096); }) != "");
   CHECK(thrown_by<std::runtime_error>([] { measure(slope, pad, Units(9)); }) != "");
@@ -147,6 +173,7 @@ static void the_caller_survives_a_call_that_stops() {
         "");
   a_pad_on_a_slope_is_measured();
   a_pad_is_balanced();
+  phases_reach_the_library_and_come_back();
 }
 
 static void threads_measure_at_once() {
@@ -165,11 +192,13 @@ int main() {
   the_settings_reach_the_library();
   the_depths_reach_the_library();
   a_pad_is_balanced();
+  phases_reach_the_library_and_come_back();
   feet_give_cubic_yards();
   empty_meshes_are_measured();
   a_bad_mesh_is_refused_with_its_place();
   a_bad_setting_is_refused_by_name();
   a_bad_limit_or_zone_is_refused_by_name();
+  a_bad_phase_is_refused_by_its_zone();
   the_caller_survives_a_call_that_stops();
   threads_measure_at_once();
 }
