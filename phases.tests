@@ -1,4 +1,8 @@
-import ./samples { phased }
+import random
+import ./cutfill { Balanced, Report, balance }
+import ./model { Measures, plain_measures }
+import ./samples { Design, Ground, Layout, phased, rough_design, rough_ground }
+import ./settings { Settings }
 
 // None of these has any area.
 const triangles = [4, -1, 6].map(zone => {
@@ -25,4 +29,110 @@ test "of several bad zones, the lowest is named" {
   expect read_either_way([(9, 1), (8, 1)]) fails :unknown_zone(8)
   expect read_either_way([(9, 1), (6, 1), (6, 2)]) fails :zone_in_two_phases(6)
   expect read_either_way([(6, 1), (6, 2), (5, 1), (5, 2)]) fails :unknown_zone(5)
+}
+
+data Job { ground: Ground, design: Design, zones: List<Int>, settings: Settings }
+
+// A rough site of up to 40 small zones. The first is in a phase, and so are most of the others.
+fn draw_job(edit rng: random.Rng) -> Job {
+  ground = rough_ground(edit rng, each(Layout.all), hole_odds: 6)
+  var design = rough_design(edit rng, each(Layout.all), hole_odds: 0)
+  design.add_layers(edit rng)
+  for edit triangle in design.triangles { triangle.zone = rng.below(40) - 20 }
+
+  zones = Set.of(design.triangles.map(t => t.zone)).keys()
+  listed = zones.filter(zone => zone == zones[0] or rng.below(5) > 0)
+  settings = Settings {
+    fill_factor: 0.5 + 1.5 * rng.float(),
+    phases: phased(listed.map(zone => (zone, rng.below(4) - 1))),
+  }
+
+  Job { ground, design, zones, settings }
+}
+
+// Lets half of the zones move.
+fn Job.balanced(self, limit: F64, is_in_feet: Bool) -> Balanced {
+  balance(
+    @ground.vertices,
+    @ground.triangles,
+    @design.vertices,
+    @design.triangles,
+    if is_in_feet { :feet } else { :meters },
+    @settings,
+    @zones[..@zones.size / 2],
+    limit,
+  )
+}
+
+fn Job.phase(self, zone: Int) -> Int {
+  @settings.phases.first_where(entry => entry.zone == zone)?.phase else 0
+}
+
+fn columns(q: Quantities) -> List<Int> {
+  [
+    q.cut,
+    q.fill,
+    q.fill_needed,
+    q.topsoil,
+    q.paving,
+    q.respread,
+    q.measured_area,
+    q.unmeasured_area,
+  ]
+}
+
+// This allows for what the grid may do to a drawn site's volume.
+fn Job.is_within_a_unit(self, found: Quantities, exact: Measures, is_in_feet: Bool) -> Bool {
+  needed = exact.fill * @settings.fill_factor
+  volumes = [exact.cut, exact.fill, needed, exact.topsoil, exact.paving, exact.respread]
+  amounts = volumes.map(volume => if is_in_feet { volume / 27.0 } else { volume })
+    + [exact.measured_area, exact.unmeasured_area]
+  for at, figure in columns(found) {
+    if (F64(figure) - amounts[at]).abs() >= 1.000_3 { return false }
+  }
+
+  true
+}
+
+test "phases and zones add up, and are each within a unit of the plain version" (seed: u32) {
+  var rng = random.new(seed)
+  (job, is_in_feet) = (draw_job(edit rng), each(false, true))
+  report = job.balanced(0.0, is_in_feet).report
+
+  // The plain version measures a phase as if it were one zone.
+  var merged = copy job.design
+  for edit triangle in merged.triangles { triangle.zone = job.phase(triangle.zone) }
+  (by_phase, _) = plain_measures(job.ground, merged)
+  expect report.phases.map(row => row.phase) == by_phase.keys().sorted()
+  for row in report.phases {
+    expect job.is_within_a_unit(row.quantities, by_phase[row.phase], is_in_feet)
+    own = report.zones.filter(zone => job.phase(zone.zone) == row.phase)
+    for at, figure in columns(row.quantities) {
+      expect own.sum(zone => columns(zone.quantities)[at]) == figure
+    }
+  }
+
+  for at, figure in columns(report.total) {
+    expect report.phases.sum(row => columns(row.quantities)[at]) == figure
+  }
+
+  (by_zone, _) = plain_measures(job.ground, job.design)
+  for row in report.zones {
+    expect job.is_within_a_unit(row.quantities, by_zone[row.zone], is_in_feet)
+  }
+}
+
+test "phases change no total, haul, boundary or raise, in whatever order they come" (seed: u32) {
+  var rng = random.new(seed)
+  var job = draw_job(edit rng)
+  (limit, is_in_feet) = (each(0.0, 3.0), rng.below(2) == 0)
+  found = job.balanced(limit, is_in_feet)
+
+  rng.shuffle(edit job.settings.phases)
+  expect job.balanced(limit, is_in_feet) == found
+
+  job.settings.phases = []
+  plain = job.balanced(limit, is_in_feet)
+  expect plain.raise == found.raise
+  expect plain.report == Report { ..found.report, zones: plain.report.zones, phases: [] }
 }

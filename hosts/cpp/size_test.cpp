@@ -66,6 +66,22 @@ static void one_slope_is_meshed_twice() {
   CHECK(report.existing_only_area == 0);
 }
 
+// Each of 180,000 zones has 2.5 of cut, so rounding them alone would favor the first half.
+static void every_triangle_is_a_zone_in_a_phase() {
+  const Ground pad = square(600, 300, [](double, double) { return -1.25; });
+  const Design design = as_design(pad, 180'000, 0);
+  for (int64_t zones_each : {2, 60'000}) {
+    Settings settings;
+    for (int64_t zone = 0; zone < 180'000; zone++) {
+      settings.phases.push_back({zone, -zone / zones_each});
+    }
+
+    const Report report = timed("phases", square(1000, 1, level), design, settings);
+    CHECK(int64_t(report.phases.size()) * zones_each == 180'000);
+    for (const PhaseRow &row : report.phases) CHECK(row.quantities.cut == zones_each * 5 / 2);
+  }
+}
+
 static void one_slope_is_rounded_to_hundredths() {
   const auto slope = [](double x, double y) { return 300 + x / 7 - y / 3; };
   Ground ground = square(1000, 500, slope);
@@ -196,6 +212,7 @@ static void a_pad_under_rough_ground_is_balanced() {
 int main() {
   a_round_hill_is_leveled();
   one_slope_is_meshed_twice();
+  every_triangle_is_a_zone_in_a_phase();
   one_slope_is_rounded_to_hundredths();
   a_pond_is_a_fan_of_slivers();
   the_tip_of_a_fan_is_all_seams();
