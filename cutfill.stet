@@ -4,14 +4,17 @@ part report_rules, proofs/cutfill
 
 import ./boundary { Segment }
 import ./haul { Haul }
-import ./leeway { Leeway, as_length, in_hundredths }
+import ./leeway { Leeway, as_length, in_hundredths, reads_back }
 import ./mesh { DesignTriangle, Problem, Triangle, Vertex }
-import ./phases { PhaseRow, add_by_phase, read_phases }
-import ./rounding { is_adjacent, is_nearest, round_nearest }
+import ./phases {
+  PhaseRow, add_by_phase, are_fair_phases, is_phase_fault, lists_phases, make_total, phase_of,
+  read_phases,
+}
+import ./rounding { is_adjacent, is_nearest, round_nearest, rounds_phases, subtotal }
 import ./settings { Settings }
-import ./shrinkage { needed }
+import ./shrinkage { in_trillionths, needed }
 import ./site { Site, lists_zones, take_off }
-import ./tally { Column, Quantities, Units, ZoneRow, adds_up, area_unit, round_table }
+import ./tally { Column, Quantities, Tally, Units, ZoneRow, adds_up, area_unit, round_table }
 
 pub data Report {
   // A row for each zone that a design triangle names, in order of their numbers.
@@ -70,7 +73,13 @@ export fn measure_with(
 
   // A bad mesh or setting never gives a quantity, and a refusal names a fault that's there.
   claim if succeeds { site.is_good(settings) }
-  claim if fails problem { settings.has_fault(problem) or site.has_fault(problem) }
+  claim if succeeds { are_fair_phases(settings.phases, design_triangles) }
+  claim if fails problem {
+    settings.has_fault(problem)
+      or is_phase_fault(problem, settings.phases, design_triangles)
+      or site.has_fault(problem)
+  }
+
   claim if fails problem { site.heeds_seams(problem, settings) }
   claim if succeeds { result.is_true_of(site, units, settings) }
 
@@ -101,8 +110,10 @@ export fn balance(
   spec site = Site { existing_vertices, existing_triangles, design_vertices, design_triangles }
   spec leeway = Leeway { zones: moving_zones, limit }
   claim if succeeds { site.is_good(settings) and leeway.is_fair(design_triangles) }
+  claim if succeeds { are_fair_phases(settings.phases, design_triangles) }
   claim if fails problem {
     settings.has_fault(problem)
+      or is_phase_fault(problem, settings.phases, design_triangles)
       or leeway.has_fault(problem, design_triangles)
       or site.has_fault(problem)
   }
@@ -141,6 +152,7 @@ export fn balance(
   phases = takeoff.tallies.map(tally => listed.get(tally.zone) else 0)
   (zones, total) = round_table(takeoff.tallies, phases, units, takeoff.fill_factor)
   spec raised = site.raised(moving_zones, takeoff.raise)
+  spec tallies = takeoff.tallies
   prove every column: Column {
     zones.sum(row => raised.amount(row.zone, column))
       == takeoff.tallies.sum(tally => tally.amount(column))
@@ -148,8 +160,9 @@ export fn balance(
 
   prove zones.sum(row => raised.fill_needed(row.zone, settings))
     == takeoff.tallies.sum(tally => needed(tally.fill, takeoff.fill_factor.trillionths))
+  proof columns_add_up(zones, total)
   prove zones.map(row => row.zone) == takeoff.tallies.map(tally => tally.zone)
-  prove in_hundredths(as_length(takeoff.raise)) == takeoff.raise
+  proof reads_back(takeoff.raise)
   report = Report {
     zones,
     total,
@@ -164,6 +177,11 @@ export fn balance(
   prove report.rounds_fill_needed(raised, units, settings)
   proof unsurveyed_is_left_out(report, raised, units, settings)
   proof areas_are_accounted_for(report, raised, units)
+  prove phases == report.zones.map(row => phase_of(row.zone, settings.phases))
+  prove if not settings.phases.is_empty() { report.subtotals(raised, units, settings) } by {
+    phases_are_true(report, tallies, raised, units, settings)
+  }
+
   prove report.is_true_of(raised, units, settings)
   Balanced { raise: as_length(takeoff.raise), report }
 }

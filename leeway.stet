@@ -52,3 +52,8 @@ pub proof fn shorter_is_within(shorter: Int, longer: Int) {
   require 0 <= shorter <= longer <= 10_001
   claim as_length(shorter) <= as_length(longer)
 }
+
+pub proof fn reads_back(hundredths: Int) {
+  require -10_000 <= hundredths <= 10_000
+  claim in_hundredths(as_length(hundredths)) == hundredths
+}

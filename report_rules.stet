@@ -12,6 +12,11 @@ spec fn Report.is_true_of(self, site: Site, units: Units, settings: Settings) ->
     and is_nearest(@existing_only_area, site.existing_only_area(), area_unit)
     and @leaves_out_unsurveyed(site)
     and @accounts_for_areas(site)
+    and if settings.phases.is_empty() {
+      @phases.is_empty()
+    } else {
+      @subtotals(site, units, settings)
+    }
 }
 
 // Each total is the nearest whole number to its exact amount, and each zone's figure is its own
@@ -39,6 +44,27 @@ spec fn Report.rounds_fill_needed(self, site: Site, units: Units, settings: Sett
     and every row in @zones {
       is_adjacent(row.quantities.fill_needed, site.fill_needed(row.zone, settings), unit)
     }
+}
+
+// Each phase's row is the sum of its zones, and the phases make up the site. Adding up isn't bought
+// by moving a figure, since each is also the phase's own exact amount rounded up or down.
+spec fn Report.subtotals(self, site: Site, units: Units, settings: Settings) -> Bool {
+  phases = @zones.map(row => phase_of(row.zone, settings.phases))
+  lists_phases(@phases, phases) and make_total(@phases, @total) and every row in @phases {
+    row.is_sum_of(@zones, phases)
+      and is_adjacent(
+        row.quantities.fill_needed,
+        subtotal(@zones.map(each => site.fill_needed(each.zone, settings)), phases, row.phase),
+        Column.fill.unit(units),
+      )
+      and every column: Column {
+        is_adjacent(
+          row.quantities.figure(column),
+          subtotal(@zones.map(each => site.amount(each.zone, column)), phases, row.phase),
+          column.unit(units),
+        )
+      }
+  }
 }
 
 // Nobody bids on earth in a zone that wasn't surveyed, and all of that zone shows as unmeasured.

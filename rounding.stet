@@ -27,6 +27,13 @@ pub spec fn subtotal(figures: [Int], phases: [Int], phase: Int) -> Int {
   range_list(0, figures.size).sum(i => if phases.get(i) == phase { figures[i] } else { 0 })
 }
 
+// Says that each phase's rows add up to its own amount, rounded up or down.
+pub spec fn rounds_phases(rows: [Int], amounts: [Int], phases: [Int], unit: Int) -> Bool {
+  every phase: Int {
+    is_adjacent(subtotal(rows, phases, phase), subtotal(amounts, phases, phase), unit)
+  }
+}
+
 // Rounds by the largest remainder method. Each amount is rounded down, and the units that the total
 // still lacks go to those that lost the most, or to the earlier of two that lost the same.
 //
@@ -39,9 +46,7 @@ pub fn round_column(amounts: [i128], phases: [Int], unit: i128) -> Rounded {
   claim result.rows.sum() == result.total
   claim is_nearest(result.total, amounts.sum(), unit)
   claim every i, amount in amounts { is_adjacent(result.rows[i], amount, unit) }
-  claim every phase: Int {
-    is_adjacent(subtotal(result.rows, phases, phase), subtotal(amounts, phases, phase), unit)
-  }
+  claim rounds_phases(result.rows, amounts, phases, unit)
 
   total = round_nearest(amounts.sum(), unit)
   var draft = Draft(amounts, phases, unit)

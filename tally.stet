@@ -4,7 +4,7 @@ import ./grid { steps_per_unit }
 import ./mesh { Layers }
 import ./parts { Part }
 import ./polygon { enclosed }
-import ./rounding { Rounded, is_adjacent, is_nearest, round_column, subtotal }
+import ./rounding { Rounded, is_adjacent, is_nearest, round_column, rounds_phases }
 import ./shrinkage { FillFactor, needed }
 
 // What the meshes are measured in, which decides what's reported.
@@ -207,6 +207,23 @@ pub fn round_table(
       }
   }
 
+  // Nor is any phase.
+  claim every column: Column {
+    rounds_phases(
+      rows.map(row => row.quantities.figure(column)),
+      tallies.map(tally => tally.amount(column)),
+      phases,
+      column.unit(units),
+    )
+  }
+
+  claim rounds_phases(
+    rows.map(row => row.quantities.fill_needed),
+    tallies.map(tally => needed(tally.fill, factor.trillionths)),
+    phases,
+    volume_unit(units),
+  )
+
   cut = round_measured(tallies, phases, :cut, units)
   fill = round_measured(tallies, phases, :fill, units)
   topsoil = round_measured(tallies, phases, :topsoil, units)
@@ -230,6 +247,20 @@ pub fn round_table(
     },
   })
 
+  prove every column: Column {
+    zones.map(row => row.quantities.figure(column)) == match column {
+      :cut => cut.rows
+      :fill => fill.rows
+      :topsoil => topsoil.rows
+      :paving => paving.rows
+      :respread => respread.rows
+      :measured_area => measured.rows
+      :unmeasured_area => unmeasured.rows
+    }
+  } by {
+    cases column
+  }
+
   (
     zones,
     Quantities {
@@ -251,6 +282,13 @@ fn round_measured(tallies: [Tally], phases: [Int], column: Column, units: Units)
   claim every i, tally in tallies {
     is_adjacent(result.rows[i], tally.amount(column), column.unit(units))
   }
+
+  claim rounds_phases(
+    result.rows,
+    tallies.map(tally => tally.amount(column)),
+    phases,
+    column.unit(units),
+  )
 
   amounts: List<i128> = tallies.map(tally => match column {
     :cut => tally.cut
@@ -274,6 +312,7 @@ fn round_fill_needed(tallies: [Tally], phases: [Int], units: Units, factor: Fill
   claim result.rows.size == tallies.size and result.rows.sum() == result.total
   claim is_nearest(result.total, needs.sum(), volume_unit(units))
   claim every i, need in needs { is_adjacent(result.rows[i], need, volume_unit(units)) }
+  claim rounds_phases(result.rows, needs, phases, volume_unit(units))
 
   amounts = tallies.map(tally => factor.needed_for(tally.fill))
   prove amounts == tallies.map(tally => needed(tally.fill, factor.trillionths))
