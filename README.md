@@ -74,6 +74,8 @@ std::cout << "raise by " << found.raise << ", import " << found.report.earth_hau
 ```
 The raise is the whole number of hundredths that brings cut and fill needed closest, or on a tie the one nearest 0. A negative one lowers. The named zones move straight up with their depths, and the step to any other zone is a wall. The report is what measuring the design would give once they had moved. A bad limit or factor, or a zone that no design triangle has, throws `BadSetting`.
 
+**A moving zone that only grazes the survey can go all the way to the limit.** Its sliver of measured ground helps a little at every hundredth, unless it's a hairline a millionth or two wide. So look at a zone's `measured_area` before you let it move.
+
 ## Rounded files
 `measure_with` and `balance` take two settings for these, both in the meshes' unit. Neither changes any figure in the table. One that's out of range or not a number throws `BadSetting`, which names it.
 ```cpp

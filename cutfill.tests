@@ -534,6 +534,14 @@ test "a zone that only touches the ground stays put after the site is turned" {
   expect balanced(ground, design, [2]).raise == 0.0
 }
 
+test "a zone that grazes the ground by more than a hairline goes to the limit" {
+  ground = square(0.0, 0.0, 100.0, 1, (_, _) => 100.0)
+  design = one_zone(rectangle((0.0, 99.999), (0.0, 100.0), 1, _ => 100.015))
+    .and_zone(2, square(99.999, 0.0, 100.0, 1, (_, _) => 100.015))
+  found = balanced(ground, design, [2])
+  expect found.raise == -2.0 and found.report.earth_haul == importing(150)
+}
+
 test "balancing refuses a bad limit, factor, zone or depth, and names it" {
   (ground, design) = (the_slope(), lot_and_lawn())
   expect balanced(
