@@ -1,5 +1,5 @@
 # cutfill
-Measures the earth that has to be dug out and brought in to turn one triangle mesh, the existing ground, into another, the design. It's a library for an estimator's C++ program, written in Stet. One call returns a table of whole-unit quantities for each work zone, the site's totals, and what's hauled in or out, and the lines where digging turns into filling. Another finds how far to raise or lower the design so that the site balances.
+Measures the earth that has to be dug out and brought in to turn one triangle mesh, the existing ground, into another, the design. It's a library for an estimator's C++ program, written in Stet. One call returns a table of whole-unit quantities for each work zone and phase, the site's totals, and what's hauled in or out, and the lines where digging turns into filling. Another finds how far to raise or lower the design so that the site balances.
 
 ## Build it and run the demo
 ```sh
@@ -51,6 +51,7 @@ Meshes in `Units::meters` give cubic and square meters, and meshes in `Units::fe
 | `paving`, `respread` | What goes between the subgrade and the design |
 | `measured_area` | The plan area that both meshes cover. Only this has any volume |
 | `unmeasured_area` | The plan area that only the design covers |
+| `phases` | A row of the same eight figures for each phase, if the settings list any |
 | `existing_only_area` | The unmeasured area that only the existing mesh covers, which is in no zone |
 | `earth_haul` | What's `imported` or `exported` to make up the difference between the totals of cut and fill needed |
 | `topsoil_haul` | The same for topsoil and respread. Topsoil never serves as fill, nor cut as topsoil |
@@ -75,6 +76,36 @@ std::cout << "raise by " << found.raise << ", import " << found.report.earth_hau
 The raise is the whole number of hundredths that brings cut and fill needed closest, or on a tie the one nearest 0. A negative one lowers. The named zones move straight up with their depths, and the step to any other zone is a wall. The report is what measuring the design would give once they had moved. A bad limit or factor, or a zone that no design triangle has, throws `BadSetting`.
 
 **A moving zone that only grazes the survey can go all the way to the limit.** Its sliver of measured ground helps a little at every hundredth, unless it's a hairline a millionth or two wide. So look at a zone's `measured_area` before you let it move.
+
+## Subtotal by phase
+The setting `phases` lists zones, each with the number of its phase, and the report then has a line for each phase. Here four pads lie side by side on level ground.
+```cpp
+cutfill::Ground level{{{0, 0, 10}, {40, 0, 10}, {40, 10, 10}, {0, 10, 10}}, {{0, 1, 2}, {0, 2, 3}}};
+cutfill::Design pads;
+int64_t zone = 1;
+for (double z : {9.0, 12.0, 7.0, 10.5}) {
+  const double x = 10.0 * (zone - 1);
+  const uint32_t at = pads.vertices.size();
+  pads.vertices.insert(pads.vertices.end(), {{x, 0, z}, {x + 10, 0, z}, {x + 10, 10, z}, {x, 10, z}});
+  pads.triangles.push_back({at, at + 1, at + 2, zone, 0});
+  pads.triangles.push_back({at, at + 2, at + 3, zone++, 0});
+}
+
+// Zones 1 and 2 are in phase 1, and zones 3 and 4 are in phase 2.
+cutfill::Settings settings;
+settings.phases = {{1, 1}, {2, 1}, {3, 2}, {4, 2}};
+
+cutfill::Report report = cutfill::measure_with(level, pads, cutfill::Units::meters, settings);
+for (const cutfill::PhaseRow &row : report.phases) {
+  std::cout << "phase " << row.phase << ": " << row.quantities.cut << " cut, "
+            << row.quantities.fill << " fill\n";
+}
+// phase 1: 100 cut, 200 fill
+// phase 2: 300 cut, 50 fill
+```
+There's a row for each phase that has a zone, in order of their numbers, and zones that aren't listed are in phase 0. With an empty list, which is the default, there are no phase rows. A phase has no import or export of its own. `balance` takes the setting too, and gives the phases of the raised design. A zone that's listed in two phases, or that no design triangle has, throws `BadSetting` with its number.
+
+In every column, a phase's zones add up exactly to its row, the phases add up exactly to the site's total, and no figure is a whole unit from its true amount. To keep all three, **a zone's figure may differ by one from what it is with no phases.** Phases change no site total, import, export, boundary or raise.
 
 ## Rounded files
 `measure_with` and `balance` take two settings for these, both in the meshes' unit. Neither changes any figure in the table. One that's out of range or not a number throws `BadSetting`, which names it.
@@ -108,10 +139,11 @@ These are claims on `measure_with` and `balance`, about the meshes and settings 
 - Cut plus import equals fill needed plus export, and topsoil plus its import equals respread plus its export. Neither is both imported and exported.
 - A zone's cut, fill, topsoil, paving and respread are sums over every pair of one of its triangles and an existing triangle. The search misses no pair that shares ground, and counts none twice. Each pair adds its cut parts to cut and its fill parts to fill, and takes nothing from either. Its fill needed is that fill times the factor.
 - Each total, and `existing_only_area`, is the nearest whole unit to the amount that was added up. Each zone's figure is its own amount rounded up or down, so a zone with no cut is never given any.
+- If any zone is listed in a phase, there's one row for each phase that has a zone, in order, and otherwise there are none. In every column, a phase's zones add up exactly to its row, and the phases to the site's total. Each of a phase's figures is its zones' unrounded amounts, added up and then rounded up or down.
 - At any one raise, no setting changes those amounts or the totals, except that the fill factor changes fill needed.
 - A zone that the existing mesh doesn't cover has no volume in any column and no measured area, and all of it is unmeasured.
 - A zone's measured and unmeasured areas make up its whole area, apart from the rounding of each. The unmeasured area is what its triangles' overlaps leave bare, unless that's less than a strip a millionth wide around a partly covered triangle.
-- No report is given for a missing vertex, a number, a setting or a limit that's out of range, a zone to move that isn't there, too large a design, a triangle with any area that's listed twice, or two triangles of one mesh that overlap and fail the test for a seam at the caller's width.
+- No report is given for a missing vertex, a number, a setting or a limit that's out of range, a zone to move or in a phase that isn't there, a zone in two phases, too large a design, a triangle with any area that's listed twice, or two triangles of one mesh that overlap and fail the test for a seam at the caller's width.
 - The raise is a whole number of hundredths within the limit. It's 0 if no zone is named, or if none of their overlaps with the ground passes the test for being more than a hairline.
 - Otherwise no raise within the limit leaves cut and fill needed closer, give or take a tie of 0.02%, and any that's nearer 0 leaves them farther apart. That supposes that each hundredth up leaves less cut to spare, which is only tested.
 
@@ -129,7 +161,8 @@ When an overlap is divided for its boundaries, it's proved to have some cut just
 - The boundary segments. Walks over generated sites check them against the plain version, between holes and across seams, at several settings. A straight one has to have its true length however the meshes are joined along it, and dividing the triangles may change no length.
 - That no other raise is better by the plain version, and that a balanced report is the same, to the last segment, as that of a design that was raised by hand. Balancing's speed is timed on two sites of a million triangles.
 - That the test for a seam allows just the caller's width, in every direction, and so that 0.02 suits two decimal places.
-- Which zones get the spare units in rounding, and that the settings don't change that.
+- Which zones get the spare units in rounding. No setting changes that, except the fill factor in its own column, and phases where one of them would otherwise be off by a whole unit.
+- That phases change no boundary or raise, and that their list's order changes nothing, not even which bad zone is named.
 - That a call returns at all, which is tried on meshes of specks, needles and giants.
 - The C++ interface, including calls from several threads and running out of memory.
 
