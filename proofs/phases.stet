@@ -31,8 +31,6 @@ proof fn one_more_zone(zones: [ZoneRow], phases: [Int], at: Int) {
     subtotal(zones[..at + 1].map(zone => zone.quantities.fill_needed), phases, phase)
       == subtotal(zones[..at].map(zone => zone.quantities.fill_needed), phases, phase)
         + if phases[at] == phase { zones[at].quantities.fill_needed } else { 0 }
-  } by {
-    one_more(zones, phases, at, phase, zone => zone.quantities.fill_needed)
   }
 
   claim every phase: Int {
