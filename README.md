@@ -134,27 +134,35 @@ Two million existing triangles under half a million design triangles take about 
 Balancing a million triangles takes about twice as long as measuring them, and needs no more memory than measuring the raised design. The roughest ground that was tried took under four times as long.
 
 ## What's proved
-These are claims on `measure_with` and `balance`, about the meshes and settings that they're given, and `measure` only calls the first with the defaults. They hold for every call that returns a report, with lengths taken to the nearest millionth. For `balance`, they're about the design with the named zones at the raise that it returns.
+These hold for every report from `measure`, `measure_with` or `balance`, with lengths taken to the nearest millionth. For `balance`, they're about the design at the raise that it returns.
+
+An *amount* here is what the library adds up before it rounds to whole units. **That the amounts are those of the real surfaces is only tested,** and they can be a hair off. So a phase with exactly 150 of cut can show 149 or 151, which is a bug that [REVIEWS.md](REVIEWS.md) describes.
+
+The table:
 - There's one row for each zone that the design names, in order, and each column adds up exactly to the site's total.
+- If any zone is listed in a phase, there's one row for each phase that has a zone, in order, and otherwise there are none. In every column, a phase's zones add up exactly to its row, and the phases to the site's total.
+- Each total, and `existing_only_area`, is its amount to the nearest whole unit. Each figure of a zone or a phase is its amount rounded up or down, so a zone with no cut is never given any.
 - Cut plus import equals fill needed plus export, and topsoil plus its import equals respread plus its export. Neither is both imported and exported.
-- A zone's cut, fill, topsoil, paving and respread are sums over every pair of one of its triangles and an existing triangle. The search misses no pair that shares ground, and counts none twice. Each pair adds its cut parts to cut and its fill parts to fill, and takes nothing from either. Its fill needed is that fill times the factor.
-- Each total, and `existing_only_area`, is the nearest whole unit to the amount that was added up. Each zone's figure is its own amount rounded up or down, so a zone with no cut is never given any.
-- If any zone is listed in a phase, there's one row for each phase that has a zone, in order, and otherwise there are none. In every column, a phase's zones add up exactly to its row, and the phases to the site's total. Each of a phase's figures is its zones' unrounded amounts, added up and then rounded up or down.
-- At any one raise, no setting changes those amounts or the totals, except that the fill factor changes fill needed.
+- At any one raise, no setting changes an amount or a total, except that the fill factor changes fill needed.
+
+The amounts:
+- A zone's volumes are added up from the *overlaps* of its triangles with the existing ones. None is missed, and none is counted twice. Two triangles have an overlap just when they share some ground, but its corners and their depths are only tested.
+- The topsoil, paving, respread and raise are applied at every corner of an overlap. It's split in two just when it then has both cut and fill of more than 0.000005.
+- The split is where the overlap's edges pass through grade, and the two parts add up to its area, give or take slivers under a millionth wide.
+- Cut and fill never cancel. No part holds both, and no part takes anything from either. Fill needed is the fill times the factor.
 - A zone that the existing mesh doesn't cover has no volume in any column and no measured area, and all of it is unmeasured.
-- A zone's measured and unmeasured areas make up its whole area, apart from the rounding of each. The unmeasured area is what its triangles' overlaps leave bare, unless that's less than a strip a millionth wide around a partly covered triangle.
-- No report is given for a missing vertex, a number, a setting or a limit that's out of range, a zone to move or in a phase that isn't there, a zone in two phases, too large a design, a triangle with any area that's listed twice, or two triangles of one mesh that overlap and fail the test for a seam at the caller's width.
-- The raise is a whole number of hundredths within the limit. It's 0 if no zone is named, or if none of their overlaps with the ground passes the test for being more than a hairline.
-- Otherwise no raise within the limit leaves cut and fill needed closer, give or take a tie of 0.02%, and any that's nearer 0 leaves them farther apart. That supposes that each hundredth up leaves less cut to spare, which is only tested.
+- A zone's measured and unmeasured areas make up its whole area, apart from the rounding of each. The unmeasured area is what its overlaps leave bare, unless that's less than a strip a millionth wide around a partly covered triangle.
 
-A refusal is proved to name a fault that's really there. For an overlap, that means that the two triangles share some ground, and either have the same corners or fail that test.
+The raise:
+- It's a whole number of hundredths within the limit. It's 0 if no zone is named, or if the named zones share only hairlines with the ground. The test for a hairline isn't proved.
+- Otherwise no raise within the limit leaves the amounts of cut and fill needed closer, give or take a tie of 0.02%, and any that's nearer 0 leaves them farther apart. That supposes that each hundredth up leaves less cut to spare, which is only tested.
 
-Those sums use the code's own overlap of two triangles, and its split into parts. This much is proved of them:
-- Two triangles have an overlap just when no edge of either separates them. Its size isn't proved.
-- Every corner of an overlap is measured from the stripped ground to the raised subgrade, and the overlap is split just when it then has both cut and fill of more than 0.000005. No part holds both.
-- The parts keep the overlap's corners, and gain only the points on its edges that are nearest to grade. Their areas add up to its area, give or take slivers under a millionth wide.
+Refusals:
+- No report is given for a missing vertex, a number, a setting or a limit that's out of range, or too large a design. Nor is one given if a zone to move or in a phase isn't there, or if a zone is in two phases.
+- No report is given if a triangle with any area is listed twice, or if two triangles of one mesh overlap and fail the test for a seam. That this test allows just the caller's width is only tested.
+- A refusal names one of those faults, and it's really there.
 
-When an overlap is divided for its boundaries, it's proved to have some cut just when a corner's cut passes the tolerance by more than 0.000005, and the same for fill. Where that begins, and that the tolerance and the subgrade are the caller's, are only tested.
+Of the boundaries, only one step is proved: an overlap counts as having cut just when a corner's cut passes the tolerance by more than 0.000005, and the same for fill. Where the lines go, and that they use the caller's tolerance and subgrade, are only tested.
 
 ## What's only tested
 - Where an overlap's corners are and how deep, and so that the quantities are those of the two surfaces. They're compared with a plain version on generated sites, which have holes, seams, map coordinates and two or three decimal places, and with known volumes on large ones.
