@@ -688,3 +688,57 @@ test "two phases with the same earth have the same row, where their zones alone 
   expect report.zones.filter(row => row.quantities.cut == 1).map(row => row.zone)
     == [1, 2, 3, 4, 5, 6, 13, 14, 15, 16, 17, 18]
 }
+
+// Measures with the ground divided along either diagonal. Balancing with a limit of 0 has to agree.
+fn either_way(ground: Ground, design: Design, settings: Settings = Settings {}) -> Report {
+  Ground { vertices, triangles } = each(ground, ground.with_other_diagonals())
+  report = measure_with(vertices, triangles, design.vertices, design.triangles, :meters, settings)
+  expect balance(
+    vertices,
+    triangles,
+    design.vertices,
+    design.triangles,
+    :meters,
+    settings,
+    [1],
+    0.0,
+  ).report == report
+  report
+}
+
+fn Report.phase_cuts(self) -> List<Int> { @phases.map(row => row.quantities.cut) }
+fn Report.zone_cuts(self) -> List<Int> { @zones.map(row => row.quantities.cut) }
+
+test "phases whose cut is whole show just that, though their zones each end in a half" {
+  ground = rectangle((0.0, 40.0), (0.0, 10.0), 1, x => 10.0 + 3.0 * x / 40.0)
+  settings = Settings { phases: phased(west_and_east) }
+  expect either_way(ground, pads_at([9.0; 4]), settings).phase_cuts() == [350, 650]
+}
+
+// Zones 1 and 2 have 62.5 and 87.5 of cut, and are in phase 1. Zones 3 and 4 have under a unit.
+fn halves_and_scraps(third: F64, fourth: F64, last_phase: Int) -> Report {
+  ground = rectangle((0.0, 40.0), (0.0, 10.0), 1, x => 10.0 + x / 10.0)
+  design = one_zone(rectangle((0.0, 5.0), (0.0, 10.0), 1, _ => 9.0))
+    .and_zone(2, rectangle((5.0, 10.0), (0.0, 10.0), 1, _ => 9.0))
+    .and_zone(3, rectangle((10.0, 12.0), (0.0, 1.0), 1, _ => third))
+    .and_zone(4, rectangle((12.0, 14.0), (0.0, 1.0), 1, _ => fourth))
+  either_way(ground, design, Settings { phases: phased([(1, 1), (2, 1), (3, 2), (4, last_phase)]) })
+}
+
+test "a phase whose cut is whole takes no unit from another" {
+  expect halves_and_scraps(10.9, 11.1, last_phase: 2).phase_cuts() == [150, 1]
+}
+
+test "a phase whose cut is whole gives no unit to another" {
+  report = halves_and_scraps(10.8, 11.0, last_phase: 3)
+  expect report.phase_cuts()[0] == 150 and report.total.cut == 151
+}
+
+test "the spare unit goes to the phase with the largest fraction, and then to its zone's" {
+  (ground, design) = (level_ground(east: 50.0), pads_at([9.8965, 9.8967, 9.8969, 9.894, 9.8959]))
+  expect report_of(ground, design).zone_cuts() == [10, 10, 10, 11, 11]
+
+  settings = Settings { phases: phased([(1, 1), (2, 1), (3, 1), (4, 2), (5, 2)]) }
+  report = either_way(ground, design, settings)
+  expect report.phase_cuts() == [31, 21] and report.zone_cuts() == [11, 10, 10, 11, 10]
+}

@@ -37,6 +37,17 @@ pub fn rectangle(x: (F64, F64), y: (F64, F64), cells: Int, height: fn(F64) -> F6
   ground
 }
 
+// Divides each cell of some squares or rectangles from southeast to northwest instead.
+pub fn Ground.with_other_diagonals(self) -> Ground {
+  var triangles = List<Triangle>()
+  for at in 0..@triangles.size by 2 {
+    (Triangle { a, b, c }, d) = (@triangles[at], @triangles[at + 1].c)
+    triangles.extend([Triangle { a, b, c: d }, Triangle { a: b, b: c, c: d }])
+  }
+
+  Ground { vertices: @vertices, triangles }
+}
+
 pub fn lone_triangle(points: [(F64, F64, F64)]) -> Ground {
   vertices = points.map(((x, y, z)) => Vertex { x, y, z })
   Ground { vertices, triangles: [Triangle { a: 0, b: 1, c: 2 }] }
