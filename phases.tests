@@ -1,7 +1,7 @@
 import random
-import ./cutfill { Balanced, Report, balance }
+import ./cutfill { Balanced, Report, balance, measure_with }
 import ./model { Measures, plain_measures }
-import ./samples { Design, Ground, Layout, phased, rough_design, rough_ground }
+import ./samples { Design, Ground, Layout, phased, rectangle, rough_design, rough_ground }
 import ./settings { Settings }
 
 // None of these has any area.
@@ -135,4 +135,50 @@ test "phases change no total, haul, boundary or raise, in whatever order they co
   plain = job.balanced(limit, is_in_feet)
   expect plain.raise == found.raise
   expect plain.report == Report { ..found.report, zones: plain.report.zones, phases: [] }
+}
+
+// A figure of cut, and the real ground's amount in eightieths.
+data Figure { whole: Int, eightieths: Int }
+
+fn Figure.loss(self) -> Int { @eightieths - 80 * @whole }
+
+// None is a whole unit off, and none is rounded up while one with a larger fraction is rounded
+// down.
+fn expect_fair(figures: [Figure]) {
+  for figure in figures {
+    expect figure.loss().abs() < 80
+    expect figures.all(other => figure.loss() - other.loss() <= 80)
+  }
+}
+
+test "on a site with round dimensions, figures follow the real ground's exact amounts" (seed: u32) {
+  var rng = random.new(seed)
+  rise = 1 + rng.below(7)
+  ground = rectangle((0.0, 120.0), (0.0, 10.0), 1, x => 10.0 + F64(rise) * x / 40.0)
+  Ground { vertices, triangles: cells } = each(ground, ground.with_other_diagonals())
+
+  // Zones run from west to east, at a level of 9.
+  var design = Design {}, exact = List<Int>(), listed = List<ZonePhase>(), x = 0
+  for zone in 0..2 + rng.below(10) {
+    (width, depth) = ([1, 2, 5, 10, 10][rng.below(5)], [1, 10, 10][rng.below(3)])
+    pad = rectangle((F64(x), F64(x + width)), (0.0, F64(depth)), 1, _ => 9.0)
+    design = design.and_zone(zone, pad)
+    exact.push(width * depth * (80 + rise * (2 * x + width)))
+    listed.push(ZonePhase { zone, phase: rng.below(4) })
+    x += width
+  }
+
+  settings = Settings { phases: listed }
+  report = measure_with(vertices, cells, design.vertices, design.triangles, :meters, settings)
+  var by_phase = List<Figure>()
+  for row in report.phases {
+    own = listed.filter(entry => entry.phase == row.phase).map(entry => {
+      Figure { whole: report.zones[entry.zone].quantities.cut, eightieths: exact[entry.zone] }
+    })
+
+    expect_fair(own)
+    by_phase.push(Figure { whole: row.quantities.cut, eightieths: own.sum(f => f.eightieths) })
+  }
+
+  expect_fair(by_phase)
 }

@@ -34,6 +34,36 @@ pub spec fn rounds_phases(rows: [Int], amounts: [Int], phases: [Int], unit: Int)
   }
 }
 
+// Says that the first of two rounded figures has been given any unit that it has the better right
+// to, by a larger fraction, or by the same one and a lower number. A loss is an amount less its
+// figure, so two only differ by a whole unit or more if one figure went up and the other down.
+spec fn has_its_due(loss: Int, other_loss: Int, is_lower: Bool, unit: Int) -> Bool {
+  loss - other_loss < unit or (loss - other_loss == unit and not is_lower)
+}
+
+// Says that no phase is passed over for a spare unit, and no row among those of its own phase.
+spec fn is_by_fractions(rows: [Int], amounts: [Int], phases: [Int], unit: Int) -> Bool {
+  (every a in phases {
+    every b in phases {
+      has_its_due(
+        subtotal(amounts, phases, a) - subtotal(rows, phases, a) * unit,
+        subtotal(amounts, phases, b) - subtotal(rows, phases, b) * unit,
+        a < b,
+        unit,
+      )
+    }
+  })
+    and rows.size == phases.size
+    and amounts.size == phases.size
+    and every i in 0..phases.size {
+      every j in 0..phases.size {
+        if phases[i] == phases[j] {
+          has_its_due(amounts[i] - rows[i] * unit, amounts[j] - rows[j] * unit, i < j, unit)
+        }
+      }
+    }
+}
+
 // Rounds by the largest remainder method. Each amount is rounded down, and the units that the total
 // still lacks go to those that lost the most, or to the earlier of two that lost the same.
 //
@@ -47,6 +77,7 @@ pub fn round_column(amounts: [i128], phases: [Int], unit: i128) -> Rounded {
   claim is_nearest(result.total, amounts.sum(), unit)
   claim every i, amount in amounts { is_adjacent(result.rows[i], amount, unit) }
   claim rounds_phases(result.rows, amounts, phases, unit)
+  claim is_by_fractions(result.rows, amounts, phases, unit)
 
   total = round_nearest(amounts.sum(), unit)
   var draft = Draft(amounts, phases, unit)
