@@ -1,13 +1,13 @@
 # Notes
 
 ## Open questions about the spec
-- **May listing phases move a zone's figure by one?** It has to, at times. Take four zones with 0.5 of cut each, which round to 1, 1, 0 and 0. If the first two are a phase, their sum is 2 where the ground has exactly 1, and with dozens of zones a bid line could be off by several. That would break rule 4, and zones aren't among the things that the ticket says phases leave alone. So a zone may round the other way, but only in a column where some phase would otherwise be off by a whole unit.
+None.
 
 ## Rules that must always hold
 1. The quantities are those of the two surfaces, however they were triangulated. No ground is missed, and none is counted twice, with one exception: a seam's overlap counts twice.
 2. Cut and fill never cancel each other, even inside one triangle.
 3. Ground that only one mesh covers is reported as unmeasured, and adds to no volume.
-4. Every column of the zone table adds up exactly to its site total, and rounding moves no figure by a whole unit, be it a zone's, a phase's or the site's.
+4. Every column of the zone table adds up exactly to its site total, and rounding moves no figure by a whole unit from the real ground's amount, be it a zone's, a phase's or the site's. So one whose amount is whole shows just that.
 5. At any settings, someone who walks over measured ground crosses one boundary each time the work changes, and it says which side is which.
 6. A bad mesh is refused with the place of the fault, a bad setting or limit with its name, and a zone that's unknown or in two phases with its number. None gives a quantity or crashes the estimator's program.
 7. The seam width and the grade tolerance change no figure in the table of a site that's accepted, and the fill factor changes no column but fill needed.
@@ -30,7 +30,7 @@
 - A zone's measured and unmeasured areas make up its whole area before they're rounded. Each is rounded in its own column, so the two figures may add up to a unit or so more or less.
 - For the table, a corner of the overlay is on grade if the stripped ground is within 0.000005 of the subgrade there. All other earth counts, however shallow.
 - For boundaries, ground is on grade wherever the stripped ground is within the grade tolerance of the subgrade, give or take 0.000005. Exactly that much is on grade. Cut and fill begin where the depth passes the tolerance, inside a triangle too, so a slope that crosses the subgrade gives two lines, and a wall from cut to fill gives one.
-- A total that ends in a half rounds up. The spare units go to the zones with the largest fractions, and on a tie to the lower zone number. With phases, each phase first gets the whole units that its own zones' fractions make, and then at most one more, if it still has a fraction.
+- A total that ends in a half rounds up. The spare units go to the zones with the largest fractions, and on a tie to the lower zone number. With phases, the site's total is shared among the phases in that way, and then each phase's figure among its zones. So listing phases may move a zone's figure by one.
 - If any zone is listed in a phase, there's a row for each phase that has a zone, and zones that aren't listed are in phase 0. A zone that's listed twice in one phase counts once. The list's order makes no difference, so if several of its zones are at fault, the lowest number is refused.
 - Two triangles of one mesh may overlap by up to the seam width, in any direction, and that strip's volume is counted twice. So is its area if it's in the design, but a design triangle's measured area is never more than its own.
 - Two triangles of one mesh with the same three corners, elevations included, are refused as an overlap however thin they are. Their winding, vertex numbers, zones and depths make no difference, and nor does it matter that two slivers only became the same when their file was rounded. Slivers that differ by a millionth or more fall under the rule for seams.

@@ -105,7 +105,7 @@ for (const cutfill::PhaseRow &row : report.phases) {
 ```
 There's a row for each phase that has a zone, in order of their numbers, and zones that aren't listed are in phase 0. With an empty list, which is the default, there are no phase rows. A phase has no import or export of its own. `balance` takes the setting too, and gives the phases of the raised design. A zone that's listed in two phases, or that no design triangle has, throws `BadSetting` with its number.
 
-In every column, a phase's zones add up exactly to its row, the phases add up exactly to the site's total, and no figure is a whole unit from its true amount. To keep all three, **a zone's figure may differ by one from what it is with no phases.** Phases change no site total, import, export, boundary or raise.
+In every column, a phase's zones add up exactly to its row, the phases add up exactly to the site's total, and no figure is a whole unit from its true amount. Each phase is rounded down, and the site's spare units go to those with the largest fractions, or on a tie to the lower number. A phase's figure is shared among its zones in the same way, so **a zone's figure may differ by one from what it is with no phases.** Phases change no site total, import, export, boundary or raise.
 
 ## Rounded files
 `measure_with` and `balance` take two settings for these, both in the meshes' unit. Neither changes any figure in the table. One that's out of range or not a number throws `BadSetting`, which names it.
@@ -136,7 +136,7 @@ Balancing a million triangles takes about twice as long as measuring them, and n
 ## What's proved
 These hold for every report from `measure`, `measure_with` or `balance`, with lengths taken to the nearest millionth. For `balance`, they're about the design at the raise that it returns.
 
-An *amount* here is what the library adds up before it rounds to whole units. **That the amounts are those of the real surfaces is only tested,** and they can be a hair off. So a phase with exactly 150 of cut can show 149 or 151, which is a bug that [REVIEWS.md](REVIEWS.md) describes.
+An *amount* here is what the library adds up before it rounds to whole units. **That the amounts are those of the real surfaces is only tested,** and they can be a hair off.
 
 The table:
 - There's one row for each zone that the design names, in order, and each column adds up exactly to the site's total.
@@ -169,7 +169,7 @@ Of the boundaries, only one step is proved: an overlap counts as having cut just
 - The boundary segments. Walks over generated sites check them against the plain version, between holes and across seams, at several settings. A straight one has to have its true length however the meshes are joined along it, and dividing the triangles may change no length.
 - That no other raise is better by the plain version, and that a balanced report is the same, to the last segment, as that of a design that was raised by hand. Balancing's speed is timed on two sites of a million triangles.
 - That the test for a seam allows just the caller's width, in every direction, and so that 0.02 suits two decimal places.
-- Which zones get the spare units in rounding. No setting changes that, except the fill factor in its own column, and phases where one of them would otherwise be off by a whole unit.
+- That the report's spare units go to the largest fractions, which is proved only of the function that rounds one column. Sites with round dimensions test that against their exact amounts, and that a whole amount shows just that.
 - That phases change no boundary or raise, and that their list's order changes nothing, not even which bad zone is named.
 - That a call returns at all, which is tried on meshes of specks, needles and giants.
 - The C++ interface, including calls from several threads and running out of memory.

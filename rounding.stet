@@ -64,12 +64,7 @@ spec fn is_by_fractions(rows: [Int], amounts: [Int], phases: [Int], unit: Int) -
     }
 }
 
-// Rounds by the largest remainder method. Each amount is rounded down, and the units that the total
-// still lacks go to those that lost the most, or to the earlier of two that lost the same.
-//
-// That alone could give one phase's rows all of those units. So each phase is first given the whole
-// units that its own rows lost, and after that at most one more. It changes no row unless some
-// phase would have been off by a whole unit.
+// Shares the rounded total among the phases, and then each phase's figure among its rows.
 pub fn round_column(amounts: [i128], phases: [Int], unit: i128) -> Rounded {
   require unit > 0, phases.size == amounts.size, every amount in amounts { amount >= 0 }
   claim result.rows.size == amounts.size
@@ -80,97 +75,107 @@ pub fn round_column(amounts: [i128], phases: [Int], unit: i128) -> Rounded {
   claim is_by_fractions(result.rows, amounts, phases, unit)
 
   total = round_nearest(amounts.sum(), unit)
-  var draft = Draft(amounts, phases, unit)
-  by_loss = largest_first(draft.losses)
-  proof losses_add_up(draft)
-  draft.raise(by_loss, least_loss: unit, total: total)
-  proof phases_are_made_up(draft, total)
-  draft.raise(by_loss, least_loss: 1, total: total)
-  proof is_finished(draft, total)
-  Rounded { rows: take draft.rows, total }
-}
+  groups = group_by_phase(phases)
+  subtotals: List<i128> = groups.map(group => group.places.sum(at => amounts[at]))
+  proof groups_add_up(groups, phases, amounts)
+  figures = share(total, subtotals, unit)
 
-// A column that's on its way to its total. A loss is what rounding has taken from an amount, and is
-// negative once that has been rounded up.
-data Draft {
-  amounts: [i128],
-  phases: [Int],
-  unit: i128,
-  rows: List<Int>,
-  losses: List<i128>,
-  phase_losses: Map<Int, i128>,
-}
-
-// Rounds every amount down.
-fn Draft.new(amounts: [i128], phases: [Int], unit: i128) -> Draft {
-  proved require unit > 0 and phases.size == amounts.size
-  proved require every amount in amounts { amount >= 0 }
-  claim result.amounts == amounts and result.phases == phases and result.unit == unit
-  claim result.is_sound() and every lost in result.losses { lost >= 0 }
-  claim result.has_no_phase_below(0)
-
-  var rows = List<Int>(), losses = List<i128>(), phase_losses = Map<Int, i128>()
-  for at, amount in amounts {
-    invariant rows.size == at and losses.size == at
-    invariant every i in 0..at {
-      0 <= losses[i] < unit and rows[i] * unit + losses[i] == amounts[i]
+  var rows = List.filled(amounts.size, 0)
+  for done, group in groups {
+    invariant rows.size == amounts.size
+    invariant every n in 0..done {
+      is_shared(groups[n].pick(rows), figures[n], groups[n].pick(amounts), unit)
     }
 
-    invariant phase_losses.values().sum() == losses.sum()
-    invariant every phase: Int {
-      (phase_losses.get(phase) else 0) == subtotal(losses, phases, phase)
-    }
-
-    lost = amount % unit
-    rows.push(Int(amount / unit))
-    losses.push(lost)
-    phase_losses.get_or_insert(phases[at], 0) += lost
+    shares = share(figures[done], group.places.map(at => amounts[at]), unit)
+    spec before = rows
+    group.put(shares, edit rows)
+    prove every n in 0..done { groups[n].pick(rows) == groups[n].pick(before) }
   }
 
-  Draft { amounts, phases, unit, rows, losses, phase_losses }
+  proof groups_add_up(groups, phases, rows)
+  proof is_shared_twice(groups, phases, amounts, figures, rows, total, unit)
+  Rounded { rows, total }
 }
 
-// Returns the positions of the rows that lost anything. Two that lost the same stay in order.
+// A phase, and the places of its rows in a column.
+data Group { phase: Int, places: List<Int> }
+
+// Returns the groups in order of their phases' numbers.
+fn group_by_phase(phases: [Int]) -> List<Group> {
+  claim are_groups_of(result, phases)
+
+  var places = Map<Int, List<Int>>()
+  for at, phase in phases {
+    invariant every number: Int { places.has(number) == phases[..at].has(number) }
+    invariant every number: Int {
+      (places.get(number) else []) == range_list(0, at).filter(i => phases[i] == number)
+    }
+
+    places.get_or_insert(phase, []).push(at)
+  }
+
+  prove every phase in phases { places.has(phase) and places.keys().has(phase) }
+  numbers = places.keys().sorted()
+  prove is_permutation(numbers, places.keys())
+  prove every phase in phases { numbers.has(phase) }
+  prove every number in numbers { places.get(number) == places_of(number, phases) }
+  prove every j in 0..numbers.size {
+    every i in 0..j { numbers[i] < numbers[j] }
+  }
+
+  groups = numbers.map(phase => Group { phase, places: places[phase] })
+  prove groups.map(group => group.phase) == numbers
+  prove every phase in phases { groups.any(group => group.phase == phase) }
+  prove every group in groups { group.places == places_of(group.phase, phases) }
+  prove every group in groups { group.is_within(phases.size) }
+  groups
+}
+
+fn Group.put(self, figures: [Int], edit rows: [Int]) {
+  proved require figures.size == @places.size and @is_within(rows.size)
+  claim @pick(rows) == figures
+  claim every at in 0..rows.size { @places.has(at) or rows[at] == (old rows)[at] }
+
+  for done, at in @places { rows[at] = figures[done] }
+}
+
+// Shares out a total by the largest remainder method. Each amount is rounded down, and the units
+// that the total still lacks go to those that lost the most, or to the earlier of two that lost the
+// same. So an amount that the grid has left a hair from a whole number comes to that number.
+fn share(total: Int, amounts: [i128], unit: i128) -> List<Int> {
+  proved require unit > 0 and every amount in amounts { amount >= 0 }
+  proved require is_adjacent(total, amounts.sum(), unit)
+  claim is_shared(result, total, amounts, unit)
+
+  var figures = amounts.map(amount => Int(amount / unit))
+  losses = amounts.map(amount => amount % unit)
+  order = largest_first(losses)
+  spec floors = figures
+  proof sums_make_amounts(floors, losses, amounts, unit)
+  proof has_room(losses, unit)
+  spare = total - figures.sum()
+  for done, at in order[..spare] {
+    invariant figures.size == floors.size and figures.sum() == floors.sum() + done
+    invariant every i, floor in floors { figures[i] == floor + Int(order[..done].has(i)) }
+
+    figures[at] += 1
+  }
+
+  figures
+}
+
+// Returns the positions of the amounts that lost anything.
 fn largest_first(losses: [i128]) -> List<Int> {
-  claim every at in result { 0 <= at < losses.size }
+  claim every at in result { 0 <= at < losses.size and losses[at] > 0 }
   claim every at, lost in losses { lost <= 0 or result.has(at) }
+  claim result.size == losses.count(lost => lost > 0)
+  claim every j in 0..result.size {
+    every i in 0..j {
+      losses[result[i]] > losses[result[j]]
+        or (losses[result[i]] == losses[result[j]] and result[i] < result[j])
+    }
+  }
 
   List.filled_by(losses.size, at => at).filter(at => losses[at] > 0).sorted_by(at => -losses[at])
-}
-
-// Rounds rows up in this order, until they reach the total. It passes over those whose phase has
-// less than `least_loss` left to make up.
-fn Draft.raise(edit self, order: [Int], least_loss: i128, total: Int) {
-  proved require @is_sound() and @rows.sum() <= total and least_loss > 0
-  proved require @has_no_phase_below(least_loss - @unit)
-  proved require every at in order { 0 <= at < @losses.size }
-  proved require every at, lost in @losses { lost <= 0 or order.has(at) }
-  claim @amounts == old @amounts and @phases == old @phases and @unit == old @unit
-  claim @is_sound() and @rows.sum() <= total
-  claim every at, lost in @losses { lost <= (old @losses)[at] }
-  claim @has_no_phase_below(least_loss - @unit)
-  claim if (old self).has_less_than(@unit) { @has_less_than(@unit) }
-  claim @rows.sum() == total or @has_less_than(least_loss)
-
-  var spare = total - @rows.sum()
-  for done, at in order {
-    invariant @amounts == old @amounts and @phases == old @phases and @unit == old @unit
-    invariant @is_sound() and spare == total - @rows.sum() and spare >= 0
-    invariant every i, lost in @losses { lost <= (old @losses)[i] }
-    invariant @has_no_phase_below(least_loss - @unit)
-    invariant every phase: Int { @loss(phase) <= (old self).loss(phase) }
-    invariant spare == 0
-      or every i in order[..done] { @losses[i] <= 0 or @loss(@phases[i]) < least_loss }
-
-    edit phase_loss = @phase_losses.get(@phases[at]) else panic("every phase has a loss")
-    if spare > 0 and @losses[at] > 0 and phase_loss >= least_loss {
-      proof changing_one(@losses, @phases, at, @losses[at] - @unit)
-      @rows[at] += 1
-      @losses[at] -= @unit
-      phase_loss -= @unit
-      spare -= 1
-    }
-  }
-
-  prove if spare > 0 { @has_less_than(least_loss) } by { none_is_passed_over(self, least_loss) }
 }

@@ -1,37 +1,17 @@
-// Why handing out units in two rounds leaves the rows, the phases and the total all within a unit.
+// Why sharing a total twice leaves the rows, the phases and the total all within a unit.
 
 part of rounding
 
-spec fn Draft.loss(self, phase: Int) -> Int { @phase_losses.get(phase) else 0 }
-
-// Says that the losses are true, and that no row is off by a whole unit.
-spec fn Draft.is_sound(self) -> Bool {
-  @unit > 0
-    and @rows.size == @amounts.size
-    and @losses.size == @amounts.size
-    and @phases.size == @amounts.size
-    and (every i, lost in @losses {
-      -@unit < lost < @unit and @rows[i] * @unit + lost == @amounts[i]
-    })
-    and @phase_losses.values().sum() == @losses.sum()
-    and every phase: Int { @loss(phase) == subtotal(@losses, @phases, phase) }
-}
-
-spec fn Draft.has_less_than(self, most: Int) -> Bool {
-  every phase: Int { @loss(phase) < most }
-}
-
-spec fn Draft.has_no_phase_below(self, least: Int) -> Bool {
-  every phase: Int { @loss(phase) >= least }
-}
-
-proof fn changing_one(figures: [Int], phases: [Int], at: Int, figure: Int) {
-  require 0 <= at < figures.size
-  claim every phase: Int {
-    subtotal(figures.with_item_at(at, figure), phases, phase)
-      == subtotal(figures, phases, phase)
-        + if phases.get(at) == phase { figure - figures[at] } else { 0 }
-  }
+// Says that the figures add up to the total, and are the amounts rounded by their fractions.
+spec fn is_shared(figures: [Int], total: Int, amounts: [Int], unit: Int) -> Bool {
+  figures.size == amounts.size
+    and figures.sum() == total
+    and (every i, amount in amounts { is_adjacent(figures[i], amount, unit) })
+    and every i in 0..amounts.size {
+      every j in 0..amounts.size {
+        has_its_due(amounts[i] - figures[i] * unit, amounts[j] - figures[j] * unit, i < j, unit)
+      }
+    }
 }
 
 proof fn sums_make_amounts(rows: [Int], losses: [Int], amounts: [Int], unit: Int) {
@@ -45,64 +25,160 @@ proof fn sums_make_amounts(rows: [Int], losses: [Int], amounts: [Int], unit: Int
   }
 }
 
-proof fn losses_add_up(draft: Draft) {
-  require draft.is_sound()
-  claim draft.rows.sum() * draft.unit + draft.losses.sum() == draft.amounts.sum()
+// There are never more spare units than amounts that lost anything.
+proof fn has_room(losses: [Int], unit: Int) {
+  require every lost in losses { 0 <= lost < unit }
+  claim 0 <= losses.sum() <= losses.count(lost => lost > 0) * unit
 
-  sums_make_amounts(draft.rows, draft.losses, draft.amounts, draft.unit)
+  if losses.size > 0 { has_room(losses[..losses.size - 1], unit) }
 }
 
-proof fn phase_losses_add_up(draft: Draft, phase: Int) {
-  require draft.is_sound()
-  claim subtotal(draft.rows, draft.phases, phase) * draft.unit + draft.loss(phase)
-    == subtotal(draft.amounts, draft.phases, phase)
+// The group's own figures, out of a whole column.
+spec fn Group.pick(self, column: [Int]) -> [Int] { @places.map(at => column.get(at) else 0) }
 
-  sums_make_amounts(
-    in_phase(draft.rows, draft.phases, phase),
-    in_phase(draft.losses, draft.phases, phase),
-    in_phase(draft.amounts, draft.phases, phase),
-    draft.unit,
+spec fn Group.is_within(self, size: Int) -> Bool {
+  (every at in @places { 0 <= at < size }) and every j in 0..@places.size {
+    every i in 0..j { @places[i] < @places[j] }
+  }
+}
+
+spec fn places_of(phase: Int, phases: [Int]) -> [Int] {
+  claim every at in result { 0 <= at < phases.size }
+  claim every j in 0..result.size {
+    every i in 0..j { result[i] < result[j] }
+  }
+
+  range_list(0, phases.size).filter(at => phases[at] == phase)
+}
+
+// Says that there's a group for each phase, in order, with all of that phase's places.
+spec fn are_groups_of(groups: [Group], phases: [Int]) -> Bool {
+  (every phase in phases { groups.any(group => group.phase == phase) })
+    and (every group in groups {
+      group.places == places_of(group.phase, phases) and group.is_within(phases.size)
+    })
+    and every j in 0..groups.size {
+      every i in 0..j { groups[i].phase < groups[j].phase }
+    }
+}
+
+proof fn group_is_subtotal(group: Group, phases: [Int], column: [Int]) {
+  require column.size == phases.size and group.places == places_of(group.phase, phases)
+  claim group.pick(column).sum() == subtotal(column, phases, group.phase)
+
+  filter_sum(
+    range_list(0, phases.size),
+    at => phases[at] == group.phase,
+    at => column.get(at) else 0,
   )
 }
 
-// The figures that are in one phase, with 0 in place of the others.
-spec fn in_phase(figures: [Int], phases: [Int], phase: Int) -> [Int] {
-  range_list(0, figures.size).map(i => if phases.get(i) == phase { figures[i] } else { 0 })
-}
-
-// A phase that has anything left to make up has a row that could still be rounded up.
-proof fn none_is_passed_over(draft: Draft, least_loss: Int) {
-  require draft.is_sound() and least_loss > 0
-  require every i, lost in draft.losses { lost <= 0 or draft.loss(draft.phases[i]) < least_loss }
-  claim draft.has_less_than(least_loss)
-}
-
-// The first round can't run out of units while a phase still lacks a whole one.
-proof fn phases_are_made_up(draft: Draft, total: Int) {
-  require draft.is_sound() and draft.has_no_phase_below(0)
-  require is_nearest(total, draft.amounts.sum(), draft.unit)
-  require draft.rows.sum() == total or draft.has_less_than(draft.unit)
-  claim draft.has_less_than(draft.unit)
-
-  losses_add_up(draft)
-}
-
-// The second round can't end with units to spare, since no phase would have lost anything.
-proof fn is_finished(draft: Draft, total: Int) {
-  require draft.is_sound() and draft.has_no_phase_below(1 - draft.unit)
-  require draft.has_less_than(draft.unit)
-  require is_nearest(total, draft.amounts.sum(), draft.unit) and draft.rows.sum() <= total
-  require draft.rows.sum() == total or draft.has_less_than(1)
-  claim draft.rows.sum() == total
-  claim every phase: Int {
-    is_adjacent(
-      subtotal(draft.rows, draft.phases, phase),
-      subtotal(draft.amounts, draft.phases, phase),
-      draft.unit,
-    )
-  } by {
-    phase_losses_add_up(draft, phase)
+proof fn one_group_has_it(groups: [Group], phase: Int, figure: Int) {
+  require every j in 0..groups.size {
+    every i in 0..j { groups[i].phase < groups[j].phase }
   }
 
-  losses_add_up(draft)
+  claim groups.sum(group => if group.phase == phase { figure } else { 0 })
+    == if groups.any(group => group.phase == phase) { figure } else { 0 }
+
+  if groups.size > 0 { one_group_has_it(groups[..groups.size - 1], phase, figure) }
+}
+
+proof fn subtotals_add_up(groups: [Group], phases: [Int], column: [Int]) {
+  require are_groups_of(groups, phases) and column.size <= phases.size
+  claim groups.sum(group => subtotal(column, phases, group.phase)) == column.sum()
+  decreases column.size
+
+  last = column.size - 1
+  if last >= 0 {
+    subtotals_add_up(groups, phases, column[..last])
+    one_group_has_it(groups, phases[last], column[last])
+    prove every group in groups {
+      subtotal(column, phases, group.phase)
+        == subtotal(column[..last], phases, group.phase)
+          + if group.phase == phases[last] { column[last] } else { 0 }
+    }
+  }
+}
+
+proof fn groups_add_up(groups: [Group], phases: [Int], column: [Int]) {
+  require are_groups_of(groups, phases) and column.size == phases.size
+  claim every group in groups {
+    group.pick(column).sum() == subtotal(column, phases, group.phase)
+  } by {
+    group_is_subtotal(group, phases, column)
+  }
+
+  claim groups.sum(group => group.pick(column).sum()) == column.sum()
+
+  subtotals_add_up(groups, phases, column)
+}
+
+proof fn is_shared_twice(
+  groups: [Group],
+  phases: [Int],
+  amounts: [Int],
+  figures: [Int],
+  rows: [Int],
+  total: Int,
+  unit: Int,
+) {
+  require unit > 0 and are_groups_of(groups, phases)
+  require amounts.size == phases.size and rows.size == phases.size
+  require is_shared(figures, total, groups.map(group => group.pick(amounts).sum()), unit)
+  require every n, group in groups {
+    is_shared(group.pick(rows), figures[n], group.pick(amounts), unit)
+  }
+
+  claim rows.sum() == total
+  claim every i, amount in amounts { is_adjacent(rows[i], amount, unit) }
+  claim rounds_phases(rows, amounts, phases, unit)
+  claim is_by_fractions(rows, amounts, phases, unit)
+
+  groups_add_up(groups, phases, amounts)
+  groups_add_up(groups, phases, rows)
+  prove groups.map(group => group.pick(rows).sum()) == figures
+  prove every a in phases {
+    every b in phases {
+      has_its_due(
+        subtotal(amounts, phases, a) - subtotal(rows, phases, a) * unit,
+        subtotal(amounts, phases, b) - subtotal(rows, phases, b) * unit,
+        a < b,
+        unit,
+      )
+    }
+  }
+
+  prove every i in 0..phases.size {
+    every j in 0..phases.size {
+      if phases[i] == phases[j] {
+        has_its_due(amounts[i] - rows[i] * unit, amounts[j] - rows[j] * unit, i < j, unit)
+      }
+    }
+  } by {
+    n = groups.find_where(group => group.phase == phases[i]) else 0
+    if phases[i] == phases[j] {
+      rows_have_their_due(groups[n], amounts, figures[n], rows, unit, i, j)
+    }
+  }
+}
+
+proof fn rows_have_their_due(
+  group: Group,
+  amounts: [Int],
+  figure: Int,
+  rows: [Int],
+  unit: Int,
+  i: Int,
+  j: Int,
+) {
+  require rows.size == amounts.size and group.is_within(rows.size)
+  require is_shared(group.pick(rows), figure, group.pick(amounts), unit)
+  require group.places.has(i) and group.places.has(j)
+  claim has_its_due(amounts[i] - rows[i] * unit, amounts[j] - rows[j] * unit, i < j, unit)
+
+  (a, b) = (group.places.find(i) else 0, group.places.find(j) else 0)
+  prove group.pick(rows)[a] == rows[i] and group.pick(amounts)[a] == amounts[i]
+  prove group.pick(rows)[b] == rows[j] and group.pick(amounts)[b] == amounts[j]
+  prove (a < b) == (i < j)
 }
