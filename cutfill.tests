@@ -742,3 +742,44 @@ test "the spare unit goes to the phase with the largest fraction, and then to it
   report = either_way(ground, design, settings)
   expect report.phase_cuts() == [31, 21] and report.zone_cuts() == [11, 10, 10, 11, 10]
 }
+
+// Level rectangles that share no vertices. Each has its two eastings and its two northings.
+fn tiles(height: F64, sides: [((F64, F64), (F64, F64))]) -> Ground {
+  var ground = Ground {}
+  for (x, y) in sides { ground = ground.and_patch(rectangle(x, y, 1, _ => height)) }
+  ground
+}
+
+const all_the_way = (0.0, 100.0)
+const widest_seam = Settings { seam_width: 0.1 }
+
+// Two tiles overlap by 0.1, and 48 away a corner of 2 by 2 is missing.
+fn lacking_a_corner(height: F64) -> Ground {
+  tiles(height, [
+    ((0.0, 50.1), all_the_way),
+    ((50.0, 98.0), all_the_way),
+    ((98.0, 100.0), (2.0, 100.0)),
+  ])
+}
+
+test "an overlap in the survey doesn't hide a hole in it, however the pad is drawn" {
+  pad = each(
+    tiles(10.0, [(all_the_way, all_the_way)]),
+    tiles(10.0, [((0.0, 60.0), all_the_way), ((60.0, 100.0), all_the_way)]),
+  )
+  expect either_way(lacking_a_corner(11.0), one_zone(pad), widest_seam).total
+    == Quantities { ..earthwork(10_006, 0, 9996), unmeasured_area: 4 }
+}
+
+test "an overlap in the survey doesn't hide a crack in it" {
+  ground = tiles(11.0, [(0.0, 30.1), (30.0, 60.0), (60.1, 100.0)].map(x => (x, all_the_way)))
+  pad = one_zone(tiles(10.0, [(all_the_way, all_the_way)]))
+  expect either_way(ground, pad, widest_seam).total
+    == Quantities { ..earthwork(10_000, 0, 9990), unmeasured_area: 10 }
+}
+
+test "an overlap in the design doesn't hide a hole in it, and still counts twice" {
+  ground = tiles(11.0, [(all_the_way, all_the_way)])
+  report = either_way(ground, one_zone(lacking_a_corner(10.0)), widest_seam)
+  expect report.existing_only_area == 4 and report.total == earthwork(10_006, 0, 10_006)
+}
