@@ -19,22 +19,15 @@ pub data Spot { x: F64, y: F64 }
 pub fn plain_measures(ground: Ground, design: Design) -> (Map<Int, Measures>, F64) {
   existing =
     ground.triangles.map(t => [ground.vertices[t.a], ground.vertices[t.b], ground.vertices[t.c]])
+  proposed =
+    design.triangles.map(t => [design.vertices[t.a], design.vertices[t.b], design.vertices[t.c]])
   var zones = Map<Int, Measures>()
-  var existing_bare = existing.map(below => integral(plan(below), _ => 1.0))
-  for t in design.triangles {
-    above = [design.vertices[t.a], design.vertices[t.b], design.vertices[t.c]]
+  for at, t in design.triangles {
+    above = proposed[at]
     edit zone = zones.get_or_insert(t.zone, Measures {})
-    whole = integral(plan(above), _ => 1.0)
-    var covered = 0.0
-    for at, below in existing {
-      var common = plan(above)
-      for i in 0..3 {
-        common = where_positive(common, spot => weight(below, i, spot))
-      }
-
-      area = integral(common, _ => 1.0)
-      covered += area
-      existing_bare[at] -= area
+    for below in existing {
+      common = inside(plan(above), below)
+      area = area_of(common)
       zone.topsoil += area * t.topsoil_depth
       zone.paving += area * t.paving_depth
       zone.respread += area * t.respread_depth
@@ -42,15 +35,36 @@ pub fn plain_measures(ground: Ground, design: Design) -> (Map<Int, Measures>, F6
       zone.fill += positive_integral(common, s => -to_dig(below, above, t, s))
     }
 
-    // Patches that overlap along a seam can cover more than the whole triangle.
-    zone.measured_area += min(covered, whole)
-    zone.unmeasured_area += max(whole - covered, 0.0)
+    bare = bare_area(plan(above), existing)
+    zone.measured_area += area_of(plan(above)) - bare
+    zone.unmeasured_area += bare
   }
 
   var existing_only = 0.0
-  for bare in existing_bare { existing_only += max(bare, 0.0) }
+  for below in existing { existing_only += bare_area(plan(below), proposed) }
   (zones, existing_only)
 }
+
+// The area of a convex polygon that no triangle covers, by inclusion and exclusion.
+fn bare_area(polygon: [Spot], triangles: [[Vertex; 3]]) -> F64 {
+  var bare = area_of(polygon), earlier = List<[Vertex; 3]>()
+  for triangle in triangles {
+    common = inside(polygon, triangle)
+    if area_of(common) < 1e-9 { continue }
+    bare -= bare_area(common, earlier)
+    earlier.push(triangle)
+  }
+
+  bare
+}
+
+fn inside(polygon: [Spot], triangle: [Vertex; 3]) -> List<Spot> {
+  var common = copy polygon
+  for i in 0..3 { common = where_positive(common, spot => weight(triangle, i, spot)) }
+  common
+}
+
+fn area_of(polygon: [Spot]) -> F64 { integral(polygon, _ => 1.0) }
 
 // Returns how far the stripped ground is above the subgrade, if both meshes cover the spot.
 pub fn plain_depth(ground: Ground, design: Design, spot: Spot) -> F64? {

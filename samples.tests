@@ -110,6 +110,27 @@ pub fn patchwork(edit rng: random.Rng) -> Ground {
   ground
 }
 
+// Up to three by three level tiles in a square that's 12 wide, some of them missing. Each side is
+// out of place by up to 0.045, so they crack and overlap, and as many as four cover one corner.
+pub fn loose_tiles(edit rng: random.Rng) -> Ground {
+  count = 1 + rng.below(3)
+  var ground = Ground {}
+  for at in 0..count * count {
+    if rng.below(6) == 0 { continue }
+    sides = [at % count, at % count + 1, at / count, at / count + 1]
+    [west, east, south, north] = sides.map(side => {
+      12.0 * F64(side) / F64(count) + 0.015 * F64(rng.below(7) - 3)
+    }) else panic("it has four sides")
+
+    height = F64(rng.below(3))
+    tile = rectangle((west, east), (south, north), 1 + rng.below(2), _ => height)
+    ground = ground.and_patch(if rng.below(2) == 0 { tile } else { tile.with_other_diagonals() })
+  }
+
+  rng.shuffle(edit ground.triangles)
+  ground
+}
+
 // Adds a patch that shares no vertices with the rest of the ground.
 pub fn Ground.and_patch(take self, patch: Ground) -> Ground {
   first = u32(@vertices.size)

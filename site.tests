@@ -1,8 +1,8 @@
 import random
 import ./model { plain_measures }
 import ./samples {
-  Design, Filing, Ground, Layout, Placing, lone_triangle, one_zone, patchwork, random_placing,
-  rotate, rough_design, rough_ground, square, zoned,
+  Design, Filing, Ground, Layout, Placing, lone_triangle, loose_tiles, one_zone, patchwork,
+  random_placing, rotate, rough_design, rough_ground, square, zoned,
 }
 import ./tally { volume_unit }
 
@@ -71,6 +71,15 @@ test "patches that rounding has cracked and overlapped have the plain version's 
   placing.survey(edit proposed.vertices, filing)
   settings = Settings { seam_width: filing.seam_width }
   expect_plain_quantities(ground, zoned(edit rng, proposed), placing.scale, settings)
+}
+
+test "tiles with holes, cracks and overlaps leave bare what the plain version does" (seed: u32) {
+  var rng = random.new(seed)
+  var ground = loose_tiles(edit rng), proposed = loose_tiles(edit rng)
+  angle = each(0.0, 6.3) * rng.float()
+  rotate(edit ground.vertices, angle)
+  rotate(edit proposed.vertices, angle + [0.0, 0.01, 0.3][rng.below(3)])
+  expect_plain_quantities(ground, zoned(edit rng, proposed), 1.0, Settings { seam_width: 0.1 })
 }
 
 fn moved_to_origin(vertices: [Vertex], placing: Placing) -> List<Vertex> {
