@@ -4,9 +4,9 @@
 None.
 
 ## Rules that must always hold
-1. The quantities are those of the two surfaces, however they were triangulated. No ground is missed, and none is counted twice, with one exception: a seam's overlap counts twice.
+1. The quantities are those of the two surfaces, however they were triangulated. No ground is missed, and none is counted twice, with one exception: a seam's overlap counts twice in the volumes, and in its own mesh's area.
 2. Cut and fill never cancel each other, even inside one triangle.
-3. Ground that only one mesh covers is reported as unmeasured, and adds to no volume.
+3. Ground that only one mesh covers is reported in full as unmeasured, however the meshes are divided and wherever their seams overlap. It adds to no volume.
 4. Every column of the zone table adds up exactly to its site total, and rounding moves no figure by a whole unit from the real ground's amount, be it a zone's, a phase's or the site's. So one whose amount is whole shows just that.
 5. At any settings, someone who walks over measured ground crosses one boundary each time the work changes, and it says which side is which.
 6. A bad mesh is refused with the place of the fault, a bad setting or limit with its name, and a zone that's unknown or in two phases with its number. None gives a quantity or crashes the estimator's program.
@@ -32,9 +32,9 @@ None.
 - For boundaries, ground is on grade wherever the stripped ground is within the grade tolerance of the subgrade, give or take 0.000005. Exactly that much is on grade. Cut and fill begin where the depth passes the tolerance, inside a triangle too, so a slope that crosses the subgrade gives two lines, and a wall from cut to fill gives one.
 - A total that ends in a half rounds up. The spare units go to the zones with the largest fractions, and on a tie to the lower zone number. With phases, the site's total is shared among the phases in that way, and then each phase's figure among its zones. So listing phases may move a zone's figure by one.
 - If any zone is listed in a phase, there's a row for each phase that has a zone, and zones that aren't listed are in phase 0. A zone that's listed twice in one phase counts once. The list's order makes no difference, so if several of its zones are at fault, the lowest number is refused.
-- Two triangles of one mesh may overlap by up to the seam width, in any direction, and that strip's volume is counted twice. So is its area if it's in the design, but a design triangle's measured area is never more than its own.
+- Two triangles of one mesh may overlap by up to the seam width, in any direction, and that strip's volume is counted twice. So is its area, in a zone if it's in the design, or in the area that only the existing mesh covers. A design triangle's measured area is its own less what's unmeasured.
 - Two triangles of one mesh with the same three corners, elevations included, are refused as an overlap however thin they are. Their winding, vertex numbers, zones and depths make no difference, and nor does it matter that two slivers only became the same when their file was rounded. Slivers that differ by a millionth or more fall under the rule for seams.
-- A crack is unmeasured, less any overlap in the same triangle. A boundary is still found across one of up to the seam width, and a wider one has none across it.
+- A crack is unmeasured, like a hole. A boundary is still found across one of up to the seam width, and a wider one has none across it.
 - Along a seam, a boundary is given once, for the work on the seam's two sides. A sliver within the seam width of a seam may have no boundary of its own, and a line of segments may jump by that much there. Measured ground that's narrower than the seam width, such as the tip of a very sharp corner, counts as a seam too.
 - A stretch of a meshed wall face can very rarely be given three times, twice forward and once back, within 0.00002. That happened in about one in a million drawn walls, and falls short of rule 5.
 - A real sliver away from seams keeps its boundaries, however thin it is. A wall's meshed face that rounding has tilted is a real sliver, so with a grade tolerance it has two lines unless it's beside a seam.

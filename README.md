@@ -125,7 +125,7 @@ cutfill::Report report = cutfill::measure_with(existing, design, cutfill::Units:
 | The nearest 0.05 | 0.1 | 0.1 |
 
 One decimal place can leave seams of 0.14, which no width covers. Don't give a wider seam than the files need, since it has two limits:
-- A seam's overlap counts twice. Only an exact repeat of a triangle, elevations included, is refused however thin it is. Slivers that are narrower than the seam width and differ at all, even by a millionth, can lie on top of each other, and each one counts.
+- A seam's overlap counts twice in the volumes, though it hides no unmeasured ground. Only an exact repeat of a triangle, elevations included, is refused however thin it is. Slivers that are narrower than the seam width and differ at all, even by a millionth, can lie on top of each other, and each one counts.
 - A strip of other work that's within that width of a seam may have no boundary of its own.
 
 ## Speed
@@ -151,7 +151,7 @@ The amounts:
 - The split is where the overlap's edges pass through grade, and the two parts add up to its area, give or take slivers under a millionth wide.
 - Cut and fill never cancel. No part holds both, and no part takes anything from either. Fill needed is the fill times the factor.
 - A zone that the existing mesh doesn't cover has no volume in any column and no measured area, and all of it is unmeasured.
-- A zone's measured and unmeasured areas make up its whole area, apart from the rounding of each. The unmeasured area is what its overlaps leave bare, unless that's less than a strip a millionth wide around a partly covered triangle.
+- A zone's measured and unmeasured areas make up its whole area, apart from the rounding of each. The unmeasured area is what its overlaps leave bare, unless that's less than a strip a millionth wide around a partly covered triangle. Where triangles of one mesh lie on top of each other, every such pair is found. Counting their common ground once is only tested.
 
 The raise:
 - It's a whole number of hundredths within the limit. It's 0 if no zone is named, or if the named zones share only hairlines with the ground. The test for a hairline isn't proved.

@@ -99,10 +99,15 @@ pub fn Facet.double_area(self) -> i128 { turn(@corners[0], @corners[1], @corners
 
 pub fn Facet.bounds(self) -> Bounds { Bounds.around(@corners) }
 
-// Facets that don't overlap, and a tree that has them as its items.
-pub type Mesh { pub readonly facets: List<Facet>, pub readonly tree: BoxTree }
-  claim @tree.boxes.size == @facets.size
-  claim every at, facet in @facets { @tree.boxes[at] == facet.bounds() }
+// Facets that overlap by no more than a seam, and a tree that has them as its items.
+pub type Mesh {
+  pub readonly facets: List<Facet>,
+  pub readonly tree: BoxTree,
+  // For the few facets that have any, the positions of those that lie on top of them.
+  on_top: Map<Int, List<Int>>,
+}
+  claim is_tree_of(@tree, @facets)
+  claim every at, facet in @facets { (@on_top.get(at) else []) == places_on_top(facet, @facets) }
 
 // The seam width is in grid steps.
 pub fn Mesh.read(
@@ -123,24 +128,72 @@ pub fn Mesh.read(
 
   facets = read_facets(surface, vertices, triangles)
   tree = BoxTree(facets.map(facet => facet.bounds()))
-  mesh = Mesh { facets, tree }
-  for done, at in mesh.tree.order {
-    invariant every i in mesh.tree.order[..done] {
-      every j in i + 1..mesh.facets.size {
-        lie_side_by_side(mesh.facets[i], mesh.facets[j], seam_width)
-      }
-    }
+  overlapped = check_overlaps(surface, facets, tree, seam_width)
+  on_top = find_on_top(overlapped.keys(), facets, tree)
+  prove every at, facet in facets {
+    overlapped.has(at) or places_on_top(facet, facets).size == 0
+  } by {
+    nothing_is_on_top(facets, overlapped, at)
+  }
 
-    facet = mesh.facets[at]
-    for near in mesh.near(facet) {
-      other = mesh.facets[near]
-      if near > at and do_clash(facet, other, seam_width) {
-        fail :overlap(TrianglePair { surface, first: facet.index, second: other.index })
+  Mesh { facets, tree, on_top }
+}
+
+// Returns the positions of the facets that overlap another, which they may only do along a seam.
+fn check_overlaps(surface: Surface, facets: [Facet], tree: BoxTree, seam_width: Int) -> Set<Int>
+    fails Problem {
+  proved require is_tree_of(tree, facets) and every facet in facets { facet.area() > 0 }
+  claim if succeeds { is_one_layer(facets, seam_width) }
+  claim if succeeds {
+    every at in result { 0 <= at < facets.size }
+  }
+
+  claim if succeeds { has_every_overlap(result, facets) }
+
+  claim if fails problem {
+    any i in 0..facets.size {
+      any j in i + 1..facets.size {
+        problem
+            == :overlap(TrianglePair { surface, first: facets[i].index, second: facets[j].index })
+          and not are_apart(facets[i], facets[j])
+          and not lie_side_by_side(facets[i], facets[j], seam_width)
       }
     }
   }
 
-  mesh
+  var overlapped = Set<Int>()
+  for done, at in tree.order {
+    invariant every i in overlapped { 0 <= i < facets.size }
+    invariant every i in tree.order[..done] {
+      every j in i + 1..facets.size { lie_side_by_side(facets[i], facets[j], seam_width) }
+    }
+
+    invariant every i in tree.order[..done] {
+      every j in i + 1..facets.size {
+        are_apart(facets[i], facets[j]) or (overlapped.has(i) and overlapped.has(j))
+      }
+    }
+
+    facet = facets[at]
+    var later = find_near(facet, facets, tree)
+    later.retain(near => near > at and do_overlap(facet, facets[near]))
+    prove every j in at + 1..facets.size { later.has(j) == not are_apart(facet, facets[j]) }
+    prove every j in at + 1..facets.size {
+      later.has(j) or lie_side_by_side(facet, facets[j], seam_width)
+    }
+
+    for near in later {
+      other = facets[near]
+      if do_clash(facet, other, seam_width) {
+        fail :overlap(TrianglePair { surface, first: facet.index, second: other.index })
+      }
+    }
+
+    overlapped.extend(later)
+    if not later.is_empty() { overlapped.add(at) }
+  }
+
+  overlapped
 }
 
 pub fn Mesh.double_area(self) -> i128 {
@@ -153,31 +206,102 @@ pub fn Mesh.double_area(self) -> i128 {
 
 // Returns the positions of the facets that may share ground with this one.
 pub fn Mesh.near(self, facet: Facet) -> List<Int> {
-  claim every at in result {
-    0 <= at < @facets.size and facet.bounds().meets(@facets[at].bounds())
-  }
+  claim are_near(result, facet, @facets)
 
-  // Each one that does is there once.
-  claim every at, other in @facets {
-    result.count_of(at) == 1 or (result.count_of(at) == 0 and are_apart(facet, other))
-  }
+  find_near(facet, @facets, @tree)
+}
+
+fn find_near(facet: Facet, facets: [Facet], tree: BoxTree) -> List<Int> {
+  proved require is_tree_of(tree, facets)
+  claim are_near(result, facet, facets)
 
   region = Region { bounds: facet.bounds(), triangle: facet.corners }
-  prove every other in @facets { region.reaches(other.bounds()) or are_apart(facet, other) } by {
+  prove every other in facets { region.reaches(other.bounds()) or are_apart(facet, other) } by {
     is_apart_unless_reached(facet, other)
   }
 
-  @tree.find(region)
+  tree.find(region)
 }
 
-// Says whether two facets can't both be in one mesh.
+// Returns the facets that lie on top of the one at this position, along a seam.
+pub fn Mesh.covers(self, at: Int) -> List<Facet> {
+  require 0 <= at < @facets.size
+  claim result == covers_of(@facets[at], @facets)
+
+  places = @on_top.get(at) else return []
+  places.map(place => @facets[place])
+}
+
+fn find_on_top(overlapped: [Int], facets: [Facet], tree: BoxTree) -> Map<Int, List<Int>> {
+  proved require is_tree_of(tree, facets) and every at in overlapped { 0 <= at < facets.size }
+  claim every at, facet in facets {
+    (result.get(at) else []) == if overlapped.has(at) { places_on_top(facet, facets) } else { [] }
+  }
+
+  var on_top = Map<Int, List<Int>>()
+  for done, at in overlapped {
+    invariant every i, facet in facets {
+      (on_top.get(i) else [])
+        == if overlapped[..done].has(i) { places_on_top(facet, facets) } else { [] }
+    }
+
+    places = find_covers(facets[at], facets, tree)
+    if not places.is_empty() { on_top[at] = places }
+  }
+
+  on_top
+}
+
+fn find_covers(facet: Facet, facets: [Facet], tree: BoxTree) -> List<Int> {
+  proved require is_tree_of(tree, facets)
+  claim result == places_on_top(facet, facets)
+
+  near = find_near(facet, facets, tree)
+  var places = near.filter(at => is_on_top(facets[at], facet))
+  spec found = places
+  prove every at in found { 0 <= at < facets.size and lies_on(facets[at], facet) }
+  prove every at, cover in facets { found.has(at) or not lies_on(cover, facet) }
+  prove every at in found { found.count_of(at) == 1 }
+  places.sort()
+  prove is_permutation(places, found)
+  prove every at in places { found.has(at) and places.count_of(at) == 1 }
+  prove every at in found { places.has(at) }
+  proof none_ties(places)
+  proof same_members_sorted(places, places_on_top(facet, facets), (a, b) => a < b)
+  places
+}
+
+fn is_on_top(cover: Facet, facet: Facet) -> Bool {
+  claim if facet.bounds().meets(cover.bounds()) { result == lies_on(cover, facet) }
+
+  outranks(cover, facet) and do_overlap(facet, cover)
+}
+
+// Says whether a facet counts as being on top, if the two overlap. Any order would give the same
+// areas. This one keeps a long facet from being cut by each of the many short ones along its edge.
+fn outranks(a: Facet, b: Facet) -> Bool {
+  claim not result or a.index != b.index
+
+  a.index != b.index and (a.magnitude(), a.index) > (b.magnitude(), b.index)
+}
+
+fn Facet.magnitude(self) -> Int {
+  Bounds { low, high } = @bounds()
+  max(high.x - low.x, high.y - low.y).bit_width()
+}
+
+fn do_overlap(a: Facet, b: Facet) -> Bool {
+  claim if a.bounds().meets(b.bounds()) { result == not are_apart(a, b) }
+
+  not a.is_clear_of(b) and not b.is_clear_of(a)
+}
+
+// Says whether two facets that overlap can't both be in one mesh.
 fn do_clash(a: Facet, b: Facet, seam_width: Int) -> Bool {
-  claim if a.area() > 0 and b.area() > 0 and a.bounds().meets(b.bounds()) {
+  claim if a.area() > 0 and b.area() > 0 and not are_apart(a, b) {
     result == not lie_side_by_side(a, b, seam_width)
   }
 
-  // Most neighbors only touch, which is the cheapest thing to see.
-  if a.is_clear_of(b) or b.is_clear_of(a) { return false }
   is_repeat(a, b) or not is_seam(a, b, seam_width)
 }
 

@@ -160,6 +160,41 @@ spec fn have_same_corners(a: Facet, b: Facet) -> Bool {
 // A proof takes this to be none for a call that panics, and so a spec function can call it.
 fn checked_seam(a: Facet, b: Facet, seam_width: Int) -> Bool? { is_seam(a, b, seam_width) }
 
+spec fn is_tree_of(tree: BoxTree, facets: [Facet]) -> Bool {
+  tree.boxes.size == facets.size and every at, facet in facets { tree.boxes[at] == facet.bounds() }
+}
+
+// Says that these are positions of facets near this one, and that each that shares ground with it
+// is there once.
+pub spec fn are_near(near: [Int], facet: Facet, facets: [Facet]) -> Bool {
+  (every at in near {
+    0 <= at < facets.size and facet.bounds().meets(facets[at].bounds())
+  })
+    and every at, other in facets {
+      near.count_of(at) == 1 or (near.count_of(at) == 0 and are_apart(facet, other))
+    }
+}
+
+// The facets that share ground with this one and outrank it.
+pub spec fn covers_of(facet: Facet, facets: [Facet]) -> [Facet] {
+  places_on_top(facet, facets).map(at => facets[at])
+}
+
+spec fn places_on_top(facet: Facet, facets: [Facet]) -> [Int] {
+  claim every at in result { 0 <= at < facets.size and lies_on(facets[at], facet) }
+  claim every at, cover in facets { result.has(at) or not lies_on(cover, facet) }
+  claim result.strictly_sorted((a, b) => a < b)
+
+  range_list(0, facets.size).filter(at => lies_on(facets[at], facet))
+}
+
+spec fn lies_on(cover: Facet, facet: Facet) -> Bool {
+  cover.index != facet.index and not are_apart(facet, cover) and checked_rank(cover, facet) == true
+}
+
+// A proof takes this to be none for a call that panics.
+fn checked_rank(a: Facet, b: Facet) -> Bool? { outranks(a, b) }
+
 // Says that two facets share no ground, though they may touch.
 pub spec fn are_apart(a: Facet, b: Facet) -> Bool {
   not a.bounds().meets(b.bounds()) or a.excludes(b) or b.excludes(a)

@@ -60,7 +60,10 @@ fn bare_area(polygon: [Spot], triangles: [[Vertex; 3]]) -> F64 {
 
 fn inside(polygon: [Spot], triangle: [Vertex; 3]) -> List<Spot> {
   var common = copy polygon
-  for i in 0..3 { common = where_positive(common, spot => weight(triangle, i, spot)) }
+  for i in 0..3 {
+    common = where_positive(common, spot => weight(triangle, i, spot))
+  }
+
   common
 }
 

@@ -10,12 +10,13 @@ import ./leeway { Leeway, as_length, shorter_is_within }
 import ./mesh {
   DesignTriangle, Facet, Layers, Mesh, Problem, Triangle, Vertex, max_design_area, read_layers,
   are_apart, facets_of, has_fair_depths, heeds_seams, in_steps, is_fault_of, is_one_layer, is_sound,
-  is_depth_fault, layers_of,
+  is_depth_fault, layers_of, covers_of,
 }
 import ./overlay { overlap }
 import ./parts { Part, split }
 import ./polygon { Polygon, enclosed }
 import ./settings { Settings }
+import ./shards { area_outside }
 import ./shrinkage { FillFactor, in_trillionths, needed }
 import ./tally { Column, Tally, area_unit, share_of }
 
@@ -108,7 +109,8 @@ pub fn take_off(
 
     invariant existing_covered.size == existing.facets.size
     invariant every below, other in existing.facets {
-      existing_covered[below] == facets[..done].sum(facet => shared_area(facet, other))
+      existing_covered[below]
+        == facets[..done].sum(facet => new_area(facet, other, covers_of(facet, design.facets)))
     }
 
     facet = design.facets[at]
@@ -139,6 +141,7 @@ pub fn take_off(
     edit tally = zones.get(design_triangles[facet.index].zone) else panic("every zone has a tally")
     lay_over(
       facet,
+      design.covers(at),
       own_layers,
       existing,
       grade_tolerance,
@@ -154,7 +157,8 @@ pub fn take_off(
   }
 
   prove every below, other in existing.facets {
-    existing_covered[below] == design.facets.sum(facet => shared_area(facet, other))
+    existing_covered[below]
+      == design.facets.sum(facet => new_area(facet, other, covers_of(facet, design.facets)))
   }
 
   var existing_only_area: i128 = 0
@@ -193,8 +197,10 @@ fn in_order(zones: Map<Int, Tally>, triangles: [DesignTriangle]) -> List<Tally> 
 }
 
 // Lays one design facet over the existing ground, and adds what it finds to its zone's tally.
+// `covers` has the design's facets that lie on top of it.
 fn lay_over(
   facet: Facet,
+  covers: [Facet],
   layers: Layers,
   existing: Mesh,
   grade_tolerance: Int,
@@ -210,7 +216,7 @@ fn lay_over(
   }
 
   claim every below, other in existing.facets {
-    existing_covered[below] == (old existing_covered)[below] + shared_area(facet, other)
+    existing_covered[below] == (old existing_covered)[below] + new_area(facet, other, covers)
   }
 
   var covered: i128 = 0
@@ -218,7 +224,8 @@ fn lay_over(
   spec others = near.map(below => existing.facets[below])
   for done, below in near {
     invariant tally.zone == old tally.zone
-    invariant covered == others[..done].sum(other => shared_area(facet, other))
+    invariant covered
+      == others[..done].sum(other => new_area(facet, other, covers_of(other, existing.facets)))
     invariant every column: Column {
       tally.amount(column)
         == (old tally).amount(column)
@@ -228,13 +235,15 @@ fn lay_over(
     invariant every at, other in existing.facets {
       existing_covered[at]
         == (old existing_covered)[at]
-          + if near[..done].has(at) { shared_area(facet, other) } else { 0 }
+          + if near[..done].has(at) { new_area(facet, other, covers) } else { 0 }
     }
 
     piece = overlap(facet, existing.facets[below]) else continue
-    double_area = piece.double_area()
-    covered += double_area
-    existing_covered[below] += double_area
+
+    // Where a mesh overlaps itself, only the facet on top covers any of the other mesh.
+    existing_covers = existing.covers(below)
+    covered += area_outside(piece, existing_covers)
+    existing_covered[below] += area_outside(piece, covers)
 
     (first, second) = split(piece, layers.offset())
     tally.add_part(first, layers)
@@ -251,7 +260,11 @@ fn lay_over(
     }
   }
 
-  proof only_near_count(near, existing.facets, other => shared_area(facet, other))
+  proof only_near_count(
+    near,
+    existing.facets,
+    other => new_area(facet, other, covers_of(other, existing.facets)),
+  )
   prove every column: Column {
     others.sum(other => shared_amount(facet, layers, other, column))
       == existing.facets.sum(other => shared_amount(facet, layers, other, column))

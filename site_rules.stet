@@ -143,7 +143,7 @@ spec fn Site.in_zone(self, facet: Facet, zone: Int, column: Column) -> Int {
 }
 
 spec fn facet_amount(facet: Facet, layers: Layers, existing: [Facet], column: Column) -> Int {
-  bare = bare_area(facet, existing.sum(other => shared_area(facet, other)))
+  bare = bare_area(facet, existing.sum(other => new_area(facet, other, covers_of(other, existing))))
   match column {
     :cut | :fill | :topsoil | :paving | :respread =>
       existing.sum(other => shared_amount(facet, layers, other, column))
@@ -195,7 +195,8 @@ pub proof fn unsurveyed_has_nothing(site: Site, zone: Int, column: Column) {
 pub spec fn Site.existing_only_area(self) -> Int { @existing().sum(facet => @left_bare(facet)) }
 
 spec fn Site.left_bare(self, existing: Facet) -> Int {
-  bare_area(existing, @design().sum(facet => shared_area(facet, existing)))
+  design = @design()
+  bare_area(existing, design.sum(facet => new_area(facet, existing, covers_of(facet, design))))
 }
 
 // What's left of a facet when its pieces are taken away, unless that's only a hairline beside them,
@@ -207,11 +208,16 @@ spec fn bare_area(facet: Facet, covered: Int) -> Int {
   if covered > 0 and bare <= hairline { 0 } else { bare }
 }
 
-spec fn shared_area(design: Facet, existing: Facet) -> Int {
-  if are_apart(design, existing) { return 0 }
+// The area that two facets share, less any that's counted for the facets on top of one of them.
+spec fn new_area(design: Facet, existing: Facet, covers: [Facet]) -> Int {
+  // No list in a running program is this long.
+  if covers.size > 1 << 48 or are_apart(design, existing) { return 0 }
   piece = overlap(design, existing) else return 0
-  max(enclosed(piece.corners()), 0)
+  checked_area(piece, covers) else 0
 }
+
+// A proof takes this to be none for a call that panics.
+fn checked_area(piece: Polygon, covers: [Facet]) -> i128? { area_outside(piece, covers) }
 
 spec fn shared_amount(design: Facet, layers: Layers, existing: Facet, column: Column) -> Int {
   if are_apart(design, existing) { return 0 }

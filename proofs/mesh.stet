@@ -30,3 +30,35 @@ proof fn repeat_is_not_apart(a: Facet, b: Facet) {
 
   claim not are_apart(a, b)
 }
+
+spec fn has_every_overlap(overlapped: Set<Int>, facets: [Facet]) -> Bool {
+  every i in 0..facets.size {
+    every j in i + 1..facets.size {
+      are_apart(facets[i], facets[j]) or (overlapped.has(i) and overlapped.has(j))
+    }
+  }
+}
+
+proof fn nothing_is_on_top(facets: [Facet], overlapped: Set<Int>, at: Int) {
+  require 0 <= at < facets.size and has_every_overlap(overlapped, facets)
+  claim overlapped.has(at) or places_on_top(facets[at], facets).size == 0
+
+  if places_on_top(facets[at], facets).first() is some(other) {
+    prove lies_on(facets[other], facets[at]) and other != at
+    prove not are_apart(facets[at], facets[other]) and not are_apart(facets[other], facets[at])
+  }
+}
+
+proof fn none_ties(places: [Int]) {
+  require places.sorted((a, b) => a < b) and every at in places { places.count_of(at) == 1 }
+  claim places.strictly_sorted((a, b) => a < b)
+
+  prove every j in 0..places.size {
+    every i in 0..j { places[i] != places[j] }
+  } by {
+    prove places == places[..j] + places[j..]
+    prove places[..j][i] == places[i] and places[j..][0] == places[j]
+    prove places[..j].count_of(places[i]) >= 1 and places[j..].count_of(places[j]) >= 1
+    count_of_concat(places[..j], places[j..], places[j])
+  }
+}
