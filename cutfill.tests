@@ -783,3 +783,59 @@ test "an overlap in the design doesn't hide a hole in it, and still counts twice
   report = either_way(ground, one_zone(lacking_a_corner(10.0)), widest_seam)
   expect report.existing_only_area == 4 and report.total == earthwork(10_006, 0, 10_006)
 }
+
+// Strips that run from y = 0 to 100, over level ground at 10. Each has its two eastings, and its
+// heights there.
+fn strips_report(strips: [(F64, F64, F64, F64)], settings: Settings) -> Report {
+  var design = Ground {}
+  for (west, east, from, to) in strips {
+    strip = rectangle((west, east), all_the_way, 1, x => if x == west { from } else { to })
+    design = design.and_patch(strip)
+  }
+
+  either_way(tiles(10.0, [((0.0, 20.0), all_the_way)]), one_zone(design), settings)
+}
+
+test "a wall whose narrow face overlaps both pads is one line" {
+  strips = [(0.0, 10.001, 9.0, 9.0), (10.0, 10.003, 9.0, 11.0), (10.002, 20.0, 11.0, 11.0)]
+  report = strips_report(strips, Settings {})
+  expect report.has_one_line(100.0, :cut, :fill)
+  expect report.total.cut == 1000 and report.total.fill == 1000
+}
+
+fn level_strips_report(strips: [(F64, F64, F64)]) -> Report {
+  strips_report(strips.map(((west, east, height)) => (west, east, height, height)), widest_seam)
+}
+
+// Returns the work beyond each line that's crossed from west to east, at every meter. Each line has
+// to start from the work where the last one ended, and the first from cut.
+fn Report.walks_east(self) -> List<List<Work>> {
+  List.filled_by(100, meter => {
+    y = F64(meter) + 0.3
+    var met = List<Work>()
+    for s in @boundaries.filter(s => (s.from.y < y) != (s.to.y < y)).sorted_by(s => s.from.x) {
+      (before, after) = if s.from.y < s.to.y { (s.left, s.right) } else { (s.right, s.left) }
+      expect before == (met.last() else :cut)
+      met.push(after)
+    }
+
+    met
+  })
+}
+
+test "a gutter and a curb with cracks beside them don't lose the line between cut and fill" {
+  strips = [(0.0, 10.0, 9.0), (10.01, 10.11, 11.0), (10.12, 10.21, 11.0), (10.22, 20.0, 11.0)]
+  expect level_strips_report(strips).has_one_line(100.0, :cut, :fill)
+}
+
+test "two strips that overlap the pads beside them lead from cut to fill" {
+  strips = [(0.0, 10.0, 9.0), (9.99, 10.05, 11.0), (10.05, 10.11, 9.0), (10.1, 20.0, 11.0)]
+  for met in level_strips_report(strips).walks_east() {
+    expect met == [:fill] or met == [:fill, :cut, :fill]
+  }
+}
+
+test "two strips between pads that are both in cut lead back to cut" {
+  strips = [(0.0, 10.0, 9.0), (9.99, 10.05, 9.0), (10.05, 10.11, 11.0), (10.1, 20.0, 9.0)]
+  for met in level_strips_report(strips).walks_east() { expect met == [] or met == [:fill, :cut] }
+}

@@ -3,12 +3,12 @@
 
 import random
 import ./boundary { PlanPoint, Segment }
-import ./mesh { Triangle }
+import ./mesh { Triangle, Vertex }
 import ./model { Spot, plain_depth }
 import ./parts { Work }
 import ./samples {
-  Design, Filing, Ground, Layout, patchwork, random_placing, rotate, rotated, rough_design,
-  rough_ground, zoned,
+  Design, Filing, Ground, Layout, one_zone, patchwork, random_placing, rectangle, rotate, rotated,
+  rough_design, rough_ground, square, zoned,
 }
 import ./settings { Settings }
 import ./site { take_off }
@@ -258,4 +258,105 @@ test "someone who walks over the seams of a surveyed site, between its holes, ca
 
     expect possible.has(destination)
   }
+}
+
+// A strip between two eastings, with its heights there. It runs from y = 0 to 100, in equal
+// lengths.
+fn strip(x: (F64, F64), heights: (F64, F64), lengths: Int) -> Ground {
+  var ground = Ground {}
+  for i in 0..lengths {
+    y = (100.0 * F64(i) / F64(lengths), 100.0 * F64(i + 1) / F64(lengths))
+    ground =
+      ground.and_patch(rectangle(x, y, 1, east => if east == x.0 { heights.0 } else { heights.1 }))
+  }
+
+  ground
+}
+
+// Turns a site, and rounds its plan to a step.
+fn turn_and_round(edit vertices: [Vertex], angle: F64, step: F64) {
+  rotate(edit vertices, angle)
+  for edit v in vertices {
+    (v.x, v.y) = ((v.x / step).round() * step, (v.y / step).round() * step)
+  }
+}
+
+// Returns the stretches of a walk that a mesh leaves bare, as fractions of its length.
+fn Ground.gaps(self, walk: Line) -> List<(F64, F64)> {
+  var covered = List<(F64, F64)>()
+  for sides in @edges().chunks(3) {
+    met = sides.filter(side => side.crosses(walk)).map(side => {
+      leftness(side, walk.from) / (leftness(side, walk.from) - leftness(side, walk.to))
+    })
+
+    // The walk starts and ends on the mesh, so a triangle that it crosses once has one of its ends.
+    if met is [a, b] { covered.push((min(a, b), max(a, b))) }
+    if met is [a] {
+      has_start = sides.all(side => leftness(side, walk.from) * leftness(sides[0], walk.from) > 0.0)
+      covered.push(if has_start { (0.0, a) } else { (a, 1.0) })
+    }
+  }
+
+  var gaps = List<(F64, F64)>(), reached = 0.0
+  for (from, to) in covered.sorted_by(((from, _)) => from) {
+    if from > reached { gaps.push((reached, from)) }
+    reached = max(reached, to)
+  }
+
+  gaps
+}
+
+// Says whether a walk crosses a crack that's too wide for a seam, or may be. Cracks in the two
+// meshes that are side by side make one.
+fn meets_wide_crack(meshes: [Ground], walk: Line, seam_width: F64) -> Bool {
+  length = (walk.to.x - walk.from.x).hypot(walk.to.y - walk.from.y)
+  var start = 0.0, end = 0.0
+  for (from, to) in meshes.flat_map(mesh => mesh.gaps(walk)).sorted_by(((from, _)) => from) {
+    if (from - end) * length > 0.000_02 { start = from }
+    end = max(end, to)
+    if (end - start) * length > seam_width - 0.000_02 { return true }
+  }
+
+  false
+}
+
+// Walks from x = -5 to x = 5 of a site before it was turned, at many places between y = 1 and 99.
+fn expect_walks_lead(
+  ground: Ground,
+  proposed: Ground,
+  settings: Settings,
+  angle: F64,
+  works: (Work, Work),
+) {
+  segments = boundaries_of(ground, one_zone(proposed), settings)
+  for i in 0..20 {
+    y = 1.234 + 5.1 * F64(i)
+    (from, to) = (rotated(-5.0, y, angle), rotated(5.0, y, angle))
+    walk = Line { from: Spot { x: from.0, y: from.1 }, to: Spot { x: to.0, y: to.1 } }
+    if meets_wide_crack([ground, proposed], walk, settings.seam_width) { continue }
+
+    // A line of boundaries may jump by the width of a seam, and a walk could slip through there.
+    if segments.any(s => line_of(s).grazes(walk, settings.seam_width)) { continue }
+
+    var work = works.0
+    for crossing in crossings(segments, walk) {
+      expect crossing.before == work
+      work = crossing.after
+    }
+
+    expect work == works.1
+  }
+}
+
+test "a walk over a rounded wall whose face is its own patch leads from cut to fill" (seed: u32) {
+  var rng = random.new(seed)
+  (step, seam_width) = each((0.001, 0.002), (0.01, 0.02), (0.05, 0.1))
+  face = (0.3 + 1.7 * rng.float()) * seam_width
+  var wall = strip((-10.0, 0.0), (9.0, 9.0), 1 + rng.below(6))
+    .and_patch(strip((0.0, face), (9.0, 11.0), 1 + rng.below(6)))
+    .and_patch(strip((face, face + 10.0), (11.0, 11.0), 1 + rng.below(6)))
+  angle = 6.3 * rng.float()
+  turn_and_round(edit wall.vertices, angle, step)
+  ground = square(-150.0, -150.0, 300.0, 1 + rng.below(3), (_, _) => 10.0)
+  expect_walks_lead(ground, wall, Settings { seam_width }, angle, (:cut, :fill))
 }
