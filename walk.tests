@@ -360,3 +360,52 @@ test "a walk over a rounded wall whose face is its own patch leads from cut to f
   ground = square(-150.0, -150.0, 300.0, 1 + rng.below(3), (_, _) => 10.0)
   expect_walks_lead(ground, wall, Settings { seam_width }, angle, (:cut, :fill))
 }
+
+// Two pads with up to `most` narrow strips between them. Each strip is level or slopes, and joins
+// the last exactly, or with a crack or an overlap. Returns the mesh, and the heights of the two
+// pads.
+fn run_of_strips(
+  edit rng: random.Rng,
+  seam_width: F64,
+  most: Int,
+  heights: [F64],
+) -> (Ground, (F64, F64)) {
+  (first, last) = (heights[rng.below(heights.size)], heights[rng.below(heights.size)])
+  var x = 0.1 * F64(rng.below(20)) * seam_width
+  var mesh = strip((-10.0, x), (first, first), 1 + rng.below(3))
+  for left in reverse 0..=rng.below(most + 1) {
+    west = x + [0.0, 0.0, 0.1, 0.5, 0.9, -0.1, -0.3, -0.6][rng.below(8)] * seam_width
+    x = if left == 0 { 10.0 } else { max(x, west) + 0.1 * F64(1 + rng.below(15)) * seam_width }
+    (from, to) = (heights[rng.below(heights.size)], heights[rng.below(heights.size)])
+    sides = if left == 0 { (last, last) } else if rng.below(3) == 0 { (from, to) } else { (to, to) }
+    mesh = mesh.and_patch(strip((west, x), sides, 1 + rng.below(3)))
+  }
+
+  rng.shuffle(edit mesh.triangles)
+  (mesh, (first, last))
+}
+
+fn work_at(depth: F64) -> Work {
+  if depth > 0.0 { :cut } else if depth < 0.0 { :fill } else { :on_grade }
+}
+
+test "across any run of seams and narrow strips, each line starts from where the last one ended" (
+  seed: u32,
+) {
+  var rng = random.new(seed)
+  seam_width = [0.002, 0.02, 0.1][rng.below(3)]
+  var (stepped, (west, east)) = run_of_strips(edit rng, seam_width, 6, [-1.0, 0.0, 1.0])
+  var level = square(-150.0, -150.0, 300.0, 1 + rng.below(3), (_, _) => 0.0)
+  if each(false, true) { level = run_of_strips(edit rng, seam_width, 2, [0.0]).0 }
+
+  (angle, step) =
+    each((0.0, 0.000_001), (6.3 * rng.float(), [0.000_001, seam_width / 4.0][rng.below(2)]))
+  turn_and_round(edit stepped.vertices, angle, step)
+  turn_and_round(edit level.vertices, angle, step)
+  settings = Settings { seam_width, grade_tolerance: [0.0, 0.3][rng.below(2)] }
+  if rng.below(2) == 0 {
+    expect_walks_lead(stepped, level, settings, angle, (work_at(west), work_at(east)))
+  } else {
+    expect_walks_lead(level, stepped, settings, angle, (work_at(-west), work_at(-east)))
+  }
+}
