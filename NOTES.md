@@ -8,7 +8,7 @@ None.
 2. Cut and fill never cancel each other, even inside one triangle.
 3. Ground that only one mesh covers is reported in full as unmeasured, however the meshes are divided and wherever their seams overlap. It adds to no volume.
 4. Every column of the zone table adds up exactly to its site total, and rounding moves no figure by a whole unit from the real ground's amount, be it a zone's, a phase's or the site's. So one whose amount is whole shows just that.
-5. At any settings, someone who walks over measured ground crosses one boundary each time the work changes, and it says which side is which.
+5. At any settings, someone who walks over measured ground crosses one boundary each time the work changes, and it says which side is which. Across any run of seams and narrow strips, each boundary that they cross starts from the work where the last one ended.
 6. A bad mesh is refused with the place of the fault, a bad setting or limit with its name, and a zone that's unknown or in two phases with its number. None gives a quantity or crashes the estimator's program.
 7. The seam width and the grade tolerance change no figure in the table of a site that's accepted, and the fill factor changes no column but fill needed.
 8. At any settings, the boundaries are those of the two surfaces, however they were triangulated, give or take a seam.
@@ -35,7 +35,8 @@ None.
 - Two triangles of one mesh may overlap by up to the seam width, in any direction, and that strip's volume is counted twice. So is its area, in a zone if it's in the design, or in the area that only the existing mesh covers. A design triangle's measured area is its own less what's unmeasured.
 - Two triangles of one mesh with the same three corners, elevations included, are refused as an overlap however thin they are. Their winding, vertex numbers, zones and depths make no difference, and nor does it matter that two slivers only became the same when their file was rounded. Slivers that differ by a millionth or more fall under the rule for seams.
 - A crack is unmeasured, like a hole. A boundary is still found across one of up to the seam width, and a wider one has none across it.
-- Along a seam, a boundary is given once, for the work on the seam's two sides. A sliver within the seam width of a seam may have no boundary of its own, and a line of segments may jump by that much there. Measured ground that's narrower than the seam width, such as the tip of a very sharp corner, counts as a seam too.
+- Along a seam, a boundary is given once, for the work on the seam's two sides. A sliver within the seam width of a seam may have no boundary of its own, and a line of segments may jump by that much there. A strip isn't a seam just because it's narrow, so one that stands alone keeps its boundaries.
+- For boundaries, only one of the patches that overlap counts there, and which one isn't promised. So a line runs along an edge of the overlap, and may turn across it where that patch ends. A line that crosses an overlap is given once.
 - A stretch of a meshed wall face can very rarely be given three times, twice forward and once back, within 0.00002. That happened in about one in a million drawn walls, and falls short of rule 5.
 - A real sliver away from seams keeps its boundaries, however thin it is. A wall's meshed face that rounding has tilted is a real sliver, so with a grade tolerance it has two lines unless it's beside a seam.
 - A triangle with no area in plan is ignored, even if it's repeated, but its zone still has a row, and may be named to move or listed in a phase. A vertex that no triangle uses isn't checked.

@@ -126,7 +126,7 @@ cutfill::Report report = cutfill::measure_with(existing, design, cutfill::Units:
 
 One decimal place can leave seams of 0.14, which no width covers. Don't give a wider seam than the files need, since it has two limits:
 - A seam's overlap counts twice in the volumes, though it hides no unmeasured ground. Only an exact repeat of a triangle, elevations included, is refused however thin it is. Slivers that are narrower than the seam width and differ at all, even by a millionth, can lie on top of each other, and each one counts.
-- A strip of other work that's within that width of a seam may have no boundary of its own.
+- A strip of other work that's within that width of a seam may have no boundary of its own. However many strips lie side by side, the lines across them still lead from the work on one side to the work on the other.
 
 ## Speed
 Two million existing triangles under half a million design triangles take about 7 seconds and 460 MB, on one core. Long thin triangles are slower if they lie on a diagonal or fan out from one point, and time can grow with the square of their number. A fan of 5,000 usually takes a few seconds at most, and 200,000 diagonal ones that are 1,000 times as long as they're wide take about 17. The settings add little to that. A site that's full of holes can take over twice as long, and a fan of 2,500 slivers with cracks between them takes about 12 seconds, at any seam width.
@@ -166,7 +166,7 @@ Of the boundaries, only one step is proved: an overlap counts as having cut just
 
 ## What's only tested
 - Where an overlap's corners are and how deep, and so that the quantities are those of the two surfaces. They're compared with a plain version on generated sites, which have holes, seams, map coordinates and two or three decimal places, and with known volumes on large ones.
-- The boundary segments. Walks over generated sites check them against the plain version, between holes and across seams, at several settings. A straight one has to have its true length however the meshes are joined along it, and dividing the triangles may change no length.
+- The boundary segments. Walks over generated sites check them against the plain version, between holes, across seams and across runs of narrow strips, at several settings. A straight one has to have its true length however the meshes are joined along it, and dividing the triangles may change no length.
 - That no other raise is better by the plain version, and that a balanced report is the same, to the last segment, as that of a design that was raised by hand. Balancing's speed is timed on two sites of a million triangles.
 - That the test for a seam allows just the caller's width, in every direction, and so that 0.02 suits two decimal places.
 - That the report's spare units go to the largest fractions, which is proved only of the function that rounds one column. Sites with round dimensions test that against their exact amounts, and that a whole amount shows just that.

@@ -5,9 +5,12 @@
 // pair with different work on its two sides is a boundary.
 
 import ./grid { Point, is_hairline, steps_per_unit }
+import ./lines { Edge, Line, hairline_width }
+import ./mesh { Facet }
 import ./parts { Work }
 import ./polygon { Polygon }
-import ./seams { Edge, Line, close_seams }
+import ./seams { close_seams }
+import ./shards { cut_away }
 
 // A point in the meshes' own coordinates.
 pub data PlanPoint { x: F64, y: F64 }
@@ -24,26 +27,47 @@ pub type Boundaries {
   // that overlaps theirs. A seam's sides only cancel if all of those are kept, even two that are
   // alike.
   lines: List<Line> = [],
+  // The edges that were made by cutting overlaps away.
+  trimmed: List<Line> = [],
 }
 
 pub fn Boundaries.new() -> Boundaries { Boundaries {} }
 
-// Adds the shape of a part, or of a band, which is treated as one.
-pub fn Boundaries.add(edit self, work: Work, shape: Polygon) {
+// Adds the shape of a part, or of a band, which is treated as one. `covers` has the facets of
+// either mesh that lie on top of it, and the ground under those is left to their own parts.
+pub fn Boundaries.add(edit self, work: Work, shape: Polygon, covers: [Facet]) {
   // A hairline lies between two edges that were meant to coincide. Its neighbors meet each other
   // across it, as they would across any seam.
   if is_hairline(shape.double_area(), shape.perimeter()) { return }
+  if not covers.is_empty() { return @add_shards(work, shape, covers) }
 
   for at in 0..shape.size {
     (from, to) = shape.edge(at)
-    if from.point == to.point { continue }
+    if from.point != to.point { @pair(Edge { from: from.point, to: to.point }, work) }
+  }
+}
 
-    edge = Edge { from: from.point, to: to.point }
-    if @unpaired.swap_remove(edge.reversed()) is some(beyond) {
-      if beyond != work { @lines.push(Line { edge, left: work, right: beyond }) }
-    } else if @unpaired.put(edge, work) is some(earlier) {
-      @lines.push(Line { edge, left: earlier, right: none })
+fn Boundaries.add_shards(edit self, work: Work, shape: Polygon, covers: [Facet]) {
+  for shard in cut_away(shape, covers, slack: hairline_width / 2) {
+    for at, node in shard.nodes {
+      (from, to) = shard.edge(at)
+      if from == to { continue }
+
+      edge = Edge { from, to }
+      if node.is_trimmed {
+        @trimmed.push(Line { edge, left: work, right: none })
+      } else {
+        @pair(edge, work)
+      }
     }
+  }
+}
+
+fn Boundaries.pair(edit self, edge: Edge, work: Work) {
+  if @unpaired.swap_remove(edge.reversed()) is some(beyond) {
+    if beyond != work { @lines.push(Line { edge, left: work, right: beyond }) }
+  } else if @unpaired.put(edge, work) is some(earlier) {
+    @lines.push(Line { edge, left: earlier, right: none })
   }
 }
 
@@ -51,7 +75,7 @@ pub fn Boundaries.add(edit self, work: Work, shape: Polygon) {
 pub fn Boundaries.finish(take self, seam_width: Int) -> List<Segment> {
   var lines = take @lines
   for edge, work in @unpaired { lines.push(Line { edge, left: work, right: none }) }
-  close_seams(lines, seam_width)
+  close_seams(lines, @trimmed, seam_width)
     .filter_map(line => segment(line.edge, try line.left, try line.right))
 }
 

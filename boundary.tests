@@ -3,8 +3,8 @@ import ./mesh { DesignTriangle, Triangle, Vertex }
 import ./parts { Part, split }
 import ./polygon { Corner }
 import ./samples {
-  Design, Filing, Ground, Layout, one_zone, random_placing, rotate, rotated, rough_design,
-  rough_ground, square,
+  Design, Filing, Ground, Layout, one_zone, random_placing, rectangle, rotate, rotated,
+  rough_design, rough_ground, square,
 }
 import ./settings { Settings }
 import ./site { take_off }
@@ -201,7 +201,7 @@ fn northings(take parts: List<Part>) -> List<F64> {
   var boundaries = Boundaries()
   while not parts.is_empty() {
     part = parts.remove(each(0..parts.size))
-    boundaries.add(part.work, part.shape)
+    boundaries.add(part.work, part.shape, [])
   }
 
   segments = boundaries.finish(seam_width: 2000)
@@ -209,17 +209,27 @@ fn northings(take parts: List<Part>) -> List<F64> {
   segments.map(s => s.to.y - s.from.y).sorted_by(north => north)
 }
 
-test "only the work on the two sides of an overlap counts, in whatever order parts come" {
-  // The last part is from another patch, and has the same western edge as the second.
-  beyond = each(100, -100)
-  found = northings([
-    strip(-5_000_000, 0, 100),
-    strip(0, 500, 100),
-    strip(500, 1000, -100),
-    strip(0, 5_000_000, beyond),
-  ])
+test "only the work on the two sides of an overlap counts, in whatever order patches come" {
+  // The last patch has the same western edge as the second.
+  beyond = each(-1.0, 1.0)
+  var strips: List<((F64, F64), F64)> = [
+    ((-5.0, 0.0), -1.0),
+    ((0.0, 0.000_5), -1.0),
+    ((0.000_5, 0.001), 1.0),
+    ((0.0, 5.0), beyond),
+  ]
+  var design = Ground {}
+  while not strips.is_empty() {
+    (x, height) = strips.remove(each(0..strips.size))
+    design = design.and_patch(rectangle(x, (0.0, 10.0), 1, _ => height))
+  }
 
-  expect found == if beyond > 0 { [] } else { [10.0] }
+  segments = boundaries_of(square(-10.0, -10.0, 30.0, 1, (_, _) => 0.0), one_zone(design))
+  if beyond < 0.0 {
+    expect segments == []
+  } else {
+    expect run_north(segments, segments[0].from.x, :cut, :fill)
+  }
 }
 
 test "a sliver of fill has a boundary on both sides, if it's wider than a seam or isn't beside one" {
@@ -471,4 +481,24 @@ fn Segment.passes(self, point: PlanPoint) -> Bool {
   (east, north) = (point.x - @from.x, point.y - @from.y)
   along = ((east * dx + north * dy) / (dx * dx + dy * dy)).clamp(0.0, 1.0)
   (east - along * dx).hypot(north - along * dy) <= 0.002
+}
+
+test "a wall doesn't zigzag across an overlap, however its patches are divided and listed" (
+  seed: u32,
+) {
+  var rng = random.new(seed)
+  var wall = rectangle((-10.0, 0.1), (0.0, 10.0), 1 + rng.below(7), _ => -1.0)
+    .and_patch(rectangle((0.0, 10.0), (0.0, 10.0), 1 + rng.below(7), _ => 1.0))
+  rng.shuffle(edit wall.triangles)
+  level = square(-20.0, -20.0, 40.0, 1 + rng.below(3), (_, _) => 0.0)
+  segments = boundaries_of(level, one_zone(wall), Settings { seam_width: 0.1 })
+  expect run_north(segments, segments[0].from.x, :cut, :fill)
+}
+
+test "a wall that crosses an overlap of the survey is given once there" {
+  ground = rectangle((-10.0, 20.0), (0.0, 4.1), each(1, 3), _ => 1.0)
+    .and_patch(rectangle((-10.0, 20.0), (4.0, 10.0), each(1, 2), _ => 1.0))
+  design = one_zone(square(-5.0, 0.0, 10.0, 1, (_, _) => 0.0))
+    .and_zone(2, square(5.0, 0.0, 10.0, 1, (_, _) => 2.0))
+  expect run_north(boundaries_of(ground, design, Settings { seam_width: 0.1 }), 5.0, :cut, :fill)
 }

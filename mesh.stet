@@ -104,7 +104,7 @@ pub type Mesh {
   pub readonly facets: List<Facet>,
   pub readonly tree: BoxTree,
   // For the few facets that have any, the positions of those that lie on top of them.
-  on_top: Map<Int, List<Int>>,
+  pub readonly on_top: Map<Int, List<Int>>,
 }
   claim is_tree_of(@tree, @facets)
   claim every at, facet in @facets { (@on_top.get(at) else []) == places_on_top(facet, @facets) }

@@ -5,8 +5,11 @@ import ./grid { Point, between, distance, turn }
 import ./mesh { Facet }
 import ./polygon { Polygon, enclosed }
 
+// A corner of a shard, and whether the edge that starts there was made by a cut.
+pub data Node { point: Point, is_trimmed: Bool = false }
+
 // A convex patch of ground. Its corners run counterclockwise, and each cut may add one.
-type Shard { corners: List<Point> = [] }
+pub data Shard { nodes: List<Node> = [] }
 
 // Returns twice the area of a piece that none of these facets covers.
 pub fn area_outside(piece: Polygon, covers: [Facet]) -> i128 {
@@ -14,14 +17,21 @@ pub fn area_outside(piece: Polygon, covers: [Facet]) -> i128 {
   claim if covers.is_empty() { result == max(enclosed(piece.corners()), 0) }
 
   if covers.is_empty() { return piece.double_area() }
-  max(cut_away(piece, covers).sum(shard => shard.double_area()), 0)
+  max(cut_away(piece, covers, slack: 0).sum(shard => shard.double_area()), 0)
 }
 
-fn cut_away(piece: Polygon, covers: [Facet]) -> List<Shard> {
-  var shards: List<Shard> = [Shard { corners: piece.corners().map(corner => corner.point) }]
+// Returns the shards that none of the facets covers. An overlap of up to `slack` steps isn't cut,
+// and a shard that only sticks out by that much isn't kept.
+pub fn cut_away(piece: Polygon, covers: [Facet], slack: Int) -> List<Shard> {
+  whole = Shard { nodes: piece.corners().map(corner => Node { point: corner.point }) }
+  var shards: List<Shard> = [whole]
   for cover in covers {
     for shard in replace(edit shards, []) {
-      if shard.around(cover) is some(rest) { shards.extend(rest) } else { shards.push(shard) }
+      if shard.around(cover, slack) is some(rest) {
+        shards.extend(rest)
+      } else {
+        shards.push(shard)
+      }
     }
   }
 
@@ -29,57 +39,67 @@ fn cut_away(piece: Polygon, covers: [Facet]) -> List<Shard> {
 }
 
 // Returns what's left around a facet, or none if the facet covers none of the shard.
-fn Shard.around(self, cover: Facet) -> List<Shard>? {
+fn Shard.around(self, cover: Facet, slack: Int) -> List<Shard>? {
   [a, b, c] = cover.corners
   var sides = [(a, b), (b, c), (c, a)]
-  if sides.any(((from, to)) => @reach(from, to) <= 0.0) { return none }
+  if not @enters(sides, slack) { return none }
 
   // The side that's along the seam goes first, so that the others only cut the strip beyond it.
   sides.sort_by(((from, to)) => @reach(from, to))
-  var inside = copy self, rest = List<Shard>()
+  var inside = copy self, outside = List<Shard>()
   for (from, to) in sides {
-    (left, right) = inside.divide(from, to)
-    if left.corners.size < 3 { return none }
-    if right.corners.size >= 3 { rest.push(right) }
-    inside = left
+    if inside.reach(to, from) > F64(slack) { outside.push(inside.left_of(to, from)) }
+    inside = inside.left_of(from, to)
   }
 
-  rest
+  if inside.enters(sides, slack) { outside } else { none }
 }
 
-// Returns how many steps the shard reaches to the left of a line.
+fn Shard.enters(self, sides: [(Point, Point)], slack: Int) -> Bool {
+  sides.all(((from, to)) => @reach(from, to) > F64(slack))
+}
+
+// Returns how many steps the shard reaches to the left of a line, which is 0 if it doesn't.
 fn Shard.reach(self, from: Point, to: Point) -> F64 {
-  var farthest = turn(from, to, @corners[0])
-  for corner in @corners[1..] { farthest = max(farthest, turn(from, to, corner)) }
+  var farthest: i128 = 0
+  for node in @nodes { farthest = max(farthest, turn(from, to, node.point)) }
   F64(farthest) / distance(from, to)
 }
 
-// Returns the parts to the left and to the right of a line.
-fn Shard.divide(self, from: Point, to: Point) -> (Shard, Shard) {
-  var left = Shard {}, right = Shard {}
-  for at, corner in @corners {
-    next = @corners[(at + 1) % @corners.size]
-    (here, there) = (turn(from, to, corner), turn(from, to, next))
-    if here >= 0 { left.corners.push(corner) }
-    if here <= 0 { right.corners.push(corner) }
-    if here.sign() * there.sign() >= 0 { continue }
-
-    // It always measures from the left, so that the shards on both sides of an edge round alike.
-    point = if here > 0 {
-      between(corner, next, F64(here) / F64(here - there))
-    } else {
-      between(next, corner, F64(there) / F64(there - here))
+fn Shard.left_of(self, from: Point, to: Point) -> Shard {
+  var kept = Shard {}
+  for at, node in @nodes {
+    (a, b) = @edge(at)
+    (here, there) = (turn(from, to, a), turn(from, to, b))
+    if here >= 0 {
+      kept.nodes.push(Node { ..node, is_trimmed: node.is_trimmed or (here == 0 and there < 0) })
     }
 
-    left.corners.push(point)
-    right.corners.push(point)
+    if here.sign() * there.sign() >= 0 { continue }
+
+    // The shards on both sides of an edge start from the same end, so that they round alike.
+    point = if (a.x, a.y) < (b.x, b.y) {
+      between(a, b, F64(here) / F64(here - there))
+    } else {
+      between(b, a, F64(there) / F64(there - here))
+    }
+
+    kept.nodes.push(Node { point, is_trimmed: node.is_trimmed or there < 0 })
   }
 
-  (left, right)
+  kept
+}
+
+// Returns the points at the two ends of an edge.
+pub fn Shard.edge(self, at: Int) -> (Point, Point) {
+  (@nodes[at].point, @nodes[(at + 1) % @nodes.size].point)
 }
 
 fn Shard.double_area(self) -> i128 {
   var total: i128 = 0
-  for i in 2..@corners.size { total += turn(@corners[0], @corners[i - 1], @corners[i]) }
+  for i in 2..@nodes.size {
+    total += turn(@nodes[0].point, @nodes[i - 1].point, @nodes[i].point)
+  }
+
   total
 }

@@ -14,6 +14,7 @@ import ./mesh {
 }
 import ./overlay { overlap }
 import ./parts { Part, split }
+import ./patches { Patches }
 import ./polygon { Polygon, enclosed }
 import ./settings { Settings }
 import ./shards { area_outside }
@@ -97,6 +98,7 @@ pub fn take_off(
 
   var zones = empty_tallies(design_triangles)
   var existing_covered = List.filled(existing.facets.size, i128(0)), boundaries = Boundaries()
+  (existing_patches, design_patches) = (Patches(existing), Patches(design))
   spec order = design.tree.order
   spec facets = order.map(at => design.facets[at])
   for done, at in design.tree.order {
@@ -144,7 +146,7 @@ pub fn take_off(
       design.covers(at),
       own_layers,
       existing,
-      grade_tolerance,
+      Tracing { grade_tolerance, covers: design_patches.covers(at), existing: existing_patches },
       edit tally,
       edit existing_covered,
       edit boundaries,
@@ -196,6 +198,10 @@ fn in_order(zones: Map<Int, Tally>, triangles: [DesignTriangle]) -> List<Tally> 
   zones.values().sorted_by(tally => tally.zone)
 }
 
+// What it takes to find one design facet's boundaries. `covers` has the facets of the design's
+// patches that are on top of it.
+data Tracing { grade_tolerance: Int, covers: [Facet], existing: read Patches }
+
 // Lays one design facet over the existing ground, and adds what it finds to its zone's tally.
 // `covers` has the design's facets that lie on top of it.
 fn lay_over(
@@ -203,7 +209,7 @@ fn lay_over(
   covers: [Facet],
   layers: Layers,
   existing: Mesh,
-  grade_tolerance: Int,
+  tracing: Tracing,
   edit tally: Tally,
   edit existing_covered: [i128],
   edit boundaries: Boundaries,
@@ -241,21 +247,22 @@ fn lay_over(
     piece = overlap(facet, existing.facets[below]) else continue
 
     // Where a mesh overlaps itself, only the facet on top covers any of the other mesh.
-    existing_covers = existing.covers(below)
-    covered += area_outside(piece, existing_covers)
+    covered += area_outside(piece, existing.covers(below))
     existing_covered[below] += area_outside(piece, covers)
 
     (first, second) = split(piece, layers.offset())
     tally.add_part(first, layers)
     if second is some(part) { tally.add_part(part, layers) }
 
+    all_covers = tracing.covers + tracing.existing.covers(below)
+
     // With no tolerance, the bands would only be those parts again.
-    if grade_tolerance == 0 {
-      boundaries.add(first.work, first.shape)
-      if second is some(part) { boundaries.add(part.work, part.shape) }
+    if tracing.grade_tolerance == 0 {
+      boundaries.add(first.work, first.shape, all_covers)
+      if second is some(part) { boundaries.add(part.work, part.shape, all_covers) }
     } else {
-      for band in bands(piece, layers.offset(), grade_tolerance) {
-        boundaries.add(band.work, band.shape)
+      for band in bands(piece, layers.offset(), tracing.grade_tolerance) {
+        boundaries.add(band.work, band.shape, all_covers)
       }
     }
   }

@@ -159,6 +159,37 @@ static void a_fan_is_full_of_cracks() {
   }
 }
 
+// Each of 10,000 tiles overlaps the next by 0.05, and one is missing. The line between cut and fill
+// crosses ninety of those seams.
+static void a_survey_is_made_of_overlapping_tiles() {
+  Ground survey;
+  for (int at = 0; at < 10'000; at++) {
+    if (at == 2525) continue;
+    const Ground tile = square(10.05, 1 + at % 3, level);
+    const uint32_t first = survey.vertices.size();
+    for (const Vertex &v : tile.vertices) {
+      survey.vertices.push_back({v.x + at % 100 * 10 - 495, v.y + at / 100 * 10 - 495, v.z});
+    }
+
+    for (const Triangle &t : tile.triangles) {
+      survey.triangles.push_back({first + t.a, first + t.b, first + t.c});
+    }
+  }
+
+  Design pad = as_design(square(900, 100, [](double x, double) { return (x - 2) / 100; }), 1, 0);
+  place_on_map(survey.vertices);
+  place_on_map(pad.vertices);
+  const Report report = timed("tiles", survey, pad, {0.1, 0});
+  CHECK(report.total.unmeasured_area == 99 && report.total.measured_area == 810'000 - 99);
+
+  double length = 0;
+  for (const Segment &s : report.boundaries) {
+    length += std::hypot(s.to.x - s.from.x, s.to.y - s.from.y);
+  }
+
+  CHECK(std::abs(length - 900) < 0.01);
+}
+
 // Balances with every zone free to move as far as it may. The times are the processor's, since other
 // tests run beside this one.
 static Balanced timed_balance(const char *title, const Ground &existing, const Design &design,
@@ -217,6 +248,7 @@ int main() {
   a_pond_is_a_fan_of_slivers();
   the_tip_of_a_fan_is_all_seams();
   a_fan_is_full_of_cracks();
+  a_survey_is_made_of_overlapping_tiles();
   a_pad_on_a_round_hill_is_balanced();
   a_pad_under_rough_ground_is_balanced();
 }
