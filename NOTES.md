@@ -1,7 +1,7 @@
 # Notes
 
 ## Open questions about the spec
-None.
+- **Should rule 4 hold to the unit on zones of a square kilometer or more?** Depths are kept to a millionth, which over that much sloping ground is a cubic meter. So the amount can be a unit off before it's rounded, and so can the figure. Of 3,000 drawn sites with exact amounts, none was off with zones of up to 0.4 km², and 76 were with up to 2.5 km². A finer grid would change other answers, so it's left as it is.
 
 ## Rules that must always hold
 1. The quantities are those of the two surfaces, however they were triangulated. No ground is missed, and none is counted twice, with one exception: a seam's overlap counts twice in the volumes, and in its own mesh's area.

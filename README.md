@@ -124,19 +124,22 @@ cutfill::Report report = cutfill::measure_with(existing, design, cutfill::Units:
 | Two places | 0.02 | 0.02 |
 | The nearest 0.05 | 0.1 | 0.1 |
 
-One decimal place can leave seams of 0.14, which no width covers. Don't give a wider seam than the files need, since it has two limits:
-- A seam's overlap counts twice in the volumes, though it hides no unmeasured ground. Only an exact repeat of a triangle, elevations included, is refused however thin it is. Slivers that are narrower than the seam width and differ at all, even by a millionth, can lie on top of each other, and each one counts.
+One decimal place can leave seams of 0.14, which no width covers. Don't give a wider seam than the files need. Seams have these limits:
+- A seam's overlap counts twice in the volumes, though it hides no unmeasured ground. Only an exact repeat of a triangle, elevations included, is refused however thin it is. Slivers that are narrower than the seam width and differ at all, even by a millionth, can lie on top of each other, and each one counts. So a survey whose triangles are narrower than the seam width can be given twice and count twice. Keep the width well under the survey's spacing.
+- A crack in each mesh, side by side, makes one crack, which has no boundary across it if it's wider than the seam width.
 - A strip of other work that's within that width of a seam may have no boundary of its own. However many strips lie side by side, the lines across them still lead from the work on one side to the work on the other.
 
 ## Speed
-Two million existing triangles under half a million design triangles take about 7 seconds and 460 MB, on one core. Long thin triangles are slower if they lie on a diagonal or fan out from one point, and time can grow with the square of their number. A fan of 5,000 usually takes a few seconds at most, and 200,000 diagonal ones that are 1,000 times as long as they're wide take about 17. The settings add little to that. A site that's full of holes can take over twice as long, and a fan of 2,500 slivers with cracks between them takes about 12 seconds, at any seam width.
+Two million existing triangles under half a million design triangles take about 7 seconds and 460 MB, on one core. Long thin triangles are slower if they lie on a diagonal or fan out from one point, and time can grow with the square of their number. A fan of 5,000 usually takes a few seconds at most, and 200,000 diagonal ones that are 1,000 times as long as they're wide take about 17. The settings add little to that. A site that's full of holes can take over twice as long, and so can one that's all overlapping tiles. A fan of 2,500 slivers with cracks between them takes about 10 seconds, at any seam width.
+
+Time can grow with the square along one long seam with many short edges. It grows faster still where hundreds of slivers all cross each other within one seam. A fan whose slivers each have their own tip, scattered over 0.01, takes about 5 seconds for 200 of them and 35 for 400.
 
 Balancing a million triangles takes about twice as long as measuring them, and needs no more memory than measuring the raised design. The roughest ground that was tried took under four times as long.
 
 ## What's proved
 These hold for every report from `measure`, `measure_with` or `balance`, with lengths taken to the nearest millionth. For `balance`, they're about the design at the raise that it returns.
 
-An *amount* here is what the library adds up before it rounds to whole units. **That the amounts are those of the real surfaces is only tested,** and they can be a hair off.
+An *amount* here is what the library adds up before it rounds to whole units. **That the amounts are those of the real surfaces is only tested,** and they can be off by about a millionth of depth over the whole area. That's a hair on most sites, but can pass a cubic meter on a square kilometer.
 
 The table:
 - There's one row for each zone that the design names, in order, and each column adds up exactly to the site's total.
