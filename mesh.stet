@@ -163,7 +163,6 @@ fn check_overlaps(surface: Surface, facets: [Facet], tree: BoxTree, seam_width: 
 
   var overlapped = Set<Int>()
   for done, at in tree.order {
-    invariant every i in overlapped { 0 <= i < facets.size }
     invariant every i in tree.order[..done] {
       every j in i + 1..facets.size { lie_side_by_side(facets[i], facets[j], seam_width) }
     }
@@ -263,8 +262,6 @@ fn find_covers(facet: Facet, facets: [Facet], tree: BoxTree) -> List<Int> {
   prove every at, cover in facets { found.has(at) or not lies_on(cover, facet) }
   prove every at in found { found.count_of(at) == 1 }
   places.sort()
-  prove is_permutation(places, found)
-  prove every at in places { found.has(at) and places.count_of(at) == 1 }
   prove every at in found { places.has(at) }
   proof none_ties(places)
   proof same_members_sorted(places, places_on_top(facet, facets), (a, b) => a < b)

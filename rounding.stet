@@ -152,7 +152,6 @@ fn share(total: Int, amounts: [i128], unit: i128) -> List<Int> {
   losses = amounts.map(amount => amount % unit)
   order = largest_first(losses)
   spec floors = figures
-  proof sums_make_amounts(floors, losses, amounts, unit)
   proof has_room(losses, unit)
   spare = total - figures.sum()
   for done, at in order[..spare] {

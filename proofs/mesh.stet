@@ -45,7 +45,6 @@ proof fn nothing_is_on_top(facets: [Facet], overlapped: Set<Int>, at: Int) {
 
   if places_on_top(facets[at], facets).first() is some(other) {
     prove lies_on(facets[other], facets[at]) and other != at
-    prove not are_apart(facets[at], facets[other]) and not are_apart(facets[other], facets[at])
   }
 }
 
@@ -55,10 +54,5 @@ proof fn none_ties(places: [Int]) {
 
   prove every j in 0..places.size {
     every i in 0..j { places[i] != places[j] }
-  } by {
-    prove places == places[..j] + places[j..]
-    prove places[..j][i] == places[i] and places[j..][0] == places[j]
-    prove places[..j].count_of(places[i]) >= 1 and places[j..].count_of(places[j]) >= 1
-    count_of_concat(places[..j], places[j..], places[j])
   }
 }

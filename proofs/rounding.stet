@@ -14,17 +14,6 @@ spec fn is_shared(figures: [Int], total: Int, amounts: [Int], unit: Int) -> Bool
     }
 }
 
-proof fn sums_make_amounts(rows: [Int], losses: [Int], amounts: [Int], unit: Int) {
-  require rows.size == amounts.size and losses.size == amounts.size
-  require every i, amount in amounts { rows[i] * unit + losses[i] == amount }
-  claim rows.sum() * unit + losses.sum() == amounts.sum()
-
-  last = amounts.size - 1
-  if last >= 0 {
-    sums_make_amounts(rows[..last], losses[..last], amounts[..last], unit)
-  }
-}
-
 // There are never more spare units than amounts that lost anything.
 proof fn has_room(losses: [Int], unit: Int) {
   require every lost in losses { 0 <= lost < unit }
@@ -62,17 +51,6 @@ spec fn are_groups_of(groups: [Group], phases: [Int]) -> Bool {
     }
 }
 
-proof fn group_is_subtotal(group: Group, phases: [Int], column: [Int]) {
-  require column.size == phases.size and group.places == places_of(group.phase, phases)
-  claim group.pick(column).sum() == subtotal(column, phases, group.phase)
-
-  filter_sum(
-    range_list(0, phases.size),
-    at => phases[at] == group.phase,
-    at => column.get(at) else 0,
-  )
-}
-
 proof fn one_group_has_it(groups: [Group], phase: Int, figure: Int) {
   require every j in 0..groups.size {
     every i in 0..j { groups[i].phase < groups[j].phase }
@@ -105,8 +83,6 @@ proof fn groups_add_up(groups: [Group], phases: [Int], column: [Int]) {
   require are_groups_of(groups, phases) and column.size == phases.size
   claim every group in groups {
     group.pick(column).sum() == subtotal(column, phases, group.phase)
-  } by {
-    group_is_subtotal(group, phases, column)
   }
 
   claim groups.sum(group => group.pick(column).sum()) == column.sum()
@@ -138,16 +114,6 @@ proof fn is_shared_twice(
   groups_add_up(groups, phases, amounts)
   groups_add_up(groups, phases, rows)
   prove groups.map(group => group.pick(rows).sum()) == figures
-  prove every a in phases {
-    every b in phases {
-      has_its_due(
-        subtotal(amounts, phases, a) - subtotal(rows, phases, a) * unit,
-        subtotal(amounts, phases, b) - subtotal(rows, phases, b) * unit,
-        a < b,
-        unit,
-      )
-    }
-  }
 
   prove every i in 0..phases.size {
     every j in 0..phases.size {
@@ -176,9 +142,4 @@ proof fn rows_have_their_due(
   require is_shared(group.pick(rows), figure, group.pick(amounts), unit)
   require group.places.has(i) and group.places.has(j)
   claim has_its_due(amounts[i] - rows[i] * unit, amounts[j] - rows[j] * unit, i < j, unit)
-
-  (a, b) = (group.places.find(i) else 0, group.places.find(j) else 0)
-  prove group.pick(rows)[a] == rows[i] and group.pick(amounts)[a] == amounts[i]
-  prove group.pick(rows)[b] == rows[j] and group.pick(amounts)[b] == amounts[j]
-  prove (a < b) == (i < j)
 }
