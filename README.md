@@ -154,7 +154,7 @@ The amounts:
 - The split is where the overlap's edges pass through grade, and the two parts add up to its area, give or take slivers under a millionth wide.
 - Cut and fill never cancel. No part holds both, and no part takes anything from either. Fill needed is the fill times the factor.
 - A zone that the existing mesh doesn't cover has no volume in any column and no measured area, and all of it is unmeasured.
-- A zone's measured and unmeasured areas make up its whole area, apart from the rounding of each. The unmeasured area is what its overlaps leave bare, unless that's less than a strip a millionth wide around a partly covered triangle. Where triangles of one mesh lie on top of each other, every such pair is found. Counting their common ground once is only tested.
+- A zone's measured and unmeasured areas make up its whole area, apart from the rounding of each. The unmeasured area is what its overlaps leave bare, unless that's less than a strip a millionth wide around a partly covered triangle. Where the existing mesh overlaps itself, that this ground is only taken off once is only tested, and the same goes for the design and `existing_only_area`.
 
 The raise:
 - It's a whole number of hundredths within the limit. It's 0 if no zone is named, or if the named zones share only hairlines with the ground. The test for a hairline isn't proved.

@@ -389,9 +389,18 @@ fn work_at(depth: F64) -> Work {
   if depth > 0.0 { :cut } else if depth < 0.0 { :fill } else { :on_grade }
 }
 
-test "across any run of seams and narrow strips, each line starts from where the last one ended" (
-  seed: u32,
-) {
+// Says whether two of a mesh's triangles have the same corners, as slivers may once they're
+// rounded.
+fn Ground.is_repeated(self, first: Int, second: Int) -> Bool {
+  [a, b] = [first, second].map(at => {
+    t = @triangles[at]
+    [@vertices[t.a], @vertices[t.b], @vertices[t.c]]
+  }) else panic("there are two")
+
+  a.all(corner => b.has(corner))
+}
+
+fn expect_run_leads(seed: u32) {
   var rng = random.new(seed)
   seam_width = [0.002, 0.02, 0.1][rng.below(3)]
   var (stepped, (west, east)) = run_of_strips(edit rng, seam_width, 6, [-1.0, 0.0, 1.0])
@@ -403,9 +412,27 @@ test "across any run of seams and narrow strips, each line starts from where the
   turn_and_round(edit stepped.vertices, angle, step)
   turn_and_round(edit level.vertices, angle, step)
   settings = Settings { seam_width, grade_tolerance: [0.0, 0.3][rng.below(2)] }
-  if rng.below(2) == 0 {
-    expect_walks_lead(stepped, level, settings, angle, (work_at(west), work_at(east)))
+  (ground, proposed, sign) = if rng.below(2) == 0 {
+    (stepped, level, 1.0)
   } else {
-    expect_walks_lead(level, stepped, settings, angle, (work_at(-west), work_at(-east)))
+    (level, stepped, -1.0)
   }
+
+  works = (work_at(sign * west), work_at(sign * east))
+  expect_walks_lead(ground, proposed, settings, angle, works) catch problem {
+    expect problem is :overlap(pair)
+      and (if pair.surface is :design { proposed } else { ground }).is_repeated(
+        pair.first, pair.second,
+      )
+  }
+}
+
+test "across any run of seams and narrow strips, each line starts from where the last one ended" (
+  seed: u32,
+) {
+  expect_run_leads(seed)
+}
+
+test "a run of strips is only refused if rounding has made two of its slivers the same" {
+  expect_run_leads(2_509_455_382)
 }
