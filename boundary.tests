@@ -84,9 +84,7 @@ test "a boundary is found across a crack of a rounding error, but not across a r
   expect (length - if gap <= 0.002 { 10.0 } else { 0.0 }).abs() < 1e-9
 }
 
-test "a crack or an overlap in either mesh is a seam up to its width, whichever way it runs" (
-  seed: u32,
-) {
+fn expect_seam_up_to_width(seed: u32) {
   var rng = random.new(seed)
   settings = Settings { seam_width: each(0.002, 0.02, 0.1) }
   is_seam = each(true, false)
@@ -103,6 +101,16 @@ test "a crack or an overlap in either mesh is a seam up to its width, whichever 
     length = length_of(boundaries_of(ground, one_zone(proposed), settings))
     expect if is_seam { 10.0 - 2.0 * settings.seam_width < length < 10.001 } else { length == 0.0 }
   }
+}
+
+test "a crack or an overlap in either mesh is a seam up to its width, whichever way it runs" (
+  seed: u32,
+) {
+  expect_seam_up_to_width(seed)
+}
+
+test "a needle of ground under the end of an overlap has no boundary" {
+  expect_seam_up_to_width(840_493_700)
 }
 
 test "a sliver that rounding has folded over its neighbors doesn't hide their boundary" {
