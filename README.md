@@ -130,7 +130,7 @@ One decimal place can leave seams of 0.14, which no width covers. Don't give a w
 - A strip of other work that's within that width of a seam may have no boundary of its own. However many strips lie side by side, the lines across them still lead from the work on one side to the work on the other.
 
 ## Speed
-Two million existing triangles under half a million design triangles take about 7 seconds and 460 MB, on one core. Long thin triangles are slower if they lie on a diagonal or fan out from one point, and time can grow with the square of their number. A fan of 5,000 usually takes a few seconds at most, and 200,000 diagonal ones that are 1,000 times as long as they're wide take about 17. The settings add little to that. A site that's full of holes can take over twice as long, and so can one that's all overlapping tiles. A fan of 2,500 slivers with cracks between them takes about 10 seconds, at any seam width.
+Two million existing triangles under half a million design triangles take about 7 seconds and 460 MB, on one core. Long thin triangles are slower if they lie on a diagonal or fan out from one point, and time can grow with the square of their number. A fan of 5,000 usually takes a few seconds at most, and 200,000 diagonal ones that are 1,000 times as long as they're wide take about 17. The settings add little to that. A site that's full of holes can take over twice as long, and so can one that's all overlapping tiles. A fan of 2,500 slivers with cracks between them takes about 5 seconds, at any seam width.
 
 Time can grow with the square along one long seam with many short edges. It grows faster still where hundreds of slivers all cross each other within one seam. A fan whose slivers each have their own tip, scattered over 0.01, takes about 5 seconds for 200 of them and 35 for 400.
 

@@ -48,7 +48,7 @@ pub fn Boundaries.add(edit self, work: Work, shape: Polygon, covers: [Facet]) {
 }
 
 fn Boundaries.add_shards(edit self, work: Work, shape: Polygon, covers: [Facet]) {
-  for shard in cut_away(shape, covers, slack: hairline_width / 2) {
+  for shard in cut_away(shape, covers, slack: F64(hairline_width) / 2.0) {
     for at, node in shard.nodes {
       (from, to) = shard.edge(at)
       if from == to { continue }

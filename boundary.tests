@@ -110,7 +110,7 @@ test "a crack or an overlap in either mesh is a seam up to its width, whichever 
 }
 
 test "a needle of ground under the end of an overlap has no boundary" {
-  expect_seam_up_to_width(840_493_700)
+  expect_seam_up_to_width(each(840_493_700, 3_921_210_143))
 }
 
 test "a sliver that rounding has folded over its neighbors doesn't hide their boundary" {

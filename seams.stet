@@ -125,15 +125,12 @@ fn rank(strand: Strand, guide: Edge) -> (Bool, i128) {
 }
 
 // For each work, how many more of the lines across a seam have it on their left than on their
-// right, and the same for just the loose ones.
-type Balance { surplus: [Int; 3] = [0; 3], loose: [Int; 3] = [0; 3] }
+// right.
+type Balance { surplus: [Int; 3] = [0; 3] }
 
 fn Balance.add(edit self, line: Line) {
-  for (side, change) in [(line.left, 1), (line.right, -1)] {
-    work = side else continue
-    @surplus[Int(work)] += change
-    if line.is_loose() { @loose[Int(work)] += change }
-  }
+  if line.left is some(work) { @surplus[Int(work)] += 1 }
+  if line.right is some(work) { @surplus[Int(work)] -= 1 }
 }
 
 // Returns the work on the left and on the right of a boundary that has yet to be given.
@@ -144,14 +141,12 @@ fn Balance.owed(self) -> (Work, Work)? {
 }
 
 // Takes a line off the balance if it's needed, and says whether it was. A loose line is needed
-// where one side has no ground, as at an outline or beside a real gap. The two sides of a needle
-// there cancel each other.
+// where one side has no ground, as at an outline or beside a real gap.
 fn Balance.settle(edit self, line: Line) -> Bool {
   is_needed = match (line.left, line.right) {
     (some(left), some(right)) => @surplus[Int(left)] > 0 and @surplus[Int(right)] < 0
-    (some(left), none) => @loose.sum() > 0 and @loose[Int(left)] > 0
-    (none, some(right)) => @loose.sum() < 0 and @loose[Int(right)] < 0
-    (none, none) => false
+    (some(_), none) => @surplus.sum() > 0
+    (none, _) => @surplus.sum() < 0
   }
 
   if is_needed { @add(line.reversed()) }

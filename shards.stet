@@ -17,12 +17,12 @@ pub fn area_outside(piece: Polygon, covers: [Facet]) -> i128 {
   claim if covers.is_empty() { result == max(enclosed(piece.corners()), 0) }
 
   if covers.is_empty() { return piece.double_area() }
-  max(cut_away(piece, covers, slack: 0).sum(shard => shard.double_area()), 0)
+  max(cut_away(piece, covers, slack: 0.0).sum(shard => shard.double_area()), 0)
 }
 
 // Returns the shards that none of the facets covers. An overlap of up to `slack` steps isn't cut,
 // and a shard that only sticks out by that much isn't kept.
-pub fn cut_away(piece: Polygon, covers: [Facet], slack: Int) -> List<Shard> {
+pub fn cut_away(piece: Polygon, covers: [Facet], slack: F64) -> List<Shard> {
   whole = Shard { nodes: piece.corners().map(corner => Node { point: corner.point }) }
   var shards: List<Shard> = [whole]
   for cover in covers {
@@ -39,30 +39,31 @@ pub fn cut_away(piece: Polygon, covers: [Facet], slack: Int) -> List<Shard> {
 }
 
 // Returns what's left around a facet, or none if the facet covers none of the shard.
-fn Shard.around(self, cover: Facet, slack: Int) -> List<Shard>? {
+fn Shard.around(self, cover: Facet, slack: F64) -> List<Shard>? {
   [a, b, c] = cover.corners
-  var sides = [(a, b), (b, c), (c, a)]
-  if not @enters(sides, slack) { return none }
+  var sides = [(a, b), (b, c), (c, a)].map(((from, to)) => (@reach(from, to), from, to))
+  if sides.any(((reach, _, _)) => reach <= -slack) { return none }
 
-  // The side that's along the seam goes first, so that the others only cut the strip beyond it.
-  sides.sort_by(((from, to)) => @reach(from, to))
-  var inside = copy self, outside = List<Shard>()
-  for (from, to) in sides {
-    if inside.reach(to, from) > F64(slack) { outside.push(inside.left_of(to, from)) }
+  // The side that's along the seam goes first, so that the others only cut the strip beyond it. One
+  // that the shard barely passes goes last, so that a needle along it is cut short.
+  sides.sort_by(((reach, _, _)) => (reach <= slack, reach))
+  var inside = copy self, outside = List<Shard>(), cuts = List<(Point, Point)>()
+  for (_, from, to) in sides {
+    if inside.reach(to, from) <= slack { continue }
+    if inside.reach(from, to) <= slack { return none }
+
+    outside.push(inside.left_of(to, from))
     inside = inside.left_of(from, to)
+    cuts.push((from, to))
   }
 
-  if inside.enters(sides, slack) { outside } else { none }
+  if cuts.all(((from, to)) => inside.reach(from, to) > slack) { outside } else { none }
 }
 
-fn Shard.enters(self, sides: [(Point, Point)], slack: Int) -> Bool {
-  sides.all(((from, to)) => @reach(from, to) > F64(slack))
-}
-
-// Returns how many steps the shard reaches to the left of a line, which is 0 if it doesn't.
+// Returns how many steps the shard reaches to the left of a line, which is negative if it doesn't.
 fn Shard.reach(self, from: Point, to: Point) -> F64 {
-  var farthest: i128 = 0
-  for node in @nodes { farthest = max(farthest, turn(from, to, node.point)) }
+  var farthest = turn(from, to, @nodes[0].point)
+  for node in @nodes[1..] { farthest = max(farthest, turn(from, to, node.point)) }
   F64(farthest) / distance(from, to)
 }
 
