@@ -34,7 +34,7 @@
 - If any zone is listed in a phase, there's a row for each phase that has a zone, and zones that aren't listed are in phase 0. A zone that's listed twice in one phase counts once. The list's order makes no difference, so if several of its zones are at fault, the lowest number is refused.
 - Two triangles of one mesh may overlap by up to the seam width, in any direction, and that strip's volume is counted twice. So is its area, in a zone if it's in the design, or in the area that only the existing mesh covers. A design triangle's measured area is its own less what's unmeasured.
 - Two triangles of one mesh with the same three corners, elevations included, are refused as an overlap however thin they are. Their winding, vertex numbers, zones and depths make no difference, and nor does it matter that two slivers only became the same when their file was rounded. Slivers that differ by a millionth or more fall under the rule for seams.
-- A crack is unmeasured, like a hole. A boundary is still found across one of up to the seam width, and a wider one has none across it.
+- A crack is unmeasured, like a hole. A boundary is still found across one of up to the seam width, and a wider one has none across it. One that's within a few millionths of that width may count as wider for a short stretch.
 - Along a seam, a boundary is given once, for the work on the seam's two sides. A sliver within the seam width of a seam may have no boundary of its own, and a line of segments may jump by that much there. A strip isn't a seam just because it's narrow, so one that stands alone keeps its boundaries.
 - For boundaries, only one of the patches that overlap counts there, and which one isn't promised. So a line runs along an edge of the overlap, and may turn across it where that patch ends. A line that crosses an overlap is given once.
 - A stretch of a meshed wall face can very rarely be given three times, twice forward and once back, within 0.00002. That happened in about one in a million drawn walls, and falls short of rule 5.
