@@ -1,13 +1,10 @@
 # Notes
 
-## Open questions about the spec
-- **Should rule 4 hold to the unit on zones of a square kilometer or more?** Depths are kept to a millionth, which over that much sloping ground is a cubic meter. So the amount can be a unit off before it's rounded, and so can the figure. Of 3,000 drawn sites with exact amounts, none was off with zones of up to 0.4 km², and 76 were with up to 2.5 km². A finer grid would change other answers, so it's left as it is.
-
 ## Rules that must always hold
 1. The quantities are those of the two surfaces, however they were triangulated. No ground is missed, and none is counted twice, with one exception: a seam's overlap counts twice in the volumes, and in its own mesh's area.
 2. Cut and fill never cancel each other, even inside one triangle.
 3. Ground that only one mesh covers is reported in full as unmeasured, however the meshes are divided and wherever their seams overlap. It adds to no volume.
-4. Every column of the zone table adds up exactly to its site total, and rounding moves no figure by a whole unit from the real ground's amount, be it a zone's, a phase's or the site's. So one whose amount is whole shows just that.
+4. Every column of the zone table adds up exactly to its site total, and rounding moves no figure by a whole unit from the real ground's amount, be it a zone's, a phase's or the site's. So one whose amount is whole shows just that. The limit on this rule is the grid, which stays at a millionth: a zone of a square kilometer or more can be a unit off.
 5. At any settings, someone who walks over measured ground crosses one boundary each time the work changes, and it says which side is which. Across any run of seams and narrow strips, each boundary that they cross starts from the work where the last one ended.
 6. A bad mesh is refused with the place of the fault, a bad setting or limit with its name, and a zone that's unknown or in two phases with its number. None gives a quantity or crashes the estimator's program.
 7. The seam width and the grade tolerance change no figure in the table of a site that's accepted, and the fill factor changes no column but fill needed.

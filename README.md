@@ -180,4 +180,4 @@ Of the boundaries, only one step is proved: an overlap counts as having cut just
 ## What's checked at run time
 Indexes and overflow are checked on every call, and so is that an overlap's corners in cut have no fill between them. A failed check reaches C++ as an exception.
 
-[NOTES.md](NOTES.md) has the open questions and the tolerances.
+[NOTES.md](NOTES.md) has the rules and the tolerances.
