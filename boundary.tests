@@ -1,4 +1,5 @@
 import random
+import ./jobs { Job }
 import ./mesh { DesignTriangle, Triangle, Vertex }
 import ./parts { Part, split }
 import ./polygon { Corner }
@@ -7,17 +8,6 @@ import ./samples {
   rough_design, rough_ground, square,
 }
 import ./settings { Settings }
-import ./site { take_off }
-
-fn boundaries_of(
-  ground: Ground,
-  design: Design,
-  settings: Settings = Settings {},
-) -> List<Segment> {
-  take_off(
-    ground.vertices, ground.triangles, design.vertices, design.triangles, settings,
-  ).boundaries
-}
 
 fn length_of(segments: [Segment]) -> F64 {
   var length = 0.0
@@ -46,7 +36,7 @@ fn run_north(segments: [Segment], x: F64, left: Work, right: Work) -> Bool {
 test "the line where the surfaces cross is given once, even along an edge of a mesh" {
   slope = square(0.0, 0.0, 10.0, each(1, 2, 5), (x, _) => 5.0 - x)
   pad = one_zone(square(0.0, 0.0, 10.0, each(1, 2, 4), (_, _) => 0.0))
-  expect run_north(boundaries_of(slope, pad), 5.0, :cut, :fill)
+  expect run_north(Job(slope, pad).boundaries(), 5.0, :cut, :fill)
 }
 
 test "a boundary along both meshes' edges is still one line after the site is turned" {
@@ -57,7 +47,7 @@ test "a boundary along both meshes' edges is still one line after the site is tu
   rotate(edit pad.vertices, angle)
 
   var length = 0.0
-  for s in boundaries_of(slope, pad) {
+  for s in Job(slope, pad).boundaries() {
     expect s.left == :cut and s.right == :fill
     length += (s.to.x - s.from.x).hypot(s.to.y - s.from.y)
   }
@@ -71,7 +61,7 @@ test "a wall or a change in topsoil is a boundary if the work changes there" {
   (height, topsoil_depth, work) =
     each((2.0, 0.0, Work.fill), (0.0, 1.5, Work.fill), (1.0, 0.0, Work.on_grade))
   design = west.and_zone(2, square(5.0, 0.0, 10.0, each(1, 3), (_, _) => height), topsoil_depth)
-  expect run_north(boundaries_of(ground, design), 5.0, :cut, work)
+  expect run_north(Job(ground, design).boundaries(), 5.0, :cut, work)
 }
 
 test "a boundary is found across a crack of a rounding error, but not across a real gap" {
@@ -80,7 +70,7 @@ test "a boundary is found across a crack of a rounding error, but not across a r
   gap = each(-0.002, -0.0019, 0.0019, 0.002, 0.002_001, 0.0021)
   design = west.and_zone(2, square(5.0 + gap, 0.0, 10.0, 3, (_, _) => 2.0))
   var length = 0.0
-  for s in boundaries_of(ground, design) { length += s.to.y - s.from.y }
+  for s in Job(ground, design).boundaries() { length += s.to.y - s.from.y }
   expect (length - if gap <= 0.002 { 10.0 } else { 0.0 }).abs() < 1e-9
 }
 
@@ -95,10 +85,10 @@ fn expect_seam_up_to_width(seed: u32) {
   level = square(-20.0, -20.0, 40.0, 1 + rng.below(3), (_, _) => 0.0)
   (ground, proposed) = each((cracked, level), (level, cracked))
   if gap < 0.0 and not is_seam {
-    expect boundaries_of(ground, one_zone(proposed), settings) fails :overlap(_)
+    expect Job(ground, one_zone(proposed), settings).boundaries() fails :overlap(_)
   } else {
     // Each end of the wall is on the outline, and so may be short by a seam.
-    length = length_of(boundaries_of(ground, one_zone(proposed), settings))
+    length = length_of(Job(ground, one_zone(proposed), settings).boundaries())
     expect if is_seam { 10.0 - 2.0 * settings.seam_width < length < 10.001 } else { length == 0.0 }
   }
 }
@@ -131,7 +121,7 @@ test "a sliver that rounding has folded over its neighbors doesn't hide their bo
   }
 
   var length = 0.0
-  for s in boundaries_of(square(-10.0, -10.0, 50.0, 1, (_, _) => 1.0), design) {
+  for s in Job(square(-10.0, -10.0, 50.0, 1, (_, _) => 1.0), design).boundaries() {
     length += s.to.y - s.from.y
   }
 
@@ -140,13 +130,13 @@ test "a sliver that rounding has folded over its neighbors doesn't hide their bo
 
 test "surfaces that touch along a line without crossing have no boundary" {
   valley = square(0.0, 0.0, 10.0, 2, (x, _) => (x - 5.0).abs())
-  expect boundaries_of(valley, one_zone(square(0.0, 0.0, 10.0, 3, (_, _) => 0.0))) == []
+  expect Job(valley, one_zone(square(0.0, 0.0, 10.0, 3, (_, _) => 0.0))).boundaries() == []
 }
 
 test "the edge of a hole isn't a boundary, even with cut on one side of it and fill on the other" {
   var slope = square(0.0, 0.0, 9.0, 3, (x, _) => 4.5 - x)
   slope.triangles.remove_range(8, 10)
-  segments = boundaries_of(slope, one_zone(square(0.0, 0.0, 9.0, each(1, 2, 3), (_, _) => 0.0)))
+  segments = Job(slope, one_zone(square(0.0, 0.0, 9.0, each(1, 2, 3), (_, _) => 0.0))).boundaries()
   var length = 0.0
   for s in segments {
     expect s.from.x == 4.5 and s.to.x == 4.5 and (s.to.y <= 3.0 or s.from.y >= 6.0)
@@ -165,7 +155,7 @@ test "a wall along a seam of the survey is given once" {
     .and_patch(square(survey_start, 0.0, 10.0, 1, (_, _) => 1.0))
   design = one_zone(square(pad_end - 10.0, 0.0, 10.0, 1, (_, _) => 0.0))
     .and_zone(2, square(pad_start, 0.0, 10.0, 1, (_, _) => 2.0))
-  segments = boundaries_of(ground, design)
+  segments = Job(ground, design).boundaries()
   expect segments.all(s => (s.from.x - 5.0).abs() <= 0.002 and (s.to.x - 5.0).abs() <= 0.002)
   for y in 0..10 {
     met = segments.filter(s => (s.from.y <= F64(y)) != (s.to.y <= F64(y)))
@@ -189,7 +179,7 @@ test "a wall is given once, however near a seam of the survey it runs" {
   is_gap = do_cracks_meet and max(survey_start, pad_start) - min(survey_end, 0) > 2
 
   var length = 0.0
-  for s in boundaries_of(ground, design) { length += (s.to.y - s.from.y).abs() }
+  for s in Job(ground, design).boundaries() { length += (s.to.y - s.from.y).abs() }
   expect (length - if is_gap { 0.0 } else { 10.0 }).abs() < 0.01
 }
 
@@ -232,7 +222,7 @@ test "only the work on the two sides of an overlap counts, in whatever order pat
     design = design.and_patch(rectangle(x, (0.0, 10.0), 1, _ => height))
   }
 
-  segments = boundaries_of(square(-10.0, -10.0, 30.0, 1, (_, _) => 0.0), one_zone(design))
+  segments = Job(square(-10.0, -10.0, 30.0, 1, (_, _) => 0.0), one_zone(design)).boundaries()
   if beyond < 0.0 {
     expect segments == []
   } else {
@@ -256,7 +246,7 @@ test "a wide seam setting takes no boundary from a sliver beside a join that has
   ground = square(-10.0, -10.0, 30.0, 1, (x, _) => 5.0 - x)
   design = one_zone(square(-5.0, 0.0, 10.0, 2, (_, _) => 0.0))
     .and_zone(2, square(5.0, 0.0, 10.0, 3, (_, _) => 0.0))
-  segments = boundaries_of(ground, design, Settings { seam_width: 0.1, grade_tolerance: 0.05 })
+  segments = Job(ground, design, Settings { seam_width: 0.1, grade_tolerance: 0.05 }).boundaries()
   expect run_north(segments.filter(s => s.left is :cut), 4.95, :cut, :on_grade)
   expect run_north(segments.filter(s => s.left is not :cut), 5.05, :on_grade, :fill)
 }
@@ -265,7 +255,7 @@ test "a wide seam setting takes no boundary from a sliver beside the outline" {
   // The pad ends at x = 5.05.
   ground = square(-10.0, -10.0, 30.0, 1, (x, _) => 5.0 - x)
   design = one_zone(square(-4.95, 0.0, 10.0, 1, (_, _) => 0.0))
-  segments = boundaries_of(ground, design, Settings { seam_width: 0.1, grade_tolerance: 0.02 })
+  segments = Job(ground, design, Settings { seam_width: 0.1, grade_tolerance: 0.02 }).boundaries()
   expect run_north(segments.filter(s => s.left is :cut), 4.98, :cut, :on_grade)
   expect run_north(segments.filter(s => s.left is not :cut), 5.02, :on_grade, :fill)
 }
@@ -274,7 +264,7 @@ test "the default seam width takes no boundary from a sliver beside the outline"
   // The pad ends at x = 5.001.
   ground = square(-10.0, -10.0, 30.0, 1, (x, _) => 5.0 - x)
   design = one_zone(square(-4.999, 0.0, 10.0, 1, (_, _) => 0.0))
-  segments = boundaries_of(ground, design, Settings { grade_tolerance: 0.000_4 })
+  segments = Job(ground, design, Settings { grade_tolerance: 0.000_4 }).boundaries()
   expect run_north(segments.filter(s => s.left is :cut), 4.999_6, :cut, :on_grade)
   expect run_north(segments.filter(s => s.left is not :cut), 5.000_4, :on_grade, :fill)
 }
@@ -284,7 +274,7 @@ test "the default seam width takes no boundary from a sliver beside a change in 
   ground = square(-10.0, -10.0, 30.0, 1, (x, _) => 15.0 - x)
   design = one_zone(square(-5.0, 0.0, 10.0, 2, (_, _) => 0.0), topsoil_depth: 10.001)
     .and_zone(2, square(5.0, 0.0, 10.0, 3, (_, _) => 0.0))
-  segments = boundaries_of(ground, design)
+  segments = Job(ground, design).boundaries()
   expect run_north(segments.filter(s => s.from.x < 5.0), 4.999, :cut, :fill)
   expect (length_of(segments.filter(s => s.from.x == 5.0)) - 10.0).abs() < 1e-9
 }
@@ -296,7 +286,7 @@ test "a crack that widens has a boundary as far as it's a seam, however its side
   var east = square(seam_width / 2.0, 0.0, 10.0, each(1, 3, 10), (_, _) => 2.0)
   for edit vertex in east.vertices { vertex.x += seam_width / 10.0 * vertex.y }
   ground = square(-20.0, -100.0, 200.0, 1, (_, _) => 1.0)
-  segments = boundaries_of(ground, one_zone(west.and_patch(east)), Settings { seam_width })
+  segments = Job(ground, one_zone(west.and_patch(east)), Settings { seam_width }).boundaries()
   expect (length_of(segments) - 5.0).abs() < 0.02
 }
 
@@ -327,7 +317,7 @@ test "a crack whose width wanders has a boundary just where it's a seam, in eith
   rotate(edit cracked.vertices, 6.3 * rng.float())
   level = square(-20.0, -20.0, 40.0, 1 + rng.below(3), (_, _) => 0.0)
   (ground, proposed) = each((cracked, level), (level, cracked))
-  length = length_of(boundaries_of(ground, one_zone(proposed), Settings { seam_width }))
+  length = length_of(Job(ground, one_zone(proposed), Settings { seam_width }).boundaries())
 
   // It may be out by a seam at each end. So narrow a wedge also turns a few steps into 0.02.
   expect (length - expected).abs() < 2.0 * seam_width + 0.02
@@ -383,7 +373,7 @@ fn expect_true_length(seed: u32) {
   is_face = (if cause is :design_wall { pad_joint } else { ground_joint }) is :face
   may_be_on_grade = cause is :slope or (is_face and settings.grade_tolerance > 0.0)
   var beside_cut = 0.0, beside_fill = 0.0, between_them = 0.0
-  for s in boundaries_of(ground, one_zone(pad), settings) {
+  for s in Job(ground, one_zone(pad), settings).boundaries() {
     (_, northward) = rotated(s.to.x - s.from.x, s.to.y - s.from.y, -placing.angle)
     if s.left is :cut { beside_cut += northward }
     if s.right is :fill { beside_fill += northward }
@@ -422,7 +412,7 @@ test "a design that follows a slope has no boundary at the tolerance that suits 
   })
 
   settings = Settings { seam_width: filing.seam_width, grade_tolerance: 2.0 / filing.per_unit }
-  expect boundaries_of(slope[0], one_zone(slope[1]), settings) == []
+  expect Job(slope[0], one_zone(slope[1]), settings).boundaries() == []
 }
 
 // Divides each triangle into three at a point inside it, which leaves the surface as it was.
@@ -451,9 +441,9 @@ test "dividing the triangles changes the length of no kind of boundary" (seed: u
   ground = rough_ground(edit rng, each(Layout.all), hole_odds: 0)
   proposed = rough_ground(edit rng, each(Layout.all), hole_odds: 0)
   settings = Settings { grade_tolerance: each(0.0, 0.1, 1.0) }
-  coarse = boundaries_of(ground, one_zone(proposed), settings)
-  fine =
-    boundaries_of(subdivided(edit rng, ground), one_zone(subdivided(edit rng, proposed)), settings)
+  coarse = Job(ground, one_zone(proposed), settings).boundaries()
+  fine = Job(subdivided(edit rng, ground), one_zone(subdivided(edit rng, proposed)), settings)
+    .boundaries()
   for sides in [(Work.cut, Work.on_grade), (:cut, :fill), (:on_grade, :fill)] {
     before = length_of(coarse.filter(s => (s.left, s.right) == sides))
     after = length_of(fine.filter(s => (s.left, s.right) == sides))
@@ -466,8 +456,8 @@ fn expect_no_loss_to_wide_seam(seed: u32) {
   ground = rough_ground(edit rng, :scattered, hole_odds: 0)
   design = rough_design(edit rng, each(Layout.all), hole_odds: 0)
   grade_tolerance = each(0.0, 0.01)
-  narrow = boundaries_of(ground, design, Settings { grade_tolerance })
-  wide = boundaries_of(ground, design, Settings { seam_width: 0.1, grade_tolerance })
+  narrow = Job(ground, design, Settings { grade_tolerance }).boundaries()
+  wide = Job(ground, design, Settings { seam_width: 0.1, grade_tolerance }).boundaries()
 
   for s in narrow {
     middle = PlanPoint { x: (s.from.x + s.to.x) / 2.0, y: (s.from.y + s.to.y) / 2.0 }
@@ -499,7 +489,7 @@ test "a wall doesn't zigzag across an overlap, however its patches are divided a
     .and_patch(rectangle((0.0, 10.0), (0.0, 10.0), 1 + rng.below(7), _ => 1.0))
   rng.shuffle(edit wall.triangles)
   level = square(-20.0, -20.0, 40.0, 1 + rng.below(3), (_, _) => 0.0)
-  segments = boundaries_of(level, one_zone(wall), Settings { seam_width: 0.1 })
+  segments = Job(level, one_zone(wall), Settings { seam_width: 0.1 }).boundaries()
   expect run_north(segments, segments[0].from.x, :cut, :fill)
 }
 
@@ -508,5 +498,5 @@ test "a wall that crosses an overlap of the survey is given once there" {
     .and_patch(rectangle((-10.0, 20.0), (4.0, 10.0), each(1, 2), _ => 1.0))
   design = one_zone(square(-5.0, 0.0, 10.0, 1, (_, _) => 0.0))
     .and_zone(2, square(5.0, 0.0, 10.0, 1, (_, _) => 2.0))
-  expect run_north(boundaries_of(ground, design, Settings { seam_width: 0.1 }), 5.0, :cut, :fill)
+  expect run_north(Job(ground, design, Settings { seam_width: 0.1 }).boundaries(), 5.0, :cut, :fill)
 }

@@ -1,24 +1,10 @@
 import random
+import ./jobs { Job }
 import ./mesh { Place, TrianglePair }
 import ./parts { Work }
 import ./samples {
   Design, Ground, lone_triangle, lot_and_lawn, one_zone, patchwork, phased, random_placing,
   rectangle, rotate, rough_design, square, the_slope, zoned,
-}
-
-fn report_of(ground: Ground, design: Design, units: Units = :meters) -> Report {
-  measure(ground.vertices, ground.triangles, design.vertices, design.triangles, units)
-}
-
-fn report_with(
-  ground: Ground,
-  design: Design,
-  settings: Settings,
-  units: Units = :meters,
-) -> Report {
-  measure_with(
-    ground.vertices, ground.triangles, design.vertices, design.triangles, units, settings,
-  )
 }
 
 const nothing_measured = Quantities {
@@ -39,7 +25,7 @@ test "a level pad on a slope has equal cut and fill, however the meshes are divi
   (x, y) = each((0.0, 0.0), (32_612_345.678, -5_432_109.876))
   slope = square(x, y, 100.0, each(1, 2, 7), (east, _) => 200.0 + (east - x) / 10.0)
   pad = square(x + 20.0, y + 10.0, 60.0, each(1, 2, 5), (_, _) => 205.0)
-  report = report_of(slope, one_zone(pad))
+  report = Job(slope, one_zone(pad)).report()
   expect report.total == Quantities {
     ..nothing_measured,
     cut: 2700,
@@ -54,7 +40,7 @@ test "a level pad on a slope has equal cut and fill, however the meshes are divi
 test "topsoil is stripped first, and feet give cubic yards" {
   ground = square(0.0, 0.0, 90.0, 2, (_, _) => 100.0)
   design = one_zone(square(0.0, 0.0, 90.0, 3, (_, _) => 102.0), topsoil_depth: 0.5)
-  expect report_of(ground, design, :feet).total == Quantities {
+  expect Job(ground, design, units: :feet).report().total == Quantities {
     ..nothing_measured,
     fill: 750,
     fill_needed: 750,
@@ -65,7 +51,8 @@ test "topsoil is stripped first, and feet give cubic yards" {
 
 test "ground that only one mesh covers is unmeasured, and has no volume" {
   ground = square(0.0, 0.0, 10.0, 3, (_, _) => 5.0)
-  report = report_of(ground, one_zone(square(6.0, 5.0, 20.0, 2, (_, _) => 1.0), topsoil_depth: 1.0))
+  report =
+    Job(ground, one_zone(square(6.0, 5.0, 20.0, 2, (_, _) => 1.0), topsoil_depth: 1.0)).report()
   expect report.total == Quantities {
     ..nothing_measured,
     cut: 60,
@@ -80,11 +67,12 @@ test "ground that only one mesh covers is unmeasured, and has no volume" {
 test "meshes that are apart, only touch or are empty have nothing measured" {
   ground = square(0.0, 0.0, 10.0, 2, (_, _) => 5.0)
   design = one_zone(square(each(10.0, 50.0), 0.0, 4.0, 1, (_, _) => 1.0), topsoil_depth: 1.0)
-  expect report_of(ground, design).total == Quantities { ..nothing_measured, unmeasured_area: 16 }
-  expect report_of(Ground {}, design).total
+  expect Job(ground, design).report().total
+    == Quantities { ..nothing_measured, unmeasured_area: 16 }
+  expect Job(Ground {}, design).report().total
     == Quantities { ..nothing_measured, unmeasured_area: 16 }
 
-  report = report_of(ground, Design {})
+  report = Job(ground, Design {}).report()
   expect report.zones == []
     and report.total == nothing_measured
     and report.existing_only_area == 100
@@ -95,7 +83,7 @@ test "the area that only the existing mesh covers is rounded to the nearest, wit
   (width, area) = each((2.9, 4), (3.0, 5), (3.1, 5))
   var ground = square(0.0, 0.0, width, 1, (_, _) => 0.0)
   ground.triangles.truncate(1)
-  expect report_of(ground, Design {}).existing_only_area == area
+  expect Job(ground, Design {}).report().existing_only_area == area
 }
 
 test "zones are listed in order, and add up where rounding each alone would lose a unit" {
@@ -105,7 +93,7 @@ test "zones are listed in order, and add up where rounding each alone would lose
   }
 
   design = design.and_zone(9, square(0.0, 0.0, 0.0, 1, (_, _) => 0.0))
-  report = report_of(square(0.0, 0.0, 3.0, 1, (_, _) => 0.0), design)
+  report = Job(square(0.0, 0.0, 3.0, 1, (_, _) => 0.0), design).report()
   expect report.zones.map(row => (row.zone, row.quantities.cut))
     == [(-2, 2), (7, 1), (9, 0), (30, 1)]
   expect report.total.cut == 4
@@ -115,7 +103,7 @@ test "a diagonal crack that's wider than a seam has no boundary across it" {
   ground = square(-10.0, -10.0, 120.0, 1, (_, _) => 1.0)
   north = lone_triangle([(0.0, 0.0, 0.0), (80.0, 60.0, 0.0), (0.0, 60.0, 0.0)])
   south = lone_triangle([(0.005, 0.0, 2.0), (80.005, 0.0, 2.0), (80.005, 60.0, 2.0)])
-  report = report_of(ground, one_zone(north.and_patch(south)))
+  report = Job(ground, one_zone(north.and_patch(south))).report()
   expect report.total.cut == 2400 and report.total.fill == 2400
   expect report.boundaries == []
 }
@@ -123,13 +111,13 @@ test "a diagonal crack that's wider than a seam has no boundary across it" {
 test "a sliver is measured once, and refused if it's listed twice" {
   ground = rectangle((0.0, 1000.0), (0.0, 10.0), 1, _ => 1.0)
   sliver = lone_triangle([(0.0, 5.0, 0.0), (1000.0, 5.0, 0.0), (1000.0, 5.0019, 0.0)])
-  expect report_of(ground, one_zone(sliver)).total
+  expect Job(ground, one_zone(sliver)).report().total
     == Quantities { ..nothing_measured, cut: 1, measured_area: 1 }
 
   // The second is the same, runs the other way round, or names its own copies of the vertices.
   var twice = sliver.and_patch(sliver)
   twice.triangles[1] = each(sliver.triangles[0], Triangle { a: 2, b: 1, c: 0 }, twice.triangles[1])
-  expect report_of(ground, one_zone(twice)) fails :overlap(TrianglePair {
+  expect Job(ground, one_zone(twice)).report() fails :overlap(TrianglePair {
     surface: :design,
     first: 0,
     second: 1,
@@ -157,7 +145,7 @@ fn pads_report(east_start: F64, settings: Settings, west_height: F64 = 97.3) -> 
   ground = rectangle((-10.0, 210.0), (-10.0, 110.0), 1, _ => 100.0)
   design = one_zone(rectangle((0.0, 100.0), (0.0, 100.0), 1, _ => west_height))
     .and_zone(2, rectangle((east_start, 200.0), (0.0, 100.0), 1, _ => 102.7))
-  report_with(ground, design, settings, :feet)
+  Job(ground, design, settings, :feet).report()
 }
 
 test "pads may overlap by the seam width that's given, and no more" {
@@ -206,7 +194,7 @@ test "a wall is one line at a grade tolerance, and ground that's within that is 
 test "a slope that crosses the design has a line where it passes the tolerance on each side" {
   ground = rectangle((0.0, 40.0), (0.0, 30.0), each(1, 10), x => 12.0 - x / 10.0)
   design = one_zone(rectangle((0.0, 40.0), (0.0, 30.0), each(1, 10), _ => 9.5), topsoil_depth: 0.5)
-  report = report_with(ground, design, Settings { grade_tolerance: 0.1 })
+  report = Job(ground, design, Settings { grade_tolerance: 0.1 }).report()
   expect report.total.cut == 600 and report.total.fill == 600 and report.total.topsoil == 600
   expect report.northing(:cut, :on_grade) == 30.0 and report.northing(:on_grade, :fill) == 30.0
   for s in report.boundaries {
@@ -223,7 +211,7 @@ test "a slope that crosses the design has a line where it passes the tolerance o
 // The design rises from 0.01 below the ground in the west to 0.01 above it in the east.
 fn barely_tilted_report(settings: Settings) -> Report {
   ground = square(0.0, 0.0, 100.0, 1, (_, _) => 100.0)
-  report_with(ground, one_zone(square(0.0, 0.0, 100.0, 1, (x, _) => 99.99 + x / 5000.0)), settings)
+  Job(ground, one_zone(square(0.0, 0.0, 100.0, 1, (x, _) => 99.99 + x / 5000.0)), settings).report()
 }
 
 test "ground that's exactly at the tolerance is on grade, and all of its earth still counts" {
@@ -244,8 +232,8 @@ test "neither the seam width nor the tolerance changes any figure in the table" 
   design = zoned(edit rng, proposed)
 
   settings = Settings { seam_width: 0.1 - 0.09 * rng.float(), grade_tolerance: rng.float() }
-  expect Report { ..report_with(ground, design, settings), boundaries: [] }
-    == Report { ..report_of(ground, design), boundaries: [] }
+  expect Report { ..Job(ground, design, settings).report(), boundaries: [] }
+    == Report { ..Job(ground, design).report(), boundaries: [] }
 }
 
 // Returns the boundaries that are on the line at this x.
@@ -254,7 +242,7 @@ fn Report.along(self, x: F64) -> Report {
 }
 
 test "cut and fill run to the subgrade, under the paving and the respread" {
-  report = report_with(the_slope(each(1, 5)), lot_and_lawn(), Settings { fill_factor: 1.2 })
+  report = Job(the_slope(each(1, 5)), lot_and_lawn(), Settings { fill_factor: 1.2 }).report()
   zone = Quantities { ..nothing_measured, topsoil: 300, measured_area: 600 }
   expect report.zones.map(row => row.quantities) == [
     Quantities { ..zone, cut: 900, paving: 300 },
@@ -274,7 +262,7 @@ test "a change in paving or respread is a boundary, and neither counts on unmeas
     .layered(2, respread: 0.3)
 
   (grade_tolerance, east) = each((0.0, Work.fill), (0.2, Work.on_grade))
-  report = report_with(ground, design, Settings { grade_tolerance }, :feet)
+  report = Job(ground, design, Settings { grade_tolerance }, :feet).report()
   zone = Quantities {
     ..nothing_measured,
     measured_area: 4050 * halves,
@@ -293,7 +281,7 @@ test "a change in paving or respread is a boundary, and neither counts on unmeas
 test "topsoil that's put back as it was leaves no earthwork, and more of it has to be dug for" {
   (respread, cut, put_back) = each((0.15, 0, 180), (0.2, 60, 240))
   design = one_zone(the_slope(each(1, 7)), topsoil_depth: 0.15).layered(1, respread: respread)
-  report = report_of(the_slope(), design)
+  report = Job(the_slope(), design).report()
   expect report.total
     == Quantities { ..nothing_measured, cut, topsoil: 180, respread: put_back, measured_area: 1200 }
   expect report.earth_haul == exporting(cut) and report.topsoil_haul == importing(put_back - 180)
@@ -308,14 +296,14 @@ test "fill needed is rounded as a column, from the unrounded fill" {
   }
 
   ground = rectangle((0.0, 30.0), (0.0, 1.0), 1, _ => 0.0)
-  report = report_with(ground, design, Settings { fill_factor: 1.04 })
+  report = Job(ground, design, Settings { fill_factor: 1.04 }).report()
   expect report.zones.map(row => (row.quantities.fill, row.quantities.fill_needed))
     == [(10, 11), (10, 10), (10, 10)]
   expect report.total.fill_needed == 31 and report.earth_haul == importing(31)
 
   // This fill is 0.3, which rounds to none.
   shallow = one_zone(rectangle((0.0, 30.0), (0.0, 1.0), 1, _ => 0.01))
-  total = report_with(ground, shallow, Settings { fill_factor: 2.0 }).total
+  total = Job(ground, shallow, Settings { fill_factor: 2.0 }).report().total
   expect total.fill == 0 and total.fill_needed == 1
 }
 
@@ -323,13 +311,13 @@ test "the haul comes from the whole-unit totals" {
   // The cut is 1.4 and the fill is 1.6.
   design = one_zone(square(0.0, 0.0, 1.0, 1, (_, _) => -1.4))
     .and_zone(2, square(1.0, 0.0, 1.0, 1, (_, _) => 1.6))
-  expect report_of(square(0.0, 0.0, 2.0, 1, (_, _) => 0.0), design).earth_haul == importing(1)
+  expect Job(square(0.0, 0.0, 2.0, 1, (_, _) => 0.0), design).report().earth_haul == importing(1)
 }
 
 test "a factor with endless decimals is right to the unit on a large fill" {
   ground = square(0.0, 0.0, 10_000.0, 1, (_, _) => 0.0)
   design = one_zone(square(0.0, 0.0, 10_000.0, 1, (_, _) => 8.5))
-  expect report_with(ground, design, Settings { fill_factor: 1.0 / 0.85 }).total.fill_needed
+  expect Job(ground, design, Settings { fill_factor: 1.0 / 0.85 }).report().total.fill_needed
     == 1_000_000_000
 }
 
@@ -343,8 +331,8 @@ test "the fill factor changes no other column, and no boundary" (seed: u32) {
   var design = rough_design(edit rng, :scattered, hole_odds: 6)
   design.add_layers(edit rng)
 
-  plain = report_of(ground, design)
-  shrunk = report_with(ground, design, Settings { fill_factor: 0.5 + 1.5 * rng.float() })
+  plain = Job(ground, design).report()
+  shrunk = Job(ground, design, Settings { fill_factor: 0.5 + 1.5 * rng.float() }).report()
   expect shrunk.columns_but_fill_needed() == plain.columns_but_fill_needed()
   expect shrunk.boundaries == plain.boundaries
   expect plain.zones.all(row => row.quantities.fill_needed == row.quantities.fill)
@@ -365,8 +353,8 @@ test "a setting that's out of range or not a number is refused by name" {
 test "a problem names the mesh that has it" {
   good = square(0.0, 0.0, 1.0, 1, (_, _) => 0.0)
   bad = square(0.0, 0.0, 1.0, 1, (x, y) => if x + y == 2.0 { F64.nan() } else { 0.0 })
-  expect report_of(bad, one_zone(good)) fails :bad_vertex(Place { surface: :existing, index: 3 })
-  expect report_of(good, one_zone(bad)) fails :bad_vertex(Place { surface: :design, index: 3 })
+  expect Job(bad, one_zone(good)).report() fails :bad_vertex(Place { surface: :existing, index: 3 })
+  expect Job(good, one_zone(bad)).report() fails :bad_vertex(Place { surface: :design, index: 3 })
 }
 
 test "the largest design can be filled from the lowest ground, and a larger one is refused" {
@@ -375,20 +363,20 @@ test "the largest design can be filled from the lowest ground, and a larger one 
     .and_zone(1, square(0.0, 0.0, 3_000_000.0, 1, (_, _) => 100_000.0), 100_000.0)
     .and_zone(1, square(-1_000_000.0, 0.0, 1_000_000.0, 1, (_, _) => 100_000.0), 100_000.0)
 
-  report = report_with(ground, design, Settings { fill_factor: 2.0 })
+  report = Job(ground, design, Settings { fill_factor: 2.0 }).report()
   expect report.total.fill == 3_000_000_000_000_000_000
   expect report.total.fill_needed == 6_000_000_000_000_000_000
   expect report.total.topsoil == 1_000_000_000_000_000_000
   expect report.existing_only_area == 39_990_000_000_000_000
 
   larger = design.and_zone(2, square(-1.0, -1.0, 1.0, 1, (_, _) => 0.0))
-  expect report_of(ground, larger) fails :design_too_large
+  expect Job(ground, larger).report() fails :design_too_large
 }
 
 test "the largest design can be dug from the highest ground, under the deepest layers" {
   ground = square(-100_000_000.0, -100_000_000.0, 200_000_000.0, 1, (_, _) => 100_000.0)
   design = one_zone(rectangle((0.0, 10_000_000.0), (0.0, 1_000_000.0), 1, _ => -100_000.0))
-  total = report_of(ground, design.layered(1, paving: 100_000.0, respread: 100_000.0)).total
+  total = Job(ground, design.layered(1, paving: 100_000.0, respread: 100_000.0)).report().total
   expect total.cut == 4_000_000_000_000_000_000
   expect total.paving == 1_000_000_000_000_000_000 and total.respread == total.paving
 }
@@ -424,35 +412,16 @@ test "a scribbled site is measured or refused, and never stops the call" (seed: 
       grade_tolerance: [0.0, 0.000_001, 0.000_003, 0.001, 1.0][rng.below(5)],
     }
 
-    report = report_with(
-      ground,
-      design,
-      if is_default { Settings {} } else { settings },
-    ) catch problem {
+    job = Job(ground, design, if is_default { Settings {} } else { settings })
+    _ = job.boundaries() catch problem {
       expect problem is :overlap(_)
       continue
     }
 
-    expect report.boundaries.all(s => s.from != s.to and Int(s.left) < Int(s.right))
     measured += 1
   }
 
   expect measured > 30
-}
-
-fn balanced(
-  ground: Ground,
-  design: Design,
-  zones: [Int],
-  limit: F64 = 2.0,
-  fill_factor: F64 = 1.0,
-  phases: [(Int, Int)] = [],
-) -> Balanced {
-  settings = Settings { fill_factor, phases: phased(phases) }
-  balance(
-    ground.vertices, ground.triangles, design.vertices, design.triangles, :meters, settings, zones,
-    limit,
-  )
 }
 
 fn level_over_slope(height: F64, cells: Int = 1) -> Design {
@@ -461,15 +430,15 @@ fn level_over_slope(height: F64, cells: Int = 1) -> Design {
 
 test "a pad is lowered to make up for fill that shrinks, as far as the limit allows" {
   (ground, design) = (the_slope(each(1, 4)), level_over_slope(9.5, each(1, 5)))
-  even = balanced(ground, design, [1])
+  even = Job(ground, design).balanced([1])
   expect even.raise == 0.0 and even.report.total.cut == 600 and even.report.total.fill == 600
 
-  Balanced { raise, report } = balanced(ground, design, [1], fill_factor: 1.44)
+  Balanced { raise, report } = Job(ground, design, Settings { fill_factor: 1.44 }).balanced([1])
   expect raise == -0.18 and report.earth_haul == importing(2)
   expect (report.total.cut, report.total.fill, report.total.fill_needed) == (713, 497, 715)
   expect report.has_one_line(30.0, :cut, :fill) and report.along(21.8) == report
 
-  held = balanced(ground, design, [1], limit: 0.125, fill_factor: 1.44)
+  held = Job(ground, design, Settings { fill_factor: 1.44 }).balanced([1], limit: 0.125)
   total = held.report.total
   expect held.raise == -0.12 and held.report.earth_haul == importing(89)
   expect (total.cut, total.fill, total.fill_needed) == (674, 530, 763)
@@ -477,10 +446,11 @@ test "a pad is lowered to make up for fill that shrinks, as far as the limit all
 
 test "a zone moves away from one that shares its vertices, and only once if it's named twice" {
   zones: List<Int> = if each(true, false) { [1] } else { [1, 1] }
-  Balanced { raise, report } = balanced(the_slope(), lot_and_lawn(), zones, fill_factor: 1.2)
+  Balanced { raise, report } =
+    Job(the_slope(), lot_and_lawn(), Settings { fill_factor: 1.2 }).balanced(zones)
   expect raise == 0.54 and report.earth_haul == importing(1)
 
-  before = report_with(the_slope(), lot_and_lawn(), Settings { fill_factor: 1.2 })
+  before = Job(the_slope(), lot_and_lawn(), Settings { fill_factor: 1.2 }).report()
   expect report.zones[1] == before.zones[1] and report.topsoil_haul == before.topsoil_haul
   expect report.zones[0].quantities == Quantities { ..before.zones[0].quantities, cut: 576 }
 
@@ -508,22 +478,23 @@ test "a tie goes to the raise that's nearest 0, and a millionth breaks it" {
     (99.984_999, 0.02, importing(50)),
   )
   (ground, design) = on_and_off(height)
-  found = balanced(ground, design, [1])
+  found = Job(ground, design).balanced([1])
   expect found.raise == raise and found.report.earth_haul == haul
 }
 
 test "a tie on a slope goes the same way however the meshes are divided" {
   (height, raise) = each((9.505, 0.0), (9.495, 0.0), (9.625, -0.12), (9.125, 0.37))
   design = level_over_slope(height, each(1, 3, 7, 11))
-  expect balanced(the_slope(each(1, 2, 6, 9)), design, [1]).raise == raise
+  expect Job(the_slope(each(1, 2, 6, 9)), design).balanced([1]).raise == raise
 }
 
 test "nothing moves if no zone is named, or none with measured ground, or the limit is 0" {
   (ground, design) = on_and_off(100.015)
-  unmoved = Balanced { raise: 0.0, report: report_of(ground, design) }
+  unmoved = Balanced { raise: 0.0, report: Job(ground, design).report() }
   expect unmoved.report.earth_haul == importing(150)
-  expect balanced(ground, design, [2]) == unmoved and balanced(ground, design, []) == unmoved
-  expect balanced(ground, design, [1], limit: 0.0) == unmoved
+  expect Job(ground, design).balanced([2]) == unmoved
+    and Job(ground, design).balanced([]) == unmoved
+  expect Job(ground, design).balanced([1], limit: 0.0) == unmoved
 }
 
 test "a zone that only touches the ground stays put after the site is turned" {
@@ -531,41 +502,38 @@ test "a zone that only touches the ground stays put after the site is turned" {
   angle = F64(each(1..30)) / 5.0
   rotate(edit ground.vertices, angle)
   rotate(edit design.vertices, angle)
-  expect balanced(ground, design, [2]).raise == 0.0
+  expect Job(ground, design).balanced([2]).raise == 0.0
 }
 
 test "a zone that grazes the ground by more than a hairline goes to the limit" {
   ground = square(0.0, 0.0, 100.0, 1, (_, _) => 100.0)
   design = one_zone(rectangle((0.0, 99.999), (0.0, 100.0), 1, _ => 100.015))
     .and_zone(2, square(99.999, 0.0, 100.0, 1, (_, _) => 100.015))
-  found = balanced(ground, design, [2])
+  found = Job(ground, design).balanced([2])
   expect found.raise == -2.0 and found.report.earth_haul == importing(150)
 }
 
 test "balancing refuses a bad limit, factor, zone or depth, and names it" {
   (ground, design) = (the_slope(), lot_and_lawn())
-  expect balanced(
-    ground,
-    design,
-    [1],
-    limit: each(0.0, 100.0),
-    fill_factor: each(0.5, 2.0),
-  ) succeeds
-  expect balanced(ground, design, [1, 9]) fails :unknown_zone(9)
+  expect Job(ground, design, Settings { fill_factor: each(0.5, 2.0) })
+    .balanced([1], limit: each(0.0, 100.0)) succeeds
+  expect Job(ground, design).balanced([1, 9]) fails :unknown_zone(9)
 
   (limit, fill_factor, depth) =
     each((-0.01, 0.49, -0.01), (100.01, 2.01, 100_001.0), (F64.nan(), F64.nan(), F64.nan()))
-  expect balanced(ground, design, [1], limit: limit) fails :bad_limit
-  expect balanced(ground, design, [1], fill_factor: fill_factor) fails :bad_fill_factor
+  expect Job(ground, design).balanced([1], limit) fails :bad_limit
+  expect Job(ground, design, Settings { fill_factor }).balanced([1]) fails :bad_fill_factor
 
   place = Place { surface: :design, index: 2 }
-  expect balanced(ground, design.layered(2, paving: depth), [1]) fails :bad_paving_depth(place)
-  expect balanced(ground, design.layered(2, respread: depth), [1]) fails :bad_respread_depth(place)
+  expect Job(ground, design.layered(2, paving: depth)).balanced([1]) fails :bad_paving_depth(place)
+  expect Job(ground, design.layered(2, respread: depth)).balanced([1]) fails :bad_respread_depth(
+    place
+  )
 }
 
 test "a design is checked as it's given, and may be raised past the largest elevation" {
   ground = square(0.0, 0.0, 10.0, 1, (_, _) => 100_000.0)
-  found = balanced(ground, one_zone(ground).layered(1, paving: 150.0), [1], limit: 100.0)
+  found = Job(ground, one_zone(ground).layered(1, paving: 150.0)).balanced([1], limit: 100.0)
   expect found.raise == 100.0 and found.report.earth_haul == exporting(5000)
 }
 
@@ -578,7 +546,8 @@ test "a scribbled site is balanced or refused, and never stops the call" (seed: 
       [0.0, 100_000.0][rng.below(2)],
     ).layered(1, paving: [0.0, 100_000.0][rng.below(2)])
     (limit, factor) = ([0.01, 100.0][rng.below(2)], [0.5, 2.0][rng.below(2)])
-    raise = balanced(ground, design, [1], limit, factor).raise catch problem {
+    raise = Job(ground, design, Settings { fill_factor: factor })
+        .balanced([1], limit).raise catch problem {
       expect problem is :overlap(_)
       continue
     }
@@ -607,7 +576,7 @@ fn pads_at(heights: [F64], topsoil_depth: F64 = 0.0) -> Design {
 fn four_pads(topsoil_depth: F64 = 0.0) -> Design { pads_at([9.0, 12.0, 7.0, 10.5], topsoil_depth) }
 
 fn four_pads_in(phases: [(Int, Int)], units: Units = :meters) -> Report {
-  report_with(level_ground(), four_pads(), Settings { phases: phased(phases) }, units)
+  Job(level_ground(), four_pads(), Settings { phases: phased(phases) }, units).report()
 }
 
 const west_and_east = [(1, 1), (2, 1), (3, 2), (4, 2)]
@@ -631,7 +600,7 @@ test "each phase has a row, whatever the list's order, and a zone that's listed 
 test "phases have every column and are in order, with a zone that isn't listed in phase 0" {
   design = four_pads(topsoil_depth: 0.2).layered(1, paving: 0.5).layered(4, respread: 0.1)
   settings = Settings { fill_factor: 1.2, phases: phased([(1, 7), (4, 7), (3, -2)]) }
-  report = report_with(level_ground(), design, settings)
+  report = Job(level_ground(), design, settings).report()
   both = Quantities { ..earthwork(130, 60, 200), fill_needed: 72, topsoil: 40 }
   expect report.phase_lines() == [
     (-2, Quantities { ..earthwork(280, 0, 100), topsoil: 20 }),
@@ -643,7 +612,7 @@ test "phases have every column and are in order, with a zone that isn't listed i
 
 test "a phase's ground may be unmeasured, in part or in whole" {
   settings = Settings { phases: phased([(1, 1), (2, 1), (3, 1), (4, 2)]) }
-  expect report_with(level_ground(east: 25.0), four_pads(), settings).phase_lines() == [
+  expect Job(level_ground(east: 25.0), four_pads(), settings).report().phase_lines() == [
     (1, Quantities { ..earthwork(250, 200, 250), unmeasured_area: 50 }),
     (2, Quantities { ..nothing_measured, unmeasured_area: 100 }),
   ]
@@ -656,8 +625,9 @@ test "phases in feet are in cubic yards" {
 }
 
 test "a balanced site's phases are those of the raised design" {
-  Balanced { raise, report } = balanced(level_ground(), four_pads(), [3, 4], phases: west_and_east)
-  expect raise == 0.75 and balanced(level_ground(), four_pads(), [3, 4]).raise == 0.75
+  Balanced { raise, report } =
+    Job(level_ground(), four_pads(), Settings { phases: phased(west_and_east) }).balanced([3, 4])
+  expect raise == 0.75 and Job(level_ground(), four_pads()).balanced([3, 4]).raise == 0.75
   expect report.phase_lines() == [(1, earthwork(100, 200, 200)), (2, earthwork(225, 125, 200))]
   expect report.earth_haul == exporting(0) and report.topsoil_haul == exporting(0)
 }
@@ -673,37 +643,22 @@ test "measuring and balancing refuse a zone that's in two phases, or that isn't 
   (twice, unknown) = ([(2, 1), (2, 2)], [(9, 1)])
   expect four_pads_in(twice) fails :zone_in_two_phases(2)
   expect four_pads_in(unknown) fails :unknown_zone(9)
-  expect balanced(level_ground(), four_pads(), [3, 4], phases: twice) fails :zone_in_two_phases(2)
-  expect balanced(level_ground(), four_pads(), [3, 4], phases: unknown) fails :unknown_zone(9)
+  expect Job(level_ground(), four_pads(), Settings { phases: phased(twice) })
+    .balanced([3, 4]) fails :zone_in_two_phases(2)
+  expect Job(level_ground(), four_pads(), Settings { phases: phased(unknown) })
+    .balanced([3, 4]) fails :unknown_zone(9)
 }
 
 test "two phases with the same earth have the same row, where their zones alone would round apart" {
   // Each of the 24 zones has half a unit of cut.
   (ground, design) = (level_ground(east: 240.0), pads_at(List.filled(24, 9.995)))
-  expect report_of(ground, design).zones[..12].all(row => row.quantities.cut == 1)
+  expect Job(ground, design).report().zones[..12].all(row => row.quantities.cut == 1)
 
   settings = Settings { phases: phased(List.filled_by(12, at => (at + 1, 1))) }
-  report = report_with(ground, design, settings)
+  report = Job(ground, design, settings).report()
   expect report.phase_lines() == [(0, earthwork(6, 0, 1200)), (1, earthwork(6, 0, 1200))]
   expect report.zones.filter(row => row.quantities.cut == 1).map(row => row.zone)
     == [1, 2, 3, 4, 5, 6, 13, 14, 15, 16, 17, 18]
-}
-
-// Measures with the ground divided along either diagonal. Balancing with a limit of 0 has to agree.
-fn either_way(ground: Ground, design: Design, settings: Settings = Settings {}) -> Report {
-  Ground { vertices, triangles } = each(ground, ground.with_other_diagonals())
-  report = measure_with(vertices, triangles, design.vertices, design.triangles, :meters, settings)
-  expect balance(
-    vertices,
-    triangles,
-    design.vertices,
-    design.triangles,
-    :meters,
-    settings,
-    [1],
-    0.0,
-  ).report == report
-  report
 }
 
 fn Report.phase_cuts(self) -> List<Int> { @phases.map(row => row.quantities.cut) }
@@ -712,7 +667,7 @@ fn Report.zone_cuts(self) -> List<Int> { @zones.map(row => row.quantities.cut) }
 test "phases whose cut is whole show just that, though their zones each end in a half" {
   ground = rectangle((0.0, 40.0), (0.0, 10.0), 1, x => 10.0 + 3.0 * x / 40.0)
   settings = Settings { phases: phased(west_and_east) }
-  expect either_way(ground, pads_at([9.0; 4]), settings).phase_cuts() == [350, 650]
+  expect Job(ground, pads_at([9.0; 4]), settings).report_either_way().phase_cuts() == [350, 650]
 }
 
 // Zones 1 and 2 have 62.5 and 87.5 of cut, and are in phase 1. Zones 3 and 4 have under a unit.
@@ -722,7 +677,8 @@ fn halves_and_scraps(third: F64, fourth: F64, last_phase: Int) -> Report {
     .and_zone(2, rectangle((5.0, 10.0), (0.0, 10.0), 1, _ => 9.0))
     .and_zone(3, rectangle((10.0, 12.0), (0.0, 1.0), 1, _ => third))
     .and_zone(4, rectangle((12.0, 14.0), (0.0, 1.0), 1, _ => fourth))
-  either_way(ground, design, Settings { phases: phased([(1, 1), (2, 1), (3, 2), (4, last_phase)]) })
+  Job(ground, design, Settings { phases: phased([(1, 1), (2, 1), (3, 2), (4, last_phase)]) })
+    .report_either_way()
 }
 
 test "a phase whose cut is whole takes no unit from another" {
@@ -736,10 +692,10 @@ test "a phase whose cut is whole gives no unit to another" {
 
 test "the spare unit goes to the phase with the largest fraction, and then to its zone's" {
   (ground, design) = (level_ground(east: 50.0), pads_at([9.8965, 9.8967, 9.8969, 9.894, 9.8959]))
-  expect report_of(ground, design).zone_cuts() == [10, 10, 10, 11, 11]
+  expect Job(ground, design).report().zone_cuts() == [10, 10, 10, 11, 11]
 
   settings = Settings { phases: phased([(1, 1), (2, 1), (3, 1), (4, 2), (5, 2)]) }
-  report = either_way(ground, design, settings)
+  report = Job(ground, design, settings).report_either_way()
   expect report.phase_cuts() == [31, 21] and report.zone_cuts() == [11, 10, 10, 11, 10]
 }
 
@@ -767,20 +723,20 @@ test "an overlap in the survey doesn't hide a hole in it, however the pad is dra
     tiles(10.0, [(all_the_way, all_the_way)]),
     tiles(10.0, [((0.0, 60.0), all_the_way), ((60.0, 100.0), all_the_way)]),
   )
-  expect either_way(lacking_a_corner(11.0), one_zone(pad), widest_seam).total
+  expect Job(lacking_a_corner(11.0), one_zone(pad), widest_seam).report_either_way().total
     == Quantities { ..earthwork(10_006, 0, 9996), unmeasured_area: 4 }
 }
 
 test "an overlap in the survey doesn't hide a crack in it" {
   ground = tiles(11.0, [(0.0, 30.1), (30.0, 60.0), (60.1, 100.0)].map(x => (x, all_the_way)))
   pad = one_zone(tiles(10.0, [(all_the_way, all_the_way)]))
-  expect either_way(ground, pad, widest_seam).total
+  expect Job(ground, pad, widest_seam).report_either_way().total
     == Quantities { ..earthwork(10_000, 0, 9990), unmeasured_area: 10 }
 }
 
 test "an overlap in the design doesn't hide a hole in it, and still counts twice" {
   ground = tiles(11.0, [(all_the_way, all_the_way)])
-  report = either_way(ground, one_zone(lacking_a_corner(10.0)), widest_seam)
+  report = Job(ground, one_zone(lacking_a_corner(10.0)), widest_seam).report_either_way()
   expect report.existing_only_area == 4 and report.total == earthwork(10_006, 0, 10_006)
 }
 
@@ -793,7 +749,7 @@ fn strips_report(strips: [(F64, F64, F64, F64)], settings: Settings) -> Report {
     design = design.and_patch(strip)
   }
 
-  either_way(tiles(10.0, [((0.0, 20.0), all_the_way)]), one_zone(design), settings)
+  Job(tiles(10.0, [((0.0, 20.0), all_the_way)]), one_zone(design), settings).report_either_way()
 }
 
 test "a wall whose narrow face overlaps both pads is one line" {

@@ -1,8 +1,10 @@
 import random
-import ./cutfill { Balanced, Report, balance, measure_with }
+import ./cutfill { Report }
+import ./jobs { Job, draw_job }
 import ./model { Measures, plain_measures }
-import ./samples { Design, Ground, Layout, phased, rectangle, rough_design, rough_ground }
+import ./samples { Design, phased, rectangle }
 import ./settings { Settings }
+import ./tally { Units }
 
 // None of these has any area.
 const triangles = [4, -1, 6].map(zone => {
@@ -31,41 +33,29 @@ test "of several bad zones, the lowest is named" {
   expect read_either_way([(6, 1), (6, 2), (5, 1), (5, 2)]) fails :unknown_zone(5)
 }
 
-data Job { ground: Ground, design: Design, zones: List<Int>, settings: Settings }
-
 // A rough site of up to 40 small zones. The first is in a phase, and so are most of the others.
-fn draw_job(edit rng: random.Rng) -> Job {
-  ground = rough_ground(edit rng, each(Layout.all), hole_odds: 6)
-  var design = rough_design(edit rng, each(Layout.all), hole_odds: 0)
-  design.add_layers(edit rng)
-  for edit triangle in design.triangles { triangle.zone = rng.below(40) - 20 }
+fn in_many_phases(edit rng: random.Rng) -> Job {
+  var job = draw_job(edit rng, design_hole_odds: 0)
+  job.design.add_layers(edit rng)
+  for edit triangle in job.design.triangles { triangle.zone = rng.below(40) - 20 }
 
-  zones = Set.of(design.triangles.map(t => t.zone)).keys()
+  zones = job.design.zones()
   listed = zones.filter(zone => zone == zones[0] or rng.below(5) > 0)
-  settings = Settings {
+  job.settings = Settings {
     fill_factor: 0.5 + 1.5 * rng.float(),
     phases: phased(listed.map(zone => (zone, rng.below(4) - 1))),
   }
 
-  Job { ground, design, zones, settings }
+  job
 }
 
-// Lets half of the zones move.
-fn Job.balanced(self, limit: F64, is_in_feet: Bool) -> Balanced {
-  balance(
-    @ground.vertices,
-    @ground.triangles,
-    @design.vertices,
-    @design.triangles,
-    if is_in_feet { :feet } else { :meters },
-    @settings,
-    @zones[..@zones.size / 2],
-    limit,
-  )
+fn half_of_the_zones(job: Job) -> List<Int> {
+  zones = job.design.zones()
+  copy zones[..zones.size / 2]
 }
 
-fn Job.phase(self, zone: Int) -> Int {
-  @settings.phases.first_where(entry => entry.zone == zone)?.phase else 0
+fn phase_in(job: Job, zone: Int) -> Int {
+  job.settings.phases.first_where(entry => entry.zone == zone)?.phase else 0
 }
 
 fn columns(q: Quantities) -> List<Int> {
@@ -82,10 +72,10 @@ fn columns(q: Quantities) -> List<Int> {
 }
 
 // This allows for what the grid may do to a drawn site's volume.
-fn Job.is_within_a_unit(self, found: Quantities, exact: Measures, is_in_feet: Bool) -> Bool {
-  needed = exact.fill * @settings.fill_factor
+fn is_within_a_unit(job: Job, found: Quantities, exact: Measures) -> Bool {
+  needed = exact.fill * job.settings.fill_factor
   volumes = [exact.cut, exact.fill, needed, exact.topsoil, exact.paving, exact.respread]
-  amounts = volumes.map(volume => if is_in_feet { volume / 27.0 } else { volume })
+  amounts = volumes.map(volume => if job.units is :feet { volume / 27.0 } else { volume })
     + [exact.measured_area, exact.unmeasured_area]
   for at, figure in columns(found) {
     if (F64(figure) - amounts[at]).abs() >= 1.000_3 { return false }
@@ -96,17 +86,17 @@ fn Job.is_within_a_unit(self, found: Quantities, exact: Measures, is_in_feet: Bo
 
 test "phases and zones add up, and are each within a unit of the plain version" (seed: u32) {
   var rng = random.new(seed)
-  (job, is_in_feet) = (draw_job(edit rng), each(false, true))
-  report = job.balanced(0.0, is_in_feet).report
+  job = Job { ..in_many_phases(edit rng), units: each(Units.all) }
+  report = job.balanced(half_of_the_zones(job), limit: 0.0).report
 
   // The plain version measures a phase as if it were one zone.
   var merged = copy job.design
-  for edit triangle in merged.triangles { triangle.zone = job.phase(triangle.zone) }
+  for edit triangle in merged.triangles { triangle.zone = phase_in(job, triangle.zone) }
   (by_phase, _) = plain_measures(job.ground, merged)
   expect report.phases.map(row => row.phase) == by_phase.keys().sorted()
   for row in report.phases {
-    expect job.is_within_a_unit(row.quantities, by_phase[row.phase], is_in_feet)
-    own = report.zones.filter(zone => job.phase(zone.zone) == row.phase)
+    expect is_within_a_unit(job, row.quantities, by_phase[row.phase])
+    own = report.zones.filter(zone => phase_in(job, zone.zone) == row.phase)
     for at, figure in columns(row.quantities) {
       expect own.sum(zone => columns(zone.quantities)[at]) == figure
     }
@@ -118,21 +108,22 @@ test "phases and zones add up, and are each within a unit of the plain version" 
 
   (by_zone, _) = plain_measures(job.ground, job.design)
   for row in report.zones {
-    expect job.is_within_a_unit(row.quantities, by_zone[row.zone], is_in_feet)
+    expect is_within_a_unit(job, row.quantities, by_zone[row.zone])
   }
 }
 
 test "phases change no total, haul, boundary or raise, in whatever order they come" (seed: u32) {
   var rng = random.new(seed)
-  var job = draw_job(edit rng)
-  (limit, is_in_feet) = (each(0.0, 3.0), rng.below(2) == 0)
-  found = job.balanced(limit, is_in_feet)
+  var job = in_many_phases(edit rng)
+  job.units = Units.all[rng.below(2)]
+  (zones, limit) = (half_of_the_zones(job), each(0.0, 3.0))
+  found = job.balanced(zones, limit)
 
   rng.shuffle(edit job.settings.phases)
-  expect job.balanced(limit, is_in_feet) == found
+  expect job.balanced(zones, limit) == found
 
   job.settings.phases = []
-  plain = job.balanced(limit, is_in_feet)
+  plain = job.balanced(zones, limit)
   expect plain.raise == found.raise
   expect plain.report == Report { ..found.report, zones: plain.report.zones, phases: [] }
 }
@@ -155,7 +146,6 @@ test "on a site with round dimensions, figures follow the real ground's exact am
   var rng = random.new(seed)
   rise = 1 + rng.below(7)
   ground = rectangle((0.0, 120.0), (0.0, 10.0), 1, x => 10.0 + F64(rise) * x / 40.0)
-  Ground { vertices, triangles: cells } = each(ground, ground.with_other_diagonals())
 
   // Zones run from west to east, at a level of 9.
   var design = Design {}, exact = List<Int>(), listed = List<ZonePhase>(), x = 0
@@ -168,8 +158,8 @@ test "on a site with round dimensions, figures follow the real ground's exact am
     x += width
   }
 
-  settings = Settings { phases: listed }
-  report = measure_with(vertices, cells, design.vertices, design.triangles, :meters, settings)
+  divided = each(ground, ground.with_other_diagonals())
+  report = Job(divided, design, Settings { phases: listed }).report()
   var by_phase = List<Figure>()
   for row in report.phases {
     own = listed.filter(entry => entry.phase == row.phase).map(entry => {

@@ -67,6 +67,9 @@ pub fn one_zone(patch: Ground, topsoil_depth: F64 = 0.0) -> Design {
   Design {}.and_zone(1, patch, topsoil_depth)
 }
 
+// Returns the zones in the order that the triangles first name them.
+pub fn Design.zones(self) -> List<Int> { Set.of(@triangles.map(t => t.zone)).keys() }
+
 // On a lattice, two meshes share many corners, edges and heights. Scattered ones share none.
 pub type Layout = lattice | scattered
 

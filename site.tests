@@ -1,25 +1,17 @@
 import random
+import ./jobs { Job, draw_job }
 import ./model { plain_measures }
 import ./samples {
-  Design, Filing, Ground, Layout, Placing, lone_triangle, loose_tiles, one_zone, patchwork,
-  random_placing, rotate, rough_design, rough_ground, square, zoned,
+  Design, Filing, Ground, Placing, lone_triangle, loose_tiles, one_zone, patchwork, random_placing,
+  rotate, rough_ground, square, zoned,
 }
 import ./tally { volume_unit }
 
-fn takeoff_of(ground: Ground, design: Design, settings: Settings = Settings {}) -> Takeoff {
-  take_off(ground.vertices, ground.triangles, design.vertices, design.triangles, settings)
-}
-
 // Half a step of the grid, over a drawn site's 144 square units, is 0.000072. On a site that's
 // `scale` times as wide, a volume's error grows with the area, and an area's with the edges.
-fn expect_plain_quantities(
-  ground: Ground,
-  design: Design,
-  scale: F64,
-  settings: Settings = Settings {},
-) {
-  takeoff = takeoff_of(ground, design, settings)
-  (zones, existing_only_area) = plain_measures(ground, design)
+fn expect_plain_quantities(job: Job, scale: F64 = 1.0) {
+  takeoff = job.takeoff()
+  (zones, existing_only_area) = plain_measures(job.ground, job.design)
   (area_error, volume_error) = (0.000_3 * scale, 0.000_3 * scale * scale)
 
   expect takeoff.tallies.map(tally => tally.zone) == zones.keys().sorted()
@@ -42,23 +34,21 @@ fn error(amount: i128, unit: i128, expected: F64) -> F64 {
 
 test "rough sites with holes have the quantities that the plain version finds" (seed: u32) {
   var rng = random.new(seed)
-  var ground = rough_ground(edit rng, each(Layout.all), hole_odds: 6)
-  var design = rough_design(edit rng, each(Layout.all), hole_odds: 6)
+  var job = draw_job(edit rng)
   angle = each(0.0, 6.3) * rng.float()
-  rotate(edit ground.vertices, angle)
-  rotate(edit design.vertices, angle)
-  if each(false, true) { design.add_layers(edit rng) }
-  expect_plain_quantities(ground, design, 1.0)
+  rotate(edit job.ground.vertices, angle)
+  rotate(edit job.design.vertices, angle)
+  if each(false, true) { job.design.add_layers(edit rng) }
+  expect_plain_quantities(job)
 }
 
 test "sites on a map, with three decimal places, have the plain version's quantities" (seed: u32) {
   var rng = random.new(seed)
-  var ground = rough_ground(edit rng, each(Layout.all), hole_odds: 6)
-  var design = rough_design(edit rng, each(Layout.all), hole_odds: 6)
+  var job = draw_job(edit rng)
   placing = random_placing(edit rng)
-  placing.survey(edit ground.vertices)
-  placing.survey(edit design.vertices)
-  expect_plain_quantities(ground, design, placing.scale)
+  placing.survey(edit job.ground.vertices)
+  placing.survey(edit job.design.vertices)
+  expect_plain_quantities(job, placing.scale)
 }
 
 test "patches that rounding has cracked and overlapped have the plain version's quantities" (
@@ -70,7 +60,7 @@ test "patches that rounding has cracked and overlapped have the plain version's 
   placing.survey(edit ground.vertices, filing)
   placing.survey(edit proposed.vertices, filing)
   settings = Settings { seam_width: filing.seam_width }
-  expect_plain_quantities(ground, zoned(edit rng, proposed), placing.scale, settings)
+  expect_plain_quantities(Job(ground, zoned(edit rng, proposed), settings), placing.scale)
 }
 
 test "tiles with holes, cracks and overlaps leave bare what the plain version does" (seed: u32) {
@@ -79,7 +69,7 @@ test "tiles with holes, cracks and overlaps leave bare what the plain version do
   angle = each(0.0, 6.3) * rng.float()
   rotate(edit ground.vertices, angle)
   rotate(edit proposed.vertices, angle + [0.0, 0.01, 0.3][rng.below(3)])
-  expect_plain_quantities(ground, zoned(edit rng, proposed), 1.0, Settings { seam_width: 0.1 })
+  expect_plain_quantities(Job(ground, zoned(edit rng, proposed), Settings { seam_width: 0.1 }))
 }
 
 fn moved_to_origin(vertices: [Vertex], placing: Placing) -> List<Vertex> {
@@ -92,16 +82,15 @@ fn moved_to_origin(vertices: [Vertex], placing: Placing) -> List<Vertex> {
 
 test "a site on a map measures exactly what it does at the origin" (seed: u32) {
   var rng = random.new(seed)
-  var ground = rough_ground(edit rng, each(Layout.all), hole_odds: 6)
-  var design = rough_design(edit rng, each(Layout.all), hole_odds: 6)
+  var job = draw_job(edit rng)
   placing = random_placing(edit rng)
-  placing.survey(edit ground.vertices)
-  placing.survey(edit design.vertices)
-  on_map = takeoff_of(ground, design)
+  placing.survey(edit job.ground.vertices)
+  placing.survey(edit job.design.vertices)
+  on_map = job.takeoff()
 
-  ground.vertices = moved_to_origin(ground.vertices, placing)
-  design.vertices = moved_to_origin(design.vertices, placing)
-  at_origin = takeoff_of(ground, design)
+  job.ground.vertices = moved_to_origin(job.ground.vertices, placing)
+  job.design.vertices = moved_to_origin(job.design.vertices, placing)
+  at_origin = job.takeoff()
   expect on_map.tallies == at_origin.tallies
   expect on_map.existing_only_area == at_origin.existing_only_area
 }
@@ -112,7 +101,7 @@ test "two meshes of one slope have no cut, fill or unmeasured ground at all" (se
   for edit vertex in ground.vertices { vertex.z = 100.0 + vertex.x / 3.0 - vertex.y / 1.1 }
   design = one_zone(square(3.0, 3.0, 8.0, 7, (x, y) => 100.0 + x / 3.0 - y / 1.1))
 
-  tally = takeoff_of(ground, design).tallies[0]
+  tally = Job(ground, design).takeoff().tallies[0]
   expect tally.cut == 0 and tally.fill == 0 and tally.unmeasured_area == 0
 }
 
@@ -121,7 +110,7 @@ test "a piece that's barely off grade is counted once" {
   var ground = lone_triangle([(529.0, 123.0, 35e-6), (473.0, 489.0, 5e-6), (237.0, 383.0, 38e-6)])
   design = lone_triangle([(561.0, 124.0, 29e-6), (531.0, 551.0, 22e-6), (217.0, 173.0, 34e-6)])
   for edit vertex in ground.vertices { vertex.z += 1.0 }
-  tally = takeoff_of(ground, one_zone(design, topsoil_depth: 1.0)).tallies[0]
+  tally = Job(ground, one_zone(design, topsoil_depth: 1.0)).takeoff().tallies[0]
   expect error(tally.measured_area, area_unit, 31_524.917) < 0.001
   expect error(tally.topsoil, volume_unit(:meters), 31_524.917) < 0.001
 }
@@ -133,7 +122,7 @@ test "the parts of ground that's all barely off grade cover it once" (seed: u32)
   var design = rough_ground(edit rng, :scattered, hole_odds: 0)
   for edit vertex in ground.vertices { vertex.z = 1.0 + 20e-6 * rng.float() }
   for edit vertex in design.vertices { vertex.z = 20e-6 * rng.float() }
-  tally = takeoff_of(ground, one_zone(design, topsoil_depth: 1.0)).tallies[0]
+  tally = Job(ground, one_zone(design, topsoil_depth: 1.0)).takeoff().tallies[0]
   expected = plain_measures(ground, one_zone(design)).0.values()[0].measured_area
   expect error(tally.topsoil, volume_unit(:meters), expected) < 0.000_3
 }
@@ -142,15 +131,15 @@ test "a seam leaves a crack unmeasured, and an overlap doesn't make the zone lar
   (gap, unmeasured) = each((0.001, 1), (0.0, 0), (-0.001, 0))
   ground = square(-500.0, 0.0, 1000.0, 1, (_, _) => 1.0)
     .and_patch(square(500.0 + gap, 0.0, 1000.0, 1, (_, _) => 1.0))
-  tally = takeoff_of(ground, one_zone(square(0.0, 0.0, 1000.0, 1, (_, _) => 0.0))).tallies[0]
+  tally = Job(ground, one_zone(square(0.0, 0.0, 1000.0, 1, (_, _) => 0.0))).takeoff().tallies[0]
   expect tally.unmeasured_area == unmeasured * area_unit
   expect tally.measured_area == (1_000_000 - unmeasured) * area_unit
 }
 
 test "a hairline that only one mesh covers is unmeasured" {
   needle = lone_triangle([(0.0, 0.0, 0.0), (1_000_000.0, 0.0, 0.0), (0.0, 0.000_002, 0.0)])
-  expect takeoff_of(Ground {}, one_zone(needle)).tallies[0].unmeasured_area == area_unit
-  expect takeoff_of(needle, Design {}).existing_only_area == area_unit
+  expect Job(Ground {}, one_zone(needle)).takeoff().tallies[0].unmeasured_area == area_unit
+  expect Job(needle, Design {}).takeoff().existing_only_area == area_unit
 }
 
 fn odd_triangle(edit rng: random.Rng, far: F64) -> Ground {
@@ -170,7 +159,7 @@ test "specks, needles and giants lose no more ground than a hairline" (seed: u32
   for _ in 0..50 {
     ground = odd_triangle(edit rng, 100_000_000.0)
     design = odd_triangle(edit rng, 1_000_000.0)
-    tally = takeoff_of(ground, one_zone(design)).tallies[0]
+    tally = Job(ground, one_zone(design)).takeoff().tallies[0]
 
     [a, b, c] = design.vertices else panic("it's a triangle")
     area = ((b.x - a.x) * (c.y - a.y) - (b.y - a.y) * (c.x - a.x)).abs() / 2.0
@@ -179,7 +168,7 @@ test "specks, needles and giants lose no more ground than a hairline" (seed: u32
     expect error(tally.measured_area + tally.unmeasured_area, area_unit, area) <= hairline
 
     // With one step of topsoil, that column counts the parts' areas three times.
-    stripped = takeoff_of(ground, one_zone(design, topsoil_depth: 0.000_001)).tallies[0]
+    stripped = Job(ground, one_zone(design, topsoil_depth: 0.000_001)).takeoff().tallies[0]
     expect error(stripped.topsoil / 3 + stripped.unmeasured_area, area_unit, area) <= hairline
   }
 }

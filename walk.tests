@@ -3,6 +3,7 @@
 
 import random
 import ./boundary { PlanPoint, Segment }
+import ./jobs { Job }
 import ./mesh { Triangle, Vertex }
 import ./model { Spot, plain_depth }
 import ./parts { Work }
@@ -11,7 +12,6 @@ import ./samples {
   rough_design, rough_ground, square, zoned,
 }
 import ./settings { Settings }
-import ./site { take_off }
 
 data Line { from: Spot, to: Spot }
 data Crossing { line: Line, spot: Spot, before: Work, after: Work }
@@ -77,14 +77,6 @@ fn Ground.unshared_edges(self) -> List<Line> {
   })
 }
 
-fn boundaries_of(ground: Ground, design: Design, settings: Settings) -> List<Segment> {
-  segments = take_off(
-    ground.vertices, ground.triangles, design.vertices, design.triangles, settings,
-  ).boundaries
-  expect segments.all(s => s.from != s.to and Int(s.left) < Int(s.right))
-  segments
-}
-
 // Returns none for a spot that's unmeasured, or too near a boundary for the grid to tell.
 fn plain_work(ground: Ground, design: Design, settings: Settings, spot: Spot) -> Work? {
   depth = try plain_depth(ground, design, spot)
@@ -124,7 +116,7 @@ test "someone who walks over a rough site can tell the work from the boundaries 
   grade_tolerance = [0.000_002, 0.01, 0.5, 1.0][rng.below(4)]
   seam_width = [0.002, 0.1][rng.below(2)]
   settings = each(Settings {}, Settings { seam_width, grade_tolerance })
-  segments = boundaries_of(ground, design, settings)
+  segments = Job(ground, design, settings).boundaries()
 
   // Both meshes cover all of these spots.
   spots = List.filled_by(20, _ => {
@@ -220,7 +212,7 @@ test "someone who walks over the seams of a surveyed site, between its holes, ca
   design = zoned(edit rng, proposed)
   grade_tolerance = each(0.0, [0.01, 0.1, 0.5, 1.0][rng.below(4)])
   settings = Settings { seam_width: filing.seam_width, grade_tolerance }
-  segments = boundaries_of(ground, design, settings)
+  segments = Job(ground, design, settings).boundaries()
 
   for _ in 0..30 {
     (x, y) = (4.5 + 5.0 * rng.float(), 4.5 + 5.0 * rng.float())
@@ -328,7 +320,7 @@ fn expect_walks_lead(
   angle: F64,
   works: (Work, Work),
 ) {
-  segments = boundaries_of(ground, one_zone(proposed), settings)
+  segments = Job(ground, one_zone(proposed), settings).boundaries()
   for i in 0..20 {
     y = 1.234 + 5.1 * F64(i)
     (from, to) = (rotated(-5.0, y, angle), rotated(5.0, y, angle))
