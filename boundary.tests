@@ -7,31 +7,8 @@ import ./samples {
   Design, Filing, Ground, Layout, one_zone, random_placing, rectangle, rotate, rotated,
   rough_design, rough_ground, square,
 }
+import ./segments { length_of, line_of, run_north }
 import ./settings { Settings }
-
-fn length_of(segments: [Segment]) -> F64 {
-  var length = 0.0
-  for s in segments { length += (s.to.x - s.from.x).hypot(s.to.y - s.from.y) }
-  length
-}
-
-// Says whether the segments run once up the line at this x, from y = 0 to y = 10.
-fn run_north(segments: [Segment], x: F64, left: Work, right: Work) -> Bool {
-  var y = 0.0
-  for each_segment in segments.sorted_by(s => s.from.y) {
-    expected = Segment {
-      from: PlanPoint { x, y },
-      to: PlanPoint { ..each_segment.to, x },
-      left,
-      right,
-    }
-
-    if each_segment != expected { return false }
-    y = each_segment.to.y
-  }
-
-  y == 10.0
-}
 
 test "the line where the surfaces cross is given once, even along an edge of a mesh" {
   slope = square(0.0, 0.0, 10.0, each(1, 2, 5), (x, _) => 5.0 - x)
@@ -460,8 +437,8 @@ fn expect_no_loss_to_wide_seam(seed: u32) {
   wide = Job(ground, design, Settings { seam_width: 0.1, grade_tolerance }).boundaries()
 
   for s in narrow {
-    middle = PlanPoint { x: (s.from.x + s.to.x) / 2.0, y: (s.from.y + s.to.y) / 2.0 }
-    expect wide.any(other => other.passes(middle))
+    middle = line_of(s).at(0.5)
+    expect wide.any(other => line_of(other).passes(middle, seam_width: 0.002))
   }
 }
 
@@ -471,14 +448,6 @@ test "a site with no seam loses no boundary to a wide seam setting" (seed: u32) 
 
 test "neither a hairline nor a sharp corner of the outline is taken for a wide seam" {
   expect_no_loss_to_wide_seam(each(18, 2_992_745_414))
-}
-
-// Says whether a point is within the least seam width of the segment.
-fn Segment.passes(self, point: PlanPoint) -> Bool {
-  (dx, dy) = (@to.x - @from.x, @to.y - @from.y)
-  (east, north) = (point.x - @from.x, point.y - @from.y)
-  along = ((east * dx + north * dy) / (dx * dx + dy * dy)).clamp(0.0, 1.0)
-  (east - along * dx).hypot(north - along * dy) <= 0.002
 }
 
 test "a wall doesn't zigzag across an overlap, however its patches are divided and listed" (

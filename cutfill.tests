@@ -1,11 +1,13 @@
 import random
 import ./jobs { Job }
 import ./mesh { Place, TrianglePair }
+import ./model { Spot }
 import ./parts { Work }
 import ./samples {
   Design, Ground, lone_triangle, lot_and_lawn, one_zone, patchwork, phased, random_placing,
   rectangle, rotate, rough_design, square, the_slope, zoned,
 }
+import ./segments { Line, along, is_one_line, is_one_line_at, northing, works_along }
 
 const nothing_measured = Quantities {
   cut: 0,
@@ -124,22 +126,6 @@ test "a sliver is measured once, and refused if it's listed twice" {
   })
 }
 
-// Returns how far the boundaries between two kinds of work run to the north, to a thousandth.
-fn Report.northing(self, west: Work, east: Work) -> F64 {
-  var total = 0.0
-  for s in @boundaries {
-    if s.left == west and s.right == east { total += s.to.y - s.from.y }
-  }
-
-  (total * 1000.0).round() / 1000.0
-}
-
-// Says whether the boundaries are one line that runs north, with this work on each side.
-fn Report.has_one_line(self, length: F64, west: Work, east: Work) -> Bool {
-  @northing(west, east) == length
-    and @boundaries.all(s => s.left == west and s.right == east and s.from.y < s.to.y)
-}
-
 // Two level pads in feet. The western one ends at x = 100, and the eastern one is in fill.
 fn pads_report(east_start: F64, settings: Settings, west_height: F64 = 97.3) -> Report {
   ground = rectangle((-10.0, 210.0), (-10.0, 110.0), 1, _ => 100.0)
@@ -157,13 +143,13 @@ test "pads may overlap by the seam width that's given, and no more" {
     Quantities { ..nothing_measured, cut: 1000, measured_area: 10_000 },
     Quantities { ..nothing_measured, fill: 1000, fill_needed: 1000, measured_area: 10_001 },
   ]
-  expect report.has_one_line(100.0, :cut, :fill)
+  expect is_one_line(report.boundaries, 100.0, :cut, :fill)
 }
 
 test "a wall is found across a crack of the seam width that's given, and no more" {
   (narrow, wide) = (Settings {}, Settings { seam_width: 0.02 })
   expect pads_report(100.01, narrow).boundaries == []
-  expect pads_report(100.01, wide).has_one_line(100.0, :cut, :fill)
+  expect is_one_line(pads_report(100.01, wide).boundaries, 100.0, :cut, :fill)
   expect pads_report(100.03, wide).boundaries == []
   expect pads_report(100.01, each(narrow, wide)).total == Quantities {
     ..nothing_measured,
@@ -177,17 +163,22 @@ test "a wall is found across a crack of the seam width that's given, and no more
 test "a crack or an overlap of exactly the seam width is a seam" {
   width = each(0.02, 0.1)
   settings = Settings { seam_width: width }
-  expect pads_report(100.0 + each(width, -width), settings).has_one_line(100.0, :cut, :fill)
+  expect is_one_line(
+    pads_report(100.0 + each(width, -width), settings).boundaries,
+    100.0,
+    :cut,
+    :fill,
+  )
   expect pads_report(100.000_001 + width, settings).boundaries == []
   expect pads_report(99.999_999 - width, settings) fails :overlap(_)
 }
 
 test "a wall is one line at a grade tolerance, and ground that's within that is still dug" {
   settings = Settings { seam_width: 0.02, grade_tolerance: 0.1 }
-  expect pads_report(100.01, settings).has_one_line(100.0, :cut, :fill)
+  expect is_one_line(pads_report(100.01, settings).boundaries, 100.0, :cut, :fill)
 
   raised = pads_report(100.01, settings, west_height: 99.9)
-  expect raised.has_one_line(100.0, :on_grade, :fill)
+  expect is_one_line(raised.boundaries, 100.0, :on_grade, :fill)
   expect raised.zones[0].quantities.cut == 37
 }
 
@@ -196,7 +187,8 @@ test "a slope that crosses the design has a line where it passes the tolerance o
   design = one_zone(rectangle((0.0, 40.0), (0.0, 30.0), each(1, 10), _ => 9.5), topsoil_depth: 0.5)
   report = Job(ground, design, Settings { grade_tolerance: 0.1 }).report()
   expect report.total.cut == 600 and report.total.fill == 600 and report.total.topsoil == 600
-  expect report.northing(:cut, :on_grade) == 30.0 and report.northing(:on_grade, :fill) == 30.0
+  expect northing(report.boundaries, :cut, :on_grade) == 30.0
+    and northing(report.boundaries, :on_grade, :fill) == 30.0
   for s in report.boundaries {
     expect s.from.y < s.to.y
     expect (s.from.x, s.to.x, s.left, s.right)
@@ -216,7 +208,7 @@ fn barely_tilted_report(settings: Settings) -> Report {
 
 test "ground that's exactly at the tolerance is on grade, and all of its earth still counts" {
   exact = barely_tilted_report(Settings {})
-  expect exact.has_one_line(100.0, :cut, :fill)
+  expect is_one_line(exact.boundaries, 100.0, :cut, :fill)
   expect exact.boundaries.all(s => s.from.x == 50.0 and s.to.x == 50.0)
   expect exact.total.cut == 25 and exact.total.fill == 25
   expect barely_tilted_report(Settings { grade_tolerance: 0.01 })
@@ -236,11 +228,6 @@ test "neither the seam width nor the tolerance changes any figure in the table" 
     == Report { ..Job(ground, design).report(), boundaries: [] }
 }
 
-// Returns the boundaries that are on the line at this x.
-fn Report.along(self, x: F64) -> Report {
-  Report { ..self, boundaries: @boundaries.filter(s => s.from.x == x and s.to.x == x) }
-}
-
 test "cut and fill run to the subgrade, under the paving and the respread" {
   report = Job(the_slope(each(1, 5)), lot_and_lawn(), Settings { fill_factor: 1.2 }).report()
   zone = Quantities { ..nothing_measured, topsoil: 300, measured_area: 600 }
@@ -248,7 +235,7 @@ test "cut and fill run to the subgrade, under the paving and the respread" {
     Quantities { ..zone, cut: 900, paving: 300 },
     Quantities { ..zone, cut: 6, fill: 486, fill_needed: 583, respread: 120 },
   ]
-  expect report.has_one_line(30.0, :cut, :fill) and report.along(22.0) == report
+  expect is_one_line_at(report.boundaries, 22.0, 30.0, :cut, :fill)
   expect report.earth_haul == exporting(323) and report.topsoil_haul == exporting(480)
 }
 
@@ -273,7 +260,7 @@ test "a change in paving or respread is a boundary, and neither counts on unmeas
     Quantities { ..zone, cut: 135 * halves, paving: 210 * halves },
     Quantities { ..zone, fill: 30 * halves, fill_needed: 30 * halves, respread: 45 * halves },
   ]
-  expect report.has_one_line(north, :cut, east) and report.along(90.0) == report
+  expect is_one_line_at(report.boundaries, 90.0, north, :cut, east)
   expect report.earth_haul == exporting(105 * halves)
   expect report.topsoil_haul == importing(45 * halves)
 }
@@ -436,7 +423,7 @@ test "a pad is lowered to make up for fill that shrinks, as far as the limit all
   Balanced { raise, report } = Job(ground, design, Settings { fill_factor: 1.44 }).balanced([1])
   expect raise == -0.18 and report.earth_haul == importing(2)
   expect (report.total.cut, report.total.fill, report.total.fill_needed) == (713, 497, 715)
-  expect report.has_one_line(30.0, :cut, :fill) and report.along(21.8) == report
+  expect is_one_line_at(report.boundaries, 21.8, 30.0, :cut, :fill)
 
   held = Job(ground, design, Settings { fill_factor: 1.44 }).balanced([1], limit: 0.125)
   total = held.report.total
@@ -454,11 +441,11 @@ test "a zone moves away from one that shares its vertices, and only once if it's
   expect report.zones[1] == before.zones[1] and report.topsoil_haul == before.topsoil_haul
   expect report.zones[0].quantities == Quantities { ..before.zones[0].quantities, cut: 576 }
 
-  (west, wall, east) = (report.along(19.6), report.along(20.0), report.along(22.0))
-  expect west.has_one_line(30.0, :cut, :fill) and east.has_one_line(30.0, :cut, :fill)
-  expect wall.northing(:cut, :fill) == -30.0
-  expect west.boundaries.size + wall.boundaries.size + east.boundaries.size
-    == report.boundaries.size
+  (west, wall, east) =
+    (along(report.boundaries, 19.6), along(report.boundaries, 20.0), along(report.boundaries, 22.0))
+  expect is_one_line(west, 30.0, :cut, :fill) and is_one_line(east, 30.0, :cut, :fill)
+  expect northing(wall, :cut, :fill) == -30.0
+  expect west.size + wall.size + east.size == report.boundaries.size
 }
 
 // Zone 1 covers the ground, and zone 2 is beside it.
@@ -755,7 +742,7 @@ fn strips_report(strips: [(F64, F64, F64, F64)], settings: Settings) -> Report {
 test "a wall whose narrow face overlaps both pads is one line" {
   strips = [(0.0, 10.001, 9.0, 9.0), (10.0, 10.003, 9.0, 11.0), (10.002, 20.0, 11.0, 11.0)]
   report = strips_report(strips, Settings {})
-  expect report.has_one_line(100.0, :cut, :fill)
+  expect is_one_line(report.boundaries, 100.0, :cut, :fill)
   expect report.total.cut == 1000 and report.total.fill == 1000
 }
 
@@ -763,35 +750,30 @@ fn level_strips_report(strips: [(F64, F64, F64)]) -> Report {
   strips_report(strips.map(((west, east, height)) => (west, east, height, height)), widest_seam)
 }
 
-// Returns the work beyond each line that's crossed from west to east, at every meter. Each line has
-// to start from the work where the last one ended, and the first from cut.
-fn Report.walks_east(self) -> List<List<Work>> {
+// Returns the works that are met from west to east, at every meter, starting from cut.
+fn walks_east(report: Report) -> List<List<Work>> {
   List.filled_by(100, meter => {
     y = F64(meter) + 0.3
-    var met = List<Work>()
-    for s in @boundaries.filter(s => (s.from.y < y) != (s.to.y < y)).sorted_by(s => s.from.x) {
-      (before, after) = if s.from.y < s.to.y { (s.left, s.right) } else { (s.right, s.left) }
-      expect before == (met.last() else :cut)
-      met.push(after)
-    }
-
-    met
+    walk = Line { from: Spot { x: -1.0, y }, to: Spot { x: 21.0, y } }
+    works_along(report.boundaries, walk, :cut)
   })
 }
 
 test "a gutter and a curb with cracks beside them don't lose the line between cut and fill" {
   strips = [(0.0, 10.0, 9.0), (10.01, 10.11, 11.0), (10.12, 10.21, 11.0), (10.22, 20.0, 11.0)]
-  expect level_strips_report(strips).has_one_line(100.0, :cut, :fill)
+  expect is_one_line(level_strips_report(strips).boundaries, 100.0, :cut, :fill)
 }
 
 test "two strips that overlap the pads beside them lead from cut to fill" {
   strips = [(0.0, 10.0, 9.0), (9.99, 10.05, 11.0), (10.05, 10.11, 9.0), (10.1, 20.0, 11.0)]
-  for met in level_strips_report(strips).walks_east() {
-    expect met == [:fill] or met == [:fill, :cut, :fill]
+  for met in walks_east(level_strips_report(strips)) {
+    expect met == [:cut, :fill] or met == [:cut, :fill, :cut, :fill]
   }
 }
 
 test "two strips between pads that are both in cut lead back to cut" {
   strips = [(0.0, 10.0, 9.0), (9.99, 10.05, 9.0), (10.05, 10.11, 11.0), (10.1, 20.0, 9.0)]
-  for met in level_strips_report(strips).walks_east() { expect met == [] or met == [:fill, :cut] }
+  for met in walks_east(level_strips_report(strips)) {
+    expect met == [:cut] or met == [:cut, :fill, :cut]
+  }
 }

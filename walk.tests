@@ -2,7 +2,6 @@
 // work at each end.
 
 import random
-import ./boundary { PlanPoint, Segment }
 import ./jobs { Job }
 import ./mesh { Triangle, Vertex }
 import ./model { Spot, plain_depth }
@@ -11,44 +10,8 @@ import ./samples {
   Design, Filing, Ground, Layout, one_zone, patchwork, random_placing, rectangle, rotate, rotated,
   rough_design, rough_ground, square, zoned,
 }
+import ./segments { Crossing, Line, crossings, leftness, line_of, works_along }
 import ./settings { Settings }
-
-data Line { from: Spot, to: Spot }
-data Crossing { line: Line, spot: Spot, before: Work, after: Work }
-
-fn leftness(line: Line, spot: Spot) -> F64 {
-  Line { from, to } = line
-  (to.x - from.x) * (spot.y - from.y) - (to.y - from.y) * (spot.x - from.x)
-}
-
-fn Line.crosses(self, other: Line) -> Bool {
-  leftness(self, other.from) * leftness(self, other.to) < 0.0
-    and leftness(other, @from) * leftness(other, @to) < 0.0
-}
-
-fn Line.at(self, along: F64) -> Spot {
-  Spot { x: @from.x + along * (@to.x - @from.x), y: @from.y + along * (@to.y - @from.y) }
-}
-
-fn Line.bearing(self) -> F64 { (@to.y - @from.y).atan2(@to.x - @from.x) }
-
-// Says whether a spot is within the width of a seam.
-fn Line.passes(self, spot: Spot, seam_width: F64) -> Bool {
-  (dx, dy) = (@to.x - @from.x, @to.y - @from.y)
-  along = ((spot.x - @from.x) * dx + (spot.y - @from.y) * dy) / (dx * dx + dy * dy)
-  nearest = @at(along.clamp(0.0, 1.0))
-  (nearest.x - spot.x).hypot(nearest.y - spot.y) <= seam_width
-}
-
-// Says whether either line passes an end of the other.
-fn Line.grazes(self, other: Line, seam_width: F64) -> Bool {
-  [other.from, other.to].any(end => @passes(end, seam_width))
-    or [@from, @to].any(end => other.passes(end, seam_width))
-}
-
-fn line_of(s: Segment) -> Line {
-  Line { from: Spot { x: s.from.x, y: s.from.y }, to: Spot { x: s.to.x, y: s.to.y } }
-}
 
 fn Ground.edges(self) -> List<Line> {
   spots = @vertices.map(v => Spot { x: v.x, y: v.y })
@@ -86,21 +49,6 @@ fn plain_work(ground: Ground, design: Design, settings: Settings, spot: Spot) ->
   if excess < 0.0 { :on_grade } else if depth > 0.0 { :cut } else { :fill }
 }
 
-// Returns the segments that a straight walk crosses, in order.
-fn crossings(segments: [Segment], walk: Line) -> List<Crossing> {
-  var met = List<(F64, Crossing)>()
-  for s in segments {
-    if not line_of(s).crosses(walk) { continue }
-
-    (start, end) = (leftness(line_of(s), walk.from), leftness(line_of(s), walk.to))
-    (before, after) = if start > 0.0 { (s.left, s.right) } else { (s.right, s.left) }
-    along = start / (start - end)
-    met.push((along, Crossing { line: line_of(s), spot: walk.at(along), before, after }))
-  }
-
-  met.sorted_by(((along, _)) => along).map(((_, crossing)) => crossing)
-}
-
 test "someone who walks over a rough site can tell the work from the boundaries they cross" (
   seed: u32,
 ) {
@@ -125,14 +73,10 @@ test "someone who walks over a rough site can tell the work from the boundaries 
   })
 
   for i in 1..spots.size {
-    var work = plain_work(ground, design, settings, spots[i - 1]) else continue
+    start = plain_work(ground, design, settings, spots[i - 1]) else continue
     destination = plain_work(ground, design, settings, spots[i]) else continue
-    for crossing in crossings(segments, Line { from: spots[i - 1], to: spots[i] }) {
-      expect crossing.before == work
-      work = crossing.after
-    }
-
-    expect work == destination
+    walk = Line { from: spots[i - 1], to: spots[i] }
+    expect works_along(segments, walk, start).last() == destination
   }
 }
 
@@ -153,10 +97,10 @@ fn make_holes(edit ground: Ground) -> List<Line> {
 }
 
 // Says whether both give the same change of work, along lines that are all but parallel.
-fn Crossing.is_like(self, other: Crossing) -> Bool {
-  @before == other.before
-    and @after == other.after
-    and (@line.bearing() - other.line.bearing()).cos() > 0.999_9
+fn are_alike(a: Crossing, b: Crossing) -> Bool {
+  a.before == b.before
+    and a.after == b.after
+    and (a.line.bearing() - b.line.bearing()).cos() > 0.999_9
 }
 
 // Groups the crossings that are within a seam of each other, since their order means nothing.
@@ -244,7 +188,7 @@ test "someone who walks over the seams of a surveyed site, between its holes, ca
       possible = work_beyond(bunch, possible)
 
       // Two boundaries may only be alike if there really are slivers of other work between them.
-      has_twins = bunch.any(crossing => bunch.count(other => other.is_like(crossing)) > 1)
+      has_twins = bunch.any(crossing => bunch.count(other => are_alike(other, crossing)) > 1)
       expect not has_twins or are_slivers_real(ground, design, settings.grade_tolerance, bunch)
     }
 
@@ -330,13 +274,7 @@ fn expect_walks_lead(
     // A line of boundaries may jump by the width of a seam, and a walk could slip through there.
     if segments.any(s => line_of(s).grazes(walk, settings.seam_width)) { continue }
 
-    var work = works.0
-    for crossing in crossings(segments, walk) {
-      expect crossing.before == work
-      work = crossing.after
-    }
-
-    expect work == works.1
+    expect works_along(segments, walk, works.0).last() == works.1
   }
 }
 
