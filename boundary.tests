@@ -161,7 +161,7 @@ test "a wall is given once, however near a seam of the survey it runs" {
 }
 
 // A level part that runs from y = 0 to y = 10, between two eastings that are in grid steps.
-fn strip(west: Int, east: Int, depth: Int) -> Part {
+fn level_part(west: Int, east: Int, depth: Int) -> Part {
   var piece = Polygon()
   for (x, y) in [(west, 0), (east, 0), (east, 10), (west, 10)] {
     piece.push(Corner { point: Point { x, y: y * steps_per_unit }, depth })
@@ -210,9 +210,9 @@ test "only the work on the two sides of an overlap counts, in whatever order pat
 test "a sliver of fill has a boundary on both sides, if it's wider than a seam or isn't beside one" {
   (width, crack) = each((500, 0), (2001, 1000))
   found = northings([
-    strip(-5_000_000, 0, 100),
-    strip(0, width, -100),
-    strip(width + crack, 5_000_000, 100),
+    level_part(-5_000_000, 0, 100),
+    level_part(0, width, -100),
+    level_part(width + crack, 5_000_000, 100),
   ])
 
   expect found == [-10.0, 10.0]

@@ -4,8 +4,8 @@ import ./mesh { Place, TrianglePair }
 import ./model { Spot }
 import ./parts { Work }
 import ./samples {
-  Design, Ground, lone_triangle, lot_and_lawn, one_zone, patchwork, phased, random_placing,
-  rectangle, rotate, rough_design, square, the_slope, zoned,
+  Design, Ground, level_strips, lone_triangle, lot_and_lawn, one_zone, patchwork, phased,
+  random_placing, rectangle, rotate, rough_design, scribble, square, strip, the_slope, zoned,
 }
 import ./segments { Line, along, is_one_line, is_one_line_at, northing, works_along }
 
@@ -368,23 +368,6 @@ test "the largest design can be dug from the highest ground, under the deepest l
   expect total.paving == 1_000_000_000_000_000_000 and total.respread == total.paving
 }
 
-// A few triangles among a few vertices, which are often in line, a step apart or at the limits.
-fn scribble(edit rng: random.Rng, far: F64) -> Ground {
-  lengths = [0.0, 0.000_001, -0.000_003, 0.001, 0.002, 1.0, 1.000_001, -2.5, far, -far]
-  heights = [0.0, 0.000_005, 0.000_006, -0.000_006, 0.001, 1.0, 100_000.0, -100_000.0]
-  vertices = List.filled_by(6, _ => Vertex {
-    x: lengths[rng.below(lengths.size)],
-    y: lengths[rng.below(lengths.size)],
-    z: heights[rng.below(heights.size)],
-  })
-
-  triangles = List.filled_by(1 + rng.below(3), _ => {
-    Triangle { a: u32(rng.below(6)), b: u32(rng.below(6)), c: u32(rng.below(6)) }
-  })
-
-  Ground { vertices, triangles }
-}
-
 test "a scribbled site is measured or refused, and never stops the call" (seed: u32) {
   var rng = random.new(seed), measured = 0
   is_default = each(true, false)
@@ -686,68 +669,48 @@ test "the spare unit goes to the phase with the largest fraction, and then to it
   expect report.phase_cuts() == [31, 21] and report.zone_cuts() == [11, 10, 10, 11, 10]
 }
 
-// Level rectangles that share no vertices. Each has its two eastings and its two northings.
-fn tiles(height: F64, sides: [((F64, F64), (F64, F64))]) -> Ground {
-  var ground = Ground {}
-  for (x, y) in sides { ground = ground.and_patch(rectangle(x, y, 1, _ => height)) }
-  ground
-}
-
-const all_the_way = (0.0, 100.0)
 const widest_seam = Settings { seam_width: 0.1 }
 
 // Two tiles overlap by 0.1, and 48 away a corner of 2 by 2 is missing.
 fn lacking_a_corner(height: F64) -> Ground {
-  tiles(height, [
-    ((0.0, 50.1), all_the_way),
-    ((50.0, 98.0), all_the_way),
-    ((98.0, 100.0), (2.0, 100.0)),
-  ])
+  level_strips([(0.0, 50.1, height), (50.0, 98.0, height)])
+    .and_patch(rectangle((98.0, 100.0), (2.0, 100.0), 1, _ => height))
 }
 
 test "an overlap in the survey doesn't hide a hole in it, however the pad is drawn" {
   pad = each(
-    tiles(10.0, [(all_the_way, all_the_way)]),
-    tiles(10.0, [((0.0, 60.0), all_the_way), ((60.0, 100.0), all_the_way)]),
+    level_strips([(0.0, 100.0, 10.0)]),
+    level_strips([(0.0, 60.0, 10.0), (60.0, 100.0, 10.0)]),
   )
   expect Job(lacking_a_corner(11.0), one_zone(pad), widest_seam).report_either_way().total
     == Quantities { ..earthwork(10_006, 0, 9996), unmeasured_area: 4 }
 }
 
 test "an overlap in the survey doesn't hide a crack in it" {
-  ground = tiles(11.0, [(0.0, 30.1), (30.0, 60.0), (60.1, 100.0)].map(x => (x, all_the_way)))
-  pad = one_zone(tiles(10.0, [(all_the_way, all_the_way)]))
+  ground = level_strips([(0.0, 30.1, 11.0), (30.0, 60.0, 11.0), (60.1, 100.0, 11.0)])
+  pad = one_zone(level_strips([(0.0, 100.0, 10.0)]))
   expect Job(ground, pad, widest_seam).report_either_way().total
     == Quantities { ..earthwork(10_000, 0, 9990), unmeasured_area: 10 }
 }
 
 test "an overlap in the design doesn't hide a hole in it, and still counts twice" {
-  ground = tiles(11.0, [(all_the_way, all_the_way)])
+  ground = level_strips([(0.0, 100.0, 11.0)])
   report = Job(ground, one_zone(lacking_a_corner(10.0)), widest_seam).report_either_way()
   expect report.existing_only_area == 4 and report.total == earthwork(10_006, 0, 10_006)
 }
 
-// Strips that run from y = 0 to 100, over level ground at 10. Each has its two eastings, and its
-// heights there.
-fn strips_report(strips: [(F64, F64, F64, F64)], settings: Settings) -> Report {
-  var design = Ground {}
-  for (west, east, from, to) in strips {
-    strip = rectangle((west, east), all_the_way, 1, x => if x == west { from } else { to })
-    design = design.and_patch(strip)
-  }
-
-  Job(tiles(10.0, [((0.0, 20.0), all_the_way)]), one_zone(design), settings).report_either_way()
+// Measures a design over level ground at 10, which runs from (0, 0) to (20, 100).
+fn over_level_ground(design: Ground, settings: Settings = widest_seam) -> Report {
+  Job(level_strips([(0.0, 20.0, 10.0)]), one_zone(design), settings).report_either_way()
 }
 
 test "a wall whose narrow face overlaps both pads is one line" {
-  strips = [(0.0, 10.001, 9.0, 9.0), (10.0, 10.003, 9.0, 11.0), (10.002, 20.0, 11.0, 11.0)]
-  report = strips_report(strips, Settings {})
+  wall = strip((0.0, 10.001), (9.0, 9.0))
+    .and_patch(strip((10.0, 10.003), (9.0, 11.0)))
+    .and_patch(strip((10.002, 20.0), (11.0, 11.0)))
+  report = over_level_ground(wall, Settings {})
   expect is_one_line(report.boundaries, 100.0, :cut, :fill)
   expect report.total.cut == 1000 and report.total.fill == 1000
-}
-
-fn level_strips_report(strips: [(F64, F64, F64)]) -> Report {
-  strips_report(strips.map(((west, east, height)) => (west, east, height, height)), widest_seam)
 }
 
 // Returns the works that are met from west to east, at every meter, starting from cut.
@@ -761,19 +724,19 @@ fn walks_east(report: Report) -> List<List<Work>> {
 
 test "a gutter and a curb with cracks beside them don't lose the line between cut and fill" {
   strips = [(0.0, 10.0, 9.0), (10.01, 10.11, 11.0), (10.12, 10.21, 11.0), (10.22, 20.0, 11.0)]
-  expect is_one_line(level_strips_report(strips).boundaries, 100.0, :cut, :fill)
+  expect is_one_line(over_level_ground(level_strips(strips)).boundaries, 100.0, :cut, :fill)
 }
 
 test "two strips that overlap the pads beside them lead from cut to fill" {
   strips = [(0.0, 10.0, 9.0), (9.99, 10.05, 11.0), (10.05, 10.11, 9.0), (10.1, 20.0, 11.0)]
-  for met in walks_east(level_strips_report(strips)) {
+  for met in walks_east(over_level_ground(level_strips(strips))) {
     expect met == [:cut, :fill] or met == [:cut, :fill, :cut, :fill]
   }
 }
 
 test "two strips between pads that are both in cut lead back to cut" {
   strips = [(0.0, 10.0, 9.0), (9.99, 10.05, 9.0), (10.05, 10.11, 11.0), (10.1, 20.0, 9.0)]
-  for met in walks_east(level_strips_report(strips)) {
+  for met in walks_east(over_level_ground(level_strips(strips))) {
     expect met == [:cut] or met == [:cut, :fill, :cut]
   }
 }

@@ -141,6 +141,51 @@ pub fn Ground.and_patch(take self, patch: Ground) -> Ground {
   Ground { vertices: @vertices + patch.vertices, triangles: @triangles + triangles }
 }
 
+// A strip between two eastings, with its heights there. It runs from y = 0 to 100, in equal
+// lengths.
+pub fn strip(x: (F64, F64), heights: (F64, F64), lengths: Int = 1) -> Ground {
+  var ground = Ground {}
+  for i in 0..lengths {
+    y = (100.0 * F64(i) / F64(lengths), 100.0 * F64(i + 1) / F64(lengths))
+    ground =
+      ground.and_patch(rectangle(x, y, 1, east => if east == x.0 { heights.0 } else { heights.1 }))
+  }
+
+  ground
+}
+
+// Level strips that share no vertices. Each has its two eastings and its height.
+pub fn level_strips(strips: [(F64, F64, F64)]) -> Ground {
+  var ground = Ground {}
+  for (west, east, height) in strips {
+    ground = ground.and_patch(strip((west, east), (height, height)))
+  }
+
+  ground
+}
+
+// Vertices that are often in line, a step apart or at the limits. None is farther out than `far`.
+pub fn odd_vertices(edit rng: random.Rng, count: Int, far: F64) -> List<Vertex> {
+  specks = [0.0, 0.000_001, 0.000_003, -0.000_003, -0.000_007]
+  lengths = specks[..] + [0.001, 0.002, 1.0, 1.000_001, -2.5, far, -far]
+  heights = [0.0, 0.000_005, 0.000_006, -0.000_006, 0.001, 1.0, 100_000.0, -100_000.0]
+  List.filled_by(count, _ => Vertex {
+    x: lengths[rng.below(lengths.size)],
+    y: lengths[rng.below(lengths.size)],
+    z: heights[rng.below(heights.size)],
+  })
+}
+
+// A few triangles among six odd vertices.
+pub fn scribble(edit rng: random.Rng, far: F64) -> Ground {
+  vertices = odd_vertices(edit rng, 6, far)
+  triangles = List.filled_by(1 + rng.below(3), _ => {
+    Triangle { a: u32(rng.below(6)), b: u32(rng.below(6)), c: u32(rng.below(6)) }
+  })
+
+  Ground { vertices, triangles }
+}
+
 pub fn rough_design(edit rng: random.Rng, layout: Layout, hole_odds: Int) -> Design {
   ground = rough_ground(edit rng, layout, hole_odds)
   zoned(edit rng, ground)

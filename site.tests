@@ -2,8 +2,8 @@ import random
 import ./jobs { Job, draw_job }
 import ./model { plain_measures }
 import ./samples {
-  Design, Filing, Ground, Placing, lone_triangle, loose_tiles, one_zone, patchwork, random_placing,
-  rotate, rough_ground, square, zoned,
+  Design, Filing, Ground, Placing, lone_triangle, loose_tiles, odd_vertices, one_zone, patchwork,
+  random_placing, rotate, rough_ground, square, zoned,
 }
 import ./tally { volume_unit }
 
@@ -142,23 +142,12 @@ test "a hairline that only one mesh covers is unmeasured" {
   expect Job(needle, Design {}).takeoff().existing_only_area == area_unit
 }
 
-fn odd_triangle(edit rng: random.Rng, far: F64) -> Ground {
-  lengths = [0.0, 0.000_001, 0.000_003, -0.000_007, 0.001, 1.0, -2.5, far, -far]
-  heights = [0.0, 0.000_006, -0.000_006, 1.0, 100_000.0, -100_000.0]
-  vertices = List.filled_by(3, _ => Vertex {
-    x: lengths[rng.below(lengths.size)],
-    y: lengths[rng.below(lengths.size)],
-    z: heights[rng.below(heights.size)],
-  })
-
-  Ground { vertices, triangles: [Triangle { a: 0, b: 1, c: 2 }] }
-}
-
 test "specks, needles and giants lose no more ground than a hairline" (seed: u32) {
   var rng = random.new(seed)
+  triangles: List<Triangle> = [Triangle { a: 0, b: 1, c: 2 }]
   for _ in 0..50 {
-    ground = odd_triangle(edit rng, 100_000_000.0)
-    design = odd_triangle(edit rng, 1_000_000.0)
+    ground = Ground { vertices: odd_vertices(edit rng, 3, 100_000_000.0), triangles }
+    design = Ground { vertices: odd_vertices(edit rng, 3, 1_000_000.0), triangles }
     tally = Job(ground, one_zone(design)).takeoff().tallies[0]
 
     [a, b, c] = design.vertices else panic("it's a triangle")

@@ -7,8 +7,8 @@ import ./mesh { Triangle, Vertex }
 import ./model { Spot, plain_depth }
 import ./parts { Work }
 import ./samples {
-  Design, Filing, Ground, Layout, one_zone, patchwork, random_placing, rectangle, rotate, rotated,
-  rough_design, rough_ground, square, zoned,
+  Design, Filing, Ground, Layout, one_zone, patchwork, random_placing, rotate, rotated,
+  rough_design, rough_ground, square, strip, zoned,
 }
 import ./segments { Crossing, Line, crossings, leftness, line_of, works_along }
 import ./settings { Settings }
@@ -194,19 +194,6 @@ test "someone who walks over the seams of a surveyed site, between its holes, ca
 
     expect possible.has(destination)
   }
-}
-
-// A strip between two eastings, with its heights there. It runs from y = 0 to 100, in equal
-// lengths.
-fn strip(x: (F64, F64), heights: (F64, F64), lengths: Int) -> Ground {
-  var ground = Ground {}
-  for i in 0..lengths {
-    y = (100.0 * F64(i) / F64(lengths), 100.0 * F64(i + 1) / F64(lengths))
-    ground =
-      ground.and_patch(rectangle(x, y, 1, east => if east == x.0 { heights.0 } else { heights.1 }))
-  }
-
-  ground
 }
 
 // Turns a site, and rounds its plan to a step.
