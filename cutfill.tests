@@ -1,27 +1,14 @@
 import random
+import ./figures { earthwork, exporting, importing, nothing_measured }
 import ./jobs { Job }
 import ./mesh { Place, TrianglePair }
 import ./model { Spot }
 import ./parts { Work }
 import ./samples {
-  Design, Ground, level_strips, lone_triangle, lot_and_lawn, one_zone, patchwork, phased,
-  random_placing, rectangle, rotate, rough_design, scribble, square, strip, the_slope, zoned,
+  Design, Ground, level_strips, lone_triangle, lot_and_lawn, one_zone, patchwork, random_placing,
+  rectangle, rough_design, scribble, square, strip, the_slope, zoned,
 }
-import ./segments { Line, along, is_one_line, is_one_line_at, northing, works_along }
-
-const nothing_measured = Quantities {
-  cut: 0,
-  fill: 0,
-  topsoil: 0,
-  measured_area: 0,
-  unmeasured_area: 0,
-  paving: 0,
-  respread: 0,
-  fill_needed: 0,
-}
-
-fn importing(imported: Int) -> Haul { Haul { imported, exported: 0 } }
-fn exporting(exported: Int) -> Haul { Haul { imported: 0, exported } }
+import ./segments { Line, is_one_line, is_one_line_at, northing, works_along }
 
 test "a level pad on a slope has equal cut and fill, however the meshes are divided or placed" {
   (x, y) = each((0.0, 0.0), (32_612_345.678, -5_432_109.876))
@@ -392,281 +379,6 @@ test "a scribbled site is measured or refused, and never stops the call" (seed: 
   }
 
   expect measured > 30
-}
-
-fn level_over_slope(height: F64, cells: Int = 1) -> Design {
-  one_zone(rectangle((0.0, 40.0), (0.0, 30.0), cells, _ => height), topsoil_depth: 0.5)
-}
-
-test "a pad is lowered to make up for fill that shrinks, as far as the limit allows" {
-  (ground, design) = (the_slope(each(1, 4)), level_over_slope(9.5, each(1, 5)))
-  even = Job(ground, design).balanced([1])
-  expect even.raise == 0.0 and even.report.total.cut == 600 and even.report.total.fill == 600
-
-  Balanced { raise, report } = Job(ground, design, Settings { fill_factor: 1.44 }).balanced([1])
-  expect raise == -0.18 and report.earth_haul == importing(2)
-  expect (report.total.cut, report.total.fill, report.total.fill_needed) == (713, 497, 715)
-  expect is_one_line_at(report.boundaries, 21.8, 30.0, :cut, :fill)
-
-  held = Job(ground, design, Settings { fill_factor: 1.44 }).balanced([1], limit: 0.125)
-  total = held.report.total
-  expect held.raise == -0.12 and held.report.earth_haul == importing(89)
-  expect (total.cut, total.fill, total.fill_needed) == (674, 530, 763)
-}
-
-test "a zone moves away from one that shares its vertices, and only once if it's named twice" {
-  zones: List<Int> = if each(true, false) { [1] } else { [1, 1] }
-  Balanced { raise, report } =
-    Job(the_slope(), lot_and_lawn(), Settings { fill_factor: 1.2 }).balanced(zones)
-  expect raise == 0.54 and report.earth_haul == importing(1)
-
-  before = Job(the_slope(), lot_and_lawn(), Settings { fill_factor: 1.2 }).report()
-  expect report.zones[1] == before.zones[1] and report.topsoil_haul == before.topsoil_haul
-  expect report.zones[0].quantities == Quantities { ..before.zones[0].quantities, cut: 576 }
-
-  (west, wall, east) =
-    (along(report.boundaries, 19.6), along(report.boundaries, 20.0), along(report.boundaries, 22.0))
-  expect is_one_line(west, 30.0, :cut, :fill) and is_one_line(east, 30.0, :cut, :fill)
-  expect northing(wall, :cut, :fill) == -30.0
-  expect west.size + wall.size + east.size == report.boundaries.size
-}
-
-// Zone 1 covers the ground, and zone 2 is beside it.
-fn on_and_off(height: F64) -> (Ground, Design) {
-  design = one_zone(square(0.0, 0.0, 100.0, 1, (_, _) => height))
-    .and_zone(2, square(100.0, 0.0, 100.0, 3, (_, _) => height))
-  (square(0.0, 0.0, 100.0, 1, (_, _) => 100.0), design)
-}
-
-test "a tie goes to the raise that's nearest 0, and a millionth breaks it" {
-  (height, raise, haul) = each(
-    (100.015, -0.01, importing(50)),
-    (99.985, 0.01, exporting(50)),
-    (100.005, 0.0, importing(50)),
-    (99.995, 0.0, exporting(50)),
-    (100.015_001, -0.02, exporting(50)),
-    (99.984_999, 0.02, importing(50)),
-  )
-  (ground, design) = on_and_off(height)
-  found = Job(ground, design).balanced([1])
-  expect found.raise == raise and found.report.earth_haul == haul
-}
-
-test "a tie on a slope goes the same way however the meshes are divided" {
-  (height, raise) = each((9.505, 0.0), (9.495, 0.0), (9.625, -0.12), (9.125, 0.37))
-  design = level_over_slope(height, each(1, 3, 7, 11))
-  expect Job(the_slope(each(1, 2, 6, 9)), design).balanced([1]).raise == raise
-}
-
-test "nothing moves if no zone is named, or none with measured ground, or the limit is 0" {
-  (ground, design) = on_and_off(100.015)
-  unmoved = Balanced { raise: 0.0, report: Job(ground, design).report() }
-  expect unmoved.report.earth_haul == importing(150)
-  expect Job(ground, design).balanced([2]) == unmoved
-    and Job(ground, design).balanced([]) == unmoved
-  expect Job(ground, design).balanced([1], limit: 0.0) == unmoved
-}
-
-test "a zone that only touches the ground stays put after the site is turned" {
-  var (ground, design) = on_and_off(100.015)
-  angle = F64(each(1..30)) / 5.0
-  rotate(edit ground.vertices, angle)
-  rotate(edit design.vertices, angle)
-  expect Job(ground, design).balanced([2]).raise == 0.0
-}
-
-test "a zone that grazes the ground by more than a hairline goes to the limit" {
-  ground = square(0.0, 0.0, 100.0, 1, (_, _) => 100.0)
-  design = one_zone(rectangle((0.0, 99.999), (0.0, 100.0), 1, _ => 100.015))
-    .and_zone(2, square(99.999, 0.0, 100.0, 1, (_, _) => 100.015))
-  found = Job(ground, design).balanced([2])
-  expect found.raise == -2.0 and found.report.earth_haul == importing(150)
-}
-
-test "balancing refuses a bad limit, factor, zone or depth, and names it" {
-  (ground, design) = (the_slope(), lot_and_lawn())
-  expect Job(ground, design, Settings { fill_factor: each(0.5, 2.0) })
-    .balanced([1], limit: each(0.0, 100.0)) succeeds
-  expect Job(ground, design).balanced([1, 9]) fails :unknown_zone(9)
-
-  (limit, fill_factor, depth) =
-    each((-0.01, 0.49, -0.01), (100.01, 2.01, 100_001.0), (F64.nan(), F64.nan(), F64.nan()))
-  expect Job(ground, design).balanced([1], limit) fails :bad_limit
-  expect Job(ground, design, Settings { fill_factor }).balanced([1]) fails :bad_fill_factor
-
-  place = Place { surface: :design, index: 2 }
-  expect Job(ground, design.layered(2, paving: depth)).balanced([1]) fails :bad_paving_depth(place)
-  expect Job(ground, design.layered(2, respread: depth)).balanced([1]) fails :bad_respread_depth(
-    place
-  )
-}
-
-test "a design is checked as it's given, and may be raised past the largest elevation" {
-  ground = square(0.0, 0.0, 10.0, 1, (_, _) => 100_000.0)
-  found = Job(ground, one_zone(ground).layered(1, paving: 150.0)).balanced([1], limit: 100.0)
-  expect found.raise == 100.0 and found.report.earth_haul == exporting(5000)
-}
-
-test "a scribbled site is balanced or refused, and never stops the call" (seed: u32) {
-  var rng = random.new(seed), moved = 0
-  for _ in 0..100 {
-    ground = scribble(edit rng, [1000.0, 100_000_000.0][rng.below(2)])
-    design = one_zone(
-      scribble(edit rng, [1000.0, 1_500_000.0][rng.below(2)]),
-      [0.0, 100_000.0][rng.below(2)],
-    ).layered(1, paving: [0.0, 100_000.0][rng.below(2)])
-    (limit, factor) = ([0.01, 100.0][rng.below(2)], [0.5, 2.0][rng.below(2)])
-    raise = Job(ground, design, Settings { fill_factor: factor })
-        .balanced([1], limit).raise catch problem {
-      expect problem is :overlap(_)
-      continue
-    }
-
-    expect raise.abs() <= limit
-    if raise != 0.0 { moved += 1 }
-  }
-
-  expect moved > 0
-}
-
-// Level ground at 10, which runs from x = 0 to `east` and is 10 wide.
-fn level_ground(east: F64 = 40.0) -> Ground { rectangle((0.0, east), (0.0, 10.0), 1, _ => 10.0) }
-
-// Zones 1, 2, 3 and so on, which are each 10 by 10 and run from west to east.
-fn pads_at(heights: [F64], topsoil_depth: F64 = 0.0) -> Design {
-  var design = Design {}
-  for at, height in heights {
-    pad = square(10.0 * F64(at), 0.0, 10.0, 1, (_, _) => height)
-    design = design.and_zone(at + 1, pad, topsoil_depth)
-  }
-
-  design
-}
-
-fn four_pads(topsoil_depth: F64 = 0.0) -> Design { pads_at([9.0, 12.0, 7.0, 10.5], topsoil_depth) }
-
-fn four_pads_in(phases: [(Int, Int)], units: Units = :meters) -> Report {
-  Job(level_ground(), four_pads(), Settings { phases: phased(phases) }, units).report()
-}
-
-const west_and_east = [(1, 1), (2, 1), (3, 2), (4, 2)]
-
-fn earthwork(cut: Int, fill: Int, measured_area: Int) -> Quantities {
-  Quantities { ..nothing_measured, cut, fill, fill_needed: fill, measured_area }
-}
-
-fn Report.phase_lines(self) -> List<(Int, Quantities)> {
-  @phases.map(row => (row.phase, row.quantities))
-}
-
-test "each phase has a row, whatever the list's order, and a zone that's listed twice counts once" {
-  report = four_pads_in(west_and_east)
-  expect report.phase_lines() == [(1, earthwork(100, 200, 200)), (2, earthwork(300, 50, 200))]
-  expect report.earth_haul == exporting(150)
-  expect four_pads_in(west_and_east.reversed()) == report
-  expect four_pads_in([(1, 1), (3, 2), (2, 1), (3, 2), (4, 2)]) == report
-}
-
-test "phases have every column and are in order, with a zone that isn't listed in phase 0" {
-  design = four_pads(topsoil_depth: 0.2).layered(1, paving: 0.5).layered(4, respread: 0.1)
-  settings = Settings { fill_factor: 1.2, phases: phased([(1, 7), (4, 7), (3, -2)]) }
-  report = Job(level_ground(), design, settings).report()
-  both = Quantities { ..earthwork(130, 60, 200), fill_needed: 72, topsoil: 40 }
-  expect report.phase_lines() == [
-    (-2, Quantities { ..earthwork(280, 0, 100), topsoil: 20 }),
-    (0, Quantities { ..earthwork(0, 220, 100), fill_needed: 264, topsoil: 20 }),
-    (7, Quantities { ..both, paving: 50, respread: 10 }),
-  ]
-  expect report.earth_haul == exporting(74) and report.topsoil_haul == exporting(70)
-}
-
-test "a phase's ground may be unmeasured, in part or in whole" {
-  settings = Settings { phases: phased([(1, 1), (2, 1), (3, 1), (4, 2)]) }
-  expect Job(level_ground(east: 25.0), four_pads(), settings).report().phase_lines() == [
-    (1, Quantities { ..earthwork(250, 200, 250), unmeasured_area: 50 }),
-    (2, Quantities { ..nothing_measured, unmeasured_area: 100 }),
-  ]
-}
-
-test "phases in feet are in cubic yards" {
-  report = four_pads_in(west_and_east, :feet)
-  expect report.phase_lines() == [(1, earthwork(4, 7, 200)), (2, earthwork(11, 2, 200))]
-  expect report.earth_haul == exporting(6)
-}
-
-test "a balanced site's phases are those of the raised design" {
-  Balanced { raise, report } =
-    Job(level_ground(), four_pads(), Settings { phases: phased(west_and_east) }).balanced([3, 4])
-  expect raise == 0.75 and Job(level_ground(), four_pads()).balanced([3, 4]).raise == 0.75
-  expect report.phase_lines() == [(1, earthwork(100, 200, 200)), (2, earthwork(225, 125, 200))]
-  expect report.earth_haul == exporting(0) and report.topsoil_haul == exporting(0)
-}
-
-test "an empty list gives no phases, and one phase is the whole site" {
-  expect four_pads_in([]).phases == []
-  site = earthwork(400, 250, 400)
-  expect four_pads_in([(1, 5), (2, 5), (3, 5), (4, 5)]).phase_lines() == [(5, site)]
-  expect four_pads_in([(1, 0)]).phase_lines() == [(0, site)]
-}
-
-test "measuring and balancing refuse a zone that's in two phases, or that isn't there" {
-  (twice, unknown) = ([(2, 1), (2, 2)], [(9, 1)])
-  expect four_pads_in(twice) fails :zone_in_two_phases(2)
-  expect four_pads_in(unknown) fails :unknown_zone(9)
-  expect Job(level_ground(), four_pads(), Settings { phases: phased(twice) })
-    .balanced([3, 4]) fails :zone_in_two_phases(2)
-  expect Job(level_ground(), four_pads(), Settings { phases: phased(unknown) })
-    .balanced([3, 4]) fails :unknown_zone(9)
-}
-
-test "two phases with the same earth have the same row, where their zones alone would round apart" {
-  // Each of the 24 zones has half a unit of cut.
-  (ground, design) = (level_ground(east: 240.0), pads_at(List.filled(24, 9.995)))
-  expect Job(ground, design).report().zones[..12].all(row => row.quantities.cut == 1)
-
-  settings = Settings { phases: phased(List.filled_by(12, at => (at + 1, 1))) }
-  report = Job(ground, design, settings).report()
-  expect report.phase_lines() == [(0, earthwork(6, 0, 1200)), (1, earthwork(6, 0, 1200))]
-  expect report.zones.filter(row => row.quantities.cut == 1).map(row => row.zone)
-    == [1, 2, 3, 4, 5, 6, 13, 14, 15, 16, 17, 18]
-}
-
-fn Report.phase_cuts(self) -> List<Int> { @phases.map(row => row.quantities.cut) }
-fn Report.zone_cuts(self) -> List<Int> { @zones.map(row => row.quantities.cut) }
-
-test "phases whose cut is whole show just that, though their zones each end in a half" {
-  ground = rectangle((0.0, 40.0), (0.0, 10.0), 1, x => 10.0 + 3.0 * x / 40.0)
-  settings = Settings { phases: phased(west_and_east) }
-  expect Job(ground, pads_at([9.0; 4]), settings).report_either_way().phase_cuts() == [350, 650]
-}
-
-// Zones 1 and 2 have 62.5 and 87.5 of cut, and are in phase 1. Zones 3 and 4 have under a unit.
-fn halves_and_scraps(third: F64, fourth: F64, last_phase: Int) -> Report {
-  ground = rectangle((0.0, 40.0), (0.0, 10.0), 1, x => 10.0 + x / 10.0)
-  design = one_zone(rectangle((0.0, 5.0), (0.0, 10.0), 1, _ => 9.0))
-    .and_zone(2, rectangle((5.0, 10.0), (0.0, 10.0), 1, _ => 9.0))
-    .and_zone(3, rectangle((10.0, 12.0), (0.0, 1.0), 1, _ => third))
-    .and_zone(4, rectangle((12.0, 14.0), (0.0, 1.0), 1, _ => fourth))
-  Job(ground, design, Settings { phases: phased([(1, 1), (2, 1), (3, 2), (4, last_phase)]) })
-    .report_either_way()
-}
-
-test "a phase whose cut is whole takes no unit from another" {
-  expect halves_and_scraps(10.9, 11.1, last_phase: 2).phase_cuts() == [150, 1]
-}
-
-test "a phase whose cut is whole gives no unit to another" {
-  report = halves_and_scraps(10.8, 11.0, last_phase: 3)
-  expect report.phase_cuts()[0] == 150 and report.total.cut == 151
-}
-
-test "the spare unit goes to the phase with the largest fraction, and then to its zone's" {
-  (ground, design) = (level_ground(east: 50.0), pads_at([9.8965, 9.8967, 9.8969, 9.894, 9.8959]))
-  expect Job(ground, design).report().zone_cuts() == [10, 10, 10, 11, 11]
-
-  settings = Settings { phases: phased([(1, 1), (2, 1), (3, 1), (4, 2), (5, 2)]) }
-  report = Job(ground, design, settings).report_either_way()
-  expect report.phase_cuts() == [31, 21] and report.zone_cuts() == [11, 10, 10, 11, 10]
 }
 
 const widest_seam = Settings { seam_width: 0.1 }

@@ -1,8 +1,9 @@
 import random
-import ./cutfill { Report }
+import ./cutfill { Balanced, Report }
+import ./figures { earthwork, exporting, nothing_measured }
 import ./jobs { Job, draw_job }
 import ./model { Measures, plain_measures }
-import ./samples { Design, phased, rectangle }
+import ./samples { Design, Ground, one_zone, phased, rectangle, square }
 import ./settings { Settings }
 import ./tally { Units }
 
@@ -31,6 +32,142 @@ test "of several bad zones, the lowest is named" {
   expect read_either_way([(9, 1), (8, 1)]) fails :unknown_zone(8)
   expect read_either_way([(9, 1), (6, 1), (6, 2)]) fails :zone_in_two_phases(6)
   expect read_either_way([(6, 1), (6, 2), (5, 1), (5, 2)]) fails :unknown_zone(5)
+}
+
+// Level ground at 10, which runs from x = 0 to `east` and is 10 wide.
+fn level_ground(east: F64 = 40.0) -> Ground { rectangle((0.0, east), (0.0, 10.0), 1, _ => 10.0) }
+
+// Zones 1, 2, 3 and so on, which are each 10 by 10 and run from west to east.
+fn pads_at(heights: [F64], topsoil_depth: F64 = 0.0) -> Design {
+  var design = Design {}
+  for at, height in heights {
+    pad = square(10.0 * F64(at), 0.0, 10.0, 1, (_, _) => height)
+    design = design.and_zone(at + 1, pad, topsoil_depth)
+  }
+
+  design
+}
+
+fn four_pads(topsoil_depth: F64 = 0.0) -> Design { pads_at([9.0, 12.0, 7.0, 10.5], topsoil_depth) }
+
+fn four_pads_in(phases: [(Int, Int)], units: Units = :meters) -> Report {
+  Job(level_ground(), four_pads(), Settings { phases: phased(phases) }, units).report()
+}
+
+const west_and_east = [(1, 1), (2, 1), (3, 2), (4, 2)]
+
+fn Report.phase_lines(self) -> List<(Int, Quantities)> {
+  @phases.map(row => (row.phase, row.quantities))
+}
+
+test "each phase has a row, whatever the list's order, and a zone that's listed twice counts once" {
+  report = four_pads_in(west_and_east)
+  expect report.phase_lines() == [(1, earthwork(100, 200, 200)), (2, earthwork(300, 50, 200))]
+  expect report.earth_haul == exporting(150)
+  expect four_pads_in(west_and_east.reversed()) == report
+  expect four_pads_in([(1, 1), (3, 2), (2, 1), (3, 2), (4, 2)]) == report
+}
+
+test "phases have every column and are in order, with a zone that isn't listed in phase 0" {
+  design = four_pads(topsoil_depth: 0.2).layered(1, paving: 0.5).layered(4, respread: 0.1)
+  settings = Settings { fill_factor: 1.2, phases: phased([(1, 7), (4, 7), (3, -2)]) }
+  report = Job(level_ground(), design, settings).report()
+  both = Quantities { ..earthwork(130, 60, 200), fill_needed: 72, topsoil: 40 }
+  expect report.phase_lines() == [
+    (-2, Quantities { ..earthwork(280, 0, 100), topsoil: 20 }),
+    (0, Quantities { ..earthwork(0, 220, 100), fill_needed: 264, topsoil: 20 }),
+    (7, Quantities { ..both, paving: 50, respread: 10 }),
+  ]
+  expect report.earth_haul == exporting(74) and report.topsoil_haul == exporting(70)
+}
+
+test "a phase's ground may be unmeasured, in part or in whole" {
+  settings = Settings { phases: phased([(1, 1), (2, 1), (3, 1), (4, 2)]) }
+  expect Job(level_ground(east: 25.0), four_pads(), settings).report().phase_lines() == [
+    (1, Quantities { ..earthwork(250, 200, 250), unmeasured_area: 50 }),
+    (2, Quantities { ..nothing_measured, unmeasured_area: 100 }),
+  ]
+}
+
+test "phases in feet are in cubic yards" {
+  report = four_pads_in(west_and_east, :feet)
+  expect report.phase_lines() == [(1, earthwork(4, 7, 200)), (2, earthwork(11, 2, 200))]
+  expect report.earth_haul == exporting(6)
+}
+
+test "an empty list gives no phases, and one phase is the whole site" {
+  expect four_pads_in([]).phases == []
+  site = earthwork(400, 250, 400)
+  expect four_pads_in([(1, 5), (2, 5), (3, 5), (4, 5)]).phase_lines() == [(5, site)]
+  expect four_pads_in([(1, 0)]).phase_lines() == [(0, site)]
+}
+
+test "a balanced site's phases are those of the raised design" {
+  Balanced { raise, report } =
+    Job(level_ground(), four_pads(), Settings { phases: phased(west_and_east) }).balanced([3, 4])
+  expect raise == 0.75 and Job(level_ground(), four_pads()).balanced([3, 4]).raise == 0.75
+  expect report.phase_lines() == [(1, earthwork(100, 200, 200)), (2, earthwork(225, 125, 200))]
+  expect report.earth_haul == exporting(0) and report.topsoil_haul == exporting(0)
+}
+
+test "measuring and balancing refuse a zone that's in two phases, or that isn't there" {
+  (twice, unknown) = ([(2, 1), (2, 2)], [(9, 1)])
+  expect four_pads_in(twice) fails :zone_in_two_phases(2)
+  expect four_pads_in(unknown) fails :unknown_zone(9)
+  expect Job(level_ground(), four_pads(), Settings { phases: phased(twice) })
+    .balanced([3, 4]) fails :zone_in_two_phases(2)
+  expect Job(level_ground(), four_pads(), Settings { phases: phased(unknown) })
+    .balanced([3, 4]) fails :unknown_zone(9)
+}
+
+test "two phases with the same earth have the same row, where their zones alone would round apart" {
+  // Each of the 24 zones has half a unit of cut.
+  (ground, design) = (level_ground(east: 240.0), pads_at(List.filled(24, 9.995)))
+  expect Job(ground, design).report().zones[..12].all(row => row.quantities.cut == 1)
+
+  settings = Settings { phases: phased(List.filled_by(12, at => (at + 1, 1))) }
+  report = Job(ground, design, settings).report()
+  expect report.phase_lines() == [(0, earthwork(6, 0, 1200)), (1, earthwork(6, 0, 1200))]
+  expect report.zones.filter(row => row.quantities.cut == 1).map(row => row.zone)
+    == [1, 2, 3, 4, 5, 6, 13, 14, 15, 16, 17, 18]
+}
+
+fn Report.phase_cuts(self) -> List<Int> { @phases.map(row => row.quantities.cut) }
+fn Report.zone_cuts(self) -> List<Int> { @zones.map(row => row.quantities.cut) }
+
+test "phases whose cut is whole show just that, though their zones each end in a half" {
+  ground = rectangle((0.0, 40.0), (0.0, 10.0), 1, x => 10.0 + 3.0 * x / 40.0)
+  settings = Settings { phases: phased(west_and_east) }
+  expect Job(ground, pads_at([9.0; 4]), settings).report_either_way().phase_cuts() == [350, 650]
+}
+
+// Zones 1 and 2 have 62.5 and 87.5 of cut, and are in phase 1. Zones 3 and 4 have under a unit.
+fn halves_and_scraps(third: F64, fourth: F64, last_phase: Int) -> Report {
+  ground = rectangle((0.0, 40.0), (0.0, 10.0), 1, x => 10.0 + x / 10.0)
+  design = one_zone(rectangle((0.0, 5.0), (0.0, 10.0), 1, _ => 9.0))
+    .and_zone(2, rectangle((5.0, 10.0), (0.0, 10.0), 1, _ => 9.0))
+    .and_zone(3, rectangle((10.0, 12.0), (0.0, 1.0), 1, _ => third))
+    .and_zone(4, rectangle((12.0, 14.0), (0.0, 1.0), 1, _ => fourth))
+  Job(ground, design, Settings { phases: phased([(1, 1), (2, 1), (3, 2), (4, last_phase)]) })
+    .report_either_way()
+}
+
+test "a phase whose cut is whole takes no unit from another" {
+  expect halves_and_scraps(10.9, 11.1, last_phase: 2).phase_cuts() == [150, 1]
+}
+
+test "a phase whose cut is whole gives no unit to another" {
+  report = halves_and_scraps(10.8, 11.0, last_phase: 3)
+  expect report.phase_cuts()[0] == 150 and report.total.cut == 151
+}
+
+test "the spare unit goes to the phase with the largest fraction, and then to its zone's" {
+  (ground, design) = (level_ground(east: 50.0), pads_at([9.8965, 9.8967, 9.8969, 9.894, 9.8959]))
+  expect Job(ground, design).report().zone_cuts() == [10, 10, 10, 11, 11]
+
+  settings = Settings { phases: phased([(1, 1), (2, 1), (3, 1), (4, 2), (5, 2)]) }
+  report = Job(ground, design, settings).report_either_way()
+  expect report.phase_cuts() == [31, 21] and report.zone_cuts() == [11, 10, 10, 11, 10]
 }
 
 // A rough site of up to 40 small zones. The first is in a phase, and so are most of the others.
