@@ -1,14 +1,15 @@
+// The table of quantities, the hauls, the settings and the refusals, through the library's exports.
+
 import random
 import ./figures { earthwork, exporting, importing, nothing_measured }
 import ./jobs { Job }
 import ./mesh { Place, TrianglePair }
-import ./model { Spot }
 import ./parts { Work }
 import ./samples {
-  Design, Ground, level_strips, lone_triangle, lot_and_lawn, one_zone, patchwork, random_placing,
-  rectangle, rough_design, scribble, square, strip, the_slope, zoned,
+  Design, Ground, lone_triangle, lot_and_lawn, one_zone, patchwork, random_placing, rectangle,
+  rough_design, scribble, square, the_slope, zoned,
 }
-import ./segments { Line, is_one_line, is_one_line_at, northing, works_along }
+import ./segments { is_one_line_at }
 
 test "a level pad on a slope has equal cut and fill, however the meshes are divided or placed" {
   (x, y) = each((0.0, 0.0), (32_612_345.678, -5_432_109.876))
@@ -86,133 +87,6 @@ test "zones are listed in order, and add up where rounding each alone would lose
   expect report.zones.map(row => (row.zone, row.quantities.cut))
     == [(-2, 2), (7, 1), (9, 0), (30, 1)]
   expect report.total.cut == 4
-}
-
-test "a diagonal crack that's wider than a seam has no boundary across it" {
-  ground = square(-10.0, -10.0, 120.0, 1, (_, _) => 1.0)
-  north = lone_triangle([(0.0, 0.0, 0.0), (80.0, 60.0, 0.0), (0.0, 60.0, 0.0)])
-  south = lone_triangle([(0.005, 0.0, 2.0), (80.005, 0.0, 2.0), (80.005, 60.0, 2.0)])
-  report = Job(ground, one_zone(north.and_patch(south))).report()
-  expect report.total.cut == 2400 and report.total.fill == 2400
-  expect report.boundaries == []
-}
-
-test "a sliver is measured once, and refused if it's listed twice" {
-  ground = rectangle((0.0, 1000.0), (0.0, 10.0), 1, _ => 1.0)
-  sliver = lone_triangle([(0.0, 5.0, 0.0), (1000.0, 5.0, 0.0), (1000.0, 5.0019, 0.0)])
-  expect Job(ground, one_zone(sliver)).report().total
-    == Quantities { ..nothing_measured, cut: 1, measured_area: 1 }
-
-  // The second is the same, runs the other way round, or names its own copies of the vertices.
-  var twice = sliver.and_patch(sliver)
-  twice.triangles[1] = each(sliver.triangles[0], Triangle { a: 2, b: 1, c: 0 }, twice.triangles[1])
-  expect Job(ground, one_zone(twice)).report() fails :overlap(TrianglePair {
-    surface: :design,
-    first: 0,
-    second: 1,
-  })
-}
-
-// Two level pads in feet. The western one ends at x = 100, and the eastern one is in fill.
-fn pads_report(east_start: F64, settings: Settings, west_height: F64 = 97.3) -> Report {
-  ground = rectangle((-10.0, 210.0), (-10.0, 110.0), 1, _ => 100.0)
-  design = one_zone(rectangle((0.0, 100.0), (0.0, 100.0), 1, _ => west_height))
-    .and_zone(2, rectangle((east_start, 200.0), (0.0, 100.0), 1, _ => 102.7))
-  Job(ground, design, settings, :feet).report()
-}
-
-test "pads may overlap by the seam width that's given, and no more" {
-  expect pads_report(99.99, Settings {}) fails :overlap(_)
-  expect pads_report(99.97, Settings { seam_width: 0.02 }) fails :overlap(_)
-
-  report = pads_report(99.99, Settings { seam_width: 0.02 })
-  expect report.zones.map(row => row.quantities) == [
-    Quantities { ..nothing_measured, cut: 1000, measured_area: 10_000 },
-    Quantities { ..nothing_measured, fill: 1000, fill_needed: 1000, measured_area: 10_001 },
-  ]
-  expect is_one_line(report.boundaries, 100.0, :cut, :fill)
-}
-
-test "a wall is found across a crack of the seam width that's given, and no more" {
-  (narrow, wide) = (Settings {}, Settings { seam_width: 0.02 })
-  expect pads_report(100.01, narrow).boundaries == []
-  expect is_one_line(pads_report(100.01, wide).boundaries, 100.0, :cut, :fill)
-  expect pads_report(100.03, wide).boundaries == []
-  expect pads_report(100.01, each(narrow, wide)).total == Quantities {
-    ..nothing_measured,
-    cut: 1000,
-    fill: 1000,
-    fill_needed: 1000,
-    measured_area: 19_999,
-  }
-}
-
-test "a crack or an overlap of exactly the seam width is a seam" {
-  width = each(0.02, 0.1)
-  settings = Settings { seam_width: width }
-  expect is_one_line(
-    pads_report(100.0 + each(width, -width), settings).boundaries,
-    100.0,
-    :cut,
-    :fill,
-  )
-  expect pads_report(100.000_001 + width, settings).boundaries == []
-  expect pads_report(99.999_999 - width, settings) fails :overlap(_)
-}
-
-test "a wall is one line at a grade tolerance, and ground that's within that is still dug" {
-  settings = Settings { seam_width: 0.02, grade_tolerance: 0.1 }
-  expect is_one_line(pads_report(100.01, settings).boundaries, 100.0, :cut, :fill)
-
-  raised = pads_report(100.01, settings, west_height: 99.9)
-  expect is_one_line(raised.boundaries, 100.0, :on_grade, :fill)
-  expect raised.zones[0].quantities.cut == 37
-}
-
-test "a slope that crosses the design has a line where it passes the tolerance on each side" {
-  ground = rectangle((0.0, 40.0), (0.0, 30.0), each(1, 10), x => 12.0 - x / 10.0)
-  design = one_zone(rectangle((0.0, 40.0), (0.0, 30.0), each(1, 10), _ => 9.5), topsoil_depth: 0.5)
-  report = Job(ground, design, Settings { grade_tolerance: 0.1 }).report()
-  expect report.total.cut == 600 and report.total.fill == 600 and report.total.topsoil == 600
-  expect northing(report.boundaries, :cut, :on_grade) == 30.0
-    and northing(report.boundaries, :on_grade, :fill) == 30.0
-  for s in report.boundaries {
-    expect s.from.y < s.to.y
-    expect (s.from.x, s.to.x, s.left, s.right)
-      == if s.left is :cut {
-        (19.0, 19.0, Work.cut, Work.on_grade)
-      } else {
-        (21.0, 21.0, Work.on_grade, Work.fill)
-      }
-  }
-}
-
-// The design rises from 0.01 below the ground in the west to 0.01 above it in the east.
-fn barely_tilted_report(settings: Settings) -> Report {
-  ground = square(0.0, 0.0, 100.0, 1, (_, _) => 100.0)
-  Job(ground, one_zone(square(0.0, 0.0, 100.0, 1, (x, _) => 99.99 + x / 5000.0)), settings).report()
-}
-
-test "ground that's exactly at the tolerance is on grade, and all of its earth still counts" {
-  exact = barely_tilted_report(Settings {})
-  expect is_one_line(exact.boundaries, 100.0, :cut, :fill)
-  expect exact.boundaries.all(s => s.from.x == 50.0 and s.to.x == 50.0)
-  expect exact.total.cut == 25 and exact.total.fill == 25
-  expect barely_tilted_report(Settings { grade_tolerance: 0.01 })
-    == Report { ..exact, boundaries: [] }
-}
-
-test "neither the seam width nor the tolerance changes any figure in the table" (seed: u32) {
-  var rng = random.new(seed)
-  var ground = patchwork(edit rng), proposed = patchwork(edit rng)
-  placing = random_placing(edit rng)
-  placing.survey(edit ground.vertices)
-  placing.survey(edit proposed.vertices)
-  design = zoned(edit rng, proposed)
-
-  settings = Settings { seam_width: 0.1 - 0.09 * rng.float(), grade_tolerance: rng.float() }
-  expect Report { ..Job(ground, design, settings).report(), boundaries: [] }
-    == Report { ..Job(ground, design).report(), boundaries: [] }
 }
 
 test "cut and fill run to the subgrade, under the paving and the respread" {
@@ -312,16 +186,31 @@ test "the fill factor changes no other column, and no boundary" (seed: u32) {
   expect plain.zones.all(row => row.quantities.fill_needed == row.quantities.fill)
 }
 
+test "neither the seam width nor the tolerance changes any figure in the table" (seed: u32) {
+  var rng = random.new(seed)
+  var ground = patchwork(edit rng), proposed = patchwork(edit rng)
+  placing = random_placing(edit rng)
+  placing.survey(edit ground.vertices)
+  placing.survey(edit proposed.vertices)
+  design = zoned(edit rng, proposed)
+
+  settings = Settings { seam_width: 0.1 - 0.09 * rng.float(), grade_tolerance: rng.float() }
+  expect Report { ..Job(ground, design, settings).report(), boundaries: [] }
+    == Report { ..Job(ground, design).report(), boundaries: [] }
+}
+
 test "a setting that's out of range or not a number is refused by name" {
-  expect barely_tilted_report(Settings { seam_width: each(0.002, 0.1) }) succeeds
-  expect barely_tilted_report(Settings { grade_tolerance: each(0.0, 1.0) }) succeeds
-  expect barely_tilted_report(Settings { fill_factor: each(0.5, 2.0) }) succeeds
+  ground = square(0.0, 0.0, 100.0, 1, (_, _) => 100.0)
+  design = one_zone(square(0.0, 0.0, 100.0, 1, (x, _) => 99.99 + x / 5000.0))
+  expect Job(ground, design, Settings { seam_width: each(0.002, 0.1) }).report() succeeds
+  expect Job(ground, design, Settings { grade_tolerance: each(0.0, 1.0) }).report() succeeds
+  expect Job(ground, design, Settings { fill_factor: each(0.5, 2.0) }).report() succeeds
 
   (seam_width, grade_tolerance, fill_factor) =
     each((0.0019, -0.01, 0.49), (0.11, 1.01, 2.01), (F64.nan(), F64.nan(), F64.nan()))
-  expect barely_tilted_report(Settings { seam_width }) fails :bad_seam_width
-  expect barely_tilted_report(Settings { grade_tolerance }) fails :bad_grade_tolerance
-  expect barely_tilted_report(Settings { fill_factor }) fails :bad_fill_factor
+  expect Job(ground, design, Settings { seam_width }).report() fails :bad_seam_width
+  expect Job(ground, design, Settings { grade_tolerance }).report() fails :bad_grade_tolerance
+  expect Job(ground, design, Settings { fill_factor }).report() fails :bad_fill_factor
 }
 
 test "a problem names the mesh that has it" {
@@ -329,6 +218,22 @@ test "a problem names the mesh that has it" {
   bad = square(0.0, 0.0, 1.0, 1, (x, y) => if x + y == 2.0 { F64.nan() } else { 0.0 })
   expect Job(bad, one_zone(good)).report() fails :bad_vertex(Place { surface: :existing, index: 3 })
   expect Job(good, one_zone(bad)).report() fails :bad_vertex(Place { surface: :design, index: 3 })
+}
+
+test "a sliver is measured once, and refused if it's listed twice" {
+  ground = rectangle((0.0, 1000.0), (0.0, 10.0), 1, _ => 1.0)
+  sliver = lone_triangle([(0.0, 5.0, 0.0), (1000.0, 5.0, 0.0), (1000.0, 5.0019, 0.0)])
+  expect Job(ground, one_zone(sliver)).report().total
+    == Quantities { ..nothing_measured, cut: 1, measured_area: 1 }
+
+  // The second is the same, runs the other way round, or names its own copies of the vertices.
+  var twice = sliver.and_patch(sliver)
+  twice.triangles[1] = each(sliver.triangles[0], Triangle { a: 2, b: 1, c: 0 }, twice.triangles[1])
+  expect Job(ground, one_zone(twice)).report() fails :overlap(TrianglePair {
+    surface: :design,
+    first: 0,
+    second: 1,
+  })
 }
 
 test "the largest design can be filled from the lowest ground, and a larger one is refused" {
@@ -379,76 +284,4 @@ test "a scribbled site is measured or refused, and never stops the call" (seed: 
   }
 
   expect measured > 30
-}
-
-const widest_seam = Settings { seam_width: 0.1 }
-
-// Two tiles overlap by 0.1, and 48 away a corner of 2 by 2 is missing.
-fn lacking_a_corner(height: F64) -> Ground {
-  level_strips([(0.0, 50.1, height), (50.0, 98.0, height)])
-    .and_patch(rectangle((98.0, 100.0), (2.0, 100.0), 1, _ => height))
-}
-
-test "an overlap in the survey doesn't hide a hole in it, however the pad is drawn" {
-  pad = each(
-    level_strips([(0.0, 100.0, 10.0)]),
-    level_strips([(0.0, 60.0, 10.0), (60.0, 100.0, 10.0)]),
-  )
-  expect Job(lacking_a_corner(11.0), one_zone(pad), widest_seam).report_either_way().total
-    == Quantities { ..earthwork(10_006, 0, 9996), unmeasured_area: 4 }
-}
-
-test "an overlap in the survey doesn't hide a crack in it" {
-  ground = level_strips([(0.0, 30.1, 11.0), (30.0, 60.0, 11.0), (60.1, 100.0, 11.0)])
-  pad = one_zone(level_strips([(0.0, 100.0, 10.0)]))
-  expect Job(ground, pad, widest_seam).report_either_way().total
-    == Quantities { ..earthwork(10_000, 0, 9990), unmeasured_area: 10 }
-}
-
-test "an overlap in the design doesn't hide a hole in it, and still counts twice" {
-  ground = level_strips([(0.0, 100.0, 11.0)])
-  report = Job(ground, one_zone(lacking_a_corner(10.0)), widest_seam).report_either_way()
-  expect report.existing_only_area == 4 and report.total == earthwork(10_006, 0, 10_006)
-}
-
-// Measures a design over level ground at 10, which runs from (0, 0) to (20, 100).
-fn over_level_ground(design: Ground, settings: Settings = widest_seam) -> Report {
-  Job(level_strips([(0.0, 20.0, 10.0)]), one_zone(design), settings).report_either_way()
-}
-
-test "a wall whose narrow face overlaps both pads is one line" {
-  wall = strip((0.0, 10.001), (9.0, 9.0))
-    .and_patch(strip((10.0, 10.003), (9.0, 11.0)))
-    .and_patch(strip((10.002, 20.0), (11.0, 11.0)))
-  report = over_level_ground(wall, Settings {})
-  expect is_one_line(report.boundaries, 100.0, :cut, :fill)
-  expect report.total.cut == 1000 and report.total.fill == 1000
-}
-
-// Returns the works that are met from west to east, at every meter, starting from cut.
-fn walks_east(report: Report) -> List<List<Work>> {
-  List.filled_by(100, meter => {
-    y = F64(meter) + 0.3
-    walk = Line { from: Spot { x: -1.0, y }, to: Spot { x: 21.0, y } }
-    works_along(report.boundaries, walk, :cut)
-  })
-}
-
-test "a gutter and a curb with cracks beside them don't lose the line between cut and fill" {
-  strips = [(0.0, 10.0, 9.0), (10.01, 10.11, 11.0), (10.12, 10.21, 11.0), (10.22, 20.0, 11.0)]
-  expect is_one_line(over_level_ground(level_strips(strips)).boundaries, 100.0, :cut, :fill)
-}
-
-test "two strips that overlap the pads beside them lead from cut to fill" {
-  strips = [(0.0, 10.0, 9.0), (9.99, 10.05, 11.0), (10.05, 10.11, 9.0), (10.1, 20.0, 11.0)]
-  for met in walks_east(over_level_ground(level_strips(strips))) {
-    expect met == [:cut, :fill] or met == [:cut, :fill, :cut, :fill]
-  }
-}
-
-test "two strips between pads that are both in cut lead back to cut" {
-  strips = [(0.0, 10.0, 9.0), (9.99, 10.05, 9.0), (10.05, 10.11, 11.0), (10.1, 20.0, 9.0)]
-  for met in walks_east(over_level_ground(level_strips(strips))) {
-    expect met == [:cut] or met == [:cut, :fill, :cut]
-  }
 }

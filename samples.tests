@@ -3,6 +3,7 @@
 import random
 import ./mesh { DesignTriangle, Triangle, Vertex }
 import ./phases { ZonePhase }
+import ./settings { Settings }
 
 pub data Ground { vertices: List<Vertex> = [], triangles: List<Triangle> = [] }
 pub data Design { vertices: List<Vertex> = [], triangles: List<DesignTriangle> = [] }
@@ -239,6 +240,8 @@ pub fn lot_and_lawn() -> Design {
 
   design.layered(1, paving: 0.5).layered(2, respread: 0.2)
 }
+
+pub const widest_seam = Settings { seam_width: 0.1 }
 
 // Each pair is a zone and its phase.
 pub fn phased(pairs: [(Int, Int)]) -> List<ZonePhase> {

@@ -4,27 +4,27 @@ import ./boundary { PlanPoint, Segment }
 import ./model { Spot }
 import ./parts { Work }
 
-pub data Line { from: Spot, to: Spot }
-pub data Crossing { line: Line, spot: Spot, before: Work, after: Work }
+pub data PlanLine { from: Spot, to: Spot }
+pub data Crossing { line: PlanLine, spot: Spot, before: Work, after: Work }
 
-pub fn leftness(line: Line, spot: Spot) -> F64 {
-  Line { from, to } = line
+pub fn leftness(line: PlanLine, spot: Spot) -> F64 {
+  PlanLine { from, to } = line
   (to.x - from.x) * (spot.y - from.y) - (to.y - from.y) * (spot.x - from.x)
 }
 
-pub fn Line.crosses(self, other: Line) -> Bool {
+pub fn PlanLine.crosses(self, other: PlanLine) -> Bool {
   leftness(self, other.from) * leftness(self, other.to) < 0.0
     and leftness(other, @from) * leftness(other, @to) < 0.0
 }
 
-pub fn Line.at(self, fraction: F64) -> Spot {
+pub fn PlanLine.at(self, fraction: F64) -> Spot {
   Spot { x: @from.x + fraction * (@to.x - @from.x), y: @from.y + fraction * (@to.y - @from.y) }
 }
 
-pub fn Line.bearing(self) -> F64 { (@to.y - @from.y).atan2(@to.x - @from.x) }
+pub fn PlanLine.bearing(self) -> F64 { (@to.y - @from.y).atan2(@to.x - @from.x) }
 
 // Says whether a spot is within the width of a seam.
-pub fn Line.passes(self, spot: Spot, seam_width: F64) -> Bool {
+pub fn PlanLine.passes(self, spot: Spot, seam_width: F64) -> Bool {
   (dx, dy) = (@to.x - @from.x, @to.y - @from.y)
   fraction = ((spot.x - @from.x) * dx + (spot.y - @from.y) * dy) / (dx * dx + dy * dy)
   nearest = @at(fraction.clamp(0.0, 1.0))
@@ -32,17 +32,17 @@ pub fn Line.passes(self, spot: Spot, seam_width: F64) -> Bool {
 }
 
 // Says whether either line passes an end of the other.
-pub fn Line.grazes(self, other: Line, seam_width: F64) -> Bool {
+pub fn PlanLine.grazes(self, other: PlanLine, seam_width: F64) -> Bool {
   [other.from, other.to].any(end => @passes(end, seam_width))
     or [@from, @to].any(end => other.passes(end, seam_width))
 }
 
-pub fn line_of(s: Segment) -> Line {
-  Line { from: Spot { x: s.from.x, y: s.from.y }, to: Spot { x: s.to.x, y: s.to.y } }
+pub fn line_of(s: Segment) -> PlanLine {
+  PlanLine { from: Spot { x: s.from.x, y: s.from.y }, to: Spot { x: s.to.x, y: s.to.y } }
 }
 
 // Returns the segments that a straight walk crosses, in order.
-pub fn crossings(segments: [Segment], walk: Line) -> List<Crossing> {
+pub fn crossings(segments: [Segment], walk: PlanLine) -> List<Crossing> {
   var met = List<(F64, Crossing)>()
   for s in segments {
     if not line_of(s).crosses(walk) { continue }
@@ -58,7 +58,7 @@ pub fn crossings(segments: [Segment], walk: Line) -> List<Crossing> {
 
 // Returns the work that a walk starts in, and the work beyond each segment that it crosses. Each
 // segment has to start from the work where the last one ended.
-pub fn works_along(segments: [Segment], walk: Line, start: Work) -> List<Work> {
+pub fn works_along(segments: [Segment], walk: PlanLine, start: Work) -> List<Work> {
   var works: List<Work> = [start]
   for crossing in crossings(segments, walk) {
     expect works.last() == crossing.before

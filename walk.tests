@@ -10,15 +10,15 @@ import ./samples {
   Design, Filing, Ground, Layout, one_zone, patchwork, random_placing, rotate, rotated,
   rough_design, rough_ground, square, strip, zoned,
 }
-import ./segments { Crossing, Line, crossings, leftness, line_of, works_along }
+import ./segments { Crossing, PlanLine, crossings, leftness, line_of, works_along }
 import ./settings { Settings }
 
-fn Ground.edges(self) -> List<Line> {
+fn Ground.edges(self) -> List<PlanLine> {
   spots = @vertices.map(v => Spot { x: v.x, y: v.y })
-  var edges = List<Line>()
+  var edges = List<PlanLine>()
   for Triangle { a, b, c } in @triangles {
     for (from, to) in [(a, b), (b, c), (c, a)] {
-      edges.push(Line { from: spots[from], to: spots[to] })
+      edges.push(PlanLine { from: spots[from], to: spots[to] })
     }
   }
 
@@ -26,7 +26,7 @@ fn Ground.edges(self) -> List<Line> {
 }
 
 // Returns the edges that no two triangles share, which are on a seam or on the outline.
-fn Ground.unshared_edges(self) -> List<Line> {
+fn Ground.unshared_edges(self) -> List<PlanLine> {
   var counts = Map<(u32, u32), Int>()
   for Triangle { a, b, c } in @triangles {
     for (from, to) in [(a, b), (b, c), (c, a)] { counts.increment((min(from, to), max(from, to))) }
@@ -34,7 +34,7 @@ fn Ground.unshared_edges(self) -> List<Line> {
 
   spots = @vertices.map(v => Spot { x: v.x, y: v.y })
   counts.filter_map(((from, to), count) => if count == 1 {
-    Line { from: spots[from], to: spots[to] }
+    PlanLine { from: spots[from], to: spots[to] }
   } else {
     none
   })
@@ -75,7 +75,7 @@ test "someone who walks over a rough site can tell the work from the boundaries 
   for i in 1..spots.size {
     start = plain_work(ground, design, settings, spots[i - 1]) else continue
     destination = plain_work(ground, design, settings, spots[i]) else continue
-    walk = Line { from: spots[i - 1], to: spots[i] }
+    walk = PlanLine { from: spots[i - 1], to: spots[i] }
     expect works_along(segments, walk, start).last() == destination
   }
 }
@@ -91,7 +91,7 @@ fn draw(edit rng: random.Rng, survey: Survey) -> Ground {
 }
 
 // Takes out a tenth of the triangles, which are in no order, and returns their edges.
-fn make_holes(edit ground: Ground) -> List<Line> {
+fn make_holes(edit ground: Ground) -> List<PlanLine> {
   triangles = ground.triangles.split_off(ground.triangles.size - ground.triangles.size / 10)
   Ground { vertices: ground.vertices, triangles }.edges()
 }
@@ -129,7 +129,7 @@ fn work_beyond(bunch: [Crossing], possible: [Work]) -> List<Work> {
 // Says whether the plain version agrees with the work between each crossing and the next.
 fn are_slivers_real(ground: Ground, design: Design, tolerance: F64, bunch: [Crossing]) -> Bool {
   for i in 1..bunch.size {
-    middle = Line { from: bunch[i - 1].spot, to: bunch[i].spot }.at(0.5)
+    middle = PlanLine { from: bunch[i - 1].spot, to: bunch[i].spot }.at(0.5)
     depth = plain_depth(ground, design, middle) else return false
     agrees = match bunch[i].before {
       :cut => depth > tolerance
@@ -162,7 +162,7 @@ test "someone who walks over the seams of a surveyed site, between its holes, ca
     (x, y) = (4.5 + 5.0 * rng.float(), 4.5 + 5.0 * rng.float())
     from = placing.locate(x, y)
     to = placing.locate(x + 4.0 * rng.float() - 2.0, y + 4.0 * rng.float() - 2.0)
-    walk = Line { from: Spot { x: from.0, y: from.1 }, to: Spot { x: to.0, y: to.1 } }
+    walk = PlanLine { from: Spot { x: from.0, y: from.1 }, to: Spot { x: to.0, y: to.1 } }
     if rims.any(rim => rim.crosses(walk)) { continue }
 
     // A line of boundaries may jump by the width of a seam, and a walk could slip through there.
@@ -205,7 +205,7 @@ fn turn_and_round(edit vertices: [Vertex], angle: F64, step: F64) {
 }
 
 // Returns the stretches of a walk that a mesh leaves bare, as fractions of its length.
-fn Ground.gaps(self, walk: Line) -> List<(F64, F64)> {
+fn Ground.gaps(self, walk: PlanLine) -> List<(F64, F64)> {
   var covered = List<(F64, F64)>()
   for sides in @edges().chunks(3) {
     met = sides.filter(side => side.crosses(walk)).map(side => {
@@ -231,7 +231,7 @@ fn Ground.gaps(self, walk: Line) -> List<(F64, F64)> {
 
 // Says whether a walk crosses a crack that's too wide for a seam, or may be. Cracks in the two
 // meshes that are side by side make one.
-fn meets_wide_crack(meshes: [Ground], walk: Line, seam_width: F64) -> Bool {
+fn meets_wide_crack(meshes: [Ground], walk: PlanLine, seam_width: F64) -> Bool {
   length = (walk.to.x - walk.from.x).hypot(walk.to.y - walk.from.y)
   var start = 0.0, end = 0.0
   for (from, to) in meshes.flat_map(mesh => mesh.gaps(walk)).sorted_by(((from, _)) => from) {
@@ -255,7 +255,7 @@ fn expect_walks_lead(
   for i in 0..20 {
     y = 1.234 + 5.1 * F64(i)
     (from, to) = (rotated(-5.0, y, angle), rotated(5.0, y, angle))
-    walk = Line { from: Spot { x: from.0, y: from.1 }, to: Spot { x: to.0, y: to.1 } }
+    walk = PlanLine { from: Spot { x: from.0, y: from.1 }, to: Spot { x: to.0, y: to.1 } }
     if meets_wide_crack([ground, proposed], walk, settings.seam_width) { continue }
 
     // A line of boundaries may jump by the width of a seam, and a walk could slip through there.
