@@ -3,13 +3,13 @@
 
 import random
 import ./cutfill { Balanced }
-import ./figures { exporting, importing }
+import ./figures { earthwork, exporting, importing }
 import ./jobs { Job, draw_job }
 import ./mesh { DesignTriangle, Place, Vertex }
 import ./model { plain_measures }
 import ./samples {
-  Design, Ground, lot_and_lawn, one_zone, random_placing, rectangle, rotate, scribble, square,
-  the_slope,
+  Design, Ground, level_strips, lot_and_lawn, one_zone, phased, random_placing, rectangle, rotate,
+  scribble, square, strip, the_slope, widest_seam,
 }
 import ./segments { along, is_one_line, is_one_line_at, northing }
 import ./settings { Settings }
@@ -103,6 +103,30 @@ test "a zone that grazes the ground by more than a hairline goes to the limit" {
     .and_zone(2, square(99.999, 0.0, 100.0, 1, (_, _) => 100.015))
   found = Job(ground, design).balanced([2])
   expect found.raise == -2.0 and found.report.earth_haul == importing(150)
+}
+
+test "an overlap in the survey counts twice toward the raise" {
+  (first_ends, raise, volume) = each((5.1, 0.05, 5050), (5.0, 0.0, 5000))
+  ground = level_strips([(0.0, first_ends, 10.0), (5.0, 20.0, 10.0)])
+  design = one_zone(strip((0.0, 10.0), (5.0, 5.0))).and_zone(2, strip((10.0, 20.0), (15.0, 15.0)))
+  found = Job(ground, design, widest_seam).balanced([2], limit: 2.0)
+  expect found.raise == raise and found.report.earth_haul == exporting(0)
+  expect found.report.zones.map(row => row.quantities)
+    == [earthwork(volume, 0, 1000), earthwork(0, volume, 1000)]
+}
+
+test "a site in feet is balanced with a fill factor, a grade tolerance and a phase at once" {
+  ground = rectangle((0.0, 180.0), (0.0, 90.0), 1, _ => 100.0)
+  design = one_zone(square(0.0, 0.0, 90.0, 1, (_, _) => 99.0))
+    .and_zone(2, square(90.0, 0.0, 90.0, 1, (_, _) => 103.0))
+  settings = Settings { fill_factor: 1.25, grade_tolerance: 0.9, phases: phased([(2, 4)]) }
+  Balanced { raise, report } = Job(ground, design, settings, :feet).balanced([2], limit: 5.0)
+  expect raise == -2.2 and report.earth_haul == exporting(0)
+  expect report.phases.map(row => (row.phase, row.quantities)) == [
+    (0, earthwork(300, 0, 8100)),
+    (4, Quantities { ..earthwork(0, 240, 8100), fill_needed: 300 }),
+  ]
+  expect is_one_line_at(report.boundaries, 90.0, 90.0, :cut, :on_grade)
 }
 
 test "balancing refuses a bad limit, factor, zone or depth, and names it" {

@@ -3,15 +3,16 @@
 
 import random
 import ./cutfill { Report }
+import ./figures { earthwork }
 import ./jobs { Job }
 import ./mesh { Triangle, Vertex }
 import ./parts { Part, split }
 import ./polygon { Corner }
 import ./samples {
   Filing, Ground, Layout, one_zone, random_placing, rectangle, rotate, rotated, rough_design,
-  rough_ground, square,
+  rough_ground, square, strip, widest_seam,
 }
-import ./segments { is_one_line, length_of, line_of, northing, run_north }
+import ./segments { is_one_line, is_one_line_at, length_of, line_of, northing, run_north }
 import ./settings { Settings }
 
 test "the line where the surfaces cross is given once, even along an edge of a mesh" {
@@ -222,6 +223,30 @@ test "the default seam width takes no boundary from a sliver beside a change in 
   segments = Job(ground, design).boundaries()
   expect run_north(segments.filter(s => s.from.x < 5.0), 4.999, :cut, :fill)
   expect (length_of(segments.filter(s => s.from.x == 5.0)) - 10.0).abs() < 1e-9
+}
+
+test "a strip that's narrower than a seam keeps its boundaries if it stands alone" {
+  (ground, design) = (strip((0.0, 20.0), (10.0, 10.0)), one_zone(strip((10.0, 10.05), (9.0, 11.0))))
+  exact = Job(ground, design, widest_seam).report()
+  expect exact.total == earthwork(1, 1, 5)
+  expect is_one_line_at(exact.boundaries, 10.025, 100.0, :cut, :fill)
+
+  banded = Job(ground, design, Settings { seam_width: 0.1, grade_tolerance: 0.2 }).report()
+  expect banded.total == exact.total
+  expect is_one_line_at(
+    banded.boundaries.filter(s => s.left is :cut),
+    10.02,
+    100.0,
+    :cut,
+    :on_grade,
+  )
+  expect is_one_line_at(
+    banded.boundaries.filter(s => s.left is not :cut),
+    10.03,
+    100.0,
+    :on_grade,
+    :fill,
+  )
 }
 
 fn expect_no_loss_to_wide_seam(seed: u32) {

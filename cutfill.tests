@@ -6,8 +6,8 @@ import ./jobs { Job }
 import ./mesh { Place, TrianglePair }
 import ./parts { Work }
 import ./samples {
-  Design, Ground, lone_triangle, lot_and_lawn, one_zone, patchwork, random_placing, rectangle,
-  rough_design, scribble, square, the_slope, zoned,
+  Design, Ground, lone_triangle, lot_and_lawn, one_zone, patchwork, phased, random_placing,
+  rectangle, rough_design, scribble, square, the_slope, zoned,
 }
 import ./segments { is_one_line_at }
 
@@ -218,6 +218,24 @@ test "a problem names the mesh that has it" {
   bad = square(0.0, 0.0, 1.0, 1, (x, y) => if x + y == 2.0 { F64.nan() } else { 0.0 })
   expect Job(bad, one_zone(good)).report() fails :bad_vertex(Place { surface: :existing, index: 3 })
   expect Job(good, one_zone(bad)).report() fails :bad_vertex(Place { surface: :design, index: 3 })
+}
+
+test "a bad setting, phase, limit or zone to move is named before a bad mesh" {
+  var ground = square(0.0, 0.0, 10.0, 1, (_, _) => 10.0)
+  ground.triangles.push(Triangle { a: 0, b: 1, c: 4 })
+  job = Job(ground, one_zone(square(0.0, 0.0, 10.0, 1, (_, _) => 9.0)))
+  place = Place { surface: :existing, index: 2 }
+  expect job.report() fails :missing_vertex(place)
+  expect job.balanced([1]) fails :missing_vertex(place)
+
+  expect Job { ..job, settings: Settings { seam_width: 0.2 } }.report() fails :bad_seam_width
+  expect Job {
+    ..job,
+    settings: Settings { phases: phased([(9, 1)]) },
+  }.report() fails :unknown_zone(9)
+
+  expect job.balanced([1], limit: 101.0) fails :bad_limit
+  expect job.balanced([9]) fails :unknown_zone(9)
 }
 
 test "a sliver is measured once, and refused if it's listed twice" {

@@ -3,7 +3,7 @@ import ./cutfill { Balanced, Report }
 import ./figures { earthwork, exporting, nothing_measured }
 import ./jobs { Job, draw_job }
 import ./model { Measures, plain_measures }
-import ./samples { Design, Ground, one_zone, phased, rectangle, square }
+import ./samples { Design, Ground, lone_triangle, one_zone, phased, rectangle, square }
 import ./settings { Settings }
 import ./tally { Units }
 
@@ -108,6 +108,17 @@ test "a balanced site's phases are those of the raised design" {
   expect raise == 0.75 and Job(level_ground(), four_pads()).balanced([3, 4]).raise == 0.75
   expect report.phase_lines() == [(1, earthwork(100, 200, 200)), (2, earthwork(225, 125, 200))]
   expect report.earth_haul == exporting(0) and report.topsoil_haul == exporting(0)
+}
+
+test "a zone with no area has a row of zeros and so does its phase, and it may be named to move" {
+  upright = lone_triangle([(0.0, 0.0, 9.0), (10.0, 0.0, 9.0), (10.0, 0.0, 12.0)])
+  design = pads_at([9.0]).and_zone(2, upright).and_zone(2, upright)
+  job = Job(level_ground(east: 10.0), design, Settings { phases: phased([(2, 3)]) })
+  Balanced { raise, report } = job.balanced([2], limit: 2.0)
+  expect raise == 0.0
+  expect report.zones.map(row => (row.zone, row.quantities))
+    == [(1, earthwork(100, 0, 100)), (2, nothing_measured)]
+  expect report.phase_lines() == [(0, earthwork(100, 0, 100)), (3, nothing_measured)]
 }
 
 test "measuring and balancing refuse a zone that's in two phases, or that isn't there" {
