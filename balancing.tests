@@ -5,8 +5,9 @@ import random
 import ./cutfill { Balanced }
 import ./figures { earthwork, exporting, importing }
 import ./jobs { Job, draw_job }
-import ./mesh { DesignTriangle, Place, Vertex }
+import ./mesh { DesignTriangle, Vertex }
 import ./model { plain_measures }
+import ./problem { Place }
 import ./samples {
   Design, Ground, level_strips, lot_and_lawn, one_zone, phased, random_placing, rectangle, rotate,
   scribble, square, strip, the_slope, widest_seam,

@@ -5,11 +5,12 @@ part report_rules, proofs/cutfill
 import ./boundary { Segment }
 import ./haul { Haul }
 import ./leeway { Leeway, as_length, in_hundredths, reads_back }
-import ./mesh { DesignTriangle, Problem, Triangle, Vertex }
+import ./mesh { DesignTriangle, Triangle, Vertex }
 import ./phases {
   PhaseRow, add_by_phase, are_fair_phases, is_phase_fault, lists_phases, make_total, phase_of,
   read_phases,
 }
+import ./problem { Problem }
 import ./rounding { is_adjacent, is_nearest, round_nearest, rounds_phases, subtotal }
 import ./settings { Settings }
 import ./shrinkage { in_trillionths, needed }

@@ -3,8 +3,8 @@
 import random
 import ./figures { earthwork, exporting, importing, nothing_measured }
 import ./jobs { Job }
-import ./mesh { Place, TrianglePair }
 import ./parts { Work }
+import ./problem { Place, TrianglePair }
 import ./samples {
   Design, Ground, lone_triangle, lot_and_lawn, one_zone, patchwork, phased, random_placing,
   rectangle, rough_design, scribble, square, the_slope, zoned,

@@ -45,3 +45,9 @@ pub fn between(a: Point, b: Point, fraction: F64) -> Point {
 pub fn is_hairline(double_area: i128, perimeter: F64) -> Bool {
   double_area <= 0 or F64(double_area) <= 2.0 * perimeter
 }
+
+// Returns a length in the meshes' unit as a whole number of steps.
+pub fn to_steps(length: F64) -> Int { nearest(length * steps_per_unit) }
+
+// A length to the nearest millionth.
+pub spec fn in_steps(length: F64) -> Int { (length * 1e6).round().to_int() else 0 }

@@ -1,7 +1,8 @@
 // Which zones a caller lets move, and how far.
 
-import ./grid { steps_per_hundredth }
-import ./mesh { DesignTriangle, Problem, to_steps }
+import ./grid { steps_per_hundredth, to_steps }
+import ./mesh { DesignTriangle }
+import ./problem { Problem }
 
 // The limit is in the meshes' unit. By default nothing moves.
 pub data Leeway { zones: [Int] = [], limit: F64 = 0.0 }

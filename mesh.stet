@@ -3,7 +3,8 @@
 part mesh_rules, proofs/mesh
 
 import ./box_tree { Bounds, BoxTree, Region, is_left_with }
-import ./grid { Point, distance, nearest, steps_per_hundredth, steps_per_unit, triangle_area, turn }
+import ./grid { Point, distance, in_steps, to_steps, triangle_area, turn }
+import ./problem { Place, Problem, Surface, TrianglePair }
 
 // The largest easting or northing, of either sign. It's beyond any map projection in meters or
 // feet, and small enough that a float still tells the grid's steps apart.
@@ -36,55 +37,7 @@ pub data DesignTriangle {
   respread_depth: F64 = 0.0,
 }
 
-// A design triangle's depths in grid steps, and how many hundredths it has been raised by.
-pub data Layers { topsoil: Int = 0, paving: Int = 0, respread: Int = 0, raise: Int = 0 }
-
-pub fn Layers.raised(self, raise: Int) -> Layers { Layers { ..self, raise } }
-
-// Returns how far the existing ground is above the design as it was given, where the stripped
-// ground meets the subgrade.
-pub fn Layers.offset(self) -> Int {
-  @topsoil - @paving - @respread + @raise * steps_per_hundredth
-}
-
 pub fn DesignTriangle.corners(self) -> Triangle { Triangle { a: @a, b: @b, c: @c } }
-
-pub type Surface = existing | design
-
-// A position in one surface's list of vertices or of triangles.
-pub data Place { surface: Surface, index: Int }
-
-// The positions of two triangles in one surface's list, with the earlier one first.
-pub data TrianglePair { surface: Surface, first: Int, second: Int }
-
-// Why the meshes, the settings or the zones to move were refused.
-pub type Problem =
-  // This vertex has a number that's out of range, infinite or NaN.
-  | bad_vertex(Place)
-  // This triangle names a vertex that isn't in the list.
-  | missing_vertex(Place)
-  // This triangle's topsoil depth is negative, out of range or NaN.
-  | bad_topsoil_depth(Place)
-  // These triangles cover the same ground, which would be counted twice.
-  | overlap(TrianglePair)
-  // The design covers more than `max_design_area`.
-  | design_too_large
-  // The seam width is out of range or NaN.
-  | bad_seam_width
-  // The grade tolerance is out of range or NaN.
-  | bad_grade_tolerance
-  // This triangle's paving depth is negative, out of range or NaN.
-  | bad_paving_depth(Place)
-  // This triangle's respread depth is negative, out of range or NaN.
-  | bad_respread_depth(Place)
-  // The fill factor is out of range or NaN.
-  | bad_fill_factor
-  // The limit on a raise is out of range or NaN.
-  | bad_limit
-  // No design triangle has this zone, which was named to move or listed in a phase.
-  | unknown_zone(Int)
-  // This zone is listed in more than one phase.
-  | zone_in_two_phases(Int)
 
 // A triangle on the grid. Its corners run counterclockwise, and edge i goes from corner i to the
 // next. Heights are in grid steps too.
@@ -378,26 +331,3 @@ fn read_vertex(surface: Surface, vertices: [Vertex], index: Int) -> (Point, Int)
 
   (Point { x: to_steps(x), y: to_steps(y) }, to_steps(z))
 }
-
-pub fn read_layers(triangles: [DesignTriangle]) -> List<Layers> fails Problem {
-  claim succeeds == every triangle in triangles { has_fair_depths(triangle) }
-  claim if succeeds { result == triangles.map(triangle => layers_of(triangle)) }
-  claim if fails problem { is_depth_fault(problem, triangles) }
-
-  var layers = List<Layers>()
-  for index, triangle in triangles {
-    place = Place { surface: :design, index }
-    topsoil = read_depth(triangle.topsoil_depth) else fail :bad_topsoil_depth(place)
-    paving = read_depth(triangle.paving_depth) else fail :bad_paving_depth(place)
-    respread = read_depth(triangle.respread_depth) else fail :bad_respread_depth(place)
-    layers.push(Layers { topsoil, paving, respread })
-  }
-
-  layers
-}
-
-fn read_depth(depth: F64) -> Int? {
-  if 0.0 <= depth <= max_elevation { to_steps(depth) } else { none }
-}
-
-pub fn to_steps(length: F64) -> Int { nearest(length * steps_per_unit) }

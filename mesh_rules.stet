@@ -6,22 +6,6 @@ pub spec fn is_within_limits(vertex: Vertex) -> Bool {
   vertex.x.abs() <= 1e8 and vertex.y.abs() <= 1e8 and vertex.z.abs() <= 1e5
 }
 
-spec fn is_fair_depth(depth: F64) -> Bool { 0.0 <= depth <= 1e5 }
-
-pub spec fn has_fair_depths(triangle: DesignTriangle) -> Bool {
-  is_fair_depth(triangle.topsoil_depth)
-    and is_fair_depth(triangle.paving_depth)
-    and is_fair_depth(triangle.respread_depth)
-}
-
-pub spec fn layers_of(triangle: DesignTriangle) -> Layers {
-  Layers {
-    topsoil: in_steps(triangle.topsoil_depth),
-    paving: in_steps(triangle.paving_depth),
-    respread: in_steps(triangle.respread_depth),
-  }
-}
-
 // Says that every vertex that a triangle names is in the list, and is within the limits.
 pub spec fn is_sound(vertices: [Vertex], triangles: [Triangle]) -> Bool {
   every triangle in triangles {
@@ -77,26 +61,6 @@ pub spec fn heeds_seams(
       )
   }
 }
-
-// Says that a problem names a design triangle, and a depth of its that's out of range.
-pub spec fn is_depth_fault(problem: Problem, triangles: [DesignTriangle]) -> Bool {
-  match problem {
-    :bad_topsoil_depth(place) =>
-      triangle_at(place, triangles) is some(t) and not is_fair_depth(t.topsoil_depth)
-    :bad_paving_depth(place) =>
-      triangle_at(place, triangles) is some(t) and not is_fair_depth(t.paving_depth)
-    :bad_respread_depth(place) =>
-      triangle_at(place, triangles) is some(t) and not is_fair_depth(t.respread_depth)
-    else => false
-  }
-}
-
-spec fn triangle_at(place: Place, triangles: [DesignTriangle]) -> DesignTriangle? {
-  if place.surface is :design { triangles.get(place.index) } else { none }
-}
-
-// A length to the nearest millionth.
-pub spec fn in_steps(length: F64) -> Int { (length * 1e6).round().to_int() else 0 }
 
 spec fn on_grid(vertices: [Vertex], index: Int) -> (Point, Int) {
   vertex = vertices.get(index) else Vertex { x: 0.0, y: 0.0, z: 0.0 }

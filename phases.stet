@@ -2,7 +2,8 @@
 
 part proofs/phases
 
-import ./mesh { DesignTriangle, Problem }
+import ./mesh { DesignTriangle }
+import ./problem { Problem }
 import ./rounding { subtotal }
 import ./tally { Column, Quantities, ZoneRow }
 

@@ -1,7 +1,8 @@
 // What the caller can choose, to suit its soil, its bid and how its files were rounded.
 
-import ./mesh { Problem, in_steps, to_steps }
+import ./grid { in_steps, to_steps }
 import ./phases { ZonePhase }
+import ./problem { Problem }
 import ./shrinkage { FillFactor, in_trillionths }
 
 // This suits files with three decimal places.

@@ -5,17 +5,18 @@ part balancing, site_rules, proofs/balancing, proofs/site
 import ./bands { bands }
 import ./boundary { Boundaries, Segment }
 import ./depth_profile { DepthProfile }
-import ./grid { is_hairline, steps_between, steps_per_hundredth }
+import ./grid { in_steps, is_hairline, steps_between, steps_per_hundredth }
+import ./layers { Layers, has_fair_depths, is_depth_fault, layers_of, read_layers }
 import ./leeway { Leeway, as_length, shorter_is_within }
 import ./mesh {
-  DesignTriangle, Facet, Layers, Mesh, Problem, Triangle, Vertex, max_design_area, read_layers,
-  are_apart, facets_of, has_fair_depths, heeds_seams, in_steps, is_fault_of, is_one_layer, is_sound,
-  is_depth_fault, layers_of, covers_of,
+  DesignTriangle, Facet, Mesh, Triangle, Vertex, are_apart, covers_of, facets_of, heeds_seams,
+  is_fault_of, is_one_layer, is_sound, max_design_area,
 }
 import ./overlay { overlap }
 import ./parts { Part, split }
 import ./patches { Patches }
-import ./polygon { Polygon, enclosed }
+import ./polygon { Polygon }
+import ./problem { Problem }
 import ./settings { Settings }
 import ./shards { area_outside }
 import ./shrinkage { FillFactor, in_trillionths, needed }

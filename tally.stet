@@ -1,7 +1,7 @@
 // Adds up a zone's ground exactly, and rounds the zones into a table.
 
 import ./grid { steps_per_unit }
-import ./mesh { Layers }
+import ./layers { Layers }
 import ./parts { Part }
 import ./polygon { enclosed }
 import ./rounding { Rounded, is_adjacent, is_nearest, round_column, rounds_phases }
