@@ -4,9 +4,9 @@
 // or where a layer's depth changes. So each part's edges are paired with its neighbors', and a
 // pair with different work on its two sides is a boundary.
 
+import ./facet { Facet }
 import ./grid { Point, is_hairline, steps_per_unit }
 import ./lines { Edge, Line, hairline_width }
-import ./mesh { Facet }
 import ./parts { Work }
 import ./polygon { Polygon }
 import ./seams { close_seams }

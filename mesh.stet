@@ -2,8 +2,9 @@
 
 part mesh_rules, proofs/mesh
 
-import ./box_tree { Bounds, BoxTree, Region, is_left_with }
-import ./grid { Point, distance, in_steps, to_steps, triangle_area, turn }
+import ./box_tree { Bounds, BoxTree, Region }
+import ./facet { Facet, are_apart, do_clash, do_overlap, is_apart_unless_reached, lie_side_by_side }
+import ./grid { Point, in_steps, to_steps, triangle_area, turn }
 import ./problem { Place, Problem, Surface, TrianglePair }
 
 // The largest easting or northing, of either sign. It's beyond any map projection in meters or
@@ -38,19 +39,6 @@ pub data DesignTriangle {
 }
 
 pub fn DesignTriangle.corners(self) -> Triangle { Triangle { a: @a, b: @b, c: @c } }
-
-// A triangle on the grid. Its corners run counterclockwise, and edge i goes from corner i to the
-// next. Heights are in grid steps too.
-pub data Facet {
-  corners: [Point; 3],
-  heights: [Int; 3],
-  // Its position in the caller's list.
-  index: Int,
-}
-
-pub fn Facet.double_area(self) -> i128 { turn(@corners[0], @corners[1], @corners[2]) }
-
-pub fn Facet.bounds(self) -> Bounds { Bounds.around(@corners) }
 
 // Facets that overlap by no more than a seam, and a tree that has them as its items.
 pub type Mesh {
@@ -232,60 +220,12 @@ fn is_on_top(cover: Facet, facet: Facet) -> Bool {
 fn outranks(a: Facet, b: Facet) -> Bool {
   claim not result or a.index != b.index
 
-  a.index != b.index and (a.magnitude(), a.index) > (b.magnitude(), b.index)
+  a.index != b.index and (magnitude(a), a.index) > (magnitude(b), b.index)
 }
 
-fn Facet.magnitude(self) -> Int {
-  Bounds { low, high } = @bounds()
+fn magnitude(facet: Facet) -> Int {
+  Bounds { low, high } = facet.bounds()
   max(high.x - low.x, high.y - low.y).bit_width()
-}
-
-fn do_overlap(a: Facet, b: Facet) -> Bool {
-  claim if a.bounds().meets(b.bounds()) { result == not are_apart(a, b) }
-
-  not a.is_clear_of(b) and not b.is_clear_of(a)
-}
-
-// Says whether two facets that overlap can't both be in one mesh.
-fn do_clash(a: Facet, b: Facet, seam_width: Int) -> Bool {
-  claim if a.area() > 0 and b.area() > 0 and not are_apart(a, b) {
-    result == not lie_side_by_side(a, b, seam_width)
-  }
-
-  is_repeat(a, b) or not is_seam(a, b, seam_width)
-}
-
-fn Facet.is_clear_of(self, other: Facet) -> Bool {
-  claim result == @excludes(other)
-
-  [a, b, c] = @corners
-  [(a, b), (b, c), (c, a)].any(((from, to)) => other.corners.all(p => turn(from, to, p) <= 0))
-}
-
-// Says whether two facets have the same corners and heights. Both run counterclockwise, so they
-// can only differ in where they start.
-fn is_repeat(a: Facet, b: Facet) -> Bool {
-  claim if a.area() > 0 and b.area() > 0 { result == have_same_corners(a, b) }
-
-  start = b.corners.find(a.corners[0]) else return false
-  [0, 1, 2].all(i => {
-    a.corners[i] == b.corners[(start + i) % 3] and a.heights[i] == b.heights[(start + i) % 3]
-  })
-}
-
-// Says whether two facets overlap by no more than a seam, if they do at all.
-fn is_seam(a: Facet, b: Facet, seam_width: Int) -> Bool {
-  a.shuts_out(b, seam_width) or b.shuts_out(a, seam_width)
-}
-
-// Says whether one of the facet's edges has all of `other` outside it, give or take a seam.
-fn Facet.shuts_out(self, other: Facet, seam_width: Int) -> Bool {
-  [a, b, c] = @corners
-  [p, q, r] = other.corners
-  [(a, b), (b, c), (c, a)].any(((from, to)) => {
-    intrusion = max(turn(from, to, p), max(turn(from, to, q), turn(from, to, r)))
-    intrusion <= 0 or F64(intrusion) <= F64(seam_width) * distance(from, to)
-  })
 }
 
 // Returns a facet for each triangle that covers any ground. One that's only a line in plan, such as

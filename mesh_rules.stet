@@ -80,9 +80,6 @@ pub spec fn facet_of(vertices: [Vertex], triangle: Triangle, index: Int) -> Face
   }
 }
 
-// Twice a facet's area in plan.
-pub spec fn Facet.area(self) -> Int { triangle_area(@corners[0], @corners[1], @corners[2]) }
-
 // The facets of all the triangles that have any area, in order.
 pub spec fn facets_of(vertices: [Vertex], triangles: [Triangle]) -> [Facet] {
   require triangles.size <= 1 << 56
@@ -107,22 +104,6 @@ pub spec fn is_one_layer(facets: [Facet], seam_width: Int) -> Bool {
     every j in i + 1..facets.size { lie_side_by_side(facets[i], facets[j], seam_width) }
   }
 }
-
-spec fn lie_side_by_side(a: Facet, b: Facet, seam_width: Int) -> Bool {
-  (are_apart(a, b) or checked_seam(a, b, seam_width) == true) and not have_same_corners(a, b)
-}
-
-// Says that each corner of one facet is a corner of the other, at the same height.
-spec fn have_same_corners(a: Facet, b: Facet) -> Bool {
-  every i in 0..3 {
-    any j in 0..3 {
-      a.corners[i] == b.corners[j] and a.heights[i] == b.heights[j]
-    }
-  }
-}
-
-// A proof takes this to be none for a call that panics, and so a spec function can call it.
-fn checked_seam(a: Facet, b: Facet, seam_width: Int) -> Bool? { is_seam(a, b, seam_width) }
 
 spec fn is_tree_of(tree: BoxTree, facets: [Facet]) -> Bool {
   tree.boxes.size == facets.size and every at, facet in facets { tree.boxes[at] == facet.bounds() }
@@ -158,21 +139,3 @@ spec fn lies_on(cover: Facet, facet: Facet) -> Bool {
 
 // A proof takes this to be none for a call that panics.
 fn checked_rank(a: Facet, b: Facet) -> Bool? { outranks(a, b) }
-
-// Says that two facets share no ground, though they may touch.
-pub spec fn are_apart(a: Facet, b: Facet) -> Bool {
-  not a.bounds().meets(b.bounds()) or a.excludes(b) or b.excludes(a)
-}
-
-// Says that one of the facet's edges has all of `other` on it or outside it.
-pub spec fn Facet.excludes(self, other: Facet) -> Bool {
-  [a, b, c] = @corners
-  other.is_right_of(a, b) or other.is_right_of(b, c) or other.is_right_of(c, a)
-}
-
-spec fn Facet.is_right_of(self, from: Point, to: Point) -> Bool {
-  [a, b, c] = @corners
-  triangle_area(from, to, a) <= 0
-    and triangle_area(from, to, b) <= 0
-    and triangle_area(from, to, c) <= 0
-}

@@ -4,8 +4,8 @@
 // known by the edges that meet there and not by its coordinates. So every decision is exact, and
 // neighboring pieces agree on the corners that they share.
 
+import ./facet { Facet }
 import ./grid { Point, between, nearest, turn }
-import ./mesh { Facet }
 import ./polygon { Corner, Polygon }
 
 // A corner of a facet, or the edge that starts there.

@@ -3,8 +3,9 @@
 // If the two sides of a seam took turns, its boundary would zigzag from one side of the overlap to
 // the other. So facets that join are gathered into patches, and a whole patch is on top.
 
+import ./facet { Facet }
 import ./grid { Point }
-import ./mesh { Facet, Mesh }
+import ./mesh { Mesh }
 
 // For the few facets that have any, the positions of those that lie on top of them.
 pub type Patches { mesh: read Mesh, on_top: Map<Int, List<Int>> }

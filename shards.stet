@@ -1,8 +1,8 @@
 // Cuts a piece of the overlay down to the ground that no other facet lies on top of. A seam's
 // overlap is in two or more pieces, and this leaves it in one.
 
+import ./facet { Facet }
 import ./grid { Point, between, distance, turn }
-import ./mesh { Facet }
 import ./polygon { Polygon, enclosed }
 
 // A corner of a shard, and whether the edge that starts there was made by a cut.

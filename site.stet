@@ -5,12 +5,13 @@ part balancing, site_rules, proofs/balancing, proofs/site
 import ./bands { bands }
 import ./boundary { Boundaries, Segment }
 import ./depth_profile { DepthProfile }
+import ./facet { Facet, are_apart }
 import ./grid { in_steps, is_hairline, steps_between, steps_per_hundredth }
 import ./layers { Layers, has_fair_depths, is_depth_fault, layers_of, read_layers }
 import ./leeway { Leeway, as_length, shorter_is_within }
 import ./mesh {
-  DesignTriangle, Facet, Mesh, Triangle, Vertex, are_apart, covers_of, facets_of, heeds_seams,
-  is_fault_of, is_one_layer, is_sound, max_design_area,
+  DesignTriangle, Mesh, Triangle, Vertex, covers_of, facets_of, heeds_seams, is_fault_of,
+  is_one_layer, is_sound, max_design_area,
 }
 import ./overlay { overlap }
 import ./parts { Part, split }
