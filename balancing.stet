@@ -115,19 +115,19 @@ fn is_on_ground(facet: Facet, existing: Mesh) -> Bool {
   claim result == any other in existing.facets { shares_ground(facet, other) }
 
   for below in existing.near(facet) {
-    if really_overlap(facet, existing.facets[below]) { return true }
+    if has_real_piece(facet, existing.facets[below]) { return true }
   }
 
   false
 }
 
 // A zone that only touches the ground may share a hairline with it, which is no reason to move.
-fn really_overlap(design: Facet, existing: Facet) -> Bool {
+fn has_real_piece(design: Facet, existing: Facet) -> Bool {
   claim if result {
     not design.excludes(existing) and not existing.excludes(design)
   }
 
-  piece = overlap(design, existing) else return false
+  piece = shared_piece(design, existing) else return false
   not is_hairline(piece.double_area(), piece.perimeter())
 }
 
@@ -138,7 +138,7 @@ fn Balancer.depth_profile(self, reach: Int) -> DepthProfile {
     if not @moves[facet.index] { continue }
 
     for below in @existing.near(facet) {
-      piece = overlap(facet, @existing.facets[below]) else continue
+      piece = shared_piece(facet, @existing.facets[below]) else continue
       profile.add(piece, @layers[facet.index].offset())
     }
   }
@@ -193,7 +193,7 @@ fn earth_under(facet: Facet, low: Layers, high: Layers, existing: Mesh) -> (Eart
     invariant upper.cut == others[..done].sum(other => shared_amount(facet, high, other, :cut))
     invariant upper.fill == others[..done].sum(other => shared_amount(facet, high, other, :fill))
 
-    piece = overlap(facet, existing.facets[below]) else continue
+    piece = shared_piece(facet, existing.facets[below]) else continue
     lower = lower.plus(earth_in(piece, low))
     upper = upper.plus(earth_in(piece, high))
   }

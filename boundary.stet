@@ -6,7 +6,7 @@
 
 import ./facet { Facet }
 import ./grid { Point, is_hairline, steps_per_unit }
-import ./lines { Edge, Line, hairline_width }
+import ./lines { Edge, Line, max_drift }
 import ./parts { Work }
 import ./polygon { Polygon }
 import ./seams { close_seams }
@@ -48,7 +48,7 @@ pub fn Boundaries.add(edit self, work: Work, shape: Polygon, covers: [Facet]) {
 }
 
 fn Boundaries.add_shards(edit self, work: Work, shape: Polygon, covers: [Facet]) {
-  for shard in cut_away(shape, covers, slack: F64(hairline_width) / 2.0) {
+  for shard in cut_away(shape, covers, slack: F64(max_drift) / 2.0) {
     for at, node in shard.nodes {
       (from, to) = shard.edge(at)
       if from == to { continue }

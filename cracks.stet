@@ -4,7 +4,7 @@
 // line that way. That's never the far side of its own strip, however narrow the strip is.
 
 import ./grid { nearest }
-import ./lines { Edge, Line, Nearest, Remnants, Strand, hairline_width, nearest_stretches }
+import ./lines { Edge, Line, Nearest, Remnants, Strand, max_drift, nearest_stretches }
 
 // Returns a line for each stretch of crack that's no wider than a seam, with the work on its two
 // sides, even if that's the same. The rest of the loose lines are the measured ground's outline.
@@ -57,11 +57,11 @@ fn close_rim(rim: Line, width: Int, edit rims: Remnants, edit closed: List<Line>
 fn facing(line: Line, guide: Edge, width: Int) -> Strand? {
   strand = try line.beside(guide)
   if strand.line.left is not none { return none }
-  strand.within(guide, left: hairline_width, right: width)
+  strand.within(guide, left: max_drift, right: width)
 }
 
 // What's left of a hairline may point anywhere.
-fn has_direction(edge: Edge) -> Bool { edge.length() > F64(hairline_width) }
+fn has_direction(edge: Edge) -> Bool { edge.length() > F64(max_drift) }
 
 // Says whether an edge is within 25 degrees of the guide.
 fn is_parallel(edge: Edge, guide: Edge) -> Bool {

@@ -6,7 +6,7 @@ import ./grid { Point, between, distance, nearest, turn }
 import ./parts { Work }
 
 // Edges that were meant to coincide are within this many steps, even with a hairline between them.
-pub const hairline_width = 10
+pub const max_drift = 10
 
 pub data Edge { from: Point, to: Point }
 

@@ -1,4 +1,4 @@
-// Finds the ground that a design facet and an existing facet share.
+// Finds the ground that a design facet and an existing facet share, which is called a piece.
 //
 // The design facet is clipped by each edge of the existing one. While that goes on, a corner is
 // known by the edges that meet there and not by its coordinates. So every decision is exact, and
@@ -42,9 +42,9 @@ fn Outline.push(edit self, spot: Spot, onward: Edge) {
 
 type Pair { design: read Facet, existing: read Facet, design_turns: Turns, existing_turns: Turns }
 
-// Returns the overlap of two facets, with the height of the existing one above the design at each
-// corner. Returns none if they're apart or only touch.
-pub fn overlap(design: Facet, existing: Facet) -> Polygon? {
+// Returns the piece of ground that two facets share, with the height of the existing one above the
+// design at each corner. Returns none if they're apart or only touch.
+pub fn shared_piece(design: Facet, existing: Facet) -> Polygon? {
   claim (result is none) == (design.excludes(existing) or existing.excludes(design))
 
   design_turns = try turns_unless_apart(design, existing)

@@ -21,7 +21,7 @@ fn lattice_triangles() -> List<[Point; 3]> {
   triangles
 }
 
-// The corners of an overlap are the meetings of two of the six edges' lines that are in both
+// The corners of a piece are the meetings of two of the six edges' lines that are in both
 // triangles.
 fn plain_corners(first: [Point; 3], second: [Point; 3]) -> Set<Point> {
   var lines = List<(Point, Point)>(), corners = Set<Point>()
@@ -47,13 +47,13 @@ fn plain_corners(first: [Point; 3], second: [Point; 3]) -> Set<Point> {
 }
 
 // So small a lattice is full of shared corners, shared edges and corners that lie on edges.
-test "two lattice triangles overlap in exactly the corners that a plain search finds" (row: u16) {
+test "two lattice triangles share exactly the corners that a plain search finds" (row: u16) {
   triangles = lattice_triangles()
   [a, b, c] = triangles[row % triangles.size]
   for turned in [[a, b, c], [b, c, a], [c, a, b]] {
     for other in triangles {
       expected = plain_corners(turned, other)
-      found = overlap(facet_on(turned, p => p.x - p.y), facet_on(other, p => 2 * p.y + 7))
+      found = shared_piece(facet_on(turned, p => p.x - p.y), facet_on(other, p => 2 * p.y + 7))
       piece = found else {
         expect expected.size < 3
         continue
@@ -73,7 +73,7 @@ test "two lattice triangles overlap in exactly the corners that a plain search f
 test "two triangles that make a star share a hexagon" {
   up = facet_on([Point { x: 0, y: 0 }, Point { x: 6, y: 0 }, Point { x: 3, y: 6 }], _ => 0)
   down = facet_on([Point { x: 0, y: 4 }, Point { x: 3, y: -2 }, Point { x: 6, y: 4 }], _ => 0)
-  piece = overlap(up, down) else panic("they overlap")
+  piece = shared_piece(up, down) else panic("they share a piece")
   expect piece.size == 6 and piece.double_area() == 24
 }
 
@@ -87,8 +87,8 @@ test "facets that share an edge agree on where it's crossed, though that's betwe
   var found = Set<Corner>()
   for corners in [[west, east, north], [east, west, south]] {
     half = facet_on(corners, p => p.x / 121)
-    piece = (if is_design { overlap(half, across) } else { overlap(across, half) })
-      else panic("they overlap")
+    piece = (if is_design { shared_piece(half, across) } else { shared_piece(across, half) })
+      else panic("they share a piece")
     found.extend(piece.corners().filter(corner => corner.point.y == 0 and corner.point.x < 121))
   }
 

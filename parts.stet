@@ -86,7 +86,7 @@ spec fn spans(width: Int, corners: [Corner]) -> Bool {
 }
 
 // Returns the cut side and the fill side of a shape that has both. The cut is one run of its
-// corners, even if rounding has put some of those on grade, or the two sides would overlap.
+// corners, even if rounding has put some of those on grade, or some ground would be in both.
 fn divide(shape: Polygon) -> (Polygon, Polygon) {
   claim every corner in result.0.corners() { corner.depth >= 0 }
   claim every corner in result.1.corners() { corner.depth <= 0 }

@@ -5,8 +5,8 @@ import ./grid { Point, distance, sweep, triangle_area, turn }
 // The depth is how far one surface is above another, in grid steps.
 pub data Corner { point: Point, depth: Int }
 
-// Two triangles overlap in at most six corners. That's split twice at most, and each time a side
-// loses one or more and gains two.
+// The piece that two triangles share has at most six corners. That's split twice at most, and each
+// time a side loses one or more and gains two.
 const max_corners = 8
 
 // The corners run counterclockwise. They're stored inline, since a site has millions of polygons.

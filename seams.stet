@@ -5,14 +5,14 @@
 // run along it. Their sides cancel in pairs, all but the work on each side of the seam.
 
 import ./cracks { close_cracks }
-import ./lines { Edge, Line, Remnants, Strand, hairline_width, nearest_stretches }
+import ./lines { Edge, Line, Remnants, Strand, max_drift, nearest_stretches }
 import ./parts { Work }
 
 // Returns the boundaries among the lines, with one at most along each stretch of seam. `trimmed`
 // has the edges that were made by cutting overlaps away.
 pub fn close_seams(lines: [Line], trimmed: [Line], seam_width: Int) -> List<Line> {
   // Those are joined apart, so that an overlap is still a seam, like a crack with no width.
-  joined = join_hairlines(lines) + join_hairlines(trimmed)
+  joined = join_coincident(lines) + join_coincident(trimmed)
   closed = close_cracks(joined.filter(line => line.is_loose()), seam_width)
 
   // Where many seams meet, most of them are crumbs, and it would be slow to merge along each.
@@ -21,12 +21,12 @@ pub fn close_seams(lines: [Line], trimmed: [Line], seam_width: Int) -> List<Line
 }
 
 // Joins the many loose lines that have no gap between them, as at a change in topsoil.
-fn join_hairlines(lines: [Line]) -> List<Line> {
+fn join_coincident(lines: [Line]) -> List<Line> {
   var rest = Remnants(lines)
   for at in rest.longest_first(at => lines[at].is_loose()) {
     for line in rest.pieces[at].filter(piece => piece.is_loose()) {
       guide = line.edge
-      strands = take_along(edit rest, rest.near(guide, hairline_width), guide, hairline_width)
+      strands = take_along(edit rest, rest.near(guide, max_drift), guide, max_drift)
       if not strands.is_empty() { merge(edit rest, at, guide, strands, blocked: []) }
     }
   }
@@ -109,12 +109,12 @@ fn merge(
   strands: [(Int, Strand)],
   blocked: [(Int, Int)],
 ) {
-  var seam = Seam(guide, strands.map(((_, strand)) => strand), blocked)
+  var spans = Spans(guide, strands.map(((_, strand)) => strand), blocked)
   for (owner, strand) in strands.sorted_by(((_, strand)) => rank(strand, guide)) {
-    rest.pieces[owner].append(seam.trim(strand))
+    rest.pieces[owner].append(spans.trim(strand))
   }
 
-  rest.pieces[at].append(seam.missing_boundaries())
+  rest.pieces[at].append(spans.missing_boundaries())
 }
 
 // Loose strands come first, starting with those that are farthest toward their open side. That's
@@ -126,27 +126,27 @@ fn rank(strand: Strand, guide: Edge) -> (Bool, i128) {
 
 // For each work, how many more of the lines across a seam have it on their left than on their
 // right.
-type Balance { surplus: [Int; 3] = [0; 3] }
+type SideCount { net: [Int; 3] = [0; 3] }
 
-fn Balance.add(edit self, line: Line) {
-  if line.left is some(work) { @surplus[Int(work)] += 1 }
-  if line.right is some(work) { @surplus[Int(work)] -= 1 }
+fn SideCount.add(edit self, line: Line) {
+  if line.left is some(work) { @net[Int(work)] += 1 }
+  if line.right is some(work) { @net[Int(work)] -= 1 }
 }
 
 // Returns the work on the left and on the right of a boundary that has yet to be given.
-fn Balance.owed(self) -> (Work, Work)? {
-  left = try Work.all.first_where(work => @surplus[Int(work)] > 0)
-  right = try Work.all.first_where(work => @surplus[Int(work)] < 0)
+fn SideCount.owed(self) -> (Work, Work)? {
+  left = try Work.all.first_where(work => @net[Int(work)] > 0)
+  right = try Work.all.first_where(work => @net[Int(work)] < 0)
   (left, right)
 }
 
-// Takes a line off the balance if it's needed, and says whether it was. A loose line is needed
+// Takes a line off the count if it's needed, and says whether it was. A loose line is needed
 // where one side has no ground, as at an outline or beside a real gap.
-fn Balance.settle(edit self, line: Line) -> Bool {
+fn SideCount.settle(edit self, line: Line) -> Bool {
   is_needed = match (line.left, line.right) {
-    (some(left), some(right)) => @surplus[Int(left)] > 0 and @surplus[Int(right)] < 0
-    (some(_), none) => @surplus.sum() > 0
-    (none, _) => @surplus.sum() < 0
+    (some(left), some(right)) => @net[Int(left)] > 0 and @net[Int(right)] < 0
+    (some(_), none) => @net.sum() > 0
+    (none, _) => @net.sum() < 0
   }
 
   if is_needed { @add(line.reversed()) }
@@ -154,16 +154,16 @@ fn Balance.settle(edit self, line: Line) -> Bool {
 }
 
 // A stretch between two of a guide's marks, which the same strands run all the way along.
-data Span { start: Int, end: Int, balance: Balance }
+data Span { start: Int, end: Int, sides: SideCount }
 
-// The spans along a guide, in order, apart from those where it's blocked.
-type Seam { guide: Edge, spans: List<Span> }
+// The spans along a guide, apart from those where it's blocked.
+type Spans { guide: Edge, in_order: List<Span> }
 
 // What happens at a mark. A strand ends by adding its reverse.
 type Change = add(Line) | block | unblock
 
-// Thousands of strands may meet at the tip of a fan, so this keeps a running balance.
-fn Seam.new(guide: Edge, strands: [Strand], blocked: [(Int, Int)]) -> Seam {
+// Thousands of strands may meet at the tip of a fan, so this keeps a running count.
+fn Spans.new(guide: Edge, strands: [Strand], blocked: [(Int, Int)]) -> Spans {
   var changes = List<(Int, Change)>()
   for strand in strands {
     changes.push((strand.first, :add(strand.line)))
@@ -176,11 +176,11 @@ fn Seam.new(guide: Edge, strands: [Strand], blocked: [(Int, Int)]) -> Seam {
   }
 
   changes.sort_by_int(((mark, _)) => mark)
-  var spans = List<Span>(), balance = Balance {}, start = 0, blocks = 0
+  var spans = List<Span>(), sides = SideCount {}, start = 0, blocks = 0
   for (mark, change) in changes {
-    if mark > start and blocks == 0 { spans.push(Span { start, end: mark, balance }) }
+    if mark > start and blocks == 0 { spans.push(Span { start, end: mark, sides }) }
     match change {
-      :add(line) => balance.add(line)
+      :add(line) => sides.add(line)
       :block => blocks += 1
       :unblock => blocks -= 1
     }
@@ -188,29 +188,29 @@ fn Seam.new(guide: Edge, strands: [Strand], blocked: [(Int, Int)]) -> Seam {
     start = mark
   }
 
-  Seam { guide, spans }
+  Spans { guide, in_order: spans }
 }
 
 // Returns the stretches of a strand that are needed. Strands have to come in order of their rank,
 // since a span's boundary is only known once its loose lines are settled.
-fn Seam.trim(edit self, strand: Strand) -> List<Line> {
-  first = @spans.partition_point(span => span.start < strand.first)
+fn Spans.trim(edit self, strand: Strand) -> List<Line> {
+  first = @in_order.partition_point(span => span.start < strand.first)
   var needless = List<(Int, Int)>()
-  for edit span in @spans[first..] {
+  for edit span in @in_order[first..] {
     if span.end > strand.last { break }
-    if not span.balance.settle(strand.line) { needless.push((span.start, span.end)) }
+    if not span.sides.settle(strand.line) { needless.push((span.start, span.end)) }
   }
 
   strand.without(needless)
 }
 
 // Returns the boundaries that no strand gave, which are put along the guide.
-fn Seam.missing_boundaries(take self) -> List<Line> {
+fn Spans.missing_boundaries(take self) -> List<Line> {
   var found = List<Line>()
-  for edit span in @spans {
-    while span.balance.owed() is some((left, right)) {
+  for edit span in @in_order {
+    while span.sides.owed() is some((left, right)) {
       line = Line { edge: @guide, left, right }
-      span.balance.add(line.reversed())
+      span.sides.add(line.reversed())
       if line.beside(@guide)?.stretch(span.start, span.end) is some(part) { found.push(part) }
     }
   }

@@ -13,7 +13,7 @@ import ./mesh {
   DesignTriangle, Mesh, Triangle, Vertex, covers_of, facets_of, heeds_seams, is_fault_of,
   is_one_layer, is_sound, max_design_area,
 }
-import ./overlay { overlap }
+import ./overlay { shared_piece }
 import ./parts { Part, split }
 import ./patches { Patches }
 import ./polygon { Polygon }
@@ -246,7 +246,7 @@ fn lay_over(
           + if near[..done].has(at) { new_area(facet, other, covers) } else { 0 }
     }
 
-    piece = overlap(facet, existing.facets[below]) else continue
+    piece = shared_piece(facet, existing.facets[below]) else continue
 
     // Where a mesh overlaps itself, only the facet on top covers any of the other mesh.
     covered += area_outside(piece, existing.covers(below))

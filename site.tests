@@ -105,7 +105,7 @@ test "two meshes of one slope have no cut, fill or unmeasured ground at all" (se
   expect tally.cut == 0 and tally.fill == 0 and tally.unmeasured_area == 0
 }
 
-// The overlap has a corner that's on grade between two that are barely in cut.
+// The piece has a corner that's on grade between two that are barely in cut.
 test "a piece that's barely off grade is counted once" {
   var ground = lone_triangle([(529.0, 123.0, 35e-6), (473.0, 489.0, 5e-6), (237.0, 383.0, 38e-6)])
   design = lone_triangle([(561.0, 124.0, 29e-6), (531.0, 551.0, 22e-6), (217.0, 173.0, 34e-6)])

@@ -125,11 +125,11 @@ spec fn Site.moves_measured_ground(self) -> Bool {
 }
 
 spec fn shares_ground(design: Facet, existing: Facet) -> Bool {
-  not are_apart(design, existing) and checked_overlap(design, existing) == true
+  not are_apart(design, existing) and checked_real_piece(design, existing) == true
 }
 
 // A proof takes this to be none for a call that panics.
-fn checked_overlap(design: Facet, existing: Facet) -> Bool? { really_overlap(design, existing) }
+fn checked_real_piece(design: Facet, existing: Facet) -> Bool? { has_real_piece(design, existing) }
 
 spec fn Site.in_site(self, facet: Facet, column: Column) -> Int {
   triangle = @design_triangles.get(facet.index) else return 0
@@ -212,7 +212,7 @@ spec fn bare_area(facet: Facet, covered: Int) -> Int {
 spec fn new_area(design: Facet, existing: Facet, covers: [Facet]) -> Int {
   // No list in a running program is this long.
   if covers.size > 1 << 48 or are_apart(design, existing) { return 0 }
-  piece = overlap(design, existing) else return 0
+  piece = shared_piece(design, existing) else return 0
   checked_area(piece, covers) else 0
 }
 
@@ -221,7 +221,7 @@ fn checked_area(piece: Polygon, covers: [Facet]) -> i128? { area_outside(piece, 
 
 spec fn shared_amount(design: Facet, layers: Layers, existing: Facet, column: Column) -> Int {
   if are_apart(design, existing) { return 0 }
-  piece = overlap(design, existing) else return 0
+  piece = shared_piece(design, existing) else return 0
   piece_amount(piece, layers, column)
 }
 
