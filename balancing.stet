@@ -128,7 +128,7 @@ fn has_real_piece(design: Facet, existing: Facet) -> Bool {
   }
 
   piece = shared_piece(design, existing) else return false
-  not is_hairline(piece.double_area(), piece.perimeter())
+  not is_hairline(piece)
 }
 
 fn Balancer.depth_profile(self, reach: Int) -> DepthProfile {

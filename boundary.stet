@@ -5,8 +5,9 @@
 // pair with different work on its two sides is a boundary.
 
 import ./facet { Facet }
-import ./grid { Point, is_hairline, steps_per_unit }
-import ./lines { Edge, Line, max_drift }
+import ./grid { Point, steps_per_unit }
+import ./grid_error { is_hairline, max_drift }
+import ./lines { Edge, Line }
 import ./parts { Work }
 import ./polygon { Polygon }
 import ./seams { close_seams }
@@ -38,7 +39,7 @@ pub fn Boundaries.new() -> Boundaries { Boundaries {} }
 pub fn Boundaries.add(edit self, work: Work, shape: Polygon, covers: [Facet]) {
   // A hairline lies between two edges that were meant to coincide. Its neighbors meet each other
   // across it, as they would across any seam.
-  if is_hairline(shape.double_area(), shape.perimeter()) { return }
+  if is_hairline(shape) { return }
   if not covers.is_empty() { return @add_shards(work, shape, covers) }
 
   for at in 0..shape.size {
@@ -48,6 +49,8 @@ pub fn Boundaries.add(edit self, work: Work, shape: Polygon, covers: [Facet]) {
 }
 
 fn Boundaries.add_shards(edit self, work: Work, shape: Polygon, covers: [Facet]) {
+  // Cutting off a mere rounding error would only make hairlines. The slack leaves an edge that far
+  // out of place, and it's half the drift so that two such edges are still joined later.
   for shard in cut_away(shape, covers, slack: F64(max_drift) / 2.0) {
     for at, node in shard.nodes {
       (from, to) = shard.edge(at)

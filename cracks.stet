@@ -4,7 +4,8 @@
 // line that way. That's never the far side of its own strip, however narrow the strip is.
 
 import ./grid { nearest }
-import ./lines { Edge, Line, Nearest, Remnants, Strand, max_drift, nearest_stretches }
+import ./grid_error { max_drift }
+import ./lines { Edge, Line, Nearest, Remnants, Strand, nearest_stretches }
 
 // Returns a line for each stretch of crack that's no wider than a seam, with the work on its two
 // sides, even if that's the same. The rest of the loose lines are the measured ground's outline.
@@ -13,7 +14,9 @@ pub fn close_cracks(loose: [Line], seam_width: Int) -> List<Line> {
   var closed = List<Line>()
   for at in rims.longest_first(_ => true) {
     for rim in replace(edit rims.pieces[at], []) {
-      // A short rim looks close by first, since there may be thousands within a seam of it.
+      // A short rim looks close by first, since there may be thousands within a seam of it. Looking
+      // four times as far in each round keeps each search small, and takes any rim that's longer
+      // than a hairline to the widest seam in eight rounds.
       var open: List<Line> = [rim], width = 0
       while width < seam_width {
         width = min(max(4 * width, nearest(rim.edge.length())), seam_width)

@@ -40,12 +40,6 @@ pub fn between(a: Point, b: Point, fraction: F64) -> Point {
   Point { x: a.x + nearest(F64(b.x - a.x) * fraction), y: a.y + nearest(F64(b.y - a.y) * fraction) }
 }
 
-// Says whether an area is no more than rounding a shape's corners to the grid could make, which is
-// a strip a step wide around its edges.
-pub fn is_hairline(double_area: i128, perimeter: F64) -> Bool {
-  double_area <= 0 or F64(double_area) <= 2.0 * perimeter
-}
-
 // Returns a length in the meshes' unit as a whole number of steps.
 pub fn to_steps(length: F64) -> Int { nearest(length * steps_per_unit) }
 

@@ -5,9 +5,6 @@ import ./box_tree { Bounds, BoxTree, Region }
 import ./grid { Point, between, distance, nearest, turn }
 import ./parts { Work }
 
-// Edges that were meant to coincide are within this many steps, even with a hairline between them.
-pub const max_drift = 10
-
 pub data Edge { from: Point, to: Point }
 
 pub fn Edge.reversed(self) -> Edge { Edge { from: @to, to: @from } }

@@ -5,7 +5,8 @@
 // run along it. Their sides cancel in pairs, all but the work on each side of the seam.
 
 import ./cracks { close_cracks }
-import ./lines { Edge, Line, Remnants, Strand, max_drift, nearest_stretches }
+import ./grid_error { max_drift }
+import ./lines { Edge, Line, Remnants, Strand, nearest_stretches }
 import ./parts { Work }
 
 // Returns the boundaries among the lines, with one at most along each stretch of seam. `trimmed`
@@ -15,7 +16,9 @@ pub fn close_seams(lines: [Line], trimmed: [Line], seam_width: Int) -> List<Line
   joined = join_coincident(lines) + join_coincident(trimmed)
   closed = close_cracks(joined.filter(line => line.is_loose()), seam_width)
 
-  // Where many seams meet, most of them are crumbs, and it would be slow to merge along each.
+  // Where many seams meet, most of them are crumbs. Merging along each would cut the lines beside
+  // it into yet more crumbs. A tenth of the width is enough to stop that, and is short next to the
+  // whole width that a line may jump by at a seam.
   seams = closed.map(line => line.edge).filter(edge => edge.length() >= F64(seam_width / 10))
   merge_along(seams, (joined + closed).filter(line => line.is_boundary()), seam_width)
 }

@@ -6,7 +6,8 @@ import ./bands { bands }
 import ./boundary { Boundaries, Segment }
 import ./depth_profile { DepthProfile }
 import ./facet { Facet, are_apart }
-import ./grid { in_steps, is_hairline, steps_between, steps_per_hundredth }
+import ./grid { in_steps, steps_between, steps_per_hundredth }
+import ./grid_error { is_hairline, max_rounding_loss }
 import ./layers { Layers, has_fair_depths, is_depth_fault, layers_of, read_layers }
 import ./leeway { Leeway, as_length, shorter_is_within }
 import ./mesh {
@@ -284,14 +285,11 @@ fn lay_over(
   tally.add_area(facet.double_area(), uncovered(facet, covered))
 }
 
-// Returns twice the area of a facet that its pieces leave bare. A hairline beside them doesn't
-// count, or a million covered facets would add up to some unmeasured ground.
+// Returns twice the area of a facet that its pieces leave bare. What rounding has lost beside them
+// doesn't count, or a million covered facets would add up to some unmeasured ground.
 fn uncovered(facet: Facet, covered: i128) -> i128 {
   claim result == bare_area(facet, covered)
 
-  // Rounding moves the pieces' corners by up to half a step east and half a step north.
-  [a, b, c] = facet.corners
-  hairline = [(a, b), (b, c), (c, a)].sum(((p, q)) => (q.x - p.x).abs() + (q.y - p.y).abs())
   bare = facet.double_area() - covered
-  if covered > 0 and bare <= hairline { 0 } else { bare }
+  if covered > 0 and bare <= max_rounding_loss(facet.corners) { 0 } else { bare }
 }

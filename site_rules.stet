@@ -199,13 +199,13 @@ spec fn Site.left_bare(self, existing: Facet) -> Int {
   bare_area(existing, design.sum(facet => new_area(facet, existing, covers_of(facet, design))))
 }
 
-// What's left of a facet when its pieces are taken away, unless that's only a hairline beside them,
-// which is a strip under a step wide around its edges.
+// What's left of a facet when its pieces are taken away, unless that's no more than a strip under
+// a step wide around its edges.
 spec fn bare_area(facet: Facet, covered: Int) -> Int {
   [a, b, c] = facet.corners
   bare = facet.area() - covered
-  hairline = steps_between(a, b) + steps_between(b, c) + steps_between(c, a)
-  if covered > 0 and bare <= hairline { 0 } else { bare }
+  strip = steps_between(a, b) + steps_between(b, c) + steps_between(c, a)
+  if covered > 0 and bare <= strip { 0 } else { bare }
 }
 
 // The area that two facets share, less any that's counted for the facets on top of one of them.
