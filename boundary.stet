@@ -9,7 +9,7 @@ import ./grid { Point, steps_per_unit }
 import ./grid_error { is_hairline, max_drift }
 import ./lines { Edge, Line }
 import ./parts { Work }
-import ./polygon { Polygon }
+import ./polygon { Polygon, edge_of }
 import ./seams { close_seams }
 import ./shards { cut_away }
 
@@ -43,7 +43,7 @@ pub fn Boundaries.add(edit self, work: Work, shape: Polygon, covers: [Facet]) {
   if not covers.is_empty() { return @add_shards(work, shape, covers) }
 
   for at in 0..shape.size {
-    (from, to) = shape.edge(at)
+    (from, to) = edge_of(shape.corners(), at)
     if from.point != to.point { @pair(Edge { from: from.point, to: to.point }, work) }
   }
 }
@@ -52,12 +52,12 @@ fn Boundaries.add_shards(edit self, work: Work, shape: Polygon, covers: [Facet])
   // Cutting off a mere rounding error would only make hairlines. The slack leaves an edge that far
   // out of place, and it's half the drift so that two such edges are still joined later.
   for shard in cut_away(shape, covers, slack: F64(max_drift) / 2.0) {
-    for at, node in shard.nodes {
-      (from, to) = shard.edge(at)
-      if from == to { continue }
+    for at in 0..shard.nodes.size {
+      (from, to) = edge_of(shard.nodes, at)
+      if from.point == to.point { continue }
 
-      edge = Edge { from, to }
-      if node.is_trimmed {
+      edge = Edge { from: from.point, to: to.point }
+      if from.is_trimmed {
         @trimmed.push(Line { edge, left: work, right: none })
       } else {
         @pair(edge, work)

@@ -15,8 +15,8 @@ pub fn close_cracks(loose: [Line], seam_width: Int) -> List<Line> {
   for at in rims.longest_first(_ => true) {
     for rim in replace(edit rims.pieces[at], []) {
       // A short rim looks close by first, since there may be thousands within a seam of it. Looking
-      // four times as far in each round keeps each search small, and takes any rim that's longer
-      // than a hairline to the widest seam in eight rounds.
+      // four times as far in each round keeps each search small, and takes any rim that has a
+      // direction to the widest seam in eight rounds.
       var open: List<Line> = [rim], width = 0
       while width < seam_width {
         width = min(max(4 * width, nearest(rim.edge.length())), seam_width)

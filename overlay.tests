@@ -1,3 +1,5 @@
+import ./polygon { edge_of }
+
 // Every crossing of two lines through a 4 by 4 lattice with this spacing is on the grid.
 const spacing = 12_252_240
 
@@ -62,7 +64,7 @@ test "two lattice triangles share exactly the corners that a plain search finds"
       expect Set.of(piece.corners().map(corner => corner.point)) == expected
       expect piece.size == expected.size
       for at in 0..piece.size {
-        (from, to) = piece.edge(at)
+        (from, to) = edge_of(piece.corners(), at)
         expect piece.corners().all(corner => turn(from.point, to.point, corner.point) >= 0)
         expect from.depth == 3 * from.point.y - from.point.x + 7
       }

@@ -34,9 +34,9 @@ pub fn Polygon.push(edit self, corner: Corner) {
   @size += 1
 }
 
-// Returns the corners at the two ends of an edge.
-pub fn Polygon.edge(self, at: Int) -> (Corner, Corner) {
-  (@slots[at], @slots[if at + 1 == @size { 0 } else { at + 1 }])
+// Returns the corners at the two ends of an edge, of a polygon or a shard.
+pub fn edge_of<T: Plain>(corners: [T], at: Int) -> (T, T) {
+  (corners[at], corners[if at + 1 == corners.size { 0 } else { at + 1 }])
 }
 
 // The sweep along a path through these corners.
@@ -61,25 +61,47 @@ pub proof fn paths_join(a: [Corner], b: [Corner]) {
   if b.size > 1 { paths_join(a, b[..b.size - 1]) }
 }
 
+// Twice the area of a fan of triangles from the first point.
+spec fn fan(points: [Point]) -> Int {
+  if points.size < 3 { return 0 }
+  last = points.size - 1
+  fan(points[..last]) + triangle_area(points[0], points[last - 1], points[last])
+}
+
+proof fn fan_is_enclosed(corners: [Corner]) {
+  claim fan(corners.map(corner => corner.point)) == enclosed(corners)
+  decreases corners.size
+
+  if corners.size >= 3 { fan_is_enclosed(corners[..corners.size - 1]) }
+}
+
+// Returns twice the area of a polygon or a shard, which is negative if it runs clockwise.
+pub fn signed_double_area<T: Plain>(corners: [T], point_of: fn(T) -> Point) -> i128 {
+  claim result == fan(corners.map(point_of))
+
+  var total: i128 = 0
+  for i in 2..corners.size {
+    invariant total == fan(corners[..min(i, corners.size)].map(point_of))
+
+    total += turn(point_of(corners[0]), point_of(corners[i - 1]), point_of(corners[i]))
+  }
+
+  total
+}
+
 // Rounding its corners to the grid can turn a polygon that's under a step wide inside out, and it
 // then has no area.
 pub fn Polygon.double_area(self) -> i128 {
   claim result == max(enclosed(@corners()), 0)
 
-  var total: i128 = 0
-  for i in 2..@size {
-    invariant total == enclosed(@corners()[..min(i, @size)])
-
-    total += turn(@slots[0].point, @slots[i - 1].point, @slots[i].point)
-  }
-
-  max(total, 0)
+  proof fan_is_enclosed(@corners())
+  max(signed_double_area(@corners(), corner => corner.point), 0)
 }
 
 pub fn Polygon.perimeter(self) -> F64 {
   var total = 0.0
   for at in 0..@size {
-    (from, to) = @edge(at)
+    (from, to) = edge_of(@corners(), at)
     total += distance(from.point, to.point)
   }
 

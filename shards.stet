@@ -3,7 +3,7 @@
 
 import ./facet { Facet }
 import ./grid { Point, between, distance, turn }
-import ./polygon { Polygon, enclosed }
+import ./polygon { Polygon, edge_of, enclosed, signed_double_area }
 
 // A corner of a shard, and whether the edge that starts there was made by a cut.
 pub data Node { point: Point, is_trimmed: Bool = false }
@@ -17,7 +17,8 @@ pub fn area_outside(piece: Polygon, covers: [Facet]) -> i128 {
   claim if covers.is_empty() { result == max(enclosed(piece.corners()), 0) }
 
   if covers.is_empty() { return piece.double_area() }
-  max(cut_away(piece, covers, slack: 0.0).sum(shard => shard.double_area()), 0)
+  shards = cut_away(piece, covers, slack: 0.0)
+  max(shards.sum(shard => signed_double_area(shard.nodes, node => node.point)), 0)
 }
 
 // Returns the shards that none of the facets covers. An overlap of up to `slack` steps isn't cut,
@@ -69,8 +70,9 @@ fn Shard.reach(self, from: Point, to: Point) -> F64 {
 
 fn Shard.left_of(self, from: Point, to: Point) -> Shard {
   var kept = Shard {}
-  for at, node in @nodes {
-    (a, b) = @edge(at)
+  for at in 0..@nodes.size {
+    (node, next) = edge_of(@nodes, at)
+    (a, b) = (node.point, next.point)
     (here, there) = (turn(from, to, a), turn(from, to, b))
     if here >= 0 {
       kept.nodes.push(Node { ..node, is_trimmed: node.is_trimmed or (here == 0 and there < 0) })
@@ -89,18 +91,4 @@ fn Shard.left_of(self, from: Point, to: Point) -> Shard {
   }
 
   kept
-}
-
-// Returns the points at the two ends of an edge.
-pub fn Shard.edge(self, at: Int) -> (Point, Point) {
-  (@nodes[at].point, @nodes[(at + 1) % @nodes.size].point)
-}
-
-fn Shard.double_area(self) -> i128 {
-  var total: i128 = 0
-  for i in 2..@nodes.size {
-    total += turn(@nodes[0].point, @nodes[i - 1].point, @nodes[i].point)
-  }
-
-  total
 }
