@@ -1,17 +1,33 @@
 // Finds the lines where one kind of work meets another.
 //
 // Such a line may run through a piece, but also along an edge of either mesh, as it does at a wall
-// or where a layer's depth changes. So each part's edges are paired with its neighbors', and a
-// pair with different work on its two sides is a boundary.
+// or where a layer's depth changes. So it's found from the edges of all the measured ground, in
+// these stages. The first three see each piece as the overlay finds it.
+//
+// 1. The piece is divided into cut, fill and ground that's on grade (boundary/bands.stet).
+// 2. Where a mesh overlaps itself, the ground that's under another patch is cut away (shards.stet).
+//    Each spot then has one work or none.
+// 3. Edges with the same two ends are paired (boundary/pairing.stet). A pair with different work on
+//    its two sides is a boundary. An edge with no partner is a loose line.
+// 4. Loose lines that run together with no gap, but have different ends, are joined
+//    (boundary/seams.stet).
+// 5. Those that face each other across a crack are joined, up to the seam width
+//    (boundary/cracks.stet). The rest are the outline of the measured ground, and are dropped.
+// 6. The boundaries that run along one seam are merged, so that its slivers don't give it several
+//    (boundary/seams.stet).
+// 7. Each boundary becomes a segment in the caller's units, with its cut on the left.
+//
+// Stages 4 to 6 compare lines by laying them along each other, which boundary/lines.stet does.
 
-import ./facet { Facet }
+import ./boundary/bands { bands }
+import ./boundary/cracks { close_cracks }
+import ./boundary/lines { Edge }
+import ./boundary/pairing { Pairing }
+import ./boundary/seams { join_coincident, merge_along }
 import ./grid { Point, steps_per_unit }
-import ./grid_error { is_hairline, max_drift }
-import ./lines { Edge, Line }
-import ./parts { Work }
-import ./polygon { Polygon, edge_of }
-import ./seams { close_seams }
-import ./shards { cut_away }
+import ./parts { Part, Work }
+import ./patches { Patches }
+import ./polygon { Polygon }
 
 // A point in the meshes' own coordinates.
 pub data PlanPoint { x: F64, y: F64 }
@@ -20,65 +36,57 @@ pub data PlanPoint { x: F64, y: F64 }
 // to `to` with x east and y north. Cut is always on the left, and fill on the right.
 pub data Segment { from: PlanPoint, to: PlanPoint, left: Work, right: Work }
 
-pub type Boundaries {
-  // The edges whose other side hasn't been seen yet, with the work on their left. Parts are added
-  // near their neighbors, so this stays small.
-  unpaired: Map<Edge, Work> = Map(),
-  // The boundaries that have been found, and the unpaired edges whose place was taken by a part
-  // that overlaps theirs. A seam's sides only cancel if all of those are kept, even two that are
-  // alike.
-  lines: List<Line> = [],
-  // The edges that were made by cutting overlaps away.
-  trimmed: List<Line> = [],
+// The two settings are in grid steps.
+pub type Tracer {
+  existing: Patches,
+  design: Patches,
+  seam_width: Int,
+  grade_tolerance: Int,
+  pairing: Pairing,
 }
 
-pub fn Boundaries.new() -> Boundaries { Boundaries {} }
-
-// Adds the shape of a part, or of a band, which is treated as one. `covers` has the facets of
-// either mesh that lie on top of it, and the ground under those is left to their own parts.
-pub fn Boundaries.add(edit self, work: Work, shape: Polygon, covers: [Facet]) {
-  // A hairline lies between two edges that were meant to coincide. Its neighbors meet each other
-  // across it, as they would across any seam.
-  if is_hairline(shape) { return }
-  if not covers.is_empty() { return @add_shards(work, shape, covers) }
-
-  for at in 0..shape.size {
-    (from, to) = edge_of(shape.corners(), at)
-    if from.point != to.point { @pair(Edge { from: from.point, to: to.point }, work) }
-  }
+pub fn Tracer.new(
+  take existing: Patches,
+  take design: Patches,
+  seam_width: Int,
+  grade_tolerance: Int,
+) -> Tracer {
+  Tracer { existing, design, seam_width, grade_tolerance, pairing: Pairing() }
 }
 
-fn Boundaries.add_shards(edit self, work: Work, shape: Polygon, covers: [Facet]) {
-  // Cutting off a mere rounding error would only make hairlines. The slack leaves an edge that far
-  // out of place, and it's half the drift so that two such edges are still joined later.
-  for shard in cut_away(shape, covers, slack: F64(max_drift) / 2.0) {
-    for at in 0..shard.nodes.size {
-      (from, to) = edge_of(shard.nodes, at)
-      if from.point == to.point { continue }
+// Takes a piece through stages 1 to 3. `parts` is the piece as it was split at this offset, and
+// `above` and `below` are the positions of its design facet and its existing one.
+pub fn Tracer.add(
+  edit self,
+  piece: Polygon,
+  parts: (Part, Part?),
+  offset: Int,
+  above: Int,
+  below: Int,
+) {
+  covers = @design.covers(above) + @existing.covers(below)
 
-      edge = Edge { from: from.point, to: to.point }
-      if from.is_trimmed {
-        @trimmed.push(Line { edge, left: work, right: none })
-      } else {
-        @pair(edge, work)
-      }
+  // With no tolerance, the bands would only be those parts again.
+  if @grade_tolerance == 0 {
+    @pairing.add(parts.0.work, parts.0.shape, covers)
+    if parts.1 is some(part) { @pairing.add(part.work, part.shape, covers) }
+  } else {
+    for band in bands(piece, offset, @grade_tolerance) {
+      @pairing.add(band.work, band.shape, covers)
     }
   }
 }
 
-fn Boundaries.pair(edit self, edge: Edge, work: Work) {
-  if @unpaired.swap_remove(edge.reversed()) is some(beyond) {
-    if beyond != work { @lines.push(Line { edge, left: work, right: beyond }) }
-  } else if @unpaired.put(edge, work) is some(earlier) {
-    @lines.push(Line { edge, left: earlier, right: none })
-  }
-}
+pub fn Tracer.finish(take self) -> List<Segment> { close_seams(take @pairing, @seam_width) }
 
-// The edges that are left are on the outline of the measured ground, or on a seam.
-pub fn Boundaries.finish(take self, seam_width: Int) -> List<Segment> {
-  var lines = take @lines
-  for edge, work in @unpaired { lines.push(Line { edge, left: work, right: none }) }
-  close_seams(lines, @trimmed, seam_width)
+// Takes the paired lines through stages 4 to 7.
+fn close_seams(take pairing: Pairing, seam_width: Int) -> List<Segment> {
+  // Trimmed lines are joined apart, so that an overlap is still a seam, like a crack with no width.
+  (lines, trimmed) = pairing.finish()
+  joined = join_coincident(lines) + join_coincident(trimmed)
+  closed = close_cracks(joined.filter(line => line.is_loose()), seam_width)
+  boundaries = (joined + closed).filter(line => line.is_boundary())
+  merge_along(closed, boundaries, seam_width)
     .filter_map(line => segment(line.edge, try line.left, try line.right))
 }
 

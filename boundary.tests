@@ -1,5 +1,5 @@
 // Where the boundaries lie, with and without a grade tolerance, and that slivers keep theirs.
-// seams.tests has those along seams, and walk.tests checks them all against the plain version.
+// boundary/seams.tests has those along seams, and walk.tests checks them against the plain version.
 
 import random
 import ./cutfill { Report }
@@ -165,13 +165,13 @@ fn level_part(west: Int, east: Int, depth: Int) -> Part {
 // Returns how far north each boundary between cut and fill runs, with the parts added in every
 // order.
 fn northings(take parts: List<Part>) -> List<F64> {
-  var boundaries = Boundaries()
+  var pairing = Pairing()
   while not parts.is_empty() {
     part = parts.remove(each(0..parts.size))
-    boundaries.add(part.work, part.shape, [])
+    pairing.add(part.work, part.shape, [])
   }
 
-  segments = boundaries.finish(seam_width: 2000)
+  segments = close_seams(pairing, seam_width: 2000)
   expect segments.all(s => s.left == :cut and s.right == :fill)
   segments.map(s => s.to.y - s.from.y).sorted_by(north => north)
 }

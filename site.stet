@@ -2,8 +2,7 @@
 
 part balancing, site_rules, proofs/balancing, proofs/site
 
-import ./bands { bands }
-import ./boundary { Boundaries, Segment }
+import ./boundary { Segment, Tracer }
 import ./depth_profile { DepthProfile }
 import ./facet { Facet, are_apart }
 import ./grid { in_steps, steps_between, steps_per_hundredth }
@@ -100,8 +99,8 @@ pub fn take_off(
   proof shorter_is_within(raise.abs(), reach)
 
   var zones = empty_tallies(design_triangles)
-  var existing_covered = List.filled(existing.facets.size, i128(0)), boundaries = Boundaries()
-  (existing_patches, design_patches) = (Patches(existing), Patches(design))
+  var existing_covered = List.filled(existing.facets.size, i128(0))
+  var tracer = Tracer(Patches(existing), Patches(design), seam_width, grade_tolerance)
   spec order = design.tree.order
   spec facets = order.map(at => design.facets[at])
   for done, at in design.tree.order {
@@ -146,13 +145,13 @@ pub fn take_off(
     edit tally = zones.get(design_triangles[facet.index].zone) else panic("every zone has a tally")
     lay_over(
       facet,
+      at,
       design.covers(at),
       own_layers,
       existing,
-      Tracing { grade_tolerance, covers: design_patches.covers(at), existing: existing_patches },
       edit tally,
       edit existing_covered,
-      edit boundaries,
+      edit tracer,
     )
   }
 
@@ -176,7 +175,7 @@ pub fn take_off(
   Takeoff {
     tallies: in_order(zones, design_triangles),
     existing_only_area,
-    boundaries: boundaries.finish(seam_width),
+    boundaries: tracer.finish(),
     fill_factor,
     raise,
   }
@@ -201,21 +200,17 @@ fn in_order(zones: Map<Int, Tally>, triangles: [DesignTriangle]) -> List<Tally> 
   zones.values().sorted_by(tally => tally.zone)
 }
 
-// What it takes to find one design facet's boundaries. `covers` has the facets of the design's
-// patches that are on top of it.
-data Tracing { grade_tolerance: Int, covers: [Facet], existing: read Patches }
-
 // Lays one design facet over the existing ground, and adds what it finds to its zone's tally.
 // `covers` has the design's facets that lie on top of it.
 fn lay_over(
   facet: Facet,
+  above: Int,
   covers: [Facet],
   layers: Layers,
   existing: Mesh,
-  tracing: Tracing,
   edit tally: Tally,
   edit existing_covered: [i128],
-  edit boundaries: Boundaries,
+  edit tracer: Tracer,
 ) {
   proved require existing_covered.size == existing.facets.size
   claim tally.zone == old tally.zone
@@ -253,21 +248,10 @@ fn lay_over(
     covered += area_outside(piece, existing.covers(below))
     existing_covered[below] += area_outside(piece, covers)
 
-    (first, second) = split(piece, layers.offset())
-    tally.add_part(first, layers)
-    if second is some(part) { tally.add_part(part, layers) }
-
-    all_covers = tracing.covers + tracing.existing.covers(below)
-
-    // With no tolerance, the bands would only be those parts again.
-    if tracing.grade_tolerance == 0 {
-      boundaries.add(first.work, first.shape, all_covers)
-      if second is some(part) { boundaries.add(part.work, part.shape, all_covers) }
-    } else {
-      for band in bands(piece, layers.offset(), tracing.grade_tolerance) {
-        boundaries.add(band.work, band.shape, all_covers)
-      }
-    }
+    parts = split(piece, layers.offset())
+    tally.add_part(parts.0, layers)
+    if parts.1 is some(part) { tally.add_part(part, layers) }
+    tracer.add(piece, parts, layers.offset(), above, below)
   }
 
   proof only_near_count(

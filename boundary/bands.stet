@@ -1,7 +1,7 @@
 // Divides a piece of the overlay by the grade tolerance, for its boundaries.
 
-import ./parts { Work, split }
-import ./polygon { Polygon }
+import ../parts { Work, split }
+import ../polygon { Polygon }
 
 // Ground that counts as one kind of work for boundaries. One that's on grade may still hold earth,
 // so unlike a Part, a band can't be tallied.

@@ -1,5 +1,5 @@
-import ./grid { Point }
-import ./polygon { Corner }
+import ../grid { Point }
+import ../polygon { Corner }
 
 // Returns the work and area of each band of a piece whose depth is `depth_at` each corner.
 fn areas(points: [(Int, Int)], tolerance: Int, depth_at: fn(Int, Int) -> Int) -> List<(Work, Int)> {

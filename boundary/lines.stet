@@ -1,9 +1,9 @@
 // The lines that the measured ground's parts leave, and how they're laid along one of their edges,
 // called a guide, to be compared.
 
-import ./box_tree { Bounds, BoxTree, Region }
-import ./grid { Point, between, distance, nearest, turn }
-import ./parts { Work }
+import ../box_tree { Bounds, BoxTree, Region }
+import ../grid { Point, between, distance, nearest, turn }
+import ../parts { Work }
 
 pub data Edge { from: Point, to: Point }
 

@@ -3,8 +3,8 @@
 // So a loose line has bare ground on one side, and the other side of its crack is the nearest loose
 // line that way. That's never the far side of its own strip, however narrow the strip is.
 
-import ./grid { nearest }
-import ./grid_error { max_drift }
+import ../grid { nearest }
+import ../grid_error { max_drift }
 import ./lines { Edge, Line, Nearest, Remnants, Strand, nearest_stretches }
 
 // Returns a line for each stretch of crack that's no wider than a seam, with the work on its two

@@ -1,30 +1,14 @@
-// Closes the seams between parts whose edges run together without coinciding.
+// Merges the lines that run together along a seam, or along a join that has no gap.
 //
-// Overlaps have been cut away, so each spot has one work or none. Closing the cracks leaves lines
-// that lead from each work to the next. A seam may hold slivers of any work, so many of those can
-// run along it. Their sides cancel in pairs, all but the work on each side of the seam.
+// A seam may hold slivers of any work, so many lines can run along it. Their sides cancel in pairs,
+// all but the work on each side of the seam.
 
-import ./cracks { close_cracks }
-import ./grid_error { max_drift }
+import ../grid_error { max_drift }
+import ../parts { Work }
 import ./lines { Edge, Line, Remnants, Strand, nearest_stretches }
-import ./parts { Work }
-
-// Returns the boundaries among the lines, with one at most along each stretch of seam. `trimmed`
-// has the edges that were made by cutting overlaps away.
-pub fn close_seams(lines: [Line], trimmed: [Line], seam_width: Int) -> List<Line> {
-  // Those are joined apart, so that an overlap is still a seam, like a crack with no width.
-  joined = join_coincident(lines) + join_coincident(trimmed)
-  closed = close_cracks(joined.filter(line => line.is_loose()), seam_width)
-
-  // Where many seams meet, most of them are crumbs. Merging along each would cut the lines beside
-  // it into yet more crumbs. A tenth of the width is enough to stop that, and is short next to the
-  // whole width that a line may jump by at a seam.
-  seams = closed.map(line => line.edge).filter(edge => edge.length() >= F64(seam_width / 10))
-  merge_along(seams, (joined + closed).filter(line => line.is_boundary()), seam_width)
-}
 
 // Joins the many loose lines that have no gap between them, as at a change in topsoil.
-fn join_coincident(lines: [Line]) -> List<Line> {
+pub fn join_coincident(lines: [Line]) -> List<Line> {
   var rest = Remnants(lines)
   for at in rest.longest_first(at => lines[at].is_loose()) {
     for line in rest.pieces[at].filter(piece => piece.is_loose()) {
@@ -38,7 +22,12 @@ fn join_coincident(lines: [Line]) -> List<Line> {
 }
 
 // Returns the boundaries, with those that run along a seam together merged into one, or none.
-fn merge_along(seams: [Edge], boundaries: [Line], seam_width: Int) -> List<Line> {
+// `closed` has a line for each stretch of seam.
+pub fn merge_along(closed: [Line], boundaries: [Line], seam_width: Int) -> List<Line> {
+  // Where many seams meet, most of them are crumbs. Merging along each would cut the lines beside
+  // it into yet more crumbs. A tenth of the width is enough to stop that, and is short next to the
+  // whole width that a line may jump by at a seam.
+  seams = closed.map(line => line.edge).filter(edge => edge.length() >= F64(seam_width / 10))
   if seams.is_empty() { return boundaries }
 
   // A seam starts with no pieces, and owns the boundaries that are put along it.
