@@ -5,8 +5,8 @@
 // these stages. The first three see each piece as the overlay finds it.
 //
 // 1. The piece is divided into cut, fill and ground that's on grade (boundary/bands.stet).
-// 2. Where a mesh overlaps itself, the ground that's under another patch is cut away (shards.stet).
-//    Each spot then has one work or none.
+// 2. Where a mesh overlaps itself, the ground that's under another patch is cut away
+//    (stacking.stet and shards.stet). Each spot then has one work or none.
 // 3. Edges with the same two ends are paired (boundary/pairing.stet). A pair with different work on
 //    its two sides is a boundary. An edge with no partner is a loose line.
 // 4. Loose lines that run together with no gap, but have different ends, are joined
@@ -26,8 +26,8 @@ import ./boundary/pairing { Pairing }
 import ./boundary/seams { join_coincident, merge_along }
 import ./grid { Point, steps_per_unit }
 import ./parts { Part, Work }
-import ./patches { Patches }
 import ./polygon { Polygon }
+import ./stacking { Stacking }
 
 // A point in the meshes' own coordinates.
 pub data PlanPoint { x: F64, y: F64 }
@@ -36,18 +36,18 @@ pub data PlanPoint { x: F64, y: F64 }
 // to `to` with x east and y north. Cut is always on the left, and fill on the right.
 pub data Segment { from: PlanPoint, to: PlanPoint, left: Work, right: Work }
 
-// The two settings are in grid steps.
+// The two meshes are stacked by patch, and the two settings are in grid steps.
 pub type Tracer {
-  existing: Patches,
-  design: Patches,
+  existing: Stacking,
+  design: Stacking,
   seam_width: Int,
   grade_tolerance: Int,
   pairing: Pairing,
 }
 
 pub fn Tracer.new(
-  take existing: Patches,
-  take design: Patches,
+  take existing: Stacking,
+  take design: Stacking,
   seam_width: Int,
   grade_tolerance: Int,
 ) -> Tracer {

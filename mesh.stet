@@ -1,8 +1,8 @@
 // Checks the caller's meshes, and puts their triangles on the grid.
 
-part mesh_rules, proofs/mesh
+part mesh_rules
 
-import ./box_tree { Bounds, BoxTree, Region }
+import ./box_tree { BoxTree, Region }
 import ./facet { Facet, are_apart, do_clash, do_overlap, is_apart_unless_reached, lie_side_by_side }
 import ./grid { Point, in_steps, to_steps, triangle_area, turn }
 import ./problem { Place, Problem, Surface, TrianglePair }
@@ -44,11 +44,12 @@ pub fn DesignTriangle.corners(self) -> Triangle { Triangle { a: @a, b: @b, c: @c
 pub type Mesh {
   pub readonly facets: List<Facet>,
   pub readonly tree: BoxTree,
-  // For the few facets that have any, the positions of those that lie on top of them.
-  pub readonly on_top: Map<Int, List<Int>>,
+  // The positions of the few facets that overlap another.
+  pub readonly overlapped: Set<Int>,
 }
   claim is_tree_of(@tree, @facets)
-  claim every at, facet in @facets { (@on_top.get(at) else []) == places_on_top(facet, @facets) }
+  claim every at in @overlapped { 0 <= at < @facets.size }
+  claim has_every_overlap(@overlapped, @facets)
 
 // The seam width is in grid steps.
 pub fn Mesh.read(
@@ -70,14 +71,7 @@ pub fn Mesh.read(
   facets = read_facets(surface, vertices, triangles)
   tree = BoxTree(facets.map(facet => facet.bounds()))
   overlapped = check_overlaps(surface, facets, tree, seam_width)
-  on_top = find_on_top(overlapped.keys(), facets, tree)
-  prove every at, facet in facets {
-    overlapped.has(at) or places_on_top(facet, facets).size == 0
-  } by {
-    nothing_is_on_top(facets, overlapped, at)
-  }
-
-  Mesh { facets, tree, on_top }
+  Mesh { facets, tree, overlapped }
 }
 
 // Returns the positions of the facets that overlap another, which they may only do along a seam.
@@ -161,71 +155,6 @@ fn find_near(facet: Facet, facets: [Facet], tree: BoxTree) -> List<Int> {
   }
 
   tree.find(region)
-}
-
-// Returns the facets that lie on top of the one at this position, along a seam.
-pub fn Mesh.covers(self, at: Int) -> List<Facet> {
-  require 0 <= at < @facets.size
-  claim result == covers_of(@facets[at], @facets)
-
-  places = @on_top.get(at) else return []
-  places.map(place => @facets[place])
-}
-
-fn find_on_top(overlapped: [Int], facets: [Facet], tree: BoxTree) -> Map<Int, List<Int>> {
-  proved require is_tree_of(tree, facets) and every at in overlapped { 0 <= at < facets.size }
-  claim every at, facet in facets {
-    (result.get(at) else []) == if overlapped.has(at) { places_on_top(facet, facets) } else { [] }
-  }
-
-  var on_top = Map<Int, List<Int>>()
-  for done, at in overlapped {
-    invariant every i, facet in facets {
-      (on_top.get(i) else [])
-        == if overlapped[..done].has(i) { places_on_top(facet, facets) } else { [] }
-    }
-
-    places = find_covers(facets[at], facets, tree)
-    if not places.is_empty() { on_top[at] = places }
-  }
-
-  on_top
-}
-
-fn find_covers(facet: Facet, facets: [Facet], tree: BoxTree) -> List<Int> {
-  proved require is_tree_of(tree, facets)
-  claim result == places_on_top(facet, facets)
-
-  near = find_near(facet, facets, tree)
-  var places = near.filter(at => is_on_top(facets[at], facet))
-  spec found = places
-  prove every at in found { 0 <= at < facets.size and lies_on(facets[at], facet) }
-  prove every at, cover in facets { found.has(at) or not lies_on(cover, facet) }
-  prove every at in found { found.count_of(at) == 1 }
-  places.sort()
-  prove every at in found { places.has(at) }
-  proof none_ties(places)
-  proof same_members_sorted(places, places_on_top(facet, facets), (a, b) => a < b)
-  places
-}
-
-fn is_on_top(cover: Facet, facet: Facet) -> Bool {
-  claim if facet.bounds().meets(cover.bounds()) { result == lies_on(cover, facet) }
-
-  outranks(cover, facet) and do_overlap(facet, cover)
-}
-
-// Says whether a facet counts as being on top, if the two overlap. Any order would give the same
-// areas. This one keeps a long facet from being cut by each of the many short ones along its edge.
-fn outranks(a: Facet, b: Facet) -> Bool {
-  claim not result or a.index != b.index
-
-  a.index != b.index and (magnitude(a), a.index) > (magnitude(b), b.index)
-}
-
-fn magnitude(facet: Facet) -> Int {
-  Bounds { low, high } = facet.bounds()
-  max(high.x - low.x, high.y - low.y).bit_width()
 }
 
 // Returns a facet for each triangle that covers any ground. One that's only a line in plan, such as

@@ -120,22 +120,11 @@ pub spec fn are_near(near: [Int], facet: Facet, facets: [Facet]) -> Bool {
     }
 }
 
-// The facets that share ground with this one and outrank it.
-pub spec fn covers_of(facet: Facet, facets: [Facet]) -> [Facet] {
-  places_on_top(facet, facets).map(at => facets[at])
+// Says that the set has the position of each facet that overlaps another.
+pub spec fn has_every_overlap(overlapped: Set<Int>, facets: [Facet]) -> Bool {
+  every i in 0..facets.size {
+    every j in i + 1..facets.size {
+      are_apart(facets[i], facets[j]) or (overlapped.has(i) and overlapped.has(j))
+    }
+  }
 }
-
-spec fn places_on_top(facet: Facet, facets: [Facet]) -> [Int] {
-  claim every at in result { 0 <= at < facets.size and lies_on(facets[at], facet) }
-  claim every at, cover in facets { result.has(at) or not lies_on(cover, facet) }
-  claim result.strictly_sorted((a, b) => a < b)
-
-  range_list(0, facets.size).filter(at => lies_on(facets[at], facet))
-}
-
-spec fn lies_on(cover: Facet, facet: Facet) -> Bool {
-  cover.index != facet.index and not are_apart(facet, cover) and checked_rank(cover, facet) == true
-}
-
-// A proof takes this to be none for a call that panics.
-fn checked_rank(a: Facet, b: Facet) -> Bool? { outranks(a, b) }

@@ -3,24 +3,24 @@
 part balancing, site_rules, proofs/balancing, proofs/site
 
 import ./boundary { Segment, Tracer }
+import ./coverage { Coverage, bare_area, exposed_area, uncovered }
 import ./depth_profile { DepthProfile }
 import ./facet { Facet, are_apart }
-import ./grid { in_steps, steps_between, steps_per_hundredth }
-import ./grid_error { is_hairline, max_rounding_loss }
+import ./grid { in_steps, steps_per_hundredth }
+import ./grid_error { is_hairline }
 import ./layers { Layers, has_fair_depths, is_depth_fault, layers_of, read_layers }
 import ./leeway { Leeway, as_length, shorter_is_within }
 import ./mesh {
-  DesignTriangle, Mesh, Triangle, Vertex, covers_of, facets_of, heeds_seams, is_fault_of,
-  is_one_layer, is_sound, max_design_area,
+  DesignTriangle, Mesh, Triangle, Vertex, facets_of, heeds_seams, is_fault_of, is_one_layer,
+  is_sound, max_design_area,
 }
 import ./overlay { shared_piece }
 import ./parts { Part, split }
-import ./patches { Patches }
 import ./polygon { Polygon }
 import ./problem { Problem }
 import ./settings { Settings }
-import ./shards { area_outside }
 import ./shrinkage { FillFactor, in_trillionths, needed }
+import ./stacking { Stacking, covers_of }
 import ./tally { Column, Tally, area_unit, share_of }
 
 // What the overlay finds, before any rounding.
@@ -99,8 +99,9 @@ pub fn take_off(
   proof shorter_is_within(raise.abs(), reach)
 
   var zones = empty_tallies(design_triangles)
-  var existing_covered = List.filled(existing.facets.size, i128(0))
-  var tracer = Tracer(Patches(existing), Patches(design), seam_width, grade_tolerance)
+  (ground, proposed) = (Stacking.by_size(existing), Stacking.by_size(design))
+  var coverage = Coverage(ground, proposed)
+  var tracer = Tracer(ground.by_patch(), proposed.by_patch(), seam_width, grade_tolerance)
   spec order = design.tree.order
   spec facets = order.map(at => design.facets[at])
   for done, at in design.tree.order {
@@ -111,9 +112,10 @@ pub fn take_off(
       }
     }
 
-    invariant existing_covered.size == existing.facets.size
+    invariant coverage.existing.facets == existing.facets
+      and coverage.design.facets == design.facets
     invariant every below, other in existing.facets {
-      existing_covered[below]
+      coverage.existing_covered[below]
         == facets[..done].sum(facet => new_area(facet, other, covers_of(facet, design.facets)))
     }
 
@@ -143,16 +145,7 @@ pub fn take_off(
     }
 
     edit tally = zones.get(design_triangles[facet.index].zone) else panic("every zone has a tally")
-    lay_over(
-      facet,
-      at,
-      design.covers(at),
-      own_layers,
-      existing,
-      edit tally,
-      edit existing_covered,
-      edit tracer,
-    )
+    lay_over(facet, at, own_layers, existing, edit tally, edit coverage, edit tracer)
   }
 
   proof is_every_facet(design)
@@ -161,20 +154,13 @@ pub fn take_off(
   }
 
   prove every below, other in existing.facets {
-    existing_covered[below]
+    coverage.existing_covered[below]
       == design.facets.sum(facet => new_area(facet, other, covers_of(facet, design.facets)))
-  }
-
-  var existing_only_area: i128 = 0
-  for at, facet in existing.facets {
-    invariant existing_only_area == existing.facets[..at].sum(other => site.left_bare(other))
-
-    existing_only_area += uncovered(facet, existing_covered[at])
   }
 
   Takeoff {
     tallies: in_order(zones, design_triangles),
-    existing_only_area,
+    existing_only_area: coverage.existing_only_area(),
     boundaries: tracer.finish(),
     fill_factor,
     raise,
@@ -201,18 +187,19 @@ fn in_order(zones: Map<Int, Tally>, triangles: [DesignTriangle]) -> List<Tally> 
 }
 
 // Lays one design facet over the existing ground, and adds what it finds to its zone's tally.
-// `covers` has the design's facets that lie on top of it.
+// `above` is its position in the design.
 fn lay_over(
   facet: Facet,
   above: Int,
-  covers: [Facet],
   layers: Layers,
   existing: Mesh,
   edit tally: Tally,
-  edit existing_covered: [i128],
+  edit coverage: Coverage,
   edit tracer: Tracer,
 ) {
-  proved require existing_covered.size == existing.facets.size
+  proved require coverage.existing.facets == existing.facets
+    and coverage.design.facets.get(above) == facet
+  spec covers = covers_of(facet, old coverage.design.facets)
   claim tally.zone == old tally.zone
   claim every column: Column {
     tally.amount(column)
@@ -220,7 +207,8 @@ fn lay_over(
   }
 
   claim every below, other in existing.facets {
-    existing_covered[below] == (old existing_covered)[below] + new_area(facet, other, covers)
+    coverage.existing_covered[below]
+      == (old coverage.existing_covered)[below] + new_area(facet, other, covers)
   }
 
   var covered: i128 = 0
@@ -237,17 +225,13 @@ fn lay_over(
     }
 
     invariant every at, other in existing.facets {
-      existing_covered[at]
-        == (old existing_covered)[at]
+      coverage.existing_covered[at]
+        == (old coverage.existing_covered)[at]
           + if near[..done].has(at) { new_area(facet, other, covers) } else { 0 }
     }
 
     piece = shared_piece(facet, existing.facets[below]) else continue
-
-    // Where a mesh overlaps itself, only the facet on top covers any of the other mesh.
-    covered += area_outside(piece, existing.covers(below))
-    existing_covered[below] += area_outside(piece, covers)
-
+    covered += coverage.add(piece, above, below)
     parts = split(piece, layers.offset())
     tally.add_part(parts.0, layers)
     if parts.1 is some(part) { tally.add_part(part, layers) }
@@ -267,13 +251,4 @@ fn lay_over(
   }
 
   tally.add_area(facet.double_area(), uncovered(facet, covered))
-}
-
-// Returns twice the area of a facet that its pieces leave bare. What rounding has lost beside them
-// doesn't count, or a million covered facets would add up to some unmeasured ground.
-fn uncovered(facet: Facet, covered: i128) -> i128 {
-  claim result == bare_area(facet, covered)
-
-  bare = facet.double_area() - covered
-  if covered > 0 and bare <= max_rounding_loss(facet.corners) { 0 } else { bare }
 }

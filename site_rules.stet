@@ -199,25 +199,12 @@ spec fn Site.left_bare(self, existing: Facet) -> Int {
   bare_area(existing, design.sum(facet => new_area(facet, existing, covers_of(facet, design))))
 }
 
-// What's left of a facet when its pieces are taken away, unless that's no more than a strip under
-// a step wide around its edges.
-spec fn bare_area(facet: Facet, covered: Int) -> Int {
-  [a, b, c] = facet.corners
-  bare = facet.area() - covered
-  strip = steps_between(a, b) + steps_between(b, c) + steps_between(c, a)
-  if covered > 0 and bare <= strip { 0 } else { bare }
-}
-
 // The area that two facets share, less any that's counted for the facets on top of one of them.
 spec fn new_area(design: Facet, existing: Facet, covers: [Facet]) -> Int {
-  // No list in a running program is this long.
-  if covers.size > 1 << 48 or are_apart(design, existing) { return 0 }
+  if are_apart(design, existing) { return 0 }
   piece = shared_piece(design, existing) else return 0
-  checked_area(piece, covers) else 0
+  exposed_area(piece, covers)
 }
-
-// A proof takes this to be none for a call that panics.
-fn checked_area(piece: Polygon, covers: [Facet]) -> i128? { area_outside(piece, covers) }
 
 spec fn shared_amount(design: Facet, layers: Layers, existing: Facet, column: Column) -> Int {
   if are_apart(design, existing) { return 0 }

@@ -1,14 +1,6 @@
-// Why a mesh has found every facet that's on top of another.
+// Why ranking by size finds every facet that's on top of another.
 
-part of mesh
-
-spec fn has_every_overlap(overlapped: Set<Int>, facets: [Facet]) -> Bool {
-  every i in 0..facets.size {
-    every j in i + 1..facets.size {
-      are_apart(facets[i], facets[j]) or (overlapped.has(i) and overlapped.has(j))
-    }
-  }
-}
+part of stacking
 
 proof fn nothing_is_on_top(facets: [Facet], overlapped: Set<Int>, at: Int) {
   require 0 <= at < facets.size and has_every_overlap(overlapped, facets)
