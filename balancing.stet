@@ -27,17 +27,8 @@ fn earth_in(piece: Polygon, layers: Layers) -> Earth {
   }
 }
 
-// A site that has been read. The two lists have an item for each design triangle.
-data Balancer {
-  existing: read Mesh,
-  design: read Mesh,
-  layers: [Layers],
-  moves: [Bool],
-  fill_factor: FillFactor,
-}
-
 // Returns the best raise of up to `reach` either way.
-fn Balancer.best_raise(self, reach: Int) -> Int {
+fn GridSite.best_raise(self, reach: Int) -> Int {
   proved require 0 <= reach <= 10_000 and @is_whole()
   claim result.abs() <= reach
   claim if not @moves.has(true) { result == 0 }
@@ -45,19 +36,19 @@ fn Balancer.best_raise(self, reach: Int) -> Int {
 
   if reach == 0 or not @moves_measured_ground() { return 0 }
 
+  factor = @settings.fill_factor
   (fixed, _) = @earth(false, 0)
 
   // A trial is of one raise and the next, and looks for the two that the balance lies between.
   var low = -reach, high = reach - 1, trials = 0
-  var raise = @depth_profile(reach).guess(F64(fixed.surplus(@fill_factor)), @fill_factor.to_float())
+  var raise = @depth_profile(reach).guess(F64(fixed.surplus(factor)), factor.to_float())
   loop {
     invariant -reach <= low <= raise <= high < reach
     invariant low == -reach or @surplus(low) > 0
     invariant high == reach - 1 or @surplus(high + 1) < 0
 
     (lower, upper) = @earth(true, raise)
-    (here, above) =
-      (fixed.plus(lower).surplus(@fill_factor), fixed.plus(upper).surplus(@fill_factor))
+    (here, above) = (fixed.plus(lower).surplus(factor), fixed.plus(upper).surplus(factor))
     prove here == @surplus(raise) and above == @surplus(raise + 1)
     if here < 0 {
       if raise == low { return raise }
@@ -100,7 +91,7 @@ fn closer(raise: Int, here: i128, above: i128) -> Int {
   }
 }
 
-fn Balancer.moves_measured_ground(self) -> Bool {
+fn GridSite.moves_measured_ground(self) -> Bool {
   proved require @is_whole()
   claim result == @moves_ground()
 
@@ -131,7 +122,7 @@ fn has_real_piece(design: Facet, existing: Facet) -> Bool {
   not is_hairline(piece)
 }
 
-fn Balancer.depth_profile(self, reach: Int) -> DepthProfile {
+fn GridSite.depth_profile(self, reach: Int) -> DepthProfile {
   var profile = DepthProfile(reach)
   for at in @design.tree.order {
     facet = @design.facets[at]
@@ -147,7 +138,7 @@ fn Balancer.depth_profile(self, reach: Int) -> DepthProfile {
 }
 
 // Returns the earth in the zones that move, or in those that don't, at one raise and at the next.
-fn Balancer.earth(self, is_moving: Bool, raise: Int) -> (Earth, Earth) {
+fn GridSite.earth(self, is_moving: Bool, raise: Int) -> (Earth, Earth) {
   proved require @is_whole() and -10_000 <= raise < 10_000
   claim result.0.cut == @amount(is_moving, raise, :cut)
   claim result.0.fill == @amount(is_moving, raise, :fill)

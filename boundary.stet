@@ -27,6 +27,7 @@ import ./boundary/seams { join_coincident, merge_along }
 import ./grid { Point, steps_per_unit }
 import ./parts { Part, Work }
 import ./polygon { Polygon }
+import ./settings { GridSettings }
 import ./stacking { Stacking }
 
 // A point in the meshes' own coordinates.
@@ -36,22 +37,15 @@ pub data PlanPoint { x: F64, y: F64 }
 // to `to` with x east and y north. Cut is always on the left, and fill on the right.
 pub data Segment { from: PlanPoint, to: PlanPoint, left: Work, right: Work }
 
-// The two meshes are stacked by patch, and the two settings are in grid steps.
-pub type Tracer {
-  existing: Stacking,
-  design: Stacking,
-  seam_width: Int,
-  grade_tolerance: Int,
-  pairing: Pairing,
-}
+// The two meshes are stacked by patch.
+pub type Tracer { existing: Stacking, design: Stacking, settings: GridSettings, pairing: Pairing }
 
 pub fn Tracer.new(
   take existing: Stacking,
   take design: Stacking,
-  seam_width: Int,
-  grade_tolerance: Int,
+  settings: GridSettings,
 ) -> Tracer {
-  Tracer { existing, design, seam_width, grade_tolerance, pairing: Pairing() }
+  Tracer { existing, design, settings, pairing: Pairing() }
 }
 
 // Takes a piece through stages 1 to 3. `parts` is the piece as it was split at this offset, and
@@ -67,17 +61,19 @@ pub fn Tracer.add(
   covers = @design.covers(above) + @existing.covers(below)
 
   // With no tolerance, the bands would only be those parts again.
-  if @grade_tolerance == 0 {
+  if @settings.grade_tolerance == 0 {
     @pairing.add(parts.0.work, parts.0.shape, covers)
     if parts.1 is some(part) { @pairing.add(part.work, part.shape, covers) }
   } else {
-    for band in bands(piece, offset, @grade_tolerance) {
+    for band in bands(piece, offset, @settings.grade_tolerance) {
       @pairing.add(band.work, band.shape, covers)
     }
   }
 }
 
-pub fn Tracer.finish(take self) -> List<Segment> { close_seams(take @pairing, @seam_width) }
+pub fn Tracer.finish(take self) -> List<Segment> {
+  close_seams(take @pairing, @settings.seam_width)
+}
 
 // Takes the paired lines through stages 4 to 7.
 fn close_seams(take pairing: Pairing, seam_width: Int) -> List<Segment> {

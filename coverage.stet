@@ -5,6 +5,7 @@
 import ./facet { Facet }
 import ./grid { steps_between }
 import ./grid_error { max_rounding_loss }
+import ./mesh { Mesh }
 import ./polygon { Polygon }
 import ./shards { area_outside }
 import ./stacking { Stacking, covers_of }
@@ -17,6 +18,10 @@ pub type Coverage {
 }
   claim @existing.is_by_size() and @design.is_by_size()
   claim @existing_covered.size == @existing.facets.size
+
+pub spec fn Coverage.is_for(self, existing: Mesh, design: Mesh) -> Bool {
+  @existing.facets == existing.facets and @design.facets == design.facets
+}
 
 pub fn Coverage.new(existing: Stacking, design: Stacking) -> Coverage {
   proved require existing.is_by_size() and design.is_by_size()

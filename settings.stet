@@ -38,13 +38,15 @@ pub spec fn Settings.has_fault(self, problem: Problem) -> Bool {
     or (problem is :bad_fill_factor and not @has_fair_fill_factor())
 }
 
-// Returns the seam width and the grade tolerance in grid steps, and the fill factor.
-pub fn Settings.read(self) -> (Int, Int, FillFactor) fails Problem {
+// Settings that have been checked. The first two are in grid steps.
+pub data GridSettings { seam_width: Int, grade_tolerance: Int, fill_factor: FillFactor }
+
+pub fn Settings.read(self) -> GridSettings fails Problem {
   claim succeeds == @are_fair()
   claim if succeeds {
-    result.0 == in_steps(@seam_width)
-      and result.1 == in_steps(@grade_tolerance)
-      and result.2.trillionths == in_trillionths(@fill_factor)
+    result.seam_width == in_steps(@seam_width)
+      and result.grade_tolerance == in_steps(@grade_tolerance)
+      and result.fill_factor.trillionths == in_trillionths(@fill_factor)
   }
 
   claim if fails problem { @has_fault(problem) }
@@ -52,5 +54,9 @@ pub fn Settings.read(self) -> (Int, Int, FillFactor) fails Problem {
   if not 0.002 <= @seam_width <= 0.1 { fail :bad_seam_width }
   if not 0.0 <= @grade_tolerance <= 1.0 { fail :bad_grade_tolerance }
   if not 0.5 <= @fill_factor <= 2.0 { fail :bad_fill_factor }
-  (to_steps(@seam_width), to_steps(@grade_tolerance), FillFactor(@fill_factor))
+  GridSettings {
+    seam_width: to_steps(@seam_width),
+    grade_tolerance: to_steps(@grade_tolerance),
+    fill_factor: FillFactor(@fill_factor),
+  }
 }

@@ -36,11 +36,14 @@ spec fn Site.is_too_large(self) -> Bool {
 
 // Says that there's nothing to refuse.
 pub spec fn Site.is_good(self, settings: Settings) -> Bool {
-  settings.are_fair()
-    and is_sound(@existing_vertices, @existing_triangles)
+  settings.are_fair() and @has_good_meshes(in_steps(settings.seam_width))
+}
+
+spec fn Site.has_good_meshes(self, seam_width: Int) -> Bool {
+  is_sound(@existing_vertices, @existing_triangles)
     and is_sound(@design_vertices, @design_corners())
-    and is_one_layer(@existing(), in_steps(settings.seam_width))
-    and is_one_layer(@design(), in_steps(settings.seam_width))
+    and is_one_layer(@existing(), seam_width)
+    and is_one_layer(@design(), seam_width)
     and @design_triangles.all(triangle => has_fair_depths(triangle))
     and not @is_too_large()
 }
@@ -55,7 +58,10 @@ pub spec fn Site.has_fault(self, problem: Problem) -> Bool {
 
 // Says that neither mesh is refused for an overlap that the caller counts as a seam.
 pub spec fn Site.heeds_seams(self, problem: Problem, settings: Settings) -> Bool {
-  width = in_steps(settings.seam_width)
+  @heeds_width(problem, in_steps(settings.seam_width))
+}
+
+spec fn Site.heeds_width(self, problem: Problem, width: Int) -> Bool {
   heeds_seams(problem, :existing, @existing_vertices, @existing_triangles, width)
     and heeds_seams(problem, :design, @design_vertices, @design_corners(), width)
 }

@@ -2,9 +2,36 @@
 
 part of site
 
+// Says that this is what reading the site gives.
+spec fn GridSite.is_for(self, site: Site) -> Bool {
+  @existing.facets == site.existing()
+    and @design.facets == site.design()
+    and identical(@triangles, site.design_triangles)
+    and @layers == site.design_triangles.map(triangle => layers_of(triangle))
+    and @moves == site.design_triangles.map(triangle => site.moving_zones.has(triangle.zone))
+}
+
 spec fn has_zones(zones: Map<Int, Tally>, triangles: [DesignTriangle]) -> Bool {
   (every triangle in triangles { zones.has(triangle.zone) })
     and every zone, tally in zones { tally.zone == zone and triangles.any(t => t.zone == zone) }
+}
+
+// A facet counts in its own zone, with its own layers, and in no other.
+proof fn one_more_facet(site: Site, facets: [Facet], done: Int) {
+  require 0 <= done < facets.size and 0 <= facets[done].index < site.design_triangles.size
+
+  spec triangle = site.design_triangles[facets[done].index]
+  claim every zone: Int {
+    every column: Column {
+      facets[..done + 1].sum(facet => site.in_zone(facet, zone, column))
+        == facets[..done].sum(facet => site.in_zone(facet, zone, column))
+          + if zone == triangle.zone {
+            facet_amount(facets[done], site.layers(triangle), site.existing(), column)
+          } else {
+            0
+          }
+    }
+  }
 }
 
 proof fn is_every_facet(mesh: Mesh) {
