@@ -2,6 +2,7 @@
 // hand.
 
 import random
+import ./columns { Quantities }
 import ./cutfill { Balanced }
 import ./figures { earthwork, exporting, importing }
 import ./jobs { Job, draw_job }
@@ -15,7 +16,6 @@ import ./samples {
 import ./segments { along, is_one_line, is_one_line_at, northing }
 import ./settings { Settings }
 import ./site { Takeoff }
-import ./tally { Quantities }
 
 fn level_over_slope(height: F64, cells: Int = 1) -> Design {
   one_zone(rectangle((0.0, 40.0), (0.0, 30.0), cells, _ => height), topsoil_depth: 0.5)

@@ -2,12 +2,12 @@
 // boundary/seams.tests has those along seams, and walk.tests checks them against the plain version.
 
 import random
-import ./cutfill { Report }
 import ./figures { earthwork }
 import ./jobs { Job }
 import ./mesh { Triangle, Vertex }
 import ./parts { Part, split }
 import ./polygon { Corner }
+import ./report { Report }
 import ./samples {
   Filing, Ground, Layout, one_zone, random_placing, rectangle, rotate, rotated, rough_design,
   rough_ground, square, strip, widest_seam,

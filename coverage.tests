@@ -1,9 +1,9 @@
 // Ground that only one mesh covers, where a mesh overlaps itself.
 
+import ./columns { Quantities }
 import ./figures { earthwork }
 import ./jobs { Job }
 import ./samples { Ground, level_strips, one_zone, rectangle, strip, widest_seam }
-import ./tally { Quantities }
 
 // Two tiles overlap by 0.1, and 48 away a corner of 2 by 2 is missing.
 fn lacking_a_corner(height: F64) -> Ground {

@@ -1,39 +1,13 @@
 // Measures cut and fill between an existing and a proposed ground surface.
 
-part report_rules, proofs/cutfill
-
-import ./boundary { Segment }
-import ./haul { Haul }
+import ./columns { Units }
 import ./leeway { Leeway, as_length, in_hundredths, reads_back }
 import ./mesh { DesignTriangle, Triangle, Vertex }
-import ./phases {
-  PhaseRow, add_by_phase, are_fair_phases, is_phase_fault, lists_phases, make_total, phase_of,
-  read_phases,
-}
+import ./phases { are_fair_phases, is_phase_fault, read_phases }
 import ./problem { Problem }
-import ./rounding { is_adjacent, is_nearest, round_nearest, rounds_phases, subtotal }
+import ./report { Report }
 import ./settings { Settings }
-import ./shrinkage { in_trillionths, needed }
-import ./site { Site, lists_zones, take_off }
-import ./tally { Column, Quantities, Tally, Units, ZoneRow, adds_up, area_unit, round_table }
-
-pub data Report {
-  // A row for each zone that a design triangle names, in order of their numbers.
-  zones: List<ZoneRow>,
-  // Each of these is exactly the sum of its column in `zones`.
-  total: Quantities,
-  // The unmeasured area that the existing mesh covers and the design doesn't. It's in no zone.
-  existing_only_area: Int,
-  // Where cut, fill and ground that's on grade meet each other, in no particular order.
-  boundaries: List<Segment>,
-  // What's left between the totals of cut and fill needed.
-  earth_haul: Haul,
-  // What's left between the totals of topsoil and respread. It's never traded for earth.
-  topsoil_haul: Haul,
-  // A row for each phase that has a zone, in order of their numbers, or none if the settings list
-  // no zone. They too add up exactly to `total`.
-  phases: List<PhaseRow>,
-}
+import ./site { Site, take_off }
 
 pub data Balanced {
   // How far the named zones were moved up, in the meshes' unit. It's a whole number of hundredths.
@@ -150,39 +124,6 @@ export fn balance(
     Leeway { zones: moving_zones, limit },
   )
 
-  phases = takeoff.tallies.map(tally => listed.get(tally.zone) else 0)
-  (zones, total) = round_table(takeoff.tallies, phases, units, takeoff.fill_factor)
-  spec raised = site.raised(moving_zones, takeoff.raise)
-  spec tallies = takeoff.tallies
-  prove every column: Column {
-    zones.sum(row => raised.amount(row.zone, column))
-      == takeoff.tallies.sum(tally => tally.amount(column))
-  }
-
-  prove zones.sum(row => raised.fill_needed(row.zone, settings))
-    == takeoff.tallies.sum(tally => needed(tally.fill, takeoff.fill_factor.trillionths))
-  proof columns_add_up(zones, total)
-  prove zones.map(row => row.zone) == takeoff.tallies.map(tally => tally.zone)
   proof reads_back(takeoff.raise)
-  report = Report {
-    zones,
-    total,
-    existing_only_area: round_nearest(takeoff.existing_only_area, area_unit),
-    boundaries: take takeoff.boundaries,
-    earth_haul: Haul(total.cut, total.fill_needed),
-    topsoil_haul: Haul(total.topsoil, total.respread),
-    phases: if settings.phases.is_empty() { [] } else { add_by_phase(zones, phases) },
-  }
-
-  prove report.rounds_amounts(raised, units)
-  prove report.rounds_fill_needed(raised, units, settings)
-  proof unsurveyed_is_left_out(report, raised, units, settings)
-  proof areas_are_accounted_for(report, raised, units)
-  prove phases == report.zones.map(row => phase_of(row.zone, settings.phases))
-  prove if not settings.phases.is_empty() { report.subtotals(raised, units, settings) } by {
-    phases_are_true(report, tallies, raised, units, settings)
-  }
-
-  prove report.is_true_of(raised, units, settings)
-  Balanced { raise: as_length(takeoff.raise), report }
+  Balanced { raise: as_length(takeoff.raise), report: Report(takeoff, listed, units, settings) }
 }

@@ -1,6 +1,7 @@
 // The table of quantities, the hauls, the settings and the refusals, through the library's exports.
 
 import random
+import ./columns { Quantities }
 import ./figures { earthwork, exporting, importing, nothing_measured }
 import ./jobs { Job }
 import ./parts { Work }

@@ -1,7 +1,7 @@
 // Short ways to write the figures that a test expects.
 
+import ./columns { Quantities }
 import ./haul { Haul }
-import ./tally { Quantities }
 
 pub const nothing_measured = Quantities {
   cut: 0,

@@ -2,11 +2,12 @@
 
 import random
 import ./boundary { Segment }
-import ./cutfill { Balanced, Report, balance, measure, measure_with }
+import ./columns { Units }
+import ./cutfill { Balanced, balance, measure, measure_with }
+import ./report { Report }
 import ./samples { Design, Ground, Layout, rough_design, rough_ground }
 import ./settings { Settings }
 import ./site { Takeoff, take_off }
-import ./tally { Units }
 
 pub data Job { ground: Ground, design: Design, settings: Settings, units: Units }
 

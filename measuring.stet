@@ -8,12 +8,7 @@ part of site
 fn GridSite.measure(self, raise: Int) -> Takeoff {
   proved require @is_for(@given) and raise.abs() <= 10_000
   spec raised = @given.raised(@given.moving_zones, raise)
-  claim lists_zones(result.tallies.map(tally => tally.zone), @triangles)
-  claim every tally in result.tallies {
-    every column: Column { tally.amount(column) == raised.amount(tally.zone, column) }
-  }
-
-  claim result.existing_only_area == @given.existing_only_area()
+  claim result.has_amounts_of(raised) and identical(result.site, raised)
   claim result.raise == raise and result.fill_factor == @settings.fill_factor
 
   prove @existing.facets == raised.existing() and @design.facets == raised.design()
@@ -26,7 +21,7 @@ fn GridSite.measure(self, raise: Int) -> Takeoff {
     invariant has_zones(zones, @triangles)
     invariant every zone, tally in zones {
       every column: Column {
-        tally.amount(column) == facets[..done].sum(facet => raised.in_zone(facet, zone, column))
+        tally.measured(column) == facets[..done].sum(facet => raised.in_zone(facet, zone, column))
       }
     }
 
@@ -48,7 +43,7 @@ fn GridSite.measure(self, raise: Int) -> Takeoff {
 
   proof is_every_facet(@design)
   prove every zone, tally in zones {
-    every column: Column { tally.amount(column) == raised.amount(zone, column) }
+    every column: Column { tally.measured(column) == raised.measured(zone, column) }
   }
 
   prove every below, other in @existing.facets {
@@ -62,6 +57,7 @@ fn GridSite.measure(self, raise: Int) -> Takeoff {
     boundaries: tracer.finish(),
     fill_factor: @settings.fill_factor,
     raise,
+    site: proof_only(raised),
   }
 }
 
@@ -81,8 +77,8 @@ fn GridSite.lay_over(
   claim coverage.is_for(@existing, @design)
   claim tally.zone == old tally.zone
   claim every column: Column {
-    tally.amount(column)
-      == (old tally).amount(column) + facet_amount(laid, layers, @existing.facets, column)
+    tally.measured(column)
+      == (old tally).measured(column) + facet_amount(laid, layers, @existing.facets, column)
   }
 
   claim every below, other in @existing.facets {
@@ -99,8 +95,8 @@ fn GridSite.lay_over(
     invariant covered
       == others[..done].sum(other => new_area(facet, other, covers_of(other, @existing.facets)))
     invariant every column: Column {
-      tally.amount(column)
-        == (old tally).amount(column)
+      tally.measured(column)
+        == (old tally).measured(column)
           + others[..done].sum(other => shared_amount(facet, layers, other, column))
     }
 
@@ -136,7 +132,7 @@ fn GridSite.lay_over(
 fn empty_tallies(triangles: [DesignTriangle]) -> Map<Int, Tally> {
   claim has_zones(result, triangles)
   claim every _, tally in result {
-    every column: Column { tally.amount(column) == 0 }
+    every column: Column { tally.measured(column) == 0 }
   }
 
   var zones = Map<Int, Tally>()

@@ -1,11 +1,12 @@
 import random
-import ./cutfill { Balanced, Report }
+import ./columns { Quantities, Units }
+import ./cutfill { Balanced }
 import ./figures { earthwork, exporting, nothing_measured }
 import ./jobs { Job, draw_job }
 import ./model { Measures, plain_measures }
+import ./report { Report }
 import ./samples { Design, Ground, lone_triangle, one_zone, phased, rectangle, square }
 import ./settings { Settings }
-import ./tally { Units }
 
 // None of these has any area.
 const triangles = [4, -1, 6].map(zone => {

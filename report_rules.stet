@@ -1,14 +1,13 @@
 // What the claims mean by a true report of a site. None of this is built.
 
-part of cutfill
+part of report
 
-spec fn Report.is_true_of(self, site: Site, units: Units, settings: Settings) -> Bool {
+pub spec fn Report.is_true_of(self, site: Site, units: Units, settings: Settings) -> Bool {
   lists_zones(@zones.map(row => row.zone), site.design_triangles)
-    and adds_up(@zones, @total)
+    and @adds_up()
     and @earth_haul.settles(@total.cut, @total.fill_needed)
     and @topsoil_haul.settles(@total.topsoil, @total.respread)
-    and @rounds_amounts(site, units)
-    and @rounds_fill_needed(site, units, settings)
+    and @rounds_amounts(site, units, settings)
     and is_nearest(@existing_only_area, site.existing_only_area(), area_unit)
     and @leaves_out_unsurveyed(site)
     and @accounts_for_areas(site)
@@ -19,50 +18,49 @@ spec fn Report.is_true_of(self, site: Site, units: Units, settings: Settings) ->
     }
 }
 
+spec fn Report.adds_up(self) -> Bool {
+  every column: Column {
+    @zones.sum(row => row.quantities.figure(column)) == @total.figure(column)
+  }
+}
+
 // Each total is the nearest whole number to its exact amount, and each zone's figure is its own
 // rounded up or down.
-spec fn Report.rounds_amounts(self, site: Site, units: Units) -> Bool {
+spec fn Report.rounds_amounts(self, site: Site, units: Units, settings: Settings) -> Bool {
   every column: Column {
     is_nearest(
       @total.figure(column),
-      @zones.sum(row => site.amount(row.zone, column)),
+      @zones.sum(row => site.amount(row.zone, column, settings)),
       column.unit(units),
     )
       and every row in @zones {
         is_adjacent(
           row.quantities.figure(column),
-          site.amount(row.zone, column),
+          site.amount(row.zone, column, settings),
           column.unit(units),
         )
       }
   }
 }
 
-spec fn Report.rounds_fill_needed(self, site: Site, units: Units, settings: Settings) -> Bool {
-  unit = Column.fill.unit(units)
-  is_nearest(@total.fill_needed, @zones.sum(row => site.fill_needed(row.zone, settings)), unit)
-    and every row in @zones {
-      is_adjacent(row.quantities.fill_needed, site.fill_needed(row.zone, settings), unit)
-    }
-}
-
 // Each phase's row is the sum of its zones, and the phases make up the site. Adding up isn't bought
 // by moving a figure, since each is also the phase's own exact amount rounded up or down.
 spec fn Report.subtotals(self, site: Site, units: Units, settings: Settings) -> Bool {
   phases = @zones.map(row => phase_of(row.zone, settings.phases))
-  lists_phases(@phases, phases) and make_total(@phases, @total) and every row in @phases {
-    row.is_sum_of(@zones, phases)
-      and is_adjacent(
-        row.quantities.fill_needed,
-        subtotal(@zones.map(each => site.fill_needed(each.zone, settings)), phases, row.phase),
-        Column.fill.unit(units),
-      )
-      and every column: Column {
-        is_adjacent(
-          row.quantities.figure(column),
-          subtotal(@zones.map(each => site.amount(each.zone, column)), phases, row.phase),
-          column.unit(units),
-        )
+  lists_phases(@phases, phases) and every column: Column {
+    @phases.sum(row => row.quantities.figure(column)) == @total.figure(column)
+      and every row in @phases {
+        row.quantities.figure(column)
+            == subtotal(@zones.map(each => each.quantities.figure(column)), phases, row.phase)
+          and is_adjacent(
+            row.quantities.figure(column),
+            subtotal(
+              @zones.map(each => site.amount(each.zone, column, settings)),
+              phases,
+              row.phase,
+            ),
+            column.unit(units),
+          )
       }
   }
 }

@@ -2,8 +2,8 @@
 
 part proofs/rounding
 
-// A column in whole units.
-pub data Rounded { rows: List<Int>, total: Int }
+// A column in whole units. It has a subtotal for each phase, in order of their numbers.
+pub data Rounded { rows: List<Int>, subtotals: List<Int>, total: Int }
 
 // Says that `whole` is `amount / unit` to the nearest whole number, with a half going up.
 pub spec fn is_nearest(whole: Int, amount: Int, unit: Int) -> Bool {
@@ -65,20 +65,23 @@ spec fn is_by_fractions(rows: [Int], amounts: [Int], phases: [Int], unit: Int) -
 }
 
 // Shares the rounded total among the phases, and then each phase's figure among its rows.
-pub fn round_column(amounts: [i128], phases: [Int], unit: i128) -> Rounded {
-  require unit > 0, phases.size == amounts.size, every amount in amounts { amount >= 0 }
+pub fn round_column(amounts: [i128], grouping: Grouping, unit: i128) -> Rounded {
+  spec phases = grouping.phases
+  require unit > 0, every amount in amounts { amount >= 0 }
+  proved require phases.size == amounts.size
   claim result.rows.size == amounts.size
-  claim result.rows.sum() == result.total
+  claim result.rows.sum() == result.total and result.subtotals.sum() == result.total
+  claim result.subtotals == grouping.groups.map(group => subtotal(result.rows, phases, group.phase))
   claim is_nearest(result.total, amounts.sum(), unit)
   claim every i, amount in amounts { is_adjacent(result.rows[i], amount, unit) }
   claim rounds_phases(result.rows, amounts, phases, unit)
   claim is_by_fractions(result.rows, amounts, phases, unit)
 
   total = round_nearest(amounts.sum(), unit)
-  groups = group_by_phase(phases)
-  subtotals: List<i128> = groups.map(group => group.places.sum(at => amounts[at]))
+  groups = grouping.groups
+  by_phase: List<i128> = groups.map(group => group.places.sum(at => amounts[at]))
   proof groups_add_up(groups, phases, amounts)
-  figures = share(total, subtotals, unit)
+  figures = share(total, by_phase, unit)
 
   var rows = List.filled(amounts.size, 0)
   for done, group in groups {
@@ -95,11 +98,25 @@ pub fn round_column(amounts: [i128], phases: [Int], unit: i128) -> Rounded {
 
   proof groups_add_up(groups, phases, rows)
   proof is_shared_twice(groups, phases, amounts, figures, rows, total, unit)
-  Rounded { rows, total }
+  Rounded { rows, subtotals: figures, total }
 }
 
 // A phase, and the places of its rows in a column.
-data Group { phase: Int, places: List<Int> }
+pub data Group { phase: Int, places: List<Int> }
+
+// The rows of a table, gathered by phase once for all of its columns.
+pub type Grouping {
+  pub readonly groups: List<Group>,
+  // Each row's phase.
+  pub readonly phases: ProofOnly<List<Int>>,
+}
+  claim are_groups_of(@groups, @phases)
+
+pub fn Grouping.new(phases: [Int]) -> Grouping {
+  claim result.phases == phases
+
+  Grouping { groups: group_by_phase(phases), phases: proof_only(phases) }
+}
 
 // Returns the groups in order of their phases' numbers.
 fn group_by_phase(phases: [Int]) -> List<Group> {

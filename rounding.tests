@@ -1,5 +1,5 @@
 fn round_in_phases(tenths: [Int], phases: [Int]) -> Rounded {
-  round_column(tenths.map(n => i128(n)), phases, 10)
+  round_column(tenths.map(n => i128(n)), Grouping(phases), 10)
 }
 
 fn round_tenths(tenths: [Int]) -> Rounded { round_in_phases(tenths, tenths.map(_ => 0)) }
@@ -21,7 +21,8 @@ fn by_hand(tenths: [Int], total: Int) -> List<Int> {
 test "a column is rounded as it would be by hand" (bytes: List<u8>) {
   tenths = bytes.map(n => Int(n))
   total = (tenths.sum() + 5) / 10
-  expect round_tenths(tenths) == Rounded { rows: by_hand(tenths, total), total }
+  subtotals: List<Int> = if tenths.is_empty() { [] } else { [total] }
+  expect round_tenths(tenths) == Rounded { rows: by_hand(tenths, total), subtotals, total }
 }
 
 test "spare units go to the phases with the largest fractions, and then to the lowest numbers" {

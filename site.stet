@@ -4,6 +4,7 @@
 part balancing, measuring, site_rules, proofs/balancing, proofs/site
 
 import ./boundary { Segment, Tracer }
+import ./columns { Column, area_unit }
 import ./coverage { Coverage, bare_area, exposed_area, uncovered }
 import ./depth_profile { DepthProfile }
 import ./facet { Facet, are_apart }
@@ -22,7 +23,7 @@ import ./problem { Problem }
 import ./settings { GridSettings, Settings }
 import ./shrinkage { FillFactor, in_trillionths, needed }
 import ./stacking { Stacking, covers_of }
-import ./tally { Column, Tally, area_unit, share_of }
+import ./tally { Tally, share_of }
 
 // What the overlay finds, before any rounding.
 pub data Takeoff {
@@ -34,6 +35,8 @@ pub data Takeoff {
   fill_factor: FillFactor,
   // How many hundredths the moving zones were raised by.
   raise: Int,
+  // The site that these are the amounts of, with that raise.
+  site: ProofOnly<Site>,
 }
 
 // Raises the zones that may move so as to balance the site, and measures it there.
@@ -66,21 +69,10 @@ pub fn take_off(
   }
 
   claim if succeeds {
-    lists_zones(result.tallies.map(tally => tally.zone), design_triangles)
+    identical(result.site, site.raised(leeway.zones, result.raise))
   }
 
-  claim if succeeds {
-    every tally in result.tallies {
-      every column: Column {
-        tally.amount(column) == site.raised(leeway.zones, result.raise).amount(tally.zone, column)
-      }
-    }
-  }
-
-  claim if succeeds { result.existing_only_area == site.existing_only_area() }
-  claim if succeeds {
-    result.fill_factor.trillionths == in_trillionths(settings.fill_factor)
-  }
+  claim if succeeds { result.is_true_of(result.site, settings) }
 
   chosen = settings.read()
   reach = leeway.read(design_triangles)

@@ -1,11 +1,11 @@
 import random
+import ./columns { volume_unit }
 import ./jobs { Job, draw_job }
 import ./model { plain_measures }
 import ./samples {
   Design, Filing, Ground, Placing, lone_triangle, loose_tiles, odd_vertices, one_zone, patchwork,
   random_placing, rotate, rough_ground, square, zoned,
 }
-import ./tally { volume_unit }
 
 // Half a step of the grid, over a drawn site's 144 square units, is 0.000072. On a site that's
 // `scale` times as wide, a volume's error grows with the area, and an area's with the edges.

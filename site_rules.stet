@@ -66,6 +66,19 @@ spec fn Site.heeds_width(self, problem: Problem, width: Int) -> Bool {
     and heeds_seams(problem, :design, @design_vertices, @design_corners(), width)
 }
 
+// Says that a takeoff has the site's exact amounts, and the caller's fill factor.
+pub spec fn Takeoff.is_true_of(self, site: Site, settings: Settings) -> Bool {
+  @has_amounts_of(site) and @fill_factor.trillionths == in_trillionths(settings.fill_factor)
+}
+
+spec fn Takeoff.has_amounts_of(self, site: Site) -> Bool {
+  lists_zones(@tallies.map(tally => tally.zone), site.design_triangles)
+    and @existing_only_area == site.existing_only_area()
+    and every tally in @tallies {
+      every column: Column { tally.measured(column) == site.measured(tally.zone, column) }
+    }
+}
+
 // Says that these are the zones that the triangles name, once each and in order.
 pub spec fn lists_zones(zones: [Int], triangles: [DesignTriangle]) -> Bool {
   (every triangle in triangles { zones.has(triangle.zone) })
@@ -73,17 +86,17 @@ pub spec fn lists_zones(zones: [Int], triangles: [DesignTriangle]) -> Bool {
     and every i in 1..zones.size { zones[i - 1] < zones[i] }
 }
 
-// A zone's exact amount in a column, as a Tally counts it.
-pub spec fn Site.amount(self, zone: Int, column: Column) -> Int {
+// What a zone's ground measures for a column, as a Tally counts it.
+pub spec fn Site.measured(self, zone: Int, column: Column) -> Int {
   @design().sum(facet => @in_zone(facet, zone, column))
 }
 
-// A zone's exact fill, times the fill factor.
-pub spec fn Site.fill_needed(self, zone: Int, settings: Settings) -> Int {
-  needed(@amount(zone, :fill), in_trillionths(settings.fill_factor))
+// A zone's exact amount in a column.
+pub spec fn Site.amount(self, zone: Int, column: Column, settings: Settings) -> Int {
+  column.amount(@measured(zone, column), in_trillionths(settings.fill_factor))
 }
 
-// The whole site's exact amount in a column.
+// What the whole site's ground measures for a column.
 spec fn Site.total(self, column: Column) -> Int { @design().sum(facet => @in_site(facet, column)) }
 
 // The site's cut less its fill needed, with its moving zones at this raise.
@@ -151,7 +164,7 @@ spec fn Site.in_zone(self, facet: Facet, zone: Int, column: Column) -> Int {
 spec fn facet_amount(facet: Facet, layers: Layers, existing: [Facet], column: Column) -> Int {
   bare = bare_area(facet, existing.sum(other => new_area(facet, other, covers_of(other, existing))))
   match column {
-    :cut | :fill | :topsoil | :paving | :respread =>
+    :cut | :fill | :fill_needed | :topsoil | :paving | :respread =>
       existing.sum(other => shared_amount(facet, layers, other, column))
     :measured_area => facet.area() - bare
     :unmeasured_area => bare
@@ -179,17 +192,17 @@ spec fn Site.is_in(self, facet: Facet, zone: Int) -> Bool {
 // A zone's measured and unmeasured areas make up its whole area.
 pub proof fn areas_make_zone(site: Site, zone: Int) {
   about site.zone_area(zone)
-  claim site.amount(zone, :measured_area) + site.amount(zone, :unmeasured_area)
+  claim site.measured(zone, :measured_area) + site.measured(zone, :unmeasured_area)
     == site.zone_area(zone)
 }
 
 // A zone that the existing mesh doesn't cover is all unmeasured, and has no volume.
 pub proof fn unsurveyed_has_nothing(site: Site, zone: Int, column: Column) {
-  about site.is_unsurveyed(zone), site.amount(zone, column)
+  about site.is_unsurveyed(zone), site.measured(zone, column)
 
   require site.is_unsurveyed(zone)
 
-  claim site.amount(zone, column)
+  claim site.measured(zone, column)
     == if column is :unmeasured_area { site.zone_area(zone) } else { 0 }
 
   prove every facet in site.design() {

@@ -1,18 +1,18 @@
 // Boundaries along cracks and overlaps, and across the narrow strips between them.
 
 import random
-import ../cutfill { Report }
+import ../columns { Quantities }
 import ../figures { nothing_measured }
 import ../jobs { Job }
 import ../mesh { DesignTriangle, Triangle, Vertex }
 import ../model { Spot }
+import ../report { Report }
 import ../samples {
   Design, Filing, Ground, level_strips, lone_triangle, one_zone, random_placing, rectangle, rotate,
   rotated, square, strip, widest_seam,
 }
 import ../segments { PlanLine, is_one_line, length_of, run_north, works_along }
 import ../settings { Settings }
-import ../tally { Quantities }
 
 // Two level pads in feet. The western one ends at x = 100, and the eastern one is in fill.
 fn pads_report(east_start: F64, settings: Settings, west_height: F64 = 97.3) -> Report {

@@ -1,5 +1,7 @@
-import ./grid { Point }
-import ./parts { split }
+import ./columns { area_unit }
+import ./grid { Point, steps_per_unit }
+import ./layers { Layers }
+import ./parts { Part, split }
 import ./polygon { Corner, Polygon }
 
 // A part with an area of 4.5 square units.
@@ -27,7 +29,7 @@ fn worked_zone(zone: Int) -> Tally {
 }
 
 test "zones that each end in a half share out their total" {
-  (rows, total) =
+  Table { zones, total, .. } =
     round_table([worked_zone(4), Tally(5), worked_zone(6)], [0, 0, 0], :meters, FillFactor(1.5))
   expect total == Quantities {
     cut: 81,
@@ -40,12 +42,13 @@ test "zones that each end in a half share out their total" {
     unmeasured_area: 14,
   }
 
-  expect rows.map(row => (row.zone, row.quantities.cut, row.quantities.fill))
+  expect zones.map(row => (row.zone, row.quantities.cut, row.quantities.fill))
     == [(4, 41, 14), (5, 0, 0), (6, 40, 13)]
 }
 
 test "cubic feet become cubic yards before they're rounded" {
-  (rows, total) = round_table([worked_zone(1), worked_zone(2)], [0, 0], :feet, FillFactor(2.0))
+  Table { zones, total, .. } =
+    round_table([worked_zone(1), worked_zone(2)], [0, 0], :feet, FillFactor(2.0))
   expect total == Quantities {
     cut: 3,
     fill: 1,
@@ -57,5 +60,5 @@ test "cubic feet become cubic yards before they're rounded" {
     unmeasured_area: 14,
   }
 
-  expect rows.map(row => row.quantities.cut) == [2, 1]
+  expect zones.map(row => row.quantities.cut) == [2, 1]
 }
