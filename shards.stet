@@ -29,7 +29,7 @@ pub fn cut_away(piece: Polygon, covers: [Facet], slack: F64) -> List<Shard> {
   for cover in covers {
     for shard in replace(edit shards, []) {
       if shard.around(cover, slack) is some(rest) {
-        shards.extend(rest)
+        shards.append(rest)
       } else {
         shards.push(shard)
       }
