@@ -8,8 +8,9 @@ import ./haul { Haul }
 import ./phases { phase_of }
 import ./rounding { is_adjacent, is_nearest, round_nearest, subtotal }
 import ./settings { Settings }
+import ./shrinkage { in_trillionths }
 import ./site { Site, Takeoff, lists_zones }
-import ./zone_table { PhaseRow, ZoneRow, lists_phases, round_table }
+import ./zone_table { PhaseRow, Table, ZoneRow, lists_phases, round_table }
 
 pub data Report {
   // A row for each zone that a design triangle names, in order of their numbers.
@@ -43,8 +44,9 @@ pub fn Report.new(
 
   phases = takeoff.tallies.map(tally => listed.get(tally.zone) else 0)
   rounded = round_table(takeoff.tallies, phases, units, takeoff.fill_factor)
+  spec (tallies, whole) = (takeoff.tallies, rounded)
   total = rounded.total
-  Report {
+  report = Report {
     zones: take rounded.zones,
     total,
     existing_only_area: round_nearest(takeoff.existing_only_area, area_unit),
@@ -53,4 +55,15 @@ pub fn Report.new(
     topsoil_haul: Haul(total.topsoil, total.respread),
     phases: if settings.phases.is_empty() { [] } else { take rounded.phases },
   }
+
+  prove phases == whole.zones.map(row => phase_of(row.zone, settings.phases))
+  prove every column: Column {
+    whole.zones.map(row => site.amount(row.zone, column, settings))
+      == tallies.map(tally => tally.amount(column, in_trillionths(settings.fill_factor)))
+  }
+
+  proof table_is_true(report, whole, site, units, settings)
+  proof unsurveyed_is_left_out(report, site, units, settings)
+  proof areas_are_accounted_for(report, site, units, settings)
+  report
 }

@@ -34,6 +34,17 @@ pub spec fn rounds_phases(rows: [Int], amounts: [Int], phases: [Int], unit: Int)
   }
 }
 
+// Says that the rows add up to their phases and to the total, and that none is off by a whole unit.
+pub spec fn Rounded.is_rounding_of(self, amounts: [Int], grouping: Grouping, unit: Int) -> Bool {
+  @rows.size == amounts.size
+    and @rows.sum() == @total
+    and @subtotals.sum() == @total
+    and @subtotals == grouping.groups.map(group => subtotal(@rows, grouping.phases, group.phase))
+    and is_nearest(@total, amounts.sum(), unit)
+    and (every i, amount in amounts { is_adjacent(@rows[i], amount, unit) })
+    and rounds_phases(@rows, amounts, grouping.phases, unit)
+}
+
 // Says that the first of two rounded figures has been given any unit that it has the better right
 // to, by a larger fraction, or by the same one and a lower number. A loss is an amount less its
 // figure, so two only differ by a whole unit or more if one figure went up and the other down.
@@ -69,12 +80,7 @@ pub fn round_column(amounts: [i128], grouping: Grouping, unit: i128) -> Rounded 
   spec phases = grouping.phases
   require unit > 0, every amount in amounts { amount >= 0 }
   proved require phases.size == amounts.size
-  claim result.rows.size == amounts.size
-  claim result.rows.sum() == result.total and result.subtotals.sum() == result.total
-  claim result.subtotals == grouping.groups.map(group => subtotal(result.rows, phases, group.phase))
-  claim is_nearest(result.total, amounts.sum(), unit)
-  claim every i, amount in amounts { is_adjacent(result.rows[i], amount, unit) }
-  claim rounds_phases(result.rows, amounts, phases, unit)
+  claim result.is_rounding_of(amounts, grouping, unit)
   claim is_by_fractions(result.rows, amounts, phases, unit)
 
   total = round_nearest(amounts.sum(), unit)

@@ -1,7 +1,11 @@
 // Rounds the zones' exact amounts into the report's table.
 
+part proofs/zone_table
+
 import ./columns { Column, Quantities, Units }
-import ./rounding { Grouping, is_adjacent, is_nearest, round_column, rounds_phases, subtotal }
+import ./rounding {
+  Grouping, Rounded, is_adjacent, is_nearest, round_column, rounds_phases, subtotal,
+}
 import ./shrinkage { FillFactor }
 import ./tally { Tally }
 
@@ -58,15 +62,8 @@ pub fn round_table(tallies: [Tally], phases: [Int], units: Units, factor: FillFa
   }
 
   grouping = Grouping(phases)
-  columns = Column.all.map(column => {
-    round_column(
-      tallies.map(tally => tally.amount_in(column, factor)),
-      grouping,
-      column.whole_unit(units),
-    )
-  })
-
-  Table {
+  columns = Column.all.map(column => round_amounts(tallies, grouping, column, units, factor))
+  rounded = Table {
     zones: List.filled_by(tallies.size, at => ZoneRow {
       zone: tallies[at].zone,
       quantities: Quantities.by_column(column => columns[Int(column)].rows[at]),
@@ -77,4 +74,53 @@ pub fn round_table(tallies: [Tally], phases: [Int], units: Units, factor: FillFa
     }),
     total: Quantities.by_column(column => columns[Int(column)].total),
   }
+
+  prove rounded.phases.map(row => row.phase) == grouping.groups.map(group => group.phase)
+  proof groups_are_listed(rounded.phases, grouping)
+  prove every column: Column {
+    columns[Int(column)].is_rounding_of(
+      tallies.map(tally => tally.amount(column, factor.trillionths)),
+      grouping,
+      column.unit(units),
+    )
+  } by {
+    cases column
+  }
+
+  prove every column: Column { rounded.shows(column, columns[Int(column)]) }
+  prove every column: Column {
+    rounded.rounds(
+      column,
+      tallies.map(tally => tally.amount(column, factor.trillionths)),
+      phases,
+      units,
+    )
+  } by {
+    shown_is_rounded(
+      rounded,
+      column,
+      columns[Int(column)],
+      tallies.map(tally => tally.amount(column, factor.trillionths)),
+      grouping,
+      units,
+    )
+  }
+
+  rounded
+}
+
+fn round_amounts(
+  tallies: [Tally],
+  grouping: Grouping,
+  column: Column,
+  units: Units,
+  factor: FillFactor,
+) -> Rounded {
+  spec exact = tallies.map(tally => tally.amount(column, factor.trillionths))
+  proved require grouping.phases.size == tallies.size
+  claim result.is_rounding_of(exact, grouping, column.unit(units))
+
+  amounts = tallies.map(tally => tally.amount_in(column, factor))
+  prove amounts == exact
+  round_column(amounts, grouping, column.whole_unit(units))
 }

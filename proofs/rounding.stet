@@ -43,6 +43,7 @@ spec fn places_of(phase: Int, phases: [Int]) -> [Int] {
 // Says that there's a group for each phase, in order, with all of that phase's places.
 spec fn are_groups_of(groups: [Group], phases: [Int]) -> Bool {
   (every phase in phases { groups.any(group => group.phase == phase) })
+    and (every group in groups { phases.has(group.phase) })
     and (every group in groups {
       group.places == places_of(group.phase, phases) and group.is_within(phases.size)
     })
