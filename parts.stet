@@ -113,6 +113,8 @@ fn divide(shape: Polygon) -> (Polygon, Polygon) {
   proof is_near_edge(exit, corners[last], corners[beyond])
   proof same_edges(whole, start, first - 1, entry)
   proof same_edges(whole, start, last, exit)
+
+  // This is where each corner has gone.
   prove every i, corner in corners {
     if i < first {
       fill[i] == corner

@@ -81,8 +81,6 @@ pub fn signed_double_area<T: Plain>(corners: [T], point_of: fn(T) -> Point) -> i
 
   var total: i128 = 0
   for i in 2..corners.size {
-    invariant total == fan(corners[..min(i, corners.size)].map(point_of))
-
     total += turn(point_of(corners[0]), point_of(corners[i - 1]), point_of(corners[i]))
   }
 

@@ -75,19 +75,7 @@ pub fn round_table(tallies: [Tally], phases: [Int], units: Units, factor: FillFa
     total: Quantities.by_column(column => columns[Int(column)].total),
   }
 
-  prove rounded.phases.map(row => row.phase) == grouping.groups.map(group => group.phase)
   proof groups_are_listed(rounded.phases, grouping)
-  prove every column: Column {
-    columns[Int(column)].is_rounding_of(
-      tallies.map(tally => tally.amount(column, factor.trillionths)),
-      grouping,
-      column.unit(units),
-    )
-  } by {
-    cases column
-  }
-
-  prove every column: Column { rounded.shows(column, columns[Int(column)]) }
   prove every column: Column {
     rounded.rounds(
       column,
@@ -121,6 +109,5 @@ fn round_amounts(
   claim result.is_rounding_of(exact, grouping, column.unit(units))
 
   amounts = tallies.map(tally => tally.amount_in(column, factor))
-  prove amounts == exact
   round_column(amounts, grouping, column.whole_unit(units))
 }

@@ -61,7 +61,6 @@ proof fn only_near_count(near: [Int], facets: [Facet], amount: fn(Facet) -> Int)
   permutation_sum(near, all.filter(at => near.has(at)), at => amount(facets[at]))
   filter_sum(all, at => near.has(at), at => amount(facets[at]))
   sum_same(all, at => if near.has(at) { amount(facets[at]) } else { 0 }, at => amount(facets[at]))
-  prove all.map(at => facets[at]) == facets
   sum_of_map(all, facets, amount)
 }
 
