@@ -8,9 +8,8 @@ import ./haul { Haul }
 import ./phases { phase_of }
 import ./rounding { is_adjacent, is_nearest, round_nearest, subtotal }
 import ./settings { Settings }
-import ./shrinkage { in_trillionths }
 import ./site { Site, Takeoff, lists_zones }
-import ./zone_table { PhaseRow, Table, ZoneRow, lists_phases, round_table }
+import ./zone_table { PhaseRow, Table, ZoneRow, amounts_of, lists_phases, round_table }
 
 pub data Report {
   // A row for each zone that a design triangle names, in order of their numbers.
@@ -44,7 +43,7 @@ pub fn Report.new(
 
   phases = takeoff.tallies.map(tally => listed.get(tally.zone) else 0)
   rounded = round_table(takeoff.tallies, phases, units, takeoff.fill_factor)
-  spec (tallies, whole) = (takeoff.tallies, rounded)
+  spec (tallies, factor, whole) = (takeoff.tallies, takeoff.fill_factor, rounded)
   total = rounded.total
   report = Report {
     zones: take rounded.zones,
@@ -59,7 +58,7 @@ pub fn Report.new(
   prove phases == whole.zones.map(row => phase_of(row.zone, settings.phases))
   prove every column: Column {
     whole.zones.map(row => site.amount(row.zone, column, settings))
-      == tallies.map(tally => tally.amount(column, in_trillionths(settings.fill_factor)))
+      == amounts_of(tallies, column, factor)
   }
 
   proof table_is_true(report, whole, site, units, settings)

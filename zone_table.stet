@@ -46,6 +46,10 @@ pub spec fn Table.rounds(
     and rounds_phases(figures, amounts, phases, unit)
 }
 
+pub spec fn amounts_of(tallies: [Tally], column: Column, factor: FillFactor) -> [Int] {
+  tallies.map(tally => tally.amount(column, factor.trillionths))
+}
+
 // Returns a row for each tally, a row for each phase, and the site's totals. `phases` has each
 // tally's phase.
 pub fn round_table(tallies: [Tally], phases: [Int], units: Units, factor: FillFactor) -> Table {
@@ -53,12 +57,7 @@ pub fn round_table(tallies: [Tally], phases: [Int], units: Units, factor: FillFa
   claim result.zones.map(row => row.zone) == tallies.map(tally => tally.zone)
   claim lists_phases(result.phases, phases)
   claim every column: Column {
-    result.rounds(
-      column,
-      tallies.map(tally => tally.amount(column, factor.trillionths)),
-      phases,
-      units,
-    )
+    result.rounds(column, amounts_of(tallies, column, factor), phases, units)
   }
 
   grouping = Grouping(phases)
@@ -77,18 +76,13 @@ pub fn round_table(tallies: [Tally], phases: [Int], units: Units, factor: FillFa
 
   proof groups_are_listed(rounded.phases, grouping)
   prove every column: Column {
-    rounded.rounds(
-      column,
-      tallies.map(tally => tally.amount(column, factor.trillionths)),
-      phases,
-      units,
-    )
+    rounded.rounds(column, amounts_of(tallies, column, factor), phases, units)
   } by {
     shown_is_rounded(
       rounded,
       column,
       columns[Int(column)],
-      tallies.map(tally => tally.amount(column, factor.trillionths)),
+      amounts_of(tallies, column, factor),
       grouping,
       units,
     )
@@ -104,9 +98,8 @@ fn round_amounts(
   units: Units,
   factor: FillFactor,
 ) -> Rounded {
-  spec exact = tallies.map(tally => tally.amount(column, factor.trillionths))
   proved require grouping.phases.size == tallies.size
-  claim result.is_rounding_of(exact, grouping, column.unit(units))
+  claim result.is_rounding_of(amounts_of(tallies, column, factor), grouping, column.unit(units))
 
   amounts = tallies.map(tally => tally.amount_in(column, factor))
   round_column(amounts, grouping, column.whole_unit(units))
