@@ -148,7 +148,7 @@ Measuring two million existing triangles under half a million design triangles t
 
 Some shapes are slower.
 - A site that's full of holes, or is all overlapping tiles, can take over twice as long.
-- Time can grow with the square of the number of long thin triangles, if they lie on a diagonal or fan out from one point. A fan of a few thousand takes a few seconds, even with cracks between them, and 200,000 diagonal ones take about 17.
+- Time can grow with the square of the number of long thin triangles, if they lie on a diagonal or fan out from one point. A fan of a few thousand takes a few seconds, even with cracks between them, and 200,000 diagonal ones that are 1,000 times as long as they're wide take about 17.
 - Time can also grow with the square along one long seam with many short edges.
 - It grows faster still where hundreds of slivers cross each other within one seam. A fan whose slivers each have their own tip, scattered over 0.01, takes about 35 seconds for 400 of them.
 
